@@ -1,0 +1,67 @@
+// Positions, in fixed point. Adding whole pixels to a float can change its fraction, so a position
+// is rounded once, as it comes in, and all that follows is exact.
+
+pub const subpixels = 256  // to a pixel
+
+// The most pixels across or down a bitmap. It keeps the rasterizer's products within 64 bits.
+pub const max_side = 16_384
+
+const max_coordinate = (1 << 32) * subpixels
+
+pub type Coordinate = Int where -max_coordinate <= it <= max_coordinate
+pub type Side = Int where 0 <= it <= max_side
+
+// x runs right and y runs down. The pixel (0, 0) has its center at (0.5, 0.5).
+pub data Point { subpixel_x: Coordinate, subpixel_y: Coordinate }
+
+pub data OutOfRange {}
+
+OutOfRange is Shown {
+  fn text(self) -> Text { "a coordinate isn't a number within 2^32 pixels of 0" }
+}
+
+// Takes a position in pixels, and rounds it to the nearest subpixel.
+pub fn Point.new(x: F64, y: F64) -> Point fails OutOfRange {
+  Point { subpixel_x: to_coordinate(x), subpixel_y: to_coordinate(y) }
+}
+
+// A tie always goes up, so that it rounds the same way on both sides of 0.
+fn to_coordinate(pixels: F64) -> Coordinate {
+  rounded = (pixels * F64(subpixels)).round_half_ceiling()
+  rounded.to_int(-max_coordinate, max_coordinate) else fail OutOfRange {}
+}
+
+pub fn Point.x(self) -> F64 { F64(@subpixel_x) / F64(subpixels) }
+pub fn Point.y(self) -> F64 { F64(@subpixel_y) / F64(subpixels) }
+
+// Returns the point moved by whole pixels.
+pub fn Point.moved(self, right: Int, down: Int) -> Point fails OutOfRange {
+  claim if succeeds {
+    result.subpixel_x == @subpixel_x + right * subpixels
+      and result.subpixel_y == @subpixel_y + down * subpixels
+  }
+
+  claim fails
+    == (not is_in_range(@subpixel_x + right * subpixels)
+      or not is_in_range(@subpixel_y + down * subpixels))
+
+  Point { subpixel_x: shifted(@subpixel_x, right), subpixel_y: shifted(@subpixel_y, down) }
+}
+
+spec fn is_in_range(coordinate: Int) -> Bool { -max_coordinate <= coordinate <= max_coordinate }
+
+fn shifted(coordinate: Coordinate, pixels: Int) -> Coordinate {
+  sum = i128(coordinate) + i128(pixels) * subpixels
+  if not (-max_coordinate <= sum <= max_coordinate) { fail OutOfRange {} }
+  Int(sum)
+}
+
+// Returns the first row or column of pixels whose centers are at or past a coordinate.
+pub fn first_pixel_from(coordinate: Coordinate) -> Int {
+  claim center_of(result - 1) < coordinate <= center_of(result)
+
+  (coordinate + subpixels / 2 - 1).floor_div(subpixels)
+}
+
+// Returns the coordinate of the centers of a row or a column of pixels.
+pub fn center_of(pixel: Int) -> Int { pixel * subpixels + subpixels / 2 }

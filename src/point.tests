@@ -1,0 +1,17 @@
+test "a position is rounded to the nearest subpixel, and a tie goes up" {
+  expect Point(1.5, -2.25) == Point { subpixel_x: 384, subpixel_y: -576 }
+  expect Point(0.5 / 256.0, -0.5 / 256.0) == Point { subpixel_x: 1, subpixel_y: 0 }
+  expect Point(1.5, -2.25).x() == 1.5 and Point(1.5, -2.25).y() == -2.25
+}
+
+test "a position that isn't a number, or is too far out, is refused" {
+  bad = each(F64.nan(), F64.infinity(), -F64.infinity(), 4_294_967_297.0, -1e300)
+  expect Point(bad, 0.0) fails OutOfRange {}
+  expect Point(0.0, bad) fails OutOfRange {}
+}
+
+test "a move keeps the fraction, and can't leave the range" {
+  expect Point(0.25, 0.75).moved(-3, 4_000_000_000) == Point(-2.75, 4_000_000_000.75)
+  expect Point(0.25, 0.0).moved(1 << 32, 0) fails OutOfRange {}
+  expect Point(0.0, 0.0).moved(0, Int.min_value()) fails OutOfRange {}
+}
