@@ -3,7 +3,9 @@
 pub module
 
 import ./src/bitmap
+import ./src/mesh
 import ./src/point
+import ./src/rig
 
 pub type Side = point.Side
 
@@ -14,3 +16,10 @@ pub type OutOfRange = point.OutOfRange
 pub type Color = bitmap.Color
 pub type Bitmap = bitmap.Bitmap
 pub type BadBitmap = bitmap.BadBitmap
+pub type Mesh = mesh.Mesh
+pub type Part = rig.Part
+pub type SolidAlpha = rig.SolidAlpha
+pub type Pin = rig.Pin
+pub type Rig = rig.Rig
+pub type BadRig = rig.BadRig
+pub type Pose = rig.Pose

@@ -1,0 +1,24 @@
+fn blank(width: Int, height: Int) -> Bitmap {
+  Bitmap(width, height, List.filled(width * height * 4, u8(0)))
+}
+
+test "a grid reaches the bitmap's corners, and its cells share their vertices" {
+  mesh = Mesh.grid(blank(5, 2), 2, 1)
+  expect mesh.vertices.map(p => (p.x(), p.y()))
+    == [(0.0, 0.0), (2.5, 0.0), (5.0, 0.0), (0.0, 2.0), (2.5, 2.0), (5.0, 2.0)]
+  expect mesh.triangles == [[0, 1, 4], [0, 4, 3], [1, 2, 5], [1, 5, 4]]
+}
+
+const corner = [Vertex { x: 0, y: 0 }, Vertex { x: 1024, y: 0 }, Vertex { x: 0, y: 1024 }]
+
+test "an anchor follows its triangle, whichever way that's wound" {
+  anchor = Anchor.find(Vertex { x: 256, y: 512 }, corner, [[0, 0, 0], each([0, 1, 2], [2, 1, 0])])
+    else panic("not found")
+  expect anchor.position([Point(10.0, -10.0), Point(10.0, -2.0), Point(2.0, -10.0)])
+    == Point(6.0, -8.0)
+}
+
+test "an anchor can be on a mesh's edge, but not past it" {
+  expect Anchor.find(Vertex { x: 512, y: 512 }, corner, [[0, 1, 2]]) is not none
+  expect Anchor.find(Vertex { x: 512, y: 513 }, corner, [[0, 1, 2]]) is none
+}

@@ -1,0 +1,118 @@
+// A character's parts, checked once and prepared for drawing many poses.
+
+import ./bitmap { Bitmap }
+import ./mesh { Anchor, Mesh }
+import ./point { OutOfRange, Point, subpixels }
+import ./spans { Vertex }
+import ./texture { Texture }
+
+// The part-number buffer has 16 bits, and 0 is the background.
+const max_parts = 65_535
+
+pub type SolidAlpha = u8 where it > 0
+
+// The part's outline goes around the paint that has at least `solid_alpha`. Fainter paint is still
+// blended. Lower it for a veil that should have a line of its own.
+pub data Part { bitmap: Bitmap, mesh: Mesh, solid_alpha: SolidAlpha = 128 }
+
+// A point on a part's bitmap, which moves with the part's mesh. Parts are numbered from 0.
+pub data Pin { part: Int, at: Point }
+
+// `vertices` has a list for each part, which says where each vertex of its mesh goes. `order` lists
+// the parts to draw, from back to front.
+pub data Pose { vertices: List<List<Point>>, order: List<Int> }
+
+pub type Rig { internal pieces: List<Piece>, internal foot: Mount }
+
+// A Part that has been checked.
+internal data Piece {
+  texture: Texture,
+  vertices: List<Vertex>,
+  triangles: List<[Int; 3]>,
+  solid_alpha: u8,
+}
+
+// A Pin that has been found on its mesh.
+internal data Mount { part: Int, anchor: Anchor }
+
+// Each number is the index of the part that's at fault.
+pub type BadRig =
+  | too_many_parts
+  | empty_bitmap(Int)
+  | vertex_off_bitmap(Int)
+  | no_such_vertex(Int)
+  | foot_off_mesh
+
+BadRig is Shown {
+  fn text(self) -> Text {
+    match self {
+      :too_many_parts => "a rig can have at most {max_parts} parts"
+      :empty_bitmap(part) => "part {part}'s bitmap has no pixels"
+      :vertex_off_bitmap(part) => "part {part}'s mesh has a vertex outside its bitmap"
+      :no_such_vertex(part) => "part {part}'s mesh has a triangle with a vertex that doesn't exist"
+      :foot_off_mesh => "the foot isn't on the mesh of the part that it names"
+    }
+  }
+}
+
+pub fn Rig.new(parts: [Part], foot: Pin) -> Rig fails BadRig {
+  if parts.size > max_parts { fail :too_many_parts }
+
+  pieces = List.filled_by(parts.size, i => prepare(parts[i], i))
+  Rig { foot: mount(foot, parts, pieces) else fail :foot_off_mesh, pieces }
+}
+
+fn prepare(part: Part, index: Int) -> Piece fails BadRig {
+  if part.bitmap.width == 0 or part.bitmap.height == 0 { fail :empty_bitmap(index) }
+
+  vertices = part.mesh.vertices.map(
+    point => on_bitmap(point, part.bitmap) else fail BadRig.vertex_off_bitmap(index)
+  )
+  for triangle in part.mesh.triangles {
+    if not triangle.all(i => 0 <= i < vertices.size) { fail :no_such_vertex(index) }
+  }
+
+  Piece {
+    texture: Texture(part.bitmap),
+    vertices,
+    triangles: part.mesh.triangles,
+    solid_alpha: part.solid_alpha,
+  }
+}
+
+fn on_bitmap(point: Point, bitmap: Bitmap) -> Vertex? {
+  (x, y) = (point.subpixel_x, point.subpixel_y)
+  if 0 <= x <= bitmap.width * subpixels and 0 <= y <= bitmap.height * subpixels {
+    Vertex { x, y }
+  } else {
+    none
+  }
+}
+
+fn mount(pin: Pin, parts: [Part], pieces: [Piece]) -> Mount? {
+  part = try parts.get(pin.part)
+  piece = pieces[pin.part]
+  Mount {
+    part: pin.part,
+    anchor: try Anchor.find(try on_bitmap(pin.at, part.bitmap), piece.vertices, piece.triangles),
+  }
+}
+
+internal fn Mount.position(self, pose: Pose) -> Point { @anchor.position(pose.vertices[@part]) }
+
+// Returns a pose to start from. Each part lies as it does on its bitmap, with the first at the
+// back.
+pub fn Rig.rest_pose(self) -> Pose {
+  Pose {
+    vertices: @pieces.map(piece => piece.vertices.map(v => Point {
+      subpixel_x: v.x,
+      subpixel_y: v.y,
+    })),
+    order: List.filled_by(@pieces.size, i => i),
+  }
+}
+
+// Returns the pose moved by whole pixels.
+pub fn Pose.moved(self, right: Int, down: Int) -> Pose fails OutOfRange {
+  Pose { ..self, vertices: @vertices.map(points => points.map(point => point.moved(right, down))) }
+}
