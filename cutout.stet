@@ -5,7 +5,9 @@ pub module
 import ./src/bitmap
 import ./src/mesh
 import ./src/point
+import ./src/render
 import ./src/rig
+import ./src/sprite
 
 pub type Side = point.Side
 
@@ -23,3 +25,8 @@ pub type Pin = rig.Pin
 pub type Rig = rig.Rig
 pub type BadRig = rig.BadRig
 pub type Pose = rig.Pose
+pub type BadPose = render.BadPose
+pub type Sprite = sprite.Sprite
+
+// Paints a pose from back to front, and crops it to what shows.
+pub fn draw(rig: Rig, pose: Pose) -> Sprite fails BadPose { render.draw(rig, pose) }

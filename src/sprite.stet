@@ -1,0 +1,89 @@
+// A finished picture of a pose, cropped from its canvas.
+
+import ./bitmap { Bitmap }
+import ./canvas { Canvas, Layer, background }
+import ./pixel { clear, straightened }
+import ./point { OutOfRange, Point, subpixels }
+
+// `left` and `top` say where the image's corner is in the pose's coordinates. `foot` is measured
+// from that corner, and may be outside the image. If nothing shows, the image is 0 by 0, at the
+// foot.
+pub type Sprite {
+  pub readonly image: Bitmap,
+  pub readonly left: Int,
+  pub readonly top: Int,
+  pub readonly foot: Point,
+  layers: List<Layer>,
+  order: List<Int>,
+}
+
+pub Sprite is Equal
+
+// Returns the nearest part that has solid paint at a pixel of the image, even if it's under ink.
+pub fn Sprite.part_at(self, x: Int, y: Int) -> Int? {
+  if not (0 <= x < @image.width and 0 <= y < @image.height) { return none }
+  layer = @layers[y * @image.width + x]
+  if layer == background { none } else { @order[Int(layer) - 1] }
+}
+
+// The columns left..right of the rows top..bottom.
+internal data Area { left: Int, top: Int, right: Int, bottom: Int }
+
+// Cuts a sprite from a canvas whose corner is at (left, top) in the pose's coordinates.
+internal fn crop(canvas: Canvas, left: Int, top: Int, foot: Point, order: [Int]) -> Sprite
+    fails OutOfRange {
+  area = visible_area(canvas) else return empty(foot)
+
+  var rgba = List<u8>(), layers = List<Layer>()
+  for row in area.top..area.bottom {
+    (from, to) = (row * canvas.width + area.left, row * canvas.width + area.right)
+    rgba.put_le32s(canvas.colors[from..to], straightened)
+    layers.extend(canvas.layers[from..to])
+  }
+
+  image = Bitmap(area.right - area.left, area.bottom - area.top, rgba) catch _ {
+    panic("the area is within the canvas")
+  }
+
+  placed(image, left + area.left, top + area.top, foot, layers, order)
+}
+
+internal fn empty(foot: Point) -> Sprite fails OutOfRange {
+  image = Bitmap(0, 0, []) catch _ { panic("a bitmap can be empty") }
+  placed(
+    image,
+    foot.subpixel_x.floor_div(subpixels),
+    foot.subpixel_y.floor_div(subpixels),
+    foot,
+    [],
+    [],
+  )
+}
+
+fn placed(
+  take image: Bitmap,
+  left: Int,
+  top: Int,
+  foot: Point,
+  take layers: List<Layer>,
+  order: [Int],
+) -> Sprite {
+  Sprite { image, left, top, foot: foot.moved(-left, -top), layers, order: copy order }
+}
+
+fn visible_area(canvas: Canvas) -> Area? {
+  var area = Area { left: canvas.width, top: canvas.height, right: 0, bottom: 0 }
+  for row in 0..canvas.height {
+    colors = canvas.colors[row * canvas.width..(row + 1) * canvas.width]
+    first = colors.find_where(color => color != clear) else continue
+    last = colors.find_last_where(color => color != clear) else first
+    area = Area {
+      left: min(area.left, first),
+      top: min(area.top, row),
+      right: max(area.right, last + 1),
+      bottom: row + 1,
+    }
+  }
+
+  if area.bottom > 0 { area } else { none }
+}

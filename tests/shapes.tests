@@ -1,0 +1,46 @@
+// Simple figures for the tests to draw.
+
+import cutout { Bitmap, Color, Mesh, Part, Pin, Point, Pose, Rig, Sprite }
+
+pub const red = Color { red: 255, green: 0, blue: 0 }
+pub const green = Color { red: 0, green: 255, blue: 0 }
+pub const blue = Color { red: 0, green: 0, blue: 255 }
+pub const clear = Color { red: 0, green: 0, blue: 0, alpha: 0 }
+
+pub fn whole(take bitmap: Bitmap) -> Part { Part { mesh: Mesh.grid(bitmap), bitmap } }
+
+pub fn block(width: Int, height: Int, color: Color) -> Part {
+  whole(Bitmap.painted(width, height, (_, _) => color))
+}
+
+pub fn pin(part: Int, x: F64, y: F64) -> Pin { Pin { part, at: Point(x, y) } }
+
+// Returns the rest pose, with each part moved to its place.
+pub fn placed(rig: Rig, places: [(Int, Int)]) -> Pose {
+  var pose = rig.rest_pose()
+  for part, (x, y) in places {
+    pose.vertices[part] = pose.vertices[part].map(p => p.moved(x, y))
+  }
+
+  pose
+}
+
+// Shows each pixel as a letter for its color, or # for black.
+pub fn letters(sprite: Sprite) -> List<Text> {
+  List.filled_by(sprite.image.height, y => {
+    List
+      .filled_by(sprite.image.width, x => letter(sprite.image.get(x, y) else panic("outside")))
+      .join("")
+  })
+}
+
+fn letter(color: Color) -> Text {
+  match (color.red, color.green, color.blue, color.alpha) {
+    (0, 0, 0, 0) => "."
+    (0, 0, 0, 255) => "#"
+    (255, 0, 0, 255) => "r"
+    (0, 255, 0, 255) => "g"
+    (0, 0, 255, 255) => "b"
+    else => "?"
+  }
+}
