@@ -1,0 +1,129 @@
+// A slow, plain renderer to compare the package with. It works out each pixel by itself, in the
+// pose's own coordinates and with exact fractions, and calls none of the package's drawing code.
+
+import arrays
+import cutout { Bitmap, Color, Pin, Point }
+import ./scenes { Scene }
+
+// A pixel that shows, and the part that's solid there.
+pub data Dot { color: Color, part: Int? }
+
+type Place = (Int, Int)
+
+// Red, green, blue and alpha, premultiplied.
+type Paint = [Int; 4]
+
+pub fn dots(scene: Scene) -> Map<Place, Dot> {
+  var paints = Map<Place, Paint>(), owners = Map<Place, Int>()
+  for index in scene.pose.order {
+    part = scene.parts[index]
+    for triangle in part.mesh.triangles {
+      corners = triangle.map(i => scene.pose.vertices[index][i])
+      source = triangle.map(i => part.mesh.vertices[i])
+      for place in places_around(corners) {
+        if not covers(corners, center(place)) { continue }
+        paint = sample(part.bitmap, source, weights(corners, center(place)))
+        paints[place] = blend(paint, paints.get(place) else [0; 4])
+        if paint[3] >= part.solid_alpha { owners[place] = index }
+      }
+    }
+  }
+
+  var shown = Map<Place, Dot>()
+  for place, paint in paints {
+    if paint[3] > 0 {
+      shown[place] = Dot { color: to_color(paint), part: owners.get(place) }
+    }
+  }
+
+  shown
+}
+
+// Returns where a pin is in the scene's pose.
+pub fn position(scene: Scene, pin: Pin) -> Point {
+  mesh = scene.parts[pin.part].mesh
+  for triangle in mesh.triangles {
+    shares = weights(triangle.map(i => mesh.vertices[i]), pin.at)
+    if shares.any(share => share < 0) { continue }
+    (x, y) = weighted_sum(triangle.map(i => scene.pose.vertices[pin.part][i]), shares)
+    return Point { subpixel_x: rounded(x, shares.sum()), subpixel_y: rounded(y, shares.sum()) }
+  }
+
+  panic("the pin is off its mesh")
+}
+
+fn center(place: Place) -> Point {
+  Point { subpixel_x: place.0 * 256 + 128, subpixel_y: place.1 * 256 + 128 }
+}
+
+fn places_around(corners: [Point]) -> List<Place> {
+  xs = corners.map(p => p.subpixel_x.floor_div(256)).sorted()
+  ys = corners.map(p => p.subpixel_y.floor_div(256)).sorted()
+  var places = List<Place>()
+  for y in ys[0]..=ys[2] {
+    for x in xs[0]..=xs[2] { places.push((x, y)) }
+  }
+
+  places
+}
+
+fn cross(a: Point, b: Point, p: Point) -> Int {
+  (b.subpixel_x - a.subpixel_x) * (p.subpixel_y - a.subpixel_y)
+    - (b.subpixel_y - a.subpixel_y) * (p.subpixel_x - a.subpixel_x)
+}
+
+// The top-left rule: a point on an edge counts as a little to the right, and a very little down.
+fn covers(corners: [Point], p: Point) -> Bool {
+  var turns = 0
+  for i, a in corners {
+    b = corners[(i + 1) % 3]
+    tests = [cross(a, b, p), a.subpixel_y - b.subpixel_y, b.subpixel_x - a.subpixel_x]
+    turns += tests.first_where(n => n != 0)?.sign() else 0
+  }
+
+  turns.abs() == 3
+}
+
+// Barycentric coordinates, which are to be divided by their sum.
+fn weights(corners: [Point], p: Point) -> List<Int> {
+  direction = cross(corners[0], corners[1], corners[2]).sign()
+  List.filled_by(3, i => direction * cross(corners[(i + 1) % 3], corners[(i + 2) % 3], p))
+}
+
+fn weighted_sum(points: [Point], shares: [Int]) -> (Int, Int) {
+  (
+    [0, 1, 2].sum(i => shares[i] * points[i].subpixel_x),
+    [0, 1, 2].sum(i => shares[i] * points[i].subpixel_y),
+  )
+}
+
+fn sample(bitmap: Bitmap, source: [Point], shares: [Int]) -> Paint {
+  (u, v) = weighted_sum(source, shares)
+  texel(bitmap, u / (shares.sum() * 256), v / (shares.sum() * 256))
+}
+
+fn texel(bitmap: Bitmap, x: Int, y: Int) -> Paint {
+  to_paint(
+    bitmap.get(x.clamp(0, bitmap.width - 1), y.clamp(0, bitmap.height - 1)) else panic("outside")
+  )
+}
+
+fn rounded(numerator: Int, denominator: Int) -> Int {
+  (2 * numerator + denominator).floor_div(2 * denominator)
+}
+
+fn to_paint(color: Color) -> Paint {
+  arrays.map(
+    [color.red, color.green, color.blue, 255],
+    level => rounded(Int(level) * color.alpha, 255),
+  )
+}
+
+fn to_color(paint: Paint) -> Color {
+  [red, green, blue, _] = arrays.map(paint, level => u8(rounded(level * 255, paint[3])))
+  Color { red, green, blue, alpha: u8(paint[3]) }
+}
+
+fn blend(front: Paint, back: Paint) -> Paint {
+  arrays.map([0, 1, 2, 3], i => front[i] + rounded(back[i] * (255 - front[3]), 255))
+}

@@ -1,0 +1,67 @@
+// The rules in NOTES.md, tried on random figures.
+
+import cutout { Color, Mesh, Point, Rig, Sprite, draw }
+import random
+import ./model { Dot }
+import ./scenes { Scene, any_scene }
+import ./shapes { block, pin }
+
+// Returns the pixels that show, by their places in the pose.
+fn dots(sprite: Sprite) -> Map<(Int, Int), Dot> {
+  var shown = Map<(Int, Int), Dot>()
+  for y in 0..sprite.image.height {
+    for x in 0..sprite.image.width {
+      color = sprite.image.get(x, y) else panic("outside")
+      dot = Dot { color, part: sprite.part_at(x, y) }
+      if dot != Dot { color: shapes.clear, part: none } {
+        shown[(sprite.left + x, sprite.top + y)] = dot
+      }
+    }
+  }
+
+  shown
+}
+
+test "every pixel and the foot are as the plain renderer has them" (seed: u32) {
+  scene = any_scene(seed)
+  sprite = scene.draw()
+  expect dots(sprite) == model.dots(scene)
+  expect sprite.foot.moved(sprite.left, sprite.top) == model.position(scene, scene.foot)
+}
+
+test "something shows on each side of the crop" (seed: u32) {
+  sprite = any_scene(seed).draw()
+  places = dots(sprite).keys()
+  xs = places.map(place => place.0 - sprite.left)
+  ys = places.map(place => place.1 - sprite.top)
+  expect (xs.min() else 0, xs.max() else -1) == (0, sprite.image.width - 1)
+  expect (ys.min() else 0, ys.max() else -1) == (0, sprite.image.height - 1)
+}
+
+test "moving a pose by whole pixels only moves the sprite" (seed: u32, right: i32, down: i32) {
+  scene = any_scene(seed)
+  before = scene.draw()
+  after = Scene { ..scene, pose: scene.pose.moved(right, down) }.draw()
+  expect (after.left, after.top) == (before.left + right, before.top + down)
+  expect after.image == before.image and after.foot == before.foot
+  expect dots(after).values() == dots(before).values()
+}
+
+// A crack would be clear, and a pixel that was blended twice would be more opaque than the rest.
+test "a warped sheet of glass is the same all over" (seed: u32) {
+  var rng = random.new(seed)
+  glass = Color { red: 255, green: 0, blue: 0, alpha: 100 }
+  var sheet = block(30, 30, glass)
+  sheet.mesh = Mesh.grid(sheet.bitmap, 5, 5)
+  rig = Rig([sheet], pin(0, 0.0, 0.0))
+
+  // The inner vertices move by up to a pixel, which isn't enough to fold a cell.
+  step = 1 << rng.below(9)
+  var pose = rig.rest_pose()
+  for edit point in pose.vertices[0] {
+    if 0.0 < point.x() < 30.0 { point.subpixel_x += (rng.below(513) - 256).round_down(step) }
+    if 0.0 < point.y() < 30.0 { point.subpixel_y += (rng.below(513) - 256).round_down(step) }
+  }
+
+  expect draw(rig, pose).image == sheet.bitmap
+}

@@ -1,0 +1,69 @@
+// Random figures, with folds, mirrored and collapsed triangles, and clear and translucent paint.
+
+import cutout { Bitmap, Color, Mesh, Part, Pin, Point, Pose, Rig, Sprite }
+import random { Rng }
+
+pub data Scene { parts: List<Part>, foot: Pin, pose: Pose }
+
+pub fn Scene.draw(self) -> Sprite { cutout.draw(Rig(@parts, @foot), @pose) }
+
+pub fn any_scene(seed: u32) -> Scene {
+  var rng = random.new(seed)
+  parts = List.filled_by(1 + rng.below(4), _ => any_part(edit rng))
+
+  // A coarse step puts many edges on the centers of pixels, and samples on the boundaries of
+  // texels.
+  step = pick(edit rng, [1, 64, 128, 256])
+  vertices = parts.map(part => any_placement(edit rng, part.mesh, step))
+  var order = List.filled_by(parts.size, i => i).filter(_ => rng.chance(0.9))
+  rng.shuffle(edit order)
+  Scene { foot: any_pin(edit rng, parts), parts, pose: Pose { vertices, order } }
+}
+
+fn pick<T: Copy>(edit rng: Rng, choices: [T]) -> T { choices[rng.below(choices.size)] }
+
+fn any_color(edit rng: Rng, solid_share: F64) -> Color {
+  [red, green, blue, alpha] = rng.bytes(4) else panic("there are four")
+  Color {
+    red,
+    green,
+    blue,
+    alpha: if rng.chance(solid_share) { 255 } else { pick(edit rng, [0, 0, 127, 128, alpha]) },
+  }
+}
+
+fn any_part(edit rng: Rng) -> Part {
+  solid_share = pick(edit rng, [0.0, 0.7, 1.0])
+  bitmap =
+    Bitmap.painted(1 + rng.below(9), 1 + rng.below(9), (_, _) => any_color(edit rng, solid_share))
+  var mesh = Mesh.grid(bitmap, 1 + rng.below(2), 1 + rng.below(2))
+  for edit triangle in mesh.triangles { rng.shuffle(edit triangle) }
+  Part { bitmap, mesh, solid_alpha: pick(edit rng, [u8(1), 128, 128, 255]) }
+}
+
+fn any_pin(edit rng: Rng, parts: [Part]) -> Pin {
+  part = rng.below(parts.size)
+  bitmap = parts[part].bitmap
+  Pin {
+    part,
+    at: Point {
+      subpixel_x: rng.below(bitmap.width * 256 + 1),
+      subpixel_y: rng.below(bitmap.height * 256 + 1),
+    },
+  }
+}
+
+// Turns, stretches and shears a mesh, and shakes its vertices. The result is near the origin.
+fn any_placement(edit rng: Rng, mesh: Mesh, step: Int) -> List<Point> {
+  matrix = List.filled_by(4, _ => rng.below(9) - 4)
+  (x, y) = (rng.below(2048) - 1024, rng.below(2048) - 1024)
+  shake = pick(edit rng, [1, 256, 1024])
+  mesh.vertices.map(p => Point {
+    subpixel_x: (
+      (matrix[0] * p.subpixel_x + matrix[1] * p.subpixel_y) / 2 + x + rng.below(shake)
+    ).round_down(step),
+    subpixel_y: (
+      (matrix[2] * p.subpixel_x + matrix[3] * p.subpixel_y) / 2 + y + rng.below(shake)
+    ).round_down(step),
+  })
+}
