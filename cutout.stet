@@ -25,8 +25,11 @@ pub type Pin = rig.Pin
 pub type Rig = rig.Rig
 pub type BadRig = rig.BadRig
 pub type Pose = rig.Pose
+pub type Style = render.Style
 pub type BadPose = render.BadPose
 pub type Sprite = sprite.Sprite
 
-// Paints a pose from back to front, and crops it to what shows.
-pub fn draw(rig: Rig, pose: Pose) -> Sprite fails BadPose { render.draw(rig, pose) }
+// Paints a pose from back to front, inks it, and crops it to what shows.
+pub fn draw(rig: Rig, pose: Pose, style: Style = Style {}) -> Sprite fails BadPose {
+  render.draw(rig, pose, style)
+}

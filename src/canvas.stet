@@ -18,6 +18,8 @@ pub fn Canvas.new(width: Side, height: Side) -> Canvas {
   Canvas { width, height, colors: List.filled(size, clear), layers: List.filled(size, background) }
 }
 
+pub fn Canvas.layer_row(self, row: Int) -> [Layer] { @layers[row * @width..][..@width] }
+
 // A pixel is given the layer's number if the paint there has at least `solid_alpha`.
 pub data Brush { texture: read Texture, layer: Layer, solid_alpha: u8 }
 

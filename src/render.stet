@@ -1,10 +1,16 @@
-// Takes a pose through each stage: checking, painting and cropping.
+// Takes a pose through each stage: checking, painting, inking and cropping.
 
+import ./bitmap { Color }
 import ./canvas { Brush, Canvas, Layer, background }
-import ./point { OutOfRange, Point, max_side, subpixels }
+import ./ink { Pen }
+import ./pixel { premultiplied }
+import ./point { Point, Side, max_side, subpixels }
 import ./rig { Pose, Rig }
 import ./spans { Vertex }
 import ./sprite { Area, Sprite }
+
+// `line_width` is in pixels, and 0 draws no lines.
+pub data Style { ink: Color = Color { red: 0, green: 0, blue: 0 }, line_width: Side = 2 }
 
 // Each number is the index of the part that's at fault.
 pub type BadPose =
@@ -23,17 +29,18 @@ BadPose is Shown {
         "the pose and part {part}'s mesh have different numbers of vertices"
       :no_such_part(part) => "the pose's order has part {part}, which doesn't exist"
       :repeated_part(part) => "the pose's order has part {part} twice"
-      :too_large => "the pose is more than {max_side} pixels across or down"
+      :too_large => "with its outline, the pose is more than {max_side} pixels across or down"
       :foot_too_far => "the foot is more than 2^32 pixels from the sprite"
     }
   }
 }
 
-pub fn draw(rig: Rig, pose: Pose) -> Sprite fails BadPose {
+pub fn draw(rig: Rig, pose: Pose, style: Style) -> Sprite fails BadPose {
   check_vertices(rig, pose)
   layers = layer_of_each_part(rig, pose)
   foot = rig.foot.position(pose)
-  area = canvas_area(rig, pose) else return sprite.empty(foot) catch _ { fail :foot_too_far }
+  area = canvas_area(rig, pose, style.line_width)
+    else return sprite.empty(foot) catch _ { fail :foot_too_far }
   (width, height) = (area.right - area.left, area.bottom - area.top)
   if width > max_side or height > max_side { fail :too_large }
 
@@ -50,6 +57,10 @@ pub fn draw(rig: Rig, pose: Pose) -> Sprite fails BadPose {
         on_canvas(posed[c], area),
       ])
     }
+  }
+
+  if style.line_width > 0 {
+    ink.outline(edit canvas, Pen(premultiplied(style.ink), style.line_width))
   }
 
   sprite.crop(canvas, area.left, area.top, foot, pose.order) catch _ { fail :foot_too_far }
@@ -74,8 +85,9 @@ fn layer_of_each_part(rig: Rig, pose: Pose) -> List<Layer> fails BadPose {
   layers
 }
 
-// Returns the pixels that hold every triangle to be drawn, or none if there are no triangles.
-fn canvas_area(rig: Rig, pose: Pose) -> Area? {
+// Returns the pixels that hold every triangle to be drawn and a margin, or none if there are no
+// triangles.
+fn canvas_area(rig: Rig, pose: Pose, margin: Side) -> Area? {
   var left = Int.max_value()
   var top = Int.max_value()
   var right = Int.min_value()
@@ -92,10 +104,10 @@ fn canvas_area(rig: Rig, pose: Pose) -> Area? {
 
   if left > right { return none }
   Area {
-    left: left.floor_div(subpixels),
-    top: top.floor_div(subpixels),
-    right: right.ceil_div(subpixels),
-    bottom: bottom.ceil_div(subpixels),
+    left: left.floor_div(subpixels) - margin,
+    top: top.floor_div(subpixels) - margin,
+    right: right.ceil_div(subpixels) + margin,
+    bottom: bottom.ceil_div(subpixels) + margin,
   }
 }
 

@@ -29,6 +29,10 @@ pub fn dots(scene: Scene) -> Map<Place, Dot> {
     }
   }
 
+  for place in inked_places(scene, owners) {
+    paints[place] = blend(to_paint(scene.style.ink), paints.get(place) else [0; 4])
+  }
+
   var shown = Map<Place, Dot>()
   for place, paint in paints {
     if paint[3] > 0 {
@@ -37,6 +41,32 @@ pub fn dots(scene: Scene) -> Map<Place, Dot> {
   }
 
   shown
+}
+
+// Presses the pen on every solid pixel, and keeps the marks that fall on what's behind it.
+fn inked_places(scene: Scene, owners: Map<Place, Int>) -> Set<Place> {
+  width = scene.style.line_width
+  var inked = Set<Place>()
+  for (x, y), front in owners {
+    for dy in -width..=width {
+      for dx in -width..=width {
+        if dx * dx + dy * dy >= width * (width + 1) { continue }
+        place = (x + dx, y + dy)
+        has_line = match owners.get(place) {
+          none => true
+          some(back) => is_behind(scene, back, front)
+        }
+
+        if has_line { inked.add(place) }
+      }
+    }
+  }
+
+  inked
+}
+
+fn is_behind(scene: Scene, part: Int, other: Int) -> Bool {
+  part != other and scene.pose.order.first_where(each => each == part or each == other) == part
 }
 
 // Returns where a pin is in the scene's pose.

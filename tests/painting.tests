@@ -1,21 +1,23 @@
-import cutout { Bitmap, Color, Mesh, Part, Point, Pose, Rig, draw }
-import ./shapes { block, blue, clear, letters, pin, placed, red, whole }
+import cutout { Bitmap, Color, Mesh, Part, Point, Pose, Rig, Sprite }
+import ./shapes { block, blue, clear, letters, no_ink, pin, placed, red, whole }
+
+fn paint(rig: Rig, pose: Pose) -> Sprite { cutout.draw(rig, pose, no_ink) }
 
 fn two_blocks() -> Rig { Rig([block(3, 2, red), block(2, 2, blue)], pin(0, 1.5, 2.0)) }
 
 test "a part at rest comes out as it was painted" {
   bitmap = Bitmap.painted(23, 7, (x, y) => Color { red: u8(x * 11), green: u8(y * 40), blue: 9 })
   rig = Rig([Part { bitmap, mesh: Mesh.grid(bitmap, 5, 3) }], pin(0, 0.0, 0.0))
-  expect draw(rig, rig.rest_pose()).image == bitmap
+  expect paint(rig, rig.rest_pose()).image == bitmap
 }
 
 test "the pose's order says which part is in front, and which are hidden" {
   rig = two_blocks()
   pose = placed(rig, [(0, 0), (2, 1)])
-  expect letters(draw(rig, pose)) == ["rrr.", "rrbb", "..bb"]
-  expect letters(draw(rig, Pose { ..pose, order: [1] })) == ["bb", "bb"]
+  expect letters(paint(rig, pose)) == ["rrr.", "rrbb", "..bb"]
+  expect letters(paint(rig, Pose { ..pose, order: [1] })) == ["bb", "bb"]
 
-  swapped = draw(rig, Pose { ..pose, order: [1, 0] })
+  swapped = paint(rig, Pose { ..pose, order: [1, 0] })
   expect letters(swapped) == ["rrr.", "rrrb", "..bb"]
   expect [2, 3, 4, -1].map(x => swapped.part_at(x, 1)) == [some(0), some(1), none, none]
   expect swapped.part_at(3, 0) is none
@@ -24,7 +26,7 @@ test "the pose's order says which part is in front, and which are hidden" {
 test "clear paint is cropped away, and the foot is measured from what's left" {
   dot = whole(Bitmap.painted(9, 9, (x, y) => if x == 3 and y == 5 { red } else { clear }))
   rig = Rig([dot], pin(0, 4.5, 9.0))
-  sprite = draw(rig, placed(rig, [(-20, 10)]))
+  sprite = paint(rig, placed(rig, [(-20, 10)]))
   expect letters(sprite) == ["r"]
   expect (sprite.left, sprite.top, sprite.foot) == (-17, 15, Point(1.5, 4.0))
 }
@@ -32,7 +34,7 @@ test "clear paint is cropped away, and the foot is measured from what's left" {
 test "a pose that shows nothing is an empty sprite at its foot" {
   rig = Rig([block(2, 2, clear)], pin(0, 1.5, 2.0))
   sprite =
-    draw(rig, Pose { ..placed(rig, [(-5, 5)]), order: if each(true, false) { [] } else { [0] } })
+    paint(rig, Pose { ..placed(rig, [(-5, 5)]), order: if each(true, false) { [] } else { [0] } })
   expect (sprite.image.width, sprite.image.height) == (0, 0)
   expect (sprite.left, sprite.top, sprite.foot) == (-4, 7, Point(0.5, 0.0))
 }
@@ -40,24 +42,24 @@ test "a pose that shows nothing is an empty sprite at its foot" {
 test "a pose that doesn't fit its rig is refused" {
   rig = two_blocks()
   pose = rig.rest_pose()
-  expect draw(rig, Pose { ..pose, vertices: [pose.vertices[0]] }) fails :wrong_part_count
-  expect draw(rig, Pose { ..pose, vertices: [pose.vertices[0], []] }) fails :wrong_vertex_count(1)
-  expect draw(rig, Pose { ..pose, order: [0, 2] }) fails :no_such_part(2)
-  expect draw(rig, Pose { ..pose, order: [-1] }) fails :no_such_part(-1)
-  expect draw(rig, Pose { ..pose, order: [1, 0, 1] }) fails :repeated_part(1)
+  expect paint(rig, Pose { ..pose, vertices: [pose.vertices[0]] }) fails :wrong_part_count
+  expect paint(rig, Pose { ..pose, vertices: [pose.vertices[0], []] }) fails :wrong_vertex_count(1)
+  expect paint(rig, Pose { ..pose, order: [0, 2] }) fails :no_such_part(2)
+  expect paint(rig, Pose { ..pose, order: [-1] }) fails :no_such_part(-1)
+  expect paint(rig, Pose { ..pose, order: [1, 0, 1] }) fails :repeated_part(1)
 }
 
 test "a pose can be as wide or as tall as the limit, and no more" {
   rig = two_blocks()
-  expect draw(rig, placed(rig, [(0, 0), (16_382, 0)])).image.width == 16_384
-  expect draw(rig, placed(rig, [(0, 0), (0, 16_382)])).image.height == 16_384
-  expect draw(rig, placed(rig, [(0, 0), each((16_383, 0), (0, 16_383))])) fails :too_large
+  expect paint(rig, placed(rig, [(0, 0), (16_382, 0)])).image.width == 16_384
+  expect paint(rig, placed(rig, [(0, 0), (0, 16_382)])).image.height == 16_384
+  expect paint(rig, placed(rig, [(0, 0), each((16_383, 0), (0, 16_383))])) fails :too_large
 }
 
 test "a hidden part can be anywhere, unless it takes the foot out of range" {
   rig = two_blocks()
-  expect letters(draw(rig, Pose { ..placed(rig, [(3_000_000_000, 0), (0, 0)]), order: [1] }))
+  expect letters(paint(rig, Pose { ..placed(rig, [(3_000_000_000, 0), (0, 0)]), order: [1] }))
     == ["bb", "bb"]
   far_apart = placed(rig, [(3_000_000_000, 0), (-3_000_000_000, 0)])
-  expect draw(rig, Pose { ..far_apart, order: [1] }) fails :foot_too_far
+  expect paint(rig, Pose { ..far_apart, order: [1] }) fails :foot_too_far
 }

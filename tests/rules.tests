@@ -1,6 +1,6 @@
 // The rules in NOTES.md, tried on random figures.
 
-import cutout { Color, Mesh, Point, Rig, Sprite, draw }
+import cutout { Color, Mesh, Point, Rig, Sprite, Style, draw }
 import random
 import ./model { Dot }
 import ./scenes { Scene, any_scene }
@@ -45,6 +45,24 @@ test "moving a pose by whole pixels only moves the sprite" (seed: u32, right: i3
   expect (after.left, after.top) == (before.left + right, before.top + down)
   expect after.image == before.image and after.foot == before.foot
   expect dots(after).values() == dots(before).values()
+}
+
+test "solid paint never touches the background without ink between them" (seed: u32) {
+  var scene = any_scene(seed)
+  scene.style = Style {
+    ..scene.style,
+    ink: shapes.green,
+    line_width: max(scene.style.line_width, 1),
+  }
+
+  shown = dots(scene.draw())
+  for (x, y), dot in shown {
+    if dot.part is none { continue }
+    for place in [(x - 1, y), (x + 1, y), (x, y - 1), (x, y + 1)] {
+      expect shown.get(place) is some(next)
+        and (next.part is not none or next.color == shapes.green)
+    }
+  }
 }
 
 // A crack would be clear, and a pixel that was blended twice would be more opaque than the rest.

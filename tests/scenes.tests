@@ -1,11 +1,11 @@
 // Random figures, with folds, mirrored and collapsed triangles, and clear and translucent paint.
 
-import cutout { Bitmap, Color, Mesh, Part, Pin, Point, Pose, Rig, Sprite }
+import cutout { Bitmap, Color, Mesh, Part, Pin, Point, Pose, Rig, Sprite, Style }
 import random { Rng }
 
-pub data Scene { parts: List<Part>, foot: Pin, pose: Pose }
+pub data Scene { parts: List<Part>, foot: Pin, pose: Pose, style: Style }
 
-pub fn Scene.draw(self) -> Sprite { cutout.draw(Rig(@parts, @foot), @pose) }
+pub fn Scene.draw(self) -> Sprite { cutout.draw(Rig(@parts, @foot), @pose, @style) }
 
 pub fn any_scene(seed: u32) -> Scene {
   var rng = random.new(seed)
@@ -17,7 +17,8 @@ pub fn any_scene(seed: u32) -> Scene {
   vertices = parts.map(part => any_placement(edit rng, part.mesh, step))
   var order = List.filled_by(parts.size, i => i).filter(_ => rng.chance(0.9))
   rng.shuffle(edit order)
-  Scene { foot: any_pin(edit rng, parts), parts, pose: Pose { vertices, order } }
+  style = Style { ink: any_color(edit rng, 0.7), line_width: pick(edit rng, [0, 1, 1, 2, 3, 5]) }
+  Scene { foot: any_pin(edit rng, parts), parts, pose: Pose { vertices, order }, style }
 }
 
 fn pick<T: Copy>(edit rng: Rng, choices: [T]) -> T { choices[rng.below(choices.size)] }

@@ -1,11 +1,14 @@
 // Simple figures for the tests to draw.
 
-import cutout { Bitmap, Color, Mesh, Part, Pin, Point, Pose, Rig, Sprite }
+import cutout { Bitmap, Color, Mesh, Part, Pin, Point, Pose, Rig, Sprite, Style }
 
 pub const red = Color { red: 255, green: 0, blue: 0 }
 pub const green = Color { red: 0, green: 255, blue: 0 }
 pub const blue = Color { red: 0, green: 0, blue: 255 }
 pub const clear = Color { red: 0, green: 0, blue: 0, alpha: 0 }
+
+pub const thin = Style { line_width: 1 }
+pub const no_ink = Style { line_width: 0 }
 
 pub fn whole(take bitmap: Bitmap) -> Part { Part { mesh: Mesh.grid(bitmap), bitmap } }
 

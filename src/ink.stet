@@ -1,0 +1,78 @@
+// Draws the lines, from the part-number buffer alone.
+//
+// There's one rule: a pixel is inked if a nearer part is within the pen's reach of it. Every part
+// is nearer than the background, so that gives both the silhouette and the lines at overlaps. A
+// line lies just outside the nearer part, and so it runs on from one kind to the other without a
+// step.
+
+import ./canvas { Canvas, Layer, background }
+import ./pixel { Pixel, over }
+import ./point { Side }
+
+// A round nib. At d pixels from its center, along either axis, it extends `reach[d]` along the
+// other.
+pub type Pen { color: Pixel, radius: Side, reach: List<Int> }
+
+// The nib has the pixels where dx² + dy² < radius² + radius, which is rounder than the exact
+// circle.
+pub fn Pen.new(color: Pixel, radius: Side) -> Pen {
+  require radius > 0
+
+  Pen {
+    color,
+    radius,
+    reach: List.filled_by(radius + 1, d => (radius * radius + radius - 1 - d * d).isqrt()),
+  }
+}
+
+pub simd fn outline(edit canvas: Canvas, pen: Pen) {
+  width = canvas.width
+  var nearest = List.filled(width, background)
+  var scratch = List.filled(width + 2 * pen.radius, background)
+  for row in 0..canvas.height {
+    find_nearest(canvas, pen, row, edit scratch, edit nearest)
+    for column in 0..width {
+      at = row * width + column
+      if nearest[column] > canvas.layers[at] {
+        canvas.colors[at] = over(pen.color, canvas.colors[at])
+      }
+    }
+  }
+}
+
+// Sets `nearest` to the largest layer under the pen, for each pixel of a row.
+//
+// The nib's columns get taller toward its center. So `tallest` keeps the largest layer in each
+// column of the canvas, over a band of rows that only has to grow, and the work is linear in the
+// radius. It has a margin of background as wide as the radius on each side.
+inline fn find_nearest(
+  canvas: Canvas,
+  pen: Pen,
+  row: Int,
+  edit tallest: [Layer],
+  edit nearest: [Layer],
+) {
+  (radius, width) = (pen.radius, canvas.width)
+  tallest[radius..radius + width].copy_from(canvas.layer_row(row))
+  nearest.fill(background)
+
+  var band = 0
+  for offset in reverse 0..=radius {
+    while band < pen.reach[offset] {
+      band += 1
+
+      // The band is cut off at the canvas's top and bottom.
+      above = canvas.layer_row(max(row - band, 0))
+      below = canvas.layer_row(min(row + band, canvas.height - 1))
+      raise(edit tallest[radius..radius + width], above, below)
+    }
+
+    raise(edit nearest, tallest[radius - offset..][..width], tallest[radius + offset..][..width])
+  }
+}
+
+inline fn raise(edit layers: [Layer], a: [Layer], b: [Layer]) {
+  require a.size == layers.size, b.size == layers.size
+
+  for i in 0..layers.size { layers[i] = max(layers[i], max(a[i], b[i])) }
+}
