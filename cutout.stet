@@ -22,6 +22,7 @@ pub type Mesh = mesh.Mesh
 pub type Part = rig.Part
 pub type SolidAlpha = rig.SolidAlpha
 pub type Pin = rig.Pin
+pub type Joint = rig.Joint
 pub type Rig = rig.Rig
 pub type BadRig = rig.BadRig
 pub type Pose = rig.Pose

@@ -1,11 +1,12 @@
 // Draws the lines, from the part-number buffer alone.
 //
-// There's one rule: a pixel is inked if a nearer part is within the pen's reach of it. Every part
-// is nearer than the background, so that gives both the silhouette and the lines at overlaps. A
-// line lies just outside the nearer part, and so it runs on from one kind to the other without a
-// step.
+// There's one rule: a pixel is inked if a nearer part is within the pen's reach of it, and isn't
+// joined to the pixel's own part there. Every part is nearer than the background, and none is
+// joined to it, so that gives both the silhouette and the lines at overlaps. A line lies just
+// outside the nearer part, and so it runs on from one kind to the other without a step.
 
 import ./canvas { Canvas, Layer, background }
+import ./joins { Joins }
 import ./pixel { Pixel, over }
 import ./point { Side }
 
@@ -25,7 +26,7 @@ pub fn Pen.new(color: Pixel, radius: Side) -> Pen {
   }
 }
 
-pub simd fn outline(edit canvas: Canvas, pen: Pen) {
+pub simd fn outline(edit canvas: Canvas, pen: Pen, joins: Joins) {
   width = canvas.width
   var nearest = List.filled(width, background)
   var scratch = List.filled(width + 2 * pen.radius, background)
@@ -33,11 +34,36 @@ pub simd fn outline(edit canvas: Canvas, pen: Pen) {
     find_nearest(canvas, pen, row, edit scratch, edit nearest)
     for column in 0..width {
       at = row * width + column
-      if nearest[column] > canvas.layers[at] {
+      if nearest[column] > canvas.layers[at]
+          and has_line(canvas, pen, joins, column, row, nearest[column]) {
         canvas.colors[at] = over(pen.color, canvas.colors[at])
       }
     }
   }
+}
+
+// Decides a pixel that has a nearer layer under the pen. If the nearest is joined to the pixel's
+// own, another that's between the two can still call for a line.
+inline fn has_line(
+  canvas: Canvas,
+  pen: Pen,
+  joins: Joins,
+  column: Int,
+  row: Int,
+  nearest: Layer,
+) -> Bool {
+  own = canvas.layers[row * canvas.width + column]
+  if not joins.has(own, nearest, column, row) { return true }
+
+  for y in max(row - pen.radius, 0)..min(row + pen.radius + 1, canvas.height) {
+    reach = pen.reach[(y - row).abs()]
+    under_pen = canvas.layer_row(y)[max(column - reach, 0)..min(column + reach + 1, canvas.width)]
+    for layer in under_pen {
+      if own < layer < nearest and not joins.has(own, layer, column, row) { return true }
+    }
+  }
+
+  false
 }
 
 // Sets `nearest` to the largest layer under the pen, for each pixel of a row.

@@ -3,9 +3,10 @@
 import ./bitmap { Color }
 import ./canvas { Brush, Canvas, Layer, background }
 import ./ink { Pen }
+import ./joins { Joins, max_radius }
 import ./pixel { premultiplied }
 import ./point { Point, Side, max_side, subpixels }
-import ./rig { Pose, Rig }
+import ./rig { Pose, Rig, is_magnitude }
 import ./spans { Vertex }
 import ./sprite { Area, Sprite }
 
@@ -18,6 +19,7 @@ pub type BadPose =
   | wrong_vertex_count(Int)
   | no_such_part(Int)
   | repeated_part(Int)
+  | bad_joint_scale
   | too_large
   | foot_too_far
 
@@ -29,6 +31,7 @@ BadPose is Shown {
         "the pose and part {part}'s mesh have different numbers of vertices"
       :no_such_part(part) => "the pose's order has part {part}, which doesn't exist"
       :repeated_part(part) => "the pose's order has part {part} twice"
+      :bad_joint_scale => "the pose's joint scale is negative or isn't finite"
       :too_large => "with its outline, the pose is more than {max_side} pixels across or down"
       :foot_too_far => "the foot is more than 2^32 pixels from the sprite"
     }
@@ -37,6 +40,7 @@ BadPose is Shown {
 
 pub fn draw(rig: Rig, pose: Pose, style: Style) -> Sprite fails BadPose {
   check_vertices(rig, pose)
+  if not is_magnitude(pose.joint_scale) { fail :bad_joint_scale }
   layers = layer_of_each_part(rig, pose)
   foot = rig.foot.position(pose)
   area = canvas_area(rig, pose, style.line_width)
@@ -60,7 +64,8 @@ pub fn draw(rig: Rig, pose: Pose, style: Style) -> Sprite fails BadPose {
   }
 
   if style.line_width > 0 {
-    ink.outline(edit canvas, Pen(premultiplied(style.ink), style.line_width))
+    pen = Pen(premultiplied(style.ink), style.line_width)
+    ink.outline(edit canvas, pen, posed_joins(rig, pose, layers, area))
   }
 
   sprite.crop(canvas, area.left, area.top, foot, pose.order) catch _ { fail :foot_too_far }
@@ -109,6 +114,20 @@ fn canvas_area(rig: Rig, pose: Pose, margin: Side) -> Area? {
     right: right.ceil_div(subpixels) + margin,
     bottom: bottom.ceil_div(subpixels) + margin,
   }
+}
+
+fn posed_joins(rig: Rig, pose: Pose, layers: [Layer], area: Area) -> Joins {
+  var posed = Joins(pose.order.size)
+  for joint in rig.joints {
+    (a, b) = (layers[joint.center.part], layers[joint.other])
+    if a == background or b == background { continue }
+
+    radius =
+      (joint.radius * pose.joint_scale * F64(subpixels)).round().to_int_clamped(0, max_radius)
+    posed.add(a, b, on_canvas(joint.center.position(pose), area), radius)
+  }
+
+  posed
 }
 
 // The area moves with the pose, so after this nothing can tell where the pose was.

@@ -18,11 +18,20 @@ pub data Part { bitmap: Bitmap, mesh: Mesh, solid_alpha: SolidAlpha = 128 }
 // A point on a part's bitmap, which moves with the part's mesh. Parts are numbered from 0.
 pub data Pin { part: Int, at: Point }
 
-// `vertices` has a list for each part, which says where each vertex of its mesh goes. `order` lists
-// the parts to draw, from back to front.
-pub data Pose { vertices: List<List<Point>>, order: List<Int> }
+// Joins the part that `center` is on to the part `other`. No line is drawn between the two within
+// `radius` pixels of the center.
+pub data Joint { center: Pin, other: Int, radius: F64 }
 
-pub type Rig { internal pieces: List<Piece>, internal foot: Mount }
+// `vertices` has a list for each part, which says where each vertex of its mesh goes. `order` lists
+// the parts to draw, from back to front. `joint_scale` multiplies each joint's radius, for a pose
+// that's larger or smaller than the paintings.
+pub data Pose { vertices: List<List<Point>>, order: List<Int>, joint_scale: F64 = 1.0 }
+
+pub type Rig {
+  internal pieces: List<Piece>,
+  internal foot: Mount,
+  internal joints: List<MountedJoint>,
+}
 
 // A Part that has been checked.
 internal data Piece {
@@ -35,13 +44,18 @@ internal data Piece {
 // A Pin that has been found on its mesh.
 internal data Mount { part: Int, anchor: Anchor }
 
-// Each number is the index of the part that's at fault.
+internal data MountedJoint { center: Mount, other: Int, radius: F64 }
+
+// Each number is the index of the part or the joint that's at fault.
 pub type BadRig =
   | too_many_parts
   | empty_bitmap(Int)
   | vertex_off_bitmap(Int)
   | no_such_vertex(Int)
   | foot_off_mesh
+  | joint_off_mesh(Int)
+  | bad_joint_partner(Int)
+  | bad_joint_radius(Int)
 
 BadRig is Shown {
   fn text(self) -> Text {
@@ -51,15 +65,22 @@ BadRig is Shown {
       :vertex_off_bitmap(part) => "part {part}'s mesh has a vertex outside its bitmap"
       :no_such_vertex(part) => "part {part}'s mesh has a triangle with a vertex that doesn't exist"
       :foot_off_mesh => "the foot isn't on the mesh of the part that it names"
+      :joint_off_mesh(joint) => "joint {joint}'s center isn't on the mesh of the part that it names"
+      :bad_joint_partner(joint) => "joint {joint} needs two different parts of the rig"
+      :bad_joint_radius(joint) => "joint {joint}'s radius is negative or isn't finite"
     }
   }
 }
 
-pub fn Rig.new(parts: [Part], foot: Pin) -> Rig fails BadRig {
+pub fn Rig.new(parts: [Part], foot: Pin, joints: [Joint] = []) -> Rig fails BadRig {
   if parts.size > max_parts { fail :too_many_parts }
 
   pieces = List.filled_by(parts.size, i => prepare(parts[i], i))
-  Rig { foot: mount(foot, parts, pieces) else fail :foot_off_mesh, pieces }
+  Rig {
+    foot: mount(foot, parts, pieces) else fail :foot_off_mesh,
+    joints: List.filled_by(joints.size, i => mount_joint(joints[i], i, parts, pieces)),
+    pieces,
+  }
 }
 
 fn prepare(part: Part, index: Int) -> Piece fails BadRig {
@@ -97,6 +118,19 @@ fn mount(pin: Pin, parts: [Part], pieces: [Piece]) -> Mount? {
     anchor: try Anchor.find(try on_bitmap(pin.at, part.bitmap), piece.vertices, piece.triangles),
   }
 }
+
+fn mount_joint(joint: Joint, index: Int, parts: [Part], pieces: [Piece]) -> MountedJoint
+    fails BadRig {
+  center = mount(joint.center, parts, pieces) else fail :joint_off_mesh(index)
+  if not (0 <= joint.other < parts.size) or joint.other == center.part {
+    fail :bad_joint_partner(index)
+  }
+
+  if not is_magnitude(joint.radius) { fail :bad_joint_radius(index) }
+  MountedJoint { center, other: joint.other, radius: joint.radius }
+}
+
+internal fn is_magnitude(number: F64) -> Bool { number.is_finite() and number >= 0.0 }
 
 internal fn Mount.position(self, pose: Pose) -> Point { @anchor.position(pose.vertices[@part]) }
 

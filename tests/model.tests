@@ -54,7 +54,7 @@ fn inked_places(scene: Scene, owners: Map<Place, Int>) -> Set<Place> {
         place = (x + dx, y + dy)
         has_line = match owners.get(place) {
           none => true
-          some(back) => is_behind(scene, back, front)
+          some(back) => is_behind(scene, back, front) and not are_joined(scene, back, front, place)
         }
 
         if has_line { inked.add(place) }
@@ -67,6 +67,15 @@ fn inked_places(scene: Scene, owners: Map<Place, Int>) -> Set<Place> {
 
 fn is_behind(scene: Scene, part: Int, other: Int) -> Bool {
   part != other and scene.pose.order.first_where(each => each == part or each == other) == part
+}
+
+fn are_joined(scene: Scene, a: Int, b: Int, place: Place) -> Bool {
+  scene.joints.any(joint => {
+    if [joint.center.part, joint.other].sorted() != [a, b].sorted() { return false }
+    middle = position(scene, joint.center)
+    (x, y) = (center(place).x() - middle.x(), center(place).y() - middle.y())
+    (x * x + y * y).sqrt() <= joint.radius * scene.pose.joint_scale
+  })
 }
 
 // Returns where a pin is in the scene's pose.

@@ -1,11 +1,11 @@
 // Random figures, with folds, mirrored and collapsed triangles, and clear and translucent paint.
 
-import cutout { Bitmap, Color, Mesh, Part, Pin, Point, Pose, Rig, Sprite, Style }
+import cutout { Bitmap, Color, Joint, Mesh, Part, Pin, Point, Pose, Rig, Sprite, Style }
 import random { Rng }
 
-pub data Scene { parts: List<Part>, foot: Pin, pose: Pose, style: Style }
+pub data Scene { parts: List<Part>, foot: Pin, joints: List<Joint>, pose: Pose, style: Style }
 
-pub fn Scene.draw(self) -> Sprite { cutout.draw(Rig(@parts, @foot), @pose, @style) }
+pub fn Scene.draw(self) -> Sprite { cutout.draw(Rig(@parts, @foot, @joints), @pose, @style) }
 
 pub fn any_scene(seed: u32) -> Scene {
   var rng = random.new(seed)
@@ -18,7 +18,9 @@ pub fn any_scene(seed: u32) -> Scene {
   var order = List.filled_by(parts.size, i => i).filter(_ => rng.chance(0.9))
   rng.shuffle(edit order)
   style = Style { ink: any_color(edit rng, 0.7), line_width: pick(edit rng, [0, 1, 1, 2, 3, 5]) }
-  Scene { foot: any_pin(edit rng, parts), parts, pose: Pose { vertices, order }, style }
+  joints = List.filled_by(rng.below(3 * parts.size - 2), _ => any_joint(edit rng, parts))
+  pose = Pose { vertices, order, joint_scale: pick(edit rng, [1.0, 1.0, 0.5, 2.0]) }
+  Scene { foot: any_pin(edit rng, parts), parts, joints, pose, style }
 }
 
 fn pick<T: Copy>(edit rng: Rng, choices: [T]) -> T { choices[rng.below(choices.size)] }
@@ -52,6 +54,12 @@ fn any_pin(edit rng: Rng, parts: [Part]) -> Pin {
       subpixel_y: rng.below(bitmap.height * 256 + 1),
     },
   }
+}
+
+fn any_joint(edit rng: Rng, parts: [Part]) -> Joint {
+  center = any_pin(edit rng, parts)
+  other = (center.part + 1 + rng.below(parts.size - 1)) % parts.size
+  Joint { center, other, radius: F64(rng.below(25)) / 2.0 }
 }
 
 // Turns, stretches and shears a mesh, and shakes its vertices. The result is near the origin.
