@@ -8,6 +8,7 @@ import ./src/point
 import ./src/render
 import ./src/rig
 import ./src/sprite
+import ./src/texture
 
 pub type Side = point.Side
 
@@ -27,6 +28,7 @@ pub type Rig = rig.Rig
 pub type BadRig = rig.BadRig
 pub type Pose = rig.Pose
 pub type Style = render.Style
+pub type Sampling = texture.Sampling
 pub type BadPose = render.BadPose
 pub type Sprite = sprite.Sprite
 

@@ -3,7 +3,7 @@
 import ./pixel { Pixel, alpha_of, clear, over }
 import ./point { Side }
 import ./spans { Vertex, each_span, signed_area }
-import ./texture { Ramp, Texture }
+import ./texture { Ramp, Sampling, Texture }
 
 // Parts are numbered in the order they're painted, from 1, so that a nearer one has a larger
 // number.
@@ -21,7 +21,7 @@ pub fn Canvas.new(width: Side, height: Side) -> Canvas {
 pub fn Canvas.layer_row(self, row: Int) -> [Layer] { @layers[row * @width..][..@width] }
 
 // A pixel is given the layer's number if the paint there has at least `solid_alpha`.
-pub data Brush { texture: read Texture, layer: Layer, solid_alpha: u8 }
+pub data Brush { texture: read Texture, sampling: Sampling, layer: Layer, solid_alpha: u8 }
 
 // Paints the triangle `source` of the brush's texture onto the triangle `corners` of the canvas.
 pub fn Canvas.paint(edit self, brush: Brush, source: [Vertex; 3], corners: [Vertex; 3]) {
@@ -31,7 +31,7 @@ pub fn Canvas.paint(edit self, brush: Brush, source: [Vertex; 3], corners: [Vert
   v = Ramp(corners, [source[0].y, source[1].y, source[2].y])
   each_span(corners, (row, from, to) => {
     for column in from..to {
-      paint = brush.texture.nearest(u.at(column, row), v.at(column, row))
+      paint = brush.texture.sample(brush.sampling, u.at(column, row), v.at(column, row))
       at = row * @width + column
       @colors[at] = over(paint, @colors[at])
       if alpha_of(paint) >= brush.solid_alpha { @layers[at] = brush.layer }

@@ -47,3 +47,14 @@ inline fn faded_pair(pair: u32, amount: u32) -> u32 {
   product = pair *% amount +% 0x0080_0080
   ((product +% ((product >> 8) & red_and_blue)) >> 8) & red_and_blue
 }
+
+// Goes `share` 256ths of the way from a to b, rounding each channel to the nearest.
+pub inline fn mixed(a: Pixel, b: Pixel, share: u32) -> Pixel {
+  low = mixed_pair(a & red_and_blue, b & red_and_blue, share)
+  high = mixed_pair((a >> 8) & red_and_blue, (b >> 8) & red_and_blue, share)
+  ((low >> 8) & red_and_blue) | (high & ~red_and_blue)
+}
+
+inline fn mixed_pair(a: u32, b: u32, share: u32) -> u32 {
+  a *% (256 -% share) +% b *% share +% 0x0080_0080
+}

@@ -30,3 +30,11 @@ test "straightening rounds every possible channel to the nearest" {
     }
   }
 }
+
+test "mixing rounds every channel to the nearest" (a: u32, b: u32, share: u8) {
+  expected = List.filled_by(
+    4,
+    i => rounded(channels(a)[i] * (256 - Int(share)) + channels(b)[i] * share, 256),
+  )
+  expect channels(mixed(a, b, share)) == expected
+}

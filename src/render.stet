@@ -9,9 +9,14 @@ import ./point { Point, Side, max_side, subpixels }
 import ./rig { Pose, Rig, is_magnitude }
 import ./spans { Vertex }
 import ./sprite { Area, Sprite }
+import ./texture { Sampling }
 
 // `line_width` is in pixels, and 0 draws no lines.
-pub data Style { ink: Color = Color { red: 0, green: 0, blue: 0 }, line_width: Side = 2 }
+pub data Style {
+  ink: Color = Color { red: 0, green: 0, blue: 0 },
+  line_width: Side = 2,
+  sampling: Sampling = :smooth,
+}
 
 // Each number is the index of the part that's at fault.
 pub type BadPose =
@@ -52,7 +57,13 @@ pub fn draw(rig: Rig, pose: Pose, style: Style) -> Sprite fails BadPose {
   for part in pose.order {
     piece = rig.pieces[part]
     posed = pose.vertices[part]
-    brush = Brush { texture: piece.texture, layer: layers[part], solid_alpha: piece.solid_alpha }
+    brush = Brush {
+      texture: piece.texture,
+      sampling: style.sampling,
+      layer: layers[part],
+      solid_alpha: piece.solid_alpha,
+    }
+
     for [a, b, c] in piece.triangles {
       source = [piece.vertices[a], piece.vertices[b], piece.vertices[c]]
       canvas.paint(brush, source, [

@@ -1,7 +1,7 @@
 // A part's painting, ready to be stepped across triangles.
 
 import ./bitmap { Bitmap }
-import ./pixel { Pixel, premultiplied }
+import ./pixel { Pixel, mixed, premultiplied }
 import ./point { center_of, first_pixel_from, subpixels }
 import ./spans { Vertex, signed_area }
 
@@ -24,11 +24,34 @@ pub fn Texture.new(bitmap: Bitmap) -> Texture {
 
 // Texture coordinates count texels, with this many bits after the point.
 const fraction_bits = 48
+const one_texel: u64 = 1 << fraction_bits
 
-// Returns the texel that a position on the bitmap is in.
-pub inline fn Texture.nearest(self, u: u64, v: u64) -> Pixel {
-  @texels[Int((v >> fraction_bits) + 1) * Int(@stride) + Int(u >> fraction_bits) + 1]
+// `smooth` mixes the four texels around a position, and suits paintings. `nearest` takes the one
+// that the position is in, and suits pixel art.
+pub type Sampling = smooth | nearest
+
+// Returns the paint at a position on the bitmap.
+pub inline fn Texture.sample(self, sampling: Sampling, u: u64, v: u64) -> Pixel {
+  match sampling {
+    :nearest => @texels[@index(u + one_texel, v + one_texel)]
+    :smooth => {
+      // The border adds a texel, and measuring from the texels' centers takes half of one away.
+      (x, y) = (u + one_texel / 2, v + one_texel / 2)
+      above = @index(x, y)
+      below = above + @stride
+      upper = mixed(@texels[above], @texels[above + 1], share(x))
+      lower = mixed(@texels[below], @texels[below + 1], share(x))
+      mixed(upper, lower, share(y))
+    }
+  }
 }
+
+inline fn Texture.index(self, x: u64, y: u64) -> Int {
+  Int(y >> fraction_bits) * @stride + Int(x >> fraction_bits)
+}
+
+// Returns how far a coordinate is through its texel, in 256ths.
+inline fn share(coordinate: u64) -> u32 { u32((coordinate >> (fraction_bits - 8)) & 255) }
 
 // One texture coordinate, as it changes across a triangle. Far outside a thin triangle it may not
 // fit in 64 bits, so the sums wrap, and are right again at each pixel that's inside.

@@ -2,7 +2,7 @@
 // pose's own coordinates and with exact fractions, and calls none of the package's drawing code.
 
 import arrays
-import cutout { Bitmap, Color, Pin, Point }
+import cutout { Bitmap, Color, Pin, Point, Sampling }
 import ./scenes { Scene }
 
 // A pixel that shows, and the part that's solid there.
@@ -22,7 +22,7 @@ pub fn dots(scene: Scene) -> Map<Place, Dot> {
       source = triangle.map(i => part.mesh.vertices[i])
       for place in places_around(corners) {
         if not covers(corners, center(place)) { continue }
-        paint = sample(part.bitmap, source, weights(corners, center(place)))
+        paint = sample(scene.style.sampling, part.bitmap, source, weights(corners, center(place)))
         paints[place] = blend(paint, paints.get(place) else [0; 4])
         if paint[3] >= part.solid_alpha { owners[place] = index }
       }
@@ -136,9 +136,23 @@ fn weighted_sum(points: [Point], shares: [Int]) -> (Int, Int) {
   )
 }
 
-fn sample(bitmap: Bitmap, source: [Point], shares: [Int]) -> Paint {
+fn sample(sampling: Sampling, bitmap: Bitmap, source: [Point], shares: [Int]) -> Paint {
   (u, v) = weighted_sum(source, shares)
-  texel(bitmap, u / (shares.sum() * 256), v / (shares.sum() * 256))
+  if sampling is :nearest {
+    return texel(bitmap, u / (shares.sum() * 256), v / (shares.sum() * 256))
+  }
+
+  // These are in 256ths of a texel, from the first texel's center.
+  (x, y) = (u / shares.sum() - 128, v / shares.sum() - 128)
+  (column, row) = (x.floor_div(256), y.floor_div(256))
+  upper = between(texel(bitmap, column, row), texel(bitmap, column + 1, row), x.floor_mod(256))
+  lower =
+    between(texel(bitmap, column, row + 1), texel(bitmap, column + 1, row + 1), x.floor_mod(256))
+  between(upper, lower, y.floor_mod(256))
+}
+
+fn between(a: Paint, b: Paint, share: Int) -> Paint {
+  arrays.map([0, 1, 2, 3], i => a[i] + rounded((b[i] - a[i]) * share, 256))
 }
 
 fn texel(bitmap: Bitmap, x: Int, y: Int) -> Paint {

@@ -1,6 +1,6 @@
 // Random figures, with folds, mirrored and collapsed triangles, and clear and translucent paint.
 
-import cutout { Bitmap, Color, Joint, Mesh, Part, Pin, Point, Pose, Rig, Sprite, Style }
+import cutout { Bitmap, Color, Joint, Mesh, Part, Pin, Point, Pose, Rig, Sampling, Sprite, Style }
 import random { Rng }
 
 pub data Scene { parts: List<Part>, foot: Pin, joints: List<Joint>, pose: Pose, style: Style }
@@ -17,7 +17,12 @@ pub fn any_scene(seed: u32) -> Scene {
   vertices = parts.map(part => any_placement(edit rng, part.mesh, step))
   var order = List.filled_by(parts.size, i => i).filter(_ => rng.chance(0.9))
   rng.shuffle(edit order)
-  style = Style { ink: any_color(edit rng, 0.7), line_width: pick(edit rng, [0, 1, 1, 2, 3, 5]) }
+  style = Style {
+    ink: any_color(edit rng, 0.7),
+    line_width: pick(edit rng, [0, 1, 1, 2, 3, 5]),
+    sampling: pick(edit rng, Sampling.all),
+  }
+
   joints = List.filled_by(rng.below(3 * parts.size - 2), _ => any_joint(edit rng, parts))
   pose = Pose { vertices, order, joint_scale: pick(edit rng, [1.0, 1.0, 0.5, 2.0]) }
   Scene { foot: any_pin(edit rng, parts), parts, joints, pose, style }
