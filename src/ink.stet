@@ -26,6 +26,7 @@ pub fn Pen.new(color: Pixel, radius: Side) -> Pen {
   }
 }
 
+// The canvas needs a margin of background, as wide as the pen's radius.
 pub simd fn outline(edit canvas: Canvas, pen: Pen, joins: Joins) {
   width = canvas.width
   var nearest = List.filled(width, background)
@@ -37,9 +38,20 @@ pub simd fn outline(edit canvas: Canvas, pen: Pen, joins: Joins) {
       if nearest[column] > canvas.layers[at]
           and has_line(canvas, pen, joins, column, row, nearest[column]) {
         canvas.colors[at] = over(pen.color, canvas.colors[at])
+      } else if is_on_rim(canvas, at) {
+        canvas.colors[at] = over(canvas.colors[at], pen.color)
       }
     }
   }
+}
+
+// Whether a pixel is solid and next to the background. Ink goes under the paint there, or a soft
+// edge would let the scenery show between the figure and its outline.
+inline fn is_on_rim(canvas: Canvas, at: Int) -> Bool {
+  canvas.layers[at] != background
+    and [at - 1, at + 1, at - canvas.width, at + canvas.width].any(
+      next => canvas.layers[next] == background
+    )
 }
 
 // Decides a pixel that has a nearer layer under the pen. If the nearest is joined to the pixel's

@@ -52,6 +52,14 @@ test "where two lines meet, translucent ink is laid once" {
   expect [0, 2, 4].all(x => image.get(x, 1) == wash)
 }
 
+test "nothing shows between a soft edge and its outline" {
+  soft = Color { ..red, alpha: 200 }
+  rig = Rig([block(3, 3, soft)], pin(0, 0.0, 0.0))
+  image = draw(rig, rig.rest_pose(), thin).image
+  expect image.get(1, 2) == Color { red: 200, green: 0, blue: 0, alpha: 255 }
+  expect image.get(2, 2) == soft
+}
+
 test "the outline counts toward the size limit" {
   rig = Rig([block(1, 1, red), block(1, 1, blue)], pin(0, 0.0, 0.0))
   expect draw(rig, placed(rig, [(0, 0), (16_381, 0)]), thin).image.width == 16_384

@@ -29,8 +29,16 @@ pub fn dots(scene: Scene) -> Map<Place, Dot> {
     }
   }
 
-  for place in inked_places(scene, owners) {
+  inked = inked_places(scene, owners)
+  for place in inked {
     paints[place] = blend(to_paint(scene.style.ink), paints.get(place) else [0; 4])
+  }
+
+  for (x, y), _ in owners {
+    is_on_rim = [(x - 1, y), (x + 1, y), (x, y - 1), (x, y + 1)].any(next => not owners.has(next))
+    if is_on_rim and scene.style.line_width > 0 and not inked.has((x, y)) {
+      paints[(x, y)] = blend(paints[(x, y)], to_paint(scene.style.ink))
+    }
   }
 
   var shown = Map<Place, Dot>()
