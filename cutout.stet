@@ -3,6 +3,7 @@
 pub module
 
 import ./src/bitmap
+import ./src/canvas
 import ./src/mesh
 import ./src/point
 import ./src/render
@@ -21,7 +22,7 @@ pub type Bitmap = bitmap.Bitmap
 pub type BadBitmap = bitmap.BadBitmap
 pub type Mesh = mesh.Mesh
 pub type Part = rig.Part
-pub type SolidAlpha = rig.SolidAlpha
+pub type SolidAlpha = canvas.SolidAlpha
 pub type Pin = rig.Pin
 pub type Joint = rig.Joint
 pub type Rig = rig.Rig

@@ -56,5 +56,5 @@ pub inline fn mixed(a: Pixel, b: Pixel, share: u32) -> Pixel {
 }
 
 inline fn mixed_pair(a: u32, b: u32, share: u32) -> u32 {
-  a *% (256 -% share) +% b *% share +% 0x0080_0080
+  (a <<% 8) +% (b -% a) *% share +% 0x0080_0080
 }

@@ -1,6 +1,7 @@
 // A character's parts, checked once and prepared for drawing many poses.
 
 import ./bitmap { Bitmap }
+import ./canvas { SolidAlpha }
 import ./mesh { Anchor, Mesh }
 import ./point { OutOfRange, Point, subpixels }
 import ./spans { Vertex }
@@ -8,8 +9,6 @@ import ./texture { Texture }
 
 // The part-number buffer has 16 bits, and 0 is the background.
 const max_parts = 65_535
-
-pub type SolidAlpha = u8 where it > 0
 
 // The part's outline goes around the paint that has at least `solid_alpha`. Fainter paint is still
 // blended. Lower it for a veil that should have a line of its own.
@@ -38,7 +37,7 @@ internal data Piece {
   texture: Texture,
   vertices: List<Vertex>,
   triangles: List<[Int; 3]>,
-  solid_alpha: u8,
+  solid_alpha: SolidAlpha,
 }
 
 // A Pin that has been found on its mesh.

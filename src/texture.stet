@@ -5,6 +5,11 @@ import ./pixel { Pixel, mixed, premultiplied }
 import ./point { center_of, first_pixel_from, subpixels }
 import ./spans { Vertex, signed_area }
 
+// Pixels are painted this many at a time, as one vector.
+pub const lanes = 8
+
+pub type Lanes = [u32; lanes]
+
 // The edge texels are repeated in a border, so a sample on the bitmap's very edge needs no clamp.
 pub type Texture { stride: u32, texels: List<Pixel> }
 
@@ -24,34 +29,31 @@ pub fn Texture.new(bitmap: Bitmap) -> Texture {
 
 // Texture coordinates count texels, with this many bits after the point.
 const fraction_bits = 48
-const one_texel: u64 = 1 << fraction_bits
 
 // `smooth` mixes the four texels around a position, and suits paintings. `nearest` takes the one
 // that the position is in, and suits pixel art.
 pub type Sampling = smooth | nearest
 
-// Returns the paint at a position on the bitmap.
-pub inline fn Texture.sample(self, sampling: Sampling, u: u64, v: u64) -> Pixel {
+// Returns the paint at several positions on the bitmap, which are in 256ths of a texel.
+pub inline fn Texture.sample(self, sampling: Sampling, us: Lanes, vs: Lanes) -> Lanes {
+  var paint = [u32(0); lanes]
   match sampling {
-    :nearest => @texels[@index(u + one_texel, v + one_texel)]
-    :smooth => {
+    :nearest => for k in 0..lanes { paint[k] = @texels[@index(us[k] +% 256, vs[k] +% 256)] }
+    :smooth => for k in 0..lanes {
       // The border adds a texel, and measuring from the texels' centers takes half of one away.
-      (x, y) = (u + one_texel / 2, v + one_texel / 2)
+      (x, y) = (us[k] +% 128, vs[k] +% 128)
       above = @index(x, y)
-      below = above + @stride
-      upper = mixed(@texels[above], @texels[above + 1], share(x))
-      lower = mixed(@texels[below], @texels[below + 1], share(x))
-      mixed(upper, lower, share(y))
+      below = above +% @stride
+      upper = mixed(@texels[above], @texels[above +% 1], x & 255)
+      lower = mixed(@texels[below], @texels[below +% 1], x & 255)
+      paint[k] = mixed(upper, lower, y & 255)
     }
   }
+
+  paint
 }
 
-inline fn Texture.index(self, x: u64, y: u64) -> Int {
-  Int(y >> fraction_bits) * @stride + Int(x >> fraction_bits)
-}
-
-// Returns how far a coordinate is through its texel, in 256ths.
-inline fn share(coordinate: u64) -> u32 { u32((coordinate >> (fraction_bits - 8)) & 255) }
+inline fn Texture.index(self, x: u32, y: u32) -> u32 { (y >> 8) *% @stride +% (x >> 8) }
 
 // One texture coordinate, as it changes across a triangle. Far outside a thin triangle it may not
 // fit in 64 bits, so the sums wrap, and are right again at each pixel that's inside.
@@ -89,7 +91,15 @@ fn in_texels(numerator: i128, denominator: Int) -> u64 {
   u64.wrap(dividend / i128(denominator))
 }
 
-// Returns the coordinate at the center of a pixel.
-pub inline fn Ramp.at(self, column: Int, row: Int) -> u64 {
-  @origin +% @per_column *% u64.wrap(column) +% @per_row *% u64.wrap(row)
+// Returns the coordinate, in 256ths of a texel, at the centers of `count` pixels along a row. The
+// lanes past those get 0, since they may be outside the triangle, and so outside the texture.
+pub inline fn Ramp.along(self, column: Int, row: Int, count: u32) -> Lanes {
+  start = @origin +% @per_column *% u64.wrap(column) +% @per_row *% u64.wrap(row)
+  var values = [u32(0); lanes]
+  for k in 0..lanes {
+    value = u32((start +% @per_column *% u64(k)) >> (fraction_bits - 8))
+    values[k] = if u32(k) < count { value } else { 0 }
+  }
+
+  values
 }
