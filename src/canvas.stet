@@ -12,11 +12,14 @@ pub type Layer = u16
 
 pub const background: Layer = 0
 
-// Each buffer has spare room at its end, so that a vector can start at any pixel.
+// The most pixels that any stage reads at once.
+pub const block = 32
+
+// Each buffer has spare room at its end, so that a block can start at any pixel.
 pub data Canvas { width: Side, height: Side, colors: List<Pixel>, layers: List<Layer> }
 
 pub fn Canvas.new(width: Side, height: Side) -> Canvas {
-  size = width * height + lanes
+  size = width * height + block
   Canvas { width, height, colors: List.filled(size, clear), layers: List.filled(size, background) }
 }
 

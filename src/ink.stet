@@ -5,9 +5,10 @@
 // joined to it, so that gives both the silhouette and the lines at overlaps. A line lies just
 // outside the nearer part, and so it runs on from one kind to the other without a step.
 
-import ./canvas { Canvas, Layer, background }
+import masks
+import ./canvas { Canvas, Layer, background, block }
 import ./joins { Joins }
-import ./pixel { Pixel, over }
+import ./pixel { Pixel, alpha_of, over }
 import ./point { Side }
 
 // A round nib. At d pixels from its center, along either axis, it extends `reach[d]` along the
@@ -29,19 +30,47 @@ pub fn Pen.new(color: Pixel, radius: Side) -> Pen {
 // The canvas needs a margin of background, as wide as the pen's radius.
 pub simd fn outline(edit canvas: Canvas, pen: Pen, joins: Joins) {
   width = canvas.width
-  var nearest = List.filled(width, background)
+  var nearest = List.filled(width + block, background)
   var scratch = List.filled(width + 2 * pen.radius, background)
   for row in 0..canvas.height {
-    find_nearest(canvas, pen, row, edit scratch, edit nearest)
-    for column in 0..width {
-      at = row * width + column
-      if nearest[column] > canvas.layers[at]
-          and has_line(canvas, pen, joins, column, row, nearest[column]) {
-        canvas.colors[at] = over(pen.color, canvas.colors[at])
-      } else if is_on_rim(canvas, at) {
-        canvas.colors[at] = over(canvas.colors[at], pen.color)
+    find_nearest(canvas, pen, row, edit scratch, edit nearest[..width])
+    for start in 0..width by block {
+      var pending = candidates(canvas, row * width + start, nearest[start..start + block])
+      while pending != 0 {
+        column = start + masks.first_set_bit(pending)
+        if column >= width { break }
+        ink_pixel(edit canvas, pen, joins, column, row, nearest[column])
+        pending = masks.clear_first_set_bit(pending)
       }
     }
+  }
+}
+
+// Returns a bit for each pixel of a block that ink could change, which is seldom many. Either a
+// nearer layer is under the pen, or the pixel is solid but not opaque.
+inline fn candidates(canvas: Canvas, at: Int, nearest: [Layer]) -> u64 {
+  require nearest.size == block
+
+  (layers, colors) = (canvas.layers[at..at + block], canvas.colors[at..at + block])
+  behind = masks.bitmask_x32(k => nearest[k] > layers[k])
+  solid = masks.bitmask_x32(k => layers[k] != background)
+  opaque = masks.bitmask_x32(k => alpha_of(colors[k]) == 255)
+  behind | (solid & ~opaque)
+}
+
+inline fn ink_pixel(
+  edit canvas: Canvas,
+  pen: Pen,
+  joins: Joins,
+  column: Int,
+  row: Int,
+  nearest: Layer,
+) {
+  at = row * canvas.width + column
+  if nearest > canvas.layers[at] and has_line(canvas, pen, joins, column, row, nearest) {
+    canvas.colors[at] = over(pen.color, canvas.colors[at])
+  } else if is_on_rim(canvas, at) {
+    canvas.colors[at] = over(canvas.colors[at], pen.color)
   }
 }
 
@@ -65,7 +94,7 @@ inline fn has_line(
   nearest: Layer,
 ) -> Bool {
   own = canvas.layers[row * canvas.width + column]
-  if not joins.has(own, nearest, column, row) { return true }
+  if own == background or not joins.has(own, nearest, column, row) { return true }
 
   for y in max(row - pen.radius, 0)..min(row + pen.radius + 1, canvas.height) {
     reach = pen.reach[(y - row).abs()]

@@ -17,13 +17,12 @@ pub fn premultiplied(color: Color) -> Pixel {
 }
 
 // Returns the color's bytes, without premultiplication, as a little-endian number.
-pub fn straightened(pixel: Pixel) -> u32 {
+pub inline fn straightened(pixel: Pixel) -> u32 {
   alpha = alpha_of(pixel)
-  if alpha == 0 { return 0 }
-
+  divisor = max(alpha, 1)  // A clear pixel's colors are 0, and stay so.
   var color = alpha << 24
   for shift in [0, 8, 16] {
-    color |= ((((pixel >> shift) & 255) * 255 + alpha / 2) / alpha) << shift
+    color |= ((((pixel >> shift) & 255) * 255 + alpha / 2) / divisor) <<% shift
   }
 
   color

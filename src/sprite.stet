@@ -1,8 +1,9 @@
 // A finished picture of a pose, cropped from its canvas.
 
+import masks
 import ./bitmap { Bitmap }
-import ./canvas { Canvas, Layer, background }
-import ./pixel { clear, straightened }
+import ./canvas { Canvas, Layer, background, block }
+import ./pixel { Pixel, alpha_of, clear, straightened }
 import ./point { OutOfRange, Point, subpixels }
 
 // `left` and `top` say where the image's corner is in the pose's coordinates. `foot` is measured
@@ -30,14 +31,19 @@ pub fn Sprite.part_at(self, x: Int, y: Int) -> Int? {
 internal data Area { left: Int, top: Int, right: Int, bottom: Int }
 
 // Cuts a sprite from a canvas whose corner is at (left, top) in the pose's coordinates.
-internal fn crop(canvas: Canvas, left: Int, top: Int, foot: Point, order: [Int]) -> Sprite
+internal simd fn crop(take canvas: Canvas, left: Int, top: Int, foot: Point, order: [Int]) -> Sprite
     fails OutOfRange {
   area = visible_area(canvas) else return empty(foot)
 
+  straighten(edit canvas.colors)
+
   var rgba = List<u8>(), layers = List<Layer>()
+  size = (area.right - area.left) * (area.bottom - area.top)
+  rgba.reserve_exact(4 * size)
+  layers.reserve_exact(size)
   for row in area.top..area.bottom {
     (from, to) = (row * canvas.width + area.left, row * canvas.width + area.right)
-    rgba.put_le32s(canvas.colors[from..to], straightened)
+    rgba.put_le32s(canvas.colors[from..to], color => color)
     layers.extend(canvas.layers[from..to])
   }
 
@@ -71,7 +77,17 @@ fn placed(
   Sprite { image, left, top, foot: foot.moved(-left, -top), layers, order: copy order }
 }
 
-fn visible_area(canvas: Canvas) -> Area? {
+// Undoes the premultiplication, and skips the blocks that have only clear and opaque pixels. Any
+// pixels after the last whole block are the canvas's spare ones.
+inline fn straighten(edit colors: [Pixel]) {
+  for at in 0..=colors.size - block by block {
+    edit pixels = colors[at..at + block]
+    if masks.bitmask_x32(k => alpha_of(pixels[k]) -% 1 < 254) == 0 { continue }
+    for edit pixel in pixels { pixel = straightened(pixel) }
+  }
+}
+
+inline fn visible_area(canvas: Canvas) -> Area? {
   var area = Area { left: canvas.width, top: canvas.height, right: 0, bottom: 0 }
   for row in 0..canvas.height {
     colors = canvas.colors[row * canvas.width..(row + 1) * canvas.width]
