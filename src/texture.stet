@@ -6,7 +6,7 @@ import ./point { center_of, first_pixel_from, subpixels }
 import ./spans { Vertex, signed_area }
 
 // Pixels are painted this many at a time, as one vector.
-pub const lanes = 8
+pub const lanes = 16
 
 pub type Lanes = [u32; lanes]
 
@@ -36,24 +36,33 @@ pub type Sampling = smooth | nearest
 
 // Returns the paint at several positions on the bitmap, which are in 256ths of a texel.
 pub inline fn Texture.sample(self, sampling: Sampling, us: Lanes, vs: Lanes) -> Lanes {
-  var paint = [u32(0); lanes]
-  match sampling {
-    :nearest => for k in 0..lanes { paint[k] = @texels[@index(us[k] +% 256, vs[k] +% 256)] }
-    :smooth => for k in 0..lanes {
-      // The border adds a texel, and measuring from the texels' centers takes half of one away.
-      (x, y) = (us[k] +% 128, vs[k] +% 128)
-      above = @index(x, y)
-      below = above +% @stride
-      upper = mixed(@texels[above], @texels[above +% 1], x & 255)
-      lower = mixed(@texels[below], @texels[below +% 1], x & 255)
-      paint[k] = mixed(upper, lower, y & 255)
-    }
-  }
+  // The border adds a texel, and measuring from the texels' centers takes half of one away.
+  shift: u32 = if sampling is :nearest { 256 } else { 128 }
+  var xs = us, ys = vs, indexes = us
+  for k in 0..lanes { (xs[k], ys[k]) = (us[k] +% shift, vs[k] +% shift) }
+  for k in 0..lanes { indexes[k] = (ys[k] >> 8) *% @stride +% (xs[k] >> 8) }
 
-  paint
+  first = @gather(indexes, 0)
+  if sampling is :nearest { return first }
+
+  upper = mixed_lanes(first, @gather(indexes, 1), xs)
+  lower = mixed_lanes(@gather(indexes, @stride), @gather(indexes, @stride + 1), xs)
+  mixed_lanes(upper, lower, ys)
 }
 
-inline fn Texture.index(self, x: u32, y: u32) -> u32 { (y >> 8) *% @stride +% (x >> 8) }
+inline fn Texture.gather(self, indexes: Lanes, offset: u32) -> Lanes {
+  texels = @texels[offset..]
+  var found = indexes
+  for k in 0..lanes { found[k] = texels[indexes[k]] }
+  found
+}
+
+// Mixes by the fractional part of each position.
+inline fn mixed_lanes(a: Lanes, b: Lanes, positions: Lanes) -> Lanes {
+  var mix = a
+  for k in 0..lanes { mix[k] = mixed(a[k], b[k], positions[k] & 255) }
+  mix
+}
 
 // One texture coordinate, as it changes across a triangle. Far outside a thin triangle it may not
 // fit in 64 bits, so the sums wrap, and are right again at each pixel that's inside.
