@@ -1,0 +1,85 @@
+// Draws the largest inputs that the limits allow, which are too slow for an unoptimized test.
+
+import cutout { Bitmap, Color, Joint, Mesh, Part, Pin, Point, Rig, Style }
+
+const side = 16_384
+const red = Color { red: 255, green: 0, blue: 0 }
+
+fn main() {
+  timed("the largest sprite has no cracks or doubled pixels", warped_glass)
+  timed("the largest painting comes out as it went in", largest_painting)
+  timed("the most parts are told apart", most_parts)
+  timed("a wide pen leaves a wide joint clear", wide_joint)
+}
+
+fn timed<E>(name: Str, holds: fn() -> Bool fails E) fails E {
+  start = Clock.monotonic()
+  if not holds() { panic("not so: {name}") }
+  Console.print("{name} ({Clock.monotonic() - start})")
+}
+
+fn block(size: Int, color: Color, cells: Int = 1) -> Part {
+  bitmap = Bitmap.painted(size, size, (_, _) => color)
+  Part { mesh: Mesh.grid(bitmap, cells, cells), bitmap }
+}
+
+fn corner(part: Int) -> Pin { Pin { part, at: Point(0.0, 0.0) } }
+
+fn warped_glass() -> Bool {
+  rig = Rig([block(64, Color { ..red, alpha: 100 }, 64)], corner(0))
+  var pose = rig.rest_pose()
+  for edit point in pose.vertices[0] {
+    (x, y) = (point.x(), point.y())
+    shake = if 0.0 < x < 64.0 and 0.0 < y < 64.0 { 40.0 } else { 0.0 }
+    point = Point(x * 256.0 + shake * (x * y).sin(), y * 256.0 + shake * (x * y).cos())
+  }
+
+  image = cutout.draw(rig, pose, Style { line_width: 0 }).image
+  image.width == side
+    and image.height == side
+    and (side * side).all_below(i => image.rgba.load_le32(4 * i) == 0x6400_00ff)
+}
+
+fn largest_painting() -> Bool {
+  bitmap = Bitmap.painted(side, side, (x, y) => Color {
+    red: u8.wrap(x),
+    green: u8.wrap(y),
+    blue: u8.wrap((x >> 8) + (y >> 6)),
+  })
+
+  parts = [Part { mesh: Mesh.grid(bitmap), bitmap }]
+  rig = Rig(parts, corner(0))
+  cutout.draw(rig, rig.rest_pose(), Style { line_width: 0 }).image == parts[0].bitmap
+}
+
+// The parts are tiles of 4 by 4 pixels, in rows of 256. Each is joined to the one before.
+fn most_parts() -> Bool {
+  count = 65_535
+  joints = List.filled_by(count - 1, i => Joint { center: corner(i + 1), other: i, radius: 9.0 })
+  rig = Rig(List.filled(count, block(4, red)), corner(0), joints)
+  var pose = rig.rest_pose()
+  for i, edit points in pose.vertices {
+    points = points.map(p => p.moved(i % 256 * 4, i / 256 * 4))
+  }
+
+  sprite = cutout.draw(rig, pose, Style { line_width: 1 })
+  count.all_below(i => {
+    (x, y) = (1 + i % 256 * 4, 1 + i / 256 * 4)
+    has_tile_below = i + 256 < count
+    sprite.part_at(x, y) == i
+      and sprite.image.get(x + 3, y + 1) == red
+      and (sprite.image.get(x + 1, y + 3) != red) == has_tile_below
+  })
+}
+
+fn wide_joint() -> Bool {
+  rig = Rig([block(4000, red), block(2000, red)], corner(0), [
+    Joint { center: corner(1), other: 0, radius: 4000.0 },
+  ])
+  var pose = rig.rest_pose()
+  pose.vertices[1] = pose.vertices[1].map(p => p.moved(1000, 1000))
+  style = Style { line_width: 100 }
+  joined = cutout.draw(rig, pose, style).image
+  pose.order = [0]
+  joined == cutout.draw(rig, pose, style).image
+}
