@@ -99,12 +99,23 @@ inline fn has_line(
   for y in max(row - pen.radius, 0)..min(row + pen.radius + 1, canvas.height) {
     reach = pen.reach[(y - row).abs()]
     under_pen = canvas.layer_row(y)[max(column - reach, 0)..min(column + reach + 1, canvas.width)]
+    if not has_between(under_pen, own, nearest) { continue }
     for layer in under_pen {
       if own < layer < nearest and not joins.has(own, layer, column, row) { return true }
     }
   }
 
   false
+}
+
+// It has no early exit, so that it's vectorized. That matters under a wide pen.
+inline fn has_between(layers: [Layer], low: Layer, high: Layer) -> Bool {
+  var found: u16 = 0
+  for layer in layers {
+    found |= if (low < layer) & (layer < high) { 1 } else { 0 }
+  }
+
+  found != 0
 }
 
 // Sets `nearest` to the largest layer under the pen, for each pixel of a row.
