@@ -29,6 +29,32 @@ test "every pixel and the foot are as the plain renderer has them" (seed: u32) {
   expect sprite.foot.moved(sprite.left, sprite.top) == model.position(scene, scene.foot)
 }
 
+test "they agree on rows that are several vectors long" (seed: u32) {
+  scene = any_scene(seed).stretched(7, 1)
+  expect dots(scene.draw()) == model.dots(scene)
+}
+
+// Texture coordinates change fastest across these, and are likeliest to leave the bitmap.
+test "slivers as long as a sprite can be are drawn, and move with the pose" (seed: u32) {
+  var rng = random.new(seed), scene = any_scene(seed)
+  is_upright = rng.chance(0.5)
+  length = (16_384 - 2 * scene.style.line_width) * 256
+  for edit points in scene.pose.vertices {
+    for edit point in points {
+      along = [0, 128, length, rng.below(length)][rng.below(4)]
+      across = 127 + rng.below(3)
+      point = if is_upright {
+        Point { subpixel_x: across, subpixel_y: along }
+      } else {
+        Point { subpixel_x: along, subpixel_y: across }
+      }
+    }
+  }
+
+  moved = Scene { ..scene, pose: scene.pose.moved(-4_000_000_000, 4_000_000_000) }
+  expect moved.draw().image == scene.draw().image
+}
+
 test "something shows on each side of the crop" (seed: u32) {
   sprite = any_scene(seed).draw()
   places = dots(sprite).keys()

@@ -81,3 +81,14 @@ fn any_placement(edit rng: Rng, mesh: Mesh, step: Int) -> List<Point> {
     ).round_down(step),
   })
 }
+
+// Returns the scene with its pose that many times as wide and as tall.
+pub fn Scene.stretched(self, across: Int, down: Int) -> Scene {
+  var scene = self
+  for edit points in scene.pose.vertices {
+    points =
+      points.map(p => Point { subpixel_x: p.subpixel_x * across, subpixel_y: p.subpixel_y * down })
+  }
+
+  scene
+}
