@@ -11,15 +11,16 @@ import ./src/rig
 import ./src/sprite
 import ./src/texture
 
+// Pictures and positions
 pub type Side = point.Side
-
 pub type Coordinate = point.Coordinate
-
 pub type Point = point.Point
 pub type OutOfRange = point.OutOfRange
 pub type Color = bitmap.Color
 pub type Bitmap = bitmap.Bitmap
 pub type BadBitmap = bitmap.BadBitmap
+
+// A character
 pub type Mesh = mesh.Mesh
 pub type Part = rig.Part
 pub type SolidAlpha = canvas.SolidAlpha
@@ -27,6 +28,8 @@ pub type Pin = rig.Pin
 pub type Joint = rig.Joint
 pub type Rig = rig.Rig
 pub type BadRig = rig.BadRig
+
+// Drawing it
 pub type Pose = rig.Pose
 pub type Style = render.Style
 pub type Sampling = texture.Sampling

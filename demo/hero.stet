@@ -152,10 +152,15 @@ pub fn pose(rig: Rig, stance: Stance, zoom: F64) -> Pose {
 
 // Returns where the skeleton takes a spot on a part's painting.
 fn carried(limb: Limb, spot: Spot, stance: Stance) -> Spot {
-  Bone { parent, socket, pivot, .. } = bone(limb)
-  angle = (stance.angles.first_where(entry => entry.0 == limb)?.1 else 0.0).to_radians()
-  (x, y) = (spot.0 - pivot.0, spot.1 - pivot.1)
-  on_parent =
-    (socket.0 + x * angle.cos() - y * angle.sin(), socket.1 + x * angle.sin() + y * angle.cos())
-  if parent is some(next) { carried(next, on_parent, stance) } else { on_parent }
+  var place = spot, next: Limb? = limb
+  while next is some(current) {
+    Bone { parent, socket, pivot, .. } = bone(current)
+    angle = (stance.angles.first_where(entry => entry.0 == current)?.1 else 0.0).to_radians()
+    (x, y) = (place.0 - pivot.0, place.1 - pivot.1)
+    place =
+      (socket.0 + x * angle.cos() - y * angle.sin(), socket.1 + x * angle.sin() + y * angle.cos())
+    next = parent
+  }
+
+  place
 }

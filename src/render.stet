@@ -48,8 +48,7 @@ pub fn draw(rig: Rig, pose: Pose, style: Style) -> Sprite fails BadPose {
   if not is_magnitude(pose.joint_scale) { fail :bad_joint_scale }
   layers = layer_of_each_part(rig, pose)
   foot = rig.foot.position(pose)
-  area = canvas_area(rig, pose, style.line_width)
-    else return sprite.empty(foot) catch _ { fail :foot_too_far }
+  area = canvas_area(rig, pose, style.line_width) else return sprite.empty(foot)
   (width, height) = (area.right - area.left, area.bottom - area.top)
   if width > max_side or height > max_side { fail :too_large }
 

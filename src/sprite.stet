@@ -51,30 +51,20 @@ internal simd fn crop(take canvas: Canvas, left: Int, top: Int, foot: Point, ord
     panic("the area is within the canvas")
   }
 
-  placed(image, left + area.left, top + area.top, foot, layers, order)
+  (x, y) = (left + area.left, top + area.top)
+  Sprite { image, left: x, top: y, foot: foot.moved(-x, -y), layers, order: copy order }
 }
 
-internal fn empty(foot: Point) -> Sprite fails OutOfRange {
-  image = Bitmap(0, 0, []) catch _ { panic("a bitmap can be empty") }
-  placed(
-    image,
-    foot.subpixel_x.floor_div(subpixels),
-    foot.subpixel_y.floor_div(subpixels),
-    foot,
-    [],
-    [],
-  )
-}
-
-fn placed(
-  take image: Bitmap,
-  left: Int,
-  top: Int,
-  foot: Point,
-  take layers: List<Layer>,
-  order: [Int],
-) -> Sprite {
-  Sprite { image, left, top, foot: foot.moved(-left, -top), layers, order: copy order }
+internal fn empty(foot: Point) -> Sprite {
+  (x, y) = (foot.subpixel_x, foot.subpixel_y)
+  Sprite {
+    image: Bitmap(0, 0, []) catch _ { panic("a bitmap can be empty") },
+    left: x.floor_div(subpixels),
+    top: y.floor_div(subpixels),
+    foot: Point { subpixel_x: x.floor_mod(subpixels), subpixel_y: y.floor_mod(subpixels) },
+    layers: [],
+    order: [],
+  }
 }
 
 // Undoes the premultiplication, and skips the blocks that have only clear and opaque pixels. Any
@@ -92,7 +82,7 @@ inline fn visible_area(canvas: Canvas) -> Area? {
   for row in 0..canvas.height {
     colors = canvas.colors[row * canvas.width..(row + 1) * canvas.width]
     first = colors.find_where(color => color != clear) else continue
-    last = colors.find_last_where(color => color != clear) else first
+    last = colors.find_last_where(color => color != clear) else panic("there is a first")
     area = Area {
       left: min(area.left, first),
       top: min(area.top, row),
