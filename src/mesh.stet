@@ -1,7 +1,7 @@
 // The triangles that a painting is cut into, and the points that they carry when they're posed.
 
 import ./bitmap { Bitmap }
-import ./point { Coordinate, Point, subpixels }
+import ./point { Coordinate, Point, max_side, subpixels }
 import ./spans { Vertex, signed_area }
 
 // The vertices are positions on the part's bitmap, and a triangle is three indexes into them, in
@@ -31,8 +31,11 @@ pub fn Mesh.grid(bitmap: Bitmap, columns: Int = 1, rows: Int = 1) -> Mesh {
   mesh
 }
 
+// Twice the area of a triangle that fits on a bitmap.
+pub type Weight = Int where 0 <= it <= max_side * subpixels * max_side * subpixels
+
 // A point on a mesh, as a weighted mean of three vertices.
-pub data Anchor { vertices: [Int; 3], weights: [Int; 3] }
+pub data Anchor { vertices: [Int; 3], weights: [Weight; 3] }
 
 // Finds a point in the first triangle that has it, inside or on an edge.
 pub fn Anchor.find(point: Vertex, vertices: [Vertex], triangles: [[Int; 3]]) -> Anchor? {
@@ -46,7 +49,7 @@ pub fn Anchor.find(point: Vertex, vertices: [Vertex], triangles: [[Int; 3]]) -> 
     ]
 
     if direction != 0 and weights.all(weight => weight >= 0) {
-      return Anchor { vertices: triangle, weights }
+      return Anchor { vertices: triangle, weights: [weights[0], weights[1], weights[2]] }
     }
   }
 
@@ -63,10 +66,26 @@ pub fn Anchor.position(self, posed: [Point]) -> Point {
 }
 
 // It's measured from the least value, so that the rounding doesn't depend on where 0 is.
-fn weighted_mean(weights: [Int; 3], values: [Coordinate; 3]) -> Coordinate {
+fn weighted_mean(weights: [Weight; 3], values: [Coordinate; 3]) -> Coordinate {
+  require weights[0] + weights[1] + weights[2] > 0
+
   least = min(values[0], min(values[1], values[2]))
   total = i128(weights[0] + weights[1] + weights[2])
-  var sum = total / 2
-  for i in 0..3 { sum += i128(weights[i]) * i128(values[i] - least) }
-  least + Int(sum / total)
+  sum = i128(weights[0]) * i128(values[0] - least)
+    + i128(weights[1]) * i128(values[1] - least)
+    + i128(weights[2]) * i128(values[2] - least)
+  least + Int((sum + total / 2) / total)
+}
+
+// When a mesh is moved, its foot and its joints move by exactly as much.
+pub proof fn mean_moves_with_its_values(
+  weights: [Weight; 3],
+  before: [Coordinate; 3],
+  after: [Coordinate; 3],
+  distance: Int,
+) {
+  require weights[0] + weights[1] + weights[2] > 0
+  require every i in 0..3 { after[i] == before[i] + distance }
+
+  claim weighted_mean(weights, after) == weighted_mean(weights, before) + distance
 }
