@@ -14,3 +14,15 @@
 5. Moving a pose by whole pixels moves the sprite by as much, and changes nothing else.
 6. The crop loses no paint or ink and leaves no empty border, and the foot stays on its spot of the painting.
 7. A rig or a pose that can't be drawn is refused with the reason, and never crashes the caller.
+
+## Other rules
+- A line lies outside the nearer part, on whatever is behind it. Parts that only come within a line's width of each other get one too. Lines have hard edges.
+- A joint only removes the line between its own two parts, on pixels whose centers are in or on its circle. A third part that's there needs a joint of its own.
+- Ink goes over paint that's too faint to be solid, and under the figure's outermost solid pixels. So a translucent part's outline looks a pixel wider.
+- A pixel whose center is exactly on a mesh edge belongs to the triangle on its right, or below it if the edge is level.
+- Rule 1 needs triangles to share whole edges. A vertex partway along another triangle's edge isn't refused, and can open a crack.
+- Mirrored triangles are drawn, and ones with no area aren't.
+- A mesh's vertices have to be on its bitmap, and a pin has to be on its mesh.
+- Blending is done in 8 bits, premultiplied and without gamma. So a faint pixel's color may be rounded, and a clear one's is 0.
+- The foot follows its part even when that's hidden, and may be outside the sprite. A pose that shows nothing is a 0 by 0 sprite at the foot.
+- The size limit applies to the box around the triangles that are drawn, with the line's width on each side, and not to the cropped sprite.
