@@ -73,12 +73,12 @@ fn most_parts() -> Bool {
 }
 
 fn wide_joint() -> Bool {
-  rig = Rig([block(4000, red), block(2000, red)], corner(0), [
-    Joint { center: corner(1), other: 0, radius: 4000.0 },
+  rig = Rig([block(2000, red), block(1000, red)], corner(0), [
+    Joint { center: corner(1), other: 0, radius: 2000.0 },
   ])
   var pose = rig.rest_pose()
-  pose.vertices[1] = pose.vertices[1].map(p => p.moved(1000, 1000))
-  style = Style { line_width: 100 }
+  pose.vertices[1] = pose.vertices[1].map(p => p.moved(500, 500))
+  style = Style { line_width: 50 }
   joined = cutout.draw(rig, pose, style).image
   pose.order = [0]
   joined == cutout.draw(rig, pose, style).image
