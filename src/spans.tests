@@ -1,4 +1,3 @@
-import arrays
 import random
 
 const side = 12
@@ -34,11 +33,12 @@ fn any_offset(edit rng: random.Rng, step: Int, pixels: Int) -> Offset {
 test "a triangle covers the pixels whose centers are inside it" (seed: u32) {
   var rng = random.new(seed)
   for step in [1, 64, 128, 384] {
-    corners = arrays.map([0; 3], _ => Vertex {
+    points = List.filled_by(3, _ => Vertex {
       x: any_offset(edit rng, step, side),
       y: any_offset(edit rng, step, side),
     })
 
+    corners = [points[0], points[1], points[2]]
     expected = List.filled_by(side * side, i => Int(is_inside(corners, i % side, i / side)))
     expect coverage([corners]) == expected
   }

@@ -1,7 +1,6 @@
 // A slow, plain renderer to compare the package with. It works out each pixel by itself, in the
 // pose's own coordinates and with exact fractions, and calls none of the package's drawing code.
 
-import arrays
 import cutout { Bitmap, Color, Pin, Point, Sampling }
 import ./scenes { Scene }
 
@@ -11,7 +10,7 @@ pub data Dot { color: Color, part: Int? }
 type Place = (Int, Int)
 
 // Red, green, blue and alpha, premultiplied.
-type Paint = [Int; 4]
+type Paint = List<Int>
 
 pub fn dots(scene: Scene) -> Map<Place, Dot> {
   var paints = Map<Place, Paint>(), owners = Map<Place, Int>()
@@ -23,7 +22,7 @@ pub fn dots(scene: Scene) -> Map<Place, Dot> {
       for place in places_around(corners) {
         if not covers(corners, center(place)) { continue }
         paint = sample(scene.style.sampling, part.bitmap, source, weights(corners, center(place)))
-        paints[place] = blend(paint, paints.get(place) else [0; 4])
+        paints[place] = blend(paint, paints.get(place) else [0, 0, 0, 0])
         if paint[3] >= part.solid_alpha { owners[place] = index }
       }
     }
@@ -31,7 +30,7 @@ pub fn dots(scene: Scene) -> Map<Place, Dot> {
 
   inked = inked_places(scene, owners)
   for place in inked {
-    paints[place] = blend(to_paint(scene.style.ink), paints.get(place) else [0; 4])
+    paints[place] = blend(to_paint(scene.style.ink), paints.get(place) else [0, 0, 0, 0])
   }
 
   for (x, y), _ in owners {
@@ -160,7 +159,7 @@ fn sample(sampling: Sampling, bitmap: Bitmap, source: [Point], shares: [Int]) ->
 }
 
 fn between(a: Paint, b: Paint, share: Int) -> Paint {
-  arrays.map([0, 1, 2, 3], i => a[i] + rounded((b[i] - a[i]) * share, 256))
+  List.filled_by(4, i => a[i] + rounded((b[i] - a[i]) * share, 256))
 }
 
 fn texel(bitmap: Bitmap, x: Int, y: Int) -> Paint {
@@ -174,17 +173,14 @@ fn rounded(numerator: Int, denominator: Int) -> Int {
 }
 
 fn to_paint(color: Color) -> Paint {
-  arrays.map(
-    [color.red, color.green, color.blue, 255],
-    level => rounded(Int(level) * color.alpha, 255),
-  )
+  [color.red, color.green, color.blue, 255].map(level => rounded(Int(level) * color.alpha, 255))
 }
 
 fn to_color(paint: Paint) -> Color {
-  [red, green, blue, _] = arrays.map(paint, level => u8(rounded(level * 255, paint[3])))
-  Color { red, green, blue, alpha: u8(paint[3]) }
+  levels = paint.map(level => u8(rounded(level * 255, paint[3])))
+  Color { red: levels[0], green: levels[1], blue: levels[2], alpha: u8(paint[3]) }
 }
 
 fn blend(front: Paint, back: Paint) -> Paint {
-  arrays.map([0, 1, 2, 3], i => front[i] + rounded(back[i] * (255 - front[3]), 255))
+  List.filled_by(4, i => front[i] + rounded(back[i] * (255 - front[3]), 255))
 }
