@@ -90,7 +90,7 @@ pub fn position(scene: Scene, pin: Pin) -> Point {
   mesh = scene.parts[pin.part].mesh
   for triangle in mesh.triangles {
     shares = weights(triangle.map(i => mesh.vertices[i]), pin.at)
-    if shares.any(share => share < 0) { continue }
+    if shares.sum() == 0 or shares.any(share => share < 0) { continue }
     (x, y) = weighted_sum(triangle.map(i => scene.pose.vertices[pin.part][i]), shares)
     return Point { subpixel_x: rounded(x, shares.sum()), subpixel_y: rounded(y, shares.sum()) }
   }

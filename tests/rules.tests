@@ -1,7 +1,9 @@
 // The rules in NOTES.md, tried on random figures.
 
-import cutout { Color, Mesh, Point, Rig, Sprite, Style, draw }
+import cutout { Color, Mesh, Point, Pose, Rig, Sprite, Style, draw }
 import random
+import ./cuts { hand_cut }
+import ./heroes { any_hero }
 import ./model { Dot }
 import ./scenes { Scene, any_scene }
 import ./shapes { block, pin }
@@ -22,11 +24,49 @@ fn dots(sprite: Sprite) -> Map<(Int, Int), Dot> {
   shown
 }
 
-test "every pixel and the foot are as the plain renderer has them" (seed: u32) {
-  scene = any_scene(seed)
+fn expect_as_modeled(scene: Scene) {
   sprite = scene.draw()
   expect dots(sprite) == model.dots(scene)
   expect sprite.foot.moved(sprite.left, sprite.top) == model.position(scene, scene.foot)
+}
+
+test "every pixel and the foot are as the plain renderer has them" (seed: u32) {
+  expect_as_modeled(any_scene(seed))
+}
+
+test "they agree on a dozen hand-cut limbs, with several at each joint" (seed: u32) {
+  set_time_limit(120s)
+  expect_as_modeled(any_hero(seed, 20, [1, 2, 3]))
+}
+
+test "they agree on large paintings" (seed: u32) {
+  set_time_limit(120s)
+  expect_as_modeled(any_hero(seed, 100, [0, 1, 2]))
+}
+
+test "they agree on lines that are wider than a limb, or than a vector" (seed: u32) {
+  set_time_limit(120s)
+  expect_as_modeled(any_hero(seed, 9, [6, 7, 9, 12, 17, 34]))
+}
+
+// The tests above would pass with less to show, if the limbs drifted apart or the joints missed.
+test "most heroes' joints hide some lines, and leave others" {
+  telling = List.filled_by(50, i => i).count(seed => {
+    hero = any_hero(u32(seed), 20, [2])
+    loose = Scene { ..hero, joints: [] }
+    fused = Scene { ..hero, pose: Pose { ..hero.pose, joint_scale: 1000.0 } }
+    hero.draw() != loose.draw() and hero.draw() != fused.draw()
+  })
+
+  expect telling > 25
+}
+
+test "a vertex that no triangle uses can be anywhere" (seed: u32, right: i32, down: i32) {
+  scene = any_scene(seed)
+  var strayed = copy scene
+  strayed.parts[0].mesh.vertices.push(Point(0.0, 0.0))
+  strayed.pose.vertices[0].push(Point(0.0, 0.0).moved(right, down))
+  expect strayed.draw() == scene.draw()
 }
 
 test "they agree on rows that are several vectors long" (seed: u32) {
@@ -55,8 +95,12 @@ test "slivers as long as a sprite can be are drawn, and move with the pose" (see
   expect moved.draw().image == scene.draw().image
 }
 
+fn scene_or_hero(seed: u32) -> Scene {
+  if each(true, false) { any_scene(seed) } else { any_hero(seed, 20, [0, 1, 2, 7]) }
+}
+
 test "something shows on each side of the crop" (seed: u32) {
-  sprite = any_scene(seed).draw()
+  sprite = scene_or_hero(seed).draw()
   places = dots(sprite).keys()
   xs = places.map(place => place.0 - sprite.left)
   ys = places.map(place => place.1 - sprite.top)
@@ -65,7 +109,7 @@ test "something shows on each side of the crop" (seed: u32) {
 }
 
 test "moving a pose by whole pixels only moves the sprite" (seed: u32, right: i32, down: i32) {
-  scene = any_scene(seed)
+  scene = scene_or_hero(seed)
   before = scene.draw()
   after = Scene { ..scene, pose: scene.pose.moved(right, down) }.draw()
   expect (after.left, after.top) == (before.left + right, before.top + down)
@@ -74,7 +118,7 @@ test "moving a pose by whole pixels only moves the sprite" (seed: u32, right: i3
 }
 
 test "solid paint never touches the background without ink between them" (seed: u32) {
-  var scene = any_scene(seed)
+  var scene = scene_or_hero(seed)
   scene.style = Style {
     ..scene.style,
     ink: shapes.green,
@@ -108,4 +152,12 @@ test "a warped sheet of glass is the same all over" (seed: u32) {
   }
 
   expect draw(rig, pose).image == sheet.bitmap
+}
+
+test "a hand-cut sheet of glass is the same all over" (seed: u32) {
+  var rng = random.new(seed)
+  var sheet = block(rng.between(1, 40), rng.between(1, 40), Color { ..shapes.red, alpha: 100 })
+  sheet.mesh = hand_cut(edit rng, sheet.bitmap, 0, 1 << rng.below(9))
+  rig = Rig([sheet], pin(0, 0.0, 0.0))
+  expect draw(rig, rig.rest_pose()).image == sheet.bitmap
 }

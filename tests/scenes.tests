@@ -28,9 +28,9 @@ pub fn any_scene(seed: u32) -> Scene {
   Scene { foot: any_pin(edit rng, parts), parts, joints, pose, style }
 }
 
-fn pick<T: Copy>(edit rng: Rng, choices: [T]) -> T { choices[rng.below(choices.size)] }
+pub fn pick<T: Copy>(edit rng: Rng, choices: [T]) -> T { choices[rng.below(choices.size)] }
 
-fn any_color(edit rng: Rng, solid_share: F64) -> Color {
+pub fn any_color(edit rng: Rng, solid_share: F64) -> Color {
   [red, green, blue, alpha] = rng.bytes(4) else panic("there are four")
   Color {
     red,
