@@ -3,7 +3,7 @@
 import cpu/simd
 import ./pixel { Pixel, alpha_of, clear, over }
 import ./point { Side }
-import ./spans { Vertex, each_span, signed_area }
+import ./spans { Spans, Vertex, signed_area }
 import ./texture { Lanes, Ramp, Sampling, Texture, lanes }
 
 // Parts are numbered in the order they're painted, from 1, so that a nearer one has a larger
@@ -38,7 +38,9 @@ pub simd fn Canvas.paint(edit self, brush: Brush, source: [Vertex; 3], corners: 
 
   u = Ramp(corners, [source[0].x, source[1].x, source[2].x])
   v = Ramp(corners, [source[0].y, source[1].y, source[2].y])
-  each_span(corners, (row, from, to) => {
+  var spans = Spans(corners) else return
+  for row in spans.row..spans.end_row {
+    (from, to) = spans.next()
     for column in from..to by lanes {
       count = u32(min(to - column, lanes))
       paint = brush.texture.sample(
@@ -49,7 +51,7 @@ pub simd fn Canvas.paint(edit self, brush: Brush, source: [Vertex; 3], corners: 
       at = row * @width + column
       lay(paint, count, brush, edit @colors[at..at + lanes], edit @layers[at..at + lanes])
     }
-  })
+  }
 }
 
 // Blends the first `count` lanes into the buffers, and writes the others back as they were.

@@ -64,4 +64,4 @@ pub fn first_pixel_from(coordinate: Coordinate) -> Int {
 }
 
 // Returns the coordinate of the centers of a row or a column of pixels.
-pub fn center_of(pixel: Int) -> Int { pixel * subpixels + subpixels / 2 }
+pub fn center_of(pixel: Coordinate) -> Int { pixel * subpixels + subpixels / 2 }

@@ -2,6 +2,14 @@ import random
 
 const side = 12
 
+fn each_span(corners: [Vertex; 3], visit: fn(Int, Int, Int)) {
+  var spans = Spans(corners) else return
+  for row in spans.row..spans.end_row {
+    (from, to) = spans.next()
+    visit(row, from, to)
+  }
+}
+
 // Returns how many times each pixel of a small canvas is covered.
 fn coverage(triangles: [[Vertex; 3]]) -> List<Int> {
   var counts = List.filled(side * side, 0)

@@ -1,0 +1,69 @@
+// Why the pixels between two edges are the ones that a triangle covers.
+
+part of spans
+
+// Whether these are the corners, from the highest to the lowest.
+spec fn is_sorting(corners: [Vertex; 3], top: Vertex, middle: Vertex, bottom: Vertex) -> Bool {
+  spec (a, b, c) = (corners[0], corners[1], corners[2])
+  top.y <= middle.y <= bottom.y
+    and ((top == a and ((middle == b and bottom == c) or (middle == c and bottom == b)))
+      or (top == b and ((middle == a and bottom == c) or (middle == c and bottom == a)))
+      or (top == c and ((middle == a and bottom == b) or (middle == b and bottom == a))))
+}
+
+// Whether an edge that runs downward crosses a row, at or before a pixel's center.
+spec fn is_past(top: Vertex, bottom: Vertex, column: Int, row: Int) -> Bool {
+  top.y <= row * subpixels + subpixels / 2 < bottom.y and area_to(top, bottom, column, row) <= 0
+}
+
+proof fn column_divides_row(edge: Edge, top: Vertex, bottom: Vertex, column: Int, row: Int) {
+  claim if edge.follows(top, bottom, row) {
+    (edge.column <= column) == (area_to(top, bottom, column, row) <= 0)
+  }
+}
+
+proof fn column_is_on_canvas(edge: Edge, top: Vertex, bottom: Vertex, row: Int) {
+  claim if edge.follows(top, bottom, row) and top.y <= row * subpixels + subpixels / 2 < bottom.y {
+    0 <= edge.column <= max_side
+  }
+}
+
+proof fn sides_are_opposite(a: Vertex, b: Vertex, column: Int, row: Int) {
+  claim area_to(a, b, column, row) == -area_to(b, a, column, row)
+  claim side_of(a, b, column, row) == -side_of(b, a, column, row)
+}
+
+proof fn covers_between_edges(
+  corners: [Vertex; 3],
+  top: Vertex,
+  middle: Vertex,
+  bottom: Vertex,
+  column: Int,
+  row: Int,
+) {
+  require is_sorting(corners, top, middle, bottom)
+
+  claim covers(corners, column, row)
+    == (is_past(top, bottom, column, row)
+      != (is_past(top, middle, column, row) or is_past(middle, bottom, column, row)))
+
+  sides_are_opposite(top, middle, column, row)
+  sides_are_opposite(middle, bottom, column, row)
+  sides_are_opposite(top, bottom, column, row)
+  sorted_covers(top, middle, bottom, column, row)
+}
+
+proof fn sorted_covers(top: Vertex, middle: Vertex, bottom: Vertex, column: Int, row: Int) {
+  require top.y <= middle.y <= bottom.y
+
+  claim (side_of(top, middle, column, row) != 0
+      and side_of(top, middle, column, row) == side_of(middle, bottom, column, row)
+      and side_of(top, middle, column, row) == -side_of(top, bottom, column, row))
+    == (is_past(top, bottom, column, row)
+      != (is_past(top, middle, column, row) or is_past(middle, bottom, column, row)))
+
+  spec y = row * subpixels + subpixels / 2
+  prove area_to(middle, bottom, column, row) * (top.y - y)
+      + area_to(top, middle, column, row) * (bottom.y - y)
+    == area_to(top, bottom, column, row) * (middle.y - y)
+}
