@@ -4,7 +4,7 @@
 // its right, or below it if the edge is level. So where two triangles share an edge, each pixel
 // along it is in just one of them.
 
-part proofs/spans
+part seams, proofs/spans
 
 must not panic
 

@@ -67,3 +67,13 @@ proof fn sorted_covers(top: Vertex, middle: Vertex, bottom: Vertex, column: Int,
       + area_to(top, middle, column, row) * (bottom.y - y)
     == area_to(top, bottom, column, row) * (middle.y - y)
 }
+
+// A covered pixel is on the same side of each edge as the opposite corner is.
+pub proof fn covered_side(corners: [Vertex; 3], column: Int, row: Int) {
+  spec (a, b, c) = (corners[0], corners[1], corners[2])
+  claim area_to(a, b, column, row) + area_to(b, c, column, row) + area_to(c, a, column, row)
+    == signed_area(a, b, c)
+  claim if covers(corners, column, row) {
+    side_of(a, b, column, row) == signed_area(a, b, c).sign()
+  }
+}
