@@ -1,6 +1,6 @@
 // Draws a hero in three poses, and saves them side by side as hero.png.
 
-import cutout { Bitmap, Color, Sprite, Style }
+import cutout { Bitmap, Color, Coordinate, Sprite, Style }
 import io
 import ./hero
 import ./png_file
@@ -23,7 +23,7 @@ fn main() {
 
 // Stands the sprites in a row, with their feet on one line.
 fn line_up(sprites: [Sprite]) -> Bitmap {
-  ground = gap + (sprites.map(foot_row).max() else 0)
+  ground: Coordinate = gap + (sprites.map(foot_row).max() else 0)
   var width = gap, height = ground, lefts = List<Int>()
   for sprite in sprites {
     lefts.push(width)
@@ -42,9 +42,7 @@ fn line_up(sprites: [Sprite]) -> Bitmap {
   })
 }
 
-fn foot_row(sprite: Sprite) -> Int {
-  sprite.foot.y().round().to_int() else panic("a foot is in range")
-}
+fn foot_row(sprite: Sprite) -> Coordinate { (sprite.foot.subpixel_y + 128).floor_div(256) }
 
 fn on_paper(color: Color) -> Color {
   Color {

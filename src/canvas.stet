@@ -33,6 +33,8 @@ pub data Brush { texture: read Texture, sampling: Sampling, layer: Layer, solid_
 
 // Paints the triangle `source` of the brush's texture onto the triangle `corners` of the canvas.
 pub simd fn Canvas.paint(edit self, brush: Brush, source: [Vertex; 3], corners: [Vertex; 3]) {
+  proved require every corner in source { brush.texture.has(corner.x, corner.y) }
+
   simd.enable_gathers()
   if signed_area(corners[0], corners[1], corners[2]) == 0 { return }
 
@@ -40,6 +42,8 @@ pub simd fn Canvas.paint(edit self, brush: Brush, source: [Vertex; 3], corners: 
   v = Ramp(corners, [source[0].y, source[1].y, source[2].y])
   var spans = Spans(corners) else return
   for row in spans.row..spans.end_row {
+    invariant spans.row == row and spans.corners == corners
+
     (from, to) = spans.next()
     for column in from..to by lanes {
       count = u32(min(to - column, lanes))

@@ -33,12 +33,13 @@ pub type Rig {
 }
 
 // A Part that has been checked.
-internal data Piece {
-  texture: Texture,
-  vertices: List<Vertex>,
-  triangles: List<[Int; 3]>,
-  solid_alpha: SolidAlpha,
+internal type Piece {
+  internal readonly texture: Texture,
+  internal readonly vertices: List<Vertex>,
+  internal readonly triangles: List<[Int; 3]>,
+  internal readonly solid_alpha: SolidAlpha,
 }
+  claim every vertex in @vertices { @texture.has(vertex.x, vertex.y) }
 
 // A Pin that has been found on its mesh.
 internal data Mount { part: Int, anchor: Anchor }

@@ -1,9 +1,13 @@
 // A part's painting, ready to be stepped across triangles.
 
+part proofs/texture
+
+must not panic
+
 import ./bitmap { Bitmap }
 import ./pixel { Pixel, mixed, premultiplied }
-import ./point { center_of, first_pixel_from, subpixels }
-import ./spans { Vertex, signed_area }
+import ./point { Side, center_of, first_pixel_from, max_side, subpixels }
+import ./spans { Offset, Vertex, area_to, covered_side, covers, covers_within_box, signed_area }
 
 // Pixels are painted this many at a time, as one vector.
 pub const lanes = 16
@@ -11,20 +15,36 @@ pub const lanes = 16
 pub type Lanes = [u32; lanes]
 
 // The edge texels are repeated in a border, so a sample on the bitmap's very edge needs no clamp.
-pub type Texture { stride: u32, texels: List<Pixel> }
+pub type Texture {
+  pub readonly width: Side,
+  pub readonly height: Side,
+  stride: u32,
+  texels: List<Pixel>,
+}
+  claim @stride == @width + 2 and @texels.size == (@width + 2) * (@height + 2)
 
 pub fn Texture.new(bitmap: Bitmap) -> Texture {
   require bitmap.width > 0, bitmap.height > 0
+  claim result.width == bitmap.width and result.height == bitmap.height
 
   var texels = List<Pixel>()
-  for y in -1..=bitmap.height {
-    for x in -1..=bitmap.width {
+  for y in -1..bitmap.height + 1 {
+    invariant texels.size == (y + 1) * (bitmap.width + 2)
+
+    for x in -1..bitmap.width + 1 {
+      invariant texels.size == (y + 1) * (bitmap.width + 2) + x + 1
+
       color = bitmap.get(x.clamp(0, bitmap.width - 1), y.clamp(0, bitmap.height - 1))
       texels.push(premultiplied(color else panic("the position was clamped to the bitmap")))
     }
   }
 
-  Texture { stride: u32(bitmap.width + 2), texels }
+  Texture { width: bitmap.width, height: bitmap.height, stride: u32(bitmap.width + 2), texels }
+}
+
+// Whether a position, in 256ths of a texel, is on the bitmap or its edge.
+pub spec fn Texture.has(self, u: Int, v: Int) -> Bool {
+  0 <= u <= @width * subpixels and 0 <= v <= @height * subpixels
 }
 
 // Texture coordinates count texels, with this many bits after the point.
@@ -34,13 +54,40 @@ const fraction_bits = 48
 // that the position is in, and suits pixel art.
 pub type Sampling = smooth | nearest
 
+// The paint at one position on the bitmap.
+pub spec fn Texture.paint_at(self, sampling: Sampling, u: Int, v: Int) -> Pixel {
+  opaque
+
+  if sampling is :nearest { return @texel(u / 256 + 1, v / 256 + 1) }
+
+  spec (x, y) = ((u + 128) / 256, (v + 128) / 256)
+  spec (right, down) = (u32((u + 128).floor_mod(256)), u32((v + 128).floor_mod(256)))
+  spec upper = mixed(@texel(x, y), @texel(x + 1, y), right)
+  spec lower = mixed(@texel(x, y + 1), @texel(x + 1, y + 1), right)
+  mixed(upper, lower, down)
+}
+
+// x and y count the border.
+spec fn Texture.texel(self, x: Int, y: Int) -> Pixel { @texels.get(y * @stride + x) else 0 }
+
 // Returns the paint at several positions on the bitmap, which are in 256ths of a texel.
 pub inline fn Texture.sample(self, sampling: Sampling, us: Lanes, vs: Lanes) -> Lanes {
+  proved require every k in 0..lanes { @has(us[k], vs[k]) }
+  claim every k in 0..lanes { result[k] == @paint_at(sampling, us[k], vs[k]) }
+
   // The border adds a texel, and measuring from the texels' centers takes half of one away.
   shift: u32 = if sampling is :nearest { 256 } else { 128 }
   var xs = us, ys = vs, indexes = us
   for k in 0..lanes { (xs[k], ys[k]) = (us[k] +% shift, vs[k] +% shift) }
   for k in 0..lanes { indexes[k] = (ys[k] >> 8) *% @stride +% (xs[k] >> 8) }
+  prove every k in 0..lanes {
+    xs[k] == us[k] + shift
+      and ys[k] == vs[k] + shift
+      and indexes[k] == (ys[k] / 256) * @stride + xs[k] / 256
+      and indexes[k] + (if sampling is :nearest { 0 } else { @stride + 1 }) < @texels.size
+  } by {
+    index_is_in_texture(self, xs[k], ys[k])
+  }
 
   first = @gather(indexes, 0)
   if sampling is :nearest { return first }
@@ -51,6 +98,9 @@ pub inline fn Texture.sample(self, sampling: Sampling, us: Lanes, vs: Lanes) -> 
 }
 
 inline fn Texture.gather(self, indexes: Lanes, offset: u32) -> Lanes {
+  proved require every k in 0..lanes { indexes[k] + offset < @texels.size }
+  claim every k in 0..lanes { result[k] == @texels[indexes[k] + offset] }
+
   texels = @texels[offset..]
   var found = indexes
   for k in 0..lanes { found[k] = texels[indexes[k]] }
@@ -59,6 +109,8 @@ inline fn Texture.gather(self, indexes: Lanes, offset: u32) -> Lanes {
 
 // Mixes by the fractional part of each position.
 inline fn mixed_lanes(a: Lanes, b: Lanes, positions: Lanes) -> Lanes {
+  claim every k in 0..lanes { result[k] == mixed(a[k], b[k], positions[k] % 256) }
+
   var mix = a
   for k in 0..lanes { mix[k] = mixed(a[k], b[k], positions[k] & 255) }
   mix
@@ -72,8 +124,16 @@ pub data Ramp { origin: u64, per_column: u64, per_row: u64 }
 //
 // Every term is rounded up, and is stepped only right and down. So a coordinate is never too small,
 // and one that's exactly on the boundary of a texel stays there. It's too large by under 2^-32.
-pub fn Ramp.new(corners: [Vertex; 3], values: [Int; 3]) -> Ramp {
+pub fn Ramp.new(corners: [Vertex; 3], values: [Offset; 3]) -> Ramp {
   require signed_area(corners[0], corners[1], corners[2]) != 0
+
+  claim every column: Int {
+    every row: Int {
+      if covers(corners, column, row) {
+        is_carried(result.at(column, row), corners, values, column, row)
+      }
+    }
+  }
 
   [a, b, c] = corners
   area = signed_area(a, b, c)
@@ -90,23 +150,82 @@ pub fn Ramp.new(corners: [Vertex; 3], values: [Int; 3]) -> Ramp {
   per_column = in_texels(across * subpixels, area.abs())
   per_row = in_texels(down * subpixels, area.abs())
   origin = in_texels(at_top_left, area.abs()) -% per_column *% u64(left) -% per_row *% u64(top)
-  Ramp { origin, per_column, per_row }
+  ramp = Ramp { origin, per_column, per_row }
+
+  spec plane = plane_through(corners, values)
+  prove plane.left == left and plane.top == top and plane.start == at_top_left
+  prove plane.across == across * subpixels and plane.down == down * subpixels
+  prove ramp.is_rounded_from(plane, area.abs())
+  proof rounded_ramp_is_right(ramp, corners, values)
+
+  ramp
+}
+
+// Whether a coordinate is the one that a triangle carries to a pixel's center, rounded down to a
+// subpixel. One that's within 2^-24 of the next subpixel may go up to it. It's never past all three
+// corners' values, so it's on the bitmap.
+pub spec fn is_carried(
+  value: Int,
+  corners: [Vertex; 3],
+  values: [Offset; 3],
+  column: Int,
+  row: Int,
+) -> Bool {
+  is_close(
+    value,
+    carried_times_area(corners, values, column, row),
+    signed_area(corners[0], corners[1], corners[2]).abs(),
+  ) and 0 <= value <= max(values[0], max(values[1], values[2]))
+}
+
+spec fn is_close(value: Int, numerator: Int, denominator: Int) -> Bool {
+  numerator < (value + 1) * denominator
+    and (value * denominator - numerator) * (1 << 24) < denominator
+}
+
+// Each corner counts for as much as the area between the pixel's center and the opposite edge.
+spec fn carried_times_area(
+  corners: [Vertex; 3],
+  values: [Offset; 3],
+  column: Int,
+  row: Int,
+) -> Int {
+  spec (a, b, c) = (corners[0], corners[1], corners[2])
+  spec sum = values[0] * area_to(b, c, column, row)
+    + values[1] * area_to(c, a, column, row)
+    + values[2] * area_to(a, b, column, row)
+  if signed_area(a, b, c) > 0 { sum } else { -sum }
 }
 
 // Converts a fraction of subpixels to a texture coordinate, rounding up.
 fn in_texels(numerator: i128, denominator: Int) -> u64 {
+  require denominator > 0, -(1 << 80) <= numerator <= 1 << 80
+  claim result == wrapped(rounded_up(numerator, denominator))
+
   scaled = numerator * ((1 << fraction_bits) / subpixels)
   dividend = if scaled > 0 { scaled + i128(denominator - 1) } else { scaled }
   u64.wrap(dividend / i128(denominator))
 }
 
-// Returns the coordinate, in 256ths of a texel, at the centers of `count` pixels along a row. The
-// lanes past those get 0, since they may be outside the triangle, and so outside the texture.
-pub inline fn Ramp.along(self, column: Int, row: Int, count: u32) -> Lanes {
+// The coordinate, in 256ths of a texel, at a pixel's center.
+pub spec fn Ramp.at(self, column: Int, row: Int) -> Int {
+  wrapped(@origin + @per_column * column + @per_row * row) / (1 << (fraction_bits - 8))
+}
+
+spec fn wrapped(number: Int) -> Int { number.floor_mod(1 << 64) }
+
+// Returns the coordinates of `count` pixels along a row. The lanes past those get 0, since they may
+// be outside the triangle, and so outside the texture.
+pub inline fn Ramp.along(self, column: Side, row: Side, count: u32) -> Lanes {
+  claim every k in 0..lanes {
+    result[k] == if k < count { @at(column + k, row) } else { 0 }
+  }
+
   start = @origin +% @per_column *% u64.wrap(column) +% @per_row *% u64.wrap(row)
   var values = [u32(0); lanes]
   for k in 0..lanes {
     value = u32((start +% @per_column *% u64(k)) >> (fraction_bits - 8))
+    prove value == @at(column + k, row)
     values[k] = if u32(k) < count { value } else { 0 }
   }
 

@@ -77,3 +77,23 @@ pub proof fn covered_side(corners: [Vertex; 3], column: Int, row: Int) {
     side_of(a, b, column, row) == signed_area(a, b, c).sign()
   }
 }
+
+// A covered pixel's center is in the box around the corners, and isn't on its right or bottom side.
+pub proof fn covers_within_box(corners: [Vertex; 3], column: Int, row: Int) {
+  require covers(corners, column, row)
+
+  spec (a, b, c) = (corners[0], corners[1], corners[2])
+  claim min(a.x, min(b.x, c.x)) <= column * subpixels + subpixels / 2 < max(a.x, max(b.x, c.x))
+  claim min(a.y, min(b.y, c.y)) <= row * subpixels + subpixels / 2 < max(a.y, max(b.y, c.y))
+
+  crossings_add_up(a, b, c, column, row)
+  crossing_is_between(a, b, column, row)
+  crossing_is_between(b, c, column, row)
+  crossing_is_between(c, a, column, row)
+}
+
+proof fn crossing_is_between(a: Vertex, b: Vertex, column: Int, row: Int) {
+  spec (x, y) = (column * subpixels + subpixels / 2, row * subpixels + subpixels / 2)
+  claim if x < min(a.x, b.x) { crossing(a, b, column, row) == 0 }
+  claim if x >= max(a.x, b.x) { crossing(a, b, column, row) == Int(a.y > y) - Int(b.y > y) }
+}
