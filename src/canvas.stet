@@ -1,9 +1,11 @@
 // The color buffer and the part-number buffer that a pose is painted into.
 
+must not panic
+
 import cpu/simd
 import ./pixel { Pixel, alpha_of, clear, over }
-import ./point { Side }
-import ./spans { Spans, Vertex, signed_area }
+import ./point { Side, subpixels }
+import ./spans { Spans, Vertex, covered_side, covers, covers_within_box, signed_area }
 import ./texture { Lanes, Ramp, Sampling, Texture, lanes }
 
 // Parts are numbered in the order they're painted, from 1, so that a nearer one has a larger
@@ -17,13 +19,38 @@ pub const block = 32
 
 // Each buffer has spare room at its end, so that a block can start at any pixel.
 pub data Canvas { width: Side, height: Side, colors: List<Pixel>, layers: List<Layer> }
+  where colors.size == width * height + block and layers.size == colors.size
+
+pub spec fn Canvas.has(self, x: Int, y: Int) -> Bool { 0 <= x < @width and 0 <= y < @height }
+
+// Outside the canvas, all is clear background.
+pub spec fn Canvas.color_at(self, x: Int, y: Int) -> Pixel {
+  if @has(x, y) { @colors.get(y * @width + x) else clear } else { clear }
+}
+
+pub spec fn Canvas.layer_at(self, x: Int, y: Int) -> Layer {
+  if @has(x, y) { @layers.get(y * @width + x) else background } else { background }
+}
 
 pub fn Canvas.new(width: Side, height: Side) -> Canvas {
+  claim result.width == width and result.height == height
+  claim every x: Int {
+    every y: Int {
+      result.color_at(x, y) == clear and result.layer_at(x, y) == background
+    }
+  }
+
   size = width * height + block
   Canvas { width, height, colors: List.filled(size, clear), layers: List.filled(size, background) }
 }
 
-pub fn Canvas.layer_row(self, row: Int) -> [Layer] { @layers[row * @width..][..@width] }
+pub fn Canvas.layer_row(self, row: Int) -> [Layer] {
+  require 0 <= row < @height
+  claim result.size == @width
+  claim every x in 0..@width { result[x] == @layer_at(x, row) }
+
+  @layers[row * @width..][..@width]
+}
 
 // It's never 0, since clear paint mustn't claim a pixel.
 pub type SolidAlpha = u8 where it > 0
@@ -31,36 +58,215 @@ pub type SolidAlpha = u8 where it > 0
 // A pixel is given the layer's number if the paint there has at least `solid_alpha`.
 pub data Brush { texture: read Texture, sampling: Sampling, layer: Layer, solid_alpha: SolidAlpha }
 
+// The paint that the triangle `corners` shows at a pixel, which is clear if it doesn't cover that.
+pub spec fn Brush.paint_at(
+  self,
+  source: [Vertex; 3],
+  corners: [Vertex; 3],
+  x: Int,
+  y: Int,
+) -> Pixel {
+  opaque
+
+  if signed_area(corners[0], corners[1], corners[2]) == 0 or not covers(corners, x, y) {
+    return clear
+  }
+
+  spec u = Ramp(corners, [source[0].x, source[1].x, source[2].x])
+  spec v = Ramp(corners, [source[0].y, source[1].y, source[2].y])
+  @texture.paint_at(@sampling, u.at(x, y), v.at(x, y))
+}
+
+// Whether some paint has been blended into a pixel, just once.
+pub spec fn Canvas.has_gained(
+  self,
+  before: Canvas,
+  brush: Brush,
+  paint: Pixel,
+  x: Int,
+  y: Int,
+) -> Bool {
+  @color_at(x, y) == over(paint, before.color_at(x, y))
+    and @layer_at(x, y)
+      == if alpha_of(paint) >= brush.solid_alpha { brush.layer } else { before.layer_at(x, y) }
+}
+
+pub spec fn Canvas.matches_at(self, other: Canvas, x: Int, y: Int) -> Bool {
+  @color_at(x, y) == other.color_at(x, y) and @layer_at(x, y) == other.layer_at(x, y)
+}
+
 // Paints the triangle `source` of the brush's texture onto the triangle `corners` of the canvas.
 pub simd fn Canvas.paint(edit self, brush: Brush, source: [Vertex; 3], corners: [Vertex; 3]) {
   proved require every corner in source { brush.texture.has(corner.x, corner.y) }
+  require every corner in corners {
+    corner.x <= @width * subpixels and corner.y <= @height * subpixels
+  }
+
+  claim @width == old @width and @height == old @height
+
+  // Each pixel that the triangle covers is blended once, and no other is touched.
+  claim every x: Int {
+    every y: Int {
+      if covers(corners, x, y) {
+        @has_gained(old self, brush, brush.paint_at(source, corners, x, y), x, y)
+      } else {
+        @matches_at(old self, x, y)
+      }
+    }
+  }
 
   simd.enable_gathers()
+  prove every x: Int {
+    every y: Int {
+      if covers(corners, x, y) {
+        @has(x, y) and signed_area(corners[0], corners[1], corners[2]) != 0
+      }
+    }
+  } by {
+    covers_within_box(corners, x, y)
+    covered_side(corners, x, y)
+  }
+
   if signed_area(corners[0], corners[1], corners[2]) == 0 { return }
 
   u = Ramp(corners, [source[0].x, source[1].x, source[2].x])
   v = Ramp(corners, [source[0].y, source[1].y, source[2].y])
+  prove every x: Int {
+    every y: Int {
+      if covers(corners, x, y) {
+        brush.texture.has(u.at(x, y), v.at(x, y))
+          and brush.paint_at(source, corners, x, y)
+            == brush.texture.paint_at(brush.sampling, u.at(x, y), v.at(x, y))
+      }
+    }
+  }
+
   var spans = Spans(corners) else return
   for row in spans.row..spans.end_row {
     invariant spans.row == row and spans.corners == corners
+    invariant every x: Int {
+      every y: Int {
+        if y < row and covers(corners, x, y) {
+          @has_gained(old self, brush, brush.paint_at(source, corners, x, y), x, y)
+        } else {
+          @matches_at(old self, x, y)
+        }
+      }
+    }
 
     (from, to) = spans.next()
-    for column in from..to by lanes {
-      count = u32(min(to - column, lanes))
-      paint = brush.texture.sample(
-        brush.sampling,
-        u.along(column, row, count),
-        v.along(column, row, count),
-      )
-      at = row * @width + column
-      lay(paint, count, brush, edit @colors[at..at + lanes], edit @layers[at..at + lanes])
+    prove from == to or (covers(corners, from, row) and covers(corners, to - 1, row))
+    if from < to { @paint_span(brush, u, v, row, from, to) }
+  }
+}
+
+inline fn Canvas.paint_span(
+  edit self,
+  brush: Brush,
+  u: Ramp,
+  v: Ramp,
+  row: Side,
+  from: Side,
+  to: Side,
+) {
+  proved require row < @height, from < to <= @width
+  proved require every x in from..to { brush.texture.has(u.at(x, row), v.at(x, row)) }
+
+  claim @width == old @width and @height == old @height
+  claim every x: Int {
+    every y: Int {
+      if y == row and from <= x < to {
+        @has_gained(
+          old self,
+          brush,
+          brush.texture.paint_at(brush.sampling, u.at(x, y), v.at(x, y)),
+          x,
+          y,
+        )
+      } else {
+        @matches_at(old self, x, y)
+      }
     }
+  }
+
+  var column = from
+  while column < to {
+    invariant from <= column
+    invariant every x: Int {
+      every y: Int {
+        if y == row and from <= x < min(column, to) {
+          @has_gained(
+            old self,
+            brush,
+            brush.texture.paint_at(brush.sampling, u.at(x, y), v.at(x, y)),
+            x,
+            y,
+          )
+        } else {
+          @matches_at(old self, x, y)
+        }
+      }
+    }
+
+    count = u32(min(to - column, lanes))
+    paint =
+      brush.texture.sample(brush.sampling, u.along(column, row, count), v.along(column, row, count))
+    @paint_block(brush, paint, count, column, row)
+    column += lanes
+  }
+}
+
+inline fn Canvas.paint_block(
+  edit self,
+  brush: Brush,
+  paint: Lanes,
+  count: u32,
+  column: Side,
+  row: Side,
+) {
+  proved require row < @height, column + count <= @width, count <= lanes
+
+  claim @width == old @width and @height == old @height
+  claim every x: Int {
+    every y: Int {
+      if y == row and column <= x < column + count {
+        @has_gained(old self, brush, paint[x - column], x, y)
+      } else {
+        @matches_at(old self, x, y)
+      }
+    }
+  } by {
+    places_are_apart(@width, x, y, column, row, count)
+  }
+
+  at = row * @width + column
+  lay(paint, count, brush, edit @colors[at..at + lanes], edit @layers[at..at + lanes])
+}
+
+// A run of pixels on one row has no place in the buffers in common with any other pixel.
+pub proof fn places_are_apart(width: Int, x: Int, y: Int, column: Int, row: Int, count: Int) {
+  claim if 0 <= x < width and 0 <= column and column + count <= width {
+    (0 <= y * width + x - (row * width + column) < count)
+      == (y == row and column <= x < column + count)
   }
 }
 
 // Blends the first `count` lanes into the buffers, and writes the others back as they were.
 inline fn lay(paint: Lanes, count: u32, brush: Brush, edit colors: [Pixel], edit layers: [Layer]) {
   require colors.size == lanes, layers.size == lanes
+
+  claim every k in 0..lanes {
+    colors[k] == if k < count { over(paint[k], (old colors)[k]) } else { (old colors)[k] }
+  }
+
+  claim every k in 0..lanes {
+    layers[k]
+      == if k < count and alpha_of(paint[k]) >= brush.solid_alpha {
+        brush.layer
+      } else {
+        (old layers)[k]
+      }
+  }
 
   var kept = paint
   for k in 0..lanes {
