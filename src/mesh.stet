@@ -1,5 +1,7 @@
 // The triangles that a painting is cut into, and the points that they carry when they're posed.
 
+must not panic
+
 import ./bitmap { Bitmap }
 import ./point { Coordinate, Point, max_side, subpixels }
 import ./spans { Vertex, signed_area }
@@ -8,9 +10,12 @@ import ./spans { Vertex, signed_area }
 // either direction. Triangles that meet should share whole edges, or a pose could pull them apart.
 pub data Mesh { vertices: List<Point>, triangles: List<[Int; 3]> }
 
+// No grid that fits in memory comes near this, which keeps its arithmetic within 64 bits.
+const max_cells = 1 << 40
+
 // Covers a bitmap with equal cells, of two triangles each. The vertices go row by row from the top.
 pub fn Mesh.grid(bitmap: Bitmap, columns: Int = 1, rows: Int = 1) -> Mesh {
-  require columns > 0, rows > 0
+  require 0 < columns <= max_cells, 0 < rows <= max_cells
 
   var mesh = Mesh { vertices: [], triangles: [] }
   for row in 0..=rows {
@@ -35,29 +40,94 @@ pub fn Mesh.grid(bitmap: Bitmap, columns: Int = 1, rows: Int = 1) -> Mesh {
 pub type Weight = Int where 0 <= it <= max_side * subpixels * max_side * subpixels
 
 // A point on a mesh, as a weighted mean of three vertices.
-pub data Anchor { vertices: [Int; 3], weights: [Weight; 3] }
+pub type Anchor { pub readonly vertices: [Int; 3], pub readonly weights: [Weight; 3] }
+  claim @weights[0] + @weights[1] + @weights[2] > 0
+
+// Whether a triangle's indexes are all those of vertices.
+pub spec fn is_triangle(triangle: [Int; 3], vertex_count: Int) -> Bool {
+  every k in 0..3 { 0 <= triangle[k] < vertex_count }
+}
+
+// Whether a coordinate is the weighted mean of three others, to the nearest subpixel.
+spec fn is_mean(mean: Int, weights: [Weight; 3], a: Int, b: Int, c: Int) -> Bool {
+  spec total = weights[0] + weights[1] + weights[2]
+  -total < 2 * (mean * total - (weights[0] * a + weights[1] * b + weights[2] * c)) <= total
+    and min(a, min(b, c)) <= mean <= max(a, max(b, c))
+}
+
+// Whether this stands for the point (x, y), when the mesh's vertices are where they are on the
+// bitmap.
+pub spec fn Anchor.marks(self, x: Int, y: Int, vertices: [Vertex]) -> Bool {
+  if not is_triangle(@vertices, vertices.size) { return false }
+
+  spec (a, b, c) = (vertices[@vertices[0]], vertices[@vertices[1]], vertices[@vertices[2]])
+  spec total = @weights[0] + @weights[1] + @weights[2]
+  x * total == @weights[0] * a.x + @weights[1] * b.x + @weights[2] * c.x
+    and y * total == @weights[0] * a.y + @weights[1] * b.y + @weights[2] * c.y
+}
+
+// Whether this is at a point, when the mesh's vertices are at `posed`.
+pub spec fn Anchor.is_at(self, point: Point, posed: [Point]) -> Bool {
+  if not is_triangle(@vertices, posed.size) { return false }
+
+  spec (a, b, c) = (posed[@vertices[0]], posed[@vertices[1]], posed[@vertices[2]])
+  is_mean(point.subpixel_x, @weights, a.subpixel_x, b.subpixel_x, c.subpixel_x)
+    and is_mean(point.subpixel_y, @weights, a.subpixel_y, b.subpixel_y, c.subpixel_y)
+}
 
 // Finds a point in the first triangle that has it, inside or on an edge.
 pub fn Anchor.find(point: Vertex, vertices: [Vertex], triangles: [[Int; 3]]) -> Anchor? {
+  proved require every triangle in triangles { is_triangle(triangle, vertices.size) }
+  claim if result is some(anchor) {
+    triangles.has(anchor.vertices) and anchor.marks(point.x, point.y, vertices)
+  }
+
   for triangle in triangles {
     (a, b, c) = (vertices[triangle[0]], vertices[triangle[1]], vertices[triangle[2]])
-    direction = signed_area(a, b, c).sign()
-    weights = [
-      signed_area(point, b, c) * direction,
-      signed_area(a, point, c) * direction,
-      signed_area(a, b, point) * direction,
-    ]
-
-    if direction != 0 and weights.all(weight => weight >= 0) {
-      return Anchor { vertices: triangle, weights: [weights[0], weights[1], weights[2]] }
-    }
+    if weights_at(point, a, b, c) is some(weights) { return Anchor { vertices: triangle, weights } }
   }
 
   none
 }
 
+// Returns none if the point is outside the triangle, or that has no area.
+fn weights_at(point: Vertex, a: Vertex, b: Vertex, c: Vertex) -> [Weight; 3]? {
+  claim if result is some(weights) {
+    spec total = weights[0] + weights[1] + weights[2]
+    total > 0
+      and point.x * total == weights[0] * a.x + weights[1] * b.x + weights[2] * c.x
+      and point.y * total == weights[0] * a.y + weights[1] * b.y + weights[2] * c.y
+  } by {
+    cases signed_area(a, b, c) > 0
+  }
+
+  direction = signed_area(a, b, c).sign()
+  first = signed_area(point, b, c) * direction
+  second = signed_area(a, point, c) * direction
+  third = signed_area(a, b, point) * direction
+  if direction == 0 or first < 0 or second < 0 or third < 0 { return none }
+
+  proof area_is_bounded(point, b, c)
+  proof area_is_bounded(a, point, c)
+  proof area_is_bounded(a, b, point)
+  [first, second, third]
+}
+
+proof fn area_is_bounded(a: Vertex, b: Vertex, c: Vertex) {
+  spec side = max_side * subpixels
+  claim signed_area(a, b, c).abs() <= side * side
+
+  prove signed_area(a, b, c) == a.x * (b.y - c.y) + b.x * (c.y - a.y) + c.x * (a.y - b.y)
+  prove side * min(b.y - c.y, 0) <= a.x * (b.y - c.y) <= side * max(b.y - c.y, 0)
+  prove side * min(c.y - a.y, 0) <= b.x * (c.y - a.y) <= side * max(c.y - a.y, 0)
+  prove side * min(a.y - b.y, 0) <= c.x * (a.y - b.y) <= side * max(a.y - b.y, 0)
+}
+
 // Returns where the point is when the mesh's vertices are at `posed`.
 pub fn Anchor.position(self, posed: [Point]) -> Point {
+  proved require is_triangle(@vertices, posed.size)
+  claim @is_at(result, posed)
+
   (a, b, c) = (posed[@vertices[0]], posed[@vertices[1]], posed[@vertices[2]])
   Point {
     subpixel_x: weighted_mean(@weights, [a.subpixel_x, b.subpixel_x, c.subpixel_x]),
@@ -68,12 +138,17 @@ pub fn Anchor.position(self, posed: [Point]) -> Point {
 // It's measured from the least value, so that the rounding doesn't depend on where 0 is.
 fn weighted_mean(weights: [Weight; 3], values: [Coordinate; 3]) -> Coordinate {
   require weights[0] + weights[1] + weights[2] > 0
+  claim is_mean(result, weights, values[0], values[1], values[2])
 
   least = min(values[0], min(values[1], values[2]))
   total = i128(weights[0] + weights[1] + weights[2])
   sum = i128(weights[0]) * i128(values[0] - least)
     + i128(weights[1]) * i128(values[1] - least)
     + i128(weights[2]) * i128(values[2] - least)
+
+  spec spread = max(values[0], max(values[1], values[2])) - least
+  prove 0 <= sum <= total * spread
+  prove 0 <= (sum + total / 2) / total <= spread
   least + Int((sum + total / 2) / total)
 }
 

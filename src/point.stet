@@ -48,6 +48,11 @@ pub fn Point.moved(self, right: Int, down: Int) -> Point fails OutOfRange {
   Point { subpixel_x: shifted(@subpixel_x, right), subpixel_y: shifted(@subpixel_y, down) }
 }
 
+pub spec fn Point.is_moved(self, from: Point, right: Int, down: Int) -> Bool {
+  @subpixel_x == from.subpixel_x + right * subpixels
+    and @subpixel_y == from.subpixel_y + down * subpixels
+}
+
 spec fn is_in_range(coordinate: Int) -> Bool { -max_coordinate <= coordinate <= max_coordinate }
 
 fn shifted(coordinate: Coordinate, pixels: Int) -> Coordinate {

@@ -82,6 +82,8 @@ pub fn draw(rig: Rig, pose: Pose, style: Style) -> Sprite fails BadPose {
 }
 
 fn check_vertices(rig: Rig, pose: Pose) fails BadPose {
+  claim succeeds == rig.fits(pose)
+
   if pose.vertices.size != rig.pieces.size { fail :wrong_part_count }
   for part, piece in rig.pieces {
     if pose.vertices[part].size != piece.vertices.size { fail :wrong_vertex_count(part) }
@@ -127,6 +129,8 @@ fn canvas_area(rig: Rig, pose: Pose, margin: Side) -> Area? {
 }
 
 fn posed_joins(rig: Rig, pose: Pose, layers: [Layer], area: Area) -> Joins {
+  proved require rig.fits(pose)
+
   var posed = Joins(pose.order.size)
   for joint in rig.joints {
     (a, b) = (layers[joint.center.part], layers[joint.other])

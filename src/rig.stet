@@ -1,8 +1,10 @@
 // A character's parts, checked once and prepared for drawing many poses.
 
+must not panic
+
 import ./bitmap { Bitmap }
 import ./canvas { SolidAlpha }
-import ./mesh { Anchor, Mesh }
+import ./mesh { Anchor, Mesh, is_triangle }
 import ./point { OutOfRange, Point, subpixels }
 import ./spans { Vertex }
 import ./texture { Texture }
@@ -27,10 +29,14 @@ pub data Joint { center: Pin, other: Int, radius: F64 }
 pub data Pose { vertices: List<List<Point>>, order: List<Int>, joint_scale: F64 = 1.0 }
 
 pub type Rig {
-  internal pieces: List<Piece>,
-  internal foot: Mount,
-  internal joints: List<MountedJoint>,
+  internal readonly pieces: List<Piece>,
+  internal readonly foot: Mount,
+  internal readonly joints: List<MountedJoint>,
 }
+  claim @pieces.size <= max_parts and @foot.is_on(@pieces)
+  claim every joint in @joints {
+    joint.center.is_on(@pieces) and 0 <= joint.other < @pieces.size
+  }
 
 // A Part that has been checked.
 internal type Piece {
@@ -40,11 +46,37 @@ internal type Piece {
   internal readonly solid_alpha: SolidAlpha,
 }
   claim every vertex in @vertices { @texture.has(vertex.x, vertex.y) }
+  claim every triangle in @triangles { is_triangle(triangle, @vertices.size) }
+
+internal spec fn Piece.is_from(self, part: Part) -> Bool {
+  @triangles == part.mesh.triangles
+    and @solid_alpha == part.solid_alpha
+    and @vertices.size == part.mesh.vertices.size
+    and every i, point in part.mesh.vertices {
+      @vertices[i].x == point.subpixel_x and @vertices[i].y == point.subpixel_y
+    }
+}
 
 // A Pin that has been found on its mesh.
 internal data Mount { part: Int, anchor: Anchor }
 
+internal spec fn Mount.is_on(self, pieces: [Piece]) -> Bool {
+  0 <= @part < pieces.size and pieces[@part].triangles.has(@anchor.vertices)
+}
+
+internal spec fn Mount.is_from(self, pin: Pin, pieces: [Piece]) -> Bool {
+  @part == pin.part
+    and @is_on(pieces)
+    and @anchor.marks(pin.at.subpixel_x, pin.at.subpixel_y, pieces[@part].vertices)
+}
+
 internal data MountedJoint { center: Mount, other: Int, radius: F64 }
+
+internal spec fn MountedJoint.is_from(self, joint: Joint, pieces: [Piece]) -> Bool {
+  @center.is_from(joint.center, pieces)
+    and @other == joint.other
+    and identical(@radius, joint.radius)
+}
 
 // Each number is the index of the part or the joint that's at fault.
 pub type BadRig =
@@ -73,6 +105,17 @@ BadRig is Shown {
 }
 
 pub fn Rig.new(parts: [Part], foot: Pin, joints: [Joint] = []) -> Rig fails BadRig {
+  // The rig has the meshes, the foot and the joints that it was given.
+  claim if succeeds {
+    result.pieces.size == parts.size and every i, part in parts { result.pieces[i].is_from(part) }
+  }
+
+  claim if succeeds { result.foot.is_from(foot, result.pieces) }
+  claim if succeeds {
+    result.joints.size == joints.size
+      and every i, joint in joints { result.joints[i].is_from(joint, result.pieces) }
+  }
+
   if parts.size > max_parts { fail :too_many_parts }
 
   pieces = List.filled_by(parts.size, i => prepare(parts[i], i))
@@ -84,6 +127,8 @@ pub fn Rig.new(parts: [Part], foot: Pin, joints: [Joint] = []) -> Rig fails BadR
 }
 
 fn prepare(part: Part, index: Int) -> Piece fails BadRig {
+  claim if succeeds { result.is_from(part) }
+
   if part.bitmap.width == 0 or part.bitmap.height == 0 { fail :empty_bitmap(index) }
 
   vertices = part.mesh.vertices.map(
@@ -111,6 +156,9 @@ fn on_bitmap(point: Point, bitmap: Bitmap) -> Vertex? {
 }
 
 fn mount(pin: Pin, parts: [Part], pieces: [Piece]) -> Mount? {
+  require parts.size == pieces.size
+  claim if result is some(found) { found.is_from(pin, pieces) }
+
   part = try parts.get(pin.part)
   piece = pieces[pin.part]
   Mount {
@@ -121,6 +169,11 @@ fn mount(pin: Pin, parts: [Part], pieces: [Piece]) -> Mount? {
 
 fn mount_joint(joint: Joint, index: Int, parts: [Part], pieces: [Piece]) -> MountedJoint
     fails BadRig {
+  require parts.size == pieces.size
+  claim if succeeds {
+    result.is_from(joint, pieces) and 0 <= result.other < pieces.size
+  }
+
   center = mount(joint.center, parts, pieces) else fail :joint_off_mesh(index)
   if not (0 <= joint.other < parts.size) or joint.other == center.part {
     fail :bad_joint_partner(index)
@@ -132,11 +185,24 @@ fn mount_joint(joint: Joint, index: Int, parts: [Part], pieces: [Piece]) -> Moun
 
 internal fn is_magnitude(number: F64) -> Bool { number.is_finite() and number >= 0.0 }
 
-internal fn Mount.position(self, pose: Pose) -> Point { @anchor.position(pose.vertices[@part]) }
+// Whether a pose says where each vertex of each part goes.
+internal spec fn Rig.fits(self, pose: Pose) -> Bool {
+  pose.vertices.size == @pieces.size
+    and every part, piece in @pieces { pose.vertices[part].size == piece.vertices.size }
+}
+
+internal fn Mount.position(self, pose: Pose) -> Point {
+  proved require 0 <= @part < pose.vertices.size
+  proved require is_triangle(@anchor.vertices, pose.vertices[@part].size)
+
+  @anchor.position(pose.vertices[@part])
+}
 
 // Returns a pose to start from. Each part lies as it does on its bitmap, with the first at the
 // back.
 pub fn Rig.rest_pose(self) -> Pose {
+  claim @fits(result)
+
   Pose {
     vertices: @pieces.map(piece => piece.vertices.map(v => Point {
       subpixel_x: v.x,
@@ -146,7 +212,20 @@ pub fn Rig.rest_pose(self) -> Pose {
   }
 }
 
+// Whether this is another pose, moved by whole pixels.
+pub spec fn Pose.is_moved(self, from: Pose, right: Int, down: Int) -> Bool {
+  @order == from.order
+    and identical(@joint_scale, from.joint_scale)
+    and @vertices.size == from.vertices.size
+    and every part, points in from.vertices {
+      @vertices[part].size == points.size
+        and every i, point in points { @vertices[part][i].is_moved(point, right, down) }
+    }
+}
+
 // Returns the pose moved by whole pixels.
 pub fn Pose.moved(self, right: Int, down: Int) -> Pose fails OutOfRange {
+  claim if succeeds { result.is_moved(self, right, down) }
+
   Pose { ..self, vertices: @vertices.map(points => points.map(point => point.moved(right, down))) }
 }
