@@ -3,7 +3,7 @@
 must not panic
 
 import cpu/simd
-import ./pixel { Pixel, alpha_of, clear, over }
+import ./pixel { Pixel, alpha_of, clear, is_premultiplied, over }
 import ./point { Side, subpixels }
 import ./spans { Spans, Vertex, covered_side, covers, covers_within_box, signed_area }
 import ./texture { Lanes, Ramp, Sampling, Texture, lanes }
@@ -67,6 +67,8 @@ pub spec fn Brush.paint_at(
   y: Int,
 ) -> Pixel {
   opaque
+
+  claim is_premultiplied(result)
 
   if signed_area(corners[0], corners[1], corners[2]) == 0 or not covers(corners, x, y) {
     return clear

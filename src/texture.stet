@@ -5,7 +5,7 @@ part proofs/texture
 must not panic
 
 import ./bitmap { Bitmap }
-import ./pixel { Pixel, mixed, premultiplied }
+import ./pixel { Pixel, is_premultiplied, mixed, mixing_stays_premultiplied, premultiplied }
 import ./point { Side, center_of, first_pixel_from, max_side, subpixels }
 import ./spans { Offset, Vertex, area_to, covered_side, covers, covers_within_box, signed_area }
 
@@ -22,6 +22,7 @@ pub type Texture {
   texels: List<Pixel>,
 }
   claim @stride == @width + 2 and @texels.size == (@width + 2) * (@height + 2)
+  claim every texel in @texels { is_premultiplied(texel) }
 
 pub fn Texture.new(bitmap: Bitmap) -> Texture {
   require bitmap.width > 0, bitmap.height > 0
@@ -30,9 +31,11 @@ pub fn Texture.new(bitmap: Bitmap) -> Texture {
   var texels = List<Pixel>()
   for y in -1..bitmap.height + 1 {
     invariant texels.size == (y + 1) * (bitmap.width + 2)
+    invariant every texel in texels { is_premultiplied(texel) }
 
     for x in -1..bitmap.width + 1 {
       invariant texels.size == (y + 1) * (bitmap.width + 2) + x + 1
+      invariant every texel in texels { is_premultiplied(texel) }
 
       color = bitmap.get(x.clamp(0, bitmap.width - 1), y.clamp(0, bitmap.height - 1))
       texels.push(premultiplied(color else panic("the position was clamped to the bitmap")))
@@ -58,17 +61,26 @@ pub type Sampling = smooth | nearest
 pub spec fn Texture.paint_at(self, sampling: Sampling, u: Int, v: Int) -> Pixel {
   opaque
 
+  claim is_premultiplied(result)
+
   if sampling is :nearest { return @texel(u / 256 + 1, v / 256 + 1) }
 
   spec (x, y) = ((u + 128) / 256, (v + 128) / 256)
   spec (right, down) = (u32((u + 128).floor_mod(256)), u32((v + 128).floor_mod(256)))
   spec upper = mixed(@texel(x, y), @texel(x + 1, y), right)
   spec lower = mixed(@texel(x, y + 1), @texel(x + 1, y + 1), right)
+  proof mixing_stays_premultiplied(@texel(x, y), @texel(x + 1, y), right)
+  proof mixing_stays_premultiplied(@texel(x, y + 1), @texel(x + 1, y + 1), right)
+  proof mixing_stays_premultiplied(upper, lower, down)
   mixed(upper, lower, down)
 }
 
 // x and y count the border.
-spec fn Texture.texel(self, x: Int, y: Int) -> Pixel { @texels.get(y * @stride + x) else 0 }
+spec fn Texture.texel(self, x: Int, y: Int) -> Pixel {
+  claim is_premultiplied(result)
+
+  @texels.get(y * @stride + x) else 0
+}
 
 // Returns the paint at several positions on the bitmap, which are in 256ths of a texel.
 pub inline fn Texture.sample(self, sampling: Sampling, us: Lanes, vs: Lanes) -> Lanes {
