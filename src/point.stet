@@ -9,6 +9,10 @@ pub const max_side = 16_384
 const max_coordinate = (1 << 32) * subpixels
 
 pub type Coordinate = Int where -max_coordinate <= it <= max_coordinate
+
+// The number of a row or a column of pixels. There's room for a margin around any Coordinate.
+pub type PixelCoordinate = Int where -(1 << 33) <= it <= 1 << 33
+
 pub type Side = Int where 0 <= it <= max_side
 
 // x runs right and y runs down. The pixel (0, 0) has its center at (0.5, 0.5).
@@ -69,4 +73,4 @@ pub fn first_pixel_from(coordinate: Coordinate) -> Int {
 }
 
 // Returns the coordinate of the centers of a row or a column of pixels.
-pub fn center_of(pixel: Coordinate) -> Int { pixel * subpixels + subpixels / 2 }
+pub fn center_of(pixel: PixelCoordinate) -> Int { pixel * subpixels + subpixels / 2 }

@@ -3,12 +3,12 @@
 import ./bitmap { Color }
 import ./canvas { Brush, Canvas, Layer, background }
 import ./ink { Pen }
-import ./joins { Joins, max_radius }
+import ./joins { Joins }
+import ./layout { Layout, are_layers_of, canvas_area }
 import ./pixel { premultiplied }
-import ./point { Point, Side, max_side, subpixels }
+import ./point { Side, max_side }
 import ./rig { Pose, Rig, is_magnitude }
-import ./spans { Vertex }
-import ./sprite { Area, Sprite }
+import ./sprite { Sprite }
 import ./texture { Sampling }
 
 // `line_width` is in pixels, and 0 draws no lines.
@@ -46,39 +46,48 @@ BadPose is Shown {
 pub fn draw(rig: Rig, pose: Pose, style: Style) -> Sprite fails BadPose {
   check_vertices(rig, pose)
   if not is_magnitude(pose.joint_scale) { fail :bad_joint_scale }
-  layers = layer_of_each_part(rig, pose)
+  layers = layer_of_each_part(rig, pose.order)
   foot = rig.foot.position(pose)
   area = canvas_area(rig, pose, style.line_width) else return sprite.empty(foot)
-  (width, height) = (area.right - area.left, area.bottom - area.top)
-  if width > max_side or height > max_side { fail :too_large }
+  if area.right - area.left > max_side or area.bottom - area.top > max_side { fail :too_large }
 
-  var canvas = Canvas(width, height)
-  for part in pose.order {
+  canvas = picture(rig, Layout(rig, pose, layers, area), style)
+  sprite.crop(canvas, area.left, area.top, foot, pose.order) catch _ { fail :foot_too_far }
+}
+
+fn picture(rig: Rig, layout: Layout, style: Style) -> Canvas {
+  var canvas = Canvas(layout.width, layout.height)
+  for position, part in layout.order {
     piece = rig.pieces[part]
-    posed = pose.vertices[part]
     brush = Brush {
       texture: piece.texture,
       sampling: style.sampling,
-      layer: layers[part],
+      layer: u16(position + 1),
       solid_alpha: piece.solid_alpha,
     }
 
-    for [a, b, c] in piece.triangles {
+    for t, [a, b, c] in piece.triangles {
       source = [piece.vertices[a], piece.vertices[b], piece.vertices[c]]
-      canvas.paint(brush, source, [
-        on_canvas(posed[a], area),
-        on_canvas(posed[b], area),
-        on_canvas(posed[c], area),
-      ])
+      canvas.paint(brush, source, layout.meshes[position][t])
     }
   }
 
   if style.line_width > 0 {
-    pen = Pen(premultiplied(style.ink), style.line_width)
-    ink.outline(edit canvas, pen, posed_joins(rig, pose, layers, area))
+    ink.outline(edit canvas, Pen(premultiplied(style.ink), style.line_width), joins_of(layout))
   }
 
-  sprite.crop(canvas, area.left, area.top, foot, pose.order) catch _ { fail :foot_too_far }
+  canvas
+}
+
+fn joins_of(layout: Layout) -> Joins {
+  var all = Joins(layout.order.size)
+  for found in layout.circles {
+    if found is some(circle) {
+      all.add(circle.layer, circle.other, circle.center, circle.radius)
+    }
+  }
+
+  all
 }
 
 fn check_vertices(rig: Rig, pose: Pose) fails BadPose {
@@ -90,61 +99,31 @@ fn check_vertices(rig: Rig, pose: Pose) fails BadPose {
   }
 }
 
-// A part that the pose leaves out gets `background`.
-fn layer_of_each_part(rig: Rig, pose: Pose) -> List<Layer> fails BadPose {
+// Whether an order has only the rig's parts, and none of them twice.
+spec fn is_order(order: [Int], rig: Rig) -> Bool {
+  rig.has_parts(order) and every j in 0..order.size {
+    every i in 0..j { order[i] != order[j] }
+  }
+}
+
+// A part that the order leaves out gets `background`.
+fn layer_of_each_part(rig: Rig, order: [Int]) -> List<Layer> fails BadPose {
+  claim succeeds == is_order(order, rig)
+  claim if succeeds {
+    are_layers_of(result, rig, order) and order.size <= rig.pieces.size
+  }
+
   var layers = List.filled(rig.pieces.size, background)
-  for position, part in pose.order {
-    edit layer = layers.get(part) else fail :no_such_part(part)
-    if layer != background { fail :repeated_part(part) }
-    layer = u16(position + 1)
+  for position, part in order {
+    invariant are_layers_of(layers, rig, order[..position])
+
+    // Each part is only given a layer once, so there are enough numbers.
+    invariant layers.count(layer => layer != background) == position
+
+    if not (0 <= part < layers.size) { fail :no_such_part(part) }
+    if layers[part] != background { fail :repeated_part(part) }
+    layers[part] = u16(position + 1)
   }
 
   layers
-}
-
-// Returns the pixels that hold every triangle to be drawn and a margin, or none if there are no
-// triangles.
-fn canvas_area(rig: Rig, pose: Pose, margin: Side) -> Area? {
-  var left = Int.max_value()
-  var top = Int.max_value()
-  var right = Int.min_value()
-  var bottom = Int.min_value()
-  for part in pose.order {
-    for triangle in rig.pieces[part].triangles {
-      for index in triangle {
-        point = pose.vertices[part][index]
-        (left, right) = (min(left, point.subpixel_x), max(right, point.subpixel_x))
-        (top, bottom) = (min(top, point.subpixel_y), max(bottom, point.subpixel_y))
-      }
-    }
-  }
-
-  if left > right { return none }
-  Area {
-    left: left.floor_div(subpixels) - margin,
-    top: top.floor_div(subpixels) - margin,
-    right: right.ceil_div(subpixels) + margin,
-    bottom: bottom.ceil_div(subpixels) + margin,
-  }
-}
-
-fn posed_joins(rig: Rig, pose: Pose, layers: [Layer], area: Area) -> Joins {
-  proved require rig.fits(pose)
-
-  var posed = Joins(pose.order.size)
-  for joint in rig.joints {
-    (a, b) = (layers[joint.center.part], layers[joint.other])
-    if a == background or b == background { continue }
-
-    radius =
-      (joint.radius * pose.joint_scale * F64(subpixels)).round().to_int_clamped(0, max_radius)
-    posed.add(a, b, on_canvas(joint.center.position(pose), area), radius)
-  }
-
-  posed
-}
-
-// The area moves with the pose, so after this nothing can tell where the pose was.
-fn on_canvas(point: Point, area: Area) -> Vertex {
-  Vertex { x: point.subpixel_x - area.left * subpixels, y: point.subpixel_y - area.top * subpixels }
 }

@@ -191,9 +191,16 @@ internal spec fn Rig.fits(self, pose: Pose) -> Bool {
     and every part, piece in @pieces { pose.vertices[part].size == piece.vertices.size }
 }
 
+internal spec fn Rig.has_parts(self, order: [Int]) -> Bool {
+  every part in order { 0 <= part < @pieces.size }
+}
+
+internal spec fn Mount.fits(self, pose: Pose) -> Bool {
+  0 <= @part < pose.vertices.size and is_triangle(@anchor.vertices, pose.vertices[@part].size)
+}
+
 internal fn Mount.position(self, pose: Pose) -> Point {
-  proved require 0 <= @part < pose.vertices.size
-  proved require is_triangle(@anchor.vertices, pose.vertices[@part].size)
+  proved require @fits(pose)
 
   @anchor.position(pose.vertices[@part])
 }

@@ -4,7 +4,7 @@ import masks
 import ./bitmap { Bitmap }
 import ./canvas { Canvas, Layer, background, block }
 import ./pixel { Pixel, alpha_of, clear, straightened }
-import ./point { OutOfRange, Point, subpixels }
+import ./point { OutOfRange, PixelCoordinate, Point, subpixels }
 
 // `left` and `top` say where the image's corner is in the pose's coordinates. `foot` is measured
 // from that corner, and may be outside the image. If nothing shows, the image is 0 by 0, at the
@@ -28,7 +28,12 @@ pub fn Sprite.part_at(self, x: Int, y: Int) -> Int? {
 }
 
 // The columns left..right of the rows top..bottom.
-internal data Area { left: Int, top: Int, right: Int, bottom: Int }
+internal data Area {
+  left: PixelCoordinate,
+  top: PixelCoordinate,
+  right: PixelCoordinate,
+  bottom: PixelCoordinate,
+}
 
 // Cuts a sprite from a canvas whose corner is at (left, top) in the pose's coordinates.
 internal simd fn crop(take canvas: Canvas, left: Int, top: Int, foot: Point, order: [Int]) -> Sprite

@@ -1,0 +1,278 @@
+// Puts a pose on a canvas. The canvas moves with the pose, so after this nothing can tell where the
+// pose was.
+
+import ./canvas { Layer, background }
+import ./joins { Radius, max_radius }
+import ./point { Point, Side, max_side, subpixels }
+import ./rig { MountedJoint, Pose, Rig }
+import ./spans { Vertex }
+import ./sprite { Area }
+
+// `meshes` has the triangles of each part in `order`. `circles` has each of the rig's joints, or
+// none where one of its parts is hidden.
+internal data Layout {
+  width: Side,
+  height: Side,
+  order: List<Int>,
+  meshes: List<List<[Vertex; 3]>>,
+  circles: List<Circle?>,
+}
+
+// The area in which two layers are joined.
+internal data Circle { layer: Layer, other: Layer, center: Vertex, radius: Radius }
+
+// Whether the pose draws a triangle of the part that's at this position in its order.
+internal spec fn draws(rig: Rig, pose: Pose, position: Int, triangle: Int) -> Bool {
+  0 <= position < pose.order.size
+    and 0 <= pose.order[position] < rig.pieces.size
+    and 0 <= triangle < rig.pieces[pose.order[position]].triangles.size
+}
+
+// Where the pose puts one of that triangle's corners.
+internal spec fn corner_of(rig: Rig, pose: Pose, position: Int, triangle: Int, k: Int) -> Point {
+  require rig.fits(pose), draws(rig, pose, position, triangle), 0 <= k < 3
+
+  spec part = pose.order[position]
+  pose.vertices[part][rig.pieces[part].triangles[triangle][k]]
+}
+
+// Whether every corner that's drawn is in an area, and at least `margin` pixels from its sides.
+internal spec fn surrounds(area: Area, margin: Int, rig: Rig, pose: Pose) -> Bool {
+  rig.fits(pose) and every position: Int {
+    every triangle: Int {
+      every k in 0..3 {
+        if draws(rig, pose, position, triangle) {
+          is_inside(corner_of(rig, pose, position, triangle, k), area, margin)
+        }
+      }
+    }
+  }
+}
+
+spec fn is_inside(point: Point, area: Area, margin: Int) -> Bool {
+  (area.left + margin) * subpixels <= point.subpixel_x <= (area.right - margin) * subpixels
+    and (area.top + margin) * subpixels <= point.subpixel_y <= (area.bottom - margin) * subpixels
+}
+
+// Returns the pixels that hold every triangle to be drawn and a margin, or none if there are no
+// triangles.
+internal fn canvas_area(rig: Rig, pose: Pose, margin: Side) -> Area? {
+  proved require rig.fits(pose), rig.has_parts(pose.order)
+
+  claim (result is none) == every part in pose.order { rig.pieces[part].triangles.is_empty() }
+  claim if result is some(area) {
+    area.left <= area.right and area.top <= area.bottom and surrounds(area, margin, rig, pose)
+  }
+
+  // It's the smallest that does.
+  claim if result is some(area) {
+    every other: Area {
+      if surrounds(other, margin, rig, pose) { is_within(area, other) }
+    }
+  }
+
+  var found: Area? = none
+  for position, part in pose.order {
+    invariant (found is none)
+      == every earlier in pose.order[..position] { rig.pieces[earlier].triangles.is_empty() }
+    invariant is_area_so_far(found, margin, rig, pose, position, 0)
+
+    for t, [a, b, c] in rig.pieces[part].triangles {
+      invariant (found is none)
+        == (t == 0
+          and every earlier in pose.order[..position] { rig.pieces[earlier].triangles.is_empty() })
+      invariant is_area_so_far(found, margin, rig, pose, position, t)
+
+      posed = pose.vertices[part]
+      prove draws(rig, pose, position, t)
+      prove posed[a] == corner_of(rig, pose, position, t, 0)
+        and posed[b] == corner_of(rig, pose, position, t, 1)
+        and posed[c] == corner_of(rig, pose, position, t, 2)
+      area =
+        union(around(posed[a], margin), union(around(posed[b], margin), around(posed[c], margin)))
+      found = union(area, found else area)
+    }
+  }
+
+  found
+}
+
+spec fn is_area_so_far(
+  found: Area?,
+  margin: Int,
+  rig: Rig,
+  pose: Pose,
+  end: Int,
+  end_triangle: Int,
+) -> Bool {
+  rig.fits(pose)
+    and (every position: Int {
+      every triangle: Int {
+        every k in 0..3 {
+          if draws(rig, pose, position, triangle)
+              and (position < end or (position == end and triangle < end_triangle)) {
+            found is some(area)
+              and is_inside(corner_of(rig, pose, position, triangle, k), area, margin)
+          }
+        }
+      }
+    })
+    and if found is some(area) {
+      area.left <= area.right and area.top <= area.bottom and every other: Area {
+        if surrounds(other, margin, rig, pose) { is_within(area, other) }
+      }
+    }
+}
+
+internal spec fn is_within(inner: Area, outer: Area) -> Bool {
+  outer.left <= inner.left
+    and outer.top <= inner.top
+    and inner.right <= outer.right
+    and inner.bottom <= outer.bottom
+}
+
+inline fn around(point: Point, margin: Side) -> Area {
+  Area {
+    left: point.subpixel_x.floor_div(subpixels) - margin,
+    top: point.subpixel_y.floor_div(subpixels) - margin,
+    right: point.subpixel_x.ceil_div(subpixels) + margin,
+    bottom: point.subpixel_y.ceil_div(subpixels) + margin,
+  }
+}
+
+inline fn union(a: Area, b: Area) -> Area {
+  Area {
+    left: min(a.left, b.left),
+    top: min(a.top, b.top),
+    right: max(a.right, b.right),
+    bottom: max(a.bottom, b.bottom),
+  }
+}
+
+// Whether each part has the layer that the order gives it, or `background` if it's hidden.
+internal spec fn are_layers_of(layers: [Layer], rig: Rig, order: [Int]) -> Bool {
+  layers.size == rig.pieces.size
+    and rig.has_parts(order)
+    and (every position, part in order { layers[part] == position + 1 })
+    and every part, layer in layers {
+      layer == background or (layer <= order.size and order[layer - 1] == part)
+    }
+}
+
+// Whether this is the pose, measured from the area's corner.
+internal spec fn Layout.is_of(self, rig: Rig, pose: Pose, layers: [Layer], area: Area) -> Bool {
+  rig.fits(pose)
+    and are_layers_of(layers, rig, pose.order)
+    and @width == area.right - area.left
+    and @height == area.bottom - area.top
+    and @order == pose.order
+    and @meshes.size == pose.order.size
+    and (every position, mesh in @meshes { is_mesh_of(mesh, rig, pose, position, area) })
+    and @circles.size == rig.joints.size
+    and every i, joint in rig.joints { is_circle_of(@circles[i], joint, pose, layers, area) }
+}
+
+spec fn is_mesh_of(mesh: [[Vertex; 3]], rig: Rig, pose: Pose, position: Int, area: Area) -> Bool {
+  require rig.fits(pose), rig.has_parts(pose.order), 0 <= position < pose.order.size
+
+  mesh.size == rig.pieces[pose.order[position]].triangles.size and every triangle, corners in mesh {
+    every k in 0..3 {
+      point_of(corners[k], area, corner_of(rig, pose, position, triangle, k))
+    }
+  }
+}
+
+spec fn point_of(vertex: Vertex, area: Area, point: Point) -> Bool {
+  point.subpixel_x == area.left * subpixels + vertex.x
+    and point.subpixel_y == area.top * subpixels + vertex.y
+}
+
+spec fn is_circle_of(
+  found: Circle?,
+  joint: MountedJoint,
+  pose: Pose,
+  layers: [Layer],
+  area: Area,
+) -> Bool {
+  if not joint.center.fits(pose) { return false }
+
+  spec layer = layers.get(joint.center.part) else background
+  spec other = layers.get(joint.other) else background
+  circle = found else return layer == background or other == background
+  layer != background
+    and other != background
+    and circle.layer == layer
+    and circle.other == other
+    and point_of(circle.center, area, joint.center.position(pose))
+    and circle.radius == scaled_radius(joint.radius, pose.joint_scale)
+}
+
+internal fn Layout.new(rig: Rig, pose: Pose, layers: [Layer], area: Area) -> Layout {
+  proved require are_layers_of(layers, rig, pose.order), surrounds(area, 0, rig, pose)
+  proved require 0 <= area.right - area.left <= max_side, 0 <= area.bottom - area.top <= max_side
+  claim result.is_of(rig, pose, layers, area)
+
+  Layout {
+    width: area.right - area.left,
+    height: area.bottom - area.top,
+    order: pose.order,
+    meshes: List.filled_by(pose.order.size, position => posed_mesh(rig, pose, position, area)),
+    circles: List.filled_by(rig.joints.size, i => posed_circle(rig, pose, i, layers, area)),
+  }
+}
+
+fn posed_mesh(rig: Rig, pose: Pose, position: Size, area: Area) -> List<[Vertex; 3]> {
+  proved require rig.has_parts(pose.order),
+    position < pose.order.size,
+    surrounds(area, 0, rig, pose)
+  proved require area.right - area.left <= max_side, area.bottom - area.top <= max_side
+  claim is_mesh_of(result, rig, pose, position, area)
+
+  part = pose.order[position]
+  (posed, triangles) = (pose.vertices[part], rig.pieces[part].triangles)
+  prove every t in 0..triangles.size {
+    every k in 0..3 {
+      draws(rig, pose, position, t)
+        and posed[triangles[t][k]] == corner_of(rig, pose, position, t, k)
+        and is_inside(posed[triangles[t][k]], area, 0)
+    }
+  }
+
+  triangles.map(([a, b, c]) => [
+    on_canvas(posed[a], area),
+    on_canvas(posed[b], area),
+    on_canvas(posed[c], area),
+  ])
+}
+
+fn posed_circle(rig: Rig, pose: Pose, index: Size, layers: [Layer], area: Area) -> Circle? {
+  proved require are_layers_of(layers, rig, pose.order),
+    index < rig.joints.size,
+    surrounds(area, 0, rig, pose)
+  proved require area.right - area.left <= max_side, area.bottom - area.top <= max_side
+  claim is_circle_of(result, rig.joints[index], pose, layers, area)
+
+  joint = rig.joints[index]
+  (layer, other) = (layers[joint.center.part], layers[joint.other])
+  if layer == background or other == background { return none }
+
+  // The center is in a triangle that's drawn, so it's on the canvas.
+  spec triangle = rig.pieces[joint.center.part].triangles.find(joint.center.anchor.vertices) else 0
+  prove draws(rig, pose, layer - 1, triangle)
+  prove every k in 0..3 {
+    pose.vertices[joint.center.part][joint.center.anchor.vertices[k]]
+        == corner_of(rig, pose, layer - 1, triangle, k)
+      and is_inside(corner_of(rig, pose, layer - 1, triangle, k), area, 0)
+  }
+
+  center = on_canvas(joint.center.position(pose), area)
+  Circle { layer, other, center, radius: scaled_radius(joint.radius, pose.joint_scale) }
+}
+
+fn scaled_radius(pixels: F64, scale: F64) -> Radius {
+  (pixels * scale * F64(subpixels)).round().to_int_clamped(0, max_radius)
+}
+
+inline fn on_canvas(point: Point, area: Area) -> Vertex {
+  Vertex { x: point.subpixel_x - area.left * subpixels, y: point.subpixel_y - area.top * subpixels }
+}
