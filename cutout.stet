@@ -5,6 +5,7 @@ pub module
 import ./src/bitmap
 import ./src/canvas
 import ./src/mesh
+import ./src/picture
 import ./src/point
 import ./src/render
 import ./src/rig
@@ -31,7 +32,7 @@ pub type BadRig = rig.BadRig
 
 // Drawing it
 pub type Pose = rig.Pose
-pub type Style = render.Style
+pub type Style = picture.Style
 pub type Sampling = texture.Sampling
 pub type BadPose = render.BadPose
 pub type Sprite = sprite.Sprite

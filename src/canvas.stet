@@ -100,7 +100,7 @@ pub spec fn Canvas.matches_at(self, other: Canvas, x: Int, y: Int) -> Bool {
 // Paints the triangle `source` of the brush's texture onto the triangle `corners` of the canvas.
 pub simd fn Canvas.paint(edit self, brush: Brush, source: [Vertex; 3], corners: [Vertex; 3]) {
   proved require every corner in source { brush.texture.has(corner.x, corner.y) }
-  require every corner in corners {
+  proved require every corner in corners {
     corner.x <= @width * subpixels and corner.y <= @height * subpixels
   }
 

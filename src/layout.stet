@@ -1,6 +1,8 @@
 // Puts a pose on a canvas. The canvas moves with the pose, so after this nothing can tell where the
 // pose was.
 
+part proofs/layout
+
 import ./canvas { Layer, background }
 import ./joins { Radius, max_radius }
 import ./point { Point, Side, max_side, subpixels }
@@ -20,6 +22,30 @@ internal data Layout {
 
 // The area in which two layers are joined.
 internal data Circle { layer: Layer, other: Layer, center: Vertex, radius: Radius }
+
+// Whether a layout can be drawn with a rig, and leaves a margin of that many pixels.
+internal spec fn Layout.suits(self, rig: Rig, margin: Int) -> Bool {
+  rig.has_parts(@order)
+    and @meshes.size == @order.size <= rig.pieces.size
+    and (every position, mesh in @meshes {
+      mesh.size == rig.pieces[@order[position]].triangles.size
+        and keeps_margin(mesh, @width, @height, margin)
+    })
+    and every found in @circles {
+      if found is some(circle) {
+        background < circle.layer <= @order.size and background < circle.other <= @order.size
+      }
+    }
+}
+
+internal spec fn keeps_margin(mesh: [[Vertex; 3]], width: Int, height: Int, margin: Int) -> Bool {
+  every corners in mesh {
+    every corner in corners {
+      margin * subpixels <= corner.x <= (width - margin) * subpixels
+        and margin * subpixels <= corner.y <= (height - margin) * subpixels
+    }
+  }
+}
 
 // Whether the pose draws a triangle of the part that's at this position in its order.
 internal spec fn draws(rig: Rig, pose: Pose, position: Int, triangle: Int) -> Bool {
@@ -95,33 +121,6 @@ internal fn canvas_area(rig: Rig, pose: Pose, margin: Side) -> Area? {
   }
 
   found
-}
-
-spec fn is_area_so_far(
-  found: Area?,
-  margin: Int,
-  rig: Rig,
-  pose: Pose,
-  end: Int,
-  end_triangle: Int,
-) -> Bool {
-  rig.fits(pose)
-    and (every position: Int {
-      every triangle: Int {
-        every k in 0..3 {
-          if draws(rig, pose, position, triangle)
-              and (position < end or (position == end and triangle < end_triangle)) {
-            found is some(area)
-              and is_inside(corner_of(rig, pose, position, triangle, k), area, margin)
-          }
-        }
-      }
-    })
-    and if found is some(area) {
-      area.left <= area.right and area.top <= area.bottom and every other: Area {
-        if surrounds(other, margin, rig, pose) { is_within(area, other) }
-      }
-    }
 }
 
 internal spec fn is_within(inner: Area, outer: Area) -> Bool {

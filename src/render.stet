@@ -1,22 +1,11 @@
 // Takes a pose through each stage: checking, painting, inking and cropping.
 
-import ./bitmap { Color }
-import ./canvas { Brush, Canvas, Layer, background }
-import ./ink { Pen }
-import ./joins { Joins }
-import ./layout { Layout, are_layers_of, canvas_area }
-import ./pixel { premultiplied }
-import ./point { Side, max_side }
+import ./canvas { Layer, background }
+import ./layout { Layout, are_layers_of, canvas_area, layout_suits_rig }
+import ./picture { Style }
+import ./point { max_side }
 import ./rig { Pose, Rig, is_magnitude }
 import ./sprite { Sprite }
-import ./texture { Sampling }
-
-// `line_width` is in pixels, and 0 draws no lines.
-pub data Style {
-  ink: Color = Color { red: 0, green: 0, blue: 0 },
-  line_width: Side = 2,
-  sampling: Sampling = :smooth,
-}
 
 // Each number is the index of the part that's at fault.
 pub type BadPose =
@@ -51,43 +40,10 @@ pub fn draw(rig: Rig, pose: Pose, style: Style) -> Sprite fails BadPose {
   area = canvas_area(rig, pose, style.line_width) else return sprite.empty(foot)
   if area.right - area.left > max_side or area.bottom - area.top > max_side { fail :too_large }
 
-  canvas = picture(rig, Layout(rig, pose, layers, area), style)
+  placed = Layout(rig, pose, layers, area)
+  proof layout_suits_rig(placed, rig, pose, layers, area, style.line_width)
+  canvas = picture.picture(rig, placed, style)
   sprite.crop(canvas, area.left, area.top, foot, pose.order) catch _ { fail :foot_too_far }
-}
-
-fn picture(rig: Rig, layout: Layout, style: Style) -> Canvas {
-  var canvas = Canvas(layout.width, layout.height)
-  for position, part in layout.order {
-    piece = rig.pieces[part]
-    brush = Brush {
-      texture: piece.texture,
-      sampling: style.sampling,
-      layer: u16(position + 1),
-      solid_alpha: piece.solid_alpha,
-    }
-
-    for t, [a, b, c] in piece.triangles {
-      source = [piece.vertices[a], piece.vertices[b], piece.vertices[c]]
-      canvas.paint(brush, source, layout.meshes[position][t])
-    }
-  }
-
-  if style.line_width > 0 {
-    ink.outline(edit canvas, Pen(premultiplied(style.ink), style.line_width), joins_of(layout))
-  }
-
-  canvas
-}
-
-fn joins_of(layout: Layout) -> Joins {
-  var all = Joins(layout.order.size)
-  for found in layout.circles {
-    if found is some(circle) {
-      all.add(circle.layer, circle.other, circle.center, circle.radius)
-    }
-  }
-
-  all
 }
 
 fn check_vertices(rig: Rig, pose: Pose) fails BadPose {

@@ -10,7 +10,7 @@ import ./spans { Vertex }
 import ./texture { Texture }
 
 // The part-number buffer has 16 bits, and 0 is the background.
-const max_parts = 65_535
+internal const max_parts = 65_535
 
 // The part's outline goes around the paint that has at least `solid_alpha`. Fainter paint is still
 // blended. Lower it for a veil that should have a line of its own.

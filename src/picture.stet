@@ -1,0 +1,165 @@
+// Paints and inks a pose that has been laid out.
+
+import ./bitmap { Color }
+import ./canvas { Brush, Canvas, Layer, background }
+import ./ink { Pen }
+import ./joins { Joins }
+import ./layout { Layout, keeps_margin }
+import ./pixel { Pixel, alpha_of, clear, over, premultiplied }
+import ./point { Side }
+import ./rig { Piece, Rig, max_parts }
+import ./spans { Vertex, covers }
+import ./texture { Sampling }
+
+// `line_width` is in pixels, and 0 draws no lines.
+pub data Style {
+  ink: Color = Color { red: 0, green: 0, blue: 0 },
+  line_width: Side = 2,
+  sampling: Sampling = :smooth,
+}
+
+// What's at one pixel.
+internal data Dot { color: Pixel, layer: Layer }
+
+// A pixel once the first `count` parts of the order have been painted, from back to front.
+internal spec fn painted(
+  rig: Rig,
+  layout: Layout,
+  sampling: Sampling,
+  count: Int,
+  x: Int,
+  y: Int,
+) -> Dot {
+  decreases max(count, 0)
+
+  if count <= 0 or count > min(layout.order.size, max_parts) {
+    return Dot { color: clear, layer: background }
+  }
+
+  spec behind = painted(rig, layout, sampling, count - 1, x, y)
+  piece = rig.pieces.get(layout.order[count - 1]) else return behind
+  mesh = layout.meshes.get(count - 1) else return behind
+  with_triangles(behind, piece, mesh, sampling, u16(count), mesh.size, x, y)
+}
+
+// A pixel once the first `count` triangles of one part have been painted over it. Each that covers
+// it blends its paint in once, and claims it for the part's layer if that paint is solid.
+spec fn with_triangles(
+  behind: Dot,
+  piece: Piece,
+  mesh: [[Vertex; 3]],
+  sampling: Sampling,
+  layer: Layer,
+  count: Int,
+  x: Int,
+  y: Int,
+) -> Dot {
+  decreases max(count, 0)
+
+  if count <= 0 or count > min(mesh.size, piece.triangles.size) { return behind }
+
+  spec dot = with_triangles(behind, piece, mesh, sampling, layer, count - 1, x, y)
+  if not covers(mesh[count - 1], x, y) { return dot }
+
+  spec paint =
+    brush_for(piece, sampling, layer).paint_at(source_of(piece, count - 1), mesh[count - 1], x, y)
+  Dot {
+    color: over(paint, dot.color),
+    layer: if alpha_of(paint) >= piece.solid_alpha { layer } else { dot.layer },
+  }
+}
+
+spec fn dot_at(canvas: Canvas, x: Int, y: Int) -> Dot {
+  Dot { color: canvas.color_at(x, y), layer: canvas.layer_at(x, y) }
+}
+
+internal fn picture(rig: Rig, layout: Layout, style: Style) -> Canvas {
+  proved require layout.suits(rig, style.line_width)
+
+  var canvas = paint_parts(rig, layout, style.sampling)
+  if style.line_width > 0 {
+    ink.outline(edit canvas, Pen(premultiplied(style.ink), style.line_width), joins_of(layout))
+  }
+
+  canvas
+}
+
+fn paint_parts(rig: Rig, layout: Layout, sampling: Sampling) -> Canvas {
+  proved require layout.suits(rig, 0)
+
+  claim result.width == layout.width and result.height == layout.height
+  claim every x: Int {
+    every y: Int {
+      dot_at(result, x, y) == painted(rig, layout, sampling, layout.order.size, x, y)
+    }
+  }
+
+  var canvas = Canvas(layout.width, layout.height)
+  for position, part in layout.order {
+    invariant canvas.width == layout.width and canvas.height == layout.height
+    invariant every x: Int {
+      every y: Int {
+        dot_at(canvas, x, y) == painted(rig, layout, sampling, position, x, y)
+      }
+    }
+
+    paint_part(edit canvas, rig.pieces[part], layout.meshes[position], sampling, u16(position + 1))
+  }
+
+  canvas
+}
+
+fn paint_part(
+  edit canvas: Canvas,
+  piece: Piece,
+  mesh: [[Vertex; 3]],
+  sampling: Sampling,
+  layer: Layer,
+) {
+  proved require mesh.size == piece.triangles.size,
+    keeps_margin(mesh, canvas.width, canvas.height, 0)
+
+  claim canvas.width == old canvas.width and canvas.height == old canvas.height
+  claim every x: Int {
+    every y: Int {
+      dot_at(canvas, x, y)
+        == with_triangles(dot_at(old canvas, x, y), piece, mesh, sampling, layer, mesh.size, x, y)
+    }
+  }
+
+  brush = brush_for(piece, sampling, layer)
+  for t, corners in mesh {
+    invariant canvas.width == old canvas.width and canvas.height == old canvas.height
+    invariant every x: Int {
+      every y: Int {
+        dot_at(canvas, x, y)
+          == with_triangles(dot_at(old canvas, x, y), piece, mesh, sampling, layer, t, x, y)
+      }
+    }
+
+    canvas.paint(brush, source_of(piece, t), corners)
+  }
+}
+
+fn brush_for(piece: Piece, sampling: Sampling, layer: Layer) -> Brush {
+  Brush { texture: piece.texture, sampling, layer, solid_alpha: piece.solid_alpha }
+}
+
+// Returns where a triangle is on its part's bitmap.
+fn source_of(piece: Piece, triangle: Size) -> [Vertex; 3] {
+  require triangle < piece.triangles.size
+
+  [a, b, c] = piece.triangles[triangle]
+  [piece.vertices[a], piece.vertices[b], piece.vertices[c]]
+}
+
+fn joins_of(layout: Layout) -> Joins {
+  var all = Joins(layout.order.size)
+  for found in layout.circles {
+    if found is some(circle) {
+      all.add(circle.layer, circle.other, circle.center, circle.radius)
+    }
+  }
+
+  all
+}
