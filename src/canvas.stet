@@ -28,8 +28,31 @@ pub spec fn Canvas.color_at(self, x: Int, y: Int) -> Pixel {
   if @has(x, y) { @colors.get(y * @width + x) else clear } else { clear }
 }
 
-pub spec fn Canvas.layer_at(self, x: Int, y: Int) -> Layer {
-  if @has(x, y) { @layers.get(y * @width + x) else background } else { background }
+pub spec fn Canvas.layer_at(self, x: Int, y: Int) -> Layer { @layer_map().at(x, y) }
+
+// The part-number buffer by itself, which inking reads and doesn't change.
+pub spec data LayerMap { width: Int, height: Int, layers: [Layer] }
+
+pub spec fn Canvas.layer_map(self) -> LayerMap {
+  LayerMap { width: @width, height: @height, layers: @layers }
+}
+
+pub spec fn LayerMap.at(self, x: Int, y: Int) -> Layer {
+  if 0 <= x < @width and 0 <= y < @height {
+    @layers.get(y * @width + x) else background
+  } else {
+    background
+  }
+}
+
+// Whether no layer is past `last`, and there's a border of background that's `margin` wide.
+pub spec fn LayerMap.is_within(self, last: Int, margin: Int) -> Bool {
+  every x: Int {
+    every y: Int {
+      @at(x, y) == background
+        or (@at(x, y) <= last and margin <= x < @width - margin and margin <= y < @height - margin)
+    }
+  }
 }
 
 pub fn Canvas.new(width: Side, height: Side) -> Canvas {

@@ -5,52 +5,197 @@
 // joined to it, so that gives both the silhouette and the lines at overlaps. A line lies just
 // outside the nearer part, and so it runs on from one kind to the other without a step.
 
+part proofs/ink
+
+must not panic
+
 import masks
-import ./canvas { Canvas, Layer, background, block }
+import ./canvas { Canvas, Layer, LayerMap, background, block, places_are_apart }
 import ./joins { Joins }
 import ./pixel { Pixel, alpha_of, over }
 import ./point { Side }
 
+// The rule: whether a pixel has a line on it.
+pub spec fn is_lined(map: LayerMap, pen: Pen, joins: Joins, x: Int, y: Int) -> Bool {
+  any near_x: Int {
+    any near_y: Int {
+      pen.touches(near_x - x, near_y - y)
+        and calls_for_line(map.at(near_x, near_y), map.at(x, y), joins, x, y)
+    }
+  }
+}
+
+// Whether a layer draws its line on the pixel (x, y), whose own layer is `own`.
+pub spec fn calls_for_line(layer: Layer, own: Layer, joins: Joins, x: Int, y: Int) -> Bool {
+  layer > own and (own == background or not joins.holds(own, layer, x, y))
+}
+
+// Whether a pixel is solid and next to the background. Ink goes under the paint there, or a soft
+// edge would let the scenery show between the figure and its outline.
+pub spec fn is_rim(map: LayerMap, x: Int, y: Int) -> Bool {
+  map.at(x, y) != background
+    and (map.at(x - 1, y) == background
+      or map.at(x + 1, y) == background
+      or map.at(x, y - 1) == background
+      or map.at(x, y + 1) == background)
+}
+
+// What inking makes of a pixel's color.
+pub spec fn inked(color: Pixel, map: LayerMap, pen: Pen, joins: Joins, x: Int, y: Int) -> Pixel {
+  opaque
+
+  if is_lined(map, pen, joins, x, y) {
+    over(pen.color, color)
+  } else if is_rim(map, x, y) {
+    over(color, pen.color)
+  } else {
+    color
+  }
+}
+
 // A round nib. At d pixels from its center, along either axis, it extends `reach[d]` along the
 // other.
-pub type Pen { color: Pixel, radius: Side, reach: List<Int> }
+pub type Pen { pub readonly color: Pixel, pub readonly radius: Side, reach: List<Side> }
+  claim @radius > 0 and @reach.size == @radius + 1
+  claim every d in 0..@radius + 1 {
+    is_on_nib(@radius, d, @reach[d]) and not is_on_nib(@radius, d, @reach[d] + 1)
+  }
 
-// The nib has the pixels where dx² + dy² < radius² + radius, which is rounder than the exact
-// circle.
+pub spec fn Pen.touches(self, dx: Int, dy: Int) -> Bool { is_on_nib(@radius, dx, dy) }
+
+// This is rounder than the exact circle.
+pub spec fn is_on_nib(radius: Int, dx: Int, dy: Int) -> Bool {
+  opaque
+
+  dx * dx + dy * dy < radius * radius + radius
+}
+
 pub fn Pen.new(color: Pixel, radius: Side) -> Pen {
   require radius > 0
+  claim result.color == color and result.radius == radius
 
-  Pen {
-    color,
-    radius,
-    reach: List.filled_by(radius + 1, d => (radius * radius + radius - 1 - d * d).isqrt()),
-  }
+  Pen { color, radius, reach: List.filled_by(radius + 1, d => reach_at(radius, d)) }
+}
+
+fn reach_at(radius: Side, d: Side) -> Side {
+  require radius > 0, d <= radius
+  claim is_on_nib(radius, d, result) and not is_on_nib(radius, d, result + 1)
+
+  (radius * radius + radius - 1 - d * d).isqrt()
 }
 
 // The canvas needs a margin of background, as wide as the pen's radius.
 pub simd fn outline(edit canvas: Canvas, pen: Pen, joins: Joins) {
+  spec map = old canvas.layer_map()
+  proved require canvas.layer_map().is_within(joins.last_layer(), pen.radius)
+
+  claim canvas.layer_map() == map
+
+  // This covers the pixels outside the canvas too, so no line is cut off.
+  claim every x: Int {
+    every y: Int {
+      canvas.color_at(x, y) == inked((old canvas).color_at(x, y), map, pen, joins, x, y)
+    }
+  } by {
+    no_ink_outside((old canvas).color_at(x, y), map, pen, joins, x, y)
+  }
+
   width = canvas.width
   var nearest = List.filled(width + block, background)
   var scratch = List.filled(width + 2 * pen.radius, background)
   for row in 0..canvas.height {
+    invariant canvas.layer_map() == map
+    invariant has_clear_margins(scratch, pen.radius, width)
+    invariant is_inked_before(canvas, old canvas, pen, joins, 0, row)
+
     find_nearest(canvas, pen, row, edit scratch, edit nearest[..width])
-    for start in 0..width by block {
-      var pending = candidates(canvas, row * width + start, nearest[start..start + block])
-      while pending != 0 {
-        column = start + masks.first_set_bit(pending)
-        if column >= width { break }
-        ink_pixel(edit canvas, pen, joins, column, row, nearest[column])
-        pending = masks.clear_first_set_bit(pending)
+    var start = 0
+    while start < width {
+      invariant canvas.layer_map() == map and start >= 0
+      invariant is_inked_before(canvas, old canvas, pen, joins, start, row)
+
+      ink_block(edit canvas, pen, joins, start, row, nearest[start..start + block])
+      start += block
+    }
+  }
+}
+
+// Inks the pixels of one row from `start` on, for a block or to the row's end.
+inline fn ink_block(
+  edit canvas: Canvas,
+  pen: Pen,
+  joins: Joins,
+  start: Side,
+  row: Side,
+  nearest: [Layer],
+) {
+  require nearest.size == block
+
+  spec map = old canvas.layer_map()
+  proved require canvas.has(start, row),
+    canvas.layer_map().is_within(joins.last_layer(), pen.radius)
+  proved require every k in 0..min(block, canvas.width - start) {
+    nearest[k] == nearest_under(canvas.layer_map(), pen, start + k, row)
+  }
+
+  claim canvas.layer_map() == map
+  claim every x: Int {
+    every y: Int {
+      spec color = (old canvas).color_at(x, y)
+      canvas.color_at(x, y)
+        == if y == row and start <= x < min(start + block, canvas.width) {
+          inked(color, map, pen, joins, x, y)
+        } else {
+          color
+        }
+    }
+  }
+
+  var pending = candidates(canvas, start, row, nearest)
+  prove every x in start..min(start + block, canvas.width) {
+    if not has_bit(pending, x - start) {
+      inked(canvas.color_at(x, row), map, pen, joins, x, row) == canvas.color_at(x, row)
+    }
+  } by {
+    nothing_to_ink(canvas.color_at(x, row), map, pen, joins, x, row)
+  }
+
+  while pending != 0 {
+    invariant canvas.layer_map() == map and pending < 1 << block
+    invariant every x: Int {
+      every y: Int {
+        spec color = (old canvas).color_at(x, y)
+        canvas.color_at(x, y)
+          == if y == row
+              and start <= x < min(start + block, canvas.width)
+              and not has_bit(pending, x - start) {
+                inked(color, map, pen, joins, x, y)
+              } else {
+                color
+              }
       }
     }
+
+    k = masks.first_set_bit(pending)
+    if start + k >= canvas.width { break }
+    ink_pixel(edit canvas, pen, joins, start + k, row, nearest[k])
+    pending = masks.clear_first_set_bit(pending)
   }
 }
 
 // Returns a bit for each pixel of a block that ink could change, which is seldom many. Either a
 // nearer layer is under the pen, or the pixel is solid but not opaque.
-inline fn candidates(canvas: Canvas, at: Int, nearest: [Layer]) -> u64 {
+inline fn candidates(canvas: Canvas, start: Side, row: Side, nearest: [Layer]) -> u64 {
   require nearest.size == block
+  proved require canvas.has(start, row)
 
+  claim result < 1 << block
+  claim every x in start..min(start + block, canvas.width) {
+    has_bit(result, x - start)
+      or is_settled(canvas.color_at(x, row), canvas.layer_at(x, row), nearest[x - start])
+  }
+
+  at = row * canvas.width + start
   (layers, colors) = (canvas.layers[at..at + block], canvas.colors[at..at + block])
   behind = masks.bitmask_x32(k => nearest[k] > layers[k])
   solid = masks.bitmask_x32(k => layers[k] != background)
@@ -62,21 +207,43 @@ inline fn ink_pixel(
   edit canvas: Canvas,
   pen: Pen,
   joins: Joins,
-  column: Int,
-  row: Int,
+  column: Side,
+  row: Side,
   nearest: Layer,
 ) {
+  spec map = old canvas.layer_map()
+  proved require canvas.has(column, row),
+    canvas.layer_map().is_within(joins.last_layer(), pen.radius)
+  proved require nearest == nearest_under(canvas.layer_map(), pen, column, row)
+
+  claim canvas.layer_map() == map
+  claim every x: Int {
+    every y: Int {
+      spec color = (old canvas).color_at(x, y)
+      canvas.color_at(x, y)
+        == if x == column and y == row { inked(color, map, pen, joins, x, y) } else { color }
+    }
+  } by {
+    places_are_apart(canvas.width, x, y, column, row, 1)
+  }
+
   at = row * canvas.width + column
+  prove canvas.layers[at] == map.at(column, row)
+  proof nearest_is_largest(map, pen, column, row)
   if nearest > canvas.layers[at] and has_line(canvas, pen, joins, column, row, nearest) {
     canvas.colors[at] = over(pen.color, canvas.colors[at])
-  } else if is_on_rim(canvas, at) {
+  } else if is_on_rim(canvas, column, row) {
     canvas.colors[at] = over(canvas.colors[at], pen.color)
   }
 }
 
-// Whether a pixel is solid and next to the background. Ink goes under the paint there, or a soft
-// edge would let the scenery show between the figure and its outline.
-inline fn is_on_rim(canvas: Canvas, at: Int) -> Bool {
+inline fn is_on_rim(canvas: Canvas, column: Side, row: Side) -> Bool {
+  proved require canvas.has(column, row)
+  proved require canvas.layer_at(column, row) == background
+    or (0 < column < canvas.width - 1 and 0 < row < canvas.height - 1)
+  claim result == is_rim(canvas.layer_map(), column, row)
+
+  at = row * canvas.width + column
   canvas.layers[at] != background
     and [at - 1, at + 1, at - canvas.width, at + canvas.width].any(
       next => canvas.layers[next] == background
@@ -89,18 +256,41 @@ inline fn has_line(
   canvas: Canvas,
   pen: Pen,
   joins: Joins,
-  column: Int,
-  row: Int,
+  column: Side,
+  row: Side,
   nearest: Layer,
 ) -> Bool {
+  spec map = canvas.layer_map()
+  proved require canvas.has(column, row), map.at(column, row) <= joins.last_layer()
+  proved require map.at(column, row) < nearest, nearest == nearest_under(map, pen, column, row)
+  claim result == is_lined(map, pen, joins, column, row)
+
+  proof nearest_is_largest(map, pen, column, row)
   own = canvas.layers[row * canvas.width + column]
+  prove own == map.at(column, row)
   if own == background or not joins.has(own, nearest, column, row) { return true }
 
+  proof nib_rows(pen, column, row)
   for y in max(row - pen.radius, 0)..min(row + pen.radius + 1, canvas.height) {
+    invariant every near_x: Int {
+      every near_y: Int {
+        if near_y < y and pen.touches(near_x - column, near_y - row) {
+          not calls_for_line(map.at(near_x, near_y), own, joins, column, row)
+        }
+      }
+    }
+
     reach = pen.reach[(y - row).abs()]
-    under_pen = canvas.layer_row(y)[max(column - reach, 0)..min(column + reach + 1, canvas.width)]
+    (from, to) = (max(column - reach, 0), min(column + reach + 1, canvas.width))
+    under_pen = canvas.layer_row(y)[from..to]
+    prove every x in from..to { under_pen[x - from] == map.at(x, y) }
     if not has_between(under_pen, own, nearest) { continue }
-    for layer in under_pen {
+    for k, layer in under_pen {
+      invariant every x in from..from + k {
+        not calls_for_line(map.at(x, y), own, joins, column, row)
+      }
+
+      prove layer == map.at(from + k, y) and pen.touches(from + k - column, y - row)
       if own < layer < nearest and not joins.has(own, layer, column, row) { return true }
     }
   }
@@ -110,6 +300,8 @@ inline fn has_line(
 
 // It has no early exit, so that it's vectorized. That matters under a wide pen.
 inline fn has_between(layers: [Layer], low: Layer, high: Layer) -> Bool {
+  claim result == any layer in layers { low < layer < high }
+
   var found: u16 = 0
   for layer in layers {
     found |= if (low < layer) & (layer < high) { 1 } else { 0 }
@@ -126,17 +318,37 @@ inline fn has_between(layers: [Layer], low: Layer, high: Layer) -> Bool {
 inline fn find_nearest(
   canvas: Canvas,
   pen: Pen,
-  row: Int,
+  row: Side,
   edit tallest: [Layer],
   edit nearest: [Layer],
 ) {
+  spec map = canvas.layer_map()
+  proved require row < canvas.height, nearest.size == canvas.width
+  proved require has_clear_margins(tallest, pen.radius, canvas.width)
+
+  claim has_clear_margins(tallest, pen.radius, canvas.width)
+  claim every x in 0..canvas.width { nearest[x] == nearest_under(map, pen, x, row) }
+
   (radius, width) = (pen.radius, canvas.width)
   tallest[radius..radius + width].copy_from(canvas.layer_row(row))
   nearest.fill(background)
 
   var band = 0
-  for offset in reverse 0..=radius {
+  for offset in reverse 0..radius + 1 {
+    invariant band == if offset > radius { 0 } else { pen.reach[offset] }
+    invariant every i in 0..tallest.size {
+      tallest[i] == nearest_in_band(map, i - radius, row, band)
+    }
+
+    invariant every x in 0..width { nearest[x] == nearest_beyond(map, pen, x, row, offset) }
+
+    proof reach_shrinks(pen, offset)
     while band < pen.reach[offset] {
+      invariant 0 <= band <= pen.reach[offset]
+      invariant every i in 0..tallest.size {
+        tallest[i] == nearest_in_band(map, i - radius, row, band)
+      }
+
       band += 1
 
       // The band is cut off at the canvas's top and bottom.
@@ -151,6 +363,7 @@ inline fn find_nearest(
 
 inline fn raise(edit layers: [Layer], a: [Layer], b: [Layer]) {
   require a.size == layers.size, b.size == layers.size
+  claim every i in 0..layers.size { layers[i] == max((old layers)[i], max(a[i], b[i])) }
 
   for i in 0..layers.size { layers[i] = max(layers[i], max(a[i], b[i])) }
 }

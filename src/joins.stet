@@ -1,7 +1,9 @@
 // The joint areas of one pose, where a line between two layers is left out.
 
+must not panic
+
 import ./canvas { Layer }
-import ./point { center_of, max_side, subpixels }
+import ./point { Side, center_of, max_side, subpixels }
 import ./spans { Vertex }
 
 // A circle this large holds the whole canvas, wherever on it its center is.
@@ -14,16 +16,58 @@ type Join { front: Layer, center: Vertex, radius: Radius }
 // Each join is listed under the layer that's behind, since that's where its line would fall.
 pub type Joins { by_back_layer: List<List<Join>> }
 
-pub fn Joins.new(layer_count: Size) -> Joins {
-  Joins { by_back_layer: List.filled(layer_count + 1, []) }
+pub spec fn Joins.last_layer(self) -> Int { @by_back_layer.size - 1 }
+
+// Whether two layers are joined at the center of a pixel.
+pub spec fn Joins.holds(self, back: Layer, front: Layer, column: Int, row: Int) -> Bool {
+  back < @by_back_layer.size and any join in @by_back_layer[back] {
+    join.front == front and is_in_circle(join.center, join.radius, column, row)
+  }
+}
+
+// Whether a pixel's center is in or on a circle.
+pub spec fn is_in_circle(center: Vertex, radius: Int, column: Int, row: Int) -> Bool {
+  spec right = column * subpixels + subpixels / 2 - center.x
+  spec down = row * subpixels + subpixels / 2 - center.y
+  right * right + down * down <= radius * radius
+}
+
+pub fn Joins.new(last_layer: Layer) -> Joins {
+  claim result.last_layer() == last_layer
+  claim every back: Layer {
+    every front: Layer {
+      every x: Int {
+        every y: Int { not result.holds(back, front, x, y) }
+      }
+    }
+  }
+
+  Joins { by_back_layer: List.filled(Int(last_layer) + 1, []) }
 }
 
 pub fn Joins.add(edit self, a: Layer, b: Layer, center: Vertex, radius: Radius) {
+  proved require a <= @last_layer(), b <= @last_layer()
+
+  claim @last_layer() == (old self).last_layer()
+  claim every back: Layer {
+    every front: Layer {
+      every x: Int {
+        every y: Int {
+          @holds(back, front, x, y)
+            == ((old self).holds(back, front, x, y)
+              or (back == min(a, b) and front == max(a, b) and is_in_circle(center, radius, x, y)))
+        }
+      }
+    }
+  }
+
   @by_back_layer[min(a, b)].push(Join { front: max(a, b), center, radius })
 }
 
-// Whether two layers are joined at the center of a pixel.
-pub inline fn Joins.has(self, back: Layer, front: Layer, column: Int, row: Int) -> Bool {
+pub inline fn Joins.has(self, back: Layer, front: Layer, column: Side, row: Side) -> Bool {
+  proved require back <= @last_layer()
+  claim result == @holds(back, front, column, row)
+
   @by_back_layer[back].any(join => {
     (right, down) = (center_of(column) - join.center.x, center_of(row) - join.center.y)
     join.front == front and right * right + down * down <= join.radius * join.radius

@@ -31,11 +31,15 @@ internal spec fn Layout.suits(self, rig: Rig, margin: Int) -> Bool {
       mesh.size == rig.pieces[@order[position]].triangles.size
         and keeps_margin(mesh, @width, @height, margin)
     })
-    and every found in @circles {
-      if found is some(circle) {
-        background < circle.layer <= @order.size and background < circle.other <= @order.size
-      }
+    and @joins_its_layers()
+}
+
+internal spec fn Layout.joins_its_layers(self) -> Bool {
+  every found in @circles {
+    if found is some(circle) {
+      background < circle.layer <= @order.size and background < circle.other <= @order.size
     }
+  }
 }
 
 internal spec fn keeps_margin(mesh: [[Vertex; 3]], width: Int, height: Int, margin: Int) -> Bool {

@@ -1,14 +1,16 @@
 // Paints and inks a pose that has been laid out.
 
+part proofs/picture
+
 import ./bitmap { Color }
-import ./canvas { Brush, Canvas, Layer, background }
-import ./ink { Pen }
-import ./joins { Joins }
-import ./layout { Layout, keeps_margin }
+import ./canvas { Brush, Canvas, Layer, LayerMap, background }
+import ./ink { Pen, is_lined, is_on_nib, is_rim }
+import ./joins { Joins, is_in_circle }
+import ./layout { Circle, Layout, keeps_margin }
 import ./pixel { Pixel, alpha_of, clear, over, premultiplied }
 import ./point { Side }
 import ./rig { Piece, Rig, max_parts }
-import ./spans { Vertex, covers }
+import ./spans { Vertex, covers, covers_within_box }
 import ./texture { Sampling }
 
 // `line_width` is in pixels, and 0 draws no lines.
@@ -73,12 +75,88 @@ spec fn dot_at(canvas: Canvas, x: Int, y: Int) -> Dot {
   Dot { color: canvas.color_at(x, y), layer: canvas.layer_at(x, y) }
 }
 
+// A pixel has a line if a nearer layer is within the line's width of it, unless the two are joined
+// there. Nothing is joined to the background, so a joint never opens the outline.
+internal spec fn has_line(map: LayerMap, layout: Layout, width: Int, x: Int, y: Int) -> Bool {
+  any near_x: Int {
+    any near_y: Int {
+      is_on_nib(width, near_x - x, near_y - y)
+        and map.at(near_x, near_y) > map.at(x, y)
+        and not are_joined(layout.circles, map.at(x, y), map.at(near_x, near_y), x, y)
+    }
+  }
+}
+
+internal spec fn are_joined(circles: [Circle?], back: Layer, front: Layer, x: Int, y: Int) -> Bool {
+  any found in circles {
+    found is some(circle)
+      and min(circle.layer, circle.other) == back
+      and max(circle.layer, circle.other) == front
+      and is_in_circle(circle.center, circle.radius, x, y)
+  }
+}
+
+// A pixel's color in the end. A line goes over the paint, and ink goes under the figure's rim.
+internal spec fn with_ink(
+  paint: Pixel,
+  map: LayerMap,
+  layout: Layout,
+  style: Style,
+  x: Int,
+  y: Int,
+) -> Pixel {
+  if style.line_width == 0 {
+    paint
+  } else if has_line(map, layout, style.line_width, x, y) {
+    over(premultiplied(style.ink), paint)
+  } else if is_rim(map, x, y) {
+    over(paint, premultiplied(style.ink))
+  } else {
+    paint
+  }
+}
+
+// Whether a canvas has exactly the paint, the part numbers and the ink that a layout calls for.
+// That goes for the pixels outside it too, so nothing is cut off.
+internal spec fn is_picture(canvas: Canvas, rig: Rig, layout: Layout, style: Style) -> Bool {
+  every x: Int {
+    every y: Int {
+      spec dot = painted(rig, layout, style.sampling, layout.order.size, x, y)
+      canvas.layer_at(x, y) == dot.layer
+        and canvas.color_at(x, y) == with_ink(dot.color, canvas.layer_map(), layout, style, x, y)
+    }
+  }
+}
+
 internal fn picture(rig: Rig, layout: Layout, style: Style) -> Canvas {
   proved require layout.suits(rig, style.line_width)
+  claim is_picture(result, rig, layout, style)
 
   var canvas = paint_parts(rig, layout, style.sampling)
-  if style.line_width > 0 {
-    ink.outline(edit canvas, Pen(premultiplied(style.ink), style.line_width), joins_of(layout))
+  if style.line_width == 0 { return canvas }
+
+  (pen, areas) = (Pen(premultiplied(style.ink), style.line_width), joins_of(layout))
+  spec map = canvas.layer_map()
+  prove every x: Int {
+    every y: Int {
+      map.at(x, y) == background
+        or (map.at(x, y) <= layout.order.size
+          and is_in_margin(layout.width, layout.height, style.line_width, x, y))
+    }
+  } by {
+    prove map.at(x, y) == dot_at(canvas, x, y).layer
+    paint_keeps_margin(rig, layout, style.sampling, layout.order.size, style.line_width, x, y)
+  }
+
+  spec before = canvas
+  ink.outline(edit canvas, pen, areas)
+  prove every x: Int {
+    every y: Int {
+      canvas.color_at(x, y) == with_ink(dot_at(before, x, y).color, map, layout, style, x, y)
+        and canvas.layer_at(x, y) == dot_at(before, x, y).layer
+    }
+  } by {
+    lines_agree(map, pen, areas, layout, x, y)
   }
 
   canvas
@@ -154,8 +232,13 @@ fn source_of(piece: Piece, triangle: Size) -> [Vertex; 3] {
 }
 
 fn joins_of(layout: Layout) -> Joins {
-  var all = Joins(layout.order.size)
-  for found in layout.circles {
+  proved require layout.order.size <= max_parts, layout.joins_its_layers()
+  claim result.last_layer() == layout.order.size and has_circles(result, layout.circles)
+
+  var all = Joins(u16(layout.order.size))
+  for i, found in layout.circles {
+    invariant all.last_layer() == layout.order.size and has_circles(all, layout.circles[..i])
+
     if found is some(circle) {
       all.add(circle.layer, circle.other, circle.center, circle.radius)
     }
