@@ -55,6 +55,17 @@ pub spec fn LayerMap.is_within(self, last: Int, margin: Int) -> Bool {
   }
 }
 
+// Whether every color is premultiplied, and every pixel that has a part's number shows.
+pub spec fn Canvas.is_sound(self) -> Bool {
+  every x: Int {
+    every y: Int { is_sound_pixel(@color_at(x, y), @layer_at(x, y)) }
+  }
+}
+
+pub spec fn is_sound_pixel(color: Pixel, layer: Layer) -> Bool {
+  is_premultiplied(color) and (layer == background or alpha_of(color) > 0)
+}
+
 pub fn Canvas.new(width: Side, height: Side) -> Canvas {
   claim result.width == width and result.height == height
   claim every x: Int {

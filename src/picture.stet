@@ -3,11 +3,11 @@
 part proofs/picture
 
 import ./bitmap { Color }
-import ./canvas { Brush, Canvas, Layer, LayerMap, background }
+import ./canvas { Brush, Canvas, Layer, LayerMap, background, is_sound_pixel }
 import ./ink { Pen, is_lined, is_on_nib, is_rim }
 import ./joins { Joins, is_in_circle }
 import ./layout { Circle, Layout, keeps_margin }
-import ./pixel { Pixel, alpha_of, clear, over, premultiplied }
+import ./pixel { Pixel, alpha_of, clear, over, over_is_exact, premultiplied }
 import ./point { Side }
 import ./rig { Piece, Rig, max_parts }
 import ./spans { Vertex, covers, covers_within_box }

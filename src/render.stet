@@ -43,6 +43,7 @@ pub fn draw(rig: Rig, pose: Pose, style: Style) -> Sprite fails BadPose {
   placed = Layout(rig, pose, layers, area)
   proof layout_suits_rig(placed, rig, pose, layers, area, style.line_width)
   canvas = picture.picture(rig, placed, style)
+  proof picture.picture_is_sound(canvas, rig, placed, style)
   sprite.crop(canvas, area.left, area.top, foot, pose.order) catch _ { fail :foot_too_far }
 }
 

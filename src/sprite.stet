@@ -1,10 +1,12 @@
 // A finished picture of a pose, cropped from its canvas.
 
+part proofs/sprite
+
 import masks
 import ./bitmap { Bitmap }
-import ./canvas { Canvas, Layer, background, block }
-import ./pixel { Pixel, alpha_of, clear, straightened }
-import ./point { OutOfRange, PixelCoordinate, Point, subpixels }
+import ./canvas { Canvas, Layer, LayerMap, background, block }
+import ./pixel { Pixel, alpha_of, clear, is_premultiplied, straightened }
+import ./point { OutOfRange, PixelCoordinate, Point, Side, subpixels }
 
 // `left` and `top` say where the image's corner is in the pose's coordinates. `foot` is measured
 // from that corner, and may be outside the image. If nothing shows, the image is 0 by 0, at the
@@ -17,11 +19,20 @@ pub type Sprite {
   layers: List<Layer>,
   order: List<Int>,
 }
+  claim @layers.size == @image.width * @image.height
+  claim every layer in @layers { layer <= @order.size }
 
 pub Sprite is Equal
 
+spec fn Sprite.layer_at(self, x: Int, y: Int) -> Layer {
+  LayerMap { width: @image.width, height: @image.height, layers: @layers }.at(x, y)
+}
+
 // Returns the nearest part that has solid paint at a pixel of the image, even if it's under ink.
 pub fn Sprite.part_at(self, x: Int, y: Int) -> Int? {
+  claim (result is none) == (@layer_at(x, y) == background)
+  claim if result is some(part) { part == @order[@layer_at(x, y) - 1] }
+
   if not (0 <= x < @image.width and 0 <= y < @image.height) { return none }
   layer = @layers[y * @image.width + x]
   if layer == background { none } else { @order[Int(layer) - 1] }
@@ -35,35 +46,103 @@ internal data Area {
   bottom: PixelCoordinate,
 }
 
+// Whether this has all that shows on a canvas whose corner is at (left, top), with no empty border.
+// `order` says which part each of the canvas's layers is.
+internal spec fn Sprite.is_cut_from(
+  self,
+  canvas: Canvas,
+  left: Int,
+  top: Int,
+  order: [Int],
+) -> Bool {
+  if @image.width == 0 { return @image.height == 0 and is_blank(canvas) }
+
+  @order == order
+    and is_copy(@image, @layers, canvas, @left - left, @top - top)
+    and is_tight(
+      canvas,
+      @left - left,
+      @top - top,
+      @left - left + @image.width,
+      @top - top + @image.height,
+    )
+}
+
+// Whether the foot is at a point of the pose.
+internal spec fn Sprite.stands_at(self, point: Point) -> Bool { point.is_moved(@foot, @left, @top) }
+
+spec fn is_blank(canvas: Canvas) -> Bool {
+  every x: Int {
+    every y: Int { canvas.color_at(x, y) == clear }
+  }
+}
+
+// Whether an image and its layers have a canvas's pixels from (left, top) on, without the
+// premultiplication.
+spec fn is_copy(image: Bitmap, layers: [Layer], canvas: Canvas, left: Int, top: Int) -> Bool {
+  every y in 0..image.height {
+    every x in 0..image.width {
+      has_le32(
+        image.rgba,
+        4 * (y * image.width + x),
+        straightened(canvas.color_at(left + x, top + y)),
+      ) and layers.get(y * image.width + x) == canvas.layer_at(left + x, top + y)
+    }
+  }
+}
+
+// Whether nothing shows outside a box, and something does on each of its sides.
+spec fn is_tight(canvas: Canvas, left: Int, top: Int, right: Int, bottom: Int) -> Bool {
+  (every x: Int {
+    every y: Int {
+      canvas.color_at(x, y) == clear or (left <= x < right and top <= y < bottom)
+    }
+  })
+    and shows_in_column(canvas, left)
+    and shows_in_column(canvas, right - 1)
+    and shows_in_row(canvas, top)
+    and shows_in_row(canvas, bottom - 1)
+}
+
+spec fn shows_in_column(canvas: Canvas, x: Int) -> Bool {
+  any y in 0..canvas.height { alpha_of(canvas.color_at(x, y)) > 0 }
+}
+
+spec fn shows_in_row(canvas: Canvas, y: Int) -> Bool {
+  any x in 0..canvas.width { alpha_of(canvas.color_at(x, y)) > 0 }
+}
+
 // Cuts a sprite from a canvas whose corner is at (left, top) in the pose's coordinates.
-internal simd fn crop(take canvas: Canvas, left: Int, top: Int, foot: Point, order: [Int]) -> Sprite
-    fails OutOfRange {
-  area = visible_area(canvas) else return empty(foot)
-
-  straighten(edit canvas.colors)
-
-  var rgba = List<u8>(), layers = List<Layer>()
-  size = (area.right - area.left) * (area.bottom - area.top)
-  rgba.reserve_exact(4 * size)
-  layers.reserve_exact(size)
-  for row in area.top..area.bottom {
-    (from, to) = (row * canvas.width + area.left, row * canvas.width + area.right)
-    rgba.put_le32s(canvas.colors[from..to], color => color)
-    layers.extend(canvas.layers[from..to])
+internal fn crop(
+  take canvas: Canvas,
+  left: PixelCoordinate,
+  top: PixelCoordinate,
+  foot: Point,
+  order: [Int],
+) -> Sprite fails OutOfRange {
+  proved require canvas.is_sound(), canvas.layer_map().is_within(order.size, 0)
+  claim if succeeds {
+    result.is_cut_from(old canvas, left, top, order) and result.stands_at(foot)
   }
 
-  image = Bitmap(area.right - area.left, area.bottom - area.top, rgba) catch _ {
-    panic("the area is within the canvas")
+  clipping = clip(canvas) else return empty(foot)
+  (x, y) = (left + clipping.left, top + clipping.top)
+  Sprite {
+    image: take clipping.image,
+    left: x,
+    top: y,
+    foot: foot.moved(-x, -y),
+    layers: take clipping.layers,
+    order: copy order,
   }
-
-  (x, y) = (left + area.left, top + area.top)
-  Sprite { image, left: x, top: y, foot: foot.moved(-x, -y), layers, order: copy order }
 }
 
 internal fn empty(foot: Point) -> Sprite {
+  claim result.image.width == 0 and result.image.height == 0 and result.stands_at(foot)
+
   (x, y) = (foot.subpixel_x, foot.subpixel_y)
   Sprite {
-    image: Bitmap(0, 0, []) catch _ { panic("a bitmap can be empty") },
+    image: Bitmap(0, 0, []) catch _ { never },
     left: x.floor_div(subpixels),
     top: y.floor_div(subpixels),
     foot: Point { subpixel_x: x.floor_mod(subpixels), subpixel_y: y.floor_mod(subpixels) },
@@ -72,22 +151,136 @@ internal fn empty(foot: Point) -> Sprite {
   }
 }
 
-// Undoes the premultiplication, and skips the blocks that have only clear and opaque pixels. Any
-// pixels after the last whole block are the canvas's spare ones.
-inline fn straighten(edit colors: [Pixel]) {
-  for at in 0..=colors.size - block by block {
-    edit pixels = colors[at..at + block]
-    if masks.bitmask_x32(k => alpha_of(pixels[k]) -% 1 < 254) == 0 { continue }
-    for edit pixel in pixels { pixel = straightened(pixel) }
+// What shows of a canvas, and where on the canvas that was.
+data Clipping { image: Bitmap, layers: List<Layer>, left: Side, top: Side }
+
+simd fn clip(take canvas: Canvas) -> Clipping? {
+  proved require canvas.is_sound()
+
+  claim if result is none { is_blank(old canvas) }
+  claim if result is some(cut) {
+    cut.image.width > 0
+      and cut.layers.size == cut.image.width * cut.image.height
+      and is_copy(cut.image, cut.layers, old canvas, cut.left, cut.top)
+      and is_tight(
+        old canvas,
+        cut.left,
+        cut.top,
+        cut.left + cut.image.width,
+        cut.top + cut.image.height,
+      )
+  }
+
+  claim every last: Int {
+    if result is some(cut) and (old canvas).layer_map().is_within(last, 0) {
+      every layer in cut.layers { layer == background or layer <= last }
+    }
+  }
+
+  area = try visible_area(canvas)
+  straighten(edit canvas.colors)
+  prove every x: Int {
+    every y: Int {
+      canvas.color_at(x, y) == straightened((old canvas).color_at(x, y))
+    }
+  }
+
+  copy_out(canvas, area)
+}
+
+inline fn copy_out(canvas: Canvas, area: Area) -> Clipping {
+  proved require 0 <= area.left < area.right <= canvas.width,
+    0 <= area.top < area.bottom <= canvas.height
+
+  claim result.left == area.left and result.image.width == area.right - area.left
+  claim result.top == area.top and result.image.height == area.bottom - area.top
+  claim has_rows(result.image.rgba, result.layers, canvas, area, area.bottom - area.top)
+
+  (width, height) = (area.right - area.left, area.bottom - area.top)
+  var rgba = List<u8>(), layers = List<Layer>()
+  rgba.reserve_exact(4 * width * height)
+  layers.reserve_exact(width * height)
+  for row in area.top..area.bottom {
+    invariant has_rows(rgba, layers, canvas, area, row - area.top)
+
+    copy_row(canvas, area, row, edit rgba, edit layers)
+  }
+
+  image = Bitmap(width, height, rgba) catch _ { never }
+  Clipping { image, layers, left: area.left, top: area.top }
+}
+
+inline fn copy_row(
+  canvas: Canvas,
+  area: Area,
+  row: Side,
+  edit rgba: List<u8>,
+  edit layers: List<Layer>,
+) {
+  proved require 0 <= area.left < area.right <= canvas.width, 0 <= area.top <= row < canvas.height
+  proved require has_rows(rgba, layers, canvas, area, row - area.top)
+  claim has_rows(rgba, layers, canvas, area, row - area.top + 1)
+
+  (from, to) = (row * canvas.width + area.left, row * canvas.width + area.right)
+  prove to <= canvas.height * canvas.width
+  rgba.put_le32s(canvas.colors[from..to], color => color)
+  layers.extend(canvas.layers[from..to])
+
+  spec start = old layers.size
+  spec width = area.right - area.left
+  prove every i in 0..start {
+    has_pixel(rgba, layers, canvas, area, i) == has_pixel(old rgba, old layers, canvas, area, i)
+  }
+
+  prove every i in start..start + width { has_pixel(rgba, layers, canvas, area, i) } by {
+    index_splits(row - area.top, i - start, width)
   }
 }
 
+// Undoes the premultiplication, and skips the blocks that have only clear and opaque pixels. Any
+// pixels after the last whole block are the canvas's spare ones.
+inline fn straighten(edit colors: [Pixel]) {
+  claim every i in 0..colors.size - block {
+    if is_premultiplied((old colors)[i]) { colors[i] == straightened((old colors)[i]) }
+  }
+
+  var at = 0
+  while at <= colors.size - block {
+    invariant 0 <= at <= colors.size and colors[at..] == (old colors)[at..]
+    invariant every i in 0..at {
+      if is_premultiplied((old colors)[i]) { colors[i] == straightened((old colors)[i]) }
+    }
+
+    straighten_block(edit colors[at..at + block])
+    at += block
+  }
+}
+
+inline fn straighten_block(edit pixels: [Pixel]) {
+  require pixels.size == block
+  claim every k in 0..block {
+    if is_premultiplied((old pixels)[k]) { pixels[k] == straightened((old pixels)[k]) }
+  }
+
+  if masks.bitmask_x32(k => alpha_of(pixels[k]) -% 1 < 254) == 0 { return }
+  for edit pixel in pixels { pixel = straightened(pixel) }
+}
+
 inline fn visible_area(canvas: Canvas) -> Area? {
+  proved require canvas.is_sound()
+
+  claim if result is none { is_blank(canvas) }
+  claim if result is some(area) {
+    0 <= area.left < area.right <= canvas.width
+      and 0 <= area.top < area.bottom <= canvas.height
+      and is_tight(canvas, area.left, area.top, area.right, area.bottom)
+  }
+
   var area = Area { left: canvas.width, top: canvas.height, right: 0, bottom: 0 }
   for row in 0..canvas.height {
-    colors = canvas.colors[row * canvas.width..(row + 1) * canvas.width]
-    first = colors.find_where(color => color != clear) else continue
-    last = colors.find_last_where(color => color != clear) else panic("there is a first")
+    invariant is_area_above(area, canvas, row)
+
+    (first, last) = ends_of_row(canvas, row) else continue
     area = Area {
       left: min(area.left, first),
       top: min(area.top, row),
@@ -97,4 +290,24 @@ inline fn visible_area(canvas: Canvas) -> Area? {
   }
 
   if area.bottom > 0 { area } else { none }
+}
+
+// Returns the first and last columns that show in a row.
+inline fn ends_of_row(canvas: Canvas, row: Side) -> (Int, Int)? {
+  proved require row < canvas.height, canvas.is_sound()
+
+  claim every x: Int {
+    canvas.color_at(x, row) == clear or (result is some((first, last)) and first <= x <= last)
+  }
+
+  claim if result is some((first, last)) {
+    0 <= first <= last < canvas.width
+      and alpha_of(canvas.color_at(first, row)) > 0
+      and alpha_of(canvas.color_at(last, row)) > 0
+  }
+
+  colors = canvas.colors[row * canvas.width..(row + 1) * canvas.width]
+  prove every x in 0..canvas.width { colors[x] == canvas.color_at(x, row) }
+  first = try colors.find_where(color => color != clear)
+  (first, colors.find_last_where(color => color != clear) else never)
 }

@@ -75,3 +75,74 @@ proof fn lines_agree(map: LayerMap, pen: Pen, areas: Joins, layout: Layout, x: I
   require has_circles(areas, layout.circles), layout.joins_its_layers()
   claim is_lined(map, pen, areas, x, y) == has_line(map, layout, pen.radius, x, y)
 }
+
+// A finished canvas is what the crop expects.
+internal proof fn picture_is_sound(canvas: Canvas, rig: Rig, layout: Layout, style: Style) {
+  require is_picture(canvas, rig, layout, style), layout.suits(rig, 0)
+
+  claim canvas.is_sound() and canvas.layer_map().is_within(layout.order.size, 0)
+
+  prove every x: Int {
+    every y: Int {
+      is_sound_pixel(canvas.color_at(x, y), canvas.layer_at(x, y))
+        and canvas.layer_at(x, y) <= layout.order.size
+    }
+  } by {
+    spec dot = painted(rig, layout, style.sampling, layout.order.size, x, y)
+    paint_is_sound(rig, layout, style.sampling, layout.order.size, x, y)
+    paint_keeps_margin(rig, layout, style.sampling, layout.order.size, 0, x, y)
+    over_is_exact(dot.color, premultiplied(style.ink))
+    over_is_exact(premultiplied(style.ink), dot.color)
+  }
+}
+
+proof fn paint_is_sound(rig: Rig, layout: Layout, sampling: Sampling, count: Int, x: Int, y: Int) {
+  require layout.suits(rig, 0), 0 <= count <= layout.order.size
+  decreases count
+
+  spec dot = painted(rig, layout, sampling, count, x, y)
+  claim is_sound_pixel(dot.color, dot.layer)
+
+  if count > 0 {
+    spec mesh = layout.meshes[count - 1]
+    paint_is_sound(rig, layout, sampling, count - 1, x, y)
+    triangles_stay_sound(
+      painted(rig, layout, sampling, count - 1, x, y),
+      rig.pieces[layout.order[count - 1]],
+      mesh,
+      sampling,
+      u16(count),
+      mesh.size,
+      x,
+      y,
+    )
+  }
+}
+
+proof fn triangles_stay_sound(
+  behind: Dot,
+  piece: Piece,
+  mesh: [[Vertex; 3]],
+  sampling: Sampling,
+  layer: Layer,
+  count: Int,
+  x: Int,
+  y: Int,
+) {
+  require is_sound_pixel(behind.color, behind.layer),
+    0 <= count <= mesh.size,
+    mesh.size == piece.triangles.size
+  decreases count
+
+  spec dot = with_triangles(behind, piece, mesh, sampling, layer, count, x, y)
+  claim is_sound_pixel(dot.color, dot.layer)
+
+  if count > 0 {
+    triangles_stay_sound(behind, piece, mesh, sampling, layer, count - 1, x, y)
+    over_is_exact(
+      brush_for(piece, sampling, layer)
+        .paint_at(source_of(piece, count - 1), mesh[count - 1], x, y),
+      with_triangles(behind, piece, mesh, sampling, layer, count - 1, x, y).color,
+    )
+  }
+}
