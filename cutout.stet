@@ -2,6 +2,8 @@
 
 pub module
 
+must not panic
+
 import ./src/bitmap
 import ./src/canvas
 import ./src/mesh
@@ -39,5 +41,7 @@ pub type Sprite = sprite.Sprite
 
 // Paints a pose from back to front, inks it, and crops it to what shows.
 pub fn draw(rig: Rig, pose: Pose, style: Style = Style {}) -> Sprite fails BadPose {
+  claim same as render.draw
+
   render.draw(rig, pose, style)
 }

@@ -1,7 +1,5 @@
 // The color buffer and the part-number buffer that a pose is painted into.
 
-must not panic
-
 import cpu/simd
 import ./pixel { Pixel, alpha_of, clear, is_premultiplied, over }
 import ./point { Side, subpixels }

@@ -7,8 +7,6 @@
 
 part proofs/ink
 
-must not panic
-
 import masks
 import ./canvas { Canvas, Layer, LayerMap, background, block, places_are_apart }
 import ./joins { Joins }

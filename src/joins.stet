@@ -1,7 +1,5 @@
 // The joint areas of one pose, where a line between two layers is left out.
 
-must not panic
-
 import ./canvas { Layer }
 import ./point { Side, center_of, max_side, subpixels }
 import ./spans { Vertex }

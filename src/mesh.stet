@@ -1,7 +1,5 @@
 // The triangles that a painting is cut into, and the points that they carry when they're posed.
 
-must not panic
-
 import ./bitmap { Bitmap }
 import ./point { Coordinate, Point, max_side, subpixels }
 import ./spans { Vertex, signed_area }

@@ -5,7 +5,7 @@ import ./layout { Layout, are_layers_of, canvas_area, layout_suits_rig }
 import ./picture { Style }
 import ./point { max_side }
 import ./rig { Pose, Rig, is_magnitude }
-import ./sprite { Sprite }
+import ./sprite { Sprite, is_near }
 
 // Each number is the index of the part that's at fault.
 pub type BadPose =
@@ -33,6 +33,42 @@ BadPose is Shown {
 }
 
 pub fn draw(rig: Rig, pose: Pose, style: Style) -> Sprite fails BadPose {
+  // It refuses a pose that's faulty or too large, and no other unless the foot is far away.
+  claim if not is_pose_of(pose, rig) {
+    fails
+  } else {
+    match canvas_area(rig, pose, style.line_width) {
+      none => succeeds
+      some(area) => if area.right - area.left > max_side or area.bottom - area.top > max_side {
+        fails :too_large
+      } else {
+        succeeds
+          or (fails :foot_too_far and not is_near(rig.foot.position(pose), area.left, area.top))
+      }
+    }
+  }
+
+  // The sprite is cut from the picture that the pose calls for.
+  claim if succeeds {
+    match canvas_area(rig, pose, style.line_width) {
+      none => result.image.width == 0 and result.image.height == 0
+      some(area) => {
+        spec layers = layer_of_each_part(rig, pose.order)
+        spec placed = Layout(rig, pose, layers, area)
+        spec drawn = picture.picture(rig, placed, style)
+        placed.is_of(rig, pose, layers, area)
+          and picture.is_picture(drawn, rig, placed, style)
+          and result.is_cut_from(drawn, area.left, area.top, pose.order)
+      }
+    }
+  }
+
+  // The foot is where the mesh has carried it.
+  claim if succeeds {
+    result.stands_at(rig.foot.position(pose))
+      and rig.foot.anchor.is_at(rig.foot.position(pose), pose.vertices[rig.foot.part])
+  }
+
   check_vertices(rig, pose)
   if not is_magnitude(pose.joint_scale) { fail :bad_joint_scale }
   layers = layer_of_each_part(rig, pose.order)
@@ -45,6 +81,13 @@ pub fn draw(rig: Rig, pose: Pose, style: Style) -> Sprite fails BadPose {
   canvas = picture.picture(rig, placed, style)
   proof picture.picture_is_sound(canvas, rig, placed, style)
   sprite.crop(canvas, area.left, area.top, foot, pose.order) catch _ { fail :foot_too_far }
+}
+
+spec fn is_pose_of(pose: Pose, rig: Rig) -> Bool {
+  rig.fits(pose)
+    and is_order(pose.order, rig)
+    and pose.joint_scale.is_finite()
+    and pose.joint_scale >= 0.0
 }
 
 fn check_vertices(rig: Rig, pose: Pose) fails BadPose {

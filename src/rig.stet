@@ -1,7 +1,5 @@
 // A character's parts, checked once and prepared for drawing many poses.
 
-must not panic
-
 import ./bitmap { Bitmap }
 import ./canvas { SolidAlpha }
 import ./mesh { Anchor, Mesh, is_triangle }

@@ -6,8 +6,6 @@
 
 part seams, proofs/spans
 
-must not panic
-
 import ./point { center_of, first_pixel_from, max_side, subpixels }
 
 pub type Offset = Int where 0 <= it <= max_side * subpixels

@@ -6,7 +6,7 @@ import masks
 import ./bitmap { Bitmap }
 import ./canvas { Canvas, Layer, LayerMap, background, block }
 import ./pixel { Pixel, alpha_of, clear, is_premultiplied, straightened }
-import ./point { OutOfRange, PixelCoordinate, Point, Side, subpixels }
+import ./point { OutOfRange, PixelCoordinate, Point, Side, max_side, subpixels }
 
 // `left` and `top` say where the image's corner is in the pose's coordinates. `foot` is measured
 // from that corner, and may be outside the image. If nothing shows, the image is 0 by 0, at the
@@ -71,6 +71,13 @@ internal spec fn Sprite.is_cut_from(
 // Whether the foot is at a point of the pose.
 internal spec fn Sprite.stands_at(self, point: Point) -> Bool { point.is_moved(@foot, @left, @top) }
 
+// Whether a point is in range of every pixel of a canvas whose corner is at (left, top).
+internal spec fn is_near(point: Point, left: Int, top: Int) -> Bool {
+  spec limit = ((1 << 32) - max_side) * subpixels
+  (point.subpixel_x - left * subpixels).abs() <= limit
+    and (point.subpixel_y - top * subpixels).abs() <= limit
+}
+
 spec fn is_blank(canvas: Canvas) -> Bool {
   every x: Int {
     every y: Int { canvas.color_at(x, y) == clear }
@@ -124,6 +131,8 @@ internal fn crop(
   claim if succeeds {
     result.is_cut_from(old canvas, left, top, order) and result.stands_at(foot)
   }
+
+  claim succeeds or not is_near(foot, left, top)
 
   clipping = clip(canvas) else return empty(foot)
   (x, y) = (left + clipping.left, top + clipping.top)

@@ -2,8 +2,6 @@
 
 part proofs/texture
 
-must not panic
-
 import ./bitmap { Bitmap }
 import ./pixel { Pixel, is_premultiplied, mixed, mixing_stays_premultiplied, premultiplied }
 import ./point { Side, center_of, first_pixel_from, max_side, subpixels }
@@ -38,7 +36,7 @@ pub fn Texture.new(bitmap: Bitmap) -> Texture {
       invariant every texel in texels { is_premultiplied(texel) }
 
       color = bitmap.get(x.clamp(0, bitmap.width - 1), y.clamp(0, bitmap.height - 1))
-      texels.push(premultiplied(color else panic("the position was clamped to the bitmap")))
+      texels.push(premultiplied(color else never))
     }
   }
 
