@@ -63,9 +63,48 @@ proof fn sorted_covers(top: Vertex, middle: Vertex, bottom: Vertex, column: Int,
       != (is_past(top, middle, column, row) or is_past(middle, bottom, column, row)))
 
   spec y = row * subpixels + subpixels / 2
-  prove area_to(middle, bottom, column, row) * (top.y - y)
-      + area_to(top, middle, column, row) * (bottom.y - y)
-    == area_to(top, bottom, column, row) * (middle.y - y)
+  spec upper = area_to(top, middle, column, row)
+  spec lower = area_to(middle, bottom, column, row)
+  spec long = area_to(top, bottom, column, row)
+
+  // The three areas weight the corners so that their mean is the pixel's center. That settles the
+  // sign of any one area from the other two, unless an edge is level or the center is beside a
+  // corner.
+  prove lower * (top.y - y) + upper * (bottom.y - y) == long * (middle.y - y)
+  sign_of_product(lower, top.y - y)
+  sign_of_product(upper, bottom.y - y)
+  sign_of_product(long, middle.y - y)
+  level_side(top, middle, column, row)
+  level_side(middle, bottom, column, row)
+  level_side(top, bottom, column, row)
+  side_beside_end(top, middle, column, row)
+  side_beside_end(middle, bottom, column, row)
+  side_beside_end(top, bottom, column, row)
+}
+
+proof fn sign_of_product(a: Int, b: Int) {
+  claim (a * b > 0) == ((a > 0 and b > 0) or (a < 0 and b < 0))
+  claim (a * b < 0) == ((a > 0 and b < 0) or (a < 0 and b > 0))
+}
+
+proof fn level_side(a: Vertex, b: Vertex, column: Int, row: Int) {
+  spec ahead = if b.x > a.x { 1 } else if b.x < a.x { -1 } else { 0 }
+  claim if a.y == b.y {
+    side_of(a, b, column, row)
+      == if row * subpixels + subpixels / 2 >= a.y { ahead } else { -ahead }
+  }
+}
+
+proof fn side_beside_end(top: Vertex, bottom: Vertex, column: Int, row: Int) {
+  spec x = column * subpixels + subpixels / 2
+  spec y = row * subpixels + subpixels / 2
+  claim if y == top.y and top.y < bottom.y {
+    (area_to(top, bottom, column, row) > 0) == (x < top.x)
+  }
+
+  claim if y == bottom.y and top.y < bottom.y {
+    (area_to(top, bottom, column, row) > 0) == (x < bottom.x)
+  }
 }
 
 // A covered pixel is on the same side of each edge as the opposite corner is.
