@@ -6,7 +6,7 @@ part proofs/layout
 import ./canvas { Layer, background }
 import ./joins { Radius, max_radius }
 import ./point { Point, Side, max_side, subpixels }
-import ./rig { MountedJoint, Pose, Rig }
+import ./rig { MountedJoint, Pose, Rig, mount_moves }
 import ./spans { Vertex }
 import ./sprite { Area }
 
@@ -90,9 +90,7 @@ internal fn canvas_area(rig: Rig, pose: Pose, margin: Side) -> Area? {
   proved require rig.fits(pose), rig.has_parts(pose.order)
 
   claim (result is none) == every part in pose.order { rig.pieces[part].triangles.is_empty() }
-  claim if result is some(area) {
-    area.left <= area.right and area.top <= area.bottom and surrounds(area, margin, rig, pose)
-  }
+  claim if result is some(area) { is_in_range(area) and surrounds(area, margin, rig, pose) }
 
   // It's the smallest that does.
   claim if result is some(area) {
@@ -125,6 +123,11 @@ internal fn canvas_area(rig: Rig, pose: Pose, margin: Side) -> Area? {
   }
 
   found
+}
+
+spec fn is_in_range(area: Area) -> Bool {
+  spec limit = (1 << 32) + max_side
+  -limit <= area.left <= area.right <= limit and -limit <= area.top <= area.bottom <= limit
 }
 
 internal spec fn is_within(inner: Area, outer: Area) -> Bool {

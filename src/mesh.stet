@@ -162,3 +162,24 @@ pub proof fn mean_moves_with_its_values(
 
   claim weighted_mean(weights, after) == weighted_mean(weights, before) + distance
 }
+
+pub proof fn anchor_moves(anchor: Anchor, before: [Point], after: [Point], right: Int, down: Int) {
+  require is_triangle(anchor.vertices, before.size), after.size == before.size
+  require every i, point in before { after[i].is_moved(point, right, down) }
+
+  claim anchor.position(after).is_moved(anchor.position(before), right, down)
+
+  spec (a, b, c) = (anchor.vertices[0], anchor.vertices[1], anchor.vertices[2])
+  mean_moves_with_its_values(
+    anchor.weights,
+    [before[a].subpixel_x, before[b].subpixel_x, before[c].subpixel_x],
+    [after[a].subpixel_x, after[b].subpixel_x, after[c].subpixel_x],
+    right * subpixels,
+  )
+  mean_moves_with_its_values(
+    anchor.weights,
+    [before[a].subpixel_y, before[b].subpixel_y, before[c].subpixel_y],
+    [after[a].subpixel_y, after[b].subpixel_y, after[c].subpixel_y],
+    down * subpixels,
+  )
+}

@@ -1,11 +1,13 @@
 // Takes a pose through each stage: checking, painting, inking and cropping.
 
+part moving
+
 import ./canvas { Layer, background }
-import ./layout { Layout, are_layers_of, canvas_area, layout_suits_rig }
+import ./layout { Layout, are_layers_of, area_moves, canvas_area, layout_stays, layout_suits_rig }
 import ./picture { Style }
 import ./point { max_side }
-import ./rig { Pose, Rig, is_magnitude }
-import ./sprite { Sprite, is_near }
+import ./rig { Pose, Rig, is_magnitude, mount_moves }
+import ./sprite { Sprite, crop_moves, empty_moves, is_near }
 
 // Each number is the index of the part that's at fault.
 pub type BadPose =
@@ -92,6 +94,14 @@ spec fn is_pose_of(pose: Pose, rig: Rig) -> Bool {
 
 fn check_vertices(rig: Rig, pose: Pose) fails BadPose {
   claim succeeds == rig.fits(pose)
+  claim if pose.vertices.size != rig.pieces.size {
+    fails :wrong_part_count
+  } else if fails reason {
+    reason is :wrong_vertex_count(part)
+      and 0 <= part < rig.pieces.size
+      and pose.vertices[part].size != rig.pieces[part].vertices.size
+      and every i in 0..part { pose.vertices[i].size == rig.pieces[i].vertices.size }
+  }
 
   if pose.vertices.size != rig.pieces.size { fail :wrong_part_count }
   for part, piece in rig.pieces {

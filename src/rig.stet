@@ -2,7 +2,7 @@
 
 import ./bitmap { Bitmap }
 import ./canvas { SolidAlpha }
-import ./mesh { Anchor, Mesh, is_triangle }
+import ./mesh { Anchor, Mesh, anchor_moves, is_triangle }
 import ./point { OutOfRange, Point, subpixels }
 import ./spans { Vertex }
 import ./texture { Texture }
@@ -233,4 +233,11 @@ pub fn Pose.moved(self, right: Int, down: Int) -> Pose fails OutOfRange {
   claim if succeeds { result.is_moved(self, right, down) }
 
   Pose { ..self, vertices: @vertices.map(points => points.map(point => point.moved(right, down))) }
+}
+
+internal proof fn mount_moves(pin: Mount, pose: Pose, moved: Pose, right: Int, down: Int) {
+  require pin.fits(pose), moved.is_moved(pose, right, down)
+  claim pin.fits(moved) and pin.position(moved).is_moved(pin.position(pose), right, down)
+
+  anchor_moves(pin.anchor, pose.vertices[pin.part], moved.vertices[pin.part], right, down)
 }

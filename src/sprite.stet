@@ -46,6 +46,13 @@ internal data Area {
   bottom: PixelCoordinate,
 }
 
+internal spec fn Area.is_moved(self, from: Area, right: Int, down: Int) -> Bool {
+  @left == from.left + right
+    and @right == from.right + right
+    and @top == from.top + down
+    and @bottom == from.bottom + down
+}
+
 // Whether this has all that shows on a canvas whose corner is at (left, top), with no empty border.
 // `order` says which part each of the canvas's layers is.
 internal spec fn Sprite.is_cut_from(
@@ -66,6 +73,16 @@ internal spec fn Sprite.is_cut_from(
       @left - left + @image.width,
       @top - top + @image.height,
     )
+}
+
+// Whether this is another sprite, with nothing changed but its place.
+pub spec fn Sprite.is_moved(self, from: Sprite, right: Int, down: Int) -> Bool {
+  @left == from.left + right
+    and @top == from.top + down
+    and @image == from.image
+    and @foot == from.foot
+    and @layers == from.layers
+    and @order == from.order
 }
 
 // Whether the foot is at a point of the pose.

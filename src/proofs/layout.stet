@@ -1,4 +1,4 @@
-// Why a layout fits its canvas.
+// Why a layout fits its canvas, and stays the same when its pose is moved.
 
 part of layout
 
@@ -24,7 +24,7 @@ spec fn is_area_so_far(
       }
     })
     and if found is some(area) {
-      area.left <= area.right and area.top <= area.bottom and every other: Area {
+      is_in_range(area) and every other: Area {
         if surrounds(other, margin, rig, pose) { is_within(area, other) }
       }
     }
@@ -50,5 +50,88 @@ internal proof fn layout_suits_rig(
           and point_of(mesh[t][k], area, corner_of(rig, pose, position, t, k))
       }
     }
+  }
+}
+
+internal proof fn area_moves(
+  rig: Rig,
+  pose: Pose,
+  moved: Pose,
+  margin: Side,
+  right: Int,
+  down: Int,
+) {
+  require rig.fits(pose),
+    rig.has_parts(pose.order),
+    moved.is_moved(pose, right, down),
+    rig.fits(moved)
+
+  spec before = canvas_area(rig, pose, margin)
+  spec after = canvas_area(rig, moved, margin)
+  claim (after is none) == (before is none)
+  claim if before is some(area) {
+    after is some(moved_area) and moved_area.is_moved(area, right, down)
+  }
+
+  // Each area, moved to the other pose, holds that one's triangles. So neither is the smaller.
+  if before is some(area) and after is some(moved_area) {
+    corners_move(rig, pose, moved, right, down)
+    prove surrounds(shifted(area, right, down), margin, rig, moved)
+    prove surrounds(shifted(moved_area, -right, -down), margin, rig, pose)
+  }
+}
+
+spec fn shifted(area: Area, right: Int, down: Int) -> Area {
+  Area {
+    left: limited(area.left + right),
+    top: limited(area.top + down),
+    right: limited(area.right + right),
+    bottom: limited(area.bottom + down),
+  }
+}
+
+spec fn limited(pixel: Int) -> Int { max(-(1 << 33), min(pixel, 1 << 33)) }
+
+proof fn corners_move(rig: Rig, pose: Pose, moved: Pose, right: Int, down: Int) {
+  require rig.fits(pose), rig.fits(moved), moved.is_moved(pose, right, down)
+
+  claim every position: Int {
+    every triangle: Int {
+      every k in 0..3 {
+        if draws(rig, pose, position, triangle) {
+          corner_of(rig, moved, position, triangle, k)
+            .is_moved(corner_of(rig, pose, position, triangle, k), right, down)
+        }
+      }
+    }
+  }
+}
+
+internal proof fn layout_stays(
+  before: Layout,
+  after: Layout,
+  rig: Rig,
+  pose: Pose,
+  moved: Pose,
+  layers: [Layer],
+  area: Area,
+  moved_area: Area,
+  right: Int,
+  down: Int,
+) {
+  require before.is_of(rig, pose, layers, area), after.is_of(rig, moved, layers, moved_area)
+  require moved.is_moved(pose, right, down), moved_area.is_moved(area, right, down)
+
+  claim after == before
+
+  corners_move(rig, pose, moved, right, down)
+  prove every position, mesh in before.meshes { after.meshes[position] == mesh } by {
+    prove every t in 0..mesh.size {
+      every k in 0..3 { after.meshes[position][t][k] == mesh[t][k] }
+    }
+  }
+
+  prove every i, joint in rig.joints { after.circles[i] == before.circles[i] } by {
+    mount_moves(joint.center, pose, moved, right, down)
   }
 }

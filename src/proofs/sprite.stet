@@ -1,4 +1,4 @@
-// How far the crop has got, partway through its loops.
+// How far the crop has got, partway through its loops, and why it moves with the pose.
 
 part of sprite
 
@@ -36,4 +36,33 @@ spec fn is_area_above(area: Area, canvas: Canvas, row: Int) -> Bool {
         and shows_in_row(canvas, area.top)
         and shows_in_row(canvas, area.bottom - 1)
     }
+}
+
+internal proof fn empty_moves(foot: Point, moved_foot: Point, right: Int, down: Int) {
+  require moved_foot.is_moved(foot, right, down)
+  claim empty(moved_foot).is_moved(empty(foot), right, down)
+}
+
+internal proof fn crop_moves(
+  canvas: Canvas,
+  area: Area,
+  moved: Area,
+  foot: Point,
+  moved_foot: Point,
+  order: [Int],
+  right: Int,
+  down: Int,
+) {
+  require canvas.is_sound(), canvas.layer_map().is_within(order.size, 0)
+  require moved.is_moved(area, right, down), moved_foot.is_moved(foot, right, down)
+
+  claim if crop(canvas, area.left, area.top, foot, order) returns before {
+    crop(canvas, moved.left, moved.top, moved_foot, order) returns after
+      and after.is_moved(before, right, down)
+  }
+
+  claim (crop(canvas, moved.left, moved.top, moved_foot, order) fails)
+    == (crop(canvas, area.left, area.top, foot, order) fails)
+
+  empty_moves(foot, moved_foot, right, down)
 }
