@@ -1,6 +1,6 @@
 // Paints and inks a pose that has been laid out.
 
-part proofs/picture
+part lines, proofs/picture
 
 import ./bitmap { Color }
 import ./canvas { Brush, Canvas, Layer, LayerMap, background, is_sound_pixel }
