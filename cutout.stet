@@ -42,6 +42,7 @@ pub type Sprite = sprite.Sprite
 // Paints a pose from back to front, inks it, and crops it to what shows.
 pub fn draw(rig: Rig, pose: Pose, style: Style = Style {}) -> Sprite fails BadPose {
   claim same as render.draw
+  claim terminates
 
   render.draw(rig, pose, style)
 }

@@ -48,6 +48,8 @@ fn is_side(pixels: Int) -> Bool { 0 <= pixels <= max_side }
 
 // Returns none outside the bitmap.
 pub fn Bitmap.get(self, x: Int, y: Int) -> Color? {
+  claim (result is not none) == (0 <= x < @width and 0 <= y < @height)
+
   if not (0 <= x < @width and 0 <= y < @height) { return none }
   at = (y * @width + x) * 4
   Color { red: @rgba[at], green: @rgba[at + 1], blue: @rgba[at + 2], alpha: @rgba[at + 3] }

@@ -47,7 +47,8 @@ internal type Piece {
   claim every triangle in @triangles { is_triangle(triangle, @vertices.size) }
 
 internal spec fn Piece.is_from(self, part: Part) -> Bool {
-  @triangles == part.mesh.triangles
+  @texture.is_from(part.bitmap)
+    and @triangles == part.mesh.triangles
     and @solid_alpha == part.solid_alpha
     and @vertices.size == part.mesh.vertices.size
     and every i, point in part.mesh.vertices {

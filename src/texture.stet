@@ -22,20 +22,34 @@ pub type Texture {
   claim @stride == @width + 2 and @texels.size == (@width + 2) * (@height + 2)
   claim every texel in @texels { is_premultiplied(texel) }
 
+// Whether this has a bitmap's pixels, premultiplied, inside its border.
+pub spec fn Texture.is_from(self, bitmap: Bitmap) -> Bool {
+  @width == bitmap.width and @height == bitmap.height and every y in 0..@height + 2 {
+    every x in 0..@width + 2 { @texel(x, y) == bordered(bitmap, x, y) }
+  }
+}
+
+spec fn bordered(bitmap: Bitmap, x: Int, y: Int) -> Pixel {
+  claim is_premultiplied(result)
+
+  spec column = max(min(x - 1, bitmap.width - 1), 0)
+  spec row = max(min(y - 1, bitmap.height - 1), 0)
+  if bitmap.get(column, row) is some(color) { premultiplied(color) } else { 0 }
+}
+
 pub fn Texture.new(bitmap: Bitmap) -> Texture {
   require bitmap.width > 0, bitmap.height > 0
-  claim result.width == bitmap.width and result.height == bitmap.height
+  claim result.is_from(bitmap)
 
   var texels = List<Pixel>()
   for y in -1..bitmap.height + 1 {
-    invariant texels.size == (y + 1) * (bitmap.width + 2)
-    invariant every texel in texels { is_premultiplied(texel) }
+    invariant has_texels_before(texels, bitmap, 0, y + 1)
 
     for x in -1..bitmap.width + 1 {
-      invariant texels.size == (y + 1) * (bitmap.width + 2) + x + 1
-      invariant every texel in texels { is_premultiplied(texel) }
+      invariant has_texels_before(texels, bitmap, x + 1, y + 1)
 
       color = bitmap.get(x.clamp(0, bitmap.width - 1), y.clamp(0, bitmap.height - 1))
+      proof index_splits(y + 1, x + 1, bitmap.width + 2)
       texels.push(premultiplied(color else never))
     }
   }

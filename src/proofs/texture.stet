@@ -1,4 +1,5 @@
-// Why a ramp's wrapping sums come out right at each pixel that's inside its triangle.
+// Why a ramp's wrapping sums come out right at each pixel that's inside its triangle, and why
+// each texel is where it's looked for.
 
 part of texture
 
@@ -120,4 +121,10 @@ proof fn index_is_in_texture(texture: Texture, x: u32, y: u32) {
   claim if x / 256 <= texture.width and y / 256 <= texture.height {
     index + texture.stride + 1 < texture.texels.size
   }
+}
+
+spec fn has_texels_before(texels: [Pixel], bitmap: Bitmap, x: Int, y: Int) -> Bool {
+  spec stride = bitmap.width + 2
+  texels.size == y * stride + x
+    and every i, texel in texels { texel == bordered(bitmap, i % stride, i / stride) }
 }
