@@ -3,7 +3,7 @@
 import cpu/simd
 import ./pixel { Pixel, alpha_of, clear, is_premultiplied, over }
 import ./point { Side, subpixels }
-import ./spans { Spans, Vertex, covered_side, covers, covers_within_box, signed_area }
+import ./spans { Spans, Vertex, covers, covers_within_box, signed_area }
 import ./texture { Lanes, Ramp, Sampling, Texture, lanes }
 
 // Parts are numbered in the order they're painted, from 1, so that a nearer one has a larger
@@ -158,22 +158,12 @@ pub simd fn Canvas.paint(edit self, brush: Brush, source: [Vertex; 3], corners: 
     }
   } by {
     covers_within_box(corners, x, y)
-    covered_side(corners, x, y)
   }
 
   if signed_area(corners[0], corners[1], corners[2]) == 0 { return }
 
   u = Ramp(corners, [source[0].x, source[1].x, source[2].x])
   v = Ramp(corners, [source[0].y, source[1].y, source[2].y])
-  prove every x: Int {
-    every y: Int {
-      if covers(corners, x, y) {
-        brush.texture.has(u.at(x, y), v.at(x, y))
-          and brush.paint_at(source, corners, x, y)
-            == brush.texture.paint_at(brush.sampling, u.at(x, y), v.at(x, y))
-      }
-    }
-  }
 
   var spans = Spans(corners) else return
   for row in spans.row..spans.end_row {
@@ -189,7 +179,6 @@ pub simd fn Canvas.paint(edit self, brush: Brush, source: [Vertex; 3], corners: 
     }
 
     (from, to) = spans.next()
-    prove from == to or (covers(corners, from, row) and covers(corners, to - 1, row))
     if from < to { @paint_span(brush, u, v, row, from, to) }
   }
 }
@@ -225,7 +214,6 @@ inline fn Canvas.paint_span(
 
   var column = from
   while column < to {
-    invariant from <= column
     invariant every x: Int {
       every y: Int {
         if y == row and from <= x < min(column, to) {
@@ -269,8 +257,6 @@ inline fn Canvas.paint_block(
         @matches_at(old self, x, y)
       }
     }
-  } by {
-    places_are_apart(@width, x, y, column, row, count)
   }
 
   at = row * @width + column

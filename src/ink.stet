@@ -102,14 +102,12 @@ pub simd fn outline(edit canvas: Canvas, pen: Pen, joins: Joins) {
   var nearest = List.filled(width + block, background)
   var scratch = List.filled(width + 2 * pen.radius, background)
   for row in 0..canvas.height {
-    invariant canvas.layer_map() == map
-    invariant has_clear_margins(scratch, pen.radius, width)
+    // The rows above have been inked, and the rest are as they were painted.
     invariant is_inked_before(canvas, old canvas, pen, joins, 0, row)
 
     find_nearest(canvas, pen, row, edit scratch, edit nearest[..width])
     var start = 0
     while start < width {
-      invariant canvas.layer_map() == map and start >= 0
       invariant is_inked_before(canvas, old canvas, pen, joins, start, row)
 
       ink_block(edit canvas, pen, joins, start, row, nearest[start..start + block])
@@ -159,7 +157,6 @@ inline fn ink_block(
   }
 
   while pending != 0 {
-    invariant canvas.layer_map() == map and pending < 1 << block
     invariant every x: Int {
       every y: Int {
         spec color = (old canvas).color_at(x, y)
@@ -226,7 +223,6 @@ inline fn ink_pixel(
   }
 
   at = row * canvas.width + column
-  prove canvas.layers[at] == map.at(column, row)
   proof nearest_is_largest(map, pen, column, row)
   if nearest > canvas.layers[at] and has_line(canvas, pen, joins, column, row, nearest) {
     canvas.colors[at] = over(pen.color, canvas.colors[at])
@@ -265,7 +261,6 @@ inline fn has_line(
 
   proof nearest_is_largest(map, pen, column, row)
   own = canvas.layers[row * canvas.width + column]
-  prove own == map.at(column, row)
   if own == background or not joins.has(own, nearest, column, row) { return true }
 
   proof nib_rows(pen, column, row)
@@ -334,15 +329,9 @@ inline fn find_nearest(
   var band = 0
   for offset in reverse 0..radius + 1 {
     invariant band == if offset > radius { 0 } else { pen.reach[offset] }
-    invariant every i in 0..tallest.size {
-      tallest[i] == nearest_in_band(map, i - radius, row, band)
-    }
-
     invariant every x in 0..width { nearest[x] == nearest_beyond(map, pen, x, row, offset) }
 
-    proof reach_shrinks(pen, offset)
     while band < pen.reach[offset] {
-      invariant 0 <= band <= pen.reach[offset]
       invariant every i in 0..tallest.size {
         tallest[i] == nearest_in_band(map, i - radius, row, band)
       }

@@ -101,10 +101,6 @@ internal fn canvas_area(rig: Rig, pose: Pose, margin: Side) -> Area? {
 
   var found: Area? = none
   for position, part in pose.order {
-    invariant (found is none)
-      == every earlier in pose.order[..position] { rig.pieces[earlier].triangles.is_empty() }
-    invariant is_area_so_far(found, margin, rig, pose, position, 0)
-
     for t, [a, b, c] in rig.pieces[part].triangles {
       invariant (found is none)
         == (t == 0
@@ -112,7 +108,6 @@ internal fn canvas_area(rig: Rig, pose: Pose, margin: Side) -> Area? {
       invariant is_area_so_far(found, margin, rig, pose, position, t)
 
       posed = pose.vertices[part]
-      prove draws(rig, pose, position, t)
       prove posed[a] == corner_of(rig, pose, position, t, 0)
         and posed[b] == corner_of(rig, pose, position, t, 1)
         and posed[c] == corner_of(rig, pose, position, t, 2)
@@ -236,14 +231,6 @@ fn posed_mesh(rig: Rig, pose: Pose, position: Size, area: Area) -> List<[Vertex;
 
   part = pose.order[position]
   (posed, triangles) = (pose.vertices[part], rig.pieces[part].triangles)
-  prove every t in 0..triangles.size {
-    every k in 0..3 {
-      draws(rig, pose, position, t)
-        and posed[triangles[t][k]] == corner_of(rig, pose, position, t, k)
-        and is_inside(posed[triangles[t][k]], area, 0)
-    }
-  }
-
   triangles.map(([a, b, c]) => [
     on_canvas(posed[a], area),
     on_canvas(posed[b], area),
@@ -263,14 +250,6 @@ fn posed_circle(rig: Rig, pose: Pose, index: Size, layers: [Layer], area: Area) 
   if layer == background or other == background { return none }
 
   // The center is in a triangle that's drawn, so it's on the canvas.
-  spec triangle = rig.pieces[joint.center.part].triangles.find(joint.center.anchor.vertices) else 0
-  prove draws(rig, pose, layer - 1, triangle)
-  prove every k in 0..3 {
-    pose.vertices[joint.center.part][joint.center.anchor.vertices[k]]
-        == corner_of(rig, pose, layer - 1, triangle, k)
-      and is_inside(corner_of(rig, pose, layer - 1, triangle, k), area, 0)
-  }
-
   center = on_canvas(joint.center.position(pose), area)
   Circle { layer, other, center, radius: scaled_radius(joint.radius, pose.joint_scale) }
 }

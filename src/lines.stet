@@ -16,8 +16,6 @@ internal proof fn outline_is_unbroken(
   require map.at(x, y) == background, map.at(next_x, next_y) != background
 
   claim has_line(map, layout, width, x, y)
-
-  prove is_on_nib(width, next_x - x, next_y - y)
 }
 
 // Where two parts meet, the one that's behind has a line, unless it's in a joint of those two.
@@ -41,8 +39,6 @@ internal proof fn overlaps_have_a_line(
   }
 
   claim has_line(map, layout, width, x, y)
-
-  prove is_on_nib(width, next_x - x, next_y - y)
 }
 
 // Inside a joint area, a line on either of its parts can only come from some third part, however

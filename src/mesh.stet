@@ -115,6 +115,7 @@ proof fn area_is_bounded(a: Vertex, b: Vertex, c: Vertex) {
   spec side = max_side * subpixels
   claim signed_area(a, b, c).abs() <= side * side
 
+  // Each term is at most a side times a rise, and the rises add up to at most a side.
   prove signed_area(a, b, c) == a.x * (b.y - c.y) + b.x * (c.y - a.y) + c.x * (a.y - b.y)
   prove side * min(b.y - c.y, 0) <= a.x * (b.y - c.y) <= side * max(b.y - c.y, 0)
   prove side * min(c.y - a.y, 0) <= b.x * (c.y - a.y) <= side * max(c.y - a.y, 0)
@@ -144,9 +145,6 @@ fn weighted_mean(weights: [Weight; 3], values: [Coordinate; 3]) -> Coordinate {
     + i128(weights[1]) * i128(values[1] - least)
     + i128(weights[2]) * i128(values[2] - least)
 
-  spec spread = max(values[0], max(values[1], values[2])) - least
-  prove 0 <= sum <= total * spread
-  prove 0 <= (sum + total / 2) / total <= spread
   least + Int((sum + total / 2) / total)
 }
 

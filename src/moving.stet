@@ -27,7 +27,6 @@ pub proof fn sprite_moves_with_pose(
     spec (foot, moved_foot) = (rig.foot.position(pose), rig.foot.position(moved))
     mount_moves(rig.foot, pose, moved, right, down)
     area_moves(rig, pose, moved, style.line_width, right, down)
-    empty_moves(foot, moved_foot, right, down)
 
     if canvas_area(rig, pose, style.line_width) is some(area)
         and canvas_area(rig, moved, style.line_width) is some(moved_area)

@@ -4,7 +4,7 @@ part lines, proofs/picture
 
 import ./bitmap { Color }
 import ./canvas { Brush, Canvas, Layer, LayerMap, background, is_sound_pixel }
-import ./ink { Pen, is_lined, is_on_nib, is_rim }
+import ./ink { Pen, is_on_nib, is_rim }
 import ./joins { Joins, is_in_circle }
 import ./layout { Circle, Layout, keeps_margin }
 import ./pixel { Pixel, alpha_of, clear, over, over_is_exact, premultiplied }
@@ -144,7 +144,6 @@ internal fn picture(rig: Rig, layout: Layout, style: Style) -> Canvas {
           and is_in_margin(layout.width, layout.height, style.line_width, x, y))
     }
   } by {
-    prove map.at(x, y) == dot_at(canvas, x, y).layer
     paint_keeps_margin(rig, layout, style.sampling, layout.order.size, style.line_width, x, y)
   }
 
@@ -155,8 +154,6 @@ internal fn picture(rig: Rig, layout: Layout, style: Style) -> Canvas {
       canvas.color_at(x, y) == with_ink(dot_at(before, x, y).color, map, layout, style, x, y)
         and canvas.layer_at(x, y) == dot_at(before, x, y).layer
     }
-  } by {
-    lines_agree(map, pen, areas, layout, x, y)
   }
 
   canvas
@@ -174,7 +171,7 @@ fn paint_parts(rig: Rig, layout: Layout, sampling: Sampling) -> Canvas {
 
   var canvas = Canvas(layout.width, layout.height)
   for position, part in layout.order {
-    invariant canvas.width == layout.width and canvas.height == layout.height
+    // The parts behind this one have been painted.
     invariant every x: Int {
       every y: Int {
         dot_at(canvas, x, y) == painted(rig, layout, sampling, position, x, y)
@@ -207,7 +204,6 @@ fn paint_part(
 
   brush = brush_for(piece, sampling, layer)
   for t, corners in mesh {
-    invariant canvas.width == old canvas.width and canvas.height == old canvas.height
     invariant every x: Int {
       every y: Int {
         dot_at(canvas, x, y)

@@ -79,10 +79,7 @@ pub proof fn over_is_exact(front: Pixel, back: Pixel) {
 
   spec rest = 255 - alpha_of(front)
   spec shown = faded(back, rest)
-  prove every k in 0..4 { channel(shown, k) <= channel(shown, 3) <= rest } by {
-    mul_monotonic(channel(back, k), channel(back, 3), rest)
-  }
-
+  prove every k in 0..4 { channel(shown, k) <= channel(shown, 3) <= rest }
   prove channel(shown, 3) + alpha_of(front) >= alpha_of(back)
   sum_has_no_carries(front, shown)
 }
@@ -106,10 +103,7 @@ inline fn faded_pair(pair: u32, amount: u32) -> u32 {
     spec (low, high) = (pair % 65_536 * amount, pair / 65_536 * amount)
     prove low <= 255 * 255 and high <= 255 * 255
     prove pair * amount == low + 65_536 * high
-    prove product == low + 128 + 65_536 * (high + 128)
     halves_are_divided(product)
-    shifts_divide_by_255(low)
-    shifts_divide_by_255(high)
   }
 
   ((product +% ((product >> 8) & red_and_blue)) >> 8) & red_and_blue
@@ -125,8 +119,6 @@ pub inline fn mixed(a: Pixel, b: Pixel, share: u32) -> Pixel {
 
   low = mixed_pair(a & red_and_blue, b & red_and_blue, share)
   high = mixed_pair((a >> 8) & red_and_blue, (b >> 8) & red_and_blue, share)
-  proof pairs_have_the_channels(a)
-  proof pairs_have_the_channels(b)
   proof high_bytes_are_joined(low, high)
   ((low >> 8) & red_and_blue) | (high & ~red_and_blue)
 }
@@ -137,13 +129,6 @@ spec fn mix(a: Int, b: Int, share: Int) -> Int { a * (256 - share) + b * share +
 pub proof fn mixing_stays_premultiplied(a: Pixel, b: Pixel, share: u32) {
   require is_premultiplied(a), is_premultiplied(b), share <= 255
   claim is_premultiplied(mixed(a, b, share))
-
-  prove every k in 0..3 {
-    mix(channel(a, k), channel(b, k), share) <= mix(channel(a, 3), channel(b, 3), share)
-  } by {
-    mul_monotonic(channel(a, k), channel(a, 3), 256 - share)
-    mul_monotonic(channel(b, k), channel(b, 3), share)
-  }
 }
 
 inline fn mixed_pair(a: u32, b: u32, share: u32) -> u32 {

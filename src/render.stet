@@ -7,7 +7,7 @@ import ./layout { Layout, are_layers_of, area_moves, canvas_area, layout_stays, 
 import ./picture { Style }
 import ./point { max_side }
 import ./rig { Pose, Rig, is_magnitude, mount_moves }
-import ./sprite { Sprite, crop_moves, empty_moves, is_near }
+import ./sprite { Sprite, crop_moves, is_near }
 
 // Each number is the index of the part that's at fault.
 pub type BadPose =
@@ -79,7 +79,6 @@ pub fn draw(rig: Rig, pose: Pose, style: Style) -> Sprite fails BadPose {
   if area.right - area.left > max_side or area.bottom - area.top > max_side { fail :too_large }
 
   placed = Layout(rig, pose, layers, area)
-  proof layout_suits_rig(placed, rig, pose, layers, area, style.line_width)
   canvas = picture.picture(rig, placed, style)
   proof picture.picture_is_sound(canvas, rig, placed, style)
   sprite.crop(canvas, area.left, area.top, foot, pose.order) catch _ { fail :foot_too_far }

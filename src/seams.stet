@@ -8,9 +8,6 @@ pub proof fn neighbors_never_overlap(a: Vertex, b: Vertex, c: Vertex, d: Vertex,
   require signed_area(a, b, c) > 0, signed_area(a, b, d) < 0
 
   claim not (covers([a, b, c], x, y) and covers([a, b, d], x, y))
-
-  covered_side([a, b, c], x, y)
-  covered_side([a, b, d], x, y)
 }
 
 // And a pixel that's within their other four edges is in one of them, even if it's on the seam.
@@ -26,10 +23,6 @@ pub proof fn neighbors_leave_no_crack(a: Vertex, b: Vertex, c: Vertex, d: Vertex
 pub proof fn corner_order_is_ignored(a: Vertex, b: Vertex, c: Vertex, x: Int, y: Int) {
   claim covers([a, b, c], x, y) == covers([b, c, a], x, y)
   claim covers([a, b, c], x, y) == covers([b, a, c], x, y)
-
-  sides_are_opposite(a, b, x, y)
-  sides_are_opposite(b, c, x, y)
-  sides_are_opposite(c, a, x, y)
 }
 
 // A mesh never shows: how often a pixel is covered depends on the border alone, however the inside
@@ -53,35 +46,39 @@ pub proof fn only_the_border_matters(
   claim triangles.count(corners => covers(corners, x, y)) == winding(border, x, y)
 
   count_is_winding(triangles, x, y)
-  seams_cancel(seams, x, y)
+
+  // A seam is crossed once in each direction, so it adds nothing.
+  prove winding(seams.map(seam => backward(seam)), x, y) == -winding(seams, x, y)
 }
 
 // For example, the two halves of a box cover each pixel in it once, and no others.
 pub proof fn halves_fill_a_box(a: Vertex, b: Vertex, c: Vertex, d: Vertex, x: Int, y: Int) {
   require a.x < c.x, a.y < c.y, b == Vertex { x: c.x, y: a.y }, d == Vertex { x: a.x, y: c.y }
 
-  claim Int(covers([a, b, c], x, y)) + Int(covers([a, c, d], x, y)) == Int(
-    a.x <= x * subpixels + subpixels / 2 < c.x and a.y <= y * subpixels + subpixels / 2 < c.y
-  )
+  claim Int(covers([a, b, c], x, y)) + Int(covers([a, c, d], x, y)) == Int(is_in_box(a, c, x, y))
 
-  spec border = [
-    Segment { from: a, to: b },
-    Segment { from: b, to: c },
-    Segment { from: c, to: d },
-    Segment { from: d, to: a },
-  ]
-
+  spec border = box_edges(a, b, c, d)
   spec seam = Segment { from: a, to: c }
   prove signed_area(a, b, c) > 0 and signed_area(a, c, d) > 0
   prove [[a, b, c], [a, c, d]].flat_map(corners => clockwise_edges(corners))
     == [border[0], border[1], backward(seam), seam, border[2], border[3]]
   prove [seam].map(edge => backward(edge)) == [backward(seam)]
   only_the_border_matters([[a, b, c], [a, c, d]], border, [seam], x, y)
-  prove [[a, b, c], [a, c, d]].count(corners => covers(corners, x, y))
-    == Int(covers([a, b, c], x, y)) + Int(covers([a, c, d], x, y))
-  prove winding(border, x, y) == Int(is_past(a, d, x, y)) - Int(is_past(b, c, x, y))
-  prove (area_to(a, d, x, y) <= 0) == (a.x <= x * subpixels + subpixels / 2)
-  prove (area_to(b, c, x, y) <= 0) == (c.x <= x * subpixels + subpixels / 2)
+  box_winds_once(a, b, c, d, x, y)
+}
+
+spec fn is_in_box(top_left: Vertex, bottom_right: Vertex, x: Int, y: Int) -> Bool {
+  top_left.x <= x * subpixels + subpixels / 2 < bottom_right.x
+    and top_left.y <= y * subpixels + subpixels / 2 < bottom_right.y
+}
+
+spec fn box_edges(a: Vertex, b: Vertex, c: Vertex, d: Vertex) -> [Segment] {
+  [
+    Segment { from: a, to: b },
+    Segment { from: b, to: c },
+    Segment { from: c, to: d },
+    Segment { from: d, to: a },
+  ]
 }
 
 pub data Segment { from: Vertex, to: Vertex }
@@ -128,9 +125,6 @@ proof fn crossings_add_up(a: Vertex, b: Vertex, c: Vertex, x: Int, y: Int) {
   claim crossing(a, b, x, y) + crossing(b, c, x, y) + crossing(c, a, x, y)
     == if covers([a, b, c], x, y) { side_of(a, b, x, y) } else { 0 }
 
-  sides_are_opposite(a, b, x, y)
-  sides_are_opposite(b, c, x, y)
-  sides_are_opposite(c, a, x, y)
   if a.y <= b.y <= c.y {
     sorted_covers(a, b, c, x, y)
   } else if a.y <= c.y <= b.y {
@@ -146,6 +140,13 @@ proof fn crossings_add_up(a: Vertex, b: Vertex, c: Vertex, x: Int, y: Int) {
   }
 }
 
-proof fn seams_cancel(seams: [Segment], x: Int, y: Int) {
-  claim winding(seams.map(seam => backward(seam)), x, y) == -winding(seams, x, y)
+proof fn box_winds_once(a: Vertex, b: Vertex, c: Vertex, d: Vertex, x: Int, y: Int) {
+  require a.x < c.x, a.y < c.y, b == Vertex { x: c.x, y: a.y }, d == Vertex { x: a.x, y: c.y }
+
+  claim winding(box_edges(a, b, c, d), x, y) == Int(is_in_box(a, c, x, y))
+
+  // Only the upright edges cross a row.
+  prove winding(box_edges(a, b, c, d), x, y) == Int(is_past(a, d, x, y)) - Int(is_past(b, c, x, y))
+  prove (area_to(a, d, x, y) <= 0) == (a.x <= x * subpixels + subpixels / 2)
+  prove (area_to(b, c, x, y) <= 0) == (c.x <= x * subpixels + subpixels / 2)
 }

@@ -105,6 +105,8 @@ pub inline fn Spans.next(edit self) -> (Int, Int) {
   }
 
   span = (min(@long.column, @short.column), max(@long.column, @short.column))
+
+  // A pixel is covered if it's past one of the two edges that cross its row, and not the other.
   prove every column: Int {
     (span.0 <= column < span.1) == covers(@corners, column, @row)
   } by {

@@ -226,11 +226,7 @@ inline fn copy_out(canvas: Canvas, area: Area) -> Clipping {
   var rgba = List<u8>(), layers = List<Layer>()
   rgba.reserve_exact(4 * width * height)
   layers.reserve_exact(width * height)
-  for row in area.top..area.bottom {
-    invariant has_rows(rgba, layers, canvas, area, row - area.top)
-
-    copy_row(canvas, area, row, edit rgba, edit layers)
-  }
+  for row in area.top..area.bottom { copy_row(canvas, area, row, edit rgba, edit layers) }
 
   image = Bitmap(width, height, rgba) catch _ { never }
   Clipping { image, layers, left: area.left, top: area.top }
@@ -248,19 +244,13 @@ inline fn copy_row(
   claim has_rows(rgba, layers, canvas, area, row - area.top + 1)
 
   (from, to) = (row * canvas.width + area.left, row * canvas.width + area.right)
-  prove to <= canvas.height * canvas.width
   rgba.put_le32s(canvas.colors[from..to], color => color)
   layers.extend(canvas.layers[from..to])
 
   spec start = old layers.size
   spec width = area.right - area.left
-  prove every i in 0..start {
-    has_pixel(rgba, layers, canvas, area, i) == has_pixel(old rgba, old layers, canvas, area, i)
-  }
 
-  prove every i in start..start + width { has_pixel(rgba, layers, canvas, area, i) } by {
-    index_splits(row - area.top, i - start, width)
-  }
+  prove every i in start..start + width { has_pixel(rgba, layers, canvas, area, i) }
 }
 
 // Undoes the premultiplication, and skips the blocks that have only clear and opaque pixels. Any
@@ -273,9 +263,6 @@ inline fn straighten(edit colors: [Pixel]) {
   var at = 0
   while at <= colors.size - block {
     invariant 0 <= at <= colors.size and colors[at..] == (old colors)[at..]
-    invariant every i in 0..at {
-      if is_premultiplied((old colors)[i]) { colors[i] == straightened((old colors)[i]) }
-    }
 
     straighten_block(edit colors[at..at + block])
     at += block
@@ -333,7 +320,6 @@ inline fn ends_of_row(canvas: Canvas, row: Side) -> (Int, Int)? {
   }
 
   colors = canvas.colors[row * canvas.width..(row + 1) * canvas.width]
-  prove every x in 0..canvas.width { colors[x] == canvas.color_at(x, row) }
   first = try colors.find_where(color => color != clear)
   (first, colors.find_last_where(color => color != clear) else never)
 }

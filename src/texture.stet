@@ -49,7 +49,6 @@ pub fn Texture.new(bitmap: Bitmap) -> Texture {
       invariant has_texels_before(texels, bitmap, x + 1, y + 1)
 
       color = bitmap.get(x.clamp(0, bitmap.width - 1), y.clamp(0, bitmap.height - 1))
-      proof index_splits(y + 1, x + 1, bitmap.width + 2)
       texels.push(premultiplied(color else never))
     }
   }
@@ -179,7 +178,6 @@ pub fn Ramp.new(corners: [Vertex; 3], values: [Offset; 3]) -> Ramp {
   spec plane = plane_through(corners, values)
   prove plane.left == left and plane.top == top and plane.start == at_top_left
   prove plane.across == across * subpixels and plane.down == down * subpixels
-  prove ramp.is_rounded_from(plane, area.abs())
   proof rounded_ramp_is_right(ramp, corners, values)
 
   ramp
@@ -249,7 +247,6 @@ pub inline fn Ramp.along(self, column: Side, row: Side, count: u32) -> Lanes {
   var values = [u32(0); lanes]
   for k in 0..lanes {
     value = u32((start +% @per_column *% u64(k)) >> (fraction_bits - 8))
-    prove value == @at(column + k, row)
     values[k] = if u32(k) < count { value } else { 0 }
   }
 

@@ -73,13 +73,7 @@ proof fn nib_rows(pen: Pen, column: Int, row: Int) {
       pen.touches(x - column, y - row)
         == ((y - row).abs() <= pen.radius and (x - column).abs() <= pen.reach[(y - row).abs()])
     }
-  } by {
-    nib_shape(pen, y - row, x - column)
   }
-}
-
-proof fn reach_shrinks(pen: Pen, offset: Int) {
-  claim if 0 <= offset < pen.radius { pen.reach[offset + 1] <= pen.reach[offset] }
 }
 
 proof fn band_is_largest(map: LayerMap, x: Int, y: Int, band: Int, near_y: Int) {
@@ -152,7 +146,6 @@ proof fn nearest_is_largest(map: LayerMap, pen: Pen, x: Side, y: Side) {
   spec column = column_of_nearest(map, pen, x, y, 0)
   spec row = row_of_nearest(map, column, y, pen.reach[(column - x).abs()])
   nib_shape(pen, column - x, row - y)
-  prove pen.touches(column - x, row - y) and map.at(column, row) == nearest_under(map, pen, x, y)
 }
 
 proof fn nothing_to_ink(color: Pixel, map: LayerMap, pen: Pen, joins: Joins, x: Side, y: Side) {
@@ -176,8 +169,5 @@ proof fn no_ink_outside(color: Pixel, map: LayerMap, pen: Pen, joins: Joins, x: 
         (near_x - x).abs() <= pen.radius and (near_y - y).abs() <= pen.radius
       }
     }
-  } by {
-    nib_shape(pen, near_x - x, near_y - y)
-    nib_shape(pen, near_y - y, near_x - x)
   }
 }

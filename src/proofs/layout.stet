@@ -42,15 +42,6 @@ internal proof fn layout_suits_rig(
     surrounds(area, margin, rig, pose),
     pose.order.size <= rig.pieces.size
   claim placed.suits(rig, margin)
-
-  prove every position, mesh in placed.meshes {
-    every t in 0..mesh.size {
-      every k in 0..3 {
-        is_inside(corner_of(rig, pose, position, t, k), area, margin)
-          and point_of(mesh[t][k], area, corner_of(rig, pose, position, t, k))
-      }
-    }
-  }
 }
 
 internal proof fn area_moves(
@@ -123,13 +114,6 @@ internal proof fn layout_stays(
   require moved.is_moved(pose, right, down), moved_area.is_moved(area, right, down)
 
   claim after == before
-
-  corners_move(rig, pose, moved, right, down)
-  prove every position, mesh in before.meshes { after.meshes[position] == mesh } by {
-    prove every t in 0..mesh.size {
-      every k in 0..3 { after.meshes[position][t][k] == mesh[t][k] }
-    }
-  }
 
   prove every i, joint in rig.joints { after.circles[i] == before.circles[i] } by {
     mount_moves(joint.center, pose, moved, right, down)

@@ -71,11 +71,6 @@ spec fn has_circles(areas: Joins, circles: [Circle?]) -> Bool {
   }
 }
 
-proof fn lines_agree(map: LayerMap, pen: Pen, areas: Joins, layout: Layout, x: Int, y: Int) {
-  require has_circles(areas, layout.circles), layout.joins_its_layers()
-  claim is_lined(map, pen, areas, x, y) == has_line(map, layout, pen.radius, x, y)
-}
-
 // A finished canvas is what the crop expects.
 internal proof fn picture_is_sound(canvas: Canvas, rig: Rig, layout: Layout, style: Style) {
   require is_picture(canvas, rig, layout, style), layout.suits(rig, 0)

@@ -74,6 +74,8 @@ proof fn sorted_covers(top: Vertex, middle: Vertex, bottom: Vertex, column: Int,
   sign_of_product(lower, top.y - y)
   sign_of_product(upper, bottom.y - y)
   sign_of_product(long, middle.y - y)
+
+  // Those two cases. Without them, a user's project can run out of time as it proves this again.
   level_side(top, middle, column, row)
   level_side(middle, bottom, column, row)
   level_side(top, bottom, column, row)

@@ -38,11 +38,6 @@ spec fn is_area_above(area: Area, canvas: Canvas, row: Int) -> Bool {
     }
 }
 
-internal proof fn empty_moves(foot: Point, moved_foot: Point, right: Int, down: Int) {
-  require moved_foot.is_moved(foot, right, down)
-  claim empty(moved_foot).is_moved(empty(foot), right, down)
-}
-
 internal proof fn crop_moves(
   canvas: Canvas,
   area: Area,
@@ -63,6 +58,4 @@ internal proof fn crop_moves(
 
   claim (crop(canvas, moved.left, moved.top, moved_foot, order) fails)
     == (crop(canvas, area.left, area.top, foot, order) fails)
-
-  empty_moves(foot, moved_foot, right, down)
 }

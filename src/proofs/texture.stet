@@ -68,9 +68,7 @@ proof fn plane_is_exact(corners: [Vertex; 3], values: [Offset; 3], column: Int, 
   require signed_area(corners[0], corners[1], corners[2]) != 0
 
   claim plane_through(corners, values).at(column, row)
-      == carried_times_area(corners, values, column, row) by {
-    cases signed_area(corners[0], corners[1], corners[2]) > 0
-  }
+    == carried_times_area(corners, values, column, row)
 }
 
 proof fn carried_is_between(corners: [Vertex; 3], values: [Offset; 3], column: Int, row: Int) {
