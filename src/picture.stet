@@ -216,12 +216,16 @@ fn paint_part(
 }
 
 fn brush_for(piece: Piece, sampling: Sampling, layer: Layer) -> Brush {
+  claim identical(result.texture, piece.texture) and result.solid_alpha == piece.solid_alpha
+  claim result.sampling == sampling and result.layer == layer
+
   Brush { texture: piece.texture, sampling, layer, solid_alpha: piece.solid_alpha }
 }
 
 // Returns where a triangle is on its part's bitmap.
 fn source_of(piece: Piece, triangle: Size) -> [Vertex; 3] {
   require triangle < piece.triangles.size
+  claim every k in 0..3 { result[k] == piece.vertices[piece.triangles[triangle][k]] }
 
   [a, b, c] = piece.triangles[triangle]
   [piece.vertices[a], piece.vertices[b], piece.vertices[c]]

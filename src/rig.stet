@@ -200,6 +200,7 @@ internal spec fn Mount.fits(self, pose: Pose) -> Bool {
 
 internal fn Mount.position(self, pose: Pose) -> Point {
   proved require @fits(pose)
+  claim @anchor.is_at(result, pose.vertices[@part])
 
   @anchor.position(pose.vertices[@part])
 }
