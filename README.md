@@ -45,17 +45,27 @@ That prints `41 by 44, foot at 12, 42`. demo/ is a whole masked hero, with a ske
 
 x runs right and y runs down, and positions are rounded to 1/256 of a pixel. A bitmap or a pose can be 16,384 pixels on a side, and a rig can have 65,535 parts. Bad input fails with a `BadBitmap`, `BadRig`, `BadPose` or `OutOfRange` that says why.
 
-On one core of a Xeon with AVX-512, bench/main.stet draws the demo's hero in about 0.2 ms at 270 pixels tall, and in 4 ms at four times that height. Drawing takes up to 12 bytes for each pixel of the pose's bounding box, and wider lines take longer.
+On one core of a Xeon with AVX-512, bench/main.stet draws the demo's hero in about 0.2 ms at 270 pixels tall, and in 4 ms at four times that height. Drawing takes up to 12 bytes for each pixel of the pose's bounding box and 48 for each triangle, and wider lines take longer.
 
 ## What's proved
-- Stepping down a triangle's edge is exact: it starts at the first pixel whose center isn't left of the edge, and each step keeps that so. Putting edges together into triangles is only tested.
-- `Point.moved` moves a point by exactly the pixels given, and fails only if it would leave the range. The weighted mean that places the foot and the joints moves by exactly as much as its vertices.
-- Blending opaque paint hides what's behind it, and blending clear paint changes nothing.
+These hold for every rig, pose and style. The claims on `draw` in src/render.stet tie the stages together.
+
+- **No cracks or doubly blended pixels.** A triangle covers exactly the pixels whose centers are inside it, and blends each of them once (src/spans.stet, src/canvas.stet). Two triangles on opposite sides of a common edge share out the pixels along it. So how often a mesh covers a pixel depends only on its border and its folds, however the inside is cut (src/seams.stet). That needs triangles to share whole edges, which nothing checks.
+- **The paint.** Each pixel has the paint of the triangles that cover it, from back to front (src/picture.stet). It's sampled where the mesh carries the pixel's center, rounded down to 1/256 of a texel, or up if it's within 2^-32 of a texel below the next step. Blending and smoothing round each channel to the nearest.
+- **The lines.** A pixel has a line exactly when a nearer part's solid paint is within the line's width, and no joint between that part and the pixel's own has the pixel in its circle. So inside their joint area, only a third part can put a line on two joined parts. If the width isn't 0, every other overlap has one, and the outline is unbroken (src/lines.stet). The circle's center follows its pin, but turning `radius` and `joint_scale` into subpixels is only tested.
+- **The crop and the foot.** The sprite has all the paint and ink, and something shows on each of its sides. Its foot is where the mesh carries the pin, to the nearest 1/256 of a pixel. The last step, which undoes the premultiplication of a translucent pixel, is only tested.
+- **Moving by whole pixels.** The sprite's `left` and `top` move by as much, and its image, foot and part numbers stay the same. A pose that's refused is still refused, for the same reason (src/moving.stet). `Pose.moved` makes such a move whenever it succeeds.
+- **Refusing a pose.** `draw` refuses one that doesn't fit its rig or is too large, and draws every other, unless the foot is about 2^32 pixels away.
+- **No crashes.** No index, sum or texture lookup in the package can fail, and `draw` always ends. This leaves out running out of memory, your own closure for `Bitmap.painted`, and the checks in the next section.
+
+Your project's first `stet prove` repeats some of these proofs, which takes about 10 seconds.
+
+## What's checked at run time
+Unless your own code proves them, these are checked where you pass the value, and breaking one is a panic: `line_width` is from 0 to 16,384, `solid_alpha` isn't 0, a `Point` that you build from its fields is in range, and a `Mesh.grid` has from 1 to 2^40 columns and rows.
 
 ## What's only tested
-- Every pixel's color, ink and part number, and the foot, match a slow renderer that uses exact fractions, on random figures (tests/model.tests). That covers the lines at joints and overlaps.
-- Warped meshes have no cracks or doubly blended pixels, up to the largest sprite (test/largest.stet).
-- The outline is unbroken, the crop is tight, and moving a pose by whole pixels only moves the sprite.
-- Bad rigs and poses are refused.
+- Which rigs and bitmaps are accepted, and the reasons that are given for a bad one, a bad order or a bad `joint_scale`. A rig that's accepted is proved to have the bitmaps, meshes and joints that it was given.
+- Rounding a float to a `Point` or to a joint's radius, the cells that `Mesh.grid` makes, where `rest_pose` puts the vertices, and the order of a `Bitmap`'s bytes.
+- Undoing the premultiplication, at every level of every alpha.
 
-Indexes and sums that the compiler couldn't prove safe are checked at run time, apart from the packed-pixel and texture arithmetic, which wraps. So are the ranges of `line_width` and `solid_alpha`, and that a `Mesh.grid` has at least one cell: breaking those is a panic.
+The proofs take their definitions of the rules on trust, so tests check those a second way. Every pixel's color, ink and part number, and the foot, match a slow renderer that uses exact fractions (tests/model.tests). Its random figures include heroes of 9 to 16 limbs on hand-cut meshes, with several at a joint, paintings up to 100 pixels long and lines up to 34 wide. test/largest.stet runs the largest sprite, painting and rig through an optimized build.
