@@ -1,5 +1,5 @@
-import cutout { Bitmap, Color, Mesh, Part, Point, Pose, Rig, Sprite }
-import ./shapes { block, blue, clear, letters, no_ink, pin, placed, red, whole }
+import cutout { Bitmap, Color, Mesh, Part, Point, Pose, Rig, Sprite, Style }
+import ./shapes { block, blue, clear, green, letters, no_ink, pin, placed, red, whole }
 
 fn paint(rig: Rig, pose: Pose) -> Sprite { cutout.draw(rig, pose, no_ink) }
 
@@ -9,6 +9,16 @@ test "a part at rest comes out as it was painted" {
   bitmap = Bitmap.painted(23, 7, (x, y) => Color { red: u8(x * 11), green: u8(y * 40), blue: 9 })
   rig = Rig([Part { bitmap, mesh: Mesh.grid(bitmap, 5, 3) }], pin(0, 0.0, 0.0))
   expect paint(rig, rig.rest_pose()).image == bitmap
+}
+
+// The foot is half a pixel from a whole one, so every pixel's center is between two texels.
+test "pixel art that's mirrored about its foot keeps every column" {
+  stripes = whole(Bitmap.painted(3, 1, (x, _) => [red, green, blue][x]))
+  rig = Rig([stripes], pin(0, 1.5, 1.0))
+  (facing, expected) = each((1.0, "rgb"), (-1.0, "bgr"))
+  var pose = rig.rest_pose()
+  for edit point in pose.vertices[0] { point = Point((point.x() - 1.5) * facing, point.y()) }
+  expect letters(cutout.draw(rig, pose, Style { ..no_ink, sampling: :nearest })) == [expected]
 }
 
 test "the pose's order says which part is in front, and which are hidden" {
