@@ -1,11 +1,11 @@
 // The rules in NOTES.md, tried on random figures.
 
-import cutout { Color, Mesh, Point, Pose, Rig, Sprite, Style, draw }
+import cutout { Bitmap, Color, Mesh, Part, Point, Pose, Rig, Sprite, Style, draw }
 import random
 import ./cuts { hand_cut }
 import ./heroes { any_hero }
 import ./model { Dot }
-import ./scenes { Scene, any_scene }
+import ./scenes { Scene, any_color, any_scene, pick }
 import ./shapes { block, pin }
 
 // Returns the pixels that show, by their places in the pose.
@@ -160,4 +160,51 @@ test "a hand-cut sheet of glass is the same all over" (seed: u32) {
   sheet.mesh = hand_cut(edit rng, sheet.bitmap, 0, 1 << rng.below(9))
   rig = Rig([sheet], pin(0, 0.0, 0.0))
   expect draw(rig, rig.rest_pose()).image == sheet.bitmap
+}
+
+// The answer is known without a rule for sampling, so this can't share a mistake in that rule.
+test "pixel art keeps each texel, however it's flipped, turned, enlarged and placed" (seed: u32) {
+  var rng = random.new(seed)
+  art = Bitmap.painted(rng.between(1, 20), rng.between(1, 20), (_, _) => any_color(edit rng, 1.0))
+  mesh = hand_cut(edit rng, art, 0, 1 << rng.below(9))
+
+  // The art may be on a larger sheet, whose other paint must never show.
+  border = rng.below(2)
+  sheet = Part {
+    bitmap: Bitmap.painted(
+      art.width + 2 * border,
+      art.height + 2 * border,
+      (x, y) => art.get(x - border, y - border) else shapes.green,
+    ),
+    mesh: Mesh { ..mesh, vertices: mesh.vertices.map(p => p.moved(border, border)) },
+  }
+
+  // A negative zoom flips the art, and swapping x and y makes the quarter turns.
+  zooms = [1, 2, 3, 7, -1, -2, -3, -7]
+  (across, down) = (pick(edit rng, zooms), pick(edit rng, zooms))
+  is_swapped = rng.chance(0.5)
+  offsets = [127, 128, 128, 129, rng.below(256)]  // in subpixels
+  (right, below) = (pick(edit rng, offsets), pick(edit rng, offsets))
+  posed = mesh.vertices.map(p => {
+    (x, y) = swapped_if(is_swapped, p.subpixel_x * across + right, p.subpixel_y * down + below)
+    Point { subpixel_x: x, subpixel_y: y }
+  })
+
+  (width, height) = swapped_if(is_swapped, art.width * across.abs(), art.height * down.abs())
+  expected = Bitmap.painted(width, height, (column, row) => {
+    (x, y) = swapped_if(is_swapped, column, row)
+    art.get(texel_at(x, across, art.width), texel_at(y, down, art.height)) else shapes.clear
+  })
+
+  rig = Rig([sheet], pin(0, 1.0, 1.0))
+  style = Style { line_width: 0, sampling: :nearest }
+  expect draw(rig, Pose { vertices: [posed], order: [0] }, style).image == expected
+}
+
+fn swapped_if(is_swapped: Bool, x: Int, y: Int) -> (Int, Int) {
+  if is_swapped { (y, x) } else { (x, y) }
+}
+
+fn texel_at(pixel: Int, zoom: Int, texel_count: Int) -> Int {
+  if zoom > 0 { pixel / zoom } else { texel_count - 1 - pixel / -zoom }
 }
