@@ -8,7 +8,7 @@
 
 ## Rules that must always hold
 1. A mesh never shows: along an edge that two triangles share, no pixel is missed and none is blended twice.
-2. Each pixel shows the paint that the mesh carries to its center, with nearer parts over farther ones.
+2. Each pixel shows the paint that the mesh carries to its center, with nearer parts over farther ones. With `:nearest`, flipping a part or giving it a quarter turn never loses or doubles a texel.
 3. One unbroken outline goes around the whole figure, joints included.
 4. Two joined parts have no line between them inside their joint area. Every other overlap has one.
 5. Moving a pose by whole pixels moves the sprite by as much, and changes nothing else.
@@ -19,7 +19,7 @@
 - A line lies outside the nearer part, on whatever is behind it. Parts that only come within a line's width of each other get one too. Lines have hard edges.
 - A joint only removes the line between its own two parts, on pixels whose centers are in or on its circle. A third part that's there needs a joint of its own.
 - Ink goes over paint that's too faint to be solid, and under the figure's outermost solid pixels. So a translucent part's outline looks a pixel wider.
-- A pixel whose center is exactly on a mesh edge belongs to the triangle on its right, or below it if the edge is level.
+- A pixel whose center is exactly on a mesh edge belongs to the triangle on its right, or below it if the edge is level. With `:nearest`, a center that's exactly between two texels goes the same way on the screen, however the part is turned.
 - Rule 1 needs triangles to share whole edges. A vertex partway along another triangle's edge isn't refused, and can open a crack.
 - Mirrored triangles are drawn, and ones with no area aren't.
 - A mesh's vertices have to be on its bitmap, and a pin has to be on its mesh.

@@ -51,7 +51,7 @@ On one core of a Xeon with AVX-512, bench/main.stet draws the demo's hero in abo
 These hold for every rig, pose and style. The claims on `draw` in src/render.stet tie the stages together.
 
 - **No cracks or doubly blended pixels.** A triangle covers exactly the pixels whose centers are inside it, and blends each of them once (src/spans.stet, src/canvas.stet). Two triangles on opposite sides of a common edge share out the pixels along it. So how often a mesh covers a pixel depends only on its border and its folds, however the inside is cut (src/seams.stet). That needs triangles to share whole edges, which nothing checks.
-- **The paint.** Each pixel has the paint of the triangles that cover it, from back to front (src/picture.stet). It's sampled where the mesh carries the pixel's center, rounded down to 1/256 of a texel, or up if it's within 2^-32 of a texel below the next step. Blending and smoothing round each channel to the nearest.
+- **The paint.** Each pixel has the paint of the triangles that cover it, from back to front (src/picture.stet). It's sampled where the mesh carries the pixel's center, to 1/256 of a texel. With `:nearest`, a center between two texels shows the one on its right, or else the one below. Blending and smoothing round each channel to the nearest.
 - **The lines.** A pixel has a line exactly when a nearer part's solid paint is within the line's width, and no joint between that part and the pixel's own has the pixel in its circle. So inside their joint area, only a third part can put a line on two joined parts. If the width isn't 0, every other overlap has one, and the outline is unbroken (src/lines.stet). The circle's center follows its pin, but turning `radius` and `joint_scale` into subpixels is only tested.
 - **The crop and the foot.** The sprite has all the paint and ink, and something shows on each of its sides. Its foot is where the mesh carries the pin, to the nearest 1/256 of a pixel. The last step, which undoes the premultiplication of a translucent pixel, is only tested.
 - **Moving by whole pixels.** The sprite's `left` and `top` move by as much, and its image, foot and part numbers stay the same. A pose that's refused is still refused, for the same reason (src/moving.stet). `Pose.moved` makes such a move whenever it succeeds.

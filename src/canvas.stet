@@ -106,8 +106,8 @@ pub spec fn Brush.paint_at(
     return clear
   }
 
-  spec u = Ramp(corners, [source[0].x, source[1].x, source[2].x])
-  spec v = Ramp(corners, [source[0].y, source[1].y, source[2].y])
+  spec u = Ramp(corners, [source[0].x, source[1].x, source[2].x], @sampling)
+  spec v = Ramp(corners, [source[0].y, source[1].y, source[2].y], @sampling)
   @texture.paint_at(@sampling, u.at(x, y), v.at(x, y))
 }
 
@@ -162,8 +162,8 @@ pub simd fn Canvas.paint(edit self, brush: Brush, source: [Vertex; 3], corners: 
 
   if signed_area(corners[0], corners[1], corners[2]) == 0 { return }
 
-  u = Ramp(corners, [source[0].x, source[1].x, source[2].x])
-  v = Ramp(corners, [source[0].y, source[1].y, source[2].y])
+  u = Ramp(corners, [source[0].x, source[1].x, source[2].x], brush.sampling)
+  v = Ramp(corners, [source[0].y, source[1].y, source[2].y], brush.sampling)
 
   var spans = Spans(corners) else return
   for row in spans.row..spans.end_row {

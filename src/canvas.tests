@@ -76,6 +76,19 @@ test "a sliver can hold the widest texture, and be sampled on its far edge" {
   expect canvas.reds() == [255, 255, 255]
 }
 
+// The pixel (400, 0) is 1/102,400 of a subpixel inside the edge where the texture begins.
+test "a mirrored texture can be sampled a hair from its first edge" {
+  texture = chart(2, 1)
+  var canvas = Canvas(401, 401)
+  (x, y) = (400 * 256 + 128, 127)
+  canvas.paint(
+    Brush { texture, sampling: :nearest, layer: 1, solid_alpha: 128 },
+    [Vertex { x: 0, y: 0 }, Vertex { x: 0, y: 256 }, Vertex { x: 512, y: 0 }],
+    [Vertex { x, y }, Vertex { x: x + 1, y: y + 400 * 256 }, Vertex { x: 0, y }],
+  )
+  expect canvas.layers[400] == 1 and canvas.reds()[400] == 0
+}
+
 test "smooth sampling shades between the centers of texels, and is flat beyond them" {
   texture = Texture(Bitmap(2, 1, [0, 0, 0, 255, 200, 0, 0, 255]))
   brush = Brush { texture, sampling: :smooth, layer: 1, solid_alpha: 128 }

@@ -143,17 +143,20 @@ inline fn mixed_lanes(a: Lanes, b: Lanes, positions: Lanes) -> Lanes {
 // fit in 64 bits, so the sums wrap, and are right again at each pixel that's inside.
 pub data Ramp { origin: u64, per_column: u64, per_row: u64 }
 
+// 2^-32 of a texel. A ramp's rounding errors add up to less than this.
+const hair = 1 << (fraction_bits - 32)
+
 // Returns the ramp that has the given values, in subpixels of the bitmap, at the corners.
 //
-// Every term is rounded up, and is stepped only right and down. So a coordinate is never too small,
-// and one that's exactly on the boundary of a texel stays there. It's too large by under 2^-32.
-pub fn Ramp.new(corners: [Vertex; 3], values: [Offset; 3]) -> Ramp {
+// Every term is rounded up, and is stepped only right and down. So a coordinate that's exactly on
+// the boundary of a texel is in the higher one, unless the whole ramp is lowered by a hair.
+pub fn Ramp.new(corners: [Vertex; 3], values: [Offset; 3], sampling: Sampling) -> Ramp {
   require signed_area(corners[0], corners[1], corners[2]) != 0
 
   claim every column: Int {
     every row: Int {
       if covers(corners, column, row) {
-        is_carried(result.at(column, row), corners, values, column, row)
+        is_carried(result.at(column, row), corners, values, sampling, column, row)
       }
     }
   }
@@ -172,24 +175,31 @@ pub fn Ramp.new(corners: [Vertex; 3], values: [Offset; 3]) -> Ramp {
 
   per_column = in_texels(across * subpixels, area.abs())
   per_row = in_texels(down * subpixels, area.abs())
-  origin = in_texels(at_top_left, area.abs()) -% per_column *% u64(left) -% per_row *% u64(top)
+  is_lowered = sampling is :nearest and (across < 0 or (across == 0 and down < 0))
+  start = in_texels(at_top_left, area.abs()) -% if is_lowered { hair } else { 0 }
+  origin = start -% per_column *% u64(left) -% per_row *% u64(top)
   ramp = Ramp { origin, per_column, per_row }
 
   spec plane = plane_through(corners, values)
   prove plane.left == left and plane.top == top and plane.start == at_top_left
   prove plane.across == across * subpixels and plane.down == down * subpixels
-  proof rounded_ramp_is_right(ramp, corners, values)
+  proof rounded_ramp_is_right(ramp, corners, values, sampling)
 
   ramp
 }
 
 // Whether a coordinate is the one that a triangle carries to a pixel's center, rounded down to a
-// subpixel. One that's within 2^-24 of the next subpixel may go up to it. It's never past all three
-// corners' values, so it's on the bitmap.
+// subpixel. One that's within 2^-24 of a subpixel's boundary may cross it, but only the way that a
+// tie goes. It's never past all three corners' values, so it's on the bitmap.
+//
+// With `nearest`, a center that's between two texels shows the one on its right, or else the one
+// below it, just as it goes to the triangle there. Otherwise a mirrored part would lose the texels
+// at one edge, and show those from past the other.
 pub spec fn is_carried(
   value: Int,
   corners: [Vertex; 3],
   values: [Offset; 3],
+  sampling: Sampling,
   column: Int,
   row: Int,
 ) -> Bool {
@@ -197,12 +207,29 @@ pub spec fn is_carried(
     value,
     carried_times_area(corners, values, column, row),
     signed_area(corners[0], corners[1], corners[2]).abs(),
+    sampling is :nearest and is_falling(corners, values, column, row),
   ) and 0 <= value <= max(values[0], max(values[1], values[2]))
 }
 
-spec fn is_close(value: Int, numerator: Int, denominator: Int) -> Bool {
-  numerator < (value + 1) * denominator
-    and (value * denominator - numerator) * (1 << 24) < denominator
+spec fn is_close(value: Int, numerator: Int, denominator: Int, ties_go_down: Bool) -> Bool {
+  if ties_go_down {
+    (value == 0 or value * denominator < numerator)
+      and (numerator - (value + 1) * denominator) * (1 << 24) <= denominator
+  } else {
+    numerator < (value + 1) * denominator
+      and (value * denominator - numerator) * (1 << 24) < denominator
+  }
+}
+
+// Whether a coordinate gets smaller to the right of a pixel, or below it if it's the same there.
+spec fn is_falling(corners: [Vertex; 3], values: [Offset; 3], column: Int, row: Int) -> Bool {
+  spec here = carried_times_area(corners, values, column, row)
+  spec right = carried_times_area(corners, values, column + 1, row)
+  if right != here {
+    right < here
+  } else {
+    carried_times_area(corners, values, column, row + 1) < here
+  }
 }
 
 // Each corner counts for as much as the area between the pixel's center and the opposite edge.
@@ -229,9 +256,13 @@ fn in_texels(numerator: i128, denominator: Int) -> u64 {
   u64.wrap(dividend / i128(denominator))
 }
 
-// The coordinate, in 256ths of a texel, at a pixel's center.
+// A coordinate that's this large, in 256ths of a texel, has wrapped from below 0.
+const first_wrapped = 1 << (63 - (fraction_bits - 8))
+
+// The coordinate, in 256ths of a texel, at a pixel's center. A lowered ramp stops at 0.
 pub spec fn Ramp.at(self, column: Int, row: Int) -> Int {
-  wrapped(@origin + @per_column * column + @per_row * row) / (1 << (fraction_bits - 8))
+  spec value = wrapped(@origin + @per_column * column + @per_row * row) / (1 << (fraction_bits - 8))
+  if value < first_wrapped { value } else { 0 }
 }
 
 spec fn wrapped(number: Int) -> Int { number.floor_mod(1 << 64) }
@@ -247,7 +278,7 @@ pub inline fn Ramp.along(self, column: Side, row: Side, count: u32) -> Lanes {
   var values = [u32(0); lanes]
   for k in 0..lanes {
     value = u32((start +% @per_column *% u64(k)) >> (fraction_bits - 8))
-    values[k] = if u32(k) < count { value } else { 0 }
+    values[k] = if (u32(k) < count) & (value < first_wrapped) { value } else { 0 }
   }
 
   values

@@ -1,7 +1,7 @@
 // A slow, plain renderer to compare the package with. It works out each pixel by itself, in the
 // pose's own coordinates and with exact fractions, and calls none of the package's drawing code.
 
-import cutout { Bitmap, Color, Pin, Point, Sampling }
+import cutout { Bitmap, Color, Pin, Point }
 import ./scenes { Scene }
 
 // A pixel that shows, and the part that's solid there.
@@ -21,7 +21,11 @@ pub fn dots(scene: Scene) -> Map<Place, Dot> {
       source = triangle.map(i => part.mesh.vertices[i])
       for place in places_around(corners) {
         if not covers(corners, center(place)) { continue }
-        paint = sample(scene.style.sampling, part.bitmap, source, weights(corners, center(place)))
+        paint = match scene.style.sampling {
+          :smooth => smooth(part.bitmap, source, weights(corners, center(place)))
+          :nearest => nearest(part.bitmap, source, corners, place)
+        }
+
         paints[place] = blend(paint, paints.get(place) else [0, 0, 0, 0])
         if paint[3] >= part.solid_alpha { owners[place] = index }
       }
@@ -143,11 +147,23 @@ fn weighted_sum(points: [Point], shares: [Int]) -> (Int, Int) {
   )
 }
 
-fn sample(sampling: Sampling, bitmap: Bitmap, source: [Point], shares: [Int]) -> Paint {
+// As in `covers`, the center counts as a little to the right, and a very little down.
+fn nearest(bitmap: Bitmap, source: [Point], corners: [Point], place: Place) -> Paint {
+  (x, y) = place
+  sums =
+    [place, (x + 1, y), (x, y + 1)].map(at => weighted_sum(source, weights(corners, center(at))))
+  size = weights(corners, center(place)).sum() * 256
+  texel(bitmap, nudged(sums.map(sum => sum.0)) / size, nudged(sums.map(sum => sum.1)) / size)
+}
+
+// Returns the first number, less 1 if the next that differs is smaller.
+fn nudged(numbers: [Int]) -> Int {
+  next = numbers.first_where(n => n != numbers[0]) else numbers[0]
+  numbers[0] - Int(next < numbers[0])
+}
+
+fn smooth(bitmap: Bitmap, source: [Point], shares: [Int]) -> Paint {
   (u, v) = weighted_sum(source, shares)
-  if sampling is :nearest {
-    return texel(bitmap, u / (shares.sum() * 256), v / (shares.sum() * 256))
-  }
 
   // These are in 256ths of a texel, from the first texel's center.
   (x, y) = (u / shares.sum() - 128, v / shares.sum() - 128)

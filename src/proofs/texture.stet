@@ -10,6 +10,8 @@ spec fn Plane.at(self, column: Int, row: Int) -> Int {
   @start + @across * (column - @left) + @down * (row - @top)
 }
 
+spec fn Plane.is_falling(self) -> Bool { @across < 0 or (@across == 0 and @down < 0) }
+
 spec fn rounded_up(numerator: Int, denominator: Int) -> Int {
   require denominator > 0
   claim (result - 1) * denominator < numerator * (1 << 40) <= result * denominator
@@ -17,12 +19,16 @@ spec fn rounded_up(numerator: Int, denominator: Int) -> Int {
   (numerator * (1 << 40)).ceil_div(denominator)
 }
 
-spec fn Ramp.is_rounded_from(self, plane: Plane, area: Int) -> Bool {
+spec fn Ramp.is_rounded_from(self, plane: Plane, area: Int, is_lowered: Bool) -> Bool {
   area > 0
     and @per_column == wrapped(rounded_up(plane.across, area))
     and @per_row == wrapped(rounded_up(plane.down, area))
-    and @origin
-      == wrapped(rounded_up(plane.start, area) - @per_column * plane.left - @per_row * plane.top)
+    and @origin == wrapped(
+      rounded_up(plane.start, area)
+        - Int(is_lowered) * hair
+        - @per_column * plane.left
+        - @per_row * plane.top
+    )
 }
 
 spec fn plane_through(corners: [Vertex; 3], values: [Offset; 3]) -> Plane {
@@ -38,25 +44,34 @@ spec fn plane_through(corners: [Vertex; 3], values: [Offset; 3]) -> Plane {
   Plane { start, across: across * subpixels, down: down * subpixels, left, top }
 }
 
-proof fn rounded_ramp_is_right(ramp: Ramp, corners: [Vertex; 3], values: [Offset; 3]) {
+proof fn rounded_ramp_is_right(
+  ramp: Ramp,
+  corners: [Vertex; 3],
+  values: [Offset; 3],
+  sampling: Sampling,
+) {
   spec area = signed_area(corners[0], corners[1], corners[2]).abs()
+  spec is_lowered = sampling is :nearest and plane_through(corners, values).is_falling()
 
-  require ramp.is_rounded_from(plane_through(corners, values), area)
+  require ramp.is_rounded_from(plane_through(corners, values), area, is_lowered)
 
   claim every column: Int {
     every row: Int {
       if covers(corners, column, row) {
-        is_carried(ramp.at(column, row), corners, values, column, row)
+        is_carried(ramp.at(column, row), corners, values, sampling, column, row)
       }
     }
   } by {
     covers_within_box(corners, column, row)
     plane_is_exact(corners, values, column, row)
+    plane_is_exact(corners, values, column + 1, row)
+    plane_is_exact(corners, values, column, row + 1)
     carried_is_between(corners, values, column, row)
     ramp_is_close(
       ramp,
       plane_through(corners, values),
       area,
+      is_lowered,
       max(values[0], max(values[1], values[2])),
       column,
       row,
@@ -82,12 +97,20 @@ proof fn carried_is_between(corners: [Vertex; 3], values: [Offset; 3], column: I
   covered_side(corners, column, row)
 }
 
-proof fn ramp_is_close(ramp: Ramp, plane: Plane, area: Int, most: Offset, column: Int, row: Int) {
-  require ramp.is_rounded_from(plane, area)
+proof fn ramp_is_close(
+  ramp: Ramp,
+  plane: Plane,
+  area: Int,
+  is_lowered: Bool,
+  most: Offset,
+  column: Int,
+  row: Int,
+) {
+  require ramp.is_rounded_from(plane, area, is_lowered)
   require 0 <= column - plane.left <= max_side, 0 <= row - plane.top <= max_side
   require 0 <= plane.at(column, row) <= most * area
 
-  claim is_close(ramp.at(column, row), plane.at(column, row), area)
+  claim is_close(ramp.at(column, row), plane.at(column, row), area, is_lowered)
   claim 0 <= ramp.at(column, row) <= most
 
   spec (right, down) = (column - plane.left, row - plane.top)
@@ -104,7 +127,18 @@ proof fn ramp_is_close(ramp: Ramp, plane: Plane, area: Int, most: Offset, column
   prove 0 <= sum < 1 << 63
   wrapping_keeps_products(per_column, right)
   wrapping_keeps_products(per_row, down)
-  prove wrapped(ramp.origin + ramp.per_column * column + ramp.per_row * row) == sum
+  spec lowered = sum - Int(is_lowered) * hair
+  prove wrapped(ramp.origin + ramp.per_column * column + ramp.per_row * row) == wrapped(lowered)
+  prove ramp.at(column, row) == max(lowered, 0) / (1 << 40)
+  sum_is_close(sum, plane.at(column, row), area, is_lowered)
+}
+
+proof fn sum_is_close(sum: Int, exact: Int, area: Int, is_lowered: Bool) {
+  require area > 0, exact >= 0, 0 <= sum * area - exact * (1 << 40) < area * hair
+
+  claim is_close(max(sum - Int(is_lowered) * hair, 0) / (1 << 40), exact, area, is_lowered) by {
+    cases is_lowered
+  }
 }
 
 proof fn wrapping_keeps_products(a: Int, b: Int) { claim wrapped(wrapped(a) * b) == wrapped(a * b) }
