@@ -128,7 +128,19 @@ proof fn ramp_is_close(
   wrapping_keeps_products(per_column, right)
   wrapping_keeps_products(per_row, down)
   spec lowered = sum - Int(is_lowered) * hair
+  prove wrapped(ramp.origin + ramp.per_column * column + ramp.per_row * row) == wrapped(lowered)
   prove ramp.at(column, row) == max(lowered, 0) / (1 << 40)
+  sum_is_close(sum, plane.at(column, row), area, is_lowered)
+}
+
+// Dropping the sum's last 40 bits leaves it close. Without this step, the proof takes a long
+// search.
+proof fn sum_is_close(sum: Int, exact: Int, area: Int, is_lowered: Bool) {
+  require area > 0, exact >= 0, 0 <= sum * area - exact * (1 << 40) < area * hair
+
+  claim is_close(max(sum - Int(is_lowered) * hair, 0) / (1 << 40), exact, area, is_lowered) by {
+    cases is_lowered
+  }
 }
 
 proof fn wrapping_keeps_products(a: Int, b: Int) { claim wrapped(wrapped(a) * b) == wrapped(a * b) }
