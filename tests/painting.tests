@@ -73,3 +73,21 @@ test "a hidden part can be anywhere, unless it takes the foot out of range" {
   far_apart = placed(rig, [(3_000_000_000, 0), (-3_000_000_000, 0)])
   expect paint(rig, Pose { ..far_apart, order: [1] }) fails :foot_too_far
 }
+
+// Halving puts some vertices midway between two subpixels, give or take the error in sin(180°).
+test "a turned part looks the same when whole pixels are added to its floats" {
+  bitmap = Bitmap.painted(10, 40, (x, _) => if x % 2 == 0 { red } else { blue })
+  rig = Rig([Part { bitmap, mesh: Mesh.grid(bitmap, 3, 3) }], pin(0, 0.0, 0.0))
+  (cos, sin) = (180.0.to_radians().cos(), 180.0.to_radians().sin())
+  images = [0.0, 1000.0].map(walked => {
+    var pose = rig.rest_pose()
+    for edit point in pose.vertices[0] {
+      (x, y) = (point.x() * 0.5, point.y() * 0.5)
+      point = Point(x * cos - y * sin + walked, x * sin + y * cos)
+    }
+
+    paint(rig, pose).image
+  })
+
+  expect images[0] == images[1]
+}
