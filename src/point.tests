@@ -15,3 +15,15 @@ test "a move keeps the fraction, and can't leave the range" {
   expect Point(0.25, 0.0).moved(1 << 32, 0) fails OutOfRange {}
   expect Point(0.0, 0.0).moved(0, Int.min_value()) fails OutOfRange {}
 }
+
+// These are the positions that scales and turns make of round numbers, with a float's errors.
+test "adding whole pixels to a float moves its point by as much" (
+  steps: i16,
+  ulps: i8,
+  pixels: i32,
+) {
+  exact = F64(steps) / each(3.0, 512.0, 1000.0, 1024.0, 1536.0, 65_536.0)
+  near = exact + F64(ulps) * F64.epsilon() * each(1.0, 1000.0)
+  expect Point(near + F64(pixels), near - F64(pixels))
+    == Point(near, near).moved(pixels, -Int(pixels))
+}
