@@ -20,6 +20,7 @@
 - A joint only removes the line between its own two parts, on pixels whose centers are in or on its circle. A third part that's there needs a joint of its own.
 - Ink goes over paint that's too faint to be solid, and under the figure's outermost solid pixels. So a translucent part's outline looks a pixel wider.
 - A pixel whose center is exactly on a mesh edge belongs to the triangle on its right, or below it if the edge is level. With `:nearest`, a center that's exactly between two texels goes the same way on the screen, however the part is turned.
+- A position rounds up from 0.4996 of a subpixel, so that a float's error at a tie can't break rule 5.
 - Rule 1 needs triangles to share whole edges. A vertex partway along another triangle's edge isn't refused, and can open a crack.
 - Mirrored triangles are drawn, and ones with no area aren't.
 - A mesh's vertices have to be on its bitmap, and a pin has to be on its mesh.

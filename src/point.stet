@@ -29,9 +29,15 @@ pub fn Point.new(x: F64, y: F64) -> Point fails OutOfRange {
   Point { subpixel_x: to_coordinate(x), subpixel_y: to_coordinate(y) }
 }
 
-// A tie always goes up, so that it rounds the same way on both sides of 0.
+// The fraction of a subpixel from which a position rounds up, on either side of 0. It isn't a half,
+// since ordinary poses land there, give or take an error that's lost when whole pixels are added.
+// It's short of a half by more than such a sum can lose, and no round number comes near it.
+const rounds_up_from = 0.4996
+
 fn to_coordinate(pixels: F64) -> Coordinate {
-  rounded = (pixels * F64(subpixels)).round_half_ceiling()
+  exact = pixels * F64(subpixels)
+  below = exact.floor()
+  rounded = if exact - below < rounds_up_from { below } else { below + 1.0 }
   rounded.to_int(-max_coordinate, max_coordinate) else fail OutOfRange {}
 }
 

@@ -1,6 +1,7 @@
 test "a position is rounded to the nearest subpixel, and a tie goes up" {
   expect Point(1.5, -2.25) == Point { subpixel_x: 384, subpixel_y: -576 }
   expect Point(0.5 / 256.0, -0.5 / 256.0) == Point { subpixel_x: 1, subpixel_y: 0 }
+  expect Point(0.499 / 256.0, -0.501 / 256.0) == Point { subpixel_x: 0, subpixel_y: -1 }
   expect Point(1.5, -2.25).x() == 1.5 and Point(1.5, -2.25).y() == -2.25
 }
 
