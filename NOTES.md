@@ -4,13 +4,18 @@
 - **What shape is a joint area?** We take a circle, whose center is a point on one part's painting and moves with that part's mesh.
 - **What is the foot position?** We take a point on one part's painting, which the rig declares and the mesh carries.
 - **Where does a part end, if its paint fades out?** We take half opacity, and a part can choose another level. Fainter paint is blended, but gets no line of its own.
+- **Should faint paint be outlined inside a joint area?** Today it is, since each part is judged alone. Two joined ends that are both under half opacity get a line across the joint. One painting that's cut into three parts with no overlap gets a dot where they meet, at about a quarter of all angles. Overlapping the solid paint avoids both. We could count the parts' paint together in a joint, which would move the outline there.
+- **Should lines show through a veil?** A translucent part that counts as solid hides every line behind it, though the paint there shows. Keeping them would take more than one part number for each pixel.
+- **Should a mesh with a vertex partway along another triangle's edge be refused?** We accept it, as it may be a slit that's meant. But even a plain turn can open a pinhole there, which is then inked. One such square had a hole at 4 of 360 angles.
+- **Should a pin that's on a slanting border of its mesh be accepted?** Rounding to 1/256 of a pixel often puts it just outside, and then the rig is refused. We could take the nearest point of the mesh.
+- **How far from the paintings' size are poses drawn?** Shrinking doesn't average the paint, so a stroke that ends up under a pixel wide breaks into dashes. Enlarged about five times, a soft edge lets some scenery show just inside the outline.
 - **Is a part that folds over itself an overlap?** We say no, since the spec inks one limb over *another*. Both layers are blended, with no line between them. To get a line, cut the limb into two parts.
 
 ## Rules that must always hold
 1. A mesh never shows: along an edge that two triangles share, no pixel is missed and none is blended twice.
 2. Each pixel shows the paint that the mesh carries to its center, with nearer parts over farther ones. With `:nearest`, flipping a part or giving it a quarter turn never loses or doubles a texel.
 3. One unbroken outline goes around the whole figure, joints included.
-4. Two joined parts have no line between them inside their joint area. Every other overlap has one.
+4. Two joined parts have no line between them inside their joint area. Every other overlap has one. The questions above give the exceptions.
 5. Moving a pose by whole pixels moves the sprite by as much, and changes nothing else.
 6. The crop loses no paint or ink and leaves no empty border, and the foot stays on its spot of the painting.
 7. A rig or a pose that can't be drawn is refused with the reason, and never crashes the caller.
@@ -26,4 +31,4 @@
 - A mesh's vertices have to be on its bitmap, and a pin has to be on its mesh.
 - Blending is done in 8 bits, premultiplied and without gamma. So a faint pixel's color may be rounded, and a clear one's is 0.
 - The foot follows its part even when that's hidden, and may be outside the sprite. A pose that shows nothing is a 0 by 0 sprite at the foot.
-- The size limit applies to the box around the triangles that are drawn, with the line's width on each side, and not to the cropped sprite.
+- The size limit applies to the box around all the triangles of the parts in the order, even clear or collapsed ones, with the line's width on each side, and not to the cropped sprite.

@@ -52,13 +52,15 @@ These hold for every rig, pose and style. The claims on `draw` in src/render.ste
 
 - **No cracks or doubly blended pixels.** A triangle covers exactly the pixels whose centers are inside it, and blends each of them once (src/spans.stet, src/canvas.stet). Two triangles on opposite sides of a common edge share out the pixels along it. So how often a mesh covers a pixel depends only on its border and its folds, however the inside is cut (src/seams.stet). That needs triangles to share whole edges, which nothing checks.
 - **The paint.** Each pixel has the paint of the triangles that cover it, from back to front (src/picture.stet). It's sampled where the mesh carries the pixel's center, to 1/256 of a texel. With `:nearest`, a center between two texels shows the one on its right, or else the one below. Blending and smoothing round each channel to the nearest.
-- **The lines.** A pixel has a line exactly when a nearer part's solid paint is within the line's width, and no joint between that part and the pixel's own has the pixel in its circle. So inside their joint area, only a third part can put a line on two joined parts. If the width isn't 0, every other overlap has one, and the outline is unbroken (src/lines.stet). The circle's center follows its pin, but turning `radius` and `joint_scale` into subpixels is only tested.
+- **The lines.** Each pixel belongs to the nearest part that has solid paint there, or else to the background. It has a line exactly when a pixel of a nearer part is within the line's width, unless it's in the circle of a joint between those two parts. So in that circle, neither part puts a line on the other. If the width isn't 0, there's a line wherever else two parts' pixels meet, and the outline is unbroken (src/lines.stet). The circle's center follows its pin, but turning `radius` and `joint_scale` into subpixels is only tested.
+
+  Paint that isn't solid counts as background, so a spot where joined parts are all faint is outlined, even in their joint area. An overlap that's seen through a solid but translucent part has no line, and nor does a part that folds over itself.
 - **The crop and the foot.** The sprite has all the paint and ink, and something shows on each of its sides. Its foot is where the mesh carries the pin, to the nearest 1/256 of a pixel. The last step, which undoes the premultiplication of a translucent pixel, is only tested.
-- **Moving by whole pixels.** The sprite's `left` and `top` move by as much, and its image, foot and part numbers stay the same. A pose that's refused is still refused, for the same reason (src/moving.stet). `Pose.moved` makes such a move whenever it succeeds.
+- **Moving by whole pixels.** The sprite's `left` and `top` move by as much, and its image, foot and part numbers stay the same. A pose that's refused is still refused, for the same reason (src/moving.stet). `Pose.moved` makes such a move whenever it succeeds. Adding whole pixels to your own floats is only tested, and can very rarely round a vertex the other way, so use `moved` where it has to be exact.
 - **Refusing a pose.** `draw` refuses one that doesn't fit its rig or is too large, and draws every other, unless the foot is about 2^32 pixels away.
 - **No crashes.** No index, sum or texture lookup in the package can fail, and `draw` always ends. This leaves out running out of memory, your own closure for `Bitmap.painted`, and the checks in the next section.
 
-Your project's first `stet prove` repeats some of these proofs, which takes about 10 seconds.
+Your project's first `stet prove` repeats some of these proofs, which takes 10 to 20 seconds.
 
 ## What's checked at run time
 Unless your own code proves them, these are checked where you pass the value, and breaking one is a panic: `line_width` is from 0 to 16,384, `solid_alpha` isn't 0, a `Point` that you build from its fields is in range, and a `Mesh.grid` has from 1 to 2^40 columns and rows.
@@ -68,4 +70,4 @@ Unless your own code proves them, these are checked where you pass the value, an
 - Rounding a float to a `Point` or to a joint's radius, the cells that `Mesh.grid` makes, where `rest_pose` puts the vertices, and the order of a `Bitmap`'s bytes.
 - Undoing the premultiplication, at every level of every alpha.
 
-The proofs take their definitions of the rules on trust, so tests check those a second way. Every pixel's color, ink and part number, and the foot, match a slow renderer that uses exact fractions (tests/model.tests). Its random figures include heroes of 9 to 16 limbs on hand-cut meshes, with several at a joint, paintings up to 100 pixels long and lines up to 34 wide. test/largest.stet runs the largest sprite, painting and rig through an optimized build.
+The proofs take their definitions of the rules on trust, so tests check those a second way. Every pixel's color, ink and part number, and the foot, match a slow renderer that uses exact fractions (tests/model.tests). Its random figures include heroes of 9 to 16 limbs on hand-cut meshes, with several at a joint, paintings up to 100 pixels long and lines up to 34 wide. Pixel art that's flipped, turned and enlarged is also compared with a plain copy of its texels. test/largest.stet runs the largest sprite, painting and rig through an optimized build.
