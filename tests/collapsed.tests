@@ -1,0 +1,28 @@
+// Triangles that have no area in a pose.
+
+import cutout { Color, Point, Pose, Rig, draw }
+import ./shapes { block, clear, letters, pin, placed, red, thin }
+
+fn hero_and_prop(prop: Color = red) -> Rig {
+  Rig([block(2, 2, red), block(2, 2, prop)], pin(0, 0.0, 0.0))
+}
+
+fn with_prop_at(rig: Rig, corners: [(Int, Int)]) -> Pose {
+  var pose = rig.rest_pose()
+  pose.vertices[1] = corners.map(((x, y)) => Point(0.0, 0.0).moved(x, y))
+  pose
+}
+
+test "a prop that's shrunk to a point or a line far away doesn't make the pose too large" {
+  far = (20_000, 0)
+  near = each(far, (0, 0))
+  rig = hero_and_prop()
+  sprite = draw(rig, with_prop_at(rig, [near, far, near, far]), thin)
+  expect letters(sprite) == [".##.", "#rr#", "#rr#", ".##."]
+  expect (sprite.left, sprite.top) == (-1, -1)
+}
+
+test "a prop that has area counts toward the limit, even if it's clear" {
+  rig = hero_and_prop(clear)
+  expect draw(rig, placed(rig, [(0, 0), (20_000, 0)]), thin) fails :too_large
+}
