@@ -18,6 +18,7 @@ pub fn dots(scene: Scene) -> Map<Place, Dot> {
     part = scene.parts[index]
     for triangle in part.mesh.triangles {
       corners = triangle.map(i => scene.pose.vertices[index][i])
+      if not has_area(corners) { continue }
       source = triangle.map(i => part.mesh.vertices[i])
       for place in places_around(corners) {
         if not covers(corners, center(place)) { continue }
@@ -83,9 +84,9 @@ fn is_behind(scene: Scene, part: Int, other: Int) -> Bool {
 fn are_joined(scene: Scene, a: Int, b: Int, place: Place) -> Bool {
   scene.joints.any(joint => {
     if [joint.center.part, joint.other].sorted() != [a, b].sorted() { return false }
-    middle = position(scene, joint.center)
-    (x, y) = (center(place).x() - middle.x(), center(place).y() - middle.y())
-    (x * x + y * y).sqrt() <= joint.radius * scene.pose.joint_scale
+    (x, y) = offset(position(scene, joint.center), center(place))
+    radius = (joint.radius * scene.pose.joint_scale * 256.0).to_int() else panic("too wide")
+    x * x + y * y <= i128(radius) * radius
   })
 }
 
@@ -95,11 +96,28 @@ pub fn position(scene: Scene, pin: Pin) -> Point {
   for triangle in mesh.triangles {
     shares = weights(triangle.map(i => mesh.vertices[i]), pin.at)
     if shares.sum() == 0 or shares.any(share => share < 0) { continue }
-    (x, y) = weighted_sum(triangle.map(i => scene.pose.vertices[pin.part][i]), shares)
-    return Point { subpixel_x: rounded(x, shares.sum()), subpixel_y: rounded(y, shares.sum()) }
+    posed = triangle.map(i => scene.pose.vertices[pin.part][i])
+    return Point {
+      subpixel_x: mean(posed.map(p => p.subpixel_x), shares),
+      subpixel_y: mean(posed.map(p => p.subpixel_y), shares),
+    }
   }
 
   panic("the pin is off its mesh")
+}
+
+fn mean(values: [Int], shares: [Int]) -> Int {
+  sum = [0, 1, 2].sum(i => i128(shares[i]) * values[i])
+  Int((2 * sum + shares.sum()).floor_div(2 * shares.sum()))
+}
+
+fn offset(from: Point, to: Point) -> (i128, i128) {
+  (i128(to.subpixel_x - from.subpixel_x), i128(to.subpixel_y - from.subpixel_y))
+}
+
+fn has_area(corners: [Point]) -> Bool {
+  (a, b) = (offset(corners[0], corners[1]), offset(corners[0], corners[2]))
+  a.0 * b.1 != a.1 * b.0
 }
 
 fn center(place: Place) -> Point {

@@ -1,6 +1,6 @@
 // The rules in NOTES.md, tried on random figures.
 
-import cutout { Bitmap, Color, Mesh, Part, Point, Pose, Rig, Sprite, Style, draw }
+import cutout { Bitmap, Color, Joint, Mesh, Part, Point, Pose, Rig, Sprite, Style, draw }
 import random
 import ./cuts { hand_cut }
 import ./heroes { any_hero }
@@ -67,6 +67,30 @@ test "a vertex that no triangle uses can be anywhere" (seed: u32, right: i32, do
   strayed.parts[0].mesh.vertices.push(Point(0.0, 0.0))
   strayed.pose.vertices[0].push(Point(0.0, 0.0).moved(right, down))
   expect strayed.draw() == scene.draw()
+}
+
+test "a triangle with no area can be anywhere" (seed: u32) {
+  var rng = random.new(seed)
+  scene = scene_or_hero(seed)
+  expect scene.with_collapsed(edit rng).draw() == scene.draw()
+}
+
+test "pins follow a collapsed triangle, and their circles reach back from any distance" (
+  seed: u32,
+) {
+  var rng = random.new(seed)
+  var scene = any_scene(seed).with_collapsed(edit rng)
+
+  // Coming first gives each added triangle the pins that are in it.
+  for edit part in scene.parts { part.mesh.triangles.reverse() }
+
+  // Each circle's edge passes near the origin, where the figure is.
+  scene.joints = scene.joints.map(joint => {
+    center = model.position(scene, joint.center)
+    Joint { ..joint, radius: center.x().hypot(center.y()).round() / scene.pose.joint_scale }
+  })
+
+  expect_as_modeled(scene)
 }
 
 test "they agree on rows that are several vectors long" (seed: u32) {

@@ -92,3 +92,34 @@ pub fn Scene.stretched(self, across: Int, down: Int) -> Scene {
 
   scene
 }
+
+// Returns the scene with a triangle added to some meshes, which the pose shrinks to a point or a
+// line anywhere within 2^31 pixels. It covers half of its bitmap, but comes last, so it has no pin.
+pub fn Scene.with_collapsed(self, edit rng: Rng) -> Scene {
+  var scene = self
+  for index, edit part in scene.parts {
+    if rng.chance(0.3) { continue }
+    (width, height) = (F64(part.bitmap.width), F64(part.bitmap.height))
+    first = part.mesh.vertices.size
+    part.mesh.vertices.extend([Point(0.0, 0.0), Point(width, 0.0), Point(0.0, height)])
+    part.mesh.triangles.push([first, first + 1, first + 2])
+
+    (x, y) = (any_distance(edit rng), any_distance(edit rng))
+    (right, down) = (any_distance(edit rng), any_distance(edit rng))
+    for _ in 0..3 {
+      steps = pick(edit rng, [0, 0, 1, -2, 3])
+      scene.pose.vertices[index].push(Point {
+        subpixel_x: x + steps * right,
+        subpixel_y: y + steps * down,
+      })
+    }
+  }
+
+  scene
+}
+
+// In subpixels. Each order of magnitude is as likely as the next.
+fn any_distance(edit rng: Rng) -> Int {
+  most = 1 << rng.below(38)
+  rng.between(-most, most)
+}
