@@ -19,6 +19,7 @@
 5. Moving a pose by whole pixels moves the sprite by as much, and changes nothing else.
 6. The crop loses no paint or ink and leaves no empty border, and the foot stays on its spot of the painting.
 7. A rig or a pose that can't be drawn is refused with the reason, and never crashes the caller.
+8. Triangles with no area in a pose never make it too large, and add nothing to the memory that drawing takes.
 
 ## Other rules
 - A line lies outside the nearer part, on whatever is behind it. Parts that only come within a line's width of each other get one too. Lines have hard edges.
@@ -31,4 +32,5 @@
 - A mesh's vertices have to be on its bitmap, and a pin has to be on its mesh.
 - Blending is done in 8 bits, premultiplied and without gamma. So a faint pixel's color may be rounded, and a clear one's is 0.
 - The foot follows its part even when that's hidden, and may be outside the sprite. A pose that shows nothing is a 0 by 0 sprite at the foot.
-- The size limit applies to the box around all the triangles of the parts in the order, even clear or collapsed ones, with the line's width on each side, and not to the cropped sprite.
+- The size limit applies to the box around the triangles that are drawn, even clear ones, with the line's width on each side, and not to the cropped sprite.
+- Pins follow a collapsed triangle, and a joint's circle reaches the figure from any distance.

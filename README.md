@@ -45,7 +45,7 @@ That prints `41 by 44, foot at 12, 42`. demo/ is a whole masked hero, with a ske
 
 x runs right and y runs down, and positions are rounded to 1/256 of a pixel. A bitmap or a pose can be 16,384 pixels on a side, and a rig can have 65,535 parts. Bad input fails with a `BadBitmap`, `BadRig`, `BadPose` or `OutOfRange` that says why.
 
-On one core of a Xeon with AVX-512, bench/main.stet draws the demo's hero in about 0.2 ms at 270 pixels tall, and in 4 ms at four times that height. Drawing takes up to 12 bytes for each pixel of the pose's bounding box and 48 for each triangle, and wider lines take longer.
+On one core of a Xeon with AVX-512, bench/main.stet draws the demo's hero in about 0.2 ms at 270 pixels tall, and in 4 ms at four times that height. Drawing takes up to 12 bytes for each pixel of the pose's bounding box and 56 for each triangle, and wider lines take longer. A triangle with no area in the pose counts toward neither that nor the size limit, so you can shrink a prop to a point anywhere.
 
 ## What's proved
 These hold for every rig, pose and style. The claims on `draw` in src/render.stet tie the stages together.
@@ -57,7 +57,7 @@ These hold for every rig, pose and style. The claims on `draw` in src/render.ste
   Paint that isn't solid counts as background, so a spot where joined parts are all faint is outlined, even in their joint area. An overlap that's seen through a solid but translucent part has no line, and nor does a part that folds over itself.
 - **The crop and the foot.** The sprite has all the paint and ink, and something shows on each of its sides. Its foot is where the mesh carries the pin, to the nearest 1/256 of a pixel. The last step, which undoes the premultiplication of a translucent pixel, is only tested.
 - **Moving by whole pixels.** The sprite's `left` and `top` move by as much, and its image, foot and part numbers stay the same. A pose that's refused is still refused, for the same reason (src/moving.stet). `Pose.moved` makes such a move whenever it succeeds. Adding whole pixels to your own floats is only tested, and can very rarely round a vertex the other way, so use `moved` where it has to be exact.
-- **Refusing a pose.** `draw` refuses one that doesn't fit its rig or is too large, and draws every other, unless the foot is about 2^32 pixels away.
+- **Refusing a pose.** `draw` refuses one that doesn't fit its rig or is too large, and draws every other, unless the foot is about 2^32 pixels away. Its size is that of the smallest box around the triangles that have area, with room for the line.
 - **No crashes.** No index, sum or texture lookup in the package can fail, and `draw` always ends. This leaves out running out of memory, your own closure for `Bitmap.painted`, and the checks in the next section.
 
 Your project's first `stet prove` repeats some of these proofs, which takes 10 to 20 seconds.

@@ -1,15 +1,22 @@
 // The joint areas of one pose, where a line between two layers is left out.
 
 import ./canvas { Layer }
-import ./point { Side, center_of, max_side, subpixels }
-import ./spans { Vertex }
+import ./point { Side, center_of, subpixels }
 
-// A circle this large holds the whole canvas, wherever on it its center is.
-pub const max_radius = 2 * max_side * subpixels
+// No Point is further than this from a canvas, either across or down.
+pub const max_distance = (1 << 34) * subpixels
+
+pub type Distance = Int where -max_distance <= it <= max_distance
+
+// In subpixels from the canvas's corner. On a collapsed triangle, it may be far off the canvas.
+pub data Center { x: Distance, y: Distance }
+
+// A circle this large holds the whole canvas, wherever its center is.
+pub const max_radius = 2 * max_distance
 
 pub type Radius = Int where 0 <= it <= max_radius
 
-type Join { front: Layer, center: Vertex, radius: Radius }
+type Join { front: Layer, center: Center, radius: Radius }
 
 // Each join is listed under the layer that's behind, since that's where its line would fall.
 pub type Joins { by_back_layer: List<List<Join>> }
@@ -24,7 +31,7 @@ pub spec fn Joins.holds(self, back: Layer, front: Layer, column: Int, row: Int) 
 }
 
 // Whether a pixel's center is in or on a circle.
-pub spec fn is_in_circle(center: Vertex, radius: Int, column: Int, row: Int) -> Bool {
+pub spec fn is_in_circle(center: Center, radius: Int, column: Int, row: Int) -> Bool {
   spec right = column * subpixels + subpixels / 2 - center.x
   spec down = row * subpixels + subpixels / 2 - center.y
   right * right + down * down <= radius * radius
@@ -43,7 +50,7 @@ pub fn Joins.new(last_layer: Layer) -> Joins {
   Joins { by_back_layer: List.filled(Int(last_layer) + 1, []) }
 }
 
-pub fn Joins.add(edit self, a: Layer, b: Layer, center: Vertex, radius: Radius) {
+pub fn Joins.add(edit self, a: Layer, b: Layer, center: Center, radius: Radius) {
   proved require a <= @last_layer(), b <= @last_layer()
 
   claim @last_layer() == (old self).last_layer()
@@ -66,8 +73,14 @@ pub inline fn Joins.has(self, back: Layer, front: Layer, column: Side, row: Side
   proved require back <= @last_layer()
   claim result == @holds(back, front, column, row)
 
-  @by_back_layer[back].any(join => {
-    (right, down) = (center_of(column) - join.center.x, center_of(row) - join.center.y)
-    join.front == front and right * right + down * down <= join.radius * join.radius
-  })
+  @by_back_layer[back].any(
+    join => join.front == front and reaches(join.center, join.radius, column, row)
+  )
+}
+
+inline fn reaches(center: Center, radius: Radius, column: Side, row: Side) -> Bool {
+  claim result == is_in_circle(center, radius, column, row)
+
+  (right, down) = (i128(center_of(column) - center.x), i128(center_of(row) - center.y))
+  right * right + down * down <= i128(radius) * radius
 }

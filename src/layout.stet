@@ -4,31 +4,34 @@
 part proofs/layout
 
 import ./canvas { Layer, background }
-import ./joins { Radius, max_radius }
+import ./joins { Center, Radius, max_radius }
 import ./point { Point, Side, max_side, subpixels }
-import ./rig { MountedJoint, Pose, Rig, mount_moves }
+import ./rig { MountedJoint, Piece, Pose, Rig, mount_moves }
 import ./spans { Vertex }
 import ./sprite { Area }
 
-// `meshes` has the triangles of each part in `order`. `circles` has each of the rig's joints, or
-// none where one of its parts is hidden.
+// `meshes` has the faces of each part in `order`. `circles` has each of the rig's joints, or none
+// where one of its parts is hidden.
 internal data Layout {
   width: Side,
   height: Side,
   order: List<Int>,
-  meshes: List<List<[Vertex; 3]>>,
+  meshes: List<List<Face>>,
   circles: List<Circle?>,
 }
 
+// A triangle that has area in the pose: its index in its part's mesh, and its place on the canvas.
+internal data Face { triangle: Size, corners: [Vertex; 3] }
+
 // The area in which two layers are joined.
-internal data Circle { layer: Layer, other: Layer, center: Vertex, radius: Radius }
+internal data Circle { layer: Layer, other: Layer, center: Center, radius: Radius }
 
 // Whether a layout can be drawn with a rig, and leaves a margin of that many pixels.
 internal spec fn Layout.suits(self, rig: Rig, margin: Int) -> Bool {
   rig.has_parts(@order)
     and @meshes.size == @order.size <= rig.pieces.size
     and (every position, mesh in @meshes {
-      mesh.size == rig.pieces[@order[position]].triangles.size
+      are_faces_of(mesh, rig.pieces[@order[position]])
         and keeps_margin(mesh, @width, @height, margin)
     })
     and @joins_its_layers()
@@ -42,17 +45,21 @@ internal spec fn Layout.joins_its_layers(self) -> Bool {
   }
 }
 
-internal spec fn keeps_margin(mesh: [[Vertex; 3]], width: Int, height: Int, margin: Int) -> Bool {
-  every corners in mesh {
-    every corner in corners {
+internal spec fn are_faces_of(mesh: [Face], piece: Piece) -> Bool {
+  every face in mesh { face.triangle < piece.triangles.size }
+}
+
+internal spec fn keeps_margin(mesh: [Face], width: Int, height: Int, margin: Int) -> Bool {
+  every face in mesh {
+    every corner in face.corners {
       margin * subpixels <= corner.x <= (width - margin) * subpixels
         and margin * subpixels <= corner.y <= (height - margin) * subpixels
     }
   }
 }
 
-// Whether the pose draws a triangle of the part that's at this position in its order.
-internal spec fn draws(rig: Rig, pose: Pose, position: Int, triangle: Int) -> Bool {
+// Whether the part that's at this position in the pose's order has such a triangle.
+spec fn has_triangle(rig: Rig, pose: Pose, position: Int, triangle: Int) -> Bool {
   0 <= position < pose.order.size
     and 0 <= pose.order[position] < rig.pieces.size
     and 0 <= triangle < rig.pieces[pose.order[position]].triangles.size
@@ -60,10 +67,38 @@ internal spec fn draws(rig: Rig, pose: Pose, position: Int, triangle: Int) -> Bo
 
 // Where the pose puts one of that triangle's corners.
 internal spec fn corner_of(rig: Rig, pose: Pose, position: Int, triangle: Int, k: Int) -> Point {
-  require rig.fits(pose), draws(rig, pose, position, triangle), 0 <= k < 3
+  require rig.fits(pose), has_triangle(rig, pose, position, triangle), 0 <= k < 3
 
   spec part = pose.order[position]
   pose.vertices[part][rig.pieces[part].triangles[triangle][k]]
+}
+
+// Whether the pose draws that triangle, which it does if the triangle has area there.
+internal spec fn draws(rig: Rig, pose: Pose, position: Int, triangle: Int) -> Bool {
+  rig.fits(pose)
+    and has_triangle(rig, pose, position, triangle)
+    and not are_in_line(
+      corner_of(rig, pose, position, triangle, 0),
+      corner_of(rig, pose, position, triangle, 1),
+      corner_of(rig, pose, position, triangle, 2),
+    )
+}
+
+spec fn are_in_line(a: Point, b: Point, c: Point) -> Bool {
+  opaque
+
+  a.subpixel_x * (b.subpixel_y - c.subpixel_y)
+      + b.subpixel_x * (c.subpixel_y - a.subpixel_y)
+      + c.subpixel_x * (a.subpixel_y - b.subpixel_y)
+    == 0
+}
+
+// The corners can be anywhere, so the products need more than 64 bits.
+inline fn has_area(a: Point, b: Point, c: Point) -> Bool {
+  claim result == not are_in_line(a, b, c)
+
+  i128(b.subpixel_x - a.subpixel_x) * (c.subpixel_y - a.subpixel_y)
+    != i128(c.subpixel_x - a.subpixel_x) * (b.subpixel_y - a.subpixel_y)
 }
 
 // Whether every corner that's drawn is in an area, and at least `margin` pixels from its sides.
@@ -84,12 +119,15 @@ spec fn is_inside(point: Point, area: Area, margin: Int) -> Bool {
     and (area.top + margin) * subpixels <= point.subpixel_y <= (area.bottom - margin) * subpixels
 }
 
-// Returns the pixels that hold every triangle to be drawn and a margin, or none if there are no
-// triangles.
+// Returns the pixels that hold every triangle to be drawn and a margin, or none if there's nothing
+// to draw.
 internal fn canvas_area(rig: Rig, pose: Pose, margin: Side) -> Area? {
   proved require rig.fits(pose), rig.has_parts(pose.order)
 
-  claim (result is none) == every part in pose.order { rig.pieces[part].triangles.is_empty() }
+  claim (result is none) == every position: Int {
+    every triangle: Int { not draws(rig, pose, position, triangle) }
+  }
+
   claim if result is some(area) { is_in_range(area) and surrounds(area, margin, rig, pose) }
 
   // It's the smallest that does.
@@ -102,15 +140,13 @@ internal fn canvas_area(rig: Rig, pose: Pose, margin: Side) -> Area? {
   var found: Area? = none
   for position, part in pose.order {
     for t, [a, b, c] in rig.pieces[part].triangles {
-      invariant (found is none)
-        == (t == 0
-          and every earlier in pose.order[..position] { rig.pieces[earlier].triangles.is_empty() })
       invariant is_area_so_far(found, margin, rig, pose, position, t)
 
       posed = pose.vertices[part]
       prove posed[a] == corner_of(rig, pose, position, t, 0)
         and posed[b] == corner_of(rig, pose, position, t, 1)
         and posed[c] == corner_of(rig, pose, position, t, 2)
+      if not has_area(posed[a], posed[b], posed[c]) { continue }
       area =
         union(around(posed[a], margin), union(around(posed[b], margin), around(posed[c], margin)))
       found = union(area, found else area)
@@ -173,19 +209,35 @@ internal spec fn Layout.is_of(self, rig: Rig, pose: Pose, layers: [Layer], area:
     and every i, joint in rig.joints { is_circle_of(@circles[i], joint, pose, layers, area) }
 }
 
-spec fn is_mesh_of(mesh: [[Vertex; 3]], rig: Rig, pose: Pose, position: Int, area: Area) -> Bool {
+// Whether a mesh has just the triangles that are drawn of one part, in their order.
+spec fn is_mesh_of(mesh: [Face], rig: Rig, pose: Pose, position: Int, area: Area) -> Bool {
   require rig.fits(pose), rig.has_parts(pose.order), 0 <= position < pose.order.size
 
-  mesh.size == rig.pieces[pose.order[position]].triangles.size and every triangle, corners in mesh {
-    every k in 0..3 {
-      point_of(corners[k], area, corner_of(rig, pose, position, triangle, k))
-    }
+  spec count = rig.pieces[pose.order[position]].triangles.size
+  spec drawn = drawn_triangles(rig, pose, position, count)
+  mesh.size == drawn.size and every i, face in mesh {
+    face.triangle == drawn[i] and is_face_of(face, rig, pose, position, area)
   }
 }
 
-spec fn point_of(vertex: Vertex, area: Area, point: Point) -> Bool {
-  point.subpixel_x == area.left * subpixels + vertex.x
-    and point.subpixel_y == area.top * subpixels + vertex.y
+// Those of a part's first `count` triangles that are drawn.
+spec fn drawn_triangles(rig: Rig, pose: Pose, position: Int, count: Int) -> [Int] {
+  decreases max(count, 0)
+
+  if count <= 0 { return [] }
+  spec earlier = drawn_triangles(rig, pose, position, count - 1)
+  if draws(rig, pose, position, count - 1) { earlier + [count - 1] } else { earlier }
+}
+
+spec fn is_face_of(face: Face, rig: Rig, pose: Pose, position: Int, area: Area) -> Bool {
+  draws(rig, pose, position, face.triangle) and every k in 0..3 {
+    spec corner = face.corners[k]
+    point_of(corner.x, corner.y, area, corner_of(rig, pose, position, face.triangle, k))
+  }
+}
+
+spec fn point_of(x: Int, y: Int, area: Area, point: Point) -> Bool {
+  point.subpixel_x == area.left * subpixels + x and point.subpixel_y == area.top * subpixels + y
 }
 
 spec fn is_circle_of(
@@ -204,7 +256,7 @@ spec fn is_circle_of(
     and other != background
     and circle.layer == layer
     and circle.other == other
-    and point_of(circle.center, area, joint.center.position(pose))
+    and point_of(circle.center.x, circle.center.y, area, joint.center.position(pose))
     and circle.radius == scaled_radius(joint.radius, pose.joint_scale)
 }
 
@@ -222,7 +274,7 @@ internal fn Layout.new(rig: Rig, pose: Pose, layers: [Layer], area: Area) -> Lay
   }
 }
 
-fn posed_mesh(rig: Rig, pose: Pose, position: Size, area: Area) -> List<[Vertex; 3]> {
+fn posed_mesh(rig: Rig, pose: Pose, position: Size, area: Area) -> List<Face> {
   proved require rig.has_parts(pose.order),
     position < pose.order.size,
     surrounds(area, 0, rig, pose)
@@ -231,26 +283,40 @@ fn posed_mesh(rig: Rig, pose: Pose, position: Size, area: Area) -> List<[Vertex;
 
   part = pose.order[position]
   (posed, triangles) = (pose.vertices[part], rig.pieces[part].triangles)
-  triangles.map(([a, b, c]) => [
-    on_canvas(posed[a], area),
-    on_canvas(posed[b], area),
-    on_canvas(posed[c], area),
-  ])
+  var faces = List<Face>()
+  faces.reserve_exact(triangles.count(([a, b, c]) => has_area(posed[a], posed[b], posed[c])))
+  for triangle, [a, b, c] in triangles {
+    spec drawn = drawn_triangles(rig, pose, position, triangle)
+
+    invariant faces.size == drawn.size and every i, face in faces {
+      face.triangle == drawn[i] and is_face_of(face, rig, pose, position, area)
+    }
+
+    prove posed[a] == corner_of(rig, pose, position, triangle, 0)
+      and posed[b] == corner_of(rig, pose, position, triangle, 1)
+      and posed[c] == corner_of(rig, pose, position, triangle, 2)
+    if not has_area(posed[a], posed[b], posed[c]) { continue }
+    corners = [on_canvas(posed[a], area), on_canvas(posed[b], area), on_canvas(posed[c], area)]
+    faces.push(Face { triangle, corners })
+  }
+
+  faces
 }
 
 fn posed_circle(rig: Rig, pose: Pose, index: Size, layers: [Layer], area: Area) -> Circle? {
-  proved require are_layers_of(layers, rig, pose.order),
-    index < rig.joints.size,
-    surrounds(area, 0, rig, pose)
-  proved require area.right - area.left <= max_side, area.bottom - area.top <= max_side
+  proved require rig.fits(pose), are_layers_of(layers, rig, pose.order), index < rig.joints.size
   claim is_circle_of(result, rig.joints[index], pose, layers, area)
 
   joint = rig.joints[index]
   (layer, other) = (layers[joint.center.part], layers[joint.other])
   if layer == background or other == background { return none }
 
-  // The center is in a triangle that's drawn, so it's on the canvas.
-  center = on_canvas(joint.center.position(pose), area)
+  at = joint.center.position(pose)
+  center = Center {
+    x: at.subpixel_x - area.left * subpixels,
+    y: at.subpixel_y - area.top * subpixels,
+  }
+
   Circle { layer, other, center, radius: scaled_radius(joint.radius, pose.joint_scale) }
 }
 

@@ -6,7 +6,7 @@ import ./bitmap { Color }
 import ./canvas { Brush, Canvas, Layer, LayerMap, background, is_sound_pixel }
 import ./ink { Pen, is_on_nib, is_rim }
 import ./joins { Joins, is_in_circle }
-import ./layout { Circle, Layout, keeps_margin }
+import ./layout { Circle, Face, Layout, are_faces_of, keeps_margin }
 import ./pixel { Pixel, alpha_of, clear, over, over_is_exact, premultiplied }
 import ./point { Side }
 import ./rig { Piece, Rig, max_parts }
@@ -49,7 +49,7 @@ internal spec fn painted(
 spec fn with_triangles(
   behind: Dot,
   piece: Piece,
-  mesh: [[Vertex; 3]],
+  mesh: [Face],
   sampling: Sampling,
   layer: Layer,
   count: Int,
@@ -58,13 +58,14 @@ spec fn with_triangles(
 ) -> Dot {
   decreases max(count, 0)
 
-  if count <= 0 or count > min(mesh.size, piece.triangles.size) { return behind }
+  if count <= 0 or count > mesh.size { return behind }
 
   spec dot = with_triangles(behind, piece, mesh, sampling, layer, count - 1, x, y)
-  if not covers(mesh[count - 1], x, y) { return dot }
+  spec face = mesh[count - 1]
+  if face.triangle >= piece.triangles.size or not covers(face.corners, x, y) { return dot }
 
   spec paint =
-    brush_for(piece, sampling, layer).paint_at(source_of(piece, count - 1), mesh[count - 1], x, y)
+    brush_for(piece, sampling, layer).paint_at(source_of(piece, face.triangle), face.corners, x, y)
   Dot {
     color: over(paint, dot.color),
     layer: if alpha_of(paint) >= piece.solid_alpha { layer } else { dot.layer },
@@ -184,15 +185,8 @@ fn paint_parts(rig: Rig, layout: Layout, sampling: Sampling) -> Canvas {
   canvas
 }
 
-fn paint_part(
-  edit canvas: Canvas,
-  piece: Piece,
-  mesh: [[Vertex; 3]],
-  sampling: Sampling,
-  layer: Layer,
-) {
-  proved require mesh.size == piece.triangles.size,
-    keeps_margin(mesh, canvas.width, canvas.height, 0)
+fn paint_part(edit canvas: Canvas, piece: Piece, mesh: [Face], sampling: Sampling, layer: Layer) {
+  proved require are_faces_of(mesh, piece), keeps_margin(mesh, canvas.width, canvas.height, 0)
 
   claim canvas.width == old canvas.width and canvas.height == old canvas.height
   claim every x: Int {
@@ -203,7 +197,7 @@ fn paint_part(
   }
 
   brush = brush_for(piece, sampling, layer)
-  for t, corners in mesh {
+  for t, face in mesh {
     invariant every x: Int {
       every y: Int {
         dot_at(canvas, x, y)
@@ -211,7 +205,7 @@ fn paint_part(
       }
     }
 
-    canvas.paint(brush, source_of(piece, t), corners)
+    canvas.paint(brush, source_of(piece, face.triangle), face.corners)
   }
 }
 

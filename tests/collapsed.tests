@@ -26,3 +26,19 @@ test "a prop that has area counts toward the limit, even if it's clear" {
   rig = hero_and_prop(clear)
   expect draw(rig, placed(rig, [(0, 0), (20_000, 0)]), thin) fails :too_large
 }
+
+// The first one's area is 0 in 64 bits, and the second one's is 0 in floats.
+test "no area is too large or too small to count" {
+  rig = hero_and_prop()
+  far = 1 << 32
+  var pose = rig.rest_pose()
+  (b, c) = each(((far, 0), (0, far)), ((far - 1, far - 2), (far, far - 1)))
+  pose.vertices[1] = [(0, 0), b, (0, 0), c].map(((x, y)) => Point { subpixel_x: x, subpixel_y: y })
+  expect draw(rig, pose, thin) fails :too_large
+}
+
+test "a pose that's all collapsed is an empty sprite at its foot" {
+  rig = hero_and_prop()
+  pose = with_prop_at(rig, [(0, 0), (90_000, 0), (0, 0), (0, 0)])
+  expect draw(rig, Pose { ..pose, order: [1] }) == draw(rig, Pose { ..pose, order: [] })
+}

@@ -24,9 +24,13 @@ spec fn is_area_so_far(
       }
     })
     and if found is some(area) {
-      is_in_range(area) and every other: Area {
-        if surrounds(other, margin, rig, pose) { is_within(area, other) }
-      }
+      is_in_range(area)
+        and (any position: Int {
+          any triangle: Int { draws(rig, pose, position, triangle) }
+        })
+        and every other: Area {
+          if surrounds(other, margin, rig, pose) { is_within(area, other) }
+        }
     }
 }
 
@@ -65,8 +69,8 @@ internal proof fn area_moves(
   }
 
   // Each area, moved to the other pose, holds that one's triangles. So neither is the smaller.
+  corners_move(rig, pose, moved, right, down)
   if before is some(area) and after is some(moved_area) {
-    corners_move(rig, pose, moved, right, down)
     prove surrounds(shifted(area, right, down), margin, rig, moved)
     prove surrounds(shifted(moved_area, -right, -down), margin, rig, pose)
   }
@@ -96,6 +100,46 @@ proof fn corners_move(rig: Rig, pose: Pose, moved: Pose, right: Int, down: Int) 
       }
     }
   }
+
+  claim every position: Int {
+    every triangle: Int {
+      draws(rig, moved, position, triangle) == draws(rig, pose, position, triangle)
+    }
+  } by {
+    area_stays(rig, pose, moved, position, triangle, right, down)
+  }
+}
+
+proof fn area_stays(
+  rig: Rig,
+  pose: Pose,
+  moved: Pose,
+  position: Int,
+  triangle: Int,
+  right: Int,
+  down: Int,
+) {
+  require rig.fits(pose), rig.fits(moved), moved.is_moved(pose, right, down)
+  claim draws(rig, moved, position, triangle) == draws(rig, pose, position, triangle)
+}
+
+proof fn drawn_triangles_stay(
+  rig: Rig,
+  pose: Pose,
+  moved: Pose,
+  position: Int,
+  count: Int,
+  right: Int,
+  down: Int,
+) {
+  require rig.fits(pose), rig.fits(moved), moved.is_moved(pose, right, down)
+  decreases max(count, 0)
+  claim drawn_triangles(rig, moved, position, count) == drawn_triangles(rig, pose, position, count)
+
+  if count > 0 {
+    drawn_triangles_stay(rig, pose, moved, position, count - 1, right, down)
+    area_stays(rig, pose, moved, position, count - 1, right, down)
+  }
 }
 
 internal proof fn layout_stays(
@@ -114,6 +158,12 @@ internal proof fn layout_stays(
   require moved.is_moved(pose, right, down), moved_area.is_moved(area, right, down)
 
   claim after == before
+
+  prove every position, part in pose.order {
+    after.meshes[position] == before.meshes[position]
+  } by {
+    drawn_triangles_stay(rig, pose, moved, position, rig.pieces[part].triangles.size, right, down)
+  }
 
   prove every i, joint in rig.joints { after.circles[i] == before.circles[i] } by {
     mount_moves(joint.center, pose, moved, right, down)

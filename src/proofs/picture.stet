@@ -25,10 +25,10 @@ proof fn paint_keeps_margin(
   if count > 0 {
     spec mesh = layout.meshes[count - 1]
     paint_keeps_margin(rig, layout, sampling, count - 1, margin, x, y)
-    prove every corners in mesh {
-      if covers(corners, x, y) { is_in_margin(layout.width, layout.height, margin, x, y) }
+    prove every face in mesh {
+      if covers(face.corners, x, y) { is_in_margin(layout.width, layout.height, margin, x, y) }
     } by {
-      covers_within_box(corners, x, y)
+      covers_within_box(face.corners, x, y)
     }
 
     only_covered_pixels_are_claimed(
@@ -47,7 +47,7 @@ proof fn paint_keeps_margin(
 proof fn only_covered_pixels_are_claimed(
   behind: Dot,
   piece: Piece,
-  mesh: [[Vertex; 3]],
+  mesh: [Face],
   sampling: Sampling,
   layer: Layer,
   count: Int,
@@ -56,7 +56,7 @@ proof fn only_covered_pixels_are_claimed(
 ) {
   spec dot = with_triangles(behind, piece, mesh, sampling, layer, count, x, y)
   claim dot.layer == behind.layer
-    or (dot.layer == layer and any corners in mesh { covers(corners, x, y) })
+    or (dot.layer == layer and any face in mesh { covers(face.corners, x, y) })
 }
 
 spec fn has_circles(areas: Joins, circles: [Circle?]) -> Bool {
@@ -117,7 +117,7 @@ proof fn paint_is_sound(rig: Rig, layout: Layout, sampling: Sampling, count: Int
 proof fn triangles_stay_sound(
   behind: Dot,
   piece: Piece,
-  mesh: [[Vertex; 3]],
+  mesh: [Face],
   sampling: Sampling,
   layer: Layer,
   count: Int,
@@ -126,7 +126,7 @@ proof fn triangles_stay_sound(
 ) {
   require is_sound_pixel(behind.color, behind.layer),
     0 <= count <= mesh.size,
-    mesh.size == piece.triangles.size
+    are_faces_of(mesh, piece)
   decreases count
 
   spec dot = with_triangles(behind, piece, mesh, sampling, layer, count, x, y)
@@ -136,7 +136,7 @@ proof fn triangles_stay_sound(
     triangles_stay_sound(behind, piece, mesh, sampling, layer, count - 1, x, y)
     over_is_exact(
       brush_for(piece, sampling, layer)
-        .paint_at(source_of(piece, count - 1), mesh[count - 1], x, y),
+        .paint_at(source_of(piece, mesh[count - 1].triangle), mesh[count - 1].corners, x, y),
       with_triangles(behind, piece, mesh, sampling, layer, count - 1, x, y).color,
     )
   }
