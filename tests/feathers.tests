@@ -1,0 +1,120 @@
+// Joints in which neither part's paint is solid by itself.
+
+import cutout { Bitmap, Color, Joint, Part, Point, Pose, Rig, Sprite, Style, draw }
+import ./shapes { block, pin, placed, thin, whole }
+
+const white = Color { red: 255, green: 255, blue: 255 }
+const black = Color { red: 0, green: 0, blue: 0 }
+
+fn faint(alpha: u8) -> Color { Color { ..white, alpha } }
+
+// The color and the part at a pixel, which is given in the pose's coordinates.
+fn at(sprite: Sprite, x: Int, y: Int) -> (Color, Int?) {
+  (column, row) = (x - sprite.left, y - sprite.top)
+  (sprite.image.get(column, row) else shapes.clear, sprite.part_at(column, row))
+}
+
+// The second limb goes 8 pixels to the right, so that their faint ends overlap in columns 8 to 11.
+fn limbs(alpha: u8, front_level: u8 = 128) -> List<Part> {
+  back = whole(Bitmap.painted(12, 6, (x, _) => if x < 8 { white } else { faint(alpha) }))
+  front = whole(Bitmap.painted(12, 6, (x, _) => if x < 4 { faint(alpha) } else { white }))
+  [back, Part { ..front, solid_alpha: front_level }]
+}
+
+fn elbow() -> Joint { Joint { center: pin(0, 10.0, 3.0), other: 1, radius: 6.0 } }
+
+fn arm(parts: [Part], joints: [Joint] = [elbow()], style: Style = thin) -> Sprite {
+  rig = Rig(parts, pin(0, 0.0, 0.0), joints)
+  draw(rig, placed(rig, [(0, 0), (8, 0)]), style)
+}
+
+fn has_bars(sprite: Sprite) -> Bool {
+  6.all_below(y => at(sprite, 8, y) == (black, none) and at(sprite, 11, y) == (black, none))
+}
+
+test "two feathered ends close their joint, and the outline goes around them" {
+  sprite = arm(limbs(100))
+  expect (sprite.image.width, sprite.image.height, sprite.left, sprite.top) == (22, 8, -1, -1)
+  for x in 0..20 {
+    expect at(sprite, x, -1).0 == black and at(sprite, x, 6).0 == black
+  }
+
+  rim = Color { red: 161, green: 161, blue: 161 }
+  for x in 8..12 {
+    for y in 0..6 {
+      expect at(sprite, x, y) == (if y == 0 or y == 5 { rim } else { faint(161) }, some(0))
+    }
+  }
+}
+
+test "the sum of their opacities has to reach both parts' levels" {
+  expect at(arm(limbs(64)), each(8..12), each(1..5)) == (faint(112), some(0))
+  expect has_bars(arm(limbs(63)))
+  expect arm(limbs(100, front_level: 200)) == arm(limbs(100))
+  expect has_bars(arm(limbs(100, front_level: 201)))
+}
+
+test "faint ends that aren't joined keep their lines" {
+  expect has_bars(arm(limbs(100), joints: []))
+}
+
+test "a third part gives way to the joint if it's behind both, and not if it's between them" {
+  rig = Rig(limbs(100) + [block(30, 14, white)], pin(0, 0.0, 0.0), [elbow()])
+  pose = placed(rig, [(0, 0), (8, 0), (-5, -4)])
+  behind = draw(rig, Pose { ..pose, order: [2, 0, 1] }, thin)
+  between = draw(rig, Pose { ..pose, order: [0, 2, 1] }, thin)
+  for x in 8..12 {
+    for y in 0..6 {
+      expect at(behind, x, y) == (white, some(0))
+      expect at(between, x, y) == (if x == 11 { black } else { white }, some(2))
+    }
+  }
+}
+
+// The top half, the bottom left quarter and the bottom right quarter of one square.
+fn cut_in_three() -> Rig {
+  parts = [0, 1, 2].map(part => whole(Bitmap.painted(20, 20, (x, y) => {
+    owner = if y < 10 { 0 } else if x < 10 { 1 } else { 2 }
+    if owner == part { white } else { shapes.clear }
+  })))
+
+  joints = [(0, 1), (0, 2), (1, 2)].map(((part, other)) => Joint {
+    center: pin(part, 10.0, 10.0),
+    other,
+    radius: 6.0,
+  })
+
+  Rig(parts, pin(0, 0.0, 0.0), joints)
+}
+
+// Turns every part about (10, 10), and puts that point at (x, y).
+fn turned(rig: Rig, degrees: Int, x: F64, y: F64) -> Sprite {
+  (cos, sin) = (F64(degrees).to_radians().cos(), F64(degrees).to_radians().sin())
+  var pose = rig.rest_pose()
+  for edit points in pose.vertices {
+    points = points.map(point => {
+      (right, down) = (point.x() - 10.0, point.y() - 10.0)
+      Point(x + right * cos - down * sin, y + right * sin + down * cos)
+    })
+  }
+
+  draw(rig, pose, Style { line_width: 2 })
+}
+
+test "a painting that's cut in three has no dot where the parts meet" {
+  expect at(turned(cut_in_three(), 0, 10.5, 10.25), 10, 10) == (faint(181), some(1))
+}
+
+test "nor does one blink as it turns" {
+  rig = cut_in_three()
+  for degrees in 0..360 {
+    sprite = turned(rig, degrees, 0.3, 0.7)
+    for y in -7..7 {
+      for x in -7..7 {
+        is_in_circle = (F64(x) + 0.5 - 0.3).hypot(F64(y) + 0.5 - 0.7) <= 6.0
+        color = at(sprite, x, y).0
+        expect not is_in_circle or color == faint(color.alpha)
+      }
+    }
+  }
+}
