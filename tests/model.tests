@@ -1,7 +1,7 @@
 // A slow, plain renderer to compare the package with. It works out each pixel by itself, in the
 // pose's own coordinates and with exact fractions, and calls none of the package's drawing code.
 
-import cutout { Bitmap, Color, Pin, Point }
+import cutout { Bitmap, Color, Joint, Pin, Point }
 import ./scenes { Scene }
 
 // A pixel that shows, and the part that's solid there.
@@ -14,6 +14,7 @@ type Paint = List<Int>
 
 pub fn dots(scene: Scene) -> Map<Place, Dot> {
   var paints = Map<Place, Paint>(), owners = Map<Place, Int>()
+  var opacities = List.filled(scene.parts.size, Map<Place, Int>())
   for index in scene.pose.order {
     part = scene.parts[index]
     for triangle in part.mesh.triangles {
@@ -29,9 +30,12 @@ pub fn dots(scene: Scene) -> Map<Place, Dot> {
 
         paints[place] = blend(paint, paints.get(place) else [0, 0, 0, 0])
         if paint[3] >= part.solid_alpha { owners[place] = index }
+        opacities[index][place] = max(paint[3], opacities[index].get(place) else 0)
       }
     }
   }
+
+  for joint in scene.joints { count_together(scene, joint, opacities, edit owners) }
 
   inked = inked_places(scene, owners)
   for place in inked {
@@ -53,6 +57,25 @@ pub fn dots(scene: Scene) -> Map<Place, Dot> {
   }
 
   shown
+}
+
+// Gives the farther part the pixels where the joint's paint is solid, unless a nearer one has them.
+fn count_together(
+  scene: Scene,
+  joint: Joint,
+  opacities: [Map<Place, Int>],
+  edit owners: Map<Place, Int>,
+) {
+  [back, front] = scene.pose.order.filter(part => part == joint.center.part or part == joint.other)
+    else return
+  middle = position(scene, joint.center)
+  for place in opacities[back].keys() + opacities[front].keys() {
+    sum = [back, front].sum(part => opacities[part].get(place) else 0)
+    is_solid = [back, front].all(part => sum >= scene.parts[part].solid_alpha)
+    if not is_solid or not is_in_circle(scene, joint, middle, place) { continue }
+    if owners.get(place) is some(owner) and is_behind(scene, back, owner) { continue }
+    owners[place] = back
+  }
 }
 
 // Presses the pen on every solid pixel, and keeps the marks that fall on what's behind it.
@@ -84,10 +107,14 @@ fn is_behind(scene: Scene, part: Int, other: Int) -> Bool {
 fn are_joined(scene: Scene, a: Int, b: Int, place: Place) -> Bool {
   scene.joints.any(joint => {
     if [joint.center.part, joint.other].sorted() != [a, b].sorted() { return false }
-    (x, y) = offset(position(scene, joint.center), center(place))
-    radius = (joint.radius * scene.pose.joint_scale * 256.0).to_int() else panic("too wide")
-    x * x + y * y <= i128(radius) * radius
+    is_in_circle(scene, joint, position(scene, joint.center), place)
   })
+}
+
+fn is_in_circle(scene: Scene, joint: Joint, middle: Point, place: Place) -> Bool {
+  (x, y) = offset(middle, center(place))
+  radius = (joint.radius * scene.pose.joint_scale * 256.0).to_int() else panic("too wide")
+  x * x + y * y <= i128(radius) * radius
 }
 
 // Returns where a pin is in the scene's pose.

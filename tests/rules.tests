@@ -1,12 +1,12 @@
 // The rules in NOTES.md, tried on random figures.
 
-import cutout { Bitmap, Color, Joint, Mesh, Part, Point, Pose, Rig, Sprite, Style, draw }
+import cutout { Bitmap, Color, Joint, Mesh, Part, Point, Pose, Rig, Sampling, Sprite, Style, draw }
 import random
 import ./cuts { hand_cut }
 import ./heroes { any_hero }
 import ./model { Dot }
 import ./scenes { Scene, any_color, any_scene, pick }
-import ./shapes { block, pin }
+import ./shapes { block, pin, whole }
 
 // Returns the pixels that show, by their places in the pose.
 fn dots(sprite: Sprite) -> Map<(Int, Int), Dot> {
@@ -47,6 +47,22 @@ test "they agree on large paintings" (seed: u32) {
 test "they agree on lines that are wider than a limb, or than a vector" (seed: u32) {
   set_time_limit(120s)
   expect_as_modeled(any_hero(seed, 9, [6, 7, 9, 12, 17, 34]))
+}
+
+test "they agree where the paint in joints is faint, folded or several vectors long" (seed: u32) {
+  set_time_limit(120s)
+  var rng = random.new(seed)
+  expect_as_modeled(scene_or_hero(seed).faded(edit rng).stretched(pick(edit rng, [1, 1, 5]), 1))
+}
+
+test "most faded heroes have pixels that only a joint makes solid" {
+  telling = List.filled_by(50, i => i).count(seed => {
+    var rng = random.new(seed)
+    hero = any_hero(u32(seed), 20, [0]).faded(edit rng)
+    hero.draw() != Scene { ..hero, joints: [] }.draw()
+  })
+
+  expect telling > 25
 }
 
 // The tests above would pass with less to show, if the limbs drifted apart or the joints missed.
@@ -157,6 +173,58 @@ test "solid paint never touches the background without ink between them" (seed: 
         and (next.part is not none or next.color == shapes.green)
     }
   }
+}
+
+// The answer is known without a rule for counting paint, so this can't share a mistake in that
+// rule.
+test "a solid painting that's shared out among joined parts is inked as one" (seed: u32) {
+  var rng = random.new(seed)
+  (width, height, count) = (rng.between(1, 40), rng.between(1, 12), rng.between(2, 3))
+
+  // Each texel is cut, or feathered: its opacity goes to one part, or is split among them all.
+  is_feathered = rng.chance(0.5)
+  shares = List.filled_by(width * height, _ => {
+    cuts =
+      List.filled_by(count - 1, _ => if is_feathered { rng.below(256) } else { 255 * rng.below(2) })
+    ([0, 255] + cuts).sorted()
+  })
+
+  parts = List.filled_by(count, k => whole(Bitmap.painted(width, height, (x, y) => {
+    cuts = shares[y * width + x]
+    Color { ..shapes.red, alpha: u8(cuts[k + 1] - cuts[k]) }
+  })))
+
+  joints = List.filled_by(count, k => Joint {
+    center: pin(k, 0.0, 0.0),
+    other: (k + 1) % count,
+    radius: 200.0,
+  })
+
+  matrix = List.filled_by(6, _ => rng.float() * 4.0 - 2.0)
+  posed = parts[0].mesh.vertices.map(
+    p => Point(
+      matrix[0] * p.x() + matrix[1] * p.y() + matrix[2],
+      matrix[3] * p.x() + matrix[4] * p.y() + matrix[5],
+    )
+  )
+
+  var order = List.filled_by(count, k => k)
+  rng.shuffle(edit order)
+  style = Style {
+    ink: shapes.green,
+    line_width: rng.between(1, 3),
+    sampling: pick(edit rng, Sampling.all),
+  }
+
+  pose = Pose { vertices: List.filled(count, posed), order }
+  shared_out = draw(Rig(parts, pin(0, 0.0, 0.0), joints), pose, style)
+  uncut = Rig([block(width, height, shapes.red)], pin(0, 0.0, 0.0))
+  expect lines(shared_out) == lines(draw(uncut, Pose { vertices: [posed], order: [0] }, style))
+}
+
+// Says of each pixel that shows whether it's plain ink, and whether it has a part.
+fn lines(sprite: Sprite) -> List<((Int, Int), Bool, Bool)> {
+  dots(sprite).map((place, dot) => (place, dot.color == shapes.green, dot.part is not none))
 }
 
 // A crack would be clear, and a pixel that was blended twice would be more opaque than the rest.

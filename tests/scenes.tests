@@ -93,6 +93,22 @@ pub fn Scene.stretched(self, across: Int, down: Int) -> Scene {
   scene
 }
 
+// Returns the scene with paint that's seldom solid by itself, but often is in two layers.
+pub fn Scene.faded(self, edit rng: Rng) -> Scene {
+  var scene = self
+  for edit part in scene.parts {
+    part.solid_alpha = pick(edit rng, [u8(128), 128, 100, 129, 255])
+    rgba = List.filled_by(part.bitmap.rgba.size, i => {
+      byte = part.bitmap.rgba[i]
+      if i % 4 == 3 { min(byte, pick(edit rng, [u8(1), 63, 64, 64, 127, 140])) } else { byte }
+    })
+
+    part.bitmap = Bitmap(part.bitmap.width, part.bitmap.height, rgba)
+  }
+
+  scene
+}
+
 // Returns the scene with a triangle added to some meshes, which the pose shrinks to a point or a
 // line anywhere within 2^31 pixels. It covers half of its bitmap, but comes last, so it has no pin.
 pub fn Scene.with_collapsed(self, edit rng: Rng) -> Scene {
