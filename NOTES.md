@@ -4,7 +4,6 @@
 - **What shape is a joint area?** We take a circle, whose center is a point on one part's painting and moves with that part's mesh.
 - **What is the foot position?** We take a point on one part's painting, which the rig declares and the mesh carries.
 - **Where does a part end, if its paint fades out?** We take half opacity, and a part can choose another level. Fainter paint is blended, but gets no line of its own.
-- **Should faint paint be outlined inside a joint area?** Today it is, since each part is judged alone. Two joined ends that are both under half opacity get a line across the joint. One painting that's cut into three parts with no overlap gets a dot where they meet, at about a quarter of all angles. Overlapping the solid paint avoids both. We could count the parts' paint together in a joint, which would move the outline there.
 - **Should lines show through a veil?** A translucent part that counts as solid hides every line behind it, though the paint there shows. Keeping them would take more than one part number for each pixel.
 - **Should a mesh with a vertex partway along another triangle's edge be refused?** We accept it, as it may be a slit that's meant. But even a plain turn can open a pinhole there, which is then inked. One such square had a hole at 4 of 360 angles.
 - **Should a pin that's on a slanting border of its mesh be accepted?** Rounding to 1/256 of a pixel often puts it just outside, and then the rig is refused. We could take the nearest point of the mesh.
@@ -15,7 +14,7 @@
 1. A mesh never shows: along an edge that two triangles share, no pixel is missed and none is blended twice.
 2. Each pixel shows the paint that the mesh carries to its center, with nearer parts over farther ones. With `:nearest`, flipping a part or giving it a quarter turn never loses or doubles a texel.
 3. One unbroken outline goes around the whole figure, joints included.
-4. Two joined parts have no line between them inside their joint area. Every other overlap has one. The questions above give the exceptions.
+4. Inside a joint's circle, neither of its parts puts a line on the other, and a pixel where their paint together is solid is never outlined as background. Every other overlap has one. The questions above give the exceptions.
 5. Moving a pose by whole pixels moves the sprite by as much, and changes nothing else.
 6. The crop loses no paint or ink and leaves no empty border, and the foot stays on its spot of the painting.
 7. A rig or a pose that can't be drawn is refused with the reason, and never crashes the caller.
@@ -24,6 +23,8 @@
 ## Other rules
 - A line lies outside the nearer part, on whatever is behind it. Parts that only come within a line's width of each other get one too. Lines have hard edges.
 - A joint only removes the line between its own two parts, on pixels whose centers are in or on its circle. A third part that's there needs a joint of its own.
+- In a joint's circle, the farther of its two parts also counts as solid wherever their opacities add up to both parts' solid levels. A folded part counts its most opaque layer. This changes part numbers, and so lines, but not how the paint is blended.
+- Each joint is judged alone, so three parts' opacities are never added up. A joint does nothing if either of its parts is hidden.
 - Ink goes over paint that's too faint to be solid, and under the figure's outermost solid pixels. So a translucent part's outline looks a pixel wider.
 - A pixel whose center is exactly on a mesh edge belongs to the triangle on its right, or below it if the edge is level. With `:nearest`, a center that's exactly between two texels goes the same way on the screen, however the part is turned.
 - A position rounds up from 0.4996 of a subpixel, so that a float's error at a tie can't break rule 5.

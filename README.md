@@ -37,7 +37,7 @@ That prints `41 by 44, foot at 12, 42`. demo/ is a whole masked hero, with a ske
 |-|-|
 | `Part` | A `Bitmap` and a `Mesh`. Its outline goes around the paint that has at least `solid_alpha`, which is 128 unless you set it. |
 | `Pin` | A point on a part's bitmap, which moves with its mesh. The foot and each joint's center are pins. |
-| `Joint` | Two parts, and a circle in which there's no line between them. |
+| `Joint` | Two parts, and a circle in which there's no line between them. Their paint counts together there, so feathered ends can blend. |
 | `Rig` | The parts, the foot and the joints. Make it once for each character. |
 | `Pose` | Each part's `vertices`, and their `order` from back to front. A part that isn't in the order is hidden. If you scale a pose, set `joint_scale` to match. `moved` shifts it by whole pixels. |
 | `Style` | The `ink` color, the `line_width` (0 for none), and `:smooth` or `:nearest` `sampling`. |
@@ -45,16 +45,17 @@ That prints `41 by 44, foot at 12, 42`. demo/ is a whole masked hero, with a ske
 
 x runs right and y runs down, and positions are rounded to 1/256 of a pixel. A bitmap or a pose can be 16,384 pixels on a side, and a rig can have 65,535 parts. Bad input fails with a `BadBitmap`, `BadRig`, `BadPose` or `OutOfRange` that says why.
 
-On one core of a Xeon with AVX-512, bench/main.stet draws the demo's hero in about 0.2 ms at 270 pixels tall, and in 4 ms at four times that height. Drawing takes up to 12 bytes for each pixel of the pose's bounding box and 56 for each triangle, and wider lines take longer. A triangle with no area in the pose counts toward neither that nor the size limit, so you can shrink a prop to a point anywhere.
+On one core of a Xeon with AVX-512, bench/main.stet draws the demo's hero in about 0.3 ms at 270 pixels tall, and in 4 ms at four times that height. Drawing takes up to 12 bytes for each pixel of the pose's bounding box and 56 for each triangle. A triangle with no area in the pose counts toward neither that nor the size limit, so you can shrink a prop to a point anywhere. Wider lines take longer, and each joint takes another look at its two parts' triangles and at the pixels that they share in its circle.
 
 ## What's proved
 These hold for every rig, pose and style. The claims on `draw` in src/render.stet tie the stages together.
 
 - **No cracks or doubly blended pixels.** A triangle covers exactly the pixels whose centers are inside it, and blends each of them once (src/spans.stet, src/canvas.stet). Two triangles on opposite sides of a common edge share out the pixels along it. So how often a mesh covers a pixel depends only on its border and its folds, however the inside is cut (src/seams.stet). That needs triangles to share whole edges, which nothing checks.
 - **The paint.** Each pixel has the paint of the triangles that cover it, from back to front (src/picture.stet). It's sampled where the mesh carries the pixel's center, to 1/256 of a texel. With `:nearest`, a center between two texels shows the one on its right, or else the one below. Blending and smoothing round each channel to the nearest.
-- **The lines.** Each pixel belongs to the nearest part that has solid paint there, or else to the background. It has a line exactly when a pixel of a nearer part is within the line's width, unless it's in the circle of a joint between those two parts. So in that circle, neither part puts a line on the other. If the width isn't 0, there's a line wherever else two parts' pixels meet, and the outline is unbroken (src/lines.stet). The circle's center follows its pin, but turning `radius` and `joint_scale` into subpixels is only tested.
+- **The part numbers.** Each pixel belongs to the nearest part that's solid there, or else to the background. In a joint's circle, the farther part also counts as solid where the two opacities add up to both parts' `solid_alpha`, taking the most opaque layer of a fold (src/joint_paint.stet). So such a pixel is never background.
+- **The lines.** A pixel has a line exactly when a pixel of a nearer part is within the line's width, unless it's in the circle of a joint between those two parts. So in that circle, neither part puts a line on the other. If the width isn't 0, there's a line wherever else two parts' pixels meet, and the outline is unbroken (src/lines.stet). The circle's center follows its pin, but turning `radius` and `joint_scale` into subpixels is only tested.
 
-  Paint that isn't solid counts as background, so a spot where joined parts are all faint is outlined, even in their joint area. An overlap that's seen through a solid but translucent part has no line, and nor does a part that folds over itself.
+  Paint that isn't solid counts as background, so a spot where joined parts are too faint even together is outlined. An overlap that's seen through a solid but translucent part has no line, and nor does a part that folds over itself.
 - **The crop and the foot.** The sprite has all the paint and ink, and something shows on each of its sides. Its foot is where the mesh carries the pin, to the nearest 1/256 of a pixel. The last step, which undoes the premultiplication of a translucent pixel, is only tested.
 - **Moving by whole pixels.** The sprite's `left` and `top` move by as much, and its image, foot and part numbers stay the same. A pose that's refused is still refused, for the same reason (src/moving.stet). `Pose.moved` makes such a move whenever it succeeds. Adding whole pixels to your own floats is only tested, and can very rarely round a vertex the other way, so use `moved` where it has to be exact.
 - **Refusing a pose.** `draw` refuses one that doesn't fit its rig or is too large, and draws every other, unless the foot is about 2^32 pixels away. Its size is that of the smallest box around the triangles that have area, with room for the line.

@@ -37,6 +37,16 @@ pub spec fn is_in_circle(center: Center, radius: Int, column: Int, row: Int) -> 
   right * right + down * down <= radius * radius
 }
 
+pub proof fn circle_is_in_square(center: Center, radius: Radius, column: Int, row: Int) {
+  require is_in_circle(center, radius, column, row)
+
+  spec right = column * subpixels + subpixels / 2 - center.x
+  spec down = row * subpixels + subpixels / 2 - center.y
+  claim right.abs() <= radius and down.abs() <= radius
+
+  prove right * right <= radius * radius and down * down <= radius * radius
+}
+
 pub fn Joins.new(last_layer: Layer) -> Joins {
   claim result.last_layer() == last_layer
   claim every back: Layer {
@@ -78,7 +88,7 @@ pub inline fn Joins.has(self, back: Layer, front: Layer, column: Side, row: Side
   )
 }
 
-inline fn reaches(center: Center, radius: Radius, column: Side, row: Side) -> Bool {
+pub inline fn reaches(center: Center, radius: Radius, column: Side, row: Side) -> Bool {
   claim result == is_in_circle(center, radius, column, row)
 
   (right, down) = (i128(center_of(column) - center.x), i128(center_of(row) - center.y))

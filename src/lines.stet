@@ -1,4 +1,4 @@
-// What `has_line` means for someone who looks at the figure. None of this is compiled.
+// What `owner` and `has_line` mean for someone who looks at the figure. None of this is compiled.
 
 part of picture
 
@@ -63,6 +63,25 @@ internal proof fn joints_have_no_line(
   }
 
   claim not has_line(map, layout, width, x, y)
+}
+
+// Where a joint's paint is solid together, the pixel is never background. It belongs to one of the
+// two parts, or to one that's nearer than the farther of them.
+internal proof fn solid_joints_are_closed(
+  canvas: Canvas,
+  rig: Rig,
+  layout: Layout,
+  style: Style,
+  circle: Circle,
+  x: Int,
+  y: Int,
+) {
+  require is_picture(canvas, rig, layout, style), layout.joins_its_layers()
+  require layout.circles.has(circle), is_solid_together(rig, layout, style.sampling, circle, x, y)
+
+  claim canvas.layer_at(x, y) >= min(circle.layer, circle.other) > background
+
+  owner_is_nearest(rig, layout, style.sampling, layout.circles.size, x, y)
 }
 
 spec fn are_neighbors(x: Int, y: Int, next_x: Int, next_y: Int) -> Bool {

@@ -1,12 +1,13 @@
 // Paints and inks a pose that has been laid out.
 
-part lines, proofs/picture
+part joint_paint, lines, proofs/joint_paint, proofs/picture
 
 import ./bitmap { Color }
 import ./canvas { Brush, Canvas, Layer, LayerMap, background, is_sound_pixel }
 import ./ink { Pen, is_on_nib, is_rim }
-import ./joins { Joins, is_in_circle }
+import ./joins { Center, Joins, Radius, is_in_circle, reaches }
 import ./layout { Circle, Face, Layout, are_faces_of, keeps_margin }
+import ./patch { Patch, Window, around_circle, around_triangle, is_unclaimed, nowhere, unclaimed }
 import ./pixel { Pixel, alpha_of, clear, over, over_is_exact, premultiplied }
 import ./point { Side }
 import ./rig { Piece, Rig, max_parts }
@@ -123,7 +124,7 @@ internal spec fn is_picture(canvas: Canvas, rig: Rig, layout: Layout, style: Sty
   every x: Int {
     every y: Int {
       spec dot = painted(rig, layout, style.sampling, layout.order.size, x, y)
-      canvas.layer_at(x, y) == dot.layer
+      canvas.layer_at(x, y) == owner(rig, layout, style.sampling, layout.circles.size, x, y)
         and canvas.color_at(x, y) == with_ink(dot.color, canvas.layer_map(), layout, style, x, y)
     }
   }
@@ -134,6 +135,7 @@ internal fn picture(rig: Rig, layout: Layout, style: Style) -> Canvas {
   claim is_picture(result, rig, layout, style)
 
   var canvas = paint_parts(rig, layout, style.sampling)
+  close_joints(edit canvas, rig, layout, style.sampling)
   if style.line_width == 0 { return canvas }
 
   (pen, areas) = (Pen(premultiplied(style.ink), style.line_width), joins_of(layout))
@@ -145,7 +147,7 @@ internal fn picture(rig: Rig, layout: Layout, style: Style) -> Canvas {
           and is_in_margin(layout.width, layout.height, style.line_width, x, y))
     }
   } by {
-    paint_keeps_margin(rig, layout, style.sampling, layout.order.size, style.line_width, x, y)
+    owner_has_paint(rig, layout, style.sampling, layout.circles.size, style.line_width, x, y)
   }
 
   spec before = canvas

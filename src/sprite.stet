@@ -28,7 +28,8 @@ spec fn Sprite.layer_at(self, x: Int, y: Int) -> Layer {
   LayerMap { width: @image.width, height: @image.height, layers: @layers }.at(x, y)
 }
 
-// Returns the nearest part that has solid paint at a pixel of the image, even if it's under ink.
+// Returns the nearest part that's solid at a pixel of the image, even if it's under ink. Where two
+// joined parts are only solid together, that's the farther one.
 pub fn Sprite.part_at(self, x: Int, y: Int) -> Int? {
   claim (result is none) == (@layer_at(x, y) == background)
   claim if result is some(part) { part == @order[@layer_at(x, y) - 1] }

@@ -66,8 +66,8 @@ fn count_together(
   opacities: [Map<Place, Int>],
   edit owners: Map<Place, Int>,
 ) {
-  [back, front] = scene.pose.order.filter(part => part == joint.center.part or part == joint.other)
-    else return
+  [back, front] =
+    scene.pose.order.filter(part => part == joint.center.part or part == joint.other) else return
   middle = position(scene, joint.center)
   for place in opacities[back].keys() + opacities[front].keys() {
     sum = [back, front].sum(part => opacities[part].get(place) else 0)

@@ -84,8 +84,7 @@ internal proof fn picture_is_sound(canvas: Canvas, rig: Rig, layout: Layout, sty
     }
   } by {
     spec dot = painted(rig, layout, style.sampling, layout.order.size, x, y)
-    paint_is_sound(rig, layout, style.sampling, layout.order.size, x, y)
-    paint_keeps_margin(rig, layout, style.sampling, layout.order.size, 0, x, y)
+    owner_has_paint(rig, layout, style.sampling, layout.circles.size, 0, x, y)
     over_is_exact(dot.color, premultiplied(style.ink))
     over_is_exact(premultiplied(style.ink), dot.color)
   }

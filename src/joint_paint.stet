@@ -1,0 +1,298 @@
+// In a joint's circle, the paint of its two parts counts together. This only changes part numbers.
+
+part of picture
+
+// The layer that a pixel belongs to, given the first `count` joints: the nearest that's solid
+// there, either by itself or as the farther part of a joint.
+internal spec fn owner(
+  rig: Rig,
+  layout: Layout,
+  sampling: Sampling,
+  count: Int,
+  x: Int,
+  y: Int,
+) -> Layer {
+  decreases max(count, 0)
+
+  if count <= 0 {
+    return painted(rig, layout, sampling, layout.order.size, x, y).layer
+  }
+
+  spec earlier = owner(rig, layout, sampling, count - 1, x, y)
+  found = layout.circles.get(count - 1) else return earlier
+  circle = found else return earlier
+  if is_solid_together(rig, layout, sampling, circle, x, y) {
+    max(earlier, min(circle.layer, circle.other))
+  } else {
+    earlier
+  }
+}
+
+// Whether a pixel is in a joint's circle, and its parts' opacities add up to both of their levels.
+internal spec fn is_solid_together(
+  rig: Rig,
+  layout: Layout,
+  sampling: Sampling,
+  circle: Circle,
+  x: Int,
+  y: Int,
+) -> Bool {
+  spec sum = opacity(rig, layout, sampling, circle.layer, x, y)
+    + opacity(rig, layout, sampling, circle.other, x, y)
+  is_in_circle(circle.center, circle.radius, x, y)
+    and sum >= solid_level(rig, layout, circle.layer)
+    and sum >= solid_level(rig, layout, circle.other)
+}
+
+spec fn solid_level(rig: Rig, layout: Layout, layer: Layer) -> Int {
+  claim result > 0
+
+  part = layout.order.get(layer - 1) else return 255
+  rig.pieces.get(part)?.solid_alpha else 255
+}
+
+// How opaque one layer's own paint is at a pixel.
+spec fn opacity(rig: Rig, layout: Layout, sampling: Sampling, layer: Layer, x: Int, y: Int) -> Int {
+  part = layout.order.get(layer - 1) else return 0
+  piece = rig.pieces.get(part) else return 0
+  mesh = layout.meshes.get(layer - 1) else return 0
+  most_opaque(piece, mesh, sampling, layer, mesh.size, x, y)
+}
+
+// Of the first `count` faces. More than one covers the pixel only where the part is folded.
+spec fn most_opaque(
+  piece: Piece,
+  mesh: [Face],
+  sampling: Sampling,
+  layer: Layer,
+  count: Int,
+  x: Int,
+  y: Int,
+) -> Int {
+  decreases max(count, 0)
+  claim result >= 0
+
+  if count <= 0 or count > mesh.size { return 0 }
+
+  spec earlier = most_opaque(piece, mesh, sampling, layer, count - 1, x, y)
+  spec face = mesh[count - 1]
+  if face.triangle >= piece.triangles.size or not covers(face.corners, x, y) { return earlier }
+
+  spec paint =
+    brush_for(piece, sampling, layer).paint_at(source_of(piece, face.triangle), face.corners, x, y)
+  max(earlier, alpha_of(paint))
+}
+
+// Whether a canvas has all the paint, and the part numbers that the first `count` joints call for.
+spec fn has_owners(
+  canvas: Canvas,
+  rig: Rig,
+  layout: Layout,
+  sampling: Sampling,
+  count: Int,
+) -> Bool {
+  canvas.width == layout.width and canvas.height == layout.height and every x: Int {
+    every y: Int {
+      canvas.color_at(x, y) == painted(rig, layout, sampling, layout.order.size, x, y).color
+        and canvas.layer_at(x, y) == owner(rig, layout, sampling, count, x, y)
+    }
+  }
+}
+
+fn close_joints(edit canvas: Canvas, rig: Rig, layout: Layout, sampling: Sampling) {
+  proved require layout.suits(rig, 0), has_owners(canvas, rig, layout, sampling, 0)
+  claim has_owners(canvas, rig, layout, sampling, layout.circles.size)
+
+  bounds = layout.meshes.map(mesh => around_mesh(mesh))
+  for i, found in layout.circles {
+    invariant has_owners(canvas, rig, layout, sampling, i)
+
+    circle = found else continue
+
+    // A pixel can only change hands where both parts have paint.
+    window = around_circle(circle.center, circle.radius, canvas)
+      .intersection(bounds[Int(circle.layer) - 1])
+      .intersection(bounds[Int(circle.other) - 1])
+
+    prove every x: Int {
+      every y: Int {
+        spec back = min(circle.layer, circle.other)
+        if is_solid_together(rig, layout, sampling, circle, x, y) and canvas.layer_at(x, y) < back {
+          window.has(x, y)
+            and canvas.color_at(x, y) != clear
+            and opacity(rig, layout, sampling, circle.layer, x, y) > 0
+            and opacity(rig, layout, sampling, circle.other, x, y) > 0
+        }
+      }
+    } by {
+      opacity_shows(rig, layout, sampling, circle.layer, layout.order.size, x, y)
+      opacity_shows(rig, layout, sampling, circle.other, layout.order.size, x, y)
+      owner_is_nearest(rig, layout, sampling, i, x, y)
+    }
+
+    if not window.is_empty() {
+      close_joint(edit canvas, rig, layout, sampling, circle, window)
+    }
+  }
+}
+
+fn around_mesh(mesh: [Face]) -> Window {
+  claim every face in mesh {
+    every x: Int {
+      every y: Int {
+        if covers(face.corners, x, y) { result.has(x, y) }
+      }
+    }
+  }
+
+  var window = nowhere
+  for i, face in mesh {
+    invariant every earlier in mesh[..i] {
+      every x: Int {
+        every y: Int {
+          if covers(earlier.corners, x, y) { window.has(x, y) }
+        }
+      }
+    }
+
+    window = window.union(around_triangle(face.corners))
+  }
+
+  window
+}
+
+// Each step keeps fewer pixels: those that nothing as near has claimed, those of them where the
+// front part has paint, and then those where the back one does too.
+fn close_joint(
+  edit canvas: Canvas,
+  rig: Rig,
+  layout: Layout,
+  sampling: Sampling,
+  circle: Circle,
+  window: Window,
+) {
+  proved require layout.suits(rig, 0), layout.circles.has(circle)
+  proved require not window.is_empty(), window.right <= canvas.width, window.bottom <= canvas.height
+
+  claim canvas.width == old canvas.width
+    and canvas.height == old canvas.height
+    and canvas.colors == old canvas.colors
+  claim every x: Int {
+    every y: Int {
+      spec back = min(circle.layer, circle.other)
+      canvas.layer_at(x, y)
+        == if window.has(x, y)
+            and is_unclaimed(old canvas, back, x, y)
+            and opacity(rig, layout, sampling, circle.layer, x, y) > 0
+            and opacity(rig, layout, sampling, circle.other, x, y) > 0
+            and is_solid_together(rig, layout, sampling, circle, x, y) {
+              back
+            } else {
+              (old canvas).layer_at(x, y)
+            }
+    }
+  }
+
+  (back, front) = (min(circle.layer, circle.other), max(circle.layer, circle.other))
+  near = opacities(rig, layout, sampling, front, unclaimed(canvas, window, back))
+  far = opacities(rig, layout, sampling, back, near)
+  level = max(piece_of(rig, layout, back).solid_alpha, piece_of(rig, layout, front).solid_alpha)
+  claim_solid(edit canvas, near, far, level, circle.center, circle.radius, back)
+}
+
+fn piece_of(rig: Rig, layout: Layout, layer: Layer) -> read Piece {
+  proved require rig.has_parts(layout.order), background < layer <= layout.order.size
+
+  rig.pieces[layout.order[Int(layer) - 1]]
+}
+
+// Returns a layer's opacity at each pixel where `wanted` isn't 0, and 0 at the others.
+fn opacities(rig: Rig, layout: Layout, sampling: Sampling, layer: Layer, wanted: Patch) -> Patch {
+  proved require layout.suits(rig, 0), background < layer <= layout.order.size
+
+  claim result.window == wanted.window
+  claim every x: Int {
+    every y: Int {
+      result.at(x, y)
+        == if wanted.at(x, y) > 0 { opacity(rig, layout, sampling, layer, x, y) } else { 0 }
+    }
+  }
+
+  (piece, mesh) = (piece_of(rig, layout, layer), layout.meshes[Int(layer) - 1])
+  brush = brush_for(piece, sampling, layer)
+  var patch = Patch(wanted.window)
+  for i, face in mesh {
+    invariant patch.window == wanted.window and every x: Int {
+      every y: Int {
+        patch.at(x, y)
+          == if wanted.at(x, y) > 0 {
+            most_opaque(piece, mesh, sampling, layer, i, x, y)
+          } else {
+            0
+          }
+      }
+    }
+
+    if wanted.is_zero_in(around_triangle(face.corners)) { continue }
+    patch.measure(wanted, brush, source_of(piece, face.triangle), face.corners)
+  }
+
+  patch
+}
+
+// Gives `layer` the pixels of a circle where `far` isn't 0, and the two add up to `level`.
+fn claim_solid(
+  edit canvas: Canvas,
+  near: Patch,
+  far: Patch,
+  level: u8,
+  center: Center,
+  radius: Radius,
+  layer: Layer,
+) {
+  proved require near.window == far.window,
+    far.window.right <= canvas.width,
+    far.window.bottom <= canvas.height
+
+  claim canvas.width == old canvas.width
+    and canvas.height == old canvas.height
+    and canvas.colors == old canvas.colors
+  claim every x: Int {
+    every y: Int {
+      canvas.layer_at(x, y)
+        == if far.at(x, y) > 0
+            and near.at(x, y) + far.at(x, y) >= level
+            and is_in_circle(center, radius, x, y) {
+              layer
+            } else {
+              (old canvas).layer_at(x, y)
+            }
+    }
+  }
+
+  window = far.window
+  for row in window.top..window.bottom {
+    if far.is_zero_in(Window { ..window, top: row, bottom: row + 1 }) { continue }
+    (nears, fars) = (near.row(row), far.row(row))
+    for k, alpha in fars {
+      invariant every x: Int {
+        every y: Int {
+          canvas.layer_at(x, y)
+            == if (y < row or (y == row and x < window.left + k))
+                and far.at(x, y) > 0
+                and near.at(x, y) + far.at(x, y) >= level
+                and is_in_circle(center, radius, x, y) {
+                  layer
+                } else {
+                  (old canvas).layer_at(x, y)
+                }
+        }
+      }
+
+      column = window.left + k
+      if alpha > 0 and Int(alpha) + nears[k] >= level and reaches(center, radius, column, row) {
+        canvas.layers[row * canvas.width + column] = layer
+      }
+    }
+  }
+}

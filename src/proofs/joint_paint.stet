@@ -1,0 +1,129 @@
+// What a part's opacity says about the canvas, and so which pixels a joint can change.
+
+part of picture
+
+// Once a layer has been painted, its paint shows, and it has the pixels where it's solid by itself.
+proof fn opacity_shows(
+  rig: Rig,
+  layout: Layout,
+  sampling: Sampling,
+  layer: Layer,
+  count: Int,
+  x: Int,
+  y: Int,
+) {
+  require layout.suits(rig, 0), background < layer <= count <= layout.order.size
+  decreases count
+
+  spec dot = painted(rig, layout, sampling, count, x, y)
+  spec own = opacity(rig, layout, sampling, layer, x, y)
+  claim alpha_of(dot.color) >= own
+  claim own < solid_level(rig, layout, layer) or dot.layer >= layer
+  claim own == 0 or any face in layout.meshes[layer - 1] { covers(face.corners, x, y) }
+
+  spec mesh = layout.meshes[count - 1]
+  paint_is_sound(rig, layout, sampling, count - 1, x, y)
+  faces_show(
+    painted(rig, layout, sampling, count - 1, x, y),
+    rig.pieces[layout.order[count - 1]],
+    mesh,
+    sampling,
+    u16(count),
+    mesh.size,
+    x,
+    y,
+  )
+  if layer < count { opacity_shows(rig, layout, sampling, layer, count - 1, x, y) }
+}
+
+proof fn faces_show(
+  behind: Dot,
+  piece: Piece,
+  mesh: [Face],
+  sampling: Sampling,
+  layer: Layer,
+  count: Int,
+  x: Int,
+  y: Int,
+) {
+  require is_sound_pixel(behind.color, behind.layer),
+    0 <= count <= mesh.size,
+    are_faces_of(mesh, piece)
+  decreases count
+
+  spec dot = with_triangles(behind, piece, mesh, sampling, layer, count, x, y)
+  spec own = most_opaque(piece, mesh, sampling, layer, count, x, y)
+  claim alpha_of(dot.color) >= max(alpha_of(behind.color), own)
+  claim dot.layer == if own >= piece.solid_alpha { layer } else { behind.layer }
+  claim own == 0 or any face in mesh { covers(face.corners, x, y) }
+
+  if count > 0 {
+    faces_show(behind, piece, mesh, sampling, layer, count - 1, x, y)
+    triangles_stay_sound(behind, piece, mesh, sampling, layer, count - 1, x, y)
+    over_is_exact(
+      brush_for(piece, sampling, layer)
+        .paint_at(source_of(piece, mesh[count - 1].triangle), mesh[count - 1].corners, x, y),
+      with_triangles(behind, piece, mesh, sampling, layer, count - 1, x, y).color,
+    )
+  }
+}
+
+proof fn owner_is_nearest(
+  rig: Rig,
+  layout: Layout,
+  sampling: Sampling,
+  count: Int,
+  x: Int,
+  y: Int,
+) {
+  require 0 <= count <= layout.circles.size
+  decreases count
+
+  spec layer = owner(rig, layout, sampling, count, x, y)
+  claim layer >= painted(rig, layout, sampling, layout.order.size, x, y).layer
+  claim every i in 0..count {
+    if layout.circles[i] is some(circle)
+        and is_solid_together(rig, layout, sampling, circle, x, y) {
+      layer >= min(circle.layer, circle.other)
+    }
+  }
+
+  if count > 0 { owner_is_nearest(rig, layout, sampling, count - 1, x, y) }
+}
+
+// A joint only claims pixels that one of its parts has painted.
+proof fn owner_has_paint(
+  rig: Rig,
+  layout: Layout,
+  sampling: Sampling,
+  count: Int,
+  margin: Side,
+  x: Int,
+  y: Int,
+) {
+  require layout.suits(rig, margin), 0 <= count <= layout.circles.size
+  decreases count
+
+  spec layer = owner(rig, layout, sampling, count, x, y)
+  claim is_sound_pixel(painted(rig, layout, sampling, layout.order.size, x, y).color, layer)
+  claim layer == background
+    or (layer <= layout.order.size and is_in_margin(layout.width, layout.height, margin, x, y))
+
+  if count == 0 {
+    paint_is_sound(rig, layout, sampling, layout.order.size, x, y)
+    paint_keeps_margin(rig, layout, sampling, layout.order.size, margin, x, y)
+  } else {
+    owner_has_paint(rig, layout, sampling, count - 1, margin, x, y)
+    if layout.circles[count - 1] is some(circle) {
+      opacity_shows(rig, layout, sampling, circle.layer, layout.order.size, x, y)
+      opacity_shows(rig, layout, sampling, circle.other, layout.order.size, x, y)
+      prove every mesh in layout.meshes {
+        every face in mesh {
+          if covers(face.corners, x, y) { is_in_margin(layout.width, layout.height, margin, x, y) }
+        }
+      } by {
+        covers_within_box(face.corners, x, y)
+      }
+    }
+  }
+}
