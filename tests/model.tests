@@ -1,7 +1,8 @@
 // A slow, plain renderer to compare the package with. It works out each pixel by itself, in the
 // pose's own coordinates and with exact fractions, and calls none of the package's drawing code.
 
-import cutout { Bitmap, Color, Joint, Pin, Point }
+import big { Integer }
+import cutout { Bitmap, Color, Joint, Part, Pin, Point }
 import ./scenes { Scene }
 
 // A pixel that shows, and the part that's solid there.
@@ -119,18 +120,71 @@ fn is_in_circle(scene: Scene, joint: Joint, middle: Point, place: Place) -> Bool
 
 // Returns where a pin is in the scene's pose.
 pub fn position(scene: Scene, pin: Pin) -> Point {
-  mesh = scene.parts[pin.part].mesh
-  for triangle in mesh.triangles {
-    shares = weights(triangle.map(i => mesh.vertices[i]), pin.at)
-    if shares.sum() == 0 or shares.any(share => share < 0) { continue }
-    posed = triangle.map(i => scene.pose.vertices[pin.part][i])
-    return Point {
-      subpixel_x: mean(posed.map(p => p.subpixel_x), shares),
-      subpixel_y: mean(posed.map(p => p.subpixel_y), shares),
+  spot = spot_for(scene.parts[pin.part], pin.at) else panic("the pin is off its mesh")
+  posed = spot.triangle.map(i => scene.pose.vertices[pin.part][i])
+  Point {
+    subpixel_x: mean(posed.map(p => p.subpixel_x), spot.shares),
+    subpixel_y: mean(posed.map(p => p.subpixel_y), spot.shares),
+  }
+}
+
+// A point of a mesh. The square of its distance from a pin is `gap`, over the square of the shares'
+// sum.
+pub data Spot { triangle: [Int; 3], shares: List<Int>, gap: Integer }
+
+// Returns the point that a pin stands for, or none if the pin is to be refused.
+pub fn spot_for(part: Part, at: Point) -> Spot? {
+  if not (0.0 <= at.x() <= F64(part.bitmap.width) and 0.0 <= at.y() <= F64(part.bitmap.height)) {
+    return none
+  }
+
+  var best: Spot? = none
+  for triangle in part.mesh.triangles {
+    corners = triangle.map(i => part.mesh.vertices[i])
+    if not has_area(corners) { continue }
+    inside = weights(corners, at)
+    if inside.all(share => share >= 0) { return Spot { triangle, shares: inside, gap: squared(0) } }
+    if not is_roughly_near(corners, at) { continue }
+    for shares in border_shares(corners, at) {
+      x = [0, 1, 2].sum(i => shares[i] * offset(at, corners[i]).0)
+      y = [0, 1, 2].sum(i => shares[i] * offset(at, corners[i]).1)
+      spot = Spot { triangle, shares, gap: squared(x).add(squared(y)) }
+      if spot.gap.compare(squared(4 * shares.sum())) > 0 { continue }
+      if best is some(other) and not is_nearer(spot, other) { continue }
+      best = spot
     }
   }
 
-  panic("the pin is off its mesh")
+  best
+}
+
+// Within a pixel of the triangle's box.
+fn is_roughly_near(corners: [Point], at: Point) -> Bool {
+  corners.any(p => p.x() <= at.x() + 1.0)
+    and corners.any(p => p.x() >= at.x() - 1.0)
+    and corners.any(p => p.y() <= at.y() + 1.0)
+    and corners.any(p => p.y() >= at.y() - 1.0)
+}
+
+// The nearest point of a border is a corner, or else the foot of a perpendicular to a side.
+fn border_shares(corners: [Point], at: Point) -> List<List<Int>> {
+  var all: List<List<Int>> = [[1, 0, 0], [0, 1, 0], [0, 0, 1]]
+  for (i, j) in [(0, 1), (1, 2), (2, 0)] {
+    var shares: List<Int> = [0, 0, 0]
+    shares[i] = dot(offset(corners[j], at), offset(corners[j], corners[i]))
+    shares[j] = dot(offset(corners[i], at), offset(corners[i], corners[j]))
+    if shares.all(share => share >= 0) { all.push(shares) }
+  }
+
+  all
+}
+
+fn dot(a: (i128, i128), b: (i128, i128)) -> Int { Int(a.0 * b.0 + a.1 * b.1) }
+
+fn squared(n: i128) -> Integer { Integer.from_i128(n).pow(2) }
+
+fn is_nearer(a: Spot, b: Spot) -> Bool {
+  a.gap.mul(squared(b.shares.sum())).compare(b.gap.mul(squared(a.shares.sum()))) < 0
 }
 
 fn mean(values: [Int], shares: [Int]) -> Int {
