@@ -6,7 +6,6 @@
 - **Where does a part end, if its paint fades out?** We take half opacity, and a part can choose another level. Fainter paint is blended, but gets no line of its own.
 - **Should lines show through a veil?** A translucent part that counts as solid hides every line behind it, though the paint there shows. Keeping them would take more than one part number for each pixel.
 - **Should a mesh with a vertex partway along another triangle's edge be refused?** We accept it, as it may be a slit that's meant. But even a plain turn can open a pinhole there, which is then inked. One such square had a hole at 4 of 360 angles.
-- **Should a pin that's on a slanting border of its mesh be accepted?** Rounding to 1/256 of a pixel often puts it just outside, and then the rig is refused. We could take the nearest point of the mesh.
 - **How far from the paintings' size are poses drawn?** Shrinking doesn't average the paint, so a stroke that ends up under a pixel wide breaks into dashes. Enlarged about five times, a soft edge lets some scenery show just inside the outline.
 - **Is a part that folds over itself an overlap?** We say no, since the spec inks one limb over *another*. Both layers are blended, with no line between them. To get a line, cut the limb into two parts.
 
@@ -30,7 +29,8 @@
 - A position rounds up from 0.4996 of a subpixel, so that a float's error at a tie can't break rule 5.
 - Rule 1 needs triangles to share whole edges. A vertex partway along another triangle's edge isn't refused, and can open a crack.
 - Mirrored triangles are drawn, and ones with no area aren't.
-- A mesh's vertices have to be on its bitmap, and a pin has to be on its mesh.
+- A mesh's vertices have to be on its bitmap, and so do pins.
+- Once it's rounded, a pin has to be at most 1/64 of a pixel from a triangle of its mesh that has area on the bitmap. It stands for the mesh's exact nearest point, in the first such triangle on a tie.
 - Blending is done in 8 bits, premultiplied and without gamma. So a faint pixel's color may be rounded, and a clear one's is 0.
 - The foot follows its part even when that's hidden, and may be outside the sprite. A pose that shows nothing is a 0 by 0 sprite at the foot.
 - The size limit applies to the box around the triangles that are drawn, even clear ones, with the line's width on each side, and not to the cropped sprite.

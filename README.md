@@ -36,7 +36,7 @@ That prints `41 by 44, foot at 12, 42`. demo/ is a whole masked hero, with a ske
 | Name | What it is |
 |-|-|
 | `Part` | A `Bitmap` and a `Mesh`. Its outline goes around the paint that has at least `solid_alpha`, which is 128 unless you set it. |
-| `Pin` | A point on a part's bitmap, which moves with its mesh. The foot and each joint's center are pins. |
+| `Pin` | A point on a part's bitmap, which moves with its mesh. The foot and each joint's center are pins. One can be up to 1/64 of a pixel off its mesh, and then stands for the mesh's nearest point. |
 | `Joint` | Two parts, and a circle in which there's no line between them. Their paint counts together there, so feathered ends can blend. |
 | `Rig` | The parts, the foot and the joints. Make it once for each character. |
 | `Pose` | Each part's `vertices`, and their `order` from back to front. A part that isn't in the order is hidden. If you scale a pose, set `joint_scale` to match. `moved` shifts it by whole pixels. |
@@ -57,6 +57,7 @@ These hold for every rig, pose and style. The claims on `draw` in src/render.ste
 
   Paint that isn't solid counts as background, so a spot where joined parts are too faint even together is outlined. An overlap that's seen through a solid but translucent part has no line, and nor does a part that folds over itself.
 - **The crop and the foot.** The sprite has all the paint and ink, and something shows on each of its sides. Its foot is where the mesh carries the pin, to the nearest 1/256 of a pixel. The last step, which undoes the premultiplication of a translucent pixel, is only tested.
+- **Pins.** A pin that's on its mesh stands for exactly that point, and any other that's accepted stands for a point of the mesh within 1/64 of a pixel (src/mesh.stet). That it's the nearest one is only tested.
 - **Moving by whole pixels.** The sprite's `left` and `top` move by as much, and its image, foot and part numbers stay the same. A pose that's refused is still refused, for the same reason (src/moving.stet). `Pose.moved` makes such a move whenever it succeeds. Adding whole pixels to your own floats is only tested, and can very rarely round a vertex the other way, so use `moved` where it has to be exact.
 - **Refusing a pose.** `draw` refuses one that doesn't fit its rig or is too large, and draws every other, unless the foot is about 2^32 pixels away. Its size is that of the smallest box around the triangles that have area, with room for the line.
 - **No crashes.** No index, sum or texture lookup in the package can fail, and `draw` always ends. This leaves out running out of memory, your own closure for `Bitmap.painted`, and the checks in the next section.
@@ -68,6 +69,7 @@ Unless your own code proves them, these are checked where you pass the value, an
 
 ## What's only tested
 - Which rigs and bitmaps are accepted, and the reasons that are given for a bad one, a bad order or a bad `joint_scale`. A rig that's accepted is proved to have the bitmaps, meshes and joints that it was given.
+- That every pin within 1/64 of a pixel of its mesh is accepted, and which triangle it goes to on a tie.
 - Rounding a float to a `Point` or to a joint's radius, the cells that `Mesh.grid` makes, where `rest_pose` puts the vertices, and the order of a `Bitmap`'s bytes.
 - Undoing the premultiplication, at every level of every alpha.
 

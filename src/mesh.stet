@@ -1,5 +1,7 @@
 // The triangles that a painting is cut into, and the points that they carry when they're posed.
 
+part proofs/mesh
+
 import ./bitmap { Bitmap }
 import ./point { Coordinate, Point, max_side, subpixels }
 import ./spans { Vertex, signed_area }
@@ -34,8 +36,11 @@ pub fn Mesh.grid(bitmap: Bitmap, columns: Int = 1, rows: Int = 1) -> Mesh {
   mesh
 }
 
-// Twice the area of a triangle that fits on a bitmap.
-pub type Weight = Int where 0 <= it <= max_side * subpixels * max_side * subpixels
+// Twice the area of a triangle that fits on a bitmap, or the square of one of its sides.
+pub type Weight = Int where 0 <= it <= 2 * max_side * subpixels * max_side * subpixels
+
+// How far off its mesh a pin may be, since rounding seldom leaves it exactly on a slanting border.
+const max_gap = subpixels / 64
 
 // A point on a mesh, as a weighted mean of three vertices.
 pub type Anchor { pub readonly vertices: [Int; 3], pub readonly weights: [Weight; 3] }
@@ -54,14 +59,45 @@ spec fn is_mean(mean: Int, weights: [Weight; 3], a: Int, b: Int, c: Int) -> Bool
 }
 
 // Whether this stands for the point (x, y), when the mesh's vertices are where they are on the
-// bitmap.
-pub spec fn Anchor.marks(self, x: Int, y: Int, vertices: [Vertex]) -> Bool {
+// bitmap. It's exactly there if that's on the mesh, and otherwise within 1/64 of a pixel.
+pub spec fn Anchor.marks(self, x: Int, y: Int, vertices: [Vertex], triangles: [[Int; 3]]) -> Bool {
+  @is_within(if is_on_mesh(x, y, vertices, triangles) { 0 } else { subpixels / 64 }, x, y, vertices)
+}
+
+// Whether this is in a triangle that has area, and at most `gap` subpixels from (x, y).
+spec fn Anchor.is_within(self, gap: Int, x: Int, y: Int, vertices: [Vertex]) -> Bool {
   if not is_triangle(@vertices, vertices.size) { return false }
 
   spec (a, b, c) = (vertices[@vertices[0]], vertices[@vertices[1]], vertices[@vertices[2]])
   spec total = @weights[0] + @weights[1] + @weights[2]
-  x * total == @weights[0] * a.x + @weights[1] * b.x + @weights[2] * c.x
-    and y * total == @weights[0] * a.y + @weights[1] * b.y + @weights[2] * c.y
+  signed_area(a, b, c) != 0
+    and is_no_longer(
+      @weights[0] * a.x + @weights[1] * b.x + @weights[2] * c.x - x * total,
+      @weights[0] * a.y + @weights[1] * b.y + @weights[2] * c.y - y * total,
+      gap * total,
+    )
+}
+
+spec fn is_no_longer(right: Int, down: Int, length: Int) -> Bool {
+  right * right + down * down <= length * length
+}
+
+// Whether (x, y) is inside a triangle that has area, or on its edge.
+spec fn is_on_mesh(x: Int, y: Int, vertices: [Vertex], triangles: [[Int; 3]]) -> Bool {
+  any triangle in triangles {
+    is_triangle(triangle, vertices.size)
+      and is_in_triangle(x, y, vertices[triangle[0]], vertices[triangle[1]], vertices[triangle[2]])
+  }
+}
+
+spec fn is_in_triangle(x: Int, y: Int, a: Vertex, b: Vertex, c: Vertex) -> Bool {
+  spec (first, second, third) = (turn(x, y, b, c), turn(x, y, c, a), turn(x, y, a, b))
+  (min(first, min(second, third)) < 0) != (max(first, max(second, third)) > 0)
+}
+
+// Its sign says which side of the line from a to b the point (x, y) is on.
+spec fn turn(x: Int, y: Int, a: Vertex, b: Vertex) -> Int {
+  (a.x - x) * (b.y - y) - (b.x - x) * (a.y - y)
 }
 
 // Whether this is at a point, when the mesh's vertices are at `posed`.
@@ -73,11 +109,14 @@ pub spec fn Anchor.is_at(self, point: Point, posed: [Point]) -> Bool {
     and is_mean(point.subpixel_y, @weights, a.subpixel_y, b.subpixel_y, c.subpixel_y)
 }
 
-// Finds a point in the first triangle that has it, inside or on an edge.
+// Finds the mesh's nearest point, if that's within `max_gap`. A tie goes to the first triangle, and
+// those with no area are left out.
 pub fn Anchor.find(point: Vertex, vertices: [Vertex], triangles: [[Int; 3]]) -> Anchor? {
   proved require every triangle in triangles { is_triangle(triangle, vertices.size) }
   claim if result is some(anchor) {
-    triangles.has(anchor.vertices) and anchor.marks(point.x, point.y, vertices)
+    triangles.has(anchor.vertices) and anchor.marks(point.x, point.y, vertices, triangles)
+  } else {
+    not is_on_mesh(point.x, point.y, vertices, triangles)
   }
 
   for triangle in triangles {
@@ -85,11 +124,88 @@ pub fn Anchor.find(point: Vertex, vertices: [Vertex], triangles: [[Int; 3]]) -> 
     if weights_at(point, a, b, c) is some(weights) { return Anchor { vertices: triangle, weights } }
   }
 
-  none
+  nearest_on_border(point, vertices, triangles)
+}
+
+fn nearest_on_border(point: Vertex, vertices: [Vertex], triangles: [[Int; 3]]) -> Anchor? {
+  proved require every triangle in triangles { is_triangle(triangle, vertices.size) }
+  claim if result is some(anchor) {
+    triangles.has(anchor.vertices) and anchor.is_within(max_gap, point.x, point.y, vertices)
+  }
+
+  var best: (Anchor, Gap)? = none
+  for triangle in triangles {
+    for side in 0..3 {
+      invariant if best is some((anchor, _)) {
+        triangles.has(anchor.vertices) and anchor.is_within(max_gap, point.x, point.y, vertices)
+      }
+
+      (anchor, gap) = nearest_on_side(point, vertices, triangle, side) else continue
+      if best is some((_, least)) and not gap.is_less_than(least) { continue }
+      best = (anchor, gap)
+    }
+  }
+
+  best.map(((anchor, _)) => anchor)
+}
+
+// A side goes from the corner that has its number to the next.
+fn nearest_on_side(
+  point: Vertex,
+  vertices: [Vertex],
+  triangle: [Int; 3],
+  side: Int,
+) -> (Anchor, Gap)? {
+  proved require is_triangle(triangle, vertices.size), 0 <= side < 3
+  claim if result is some((anchor, _)) {
+    anchor.vertices == triangle and anchor.is_within(max_gap, point.x, point.y, vertices)
+  } by {
+    cases side
+  }
+
+  corners = [vertices[triangle[0]], vertices[triangle[1]], vertices[triangle[2]]]
+  if signed_area(corners[0], corners[1], corners[2]) == 0 { return none }
+
+  next = (side + 1) % 3
+  (along, gap) = try nearest_on_edge(point, corners[side], corners[next])
+  var weights: [Weight; 3] = [0, 0, 0]
+  (weights[side], weights[next]) = (gap.denominator - along, along)
+  (Anchor { vertices: triangle, weights }, gap)
+}
+
+// The square of a distance that's at most `max_gap`, as an exact fraction.
+data Gap { numerator: Int, denominator: Weight }
+  where denominator > 0 and 0 <= numerator <= max_gap * max_gap * denominator
+
+fn Gap.is_less_than(self, other: Gap) -> Bool {
+  i128(@numerator) * other.denominator < i128(other.numerator) * @denominator
+}
+
+// Returns how far from a to b the edge's nearest point is, over the gap's denominator, and the gap.
+fn nearest_on_edge(point: Vertex, a: Vertex, b: Vertex) -> (Weight, Gap)? {
+  proved require a != b
+  claim if result is some((along, gap)) {
+    along <= gap.denominator and is_near_on_edge(point, a, b, along, gap.denominator)
+  }
+
+  (total, shadow) = (dot(a, b, b), dot(a, b, point))
+  along = shadow.clamp(0, total)
+
+  // This is the law of cosines, multiplied by the square of the edge's length.
+  numerator = i128(dot(a, point, point)) * total - i128(along) * (2 * shadow - along)
+  proof gap_is_exact(point, a, b, along, total, numerator)
+  if numerator > max_gap * max_gap * total { return none }
+  (along, Gap { numerator: Int(numerator), denominator: total })
+}
+
+// The dot product of the ways from one point to two others.
+fn dot(from: Vertex, a: Vertex, b: Vertex) -> Int {
+  (a.x - from.x) * (b.x - from.x) + (a.y - from.y) * (b.y - from.y)
 }
 
 // Returns none if the point is outside the triangle, or that has no area.
 fn weights_at(point: Vertex, a: Vertex, b: Vertex, c: Vertex) -> [Weight; 3]? {
+  claim (result is not none) == is_in_triangle(point.x, point.y, a, b, c)
   claim if result is some(weights) {
     spec total = weights[0] + weights[1] + weights[2]
     total > 0

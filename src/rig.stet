@@ -14,7 +14,8 @@ internal const max_parts = 65_535
 // blended. Lower it for a veil that should have a line of its own.
 pub data Part { bitmap: Bitmap, mesh: Mesh, solid_alpha: SolidAlpha = 128 }
 
-// A point on a part's bitmap, which moves with the part's mesh. Parts are numbered from 0.
+// A point on a part's bitmap, which moves with the part's mesh. It can be up to 1/64 of a pixel off
+// the mesh, and then stands for the mesh's nearest point. Parts are numbered from 0.
 pub data Pin { part: Int, at: Point }
 
 // Joins the part that `center` is on to the part `other`. No line is drawn between the two within
@@ -66,7 +67,12 @@ internal spec fn Mount.is_on(self, pieces: [Piece]) -> Bool {
 internal spec fn Mount.is_from(self, pin: Pin, pieces: [Piece]) -> Bool {
   @part == pin.part
     and @is_on(pieces)
-    and @anchor.marks(pin.at.subpixel_x, pin.at.subpixel_y, pieces[@part].vertices)
+    and @anchor.marks(
+      pin.at.subpixel_x,
+      pin.at.subpixel_y,
+      pieces[@part].vertices,
+      pieces[@part].triangles,
+    )
 }
 
 internal data MountedJoint { center: Mount, other: Int, radius: F64 }

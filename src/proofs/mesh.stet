@@ -1,0 +1,42 @@
+// Why a gap is the distance to a point on an edge.
+
+part of mesh
+
+// Whether the point that's `along / total` of the way from a to b is within `max_gap` of another.
+spec fn is_near_on_edge(point: Vertex, a: Vertex, b: Vertex, along: Int, total: Int) -> Bool {
+  is_no_longer(
+    (total - along) * a.x + along * b.x - point.x * total,
+    (total - along) * a.y + along * b.y - point.y * total,
+    max_gap * total,
+  )
+}
+
+proof fn gap_is_exact(point: Vertex, a: Vertex, b: Vertex, along: Int, total: Int, numerator: Int) {
+  require total == dot(a, b, b), total > 0
+  require numerator == dot(a, point, point) * total - along * (2 * dot(a, b, point) - along)
+  claim numerator >= 0
+  claim is_near_on_edge(point, a, b, along, total) == (numerator <= max_gap * max_gap * total)
+
+  spec (x, y) = (point.x - a.x, point.y - a.y)
+  spec (right, down) = (along * (b.x - a.x) - x * total, along * (b.y - a.y) - y * total)
+  law_of_cosines(x, y, b.x - a.x, b.y - a.y, along, total)
+  prove right * right + down * down == numerator * total
+  factor_is_not_negative(numerator, total, right, down)
+  prove right == (total - along) * a.x + along * b.x - point.x * total
+  prove down == (total - along) * a.y + along * b.y - point.y * total
+}
+
+proof fn factor_is_not_negative(factor: Int, total: Int, right: Int, down: Int) {
+  require total > 0, right * right + down * down == factor * total
+  claim factor >= 0
+}
+
+proof fn law_of_cosines(x: Int, y: Int, run: Int, rise: Int, along: Int, total: Int) {
+  require total == run * run + rise * rise
+
+  spec (right, down) = (along * run - x * total, along * rise - y * total)
+  claim right * right + down * down
+    == ((x * x + y * y) * total - along * (2 * (x * run + y * rise) - along)) * total
+
+  prove along * along * total == along * along * (run * run + rise * rise)
+}
