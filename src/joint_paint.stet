@@ -221,6 +221,7 @@ fn opacities(rig: Rig, layout: Layout, sampling: Sampling, layer: Layer, wanted:
   (piece, mesh) = (piece_of(rig, layout, layer), layout.meshes[Int(layer) - 1])
   brush = brush_for(piece, sampling, layer)
   var patch = Patch(wanted.window)
+  if wanted.is_zero_in(wanted.window) { return patch }
   for i, face in mesh {
     invariant patch.window == wanted.window and every x: Int {
       every y: Int {
