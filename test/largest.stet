@@ -1,6 +1,6 @@
 // Draws the largest inputs that the limits allow, which are too slow for an unoptimized test.
 
-import cutout { Bitmap, Color, Joint, Mesh, Part, Pin, Point, Rig, Style }
+import cutout { Bitmap, Color, Joint, Mesh, Part, Pin, Point, Pose, Rig, Style }
 
 const side = 16_384
 const red = Color { red: 255, green: 0, blue: 0 }
@@ -10,6 +10,7 @@ fn main() {
   timed("the largest painting comes out as it went in", largest_painting)
   timed("the most parts are told apart", most_parts)
   timed("a wide pen leaves a wide joint clear", wide_joint)
+  timed("a joint closes faint paint all over the largest sprite", faint_joint)
 }
 
 fn timed<E>(name: Str, holds: fn() -> Bool fails E) fails E {
@@ -82,4 +83,18 @@ fn wide_joint() -> Bool {
   joined = cutout.draw(rig, pose, style).image
   pose.order = [0]
   joined == cutout.draw(rig, pose, style).image
+}
+
+// Neither sheet is solid by itself, so every pixel's number comes from the joint.
+fn faint_joint() -> Bool {
+  rig = Rig(List.filled(2, block(64, Color { ..red, alpha: 64 }, 64)), corner(0), [
+    Joint { center: corner(1), other: 0, radius: 91.0 },
+  ])
+  var pose = Pose { ..rig.rest_pose(), joint_scale: 256.0 }
+  for edit points in pose.vertices {
+    points = points.map(p => Point(p.x() * 256.0, p.y() * 256.0))
+  }
+
+  sprite = cutout.draw(rig, pose, Style { line_width: 0 })
+  (side * side).all_below(i => sprite.part_at(i % side, i / side) == 0)
 }
