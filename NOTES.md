@@ -1,25 +1,23 @@
 # Notes
 
 ## Open questions about the spec
-- **What shape is a joint area?** We take a circle, whose center is a point on one part's painting and moves with that part's mesh.
-- **What is the foot position?** We take a point on one part's painting, which the rig declares and the mesh carries.
-- **Where does a part end, if its paint fades out?** We take half opacity, and a part can choose another level. Fainter paint is blended, but gets no line of its own.
-- **Should lines show through a veil?** A translucent part that counts as solid hides every line behind it, though the paint there shows. Keeping them would take more than one part number for each pixel.
-- **Should a mesh with a vertex partway along another triangle's edge be refused?** We accept it, as it may be a slit that's meant. But even a plain turn can open a pinhole there, which is then inked. One such square had a hole at 4 of 360 angles.
-- **How far from the paintings' size are poses drawn?** Shrinking doesn't average the paint, so a stroke that ends up under a pixel wide breaks into dashes. Enlarged about five times, a soft edge lets some scenery show just inside the outline.
-- **Is a part that folds over itself an overlap?** We say no, since the spec inks one limb over *another*. Both layers are blended, with no line between them. To get a line, cut the limb into two parts.
+None.
 
 ## Rules that must always hold
 1. A mesh never shows: along an edge that two triangles share, no pixel is missed and none is blended twice.
 2. Each pixel shows the paint that the mesh carries to its center, with nearer parts over farther ones. With `:nearest`, flipping a part or giving it a quarter turn never loses or doubles a texel.
 3. One unbroken outline goes around the whole figure, joints included.
-4. Inside a joint's circle, neither of its parts puts a line on the other, and a pixel where their paint together is solid is never outlined as background. Every other overlap has one. The questions above give the exceptions.
+4. Inside a joint's circle, neither of its parts puts a line on the other, and a pixel where their paint together is solid is never outlined as background. Every other overlap has a line, with three exceptions: paint that isn't solid gets none of its own, a translucent part that counts as solid hides the lines behind it, and a part gets none where it folds over itself. Ink can still fall in a circle, from a third part that isn't joined there, or as the outline where even the paint together is too faint.
 5. Moving a pose by whole pixels moves the sprite by as much, and changes nothing else.
 6. The crop loses no paint or ink and leaves no empty border, and the foot stays on its spot of the painting.
 7. A rig or a pose that can't be drawn is refused with the reason, and never crashes the caller.
 8. Triangles with no area in a pose never make it too large, and add nothing to the memory that drawing takes.
 
 ## Other rules
+- A joint area is a circle, whose center is a pin: a point on one part's painting that moves with its mesh. The foot is a pin too.
+- Paint is solid from half opacity (128), unless its part sets a level. Fainter paint is still blended.
+- Where a part folds over itself, both layers are blended.
+- Shrinking doesn't average the paint, and great enlargement can show a fringe.
 - A line lies outside the nearer part, on whatever is behind it. Parts that only come within a line's width of each other get one too. Lines have hard edges.
 - A joint only removes the line between its own two parts, on pixels whose centers are in or on its circle. A third part that's there needs a joint of its own.
 - In a joint's circle, the farther of its two parts also counts as solid wherever their opacities add up to both parts' solid levels. A folded part counts its most opaque layer. This changes part numbers, and so lines, but not how the paint is blended.

@@ -47,6 +47,12 @@ x runs right and y runs down, and positions are rounded to 1/256 of a pixel. A b
 
 On one core of a Xeon with AVX-512, bench/main.stet draws the demo's hero in about 0.3 ms at 270 pixels tall, and in 4 ms at four times that height. Drawing takes up to 12 bytes for each pixel of the pose's bounding box and 56 for each triangle. A triangle with no area in the pose counts toward neither that nor the size limit, so you can shrink a prop to a point anywhere. Wider lines take longer, and each joint takes another look at its two parts' triangles and at the pixels that they share in its circle.
 
+## Limits
+- **A translucent part that counts as solid hides the lines behind it,** though the paint there shows through. To keep those lines, set the veil's `solid_alpha` above its opacity, and paint any line that it needs onto it.
+- **A part that folds over itself gets no line there.** Both layers are blended. For a line, cut the limb into two parts, and join them at the bend.
+- **A vertex partway along another triangle's edge is accepted, and may open a crack,** even under a plain turn. The crack is then inked. Split that other triangle at the vertex, so that the two share whole edges.
+- **Shrinking doesn't average the paint, and great enlargement can show a fringe.** A stroke that ends up under a pixel wide breaks into dashes, and at about five times its size a soft edge lets some scenery show just inside the outline. Paint each part near the size that it's drawn at, or keep a rig for each size. For enlarging, hard edges with `:nearest` have no fringe.
+
 ## What's proved
 These hold for every rig, pose and style. The claims on `draw` in src/render.stet tie the stages together.
 
@@ -55,7 +61,7 @@ These hold for every rig, pose and style. The claims on `draw` in src/render.ste
 - **The part numbers.** Each pixel belongs to the nearest part that's solid there, or else to the background. In a joint's circle, the farther part also counts as solid where the two opacities add up to both parts' `solid_alpha`, taking the most opaque layer of a fold (src/joint_paint.stet). So such a pixel is never background.
 - **The lines.** A pixel has a line exactly when a pixel of a nearer part is within the line's width, unless it's in the circle of a joint between those two parts. So in that circle, neither part puts a line on the other. If the width isn't 0, there's a line wherever else two parts' pixels meet, and the outline is unbroken (src/lines.stet). The circle's center follows its pin, but turning `radius` and `joint_scale` into subpixels is only tested.
 
-  Paint that isn't solid counts as background, so a spot where joined parts are too faint even together is outlined. An overlap that's seen through a solid but translucent part has no line, and nor does a part that folds over itself.
+  Paint that isn't solid counts as background, so a spot where joined parts are too faint even together is outlined. The first two limits above follow from this rule too.
 - **The crop and the foot.** The sprite has all the paint and ink, and something shows on each of its sides. Its foot is where the mesh carries the pin, to the nearest 1/256 of a pixel. The last step, which undoes the premultiplication of a translucent pixel, is only tested.
 - **Pins.** A pin that's on its mesh stands for exactly that point, and any other that's accepted stands for a point of the mesh within 1/64 of a pixel (src/mesh.stet). That it's the nearest one is only tested.
 - **Moving by whole pixels.** The sprite's `left` and `top` move by as much, and its image, foot and part numbers stay the same. A pose that's refused is still refused, for the same reason (src/moving.stet). `Pose.moved` makes such a move whenever it succeeds. Adding whole pixels to your own floats is only tested, and can very rarely round a vertex the other way, so use `moved` where it has to be exact.
@@ -73,4 +79,4 @@ Unless your own code proves them, these are checked where you pass the value, an
 - Rounding a float to a `Point` or to a joint's radius, the cells that `Mesh.grid` makes, where `rest_pose` puts the vertices, and the order of a `Bitmap`'s bytes.
 - Undoing the premultiplication, at every level of every alpha.
 
-The proofs take their definitions of the rules on trust, so tests check those a second way. Every pixel's color, ink and part number, and the foot, match a slow renderer that uses exact fractions (tests/model.tests). Its random figures include heroes of 9 to 16 limbs on hand-cut meshes, with several at a joint, paintings up to 100 pixels long and lines up to 34 wide. Pixel art that's flipped, turned and enlarged is also compared with a plain copy of its texels. test/largest.stet runs the largest sprite, painting and rig through an optimized build.
+The proofs take their definitions of the rules on trust, so tests check those a second way. Every pixel's color, ink and part number, and the foot, match a slow renderer that uses exact fractions (tests/model.tests). Its random figures include heroes of 9 to 16 limbs on hand-cut meshes, with several at a joint, paintings up to 100 pixels long and lines up to 34 wide, and others with faint paint, far collapsed triangles or pins just off their meshes. Pixel art that's flipped, turned and enlarged is also compared with a plain copy of its texels, and a painting that's shared out among joined parts with the uncut one. test/largest.stet runs the largest sprite, painting, rig and joint through an optimized build.
