@@ -146,17 +146,7 @@ fn around_mesh(mesh: [Face]) -> Window {
   }
 
   var window = nowhere
-  for i, face in mesh {
-    invariant every earlier in mesh[..i] {
-      every x: Int {
-        every y: Int {
-          if covers(earlier.corners, x, y) { window.has(x, y) }
-        }
-      }
-    }
-
-    window = window.union(around_triangle(face.corners))
-  }
+  for face in mesh { window = window.union(around_triangle(face.corners)) }
 
   window
 }

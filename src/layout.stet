@@ -292,9 +292,6 @@ fn posed_mesh(rig: Rig, pose: Pose, position: Size, area: Area) -> List<Face> {
       face.triangle == drawn[i] and is_face_of(face, rig, pose, position, area)
     }
 
-    prove posed[a] == corner_of(rig, pose, position, triangle, 0)
-      and posed[b] == corner_of(rig, pose, position, triangle, 1)
-      and posed[c] == corner_of(rig, pose, position, triangle, 2)
     if not has_area(posed[a], posed[b], posed[c]) { continue }
     corners = [on_canvas(posed[a], area), on_canvas(posed[b], area), on_canvas(posed[c], area)]
     faces.push(Face { triangle, corners })

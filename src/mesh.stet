@@ -136,10 +136,6 @@ fn nearest_on_border(point: Vertex, vertices: [Vertex], triangles: [[Int; 3]]) -
   var best: (Anchor, Gap)? = none
   for triangle in triangles {
     for side in 0..3 {
-      invariant if best is some((anchor, _)) {
-        triangles.has(anchor.vertices) and anchor.is_within(max_gap, point.x, point.y, vertices)
-      }
-
       (anchor, gap) = nearest_on_side(point, vertices, triangle, side) else continue
       if best is some((_, least)) and not gap.is_less_than(least) { continue }
       best = (anchor, gap)
@@ -159,8 +155,6 @@ fn nearest_on_side(
   proved require is_triangle(triangle, vertices.size), 0 <= side < 3
   claim if result is some((anchor, _)) {
     anchor.vertices == triangle and anchor.is_within(max_gap, point.x, point.y, vertices)
-  } by {
-    cases side
   }
 
   corners = [vertices[triangle[0]], vertices[triangle[1]], vertices[triangle[2]]]

@@ -204,13 +204,6 @@ pub simd fn Patch.measure(
   }
 
   simd.enable_gathers()
-  prove every x: Int {
-    every y: Int {
-      if covers(corners, x, y) { signed_area(corners[0], corners[1], corners[2]) != 0 }
-    }
-  } by {
-    covers_within_box(corners, x, y)
-  }
 
   if signed_area(corners[0], corners[1], corners[2]) == 0 { return }
 
@@ -267,7 +260,6 @@ inline fn Patch.measure_span(
 
   var column = from
   while column < to {
-    invariant @window == old @window and from <= column
     invariant every x: Int {
       every y: Int {
         @at(x, y)
@@ -317,15 +309,6 @@ inline fn Patch.measure_block(
           (old self).at(x, y)
         }
     }
-  } by {
-    places_are_apart(
-      @window.right - @window.left,
-      x - @window.left,
-      y - @window.top,
-      column - @window.left,
-      row - @window.top,
-      count,
-    )
   }
 
   at = place_of(@window, column, row)

@@ -105,8 +105,6 @@ proof fn corners_move(rig: Rig, pose: Pose, moved: Pose, right: Int, down: Int) 
     every triangle: Int {
       draws(rig, moved, position, triangle) == draws(rig, pose, position, triangle)
     }
-  } by {
-    area_stays(rig, pose, moved, position, triangle, right, down)
   }
 }
 

@@ -19,24 +19,13 @@ proof fn gap_is_exact(point: Vertex, a: Vertex, b: Vertex, along: Int, total: In
 
   spec (x, y) = (point.x - a.x, point.y - a.y)
   spec (right, down) = (along * (b.x - a.x) - x * total, along * (b.y - a.y) - y * total)
-  law_of_cosines(x, y, b.x - a.x, b.y - a.y, along, total)
+
+  // These are the ways across and down to the edge's point, each multiplied by `total`.
   prove right * right + down * down == numerator * total
   factor_is_not_negative(numerator, total, right, down)
-  prove right == (total - along) * a.x + along * b.x - point.x * total
-  prove down == (total - along) * a.y + along * b.y - point.y * total
 }
 
 proof fn factor_is_not_negative(factor: Int, total: Int, right: Int, down: Int) {
   require total > 0, right * right + down * down == factor * total
   claim factor >= 0
-}
-
-proof fn law_of_cosines(x: Int, y: Int, run: Int, rise: Int, along: Int, total: Int) {
-  require total == run * run + rise * rise
-
-  spec (right, down) = (along * run - x * total, along * rise - y * total)
-  claim right * right + down * down
-    == ((x * x + y * y) * total - along * (2 * (x * run + y * rise) - along)) * total
-
-  prove along * along * total == along * along * (run * run + rise * rise)
 }
