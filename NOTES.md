@@ -10,19 +10,30 @@ None.
 4. Inside a joint's circle, neither of its parts puts a line on the other, and a pixel where their paint together is solid is never outlined as background. Every other overlap has a line, with three exceptions: paint that isn't solid gets none of its own, a translucent part that counts as solid hides the lines behind it, and a part gets none where it folds over itself. Ink can still fall in a circle, from a third part that isn't joined there, or as the outline where even the paint together is too faint.
 5. Moving a pose by whole pixels moves the sprite by as much, and changes nothing else.
 6. The crop loses no paint or ink and leaves no empty border, and the foot stays on its spot of the painting.
-7. A rig or a pose that can't be drawn is refused with the reason, and never crashes the caller.
+7. A rig, a brush or a pose that can't be drawn is refused with the reason, and never crashes the caller.
 8. Triangles with no area in a pose never make it too large, and add nothing to the memory that drawing takes.
+9. No brush, taper, lean or weight breaks a line: a pixel directly beside, above or below a nearer part's gets a line at full strength, unless it's in a joint's circle of those two.
+10. No pixel gets two lines.
 
 ## Other rules
 - A joint area is a circle, whose center is a pin: a point on one part's painting that moves with its mesh. The foot is a pin too.
 - Paint is solid from half opacity (128), unless its part sets a level. Fainter paint is still blended.
 - Where a part folds over itself, both layers are blended.
 - Shrinking doesn't average the paint, and great enlargement can show a fringe.
-- A line lies outside the nearer part, on whatever is behind it. Parts that only come within a line's width of each other get one too. Lines have hard edges.
+- A line lies outside the nearer part, on whatever is behind it. Parts that only come within a line's width of each other get one too. Without a brush, lines have hard edges.
 - A joint only removes the line between its own two parts, on pixels whose centers are in or on its circle. A third part that's there needs a joint of its own.
 - In a joint's circle, the farther of its two parts also counts as solid wherever their opacities add up to both parts' solid levels. A folded part counts its most opaque layer. This changes part numbers, and so lines, but not how the paint is blended.
 - Each joint is judged alone, so three parts' opacities are never added up. A joint does nothing if either of its parts is hidden.
-- Ink goes over paint that's too faint to be solid, and under the figure's outermost solid pixels. So a translucent part's outline looks a pixel wider.
+- Ink goes over paint that's too faint to be solid, and under the figure's outermost solid pixels. So a translucent part's outline looks a pixel wider. Without a brush, such a pixel gets either a line or ink under it. With one, it always gets its own part's ink under it, and then any line.
+- A style that has a brush ignores its line width, even 0. Only a brush uses a part's weight and ink, but a weight that's out of range is refused when the rig is made, whatever it's later drawn with.
+- A brush's widths and taper have to be in range as they're given, and are then rounded as positions are. The joint scale doesn't change them.
+- A brush works in 256ths of a pixel, and its distances and divisions round toward zero. Each pixel of a part draws on each pixel of the background or a farther part, outside their joints' circles:
+  1. The swell is the outer or inner width less 256, times the drawing part's weight, over 100.
+  2. The gap is the distance from the drawn-on pixel's center to a joint's center, less the scaled radius, for whichever joint of the two parts gives the least. If it's under the taper, the swell is multiplied by the gap and divided by the taper.
+  3. The nib is the drawing pixel's center, moved on the screen by the swell times each percent of the lean, over 100.
+  4. The strength is 512 plus the swell, less the distance from the nib to the drawn-on pixel's center, kept between 0 and 256.
+- A pixel takes its strongest line, and on a tie the nearest part's, even if that part's ink is clear. The ink's opacity is multiplied by the strength over 256, and rounded to the nearest, halves up.
+- Part numbers and the foot's spot don't depend on the brush.
 - A pixel whose center is exactly on a mesh edge belongs to the triangle on its right, or below it if the edge is level. With `:nearest`, a center that's exactly between two texels goes the same way on the screen, however the part is turned.
 - A position rounds up from 0.4996 of a subpixel, so that a float's error at a tie can't break rule 5.
 - Rule 1 needs triangles to share whole edges. A vertex partway along another triangle's edge isn't refused, and can open a crack.
@@ -31,5 +42,5 @@ None.
 - Once it's rounded, a pin has to be at most 1/64 of a pixel from a triangle of its mesh that has area on the bitmap. It stands for the mesh's exact nearest point, in the first such triangle on a tie.
 - Blending is done in 8 bits, premultiplied and without gamma. So a faint pixel's color may be rounded, and a clear one's is 0.
 - The foot follows its part even when that's hidden, and may be outside the sprite. A pose that shows nothing is a 0 by 0 sprite at the foot.
-- The size limit applies to the box around the triangles that are drawn, even clear ones, with the line's width on each side, and not to the cropped sprite.
+- The size limit applies to the box around the triangles that are drawn, even clear ones, with room on each side, and not to the cropped sprite. That room is the line's width. For a brush, it's one pixel plus twice the largest outer swell of a part that has a triangle drawn, with the sum rounded up to whole pixels.
 - Pins follow a collapsed triangle, and a joint's circle reaches the figure from any distance.
