@@ -88,10 +88,15 @@ pub fn Canvas.layer_row(self, row: Int) -> [Layer] {
 pub type SolidAlpha = u8 where it > 0
 
 // A pixel is given the layer's number if the paint there has at least `solid_alpha`.
-pub data Brush { texture: read Texture, sampling: Sampling, layer: Layer, solid_alpha: SolidAlpha }
+pub data Painter {
+  texture: read Texture,
+  sampling: Sampling,
+  layer: Layer,
+  solid_alpha: SolidAlpha,
+}
 
 // The paint that the triangle `corners` shows at a pixel, which is clear if it doesn't cover that.
-pub spec fn Brush.paint_at(
+pub spec fn Painter.paint_at(
   self,
   source: [Vertex; 3],
   corners: [Vertex; 3],
@@ -115,23 +120,23 @@ pub spec fn Brush.paint_at(
 pub spec fn Canvas.has_gained(
   self,
   before: Canvas,
-  brush: Brush,
+  painter: Painter,
   paint: Pixel,
   x: Int,
   y: Int,
 ) -> Bool {
   @color_at(x, y) == over(paint, before.color_at(x, y))
     and @layer_at(x, y)
-      == if alpha_of(paint) >= brush.solid_alpha { brush.layer } else { before.layer_at(x, y) }
+      == if alpha_of(paint) >= painter.solid_alpha { painter.layer } else { before.layer_at(x, y) }
 }
 
 pub spec fn Canvas.matches_at(self, other: Canvas, x: Int, y: Int) -> Bool {
   @color_at(x, y) == other.color_at(x, y) and @layer_at(x, y) == other.layer_at(x, y)
 }
 
-// Paints the triangle `source` of the brush's texture onto the triangle `corners` of the canvas.
-pub simd fn Canvas.paint(edit self, brush: Brush, source: [Vertex; 3], corners: [Vertex; 3]) {
-  proved require every corner in source { brush.texture.has(corner.x, corner.y) }
+// Paints the triangle `source` of the painter's texture onto the triangle `corners` of the canvas.
+pub simd fn Canvas.paint(edit self, painter: Painter, source: [Vertex; 3], corners: [Vertex; 3]) {
+  proved require every corner in source { painter.texture.has(corner.x, corner.y) }
   proved require every corner in corners {
     corner.x <= @width * subpixels and corner.y <= @height * subpixels
   }
@@ -142,7 +147,7 @@ pub simd fn Canvas.paint(edit self, brush: Brush, source: [Vertex; 3], corners: 
   claim every x: Int {
     every y: Int {
       if covers(corners, x, y) {
-        @has_gained(old self, brush, brush.paint_at(source, corners, x, y), x, y)
+        @has_gained(old self, painter, painter.paint_at(source, corners, x, y), x, y)
       } else {
         @matches_at(old self, x, y)
       }
@@ -162,8 +167,8 @@ pub simd fn Canvas.paint(edit self, brush: Brush, source: [Vertex; 3], corners: 
 
   if signed_area(corners[0], corners[1], corners[2]) == 0 { return }
 
-  u = Ramp(corners, [source[0].x, source[1].x, source[2].x], brush.sampling)
-  v = Ramp(corners, [source[0].y, source[1].y, source[2].y], brush.sampling)
+  u = Ramp(corners, [source[0].x, source[1].x, source[2].x], painter.sampling)
+  v = Ramp(corners, [source[0].y, source[1].y, source[2].y], painter.sampling)
 
   var spans = Spans(corners) else return
   for row in spans.row..spans.end_row {
@@ -171,7 +176,7 @@ pub simd fn Canvas.paint(edit self, brush: Brush, source: [Vertex; 3], corners: 
     invariant every x: Int {
       every y: Int {
         if y < row and covers(corners, x, y) {
-          @has_gained(old self, brush, brush.paint_at(source, corners, x, y), x, y)
+          @has_gained(old self, painter, painter.paint_at(source, corners, x, y), x, y)
         } else {
           @matches_at(old self, x, y)
         }
@@ -179,13 +184,13 @@ pub simd fn Canvas.paint(edit self, brush: Brush, source: [Vertex; 3], corners: 
     }
 
     (from, to) = spans.next()
-    if from < to { @paint_span(brush, u, v, row, from, to) }
+    if from < to { @paint_span(painter, u, v, row, from, to) }
   }
 }
 
 inline fn Canvas.paint_span(
   edit self,
-  brush: Brush,
+  painter: Painter,
   u: Ramp,
   v: Ramp,
   row: Side,
@@ -193,7 +198,7 @@ inline fn Canvas.paint_span(
   to: Side,
 ) {
   proved require row < @height, from < to <= @width
-  proved require every x in from..to { brush.texture.has(u.at(x, row), v.at(x, row)) }
+  proved require every x in from..to { painter.texture.has(u.at(x, row), v.at(x, row)) }
 
   claim @width == old @width and @height == old @height
   claim every x: Int {
@@ -201,8 +206,8 @@ inline fn Canvas.paint_span(
       if y == row and from <= x < to {
         @has_gained(
           old self,
-          brush,
-          brush.texture.paint_at(brush.sampling, u.at(x, y), v.at(x, y)),
+          painter,
+          painter.texture.paint_at(painter.sampling, u.at(x, y), v.at(x, y)),
           x,
           y,
         )
@@ -219,8 +224,8 @@ inline fn Canvas.paint_span(
         if y == row and from <= x < min(column, to) {
           @has_gained(
             old self,
-            brush,
-            brush.texture.paint_at(brush.sampling, u.at(x, y), v.at(x, y)),
+            painter,
+            painter.texture.paint_at(painter.sampling, u.at(x, y), v.at(x, y)),
             x,
             y,
           )
@@ -231,16 +236,19 @@ inline fn Canvas.paint_span(
     }
 
     count = u32(min(to - column, lanes))
-    paint =
-      brush.texture.sample(brush.sampling, u.along(column, row, count), v.along(column, row, count))
-    @paint_block(brush, paint, count, column, row)
+    paint = painter.texture.sample(
+      painter.sampling,
+      u.along(column, row, count),
+      v.along(column, row, count),
+    )
+    @paint_block(painter, paint, count, column, row)
     column += lanes
   }
 }
 
 inline fn Canvas.paint_block(
   edit self,
-  brush: Brush,
+  painter: Painter,
   paint: Lanes,
   count: u32,
   column: Side,
@@ -252,7 +260,7 @@ inline fn Canvas.paint_block(
   claim every x: Int {
     every y: Int {
       if y == row and column <= x < column + count {
-        @has_gained(old self, brush, paint[x - column], x, y)
+        @has_gained(old self, painter, paint[x - column], x, y)
       } else {
         @matches_at(old self, x, y)
       }
@@ -260,7 +268,7 @@ inline fn Canvas.paint_block(
   }
 
   at = row * @width + column
-  lay(paint, count, brush, edit @colors[at..at + lanes], edit @layers[at..at + lanes])
+  lay(paint, count, painter, edit @colors[at..at + lanes], edit @layers[at..at + lanes])
 }
 
 // A run of pixels on one row has no place in the buffers in common with any other pixel.
@@ -272,7 +280,13 @@ pub proof fn places_are_apart(width: Int, x: Int, y: Int, column: Int, row: Int,
 }
 
 // Blends the first `count` lanes into the buffers, and writes the others back as they were.
-inline fn lay(paint: Lanes, count: u32, brush: Brush, edit colors: [Pixel], edit layers: [Layer]) {
+inline fn lay(
+  paint: Lanes,
+  count: u32,
+  painter: Painter,
+  edit colors: [Pixel],
+  edit layers: [Layer],
+) {
   require colors.size == lanes, layers.size == lanes
 
   claim every k in 0..lanes {
@@ -281,8 +295,8 @@ inline fn lay(paint: Lanes, count: u32, brush: Brush, edit colors: [Pixel], edit
 
   claim every k in 0..lanes {
     layers[k]
-      == if k < count and alpha_of(paint[k]) >= brush.solid_alpha {
-        brush.layer
+      == if k < count and alpha_of(paint[k]) >= painter.solid_alpha {
+        painter.layer
       } else {
         (old layers)[k]
       }
@@ -295,6 +309,6 @@ inline fn lay(paint: Lanes, count: u32, brush: Brush, edit colors: [Pixel], edit
 
   for k in 0..lanes { colors[k] = over(kept[k], colors[k]) }
   for k in 0..lanes {
-    layers[k] = if alpha_of(kept[k]) >= brush.solid_alpha { brush.layer } else { layers[k] }
+    layers[k] = if alpha_of(kept[k]) >= painter.solid_alpha { painter.layer } else { layers[k] }
   }
 }

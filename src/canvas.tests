@@ -21,9 +21,9 @@ fn box(left: Int, top: Int, right: Int, bottom: Int) -> [Vertex; 4] {
   ]
 }
 
-fn Canvas.paint_box(edit self, brush: Brush, source: [Vertex; 4], target: [Vertex; 4]) {
+fn Canvas.paint_box(edit self, painter: Painter, source: [Vertex; 4], target: [Vertex; 4]) {
   for i in [1, 3] {
-    @paint(brush, [source[0], source[i], source[2]], [target[0], target[i], target[2]])
+    @paint(painter, [source[0], source[i], source[2]], [target[0], target[i], target[2]])
   }
 }
 
@@ -31,10 +31,10 @@ fn Canvas.reds(self) -> List<u32> { @colors[..@width * @height].map(color => col
 
 test "a texture is stretched and mirrored texel for texel" {
   texture = chart(3, 1)
-  brush = Brush { texture, sampling: :nearest, layer: 1, solid_alpha: 128 }
+  painter = Painter { texture, sampling: :nearest, layer: 1, solid_alpha: 128 }
   var canvas = Canvas(6, 2)
-  canvas.paint_box(brush, box(0, 0, 768, 256), box(0, 0, 1536, 256))
-  canvas.paint_box(brush, box(0, 0, 768, 256), box(1536, 256, 0, 512))
+  canvas.paint_box(painter, box(0, 0, 768, 256), box(0, 0, 1536, 256))
+  canvas.paint_box(painter, box(0, 0, 768, 256), box(1536, 256, 0, 512))
   expect canvas.reds() == [0, 0, 1, 1, 2, 2, 2, 2, 1, 1, 0, 0]
 }
 
@@ -43,7 +43,7 @@ test "rounding doesn't make texels uneven" {
   texture = chart(100, 1)
   var canvas = Canvas(301, 1)
   canvas.paint_box(
-    Brush { texture, sampling: :nearest, layer: 1, solid_alpha: 128 },
+    Painter { texture, sampling: :nearest, layer: 1, solid_alpha: 128 },
     box(0, 0, 100 * 256, 256),
     box(128, 0, 300 * 256 + 128, 256),
   )
@@ -55,7 +55,7 @@ test "translucent paint is blended once, and is numbered only if it's solid enou
   texture = chart(1, 1, alpha)
   var canvas = Canvas(9, 9)
   canvas.paint_box(
-    Brush { texture, sampling: :nearest, layer: 7, solid_alpha: 128 },
+    Painter { texture, sampling: :nearest, layer: 7, solid_alpha: 128 },
     box(0, 0, 256, 256),
     box(0, 0, 9 * 256, 9 * 256),
   )
@@ -69,7 +69,7 @@ test "a sliver can hold the widest texture, and be sampled on its far edge" {
   texture = chart(16_384, 1)
   var canvas = Canvas(1, 3)
   canvas.paint_box(
-    Brush { texture, sampling: :nearest, layer: 1, solid_alpha: 128 },
+    Painter { texture, sampling: :nearest, layer: 1, solid_alpha: 128 },
     box(0, 0, 16_384 * 256, 256),
     box(129, 0, 128, 768),
   )
@@ -82,7 +82,7 @@ test "a mirrored texture can be sampled a hair from its first edge" {
   var canvas = Canvas(401, 401)
   (x, y) = (400 * 256 + 128, 127)
   canvas.paint(
-    Brush { texture, sampling: :nearest, layer: 1, solid_alpha: 128 },
+    Painter { texture, sampling: :nearest, layer: 1, solid_alpha: 128 },
     [Vertex { x: 0, y: 0 }, Vertex { x: 0, y: 256 }, Vertex { x: 512, y: 0 }],
     [Vertex { x, y }, Vertex { x: x + 1, y: y + 400 * 256 }, Vertex { x: 0, y }],
   )
@@ -91,8 +91,8 @@ test "a mirrored texture can be sampled a hair from its first edge" {
 
 test "smooth sampling shades between the centers of texels, and is flat beyond them" {
   texture = Texture(Bitmap(2, 1, [0, 0, 0, 255, 200, 0, 0, 255]))
-  brush = Brush { texture, sampling: :smooth, layer: 1, solid_alpha: 128 }
+  painter = Painter { texture, sampling: :smooth, layer: 1, solid_alpha: 128 }
   var canvas = Canvas(8, 1)
-  canvas.paint_box(brush, box(0, 0, 512, 256), box(0, 0, 8 * 256, 256))
+  canvas.paint_box(painter, box(0, 0, 512, 256), box(0, 0, 8 * 256, 256))
   expect canvas.reds() == [0, 0, 25, 75, 125, 175, 200, 200]
 }

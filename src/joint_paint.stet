@@ -78,8 +78,8 @@ spec fn most_opaque(
   spec face = mesh[count - 1]
   if face.triangle >= piece.triangles.size or not covers(face.corners, x, y) { return earlier }
 
-  spec paint =
-    brush_for(piece, sampling, layer).paint_at(source_of(piece, face.triangle), face.corners, x, y)
+  spec paint = painter_for(piece, sampling, layer)
+    .paint_at(source_of(piece, face.triangle), face.corners, x, y)
   max(earlier, alpha_of(paint))
 }
 
@@ -209,7 +209,7 @@ fn opacities(rig: Rig, layout: Layout, sampling: Sampling, layer: Layer, wanted:
   }
 
   (piece, mesh) = (piece_of(rig, layout, layer), layout.meshes[Int(layer) - 1])
-  brush = brush_for(piece, sampling, layer)
+  painter = painter_for(piece, sampling, layer)
   var patch = Patch(wanted.window)
   if wanted.is_zero_in(wanted.window) { return patch }
   for i, face in mesh {
@@ -225,7 +225,7 @@ fn opacities(rig: Rig, layout: Layout, sampling: Sampling, layer: Layer, wanted:
     }
 
     if wanted.is_zero_in(around_triangle(face.corners)) { continue }
-    patch.measure(wanted, brush, source_of(piece, face.triangle), face.corners)
+    patch.measure(wanted, painter, source_of(piece, face.triangle), face.corners)
   }
 
   patch

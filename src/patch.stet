@@ -2,7 +2,7 @@
 
 import masks
 import cpu/simd
-import ./canvas { Brush, Canvas, Layer, places_are_apart }
+import ./canvas { Painter, Canvas, Layer, places_are_apart }
 import ./joins { Center, Radius, circle_is_in_square, is_in_circle }
 import ./pixel { alpha_of, clear }
 import ./point { Side, first_pixel_from, max_side, subpixels }
@@ -184,19 +184,19 @@ pub spec fn is_unclaimed(canvas: Canvas, layer: Layer, x: Int, y: Int) -> Bool {
 pub simd fn Patch.measure(
   edit self,
   wanted: Patch,
-  brush: Brush,
+  painter: Painter,
   source: [Vertex; 3],
   corners: [Vertex; 3],
 ) {
   proved require wanted.window == @window
-  proved require every corner in source { brush.texture.has(corner.x, corner.y) }
+  proved require every corner in source { painter.texture.has(corner.x, corner.y) }
 
   claim @window == old @window
   claim every x: Int {
     every y: Int {
       @at(x, y)
         == if wanted.at(x, y) > 0 and covers(corners, x, y) {
-          max((old self).at(x, y), alpha_of(brush.paint_at(source, corners, x, y)))
+          max((old self).at(x, y), alpha_of(painter.paint_at(source, corners, x, y)))
         } else {
           (old self).at(x, y)
         }
@@ -207,8 +207,8 @@ pub simd fn Patch.measure(
 
   if signed_area(corners[0], corners[1], corners[2]) == 0 { return }
 
-  u = Ramp(corners, [source[0].x, source[1].x, source[2].x], brush.sampling)
-  v = Ramp(corners, [source[0].y, source[1].y, source[2].y], brush.sampling)
+  u = Ramp(corners, [source[0].x, source[1].x, source[2].x], painter.sampling)
+  v = Ramp(corners, [source[0].y, source[1].y, source[2].y], painter.sampling)
 
   var spans = Spans(corners) else return
   for row in spans.row..min(spans.end_row, @window.bottom) {
@@ -217,7 +217,7 @@ pub simd fn Patch.measure(
       every y: Int {
         @at(x, y)
           == if y < row and wanted.at(x, y) > 0 and covers(corners, x, y) {
-            max((old self).at(x, y), alpha_of(brush.paint_at(source, corners, x, y)))
+            max((old self).at(x, y), alpha_of(painter.paint_at(source, corners, x, y)))
           } else {
             (old self).at(x, y)
           }
@@ -226,14 +226,14 @@ pub simd fn Patch.measure(
 
     (first, end) = spans.next()
     (from, to) = (max(first, @window.left), min(end, @window.right))
-    if row >= @window.top and from < to { @measure_span(wanted, brush, u, v, row, from, to) }
+    if row >= @window.top and from < to { @measure_span(wanted, painter, u, v, row, from, to) }
   }
 }
 
 inline fn Patch.measure_span(
   edit self,
   wanted: Patch,
-  brush: Brush,
+  painter: Painter,
   u: Ramp,
   v: Ramp,
   row: Side,
@@ -241,7 +241,7 @@ inline fn Patch.measure_span(
   to: Side,
 ) {
   proved require wanted.window == @window, @window.has(from, row), from < to <= @window.right
-  proved require every x in from..to { brush.texture.has(u.at(x, row), v.at(x, row)) }
+  proved require every x in from..to { painter.texture.has(u.at(x, row), v.at(x, row)) }
 
   claim @window == old @window
   claim every x: Int {
@@ -250,7 +250,7 @@ inline fn Patch.measure_span(
         == if y == row and from <= x < to and wanted.at(x, y) > 0 {
           max(
             (old self).at(x, y),
-            alpha_of(brush.texture.paint_at(brush.sampling, u.at(x, y), v.at(x, y))),
+            alpha_of(painter.texture.paint_at(painter.sampling, u.at(x, y), v.at(x, y))),
           )
         } else {
           (old self).at(x, y)
@@ -266,7 +266,7 @@ inline fn Patch.measure_span(
           == if y == row and from <= x < min(column, to) and wanted.at(x, y) > 0 {
             max(
               (old self).at(x, y),
-              alpha_of(brush.texture.paint_at(brush.sampling, u.at(x, y), v.at(x, y))),
+              alpha_of(painter.texture.paint_at(painter.sampling, u.at(x, y), v.at(x, y))),
             )
           } else {
             (old self).at(x, y)
@@ -276,8 +276,8 @@ inline fn Patch.measure_span(
 
     count = u32(min(to - column, lanes))
     if not wanted.is_run_zero(column, row, count) {
-      paint = brush.texture.sample(
-        brush.sampling,
+      paint = painter.texture.sample(
+        painter.sampling,
         u.along(column, row, count),
         v.along(column, row, count),
       )

@@ -3,7 +3,7 @@
 part joint_paint, lines, proofs/joint_paint, proofs/picture
 
 import ./bitmap { Color }
-import ./canvas { Brush, Canvas, Layer, LayerMap, background, is_sound_pixel }
+import ./canvas { Painter, Canvas, Layer, LayerMap, background, is_sound_pixel }
 import ./ink { Pen, is_on_nib, is_rim }
 import ./joins { Center, Joins, Radius, is_in_circle, reaches }
 import ./layout { Circle, Face, Layout, are_faces_of, keeps_margin }
@@ -65,8 +65,8 @@ spec fn with_triangles(
   spec face = mesh[count - 1]
   if face.triangle >= piece.triangles.size or not covers(face.corners, x, y) { return dot }
 
-  spec paint =
-    brush_for(piece, sampling, layer).paint_at(source_of(piece, face.triangle), face.corners, x, y)
+  spec paint = painter_for(piece, sampling, layer)
+    .paint_at(source_of(piece, face.triangle), face.corners, x, y)
   Dot {
     color: over(paint, dot.color),
     layer: if alpha_of(paint) >= piece.solid_alpha { layer } else { dot.layer },
@@ -198,7 +198,7 @@ fn paint_part(edit canvas: Canvas, piece: Piece, mesh: [Face], sampling: Samplin
     }
   }
 
-  brush = brush_for(piece, sampling, layer)
+  painter = painter_for(piece, sampling, layer)
   for t, face in mesh {
     invariant every x: Int {
       every y: Int {
@@ -207,15 +207,15 @@ fn paint_part(edit canvas: Canvas, piece: Piece, mesh: [Face], sampling: Samplin
       }
     }
 
-    canvas.paint(brush, source_of(piece, face.triangle), face.corners)
+    canvas.paint(painter, source_of(piece, face.triangle), face.corners)
   }
 }
 
-fn brush_for(piece: Piece, sampling: Sampling, layer: Layer) -> Brush {
+fn painter_for(piece: Piece, sampling: Sampling, layer: Layer) -> Painter {
   claim identical(result.texture, piece.texture) and result.solid_alpha == piece.solid_alpha
   claim result.sampling == sampling and result.layer == layer
 
-  Brush { texture: piece.texture, sampling, layer, solid_alpha: piece.solid_alpha }
+  Painter { texture: piece.texture, sampling, layer, solid_alpha: piece.solid_alpha }
 }
 
 // Returns where a triangle is on its part's bitmap.

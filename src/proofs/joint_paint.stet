@@ -61,7 +61,7 @@ proof fn faces_show(
     faces_show(behind, piece, mesh, sampling, layer, count - 1, x, y)
     triangles_stay_sound(behind, piece, mesh, sampling, layer, count - 1, x, y)
     over_is_exact(
-      brush_for(piece, sampling, layer)
+      painter_for(piece, sampling, layer)
         .paint_at(source_of(piece, mesh[count - 1].triangle), mesh[count - 1].corners, x, y),
       with_triangles(behind, piece, mesh, sampling, layer, count - 1, x, y).color,
     )
