@@ -5,6 +5,7 @@ pub module
 must not panic
 
 import ./src/bitmap
+import ./src/brush
 import ./src/canvas
 import ./src/mesh
 import ./src/picture
@@ -35,6 +36,8 @@ pub type BadRig = rig.BadRig
 // Drawing it
 pub type Pose = rig.Pose
 pub type Style = picture.Style
+pub type Brush = brush.Brush
+pub type BadBrush = brush.BadBrush
 pub type Sampling = texture.Sampling
 pub type BadPose = render.BadPose
 pub type Sprite = sprite.Sprite

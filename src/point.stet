@@ -34,7 +34,7 @@ pub fn Point.new(x: F64, y: F64) -> Point fails OutOfRange {
 // It's short of a half by more than such a sum can lose, and no round number comes near it.
 const rounds_up_from = 0.4996
 
-fn to_coordinate(pixels: F64) -> Coordinate {
+internal fn to_coordinate(pixels: F64) -> Coordinate {
   exact = pixels * F64(subpixels)
   below = exact.floor()
   rounded = if exact - below < rounds_up_from { below } else { below + 1.0 }

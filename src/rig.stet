@@ -1,6 +1,7 @@
 // A character's parts, checked once and prepared for drawing many poses.
 
-import ./bitmap { Bitmap }
+import ./bitmap { Bitmap, Color }
+import ./brush { Weight, max_weight }
 import ./canvas { SolidAlpha }
 import ./mesh { Anchor, Mesh, anchor_moves, is_triangle }
 import ./point { OutOfRange, Point, subpixels }
@@ -12,7 +13,16 @@ internal const max_parts = 65_535
 
 // The part's outline goes around the paint that has at least `solid_alpha`. Fainter paint is still
 // blended. Lower it for a veil that should have a line of its own.
-pub data Part { bitmap: Bitmap, mesh: Mesh, solid_alpha: SolidAlpha = 128 }
+//
+// Only a brush uses the rest. `weight` scales the swell of the part's lines, in percent from 0 to
+// 400, and `ink` replaces the style's.
+pub data Part {
+  bitmap: Bitmap,
+  mesh: Mesh,
+  solid_alpha: SolidAlpha = 128,
+  weight: Int = 100,
+  ink: Color? = none,
+}
 
 // A point on a part's bitmap, which moves with the part's mesh. It can be up to 1/64 of a pixel off
 // the mesh, and then stands for the mesh's nearest point. Parts are numbered from 0.
@@ -43,6 +53,8 @@ internal type Piece {
   internal readonly vertices: List<Vertex>,
   internal readonly triangles: List<[Int; 3]>,
   internal readonly solid_alpha: SolidAlpha,
+  internal readonly weight: Weight,
+  internal readonly ink: Color?,
 }
   claim every vertex in @vertices { @texture.has(vertex.x, vertex.y) }
   claim every triangle in @triangles { is_triangle(triangle, @vertices.size) }
@@ -51,6 +63,8 @@ internal spec fn Piece.is_from(self, part: Part) -> Bool {
   @texture.is_from(part.bitmap)
     and @triangles == part.mesh.triangles
     and @solid_alpha == part.solid_alpha
+    and @weight == part.weight
+    and @ink == part.ink
     and @vertices.size == part.mesh.vertices.size
     and every i, point in part.mesh.vertices {
       @vertices[i].x == point.subpixel_x and @vertices[i].y == point.subpixel_y
@@ -89,6 +103,7 @@ pub type BadRig =
   | empty_bitmap(Int)
   | vertex_off_bitmap(Int)
   | no_such_vertex(Int)
+  | bad_weight(Int)
   | foot_off_mesh
   | joint_off_mesh(Int)
   | bad_joint_partner(Int)
@@ -101,6 +116,7 @@ BadRig is Shown {
       :empty_bitmap(part) => "part {part}'s bitmap has no pixels"
       :vertex_off_bitmap(part) => "part {part}'s mesh has a vertex outside its bitmap"
       :no_such_vertex(part) => "part {part}'s mesh has a triangle with a vertex that doesn't exist"
+      :bad_weight(part) => "part {part}'s weight has to be from 0 to {max_weight} percent"
       :foot_off_mesh => "the foot isn't on the mesh of the part that it names"
       :joint_off_mesh(joint) => "joint {joint}'s center isn't on the mesh of the part that it names"
       :bad_joint_partner(joint) => "joint {joint} needs two different parts of the rig"
@@ -148,6 +164,8 @@ fn prepare(part: Part, index: Int) -> Piece fails BadRig {
     vertices,
     triangles: part.mesh.triangles,
     solid_alpha: part.solid_alpha,
+    weight: Weight.of(part.weight) else fail :bad_weight(index),
+    ink: part.ink,
   }
 }
 

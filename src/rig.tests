@@ -24,6 +24,15 @@ test "a faulty part is refused, and named" {
   expect Rig([square(), Part { ..square(), bitmap: Bitmap(0, 2, []) }], foot) fails :empty_bitmap(1)
 }
 
+test "a weight has to be from 0 to 400" {
+  foot = pin(0, 0.0, 0.0)
+  weight = each(-1, 401, Int.min_value(), Int.max_value())
+  expect Rig([square(), Part { ..square(), weight }], foot) fails :bad_weight(1)
+
+  rig = Rig([Part { ..square(), weight: 0 }, square(), Part { ..square(), weight: 400 }], foot)
+  expect rig.pieces.map(piece => piece.weight) == [0, 100, 400]
+}
+
 test "a foot has to be on a mesh" {
   var half = square()
   half.mesh.triangles.pop()

@@ -1,0 +1,66 @@
+// How heavily a line is drawn. Lengths are in subpixels.
+
+import ./point { subpixels, to_coordinate }
+
+const max_width = 32             // pixels
+const max_taper = 1024           // pixels
+internal const max_weight = 400  // percent
+
+type Width = Int where subpixels <= it <= max_width * subpixels
+internal type Taper = Int where 0 <= it <= max_taper * subpixels
+internal type Weight = Int where 0 <= it <= max_weight
+type Percent = Int where -100 <= it <= 100
+
+pub type Brush {
+  internal readonly outer: Width,
+  internal readonly inner: Width,
+  internal readonly taper: Taper,
+  internal readonly lean_right: Percent,
+  internal readonly lean_down: Percent,
+}
+  // So a lean never takes more from a line than its swell has added.
+  claim @lean_right * @lean_right + @lean_down * @lean_down <= 100 * 100
+
+pub Brush is Equal
+
+pub type BadBrush = bad_outer_width | bad_inner_width | bad_taper | bad_lean
+
+BadBrush is Shown {
+  fn text(self) -> Text {
+    match self {
+      :bad_outer_width => "a brush's outer width has to be from 1 to {max_width} pixels"
+      :bad_inner_width => "a brush's inner width has to be from 1 to {max_width} pixels"
+      :bad_taper => "a brush's taper has to be from 0 to {max_taper} pixels"
+      :bad_lean => "the squares of a brush's lean have to add up to at most 10,000"
+    }
+  }
+}
+
+// `outer` is the width in pixels of lines on the background, and `inner` of those on a farther
+// part. A line thins over the last `taper` pixels before a joint's circle. `lean` moves its weight
+// toward the shadow, in percents right and down.
+pub fn Brush.new(outer: F64, inner: F64, taper: F64 = 0.0, lean: (Int, Int) = (0, 0)) -> Brush
+    fails BadBrush {
+  (right, down) = lean
+  if not (-100 <= right <= 100 and -100 <= down <= 100) or right * right + down * down > 100 * 100 {
+    fail :bad_lean
+  }
+
+  Brush {
+    outer: to_width(outer) else fail :bad_outer_width,
+    inner: to_width(inner) else fail :bad_inner_width,
+    taper: to_taper(taper) else fail :bad_taper,
+    lean_right: right,
+    lean_down: down,
+  }
+}
+
+fn to_width(pixels: F64) -> Width? {
+  if not (1.0 <= pixels <= F64(max_width)) { return none }
+  Width.of(to_coordinate(pixels) catch _ { return none })
+}
+
+fn to_taper(pixels: F64) -> Taper? {
+  if not (0.0 <= pixels <= F64(max_taper)) { return none }
+  Taper.of(to_coordinate(pixels) catch _ { return none })
+}
