@@ -64,3 +64,34 @@ fn to_taper(pixels: F64) -> Taper? {
   if not (0.0 <= pixels <= F64(max_taper)) { return none }
   Taper.of(to_coordinate(pixels) catch _ { return none })
 }
+
+// How much wider than one pixel a line is.
+internal type Swell = Int where 0 <= it <= (max_width - 1) * subpixels * max_weight / 100
+
+internal const full_strength = 256
+internal type Strength = Int where 0 <= it <= full_strength
+
+// A number of pixels from one that draws. No line reaches further.
+internal type Reach = Int where 1 <= it <= 255
+internal type Offset = Int where -255 <= it <= 255
+
+internal inline fn Brush.swell(self, weight: Weight, is_outer: Bool) -> Swell {
+  ((if is_outer { @outer } else { @inner }) - subpixels) * weight / 100
+}
+
+// How strongly a pixel draws on the one that's `right` and `down` from it.
+internal inline fn Brush.strength(self, swell: Swell, right: Offset, down: Offset) -> Strength {
+  x = right * subpixels - swell * @lean_right / 100
+  y = down * subpixels - swell * @lean_down / 100
+  (2 * subpixels + swell - (x * x + y * y).isqrt()).clamp(0, full_strength)
+}
+
+// How far a line can reach in one direction, if it leans that way by `lean`.
+internal inline fn reach(swell: Swell, lean: Percent) -> Reach {
+  1 + (swell + swell * lean / 100).ceil_div(subpixels)
+}
+
+// The pixels that a part's outline needs on each side, whichever way the brush leans.
+internal fn Brush.room(self, weight: Weight) -> Reach {
+  1 + (2 * @swell(weight, true)).ceil_div(subpixels)
+}

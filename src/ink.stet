@@ -231,7 +231,7 @@ inline fn ink_pixel(
   }
 }
 
-inline fn is_on_rim(canvas: Canvas, column: Side, row: Side) -> Bool {
+pub inline fn is_on_rim(canvas: Canvas, column: Side, row: Side) -> Bool {
   proved require canvas.has(column, row)
   proved require canvas.layer_at(column, row) == background
     or (0 < column < canvas.width - 1 and 0 < row < canvas.height - 1)

@@ -3,6 +3,7 @@
 
 part proofs/layout
 
+import ./brush { Weight }
 import ./canvas { Layer, background }
 import ./joins { Center, Radius, max_radius }
 import ./point { Point, Side, max_side, subpixels }
@@ -154,6 +155,21 @@ internal fn canvas_area(rig: Rig, pose: Pose, margin: Side) -> Area? {
   }
 
   found
+}
+
+// Returns the largest weight of the parts that have a triangle drawn, or 0 if none does.
+internal fn heaviest_drawn(rig: Rig, pose: Pose) -> Weight {
+  proved require rig.fits(pose), rig.has_parts(pose.order)
+
+  var heaviest: Weight = 0
+  for part in pose.order {
+    (piece, posed) = (rig.pieces[part], pose.vertices[part])
+    if piece.triangles.any(([a, b, c]) => has_area(posed[a], posed[b], posed[c])) {
+      heaviest = max(heaviest, piece.weight)
+    }
+  }
+
+  heaviest
 }
 
 spec fn is_in_range(area: Area) -> Bool {

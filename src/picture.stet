@@ -1,10 +1,11 @@
 // Paints and inks a pose that has been laid out.
 
-part joint_paint, lines, proofs/joint_paint, proofs/picture
+part brushwork, joint_paint, lines, proofs/joint_paint, proofs/picture
 
 import ./bitmap { Color }
-import ./canvas { Painter, Canvas, Layer, LayerMap, background, is_sound_pixel }
-import ./ink { Pen, is_on_nib, is_rim }
+import ./brush { Brush, Strength, Swell, full_strength, reach }
+import ./canvas { Canvas, Layer, LayerMap, Painter, background, block, is_sound_pixel }
+import ./ink { Pen, is_on_nib, is_on_rim, is_rim }
 import ./joins { Center, Joins, Radius, is_in_circle, reaches }
 import ./layout { Circle, Face, Layout, are_faces_of, keeps_margin }
 import ./patch { Patch, Window, around_circle, around_triangle, is_unclaimed, nowhere, unclaimed }
@@ -14,11 +15,12 @@ import ./rig { Piece, Rig, max_parts }
 import ./spans { Vertex, covers, covers_within_box }
 import ./texture { Sampling }
 
-// `line_width` is in pixels, and 0 draws no lines.
+// `line_width` is in pixels, and 0 draws no lines. A `brush` takes its place.
 pub data Style {
   ink: Color = Color { red: 0, green: 0, blue: 0 },
   line_width: Side = 2,
   sampling: Sampling = :smooth,
+  brush: Brush? = none,
 }
 
 // What's at one pixel.
@@ -136,6 +138,11 @@ internal fn picture(rig: Rig, layout: Layout, style: Style) -> Canvas {
 
   var canvas = paint_parts(rig, layout, style.sampling)
   close_joints(edit canvas, rig, layout, style.sampling)
+  if style.brush is some(brush) {
+    brush_on(edit canvas, Brushwork { brush, ink: style.ink, rig, layout }, joins_of(layout))
+    return canvas
+  }
+
   if style.line_width == 0 { return canvas }
 
   (pen, areas) = (Pen(premultiplied(style.ink), style.line_width), joins_of(layout))

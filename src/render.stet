@@ -3,9 +3,11 @@
 part moving
 
 import ./canvas { Layer, background }
-import ./layout { Layout, are_layers_of, area_moves, canvas_area, layout_stays, layout_suits_rig }
+import ./layout {
+  Layout, are_layers_of, area_moves, canvas_area, heaviest_drawn, layout_stays, layout_suits_rig,
+}
 import ./picture { Style }
-import ./point { max_side }
+import ./point { Side, max_side }
 import ./rig { Pose, Rig, is_magnitude, mount_moves }
 import ./sprite { Sprite, crop_moves, is_near }
 
@@ -39,7 +41,7 @@ pub fn draw(rig: Rig, pose: Pose, style: Style) -> Sprite fails BadPose {
   claim if not is_pose_of(pose, rig) {
     fails
   } else {
-    match canvas_area(rig, pose, style.line_width) {
+    match canvas_area(rig, pose, room_for_lines(rig, pose, style)) {
       none => succeeds
       some(area) => if area.right - area.left > max_side or area.bottom - area.top > max_side {
         fails :too_large
@@ -52,7 +54,7 @@ pub fn draw(rig: Rig, pose: Pose, style: Style) -> Sprite fails BadPose {
 
   // The sprite is cut from the picture that the pose calls for.
   claim if succeeds {
-    match canvas_area(rig, pose, style.line_width) {
+    match canvas_area(rig, pose, room_for_lines(rig, pose, style)) {
       none => result.image.width == 0 and result.image.height == 0
       some(area) => {
         spec layers = layer_of_each_part(rig, pose.order)
@@ -75,13 +77,20 @@ pub fn draw(rig: Rig, pose: Pose, style: Style) -> Sprite fails BadPose {
   if not is_magnitude(pose.joint_scale) { fail :bad_joint_scale }
   layers = layer_of_each_part(rig, pose.order)
   foot = rig.foot.position(pose)
-  area = canvas_area(rig, pose, style.line_width) else return sprite.empty(foot)
+  area = canvas_area(rig, pose, room_for_lines(rig, pose, style)) else return sprite.empty(foot)
   if area.right - area.left > max_side or area.bottom - area.top > max_side { fail :too_large }
 
   placed = Layout(rig, pose, layers, area)
   canvas = picture.picture(rig, placed, style)
   proof picture.picture_is_sound(canvas, rig, placed, style)
   sprite.crop(canvas, area.left, area.top, foot, pose.order) catch _ { fail :foot_too_far }
+}
+
+// Returns how many pixels the outline needs on each side of a pose.
+fn room_for_lines(rig: Rig, pose: Pose, style: Style) -> Side {
+  proved require rig.fits(pose), rig.has_parts(pose.order)
+
+  if style.brush is some(brush) { brush.room(heaviest_drawn(rig, pose)) } else { style.line_width }
 }
 
 spec fn is_pose_of(pose: Pose, rig: Rig) -> Bool {

@@ -1,0 +1,145 @@
+// Lines that are inked with a brush. Pixels are given in the pose's coordinates.
+
+import cutout { Brush, Color, Part, Point, Pose, Rig, Sprite, Style, draw }
+import ./shapes { block, clear, pin, placed }
+
+const white = gray(255)
+const black = gray(0)
+const red = Color { red: 200, green: 0, blue: 0 }
+
+fn gray(level: u8) -> Color { Color { red: level, green: level, blue: level } }
+fn wash(alpha: u8) -> Color { Color { ..black, alpha } }
+fn square() -> Part { block(4, 4, white) }
+fn rig_of(parts: [Part]) -> Rig { Rig(parts, pin(0, 0.0, 0.0)) }
+
+fn brushed(parts: [Part], places: [(Int, Int)], brush: Brush) -> Sprite {
+  rig = rig_of(parts)
+  draw(rig, placed(rig, places), Style { brush })
+}
+
+// The width, the height, and where the corner is.
+fn box(sprite: Sprite) -> (Int, Int, Int, Int) {
+  (sprite.image.width, sprite.image.height, sprite.left, sprite.top)
+}
+
+fn colors(sprite: Sprite, places: [(Int, Int)]) -> List<Color> {
+  places.map(((x, y)) => sprite.image.get(x - sprite.left, y - sprite.top) else panic("outside"))
+}
+
+fn row(sprite: Sprite, y: Int, first: Int, last: Int) -> List<Color> {
+  colors(sprite, List.filled_by(last - first + 1, i => (first + i, y)))
+}
+
+test "a line has soft edges, and can be a fraction of a pixel wider" {
+  fine = brushed([square()], [], Brush(1.0, 1.0))
+  expect box(fine) == (6, 6, -1, -1)
+  expect colors(fine, [(-1, 0), (-1, -1)]) == [black, wash(149)]
+
+  heavy = brushed([square()], [], Brush(2.5, 1.0))
+  expect box(heavy) == (10, 10, -3, -3)
+  expect colors(heavy, [(-2, 0), (-3, 0), (-2, -2), (-3, -3)])
+    == [black, wash(128), wash(171), clear]
+}
+
+test "a lean swells the line on the shadow's side" {
+  level = brushed([square()], [], Brush(3.0, 1.0, lean: (50, 0)))
+  expect box(level) == (10, 10, -2, -3)
+  expect colors(level, [(-2, 1), (7, 1), (1, -3), (1, 6)]) == [black, black, black, black]
+
+  slanted = brushed([square()], [], Brush(2.5, 1.0, lean: (-60, 80)))
+  expect box(slanted) == (10, 10, -4, -2)
+  expect colors(slanted, [(4, 1), (-3, 1), (1, -1), (1, 6)]) == [black, black, black, black]
+  expect colors(slanted, [(5, 1), (-4, 1), (1, -2), (1, 7)])
+    == [wash(152), wash(101), wash(77), wash(178)]
+}
+
+test "the lean is on the screen, however a part is turned or mirrored" {
+  rig = rig_of([square()])
+  style = Style { brush: Brush(2.5, 1.0, lean: (-60, 80)) }
+  is_turned = each(true, false)
+  var pose = rig.rest_pose()
+  for edit p in pose.vertices[0] {
+    p = if is_turned { Point(4.0 - p.y(), p.x()) } else { Point(4.0 - p.x(), p.y()) }
+  }
+
+  expect draw(rig, pose, style).image == draw(rig, rig.rest_pose(), style).image
+}
+
+fn face(eye_weight: Int) -> Sprite {
+  eye = Part { ..square(), ink: red, weight: eye_weight }
+  brushed([block(20, 20, white), eye], [(0, 0), (8, 8)], Brush(4.0, 2.0))
+}
+
+test "an eye has the inner width, and its own ink and weight" {
+  sprite = face(100)
+  expect box(sprite) == (28, 28, -4, -4)
+  expect row(sprite, 9, -4, 0) == [black, black, black, black, white]
+  expect row(sprite, 9, 5, 7) == [white, red, red]
+  expect [6, 7].all(x => sprite.part_at(x + 4, 9 + 4) == 0)
+
+  expect row(face(50), 9, 6, 7) == [Color { red: 227, green: 127, blue: 127 }, red]
+  expect row(face(0), 9, 6, 7) == [white, red]
+  expect row(face(200), 9, 4, 7) == [white, red, red, red]
+}
+
+test "a pixel takes only its strongest line, and on a tie the nearest part's" {
+  rig = rig_of([
+    Part { ..square(), ink: Color { ..red, alpha: 128 } },
+    Part { ..square(), ink: Color { red: 0, green: 0, blue: 200, alpha: 128 } },
+  ])
+  first = Color { red: 199, green: 0, blue: 0, alpha: 128 }
+  second = Color { red: 0, green: 0, blue: 199, alpha: 128 }
+  pose = placed(rig, [(0, 0), (7, 0)])
+  style = Style { brush: Brush(2.5, 1.0) }
+  expect row(draw(rig, pose, style), 1, 4, 6) == [first, second, second]
+  expect row(draw(rig, Pose { ..pose, order: [1, 0] }, style), 1, 4, 6) == [first, first, second]
+}
+
+test "a part's own ink goes under its outermost pixels, but only with a brush" {
+  veil = Color { ..white, alpha: 200 }
+  rig = rig_of([Part { ..block(4, 4, veil), ink: red, weight: each(0, 100, 400) }])
+  sprite = draw(rig, rig.rest_pose(), Style { brush: Brush(1.0, 1.0) })
+  expect row(sprite, 1, -1, 1) == [red, Color { red: 243, green: 200, blue: 200 }, veil]
+
+  plain = draw(rig, rig.rest_pose(), Style { line_width: 1 })
+  expect box(plain) == (6, 6, -1, -1) and row(plain, 1, -1, 0) == [black, gray(200)]
+}
+
+test "a brush takes the place of the line width" {
+  rig = rig_of([square()])
+  style = Style { brush: Brush(2.5, 1.0) }
+  expect draw(rig, rig.rest_pose(), Style { ..style, line_width: each(0, 9, 16_384) })
+    == draw(rig, rig.rest_pose(), style)
+}
+
+fn stretched(rig: Rig, width: F64) -> Pose {
+  var pose = rig.rest_pose()
+  pose.vertices[0] = pose.vertices[0].map(p => Point(p.x() / 4.0 * width, p.y()))
+  pose
+}
+
+test "the size limit leaves room for twice the outer swell" {
+  set_time_limit(120s)
+  rig = rig_of([square()])
+  style = Style { brush: Brush(2.5, 1.0) }
+  expect box(draw(rig, stretched(rig, 16_376.0), style)) == (16_382, 10, -3, -3)
+  expect draw(rig, stretched(rig, 16_377.0), style) fails :too_large
+}
+
+test "only a part that has a triangle drawn needs room" {
+  set_time_limit(120s)
+  rig = rig_of([square(), Part { ..square(), weight: 400 }])
+  style = Style { brush: Brush(2.5, 1.0) }
+  var pose = stretched(rig, 16_376.0)
+  expect draw(rig, pose, style) fails :too_large
+
+  hidden = draw(rig, Pose { ..pose, order: [0] }, style)
+  pose.vertices[1] = List.filled(4, Point(1.0, 1.0))
+  expect box(hidden) == (16_382, 10, -3, -3) and draw(rig, pose, style).image == hidden.image
+}
+
+test "the heaviest brush is drawn" {
+  set_time_limit(120s)
+  brush = Brush(32.0, 32.0, 1024.0, (-60, 80))
+  expect box(brushed([Part { ..square(), weight: 400 }], [], brush)) == (255, 255, -200, -26)
+}
