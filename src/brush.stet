@@ -79,6 +79,11 @@ internal inline fn Brush.swell(self, weight: Weight, is_outer: Bool) -> Swell {
   ((if is_outer { @outer } else { @inner }) - subpixels) * weight / 100
 }
 
+// Returns the swell at `gap` from a joint's circle.
+internal inline fn Brush.tapered(self, swell: Swell, gap: Taper) -> Swell {
+  if gap < @taper { swell * gap / @taper } else { swell }
+}
+
 // How strongly a pixel draws on the one that's `right` and `down` from it.
 internal inline fn Brush.strength(self, swell: Swell, right: Offset, down: Offset) -> Strength {
   x = right * subpixels - swell * @lean_right / 100

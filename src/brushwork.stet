@@ -96,9 +96,13 @@ inline fn draw_on(
   column: Side,
   row: Side,
 ) {
-  if not dab.is_outer and joins.has(own, dab.layer, column, row) { return }
+  var swell = dab.swell
+  if not dab.is_outer {
+    if joins.has(own, dab.layer, column, row) { return }
+    swell = work.brush.tapered(swell, joins.gap(own, dab.layer, column, row, work.brush.taper))
+  }
 
-  strength = work.brush.strength(dab.swell, column - dab.column, row - dab.row)
+  strength = work.brush.strength(swell, column - dab.column, row - dab.row)
   at = row * lines.width + column
   lines.strongest[at] = max(lines.strongest[at], to_line(strength, dab.layer))
 }

@@ -1,5 +1,7 @@
-// The joint areas of one pose, where a line between two layers is left out.
+// The joint areas of one pose, where a line between two layers is left out, and toward which a
+// brush's line tapers.
 
+import ./brush { Taper }
 import ./canvas { Layer }
 import ./point { Side, center_of, subpixels }
 
@@ -93,4 +95,40 @@ pub inline fn reaches(center: Center, radius: Radius, column: Side, row: Side) -
 
   (right, down) = (i128(center_of(column) - center.x), i128(center_of(row) - center.y))
   right * right + down * down <= i128(radius) * radius
+}
+
+// Returns how far a pixel's center is outside the nearest circle that joins two layers, or `limit`
+// if that's less.
+pub inline fn Joins.gap(
+  self,
+  back: Layer,
+  front: Layer,
+  column: Side,
+  row: Side,
+  limit: Taper,
+) -> Taper {
+  proved require back <= @last_layer()
+
+  var least = limit
+  for join in @by_back_layer[back] {
+    if join.front == front { least = gap_to(join.center, join.radius, column, row, least) }
+  }
+
+  least
+}
+
+inline fn gap_to(center: Center, radius: Radius, column: Side, row: Side, limit: Taper) -> Taper {
+  (right, down) = (i128(center_of(column) - center.x), i128(center_of(row) - center.y))
+  square = right * right + down * down
+  if square >= i128(radius + limit) * (radius + limit) { return limit }
+  if square <= Int.max_value() { return max(Int(square).isqrt() - radius, 0) }
+
+  // The center is far off the canvas, and an i128 has no square root.
+  var low = 0, high = limit
+  while high - low > 1 {
+    middle = (low + high) / 2
+    if i128(radius + middle) * (radius + middle) <= square { low = middle } else { high = middle }
+  }
+
+  low
 }

@@ -1,6 +1,6 @@
 // Lines that are inked with a brush. Pixels are given in the pose's coordinates.
 
-import cutout { Brush, Color, Part, Point, Pose, Rig, Sprite, Style, draw }
+import cutout { Brush, Color, Joint, Part, Point, Pose, Rig, Sprite, Style, draw }
 import ./shapes { block, clear, pin, placed }
 
 const white = gray(255)
@@ -80,6 +80,28 @@ test "an eye has the inner width, and its own ink and weight" {
   expect row(face(50), 9, 6, 7) == [Color { red: 227, green: 127, blue: 127 }, red]
   expect row(face(0), 9, 6, 7) == [white, red]
   expect row(face(200), 9, 4, 7) == [white, red, red, red]
+}
+
+fn body_and_arm(taper: F64, radii: [F64], joint_scale: F64 = 1.0) -> Sprite {
+  joints = radii.map(radius => Joint { center: pin(0, 4.5, 8.5), other: 1, radius })
+  rig = Rig([block(30, 20, white), block(20, 4, white)], pin(0, 0.0, 0.0), joints)
+  pose = Pose { ..placed(rig, [(0, 0), (4, 10)]), joint_scale }
+  draw(rig, pose, Style { brush: Brush(1.0, 3.0, taper) })
+}
+
+test "a line tapers toward a joint" {
+  tapered = body_and_arm(8.0, [4.0])
+  expect row(tapered, 8, 8, 12) == [gray(255), gray(191), gray(127), gray(64), gray(0)]
+  expect colors(tapered, [(8, 9), (9, 9), (17, 7), (14, 7), (17, 6)])
+    == [black, black, black, gray(125), white]
+
+  expect row(body_and_arm(0.0, [4.0]), 8, 8, 12) == [white, black, black, black, black]
+}
+
+test "the taper goes by the smallest gap, and the joint scale only changes the circle" {
+  tapered = body_and_arm(8.0, [4.0])
+  expect body_and_arm(8.0, [1.0, 4.0, 2.0]) == tapered
+  expect body_and_arm(8.0, [2.0], 2.0) == tapered
 }
 
 test "a pixel takes only its strongest line, and on a tie the nearest part's" {
