@@ -3,7 +3,7 @@
 
 import big { Integer }
 import cutout { Bitmap, Color, Joint, Part, Pin, Point }
-import ./scenes { Scene }
+import ./scenes { BrushSettings, Scene }
 
 // A pixel that shows, and the part that's solid there.
 pub data Dot { color: Color, part: Int? }
@@ -38,16 +38,9 @@ pub fn dots(scene: Scene) -> Map<Place, Dot> {
 
   for joint in scene.joints { count_together(scene, joint, opacities, edit owners) }
 
-  inked = inked_places(scene, owners)
-  for place in inked {
-    paints[place] = blend(to_paint(scene.style.ink), paints.get(place) else [0, 0, 0, 0])
-  }
-
-  for (x, y), _ in owners {
-    is_on_rim = [(x - 1, y), (x + 1, y), (x, y - 1), (x, y + 1)].any(next => not owners.has(next))
-    if is_on_rim and scene.style.line_width > 0 and not inked.has((x, y)) {
-      paints[(x, y)] = blend(paints[(x, y)], to_paint(scene.style.ink))
-    }
+  match scene.brush {
+    none => ink_with_pen(scene, owners, edit paints)
+    some(brush) => ink_with_brush(scene, brush, owners, edit paints)
   }
 
   var shown = Map<Place, Dot>()
@@ -79,6 +72,23 @@ fn count_together(
   }
 }
 
+fn ink_with_pen(scene: Scene, owners: Map<Place, Int>, edit paints: Map<Place, Paint>) {
+  inked = inked_places(scene, owners)
+  for place in inked {
+    paints[place] = blend(to_paint(scene.style.ink), paints.get(place) else [0, 0, 0, 0])
+  }
+
+  for (x, y), _ in owners {
+    if is_on_rim(owners, x, y) and scene.style.line_width > 0 and not inked.has((x, y)) {
+      paints[(x, y)] = blend(paints[(x, y)], to_paint(scene.style.ink))
+    }
+  }
+}
+
+fn is_on_rim(owners: Map<Place, Int>, x: Int, y: Int) -> Bool {
+  [(x - 1, y), (x + 1, y), (x, y - 1), (x, y + 1)].any(next => not owners.has(next))
+}
+
 // Presses the pen on every solid pixel, and keeps the marks that fall on what's behind it.
 fn inked_places(scene: Scene, owners: Map<Place, Int>) -> Set<Place> {
   width = scene.style.line_width
@@ -101,21 +111,108 @@ fn inked_places(scene: Scene, owners: Map<Place, Int>) -> Set<Place> {
   inked
 }
 
+fn ink_with_brush(
+  scene: Scene,
+  brush: BrushSettings,
+  owners: Map<Place, Int>,
+  edit paints: Map<Place, Paint>,
+) {
+  inks = scene.parts.map(part => part.ink else scene.style.ink)
+  for (x, y), part in owners {
+    if is_on_rim(owners, x, y) { paints[(x, y)] = blend(paints[(x, y)], to_paint(inks[part])) }
+  }
+
+  // The parts draw from back to front, so a later one wins a tie.
+  var lines = Map<Place, (Int, Int)>()
+  for part in scene.pose.order {
+    for place, strength in strengths(scene, brush, owners, part) {
+      if strength >= (lines.get(place)?.0 else 0) { lines[place] = (strength, part) }
+    }
+  }
+
+  for place, (strength, part) in lines {
+    ink = Color { ..inks[part], alpha: u8(rounded(strength * inks[part].alpha, 256)) }
+    paints[place] = blend(to_paint(ink), paints.get(place) else [0, 0, 0, 0])
+  }
+}
+
+// Returns the most that any pixel of one part draws on each place around it.
+fn strengths(
+  scene: Scene,
+  brush: BrushSettings,
+  owners: Map<Place, Int>,
+  part: Int,
+) -> Map<Place, Int> {
+  var found = Map<Place, Int>()
+  pixels = owners.filter_map((place, owner) => if owner == part { place } else { none })
+  if pixels.is_empty() { return found }
+
+  // This is well past the furthest that a line could go.
+  far = 4 + 2 * max(brush.outer, brush.inner) * scene.parts[part].weight / 100 / 256
+  (xs, ys) = (pixels.map(pixel => pixel.0).sorted(), pixels.map(pixel => pixel.1).sorted())
+  for y in ys[0] - far..=ys[ys.size - 1] + far {
+    for x in xs[0] - far..=xs[xs.size - 1] + far {
+      swell = swell_at(scene, brush, part, owners.get((x, y)), (x, y)) else continue
+      var least = Int.max_value()
+      for pixel in pixels {
+        right = (pixel.0 - x) * 256 + swell * brush.lean.0 / 100
+        down = (pixel.1 - y) * 256 + swell * brush.lean.1 / 100
+        least = min(least, right * right + down * down)
+      }
+
+      strength = (512 + swell - least.isqrt()).clamp(0, 256)
+      if strength > 0 { found[(x, y)] = strength }
+    }
+  }
+
+  found
+}
+
+// Returns none if `part` doesn't draw on the place.
+fn swell_at(scene: Scene, brush: BrushSettings, part: Int, owner: Int?, place: Place) -> Int? {
+  weight = scene.parts[part].weight
+  back = owner else return (brush.outer - 256) * weight / 100
+  if not is_behind(scene, back, part) or are_joined(scene, back, part, place) { return none }
+
+  swell = (brush.inner - 256) * weight / 100
+  gaps = scene.joints.filter(joint => is_between(joint, back, part)).map(joint => {
+    (x, y) = offset(position(scene, joint.center), center(place))
+    root(x * x + y * y) - radius_of(scene, joint)
+  })
+
+  if gaps.min() is some(gap) and gap < brush.taper { swell * gap / brush.taper } else { swell }
+}
+
+// A square root, rounded down, by Newton's method.
+fn root(square: i128) -> Int {
+  var guess = square
+  while guess > 0 and guess > square / guess { guess = (guess + square / guess) / 2 }
+
+  Int(guess)
+}
+
 fn is_behind(scene: Scene, part: Int, other: Int) -> Bool {
   part != other and scene.pose.order.first_where(each => each == part or each == other) == part
 }
 
 fn are_joined(scene: Scene, a: Int, b: Int, place: Place) -> Bool {
   scene.joints.any(joint => {
-    if [joint.center.part, joint.other].sorted() != [a, b].sorted() { return false }
-    is_in_circle(scene, joint, position(scene, joint.center), place)
+    is_between(joint, a, b) and is_in_circle(scene, joint, position(scene, joint.center), place)
   })
+}
+
+fn is_between(joint: Joint, a: Int, b: Int) -> Bool {
+  [joint.center.part, joint.other].sorted() == [a, b].sorted()
 }
 
 fn is_in_circle(scene: Scene, joint: Joint, middle: Point, place: Place) -> Bool {
   (x, y) = offset(middle, center(place))
-  radius = (joint.radius * scene.pose.joint_scale * 256.0).to_int() else panic("too wide")
+  radius = radius_of(scene, joint)
   x * x + y * y <= i128(radius) * radius
+}
+
+fn radius_of(scene: Scene, joint: Joint) -> Int {
+  (joint.radius * scene.pose.joint_scale * 256.0).to_int() else panic("too wide")
 }
 
 // Returns where a pin is in the scene's pose.

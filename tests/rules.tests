@@ -5,7 +5,7 @@ import random
 import ./cuts { hand_cut }
 import ./heroes { any_hero }
 import ./model { Dot }
-import ./scenes { Scene, any_color, any_scene, pick }
+import ./scenes { BrushSettings, Scene, any_color, any_scene, pick }
 import ./shapes { block, pin, whole }
 
 // Returns the pixels that show, by their places in the pose.
@@ -55,6 +55,37 @@ test "they agree where the paint in joints is faint, folded or several vectors l
   expect_as_modeled(scene_or_hero(seed).faded(edit rng).stretched(pick(edit rng, [1, 1, 5]), 1))
 }
 
+test "they agree on a brush's lines" (seed: u32) {
+  set_time_limit(120s)
+  var rng = random.new(seed)
+  expect_as_modeled(any_scene(seed).brushed(edit rng, 4))
+}
+
+test "they agree on a brush's lines among a dozen limbs, solid or faint" (seed: u32) {
+  set_time_limit(120s)
+  var rng = random.new(seed)
+  hero = any_hero(seed, 20, [0, 2]).brushed(edit rng, 3)
+  expect_as_modeled(if rng.chance(0.3) { hero.faded(edit rng) } else { hero })
+}
+
+test "they agree on the widest brushes" (seed: u32) {
+  set_time_limit(120s)
+  var rng = random.new(seed)
+  expect_as_modeled(any_scene(seed).brushed(edit rng, pick(edit rng, [8, 8, 12, 32])))
+}
+
+test "most brushed heroes show their taper" {
+  set_time_limit(120s)
+  telling = List.filled_by(50, i => i).count(seed => {
+    var rng = random.new(seed)
+    hero = any_hero(u32(seed), 20, [0]).brushed(edit rng, 3)
+    hero.draw()
+      != Scene { ..hero, brush: hero.brush.map(b => BrushSettings { ..b, taper: 0 }) }.draw()
+  })
+
+  expect telling > 25
+}
+
 test "most faded heroes have pixels that only a joint makes solid" {
   telling = List.filled_by(50, i => i).count(seed => {
     var rng = random.new(seed)
@@ -86,14 +117,19 @@ test "a vertex that no triangle uses can be anywhere" (seed: u32, right: i32, do
 }
 
 test "a triangle with no area can be anywhere" (seed: u32) {
+  set_time_limit(120s)
   var rng = random.new(seed)
   scene = scene_or_hero(seed)
   expect scene.with_collapsed(edit rng).draw() == scene.draw()
+
+  brushed = scene.brushed(edit rng, 3)
+  expect brushed.with_collapsed(edit rng).draw() == brushed.draw()
 }
 
 test "pins follow a collapsed triangle, and their circles reach back from any distance" (
   seed: u32,
 ) {
+  set_time_limit(120s)
   var rng = random.new(seed)
   var scene = any_scene(seed).with_collapsed(edit rng)
 
@@ -107,6 +143,7 @@ test "pins follow a collapsed triangle, and their circles reach back from any di
   })
 
   expect_as_modeled(scene)
+  expect_as_modeled(scene.brushed(edit rng, 3))
 }
 
 test "they agree on rows that are several vectors long" (seed: u32) {
@@ -139,8 +176,15 @@ fn scene_or_hero(seed: u32) -> Scene {
   if each(true, false) { any_scene(seed) } else { any_hero(seed, 20, [0, 1, 2, 7]) }
 }
 
+fn with_pen_or_brush(seed: u32) -> Scene {
+  var rng = random.new(seed)
+  scene = scene_or_hero(seed)
+  if each(true, false) { scene } else { scene.brushed(edit rng, 4) }
+}
+
 test "something shows on each side of the crop" (seed: u32) {
-  sprite = scene_or_hero(seed).draw()
+  set_time_limit(120s)
+  sprite = with_pen_or_brush(seed).draw()
   places = dots(sprite).keys()
   xs = places.map(place => place.0 - sprite.left)
   ys = places.map(place => place.1 - sprite.top)
@@ -149,7 +193,8 @@ test "something shows on each side of the crop" (seed: u32) {
 }
 
 test "moving a pose by whole pixels only moves the sprite" (seed: u32, right: i32, down: i32) {
-  scene = scene_or_hero(seed)
+  set_time_limit(120s)
+  scene = with_pen_or_brush(seed)
   before = scene.draw()
   after = Scene { ..scene, pose: scene.pose.moved(right, down) }.draw()
   expect (after.left, after.top) == (before.left + right, before.top + down)
@@ -173,6 +218,65 @@ test "solid paint never touches the background without ink between them" (seed: 
         and (next.part is not none or next.color == shapes.green)
     }
   }
+}
+
+test "part numbers and the foot's spot don't depend on the brush" (seed: u32) {
+  set_time_limit(120s)
+  var rng = random.new(seed)
+  scene = scene_or_hero(seed)
+  (plain, brushed) = (scene.draw(), scene.brushed(edit rng, 6).draw())
+  expect owners(brushed) == owners(plain)
+  expect brushed.foot.moved(brushed.left, brushed.top) == plain.foot.moved(plain.left, plain.top)
+}
+
+fn owners(sprite: Sprite) -> List<((Int, Int), Int)> {
+  dots(sprite).filter_map((place, dot) => (place, try dot.part))
+}
+
+test "without a brush, weights and inks change nothing" (seed: u32) {
+  var rng = random.new(seed)
+  scene = scene_or_hero(seed)
+  expect Scene { ..scene.brushed(edit rng, 1), brush: none }.draw() == scene.draw()
+}
+
+// The pen of width 1 inks just the pixels that are beside, above or below a nearer part's.
+test "no brush breaks a line" (seed: u32) {
+  set_time_limit(120s)
+  var rng = random.new(seed)
+  var scene = scene_or_hero(seed).brushed(edit rng, 6)
+  scene.style = Style { ..scene.style, ink: shapes.green, line_width: 1 }
+  for edit part in scene.parts { part.ink = none }
+
+  shown = dots(scene.draw())
+  for place, dot in dots(Scene { ..scene, brush: none }.draw()) {
+    if dot.color == shapes.green { expect shown.get(place)?.color == shapes.green }
+  }
+}
+
+test "inside a joint's circle, a brush puts no ink on either part" (seed: u32) {
+  var rng = random.new(seed)
+  var scene = any_scene(seed).brushed(edit rng, 6)
+  scene.joints = scene.pose.order.flat_map(part => {
+    others = scene.pose.order.filter(other => other != part)
+    others.map(other => Joint { center: pin(part, 0.0, 0.0), other, radius: 1000.0 })
+  })
+
+  // Only the outermost pixels differ from the bare paint, by the ink that's under them.
+  bare = dots(Scene { ..scene, brush: none, style: Style { ..scene.style, line_width: 0 } }.draw())
+  shown = dots(scene.draw())
+  for (x, y), dot in bare {
+    around = [(x, y), (x - 1, y), (x + 1, y), (x, y - 1), (x, y + 1)]
+    if around.all(place => bare.get(place)?.part is not none) { expect shown.get((x, y)) == dot }
+  }
+}
+
+test "where a brush's lines cross, translucent ink is laid once" (seed: u32) {
+  var rng = random.new(seed)
+  var scene = any_scene(seed).brushed(edit rng, 6)
+  for edit part in scene.parts { part.ink = Color { ..shapes.green, alpha: 100 } }
+
+  bare = dots(Scene { ..scene, brush: none, style: Style { ..scene.style, line_width: 0 } }.draw())
+  for place, dot in dots(scene.draw()) { expect bare.has(place) or dot.color.alpha <= 100 }
 }
 
 // The answer is known without a rule for counting paint, so this can't share a mistake in that

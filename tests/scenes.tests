@@ -1,11 +1,30 @@
 // Random figures, with folds, mirrored and collapsed triangles, and clear and translucent paint.
 
-import cutout { Bitmap, Color, Joint, Mesh, Part, Pin, Point, Pose, Rig, Sampling, Sprite, Style }
+import cutout {
+  Bitmap, Brush, Color, Joint, Mesh, Part, Pin, Point, Pose, Rig, Sampling, Sprite, Style,
+}
 import random { Rng }
 
-pub data Scene { parts: List<Part>, foot: Pin, joints: List<Joint>, pose: Pose, style: Style }
+pub data Scene {
+  parts: List<Part>,
+  foot: Pin,
+  joints: List<Joint>,
+  pose: Pose,
+  style: Style,
+  brush: BrushSettings? = none,
+}
 
-pub fn Scene.draw(self) -> Sprite { cutout.draw(Rig(@parts, @foot, @joints), @pose, @style) }
+// What a brush is made from, for the plain renderer to read. The lengths are in subpixels.
+pub data BrushSettings { outer: Int, inner: Int, taper: Int, lean: (Int, Int) }
+
+pub fn Scene.draw(self) -> Sprite {
+  var style = @style
+  if @brush is some(BrushSettings { outer, inner, taper, lean }) {
+    style.brush = Brush(F64(outer) / 256.0, F64(inner) / 256.0, F64(taper) / 256.0, lean)
+  }
+
+  cutout.draw(Rig(@parts, @foot, @joints), @pose, style)
+}
 
 pub fn any_scene(seed: u32) -> Scene {
   var rng = random.new(seed)
@@ -91,6 +110,33 @@ pub fn Scene.stretched(self, across: Int, down: Int) -> Scene {
   }
 
   scene
+}
+
+// Returns the scene with a brush up to `widest` pixels wide, and other weights and inks for some
+// parts. Round numbers come up often, since they make lines tie.
+pub fn Scene.brushed(self, edit rng: Rng, widest: Int) -> Scene {
+  var scene = self
+  for edit part in scene.parts {
+    part.weight = pick(edit rng, [100, 100, 100, 0, 50, 400, rng.below(401)])
+    if rng.chance(0.7) { part.ink = any_color(edit rng, 0.6) }
+  }
+
+  step = pick(edit rng, [1, 128, 256])
+  scene.brush = BrushSettings {
+    outer: rng.between(256, widest * 256).round_up(step),
+    inner: rng.between(256, widest * 256).round_up(step),
+    taper: if rng.chance(0.6) { rng.below(4096) } else { pick(edit rng, [0, 1, 2048, 262_144]) },
+    lean: any_lean(edit rng),
+  }
+
+  scene
+}
+
+// It's often as long as a lean can be.
+fn any_lean(edit rng: Rng) -> (Int, Int) {
+  right = pick(edit rng, [0, 0, 100, -100, 60, -80, rng.between(-100, 100)])
+  most = (10_000 - right * right).isqrt()
+  (right, pick(edit rng, [0, most, -most, rng.between(-most, most)]))
 }
 
 // Returns the scene with paint that's seldom solid by itself, but often is in two layers.
