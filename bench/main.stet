@@ -1,6 +1,6 @@
 // Times the demo's hero at several sizes.
 
-import cutout { Sampling, Style }
+import cutout { Brush, Sampling, Style }
 import extra/timing
 import ../demo/hero
 
@@ -12,6 +12,14 @@ fn main() {
       for sampling in Sampling.all {
         style = Style { line_width, sampling }
         bench.time("zoom {zoom}, {sampling.name}", poses, pose => cutout.draw(rig, pose, style))
+      }
+
+      for (name, style) in [
+        ("line width 3", Style { line_width: 3 }),
+        ("brush 3", Style { brush: Brush(3.0, 3.0) }),
+        ("brush 3, tapered and leaning", Style { brush: Brush(3.0, 3.0, 24.0 * zoom, (60, 80)) }),
+      ] {
+        bench.time("zoom {zoom}, {name}", poses, pose => cutout.draw(rig, pose, style))
       }
     }
   })

@@ -27,26 +27,53 @@ fn Lines.new(width: Side, height: Side) -> Lines {
 
 // The canvas needs a margin of background, as wide as the brush's room.
 fn brush_on(edit canvas: Canvas, work: Brushwork, joins: Joins) {
-  var lines = Lines(canvas.width, canvas.height)
-  for row in 1..canvas.height - 1 {
-    for column in 1..canvas.width - 1 {
-      if is_on_edge(canvas, column, row) { draw_from(edit lines, canvas, work, joins, column, row) }
-    }
-  }
-
-  for row in 0..canvas.height {
-    for column in 0..canvas.width { lay_ink(edit canvas, lines, work, column, row) }
-  }
+  lines = strongest_lines(canvas, work, joins)
+  lay_lines(edit canvas, lines, work)
 }
 
 // A pixel that's inside its part needn't draw, since one on the edge draws at least as strongly.
-inline fn is_on_edge(canvas: Canvas, column: Side, row: Side) -> Bool {
-  at = row * canvas.width + column
-  layer = canvas.layers[at]
-  layer != background
-    and [at - 1, at + 1, at - canvas.width, at + canvas.width].any(
-      next => canvas.layers[next] != layer
-    )
+simd fn strongest_lines(canvas: Canvas, work: Brushwork, joins: Joins) -> Lines {
+  var lines = Lines(canvas.width, canvas.height)
+  for row in 1..canvas.height - 1 {
+    var start = 0
+    while start < canvas.width {
+      draw_from_block(edit lines, canvas, work, joins, start, row)
+      start += block
+    }
+  }
+
+  lines
+}
+
+inline fn draw_from_block(
+  edit lines: Lines,
+  canvas: Canvas,
+  work: Brushwork,
+  joins: Joins,
+  start: Side,
+  row: Side,
+) {
+  var pending = edges(canvas, start, row)
+  while pending != 0 {
+    column = start + masks.first_set_bit(pending)
+    if column >= canvas.width { break }
+    draw_from(edit lines, canvas, work, joins, column, row)
+    pending = masks.clear_first_set_bit(pending)
+  }
+}
+
+// Returns a bit for each pixel of a block that's on its part's edge.
+inline fn edges(canvas: Canvas, start: Side, row: Side) -> u64 {
+  at = row * canvas.width + start
+  layers = canvas.layers[at..][..block]
+  (left, right) = (canvas.layers[at - 1..][..block], canvas.layers[at + 1..][..block])
+  above = canvas.layers[at - canvas.width..][..block]
+  below = canvas.layers[at + canvas.width..][..block]
+  masks.bitmask_x32(k => {
+    layer = layers[k]
+    (layer != background)
+      & ((left[k] != layer) | (right[k] != layer) | (above[k] != layer) | (below[k] != layer))
+  })
 }
 
 // One pixel's drawing, either on the background or on the farther parts.
@@ -64,16 +91,59 @@ inline fn draw_from(
   weight = piece_of(work.rig, work.layout, layer).weight
   for is_outer in [true, false] {
     dab = Dab { column, row, layer, is_outer, swell: work.brush.swell(weight, is_outer) }
-    window = around_dab(dab, work.brush, canvas)
-    for y in window.top..window.bottom {
-      for x in window.left..window.right {
-        own = canvas.layers[y * canvas.width + x]
-        if own < layer and (own == background) == is_outer {
-          draw_on(edit lines, work, joins, dab, own, x, y)
-        }
-      }
+    draw_dab(edit lines, canvas, work, joins, dab)
+  }
+}
+
+inline fn draw_dab(edit lines: Lines, canvas: Canvas, work: Brushwork, joins: Joins, dab: Dab) {
+  window = around_dab(dab, work.brush, canvas)
+  for row in window.top..window.bottom {
+    var start = window.left
+    while start < window.right {
+      draw_on_run(
+        edit lines,
+        canvas,
+        work,
+        joins,
+        dab,
+        start,
+        min(start + lanes, window.right),
+        row,
+      )
+      start += lanes
     }
   }
+}
+
+// Draws on the columns start..end of a row.
+inline fn draw_on_run(
+  edit lines: Lines,
+  canvas: Canvas,
+  work: Brushwork,
+  joins: Joins,
+  dab: Dab,
+  start: Side,
+  end: Side,
+  row: Side,
+) {
+  var pending = open_pixels(lines, canvas, dab, start, row) & ((1 << (end - start)) - 1)
+  while pending != 0 {
+    column = start + masks.first_set_bit(pending)
+    draw_on(edit lines, work, joins, dab, canvas.layers[row * canvas.width + column], column, row)
+    pending = masks.clear_first_set_bit(pending)
+  }
+}
+
+// Returns a bit for each pixel of a run that a dab is for, unless its line is already as strong as
+// any that the dab could draw. Under a wide brush, that's most of them.
+inline fn open_pixels(lines: Lines, canvas: Canvas, dab: Dab, start: Side, row: Side) -> u64 {
+  at = row * canvas.width + start
+  (layers, strongest) = (canvas.layers[at..at + lanes], lines.strongest[at..at + lanes])
+  full = to_line(full_strength, dab.layer)
+  bare = masks.bitmask_x16(k => layers[k] == background)
+  behind = masks.bitmask_x16(k => layers[k] < dab.layer)
+  weaker = masks.bitmask_x16(k => strongest[k] < full)
+  weaker & if dab.is_outer { bare } else { behind & ~bare }
 }
 
 // Leaves out what's off the canvas.
@@ -105,6 +175,38 @@ inline fn draw_on(
   strength = work.brush.strength(swell, column - dab.column, row - dab.row)
   at = row * lines.width + column
   lines.strongest[at] = max(lines.strongest[at], to_line(strength, dab.layer))
+}
+
+simd fn lay_lines(edit canvas: Canvas, lines: Lines, work: Brushwork) {
+  for row in 0..canvas.height {
+    var start = 0
+    while start < canvas.width {
+      lay_block(edit canvas, lines, work, start, row)
+      start += block
+    }
+  }
+}
+
+inline fn lay_block(edit canvas: Canvas, lines: Lines, work: Brushwork, start: Side, row: Side) {
+  var pending = inkable(canvas, lines, start, row)
+  while pending != 0 {
+    column = start + masks.first_set_bit(pending)
+    if column >= canvas.width { break }
+    lay_ink(edit canvas, lines, work, column, row)
+    pending = masks.clear_first_set_bit(pending)
+  }
+}
+
+// Returns a bit for each pixel of a block that ink could change. Either it has a line, or it's
+// solid but not opaque.
+inline fn inkable(canvas: Canvas, lines: Lines, start: Side, row: Side) -> u64 {
+  at = row * canvas.width + start
+  (layers, colors) = (canvas.layers[at..at + block], canvas.colors[at..at + block])
+  strongest = lines.strongest[at..at + block]
+  lined = masks.bitmask_x32(k => strongest[k] != no_line)
+  solid = masks.bitmask_x32(k => layers[k] != background)
+  opaque = masks.bitmask_x32(k => alpha_of(colors[k]) == 255)
+  lined | (solid & ~opaque)
 }
 
 inline fn lay_ink(edit canvas: Canvas, lines: Lines, work: Brushwork, column: Side, row: Side) {

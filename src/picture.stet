@@ -2,6 +2,7 @@
 
 part brushwork, joint_paint, lines, proofs/joint_paint, proofs/picture
 
+import masks
 import ./bitmap { Color }
 import ./brush { Brush, Strength, Swell, full_strength, reach }
 import ./canvas { Canvas, Layer, LayerMap, Painter, background, block, is_sound_pixel }
@@ -13,7 +14,7 @@ import ./pixel { Pixel, alpha_of, clear, over, over_is_exact, premultiplied }
 import ./point { Side }
 import ./rig { Piece, Rig, max_parts }
 import ./spans { Vertex, covers, covers_within_box }
-import ./texture { Sampling }
+import ./texture { Sampling, lanes }
 
 // `line_width` is in pixels, and 0 draws no lines. A `brush` takes its place.
 pub data Style {
