@@ -1,5 +1,7 @@
 // How heavily a line is drawn. Lengths are in subpixels.
 
+part proofs/brush
+
 import ./point { subpixels, to_coordinate }
 
 const max_width = 32             // pixels
@@ -41,6 +43,8 @@ BadBrush is Shown {
 // toward the shadow, in percents right and down.
 pub fn Brush.new(outer: F64, inner: F64, taper: F64 = 0.0, lean: (Int, Int) = (0, 0)) -> Brush
     fails BadBrush {
+  claim if succeeds { (result.lean_right, result.lean_down) == lean }
+
   (right, down) = lean
   if not (-100 <= right <= 100 and -100 <= down <= 100) or right * right + down * down > 100 * 100 {
     fail :bad_lean
@@ -75,19 +79,67 @@ internal type Strength = Int where 0 <= it <= full_strength
 internal type Reach = Int where 1 <= it <= 255
 internal type Offset = Int where -255 <= it <= 255
 
+// The rule for a swell, before any taper.
+internal spec fn swell_of(width: Width, weight: Weight) -> Int {
+  claim 0 <= result <= 31 * 256 * 4
+
+  (width - 256) * weight / 100
+}
+
+// The rule for a swell at `gap` from a joint's circle.
+internal spec fn tapered_swell(swell: Int, gap: Int, taper: Int) -> Int {
+  opaque
+
+  claim if swell >= 0 { 0 <= result <= swell }
+
+  if 0 <= gap < taper { swell * gap / taper } else { swell }
+}
+
+// The rule for how strongly a pixel draws on the one that's `right` and `down` from it.
+internal spec fn strength_of(brush: Brush, swell: Int, right: Int, down: Int) -> Int {
+  opaque
+
+  claim 0 <= result <= 256
+
+  spec x = right * 256 - shift(swell, brush.lean_right)
+  spec y = down * 256 - shift(swell, brush.lean_down)
+  max(0, min(512 + swell - root(x * x + y * y), 256))
+}
+
+// How far a lean moves the nib.
+spec fn shift(swell: Int, lean: Int) -> Int { swell * lean / 100 }
+
+// A square root, rounded down.
+internal spec fn root(square: Int) -> Int {
+  opaque
+
+  decreases max(square, 0)
+  claim result >= 0
+  claim if square >= 0 { result * result <= square < (result + 1) * (result + 1) }
+
+  if square <= 0 { return 0 }
+  spec next = root(square - 1) + 1
+  if next * next <= square { next } else { next - 1 }
+}
+
 internal inline fn Brush.swell(self, weight: Weight, is_outer: Bool) -> Swell {
+  claim result == swell_of(if is_outer { @outer } else { @inner }, weight)
+
   ((if is_outer { @outer } else { @inner }) - subpixels) * weight / 100
 }
 
-// Returns the swell at `gap` from a joint's circle.
 internal inline fn Brush.tapered(self, swell: Swell, gap: Taper) -> Swell {
+  claim result == tapered_swell(swell, gap, @taper)
+
   if gap < @taper { swell * gap / @taper } else { swell }
 }
 
-// How strongly a pixel draws on the one that's `right` and `down` from it.
 internal inline fn Brush.strength(self, swell: Swell, right: Offset, down: Offset) -> Strength {
+  claim result == strength_of(self, swell, right, down)
+
   x = right * subpixels - swell * @lean_right / 100
   y = down * subpixels - swell * @lean_down / 100
+  proof root_is_exact(x * x + y * y, (x * x + y * y).isqrt())
   (2 * subpixels + swell - (x * x + y * y).isqrt()).clamp(0, full_strength)
 }
 
@@ -98,5 +150,7 @@ internal inline fn reach(swell: Swell, lean: Percent) -> Reach {
 
 // The pixels that a part's outline needs on each side, whichever way the brush leans.
 internal fn Brush.room(self, weight: Weight) -> Reach {
+  claim (result - 1) * 256 < 256 + 2 * swell_of(@outer, weight) <= result * 256
+
   1 + (2 * @swell(weight, true)).ceil_div(subpixels)
 }

@@ -1,7 +1,7 @@
 // The joint areas of one pose, where a line between two layers is left out, and toward which a
 // brush's line tapers.
 
-import ./brush { Taper }
+import ./brush { Taper, root, root_is_exact, root_is_under }
 import ./canvas { Layer }
 import ./point { Side, center_of, subpixels }
 
@@ -39,6 +39,31 @@ pub spec fn is_in_circle(center: Center, radius: Int, column: Int, row: Int) -> 
   right * right + down * down <= radius * radius
 }
 
+// How far a pixel's center is outside a circle.
+pub spec fn gap_of(center: Center, radius: Int, column: Int, row: Int) -> Int {
+  opaque
+
+  claim result >= 0
+
+  spec right = column * subpixels + subpixels / 2 - center.x
+  spec down = row * subpixels + subpixels / 2 - center.y
+  max(root(right * right + down * down) - radius, 0)
+}
+
+// The smallest gap from a circle that joins two layers, or `limit` if that's less.
+pub spec fn Joins.gap_at(self, back: Layer, front: Layer, limit: Taper, x: Int, y: Int) -> Int {
+  joins = @by_back_layer.get(back) else return limit
+  least_gap(joins, front, limit, x, y)
+}
+
+spec fn least_gap(joins: [Join], front: Layer, limit: Taper, x: Int, y: Int) -> Int {
+  claim 0 <= result <= limit
+
+  join = joins.last() else return limit
+  spec earlier = least_gap(joins[..joins.size - 1], front, limit, x, y)
+  if join.front == front { min(earlier, gap_of(join.center, join.radius, x, y)) } else { earlier }
+}
+
 pub proof fn circle_is_in_square(center: Center, radius: Radius, column: Int, row: Int) {
   require is_in_circle(center, radius, column, row)
 
@@ -59,6 +84,16 @@ pub fn Joins.new(last_layer: Layer) -> Joins {
     }
   }
 
+  claim every back: Layer {
+    every front: Layer {
+      every limit: Taper {
+        every x: Int {
+          every y: Int { result.gap_at(back, front, limit, x, y) == limit }
+        }
+      }
+    }
+  }
+
   Joins { by_back_layer: List.filled(Int(last_layer) + 1, []) }
 }
 
@@ -73,6 +108,24 @@ pub fn Joins.add(edit self, a: Layer, b: Layer, center: Center, radius: Radius) 
           @holds(back, front, x, y)
             == ((old self).holds(back, front, x, y)
               or (back == min(a, b) and front == max(a, b) and is_in_circle(center, radius, x, y)))
+        }
+      }
+    }
+  }
+
+  claim every back: Layer {
+    every front: Layer {
+      every limit: Taper {
+        every x: Int {
+          every y: Int {
+            spec before = (old self).gap_at(back, front, limit, x, y)
+            @gap_at(back, front, limit, x, y)
+              == if back == min(a, b) and front == max(a, b) {
+                min(before, gap_of(center, radius, x, y))
+              } else {
+                before
+              }
+          }
         }
       }
     }
@@ -97,8 +150,6 @@ pub inline fn reaches(center: Center, radius: Radius, column: Side, row: Side) -
   right * right + down * down <= i128(radius) * radius
 }
 
-// Returns how far a pixel's center is outside the nearest circle that joins two layers, or `limit`
-// if that's less.
 pub inline fn Joins.gap(
   self,
   back: Layer,
@@ -108,9 +159,12 @@ pub inline fn Joins.gap(
   limit: Taper,
 ) -> Taper {
   proved require back <= @last_layer()
+  claim result == @gap_at(back, front, limit, column, row)
 
   var least = limit
-  for join in @by_back_layer[back] {
+  for i, join in @by_back_layer[back] {
+    invariant least == least_gap(@by_back_layer[back][..i], front, limit, column, row)
+
     if join.front == front { least = gap_to(join.center, join.radius, column, row, least) }
   }
 
@@ -118,15 +172,26 @@ pub inline fn Joins.gap(
 }
 
 inline fn gap_to(center: Center, radius: Radius, column: Side, row: Side, limit: Taper) -> Taper {
+  claim result == min(gap_of(center, radius, column, row), limit)
+
   (right, down) = (i128(center_of(column) - center.x), i128(center_of(row) - center.y))
   square = right * right + down * down
+  proof root_is_under(square, radius + limit)
   if square >= i128(radius + limit) * (radius + limit) { return limit }
-  if square <= Int.max_value() { return max(Int(square).isqrt() - radius, 0) }
+  if square <= Int.max_value() {
+    proof root_is_exact(square, Int(square).isqrt())
+    return max(Int(square).isqrt() - radius, 0)
+  }
 
   // The center is far off the canvas, and an i128 has no square root.
   var low = 0, high = limit
   while high - low > 1 {
+    invariant 0 <= low <= high <= limit and root(square) < radius + high
+    invariant low == 0 or radius + low <= root(square)
+    decreases high - low
+
     middle = (low + high) / 2
+    proof root_is_under(square, radius + middle)
     if i128(radius + middle) * (radius + middle) <= square { low = middle } else { high = middle }
   }
 
