@@ -8,7 +8,7 @@ data Brushwork { brush: Brush, ink: Color, rig: read Rig, layout: read Layout }
 
 // A strength and the layer that drew it, in one number. So the larger of two lines is the stronger,
 // or on a tie the nearer.
-type Line = u32
+type Line = u32 where it < (full_strength + 1) * layer_count
 
 const no_line: Line = 0
 const layer_count = 1 << 16
@@ -16,6 +16,9 @@ const layer_count = 1 << 16
 inline fn to_line(strength: Strength, layer: Layer) -> Line {
   if strength == 0 { no_line } else { u32(strength * layer_count + layer) }
 }
+
+inline fn strength_in(line: Line) -> Strength { line / layer_count }
+inline fn layer_in(line: Line) -> Layer { u16(line % layer_count) }
 
 // The strongest line so far at each of a canvas's pixels, with the same spare room at the end.
 data Lines { width: Side, height: Side, strongest: List<Line> }
@@ -215,10 +218,9 @@ inline fn lay_ink(edit canvas: Canvas, lines: Lines, work: Brushwork, column: Si
     canvas.colors[at] = over(canvas.colors[at], work.ink_at(canvas.layers[at], full_strength))
   }
 
-  line = Int(lines.strongest[at])
+  line = lines.strongest[at]
   if line != no_line {
-    canvas.colors[at] =
-      over(work.ink_at(u16(line % layer_count), line / layer_count), canvas.colors[at])
+    canvas.colors[at] = over(work.ink_at(layer_in(line), strength_in(line)), canvas.colors[at])
   }
 }
 

@@ -1,17 +1,20 @@
 // Paints and inks a pose that has been laid out.
 
-part brushwork, joint_paint, lines, proofs/joint_paint, proofs/picture
+part brushwork, joint_paint, lines, strokes, proofs/joint_paint, proofs/picture, proofs/strokes
 
 import masks
 import ./bitmap { Color }
-import ./brush { Brush, Strength, Swell, full_strength, reach }
+import ./brush {
+  Brush, Strength, Swell, Taper, Weight, a_step_loses_nothing, full_strength, lines_stay_in_reach,
+  neighbors_get_full_strength, reach, strength_of, swell_of, tapered_swell,
+}
 import ./canvas { Canvas, Layer, LayerMap, Painter, background, block, is_sound_pixel }
 import ./ink { Pen, is_on_nib, is_on_rim, is_rim }
-import ./joins { Center, Joins, Radius, is_in_circle, reaches }
+import ./joins { Center, Joins, Radius, gap_of, is_in_circle, reaches }
 import ./layout { Circle, Face, Layout, are_faces_of, keeps_margin }
 import ./patch { Patch, Window, around_circle, around_triangle, is_unclaimed, nowhere, unclaimed }
-import ./pixel { Pixel, alpha_of, clear, over, over_is_exact, premultiplied }
-import ./point { Side }
+import ./pixel { Pixel, alpha_of, clear, is_premultiplied, over, over_is_exact, premultiplied }
+import ./point { Side, max_side }
 import ./rig { Piece, Rig, max_parts }
 import ./spans { Vertex, covers, covers_within_box }
 import ./texture { Sampling, lanes }
