@@ -50,17 +50,20 @@ pub spec fn gap_of(center: Center, radius: Int, column: Int, row: Int) -> Int {
   max(root(right * right + down * down) - radius, 0)
 }
 
-// The smallest gap from a circle that joins two layers, or `limit` if that's less.
-pub spec fn Joins.gap_at(self, back: Layer, front: Layer, limit: Taper, x: Int, y: Int) -> Int {
-  joins = @by_back_layer.get(back) else return limit
-  least_gap(joins, front, limit, x, y)
+// No taper is longer than this, so a larger gap is as good as no joint.
+pub const widest_gap = 1024 * subpixels
+
+// The smallest gap from a circle that joins two layers.
+pub spec fn Joins.gap_at(self, back: Layer, front: Layer, x: Int, y: Int) -> Int {
+  joins = @by_back_layer.get(back) else return widest_gap
+  least_gap(joins, front, x, y)
 }
 
-spec fn least_gap(joins: [Join], front: Layer, limit: Taper, x: Int, y: Int) -> Int {
-  claim 0 <= result <= limit
+spec fn least_gap(joins: [Join], front: Layer, x: Int, y: Int) -> Int {
+  claim 0 <= result <= widest_gap
 
-  join = joins.last() else return limit
-  spec earlier = least_gap(joins[..joins.size - 1], front, limit, x, y)
+  join = joins.last() else return widest_gap
+  spec earlier = least_gap(joins[..joins.size - 1], front, x, y)
   if join.front == front { min(earlier, gap_of(join.center, join.radius, x, y)) } else { earlier }
 }
 
@@ -86,10 +89,8 @@ pub fn Joins.new(last_layer: Layer) -> Joins {
 
   claim every back: Layer {
     every front: Layer {
-      every limit: Taper {
-        every x: Int {
-          every y: Int { result.gap_at(back, front, limit, x, y) == limit }
-        }
+      every x: Int {
+        every y: Int { result.gap_at(back, front, x, y) == widest_gap }
       }
     }
   }
@@ -115,17 +116,15 @@ pub fn Joins.add(edit self, a: Layer, b: Layer, center: Center, radius: Radius) 
 
   claim every back: Layer {
     every front: Layer {
-      every limit: Taper {
-        every x: Int {
-          every y: Int {
-            spec before = (old self).gap_at(back, front, limit, x, y)
-            @gap_at(back, front, limit, x, y)
-              == if back == min(a, b) and front == max(a, b) {
-                min(before, gap_of(center, radius, x, y))
-              } else {
-                before
-              }
-          }
+      every x: Int {
+        every y: Int {
+          spec before = (old self).gap_at(back, front, x, y)
+          @gap_at(back, front, x, y)
+            == if back == min(a, b) and front == max(a, b) {
+              min(before, gap_of(center, radius, x, y))
+            } else {
+              before
+            }
         }
       }
     }
@@ -150,6 +149,7 @@ pub inline fn reaches(center: Center, radius: Radius, column: Side, row: Side) -
   right * right + down * down <= i128(radius) * radius
 }
 
+// Returns `limit` if the gap is wider, which saves a square root.
 pub inline fn Joins.gap(
   self,
   back: Layer,
@@ -159,11 +159,11 @@ pub inline fn Joins.gap(
   limit: Taper,
 ) -> Taper {
   proved require back <= @last_layer()
-  claim result == @gap_at(back, front, limit, column, row)
+  claim result == min(@gap_at(back, front, column, row), limit)
 
   var least = limit
   for i, join in @by_back_layer[back] {
-    invariant least == least_gap(@by_back_layer[back][..i], front, limit, column, row)
+    invariant least == min(least_gap(@by_back_layer[back][..i], front, column, row), limit)
 
     if join.front == front { least = gap_to(join.center, join.radius, column, row, least) }
   }

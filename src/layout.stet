@@ -157,19 +157,55 @@ internal fn canvas_area(rig: Rig, pose: Pose, margin: Side) -> Area? {
   found
 }
 
+// Whether no part that has a triangle drawn is heavier than this, and one is as heavy.
+internal spec fn is_heaviest(weight: Int, rig: Rig, pose: Pose) -> Bool {
+  is_heaviest_before(weight, rig, pose, pose.order.size)
+}
+
+spec fn is_heaviest_before(weight: Int, rig: Rig, pose: Pose, end: Int) -> Bool {
+  (every position: Int {
+    every triangle: Int {
+      if position < end and draws(rig, pose, position, triangle) {
+        rig.pieces[pose.order[position]].weight <= weight
+      }
+    }
+  })
+    and (weight == 0 or any position: Int {
+      any triangle: Int {
+        draws(rig, pose, position, triangle) and rig.pieces[pose.order[position]].weight == weight
+      }
+    })
+}
+
 // Returns the largest weight of the parts that have a triangle drawn, or 0 if none does.
 internal fn heaviest_drawn(rig: Rig, pose: Pose) -> Weight {
   proved require rig.fits(pose), rig.has_parts(pose.order)
+  claim is_heaviest(result, rig, pose)
 
   var heaviest: Weight = 0
-  for part in pose.order {
-    (piece, posed) = (rig.pieces[part], pose.vertices[part])
-    if piece.triangles.any(([a, b, c]) => has_area(posed[a], posed[b], posed[c])) {
-      heaviest = max(heaviest, piece.weight)
-    }
+  for position, part in pose.order {
+    invariant is_heaviest_before(heaviest, rig, pose, position)
+
+    if is_drawn(rig, pose, position) { heaviest = max(heaviest, rig.pieces[part].weight) }
   }
 
   heaviest
+}
+
+fn is_drawn(rig: Rig, pose: Pose, position: Size) -> Bool {
+  proved require rig.fits(pose), rig.has_parts(pose.order), position < pose.order.size
+  claim result == any triangle: Int { draws(rig, pose, position, triangle) }
+
+  part = pose.order[position]
+  posed = pose.vertices[part]
+  for t, [a, b, c] in rig.pieces[part].triangles {
+    invariant every triangle in 0..t { not draws(rig, pose, position, triangle) }
+
+    prove draws(rig, pose, position, t) == has_area(posed[a], posed[b], posed[c])
+    if has_area(posed[a], posed[b], posed[c]) { return true }
+  }
+
+  false
 }
 
 spec fn is_in_range(area: Area) -> Bool {

@@ -26,10 +26,13 @@ pub proof fn sprite_moves_with_pose(
     spec layers = layer_of_each_part(rig, pose.order)
     spec (foot, moved_foot) = (rig.foot.position(pose), rig.foot.position(moved))
     mount_moves(rig.foot, pose, moved, right, down)
-    area_moves(rig, pose, moved, style.line_width, right, down)
+    spec room = room_for_lines(rig, pose, style)
+    heaviest_stays(rig, pose, moved, right, down)
+    prove room_for_lines(rig, moved, style) == room
+    area_moves(rig, pose, moved, room, right, down)
 
-    if canvas_area(rig, pose, style.line_width) is some(area)
-        and canvas_area(rig, moved, style.line_width) is some(moved_area)
+    if canvas_area(rig, pose, room) is some(area)
+        and canvas_area(rig, moved, room) is some(moved_area)
         and area.right - area.left <= max_side
         and area.bottom - area.top <= max_side {
       // The layouts are equal, and so the pictures are.
@@ -46,7 +49,7 @@ pub proof fn sprite_moves_with_pose(
         right,
         down,
       )
-      layout_suits_rig(placed, rig, pose, layers, area, style.line_width)
+      layout_has_room(placed, rig, pose, layers, area, style)
 
       spec drawn = picture.picture(rig, placed, style)
       picture.picture_is_sound(drawn, rig, placed, style)

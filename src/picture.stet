@@ -1,16 +1,25 @@
 // Paints and inks a pose that has been laid out.
 
-part brushwork, joint_paint, lines, strokes, proofs/joint_paint, proofs/picture, proofs/strokes
+part brushwork
+part joint_paint
+part lines
+part strokes
+part proofs/brushwork
+part proofs/joint_paint
+part proofs/picture
+part proofs/strokes
 
 import masks
 import ./bitmap { Color }
 import ./brush {
-  Brush, Strength, Swell, Taper, Weight, a_step_loses_nothing, full_strength, lines_stay_in_reach,
+  Brush, Strength, Swell, Weight, a_step_loses_nothing, full_strength, lines_stay_in_reach,
   neighbors_get_full_strength, reach, strength_of, swell_of, tapered_swell,
 }
-import ./canvas { Canvas, Layer, LayerMap, Painter, background, block, is_sound_pixel }
+import ./canvas {
+  Canvas, Layer, LayerMap, Painter, background, block, is_sound_pixel, places_are_apart,
+}
 import ./ink { Pen, is_on_nib, is_on_rim, is_rim }
-import ./joins { Center, Joins, Radius, gap_of, is_in_circle, reaches }
+import ./joins { Center, Joins, Radius, gap_of, is_in_circle, reaches, widest_gap }
 import ./layout { Circle, Face, Layout, are_faces_of, keeps_margin }
 import ./patch { Patch, Window, around_circle, around_triangle, is_unclaimed, nowhere, unclaimed }
 import ./pixel { Pixel, alpha_of, clear, is_premultiplied, over, over_is_exact, premultiplied }
@@ -108,12 +117,16 @@ internal spec fn are_joined(circles: [Circle?], back: Layer, front: Layer, x: In
 internal spec fn with_ink(
   paint: Pixel,
   map: LayerMap,
+  rig: Rig,
   layout: Layout,
   style: Style,
   x: Int,
   y: Int,
 ) -> Pixel {
-  if style.line_width == 0 {
+  if style.brush is some(brush) {
+    spec work = Brushwork { brush, ink: style.ink, rig, layout }
+    work.inked(paint, map, work.line_at(map, x, y), x, y)
+  } else if style.line_width == 0 {
     paint
   } else if has_line(map, layout, style.line_width, x, y) {
     over(premultiplied(style.ink), paint)
@@ -131,19 +144,31 @@ internal spec fn is_picture(canvas: Canvas, rig: Rig, layout: Layout, style: Sty
     every y: Int {
       spec dot = painted(rig, layout, style.sampling, layout.order.size, x, y)
       canvas.layer_at(x, y) == owner(rig, layout, style.sampling, layout.circles.size, x, y)
-        and canvas.color_at(x, y) == with_ink(dot.color, canvas.layer_map(), layout, style, x, y)
+        and canvas.color_at(x, y)
+          == with_ink(dot.color, canvas.layer_map(), rig, layout, style, x, y)
     }
   }
 }
 
+// Whether a layout can be drawn with a rig, and leaves room for a style's lines.
+internal spec fn has_room_for(layout: Layout, rig: Rig, style: Style) -> Bool {
+  brush = style.brush else return layout.suits(rig, style.line_width)
+  layout.suits(rig, 0) and every position, mesh in layout.meshes {
+    spec room = brush.room(rig.pieces[layout.order[position]].weight)
+    keeps_margin(mesh, layout.width, layout.height, room)
+  }
+}
+
 internal fn picture(rig: Rig, layout: Layout, style: Style) -> Canvas {
-  proved require layout.suits(rig, style.line_width)
+  proved require has_room_for(layout, rig, style)
   claim is_picture(result, rig, layout, style)
 
   var canvas = paint_parts(rig, layout, style.sampling)
   close_joints(edit canvas, rig, layout, style.sampling)
   if style.brush is some(brush) {
-    brush_on(edit canvas, Brushwork { brush, ink: style.ink, rig, layout }, joins_of(layout))
+    work = Brushwork { brush, ink: style.ink, rig, layout }
+    proof brush_has_room(canvas, work, style)
+    brush_on(edit canvas, work, joins_of(layout))
     return canvas
   }
 
@@ -165,7 +190,7 @@ internal fn picture(rig: Rig, layout: Layout, style: Style) -> Canvas {
   ink.outline(edit canvas, pen, areas)
   prove every x: Int {
     every y: Int {
-      canvas.color_at(x, y) == with_ink(dot_at(before, x, y).color, map, layout, style, x, y)
+      canvas.color_at(x, y) == with_ink(dot_at(before, x, y).color, map, rig, layout, style, x, y)
         and canvas.layer_at(x, y) == dot_at(before, x, y).layer
     }
   }
@@ -241,10 +266,12 @@ fn source_of(piece: Piece, triangle: Size) -> [Vertex; 3] {
 fn joins_of(layout: Layout) -> Joins {
   proved require layout.order.size <= max_parts, layout.joins_its_layers()
   claim result.last_layer() == layout.order.size and has_circles(result, layout.circles)
+  claim has_gaps(result, layout.circles)
 
   var all = Joins(u16(layout.order.size))
   for i, found in layout.circles {
     invariant all.last_layer() == layout.order.size and has_circles(all, layout.circles[..i])
+    invariant has_gaps(all, layout.circles[..i])
 
     if found is some(circle) {
       all.add(circle.layer, circle.other, circle.center, circle.radius)

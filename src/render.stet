@@ -1,15 +1,17 @@
 // Takes a pose through each stage: checking, painting, inking and cropping.
 
-part moving
+part moving, proofs/render
 
+import ./brush { more_weight_needs_more_room, swell_of }
 import ./canvas { Layer, background }
 import ./layout {
-  Layout, are_layers_of, area_moves, canvas_area, heaviest_drawn, layout_stays, layout_suits_rig,
+  Layout, are_layers_of, area_moves, canvas_area, faces_are_no_heavier, heaviest_drawn,
+  heaviest_stays, keeps_margin, surrounds, layout_stays, layout_suits_rig,
 }
 import ./picture { Style }
 import ./point { Side, max_side }
 import ./rig { Pose, Rig, is_magnitude, mount_moves }
-import ./sprite { Sprite, crop_moves, is_near }
+import ./sprite { Area, Sprite, crop_moves, is_near }
 
 // Each number is the index of the part that's at fault.
 pub type BadPose =
@@ -81,6 +83,7 @@ pub fn draw(rig: Rig, pose: Pose, style: Style) -> Sprite fails BadPose {
   if area.right - area.left > max_side or area.bottom - area.top > max_side { fail :too_large }
 
   placed = Layout(rig, pose, layers, area)
+  proof layout_has_room(placed, rig, pose, layers, area, style)
   canvas = picture.picture(rig, placed, style)
   proof picture.picture_is_sound(canvas, rig, placed, style)
   sprite.crop(canvas, area.left, area.top, foot, pose.order) catch _ { fail :foot_too_far }
@@ -89,6 +92,11 @@ pub fn draw(rig: Rig, pose: Pose, style: Style) -> Sprite fails BadPose {
 // Returns how many pixels the outline needs on each side of a pose.
 fn room_for_lines(rig: Rig, pose: Pose, style: Style) -> Side {
   proved require rig.fits(pose), rig.has_parts(pose.order)
+  claim if style.brush is some(brush) {
+    result == (256 + 2 * swell_of(brush.outer, heaviest_drawn(rig, pose))).ceil_div(256)
+  } else {
+    result == style.line_width
+  }
 
   if style.brush is some(brush) { brush.room(heaviest_drawn(rig, pose)) } else { style.line_width }
 }

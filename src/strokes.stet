@@ -20,12 +20,12 @@ spec fn Brushwork.ink_of(self, layer: Layer, strength: Strength) -> Pixel {
   premultiplied(Color { ..color, alpha: u8((2 * color.alpha * strength + 256) / 512) })
 }
 
-// How far a pixel is from the nearest circle that joins two layers, or `limit` if that's less.
-spec fn gap(circles: [Circle?], back: Layer, front: Layer, limit: Taper, x: Int, y: Int) -> Int {
-  claim 0 <= result <= limit
+// How far a pixel is from the nearest circle that joins two layers.
+spec fn gap(circles: [Circle?], back: Layer, front: Layer, x: Int, y: Int) -> Int {
+  claim 0 <= result <= widest_gap
 
-  if circles.size == 0 { return limit }
-  spec earlier = gap(circles[..circles.size - 1], back, front, limit, x, y)
+  if circles.size == 0 { return widest_gap }
+  spec earlier = gap(circles[..circles.size - 1], back, front, x, y)
   if circles[circles.size - 1] is some(circle)
       and min(circle.layer, circle.other) == back
       and max(circle.layer, circle.other) == front {
@@ -40,7 +40,7 @@ spec fn Brushwork.swell_at(self, layer: Layer, own: Layer, x: Int, y: Int) -> Sw
   if own == background { return swell_of(@brush.outer, @weight_of(layer)) }
   tapered_swell(
     swell_of(@brush.inner, @weight_of(layer)),
-    gap(@layout.circles, own, layer, @brush.taper, x, y),
+    gap(@layout.circles, own, layer, x, y),
     @brush.taper,
   )
 }
@@ -99,7 +99,7 @@ spec fn Brushwork.inked(self, paint: Pixel, map: LayerMap, line: Line, x: Int, y
 
 // No pixel draws on it more strongly than its line, nor as strongly from a nearer part. And that
 // line is one that a nearer part's pixel draws.
-proof fn strongest_line_wins(work: Brushwork, map: LayerMap, x: Int, y: Int) {
+internal proof fn strongest_line_wins(work: Brushwork, map: LayerMap, x: Int, y: Int) {
   require is_sized(map)
 
   spec line = work.line_at(map, x, y)
@@ -127,7 +127,7 @@ proof fn strongest_line_wins(work: Brushwork, map: LayerMap, x: Int, y: Int) {
 
 // No brush, taper, lean or weight breaks a line. Next to a nearer part, a pixel has one at full
 // strength, unless it's in a joint of those two. Nothing can open the outline.
-proof fn brush_never_breaks_a_line(
+internal proof fn brush_never_breaks_a_line(
   work: Brushwork,
   map: LayerMap,
   x: Int,
@@ -152,7 +152,13 @@ proof fn brush_never_breaks_a_line(
 }
 
 // Inside a joint's circle, a line on either of its parts can only be some third part's.
-proof fn brush_spares_joints(work: Brushwork, map: LayerMap, circle: Circle, x: Int, y: Int) {
+internal proof fn brush_spares_joints(
+  work: Brushwork,
+  map: LayerMap,
+  circle: Circle,
+  x: Int,
+  y: Int,
+) {
   require work.layout.circles.has(circle), is_in_circle(circle.center, circle.radius, x, y)
   require map.at(x, y) != background, map.at(x, y) == circle.layer or map.at(x, y) == circle.other
 

@@ -48,6 +48,32 @@ internal proof fn layout_suits_rig(
   claim placed.suits(rig, margin)
 }
 
+// A part that has faces is one that's drawn.
+internal proof fn faces_are_no_heavier(
+  placed: Layout,
+  rig: Rig,
+  pose: Pose,
+  layers: [Layer],
+  area: Area,
+) {
+  require placed.is_of(rig, pose, layers, area)
+  claim every position, mesh in placed.meshes {
+    mesh.size == 0 or rig.pieces[placed.order[position]].weight <= heaviest_drawn(rig, pose)
+  } by {
+    if mesh.size > 0 { prove draws(rig, pose, position, mesh[0].triangle) }
+  }
+}
+
+internal proof fn heaviest_stays(rig: Rig, pose: Pose, moved: Pose, right: Int, down: Int) {
+  require rig.fits(pose),
+    rig.has_parts(pose.order),
+    moved.is_moved(pose, right, down),
+    rig.fits(moved)
+  claim heaviest_drawn(rig, moved) == heaviest_drawn(rig, pose)
+
+  corners_move(rig, pose, moved, right, down)
+}
+
 internal proof fn area_moves(
   rig: Rig,
   pose: Pose,

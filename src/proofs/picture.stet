@@ -87,6 +87,10 @@ internal proof fn picture_is_sound(canvas: Canvas, rig: Rig, layout: Layout, sty
     owner_has_paint(rig, layout, style.sampling, layout.circles.size, 0, x, y)
     over_is_exact(dot.color, premultiplied(style.ink))
     over_is_exact(premultiplied(style.ink), dot.color)
+    if style.brush is some(brush) {
+      spec (work, map) = (Brushwork { brush, ink: style.ink, rig, layout }, canvas.layer_map())
+      brushed_pixel_is_sound(work, dot.color, map, work.line_at(map, x, y), x, y)
+    }
   }
 }
 
