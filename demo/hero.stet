@@ -1,6 +1,6 @@
 // A masked hero. The package only takes posed vertices, so the skeleton that moves them is here.
 
-import cutout { Bitmap, Joint, Mesh, Part, Pin, Point, Pose, Rig }
+import cutout { Bitmap, Color, Joint, Mesh, Part, Pin, Point, Pose, Rig }
 import ./paintings
 
 // The parts, from back to front.
@@ -65,11 +65,19 @@ fn painting(limb: Limb) -> Bitmap {
   }
 }
 
+const umber = Color { red: 70, green: 34, blue: 12 }
+
+// A brush inks the mask heavily, and the staff finely in a color of its own.
 pub fn rig() -> Rig {
   parts = Limb.all.map(limb => {
     bitmap = painting(limb)
     cells = if limb is :robe { 6 } else { 1 }  // Only the robe bends.
-    Part { mesh: Mesh.grid(bitmap, cells, cells), bitmap }
+    part = Part { mesh: Mesh.grid(bitmap, cells, cells), bitmap }
+    match limb {
+      :mask => Part { ..part, weight: 140 }
+      :staff => Part { ..part, weight: 40, ink: umber }
+      else => part
+    }
   })
 
   joints = Limb.all.filter(limb => bone(limb).joint > 0.0).filter_map(limb => {

@@ -1,6 +1,6 @@
-// Draws a hero in three poses, and saves them side by side as hero.png.
+// Draws a hero in three poses, inked with a brush, and saves them side by side as hero.png.
 
-import cutout { Bitmap, Color, Coordinate, Sprite, Style }
+import cutout { Bitmap, Brush, Color, Coordinate, Sprite, Style }
 import io
 import ./hero
 import ./png_file
@@ -10,7 +10,10 @@ const gap = 16
 
 fn main() {
   rig = hero.rig()
-  style = Style { ink: Color { red: 30, green: 16, blue: 14 }, line_width: 3 }
+
+  // The paintings are lit from the right, so the lines swell to the left and below.
+  brush = Brush(outer: 3.5, inner: 2.5, taper: 24.0, lean: (-45, 35))
+  style = Style { ink: Color { red: 30, green: 16, blue: 14 }, brush }
   sprites = hero.stances.map(stance => cutout.draw(rig, hero.pose(rig, stance, 1.5), style))
   for sprite in sprites {
     Console.print(
