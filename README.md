@@ -31,21 +31,43 @@ fn main() {
   Console.print("{image.width} by {image.height}, foot at {sprite.foot.x()}, {sprite.foot.y()}")
 }
 ```
-That prints `41 by 44, foot at 12, 42`. demo/ is a whole masked hero, with a skeleton and a robe that sways. Build it with `stet build demo/main.stet -o tmp/demo`, and `tmp/demo` saves three poses as hero.png.
+That prints `41 by 44, foot at 12, 42`. demo/ is a whole masked hero, with a skeleton and a robe that sways, inked with a brush. Build it with `stet build demo/main.stet -o tmp/demo`, and `tmp/demo` saves three poses as hero.png.
 
 | Name | What it is |
 |-|-|
-| `Part` | A `Bitmap` and a `Mesh`. Its outline goes around the paint that has at least `solid_alpha`, which is 128 unless you set it. |
+| `Part` | A `Bitmap` and a `Mesh`. Its outline goes around the paint that has at least `solid_alpha`, which is 128 unless you set it. A brush also uses its `weight` and `ink`. |
 | `Pin` | A point on a part's bitmap, which moves with its mesh. The foot and each joint's center are pins. One can be up to 1/64 of a pixel off its mesh, and then stands for the mesh's nearest point. |
 | `Joint` | Two parts, and a circle in which there's no line between them. Their paint counts together there, so feathered ends can blend. |
 | `Rig` | The parts, the foot and the joints. Make it once for each character. |
 | `Pose` | Each part's `vertices`, and their `order` from back to front. A part that isn't in the order is hidden. If you scale a pose, set `joint_scale` to match. `moved` shifts it by whole pixels. |
-| `Style` | The `ink` color, the `line_width` (0 for none), and `:smooth` or `:nearest` `sampling`. |
+| `Style` | The `ink` color, the `line_width` (0 for none), and `:smooth` or `:nearest` `sampling`. A `brush` takes the place of the line width. |
+| `Brush` | The widths, taper and lean of a line that looks drawn by hand. |
 | `Sprite` | The `image`, the `foot` within it, and its `left` and `top` in the pose's coordinates. `part_at(x, y)` says which part is at a pixel. |
 
-x runs right and y runs down, and positions are rounded to 1/256 of a pixel. A bitmap or a pose can be 16,384 pixels on a side, and a rig can have 65,535 parts. Bad input fails with a `BadBitmap`, `BadRig`, `BadPose` or `OutOfRange` that says why.
+x runs right and y runs down, and positions are rounded to 1/256 of a pixel. A bitmap or a pose can be 16,384 pixels on a side, and a rig can have 65,535 parts. Bad input fails with a `BadBitmap`, `BadRig`, `BadBrush`, `BadPose` or `OutOfRange` that says why.
 
 On one core of a Xeon with AVX-512, bench/main.stet draws the demo's hero in about 0.3 ms at 270 pixels tall, and in 4 ms at four times that height. Drawing takes up to 12 bytes for each pixel of the pose's bounding box and 56 for each triangle. A triangle with no area in the pose counts toward neither that nor the size limit, so you can shrink a prop to a point anywhere. Wider lines take longer, and each joint takes another look at its two parts' triangles and at the pixels that they share in its circle.
+
+## Inking with a brush
+A brush draws lines with soft edges, whose weight varies. In the example above, import `Brush` too, and write:
+
+```stet
+  brush = Brush(outer: 3.5, inner: 2.0, taper: 12.0, lean: (-45, 35))
+  sprite = cutout.draw(rig, pose, Style { brush })
+```
+
+| Setting | Range | What it does |
+|-|-|-|
+| `outer` | 1 to 32 pixels | The width of lines on the background. |
+| `inner` | 1 to 32 pixels | The width of lines on a farther part. |
+| `taper` | 0 to 1,024 pixels, and 0 by default | A line between two joined parts thins to one pixel over this distance, as it nears their joint's circle. |
+| `lean` | Whole percents right and down, whose squares add up to at most 10,000. (0, 0) by default | Swells lines on the shadow's side, and thins them on the other. It's on the screen, however a part is turned. |
+| A part's `weight` | 0 to 400 percent, and 100 by default | Scales all but the first pixel of that part's lines. |
+| A part's `ink` | A color, and the style's by default | The color of that part's lines. |
+
+So `Part { bitmap, mesh, weight: 50, ink: crimson }` inks an eye finely in red. `joint_scale` doesn't change a brush, so make a larger one for a larger pose. Where lines meet, a pixel takes only the strongest, and on a tie the nearest part's. NOTES.md has the exact rule.
+
+With widths of 3, the demo's hero takes 2 to 2.5 times as long as with a line width of 3, and about 3 times when it's 70 pixels tall. A brush's time goes by the length of the parts' edges times the square of its width, so the heaviest is slow on speckled paint or a great many parts. At widths of 32 and a weight of 400, the largest sprite takes about 12 seconds, 1,000 by 1,000 pixels of noise take 20, and 65,535 small parts take 80.
 
 ## Limits
 - **A translucent part that counts as solid hides the lines behind it,** though the paint there shows through. To keep those lines, set the veil's `solid_alpha` above its opacity, and paint any line that it needs onto it.
@@ -59,13 +81,14 @@ These hold for every rig, pose and style. The claims on `draw` in src/render.ste
 - **No cracks or doubly blended pixels.** A triangle covers exactly the pixels whose centers are inside it, and blends each of them once (src/spans.stet, src/canvas.stet). Two triangles on opposite sides of a common edge share out the pixels along it. So how often a mesh covers a pixel depends only on its border and its folds, however the inside is cut (src/seams.stet). That needs triangles to share whole edges, which nothing checks.
 - **The paint.** Each pixel has the paint of the triangles that cover it, from back to front (src/picture.stet). It's sampled where the mesh carries the pixel's center, to 1/256 of a texel. With `:nearest`, a center between two texels shows the one on its right, or else the one below. Blending and smoothing round each channel to the nearest.
 - **The part numbers.** Each pixel belongs to the nearest part that's solid there, or else to the background. In a joint's circle, the farther part also counts as solid where the two opacities add up to both parts' `solid_alpha`, taking the most opaque layer of a fold (src/joint_paint.stet). So such a pixel is never background.
-- **The lines.** A pixel has a line exactly when a pixel of a nearer part is within the line's width, unless it's in the circle of a joint between those two parts. So in that circle, neither part puts a line on the other. If the width isn't 0, there's a line wherever else two parts' pixels meet, and the outline is unbroken (src/lines.stet). The circle's center follows its pin, but turning `radius` and `joint_scale` into subpixels is only tested.
+- **The lines, without a brush.** A pixel has a line exactly when a pixel of a nearer part is within the line's width, unless it's in the circle of a joint between those two parts. So in that circle, neither part puts a line on the other. If the width isn't 0, there's a line wherever else two parts' pixels meet, and the outline is unbroken (src/lines.stet). The circle's center follows its pin, but turning `radius` and `joint_scale` into subpixels is only tested.
 
   Paint that isn't solid counts as background, so a spot where joined parts are too faint even together is outlined. The first two limits above follow from this rule too.
+- **A brush's lines.** Each pixel takes one line at most: the strongest that any pixel draws on it by the rule, and on a tie the nearest part's. That part's ink goes over the paint, once the figure's outermost solid pixels have their own parts' ink under them (src/strokes.stet). No brush, taper, lean or weight breaks a line: next to a nearer part, a pixel has one at full strength, unless it's in the circle of a joint between those two. In that circle, neither part puts a line on the other. Turning the widths and the taper into subpixels is only tested.
 - **The crop and the foot.** The sprite has all the paint and ink, and something shows on each of its sides. Its foot is where the mesh carries the pin, to the nearest 1/256 of a pixel. The last step, which undoes the premultiplication of a translucent pixel, is only tested.
 - **Pins.** A pin that's on its mesh stands for exactly that point, and any other that's accepted stands for a point of the mesh within 1/64 of a pixel (src/mesh.stet). That it's the nearest one is only tested.
 - **Moving by whole pixels.** The sprite's `left` and `top` move by as much, and its image, foot and part numbers stay the same. A pose that's refused is still refused, for the same reason (src/moving.stet). `Pose.moved` makes such a move whenever it succeeds. Adding whole pixels to your own floats is only tested, and can very rarely round a vertex the other way, so use `moved` where it has to be exact.
-- **Refusing a pose.** `draw` refuses one that doesn't fit its rig or is too large, and draws every other, unless the foot is about 2^32 pixels away. Its size is that of the smallest box around the triangles that have area, with room for the line.
+- **Refusing a pose.** `draw` refuses one that doesn't fit its rig or is too large, and draws every other, unless the foot is about 2^32 pixels away. Its size is that of the smallest box around the triangles that have area, with room for the line. A brush's room is one pixel plus twice the largest outer swell of a part that has such a triangle, rounded up.
 - **No crashes.** No index, sum or texture lookup in the package can fail, and `draw` always ends. This leaves out running out of memory, your own closure for `Bitmap.painted`, and the checks in the next section.
 
 Your project's first `stet prove` repeats some of these proofs, which takes 10 to 20 seconds.
@@ -74,9 +97,10 @@ Your project's first `stet prove` repeats some of these proofs, which takes 10 t
 Unless your own code proves them, these are checked where you pass the value, and breaking one is a panic: `line_width` is from 0 to 16,384, `solid_alpha` isn't 0, a `Point` that you build from its fields is in range, and a `Mesh.grid` has from 1 to 2^40 columns and rows.
 
 ## What's only tested
-- Which rigs and bitmaps are accepted, and the reasons that are given for a bad one, a bad order or a bad `joint_scale`. A rig that's accepted is proved to have the bitmaps, meshes and joints that it was given.
+- Which rigs, bitmaps and brushes are accepted, and the reasons that are given for a bad one, a bad order or a bad `joint_scale`. A rig that's accepted is proved to have the bitmaps, meshes, weights, inks and joints that it was given.
+- That part numbers are the same whatever the brush. They're proved to follow the rule above, but on a canvas whose corner depends on the brush's room.
 - That every pin within 1/64 of a pixel of its mesh is accepted, and which triangle it goes to on a tie.
-- Rounding a float to a `Point` or to a joint's radius, the cells that `Mesh.grid` makes, where `rest_pose` puts the vertices, and the order of a `Bitmap`'s bytes.
+- Rounding a float to a `Point` or to a joint's radius or a brush's lengths, the cells that `Mesh.grid` makes, where `rest_pose` puts the vertices, and the order of a `Bitmap`'s bytes.
 - Undoing the premultiplication, at every level of every alpha.
 
-The proofs take their definitions of the rules on trust, so tests check those a second way. Every pixel's color, ink and part number, and the foot, match a slow renderer that uses exact fractions (tests/model.tests). Its random figures include heroes of 9 to 16 limbs on hand-cut meshes, with several at a joint, paintings up to 100 pixels long and lines up to 34 wide, and others with faint paint, far collapsed triangles or pins just off their meshes. Pixel art that's flipped, turned and enlarged is also compared with a plain copy of its texels, and a painting that's shared out among joined parts with the uncut one. test/largest.stet runs the largest sprite, painting, rig and joint through an optimized build.
+The proofs take their definitions of the rules on trust, so tests check those a second way. Every pixel's color, ink and part number, and the foot, match a slow renderer that uses exact fractions (tests/model.tests). Its random figures include heroes of 9 to 16 limbs on hand-cut meshes, with several at a joint, paintings up to 100 pixels long and lines up to 34 wide, and others with faint paint, far collapsed triangles or pins just off their meshes. They're also inked with brushes up to 32 wide, of any taper, lean and weight. Pixel art that's flipped, turned and enlarged is also compared with a plain copy of its texels, and a painting that's shared out among joined parts with the uncut one. test/largest.stet runs the largest sprite, painting, rig and joint through an optimized build, and test/largest_brush.stet runs the heaviest brush.
