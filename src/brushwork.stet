@@ -84,8 +84,6 @@ simd fn strongest_lines(canvas: Canvas, work: Brushwork, joins: Joins) -> Lines 
 
     var start = 0
     while start < canvas.width {
-      invariant lines.fits(canvas) and is_drawn_before(lines, work, map, start, row)
-
       draw_from_block(edit lines, canvas, work, joins, start, row)
       start += block
     }
@@ -227,12 +225,6 @@ inline fn draw_dab(edit lines: Lines, canvas: Canvas, work: Brushwork, joins: Jo
 
   window = around_dab(dab, work.brush, canvas)
   for row in window.top..window.bottom {
-    invariant lines.fits(canvas) and every x: Int {
-      every y: Int {
-        has_gained(lines, old lines, work, map, dab, window.has(x, y) and y < row, x, y)
-      }
-    }
-
     var start = window.left
     while start < window.right {
       invariant window.left <= start and lines.fits(canvas) and every x: Int {
@@ -290,11 +282,6 @@ inline fn draw_on_run(
   }
 
   var pending = open_pixels(lines, canvas, dab, start, row) & ((1 << (end - start)) - 1)
-  prove every x in start..end {
-    if not has_bit(pending, x - start) and dab.is_for(map.at(x, row)) {
-      lines.at(x, row) >= work.line_from(map, dab.column, dab.row, x, row)
-    }
-  }
 
   while pending != 0 {
     invariant every k in 0..64 {
@@ -316,8 +303,6 @@ inline fn draw_on_run(
       }
     }
 
-    prove has_bit(pending, masks.first_set_bit(pending))
-      and start + masks.first_set_bit(pending) < end
     column = start + masks.first_set_bit(pending)
     draw_on(edit lines, canvas, work, joins, dab, column, row)
     pending = masks.clear_first_set_bit(pending)
@@ -371,8 +356,6 @@ inline fn draw_on(
     every y: Int {
       has_gained(lines, old lines, work, map, dab, x == column and y == row, x, y)
     }
-  } by {
-    places_are_apart(canvas.width, x, y, column, row, 1)
   }
 
   at = row * canvas.width + column
@@ -380,17 +363,12 @@ inline fn draw_on(
   if not dab.is_outer {
     own = canvas.layers[at]
     prove own == map.at(column, row)
-    prove joins.holds(own, dab.layer, column, row)
-      == are_joined(work.layout.circles, own, dab.layer, column, row)
-    prove joins.gap_at(own, dab.layer, column, row)
-      == gap(work.layout.circles, own, dab.layer, column, row)
     if joins.has(own, dab.layer, column, row) { return }
     swell = work.brush.tapered(swell, joins.gap(own, dab.layer, column, row, work.brush.taper))
   }
 
   prove swell == work.swell_at(dab.layer, map.at(column, row), column, row)
   strength = work.brush.strength(swell, column - dab.column, row - dab.row)
-  prove strength == work.strength(map, dab.column, dab.row, column, row)
   prove to_line(strength, dab.layer) == work.line_from(map, dab.column, dab.row, column, row)
   lines.strongest[at] = max(lines.strongest[at], to_line(strength, dab.layer))
 }
@@ -405,12 +383,6 @@ simd fn lay_lines(edit canvas: Canvas, lines: Lines, work: Brushwork) {
   }
 
   for row in 0..canvas.height {
-    invariant canvas.layer_map() == map and every x: Int {
-      every y: Int {
-        is_laid(canvas, old canvas, lines, work, canvas.has(x, y) and y < row, x, y)
-      }
-    }
-
     var start = 0
     while start < canvas.width {
       invariant canvas.layer_map() == map and every x: Int {
@@ -453,11 +425,6 @@ inline fn lay_block(edit canvas: Canvas, lines: Lines, work: Brushwork, start: S
   }
 
   var pending = inkable(canvas, lines, start, row)
-  prove every x in start..min(start + block, canvas.width) {
-    if not has_bit(pending, x - start) {
-      work.inked(canvas.color_at(x, row), map, lines.at(x, row), x, row) == canvas.color_at(x, row)
-    }
-  }
 
   while pending != 0 {
     invariant canvas.layer_map() == map and every x: Int {

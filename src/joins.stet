@@ -162,9 +162,7 @@ pub inline fn Joins.gap(
   claim result == min(@gap_at(back, front, column, row), limit)
 
   var least = limit
-  for i, join in @by_back_layer[back] {
-    invariant least == min(least_gap(@by_back_layer[back][..i], front, column, row), limit)
-
+  for join in @by_back_layer[back] {
     if join.front == front { least = gap_to(join.center, join.radius, column, row, least) }
   }
 

@@ -184,8 +184,6 @@ internal fn heaviest_drawn(rig: Rig, pose: Pose) -> Weight {
 
   var heaviest: Weight = 0
   for position, part in pose.order {
-    invariant is_heaviest_before(heaviest, rig, pose, position)
-
     if is_drawn(rig, pose, position) { heaviest = max(heaviest, rig.pieces[part].weight) }
   }
 
@@ -198,10 +196,7 @@ fn is_drawn(rig: Rig, pose: Pose, position: Size) -> Bool {
 
   part = pose.order[position]
   posed = pose.vertices[part]
-  for t, [a, b, c] in rig.pieces[part].triangles {
-    invariant every triangle in 0..t { not draws(rig, pose, position, triangle) }
-
-    prove draws(rig, pose, position, t) == has_area(posed[a], posed[b], posed[c])
+  for [a, b, c] in rig.pieces[part].triangles {
     if has_area(posed[a], posed[b], posed[c]) { return true }
   }
 

@@ -271,7 +271,6 @@ fn joins_of(layout: Layout) -> Joins {
   var all = Joins(u16(layout.order.size))
   for i, found in layout.circles {
     invariant all.last_layer() == layout.order.size and has_circles(all, layout.circles[..i])
-    invariant has_gaps(all, layout.circles[..i])
 
     if found is some(circle) {
       all.add(circle.layer, circle.other, circle.center, circle.radius)

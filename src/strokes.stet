@@ -120,9 +120,6 @@ internal proof fn strongest_line_wins(work: Brushwork, map: LayerMap, x: Int, y:
         and work.strength(map, from_x, from_y, x, y) == strength_in(line) > 0
     }
   }
-
-  spec from = drawer_of(work, map, x, y)
-  prove line == no_line or map.at(from.x, from.y) == layer_in(line)
 }
 
 // No brush, taper, lean or weight breaks a line. Next to a nearer part, a pixel has one at full

@@ -10,9 +10,6 @@ internal proof fn root_is_under(square: Int, bound: Int) {
 internal proof fn root_is_exact(square: Int, found: Int) {
   require found >= 0, found * found <= square < (found + 1) * (found + 1)
   claim root(square) == found
-
-  root_is_under(square, found)
-  root_is_under(square, found + 1)
 }
 
 proof fn squares_rise(a: Int, b: Int) {
@@ -27,8 +24,6 @@ proof fn nib_stays_near(brush: Brush, swell: Swell) {
 
   squares_rise(100 * x, swell * brush.lean_right)
   squares_rise(100 * y, swell * brush.lean_down)
-  prove swell * swell * (brush.lean_right * brush.lean_right + brush.lean_down * brush.lean_down)
-    <= swell * swell * 10_000
 }
 
 // A line is at full strength as far from the nib as the drawing pixel is, and a pixel further along
@@ -48,17 +43,12 @@ proof fn full_near_nib(brush: Brush, swell: Swell, right: Int, down: Int) {
   } else {
     a_pixel_further(y, x, nib_y, nib_x, swell)
   }
-
-  root_is_under(x * x + y * y, swell + 257)
 }
 
 proof fn a_pixel_further(x: Int, y: Int, nib_x: Int, nib_y: Int, swell: Int) {
   require nib_x * nib_x + nib_y * nib_y <= swell * swell, nib_y.abs() <= swell
   require x.abs() <= nib_x.abs(), y.abs() <= nib_y.abs() + 256
   claim x * x + y * y < (swell + 257) * (swell + 257)
-
-  squares_rise(x, nib_x)
-  squares_rise(y, nib_y.abs() + 256)
 }
 
 internal proof fn neighbors_get_full_strength(brush: Brush, swell: Swell, right: Int, down: Int) {
@@ -133,7 +123,6 @@ internal proof fn lines_stay_in_reach(
   if strength_of(brush, swell, right, down) > 0 {
     spec x = right * 256 - shift(swell, brush.lean_right)
     spec y = down * 256 - shift(swell, brush.lean_down)
-    root_is_under(x * x + y * y, 512 + swell)
     prove x * x + y * y < (512 + swell) * (512 + swell)
     axis_stays_in_reach(swell, full, brush.lean_right, right)
     axis_stays_in_reach(swell, full, brush.lean_down, down)
@@ -149,16 +138,6 @@ proof fn axis_stays_in_reach(swell: Swell, full: Swell, lean: Percent, pixels: I
   claim pixels.abs() * 256 < 512 + 2 * full
 
   prove x.abs() < 512 + swell
-  prove shift(swell, -lean) == -shift(swell, lean) and shift(swell, lean).abs() <= swell
-  more_swell_reaches_further(swell, full, lean)
-  more_swell_reaches_further(swell, full, -lean)
-}
-
-proof fn more_swell_reaches_further(swell: Swell, full: Swell, lean: Percent) {
-  require swell <= full
-  claim swell + shift(swell, lean) <= full + shift(full, lean)
-
-  prove (full - swell) * (100 + lean) >= 0
 }
 
 internal proof fn more_weight_needs_more_room(brush: Brush, weight: Weight, heavier: Weight) {

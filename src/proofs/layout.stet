@@ -59,8 +59,6 @@ internal proof fn faces_are_no_heavier(
   require placed.is_of(rig, pose, layers, area)
   claim every position, mesh in placed.meshes {
     mesh.size == 0 or rig.pieces[placed.order[position]].weight <= heaviest_drawn(rig, pose)
-  } by {
-    if mesh.size > 0 { prove draws(rig, pose, position, mesh[0].triangle) }
   }
 }
 

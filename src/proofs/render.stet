@@ -15,6 +15,8 @@ proof fn layout_has_room(
   claim picture.has_room_for(placed, rig, style) and placed.suits(rig, 0)
 
   layout_suits_rig(placed, rig, pose, layers, area, room_for_lines(rig, pose, style))
+
+  // The room is for the heaviest part that has faces, and a lighter one needs no more.
   if style.brush is some(brush) {
     faces_are_no_heavier(placed, rig, pose, layers, area)
     prove every position, mesh in placed.meshes {

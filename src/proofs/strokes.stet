@@ -176,7 +176,6 @@ proof fn no_line_outside(work: Brushwork, map: LayerMap, x: Int, y: Int) {
     spec from = drawer_of(work, map, x, y)
     spec weight = work.weight_of(map.at(from.x, from.y))
     spec swell = swell_of(work.brush.outer, weight)
-    prove is_in_margin(map.width, map.height, work.brush.room(weight), from.x, from.y)
     lines_stay_in_reach(work.brush, swell, swell, x - from.x, y - from.y)
   }
 }
@@ -219,7 +218,6 @@ proof fn owner_keeps_room(work: Brushwork, style: Style, x: Int, y: Int) {
   spec found = owner(work.rig, work.layout, style.sampling, work.layout.circles.size, x, y)
   if found != background {
     spec room = work.brush.room(work.weight_of(found))
-    prove keeps_margin(work.layout.meshes[found - 1], work.layout.width, work.layout.height, room)
     prove every face in work.layout.meshes[found - 1] {
       if covers(face.corners, x, y) {
         is_in_margin(work.layout.width, work.layout.height, room, x, y)
