@@ -5,15 +5,16 @@ None.
 
 ## Rules that must always hold
 1. A mesh never shows: along an edge that two triangles share, no pixel is missed and none is blended twice.
-2. Each pixel shows the paint that the mesh carries to its center, with nearer parts over farther ones. With `:nearest`, flipping a part or giving it a quarter turn never loses or doubles a texel.
-3. One unbroken outline goes around the whole figure, joints included.
+2. Each pixel that isn't sunken shows the paint that the mesh carries to its center, with nearer parts over farther ones. With `:nearest`, flipping a part or giving it a quarter turn never loses or doubles a texel.
+3. One unbroken outline goes around the whole figure, joints and waterline included.
 4. Inside a joint's circle, neither of its parts puts a line on the other, and a pixel where their paint together is solid is never outlined as background. Every other overlap has a line, with three exceptions: paint that isn't solid gets none of its own, a translucent part that counts as solid hides the lines behind it, and a part gets none where it folds over itself. Ink can still fall in a circle, from a third part that isn't joined there, or as the outline where even the paint together is too faint.
-5. Moving a pose by whole pixels moves the sprite by as much, and changes nothing else.
+5. Moving a pose by whole pixels, with any waterline, moves the sprite by as much, and changes nothing else.
 6. The crop loses no paint or ink and leaves no empty border, and the foot stays on its spot of the painting.
-7. A rig, a brush or a pose that can't be drawn is refused with the reason, and never crashes the caller.
+7. A rig, a brush, a waterline or a pose that can't be drawn is refused with the reason, and never crashes the caller.
 8. Triangles with no area in a pose never make it too large, and add nothing to the memory that drawing takes.
 9. No brush, taper, lean or weight breaks a line: a pixel directly beside, above or below a nearer part's gets a line at full strength, unless it's in a joint's circle of those two.
 10. No pixel gets two lines.
+11. A pixel is sunken if its center is on the pose's waterline or below it. It gets no paint and belongs to no part, even in a joint's circle. Above the waterline, the paint and the part numbers are just what they'd be without it, in every style.
 
 ## Other rules
 - A joint area is a circle, whose center is a pin: a point on one part's painting that moves with its mesh. The foot is a pin too.
@@ -34,6 +35,8 @@ None.
   4. The strength is 512 plus the swell, less the distance from the nib to the drawn-on pixel's center, kept between 0 and 256.
 - A pixel takes its strongest line, and on a tie the nearest part's, even if that part's ink is clear. The ink's opacity is multiplied by the strength over 256, and rounded to the nearest, halves up.
 - Part numbers and the foot's spot don't depend on the brush.
+- A sunken pixel is background, and ink isn't paint. So the outline closes along the waterline, on the sunken pixels just below it, and the last row above it has ink under it as any edge does. What's sunken draws no line.
+- A waterline is rounded and checked as a position is, when it's made. `Pose.moved` moves it with the vertices, and fails if that takes it out of range.
 - A pixel whose center is exactly on a mesh edge belongs to the triangle on its right, or below it if the edge is level. With `:nearest`, a center that's exactly between two texels goes the same way on the screen, however the part is turned.
 - A position rounds up from 0.4996 of a subpixel, so that a float's error at a tie can't break rule 5.
 - Rule 1 needs triangles to share whole edges. A vertex partway along another triangle's edge isn't refused, and can open a crack.
@@ -41,6 +44,6 @@ None.
 - A mesh's vertices have to be on its bitmap, and so do pins.
 - Once it's rounded, a pin has to be at most 1/64 of a pixel from a triangle of its mesh that has area on the bitmap. It stands for the mesh's exact nearest point, in the first such triangle on a tie.
 - Blending is done in 8 bits, premultiplied and without gamma. So a faint pixel's color may be rounded, and a clear one's is 0.
-- The foot follows its part even when that's hidden, and may be outside the sprite. A pose that shows nothing is a 0 by 0 sprite at the foot.
-- The size limit applies to the box around the triangles that are drawn, even clear ones, with room on each side, and not to the cropped sprite. That room is the line's width. For a brush, it's one pixel plus twice the largest outer swell of a part that has a triangle drawn, with the sum rounded up to whole pixels.
-- Pins follow a collapsed triangle, and a joint's circle reaches the figure from any distance.
+- The foot follows its part even when that's hidden or sunken, and may be outside the sprite. A pose that shows nothing is a 0 by 0 sprite at the foot.
+- The size limit applies to the box around the triangles that are drawn, even clear or sunken ones, with room on each side, and not to the cropped sprite. That room is the line's width. For a brush, it's one pixel plus twice the largest outer swell of a part that has such a triangle, with the sum rounded up to whole pixels.
+- Pins follow a collapsed triangle, and a joint's circle reaches the figure from any distance, or from under water.
