@@ -35,6 +35,7 @@ pub type BadRig = rig.BadRig
 
 // Drawing it
 pub type Pose = rig.Pose
+pub type Waterline = point.Waterline
 pub type Style = picture.Style
 pub type Brush = brush.Brush
 pub type BadBrush = brush.BadBrush

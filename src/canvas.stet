@@ -84,6 +84,13 @@ pub fn Canvas.layer_row(self, row: Int) -> [Layer] {
   @layers[row * @width..][..@width]
 }
 
+// Makes a row and all those below it clear background. The row may be off the canvas.
+pub fn Canvas.clear_from(edit self, row: Int) {
+  start = row.clamp(0, @height) * @width
+  @colors[start..].fill(clear)
+  @layers[start..].fill(background)
+}
+
 // It's never 0, since clear paint mustn't claim a pixel.
 pub type SolidAlpha = u8 where it > 0
 

@@ -6,19 +6,20 @@ part proofs/layout
 import ./brush { Weight }
 import ./canvas { Layer, background }
 import ./joins { Center, Radius, max_radius }
-import ./point { Point, Side, max_side, subpixels }
+import ./point { Point, Side, first_pixel_from, max_side, subpixels }
 import ./rig { MountedJoint, Piece, Pose, Rig, mount_moves }
 import ./spans { Vertex }
 import ./sprite { Area }
 
 // `meshes` has the faces of each part in `order`. `circles` has each of the rig's joints, or none
-// where one of its parts is hidden.
+// where one of its parts is hidden. `first_sunken_row` may be above or below the canvas.
 internal data Layout {
   width: Side,
   height: Side,
   order: List<Int>,
   meshes: List<List<Face>>,
   circles: List<Circle?>,
+  first_sunken_row: Int?,
 }
 
 // A triangle that has area in the pose: its index in its part's mesh, and its place on the canvas.
@@ -318,6 +319,7 @@ internal fn Layout.new(rig: Rig, pose: Pose, layers: [Layer], area: Area) -> Lay
     order: pose.order,
     meshes: List.filled_by(pose.order.size, position => posed_mesh(rig, pose, position, area)),
     circles: List.filled_by(rig.joints.size, i => posed_circle(rig, pose, i, layers, area)),
+    first_sunken_row: pose.waterline.map(line => first_pixel_from(line.subpixel_y) - area.top),
   }
 }
 

@@ -165,6 +165,10 @@ internal fn picture(rig: Rig, layout: Layout, style: Style) -> Canvas {
 
   var canvas = paint_parts(rig, layout, style.sampling)
   close_joints(edit canvas, rig, layout, style.sampling)
+
+  // This comes before the ink, so that the outline closes along the waterline.
+  if layout.first_sunken_row is some(row) { canvas.clear_from(row) }
+
   if style.brush is some(brush) {
     work = Brushwork { brush, ink: style.ink, rig, layout }
     proof brush_has_room(canvas, work, style)

@@ -63,6 +63,18 @@ pub spec fn Point.is_moved(self, from: Point, right: Int, down: Int) -> Bool {
     and @subpixel_y == from.subpixel_y + down * subpixels
 }
 
+// A y position. Each pixel whose center is on it or below it is sunken.
+pub data Waterline { subpixel_y: Coordinate }
+
+// Takes a position in pixels, and rounds it as a Point's is.
+pub fn Waterline.new(y: F64) -> Waterline fails OutOfRange {
+  Waterline { subpixel_y: to_coordinate(y) }
+}
+
+internal fn Waterline.moved(self, down: Int) -> Waterline fails OutOfRange {
+  Waterline { subpixel_y: shifted(@subpixel_y, down) }
+}
+
 spec fn is_in_range(coordinate: Int) -> Bool { -max_coordinate <= coordinate <= max_coordinate }
 
 fn shifted(coordinate: Coordinate, pixels: Int) -> Coordinate {

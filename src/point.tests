@@ -28,3 +28,8 @@ test "adding whole pixels to a float moves its point by as much" (
   expect Point(near + F64(pixels), near - F64(pixels))
     == Point(near, near).moved(pixels, -Int(pixels))
 }
+
+test "a waterline is rounded as a position is" (steps: i16) {
+  y = F64(steps) / each(3.0, 512.0, 1000.0)
+  expect Waterline(y).subpixel_y == Point(0.0, y).subpixel_y
+}

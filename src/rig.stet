@@ -4,7 +4,7 @@ import ./bitmap { Bitmap, Color }
 import ./brush { Weight, max_weight }
 import ./canvas { SolidAlpha }
 import ./mesh { Anchor, Mesh, anchor_moves, is_triangle }
-import ./point { OutOfRange, Point, subpixels }
+import ./point { OutOfRange, Point, Waterline, subpixels }
 import ./spans { Vertex }
 import ./texture { Texture }
 
@@ -34,8 +34,13 @@ pub data Joint { center: Pin, other: Int, radius: F64 }
 
 // `vertices` has a list for each part, which says where each vertex of its mesh goes. `order` lists
 // the parts to draw, from back to front. `joint_scale` multiplies each joint's radius, for a pose
-// that's larger or smaller than the paintings.
-pub data Pose { vertices: List<List<Point>>, order: List<Int>, joint_scale: F64 = 1.0 }
+// that's larger or smaller than the paintings. No paint shows on or below a `waterline`.
+pub data Pose {
+  vertices: List<List<Point>>,
+  order: List<Int>,
+  joint_scale: F64 = 1.0,
+  waterline: Waterline? = none,
+}
 
 pub type Rig {
   internal readonly pieces: List<Piece>,
@@ -254,11 +259,15 @@ pub spec fn Pose.is_moved(self, from: Pose, right: Int, down: Int) -> Bool {
     }
 }
 
-// Returns the pose moved by whole pixels.
+// Returns the pose moved by whole pixels, with its waterline.
 pub fn Pose.moved(self, right: Int, down: Int) -> Pose fails OutOfRange {
   claim if succeeds { result.is_moved(self, right, down) }
 
-  Pose { ..self, vertices: @vertices.map(points => points.map(point => point.moved(right, down))) }
+  Pose {
+    ..self,
+    vertices: @vertices.map(points => points.map(point => point.moved(right, down))),
+    waterline: @waterline.map(line => line.moved(down)),
+  }
 }
 
 internal proof fn mount_moves(pin: Mount, pose: Pose, moved: Pose, right: Int, down: Int) {

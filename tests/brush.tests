@@ -1,7 +1,7 @@
 // Lines that are inked with a brush. Pixels are given in the pose's coordinates.
 
 import cutout { Brush, Color, Joint, Part, Point, Pose, Rig, Sprite, Style, draw }
-import ./shapes { block, clear, pin, placed }
+import ./shapes { block, box, clear, pin, placed }
 
 const white = gray(255)
 const black = gray(0)
@@ -15,11 +15,6 @@ fn rig_of(parts: [Part]) -> Rig { Rig(parts, pin(0, 0.0, 0.0)) }
 fn brushed(parts: [Part], places: [(Int, Int)], brush: Brush) -> Sprite {
   rig = rig_of(parts)
   draw(rig, placed(rig, places), Style { brush })
-}
-
-// The width, the height, and where the corner is.
-fn box(sprite: Sprite) -> (Int, Int, Int, Int) {
-  (sprite.image.width, sprite.image.height, sprite.left, sprite.top)
 }
 
 fn colors(sprite: Sprite, places: [(Int, Int)]) -> List<Color> {

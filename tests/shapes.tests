@@ -28,6 +28,11 @@ pub fn placed(rig: Rig, places: [(Int, Int)]) -> Pose {
   pose
 }
 
+// The width, the height, and where the corner is.
+pub fn box(sprite: Sprite) -> (Int, Int, Int, Int) {
+  (sprite.image.width, sprite.image.height, sprite.left, sprite.top)
+}
+
 // Shows each pixel as a letter for its color, or # for black.
 pub fn letters(sprite: Sprite) -> List<Text> {
   List.filled_by(sprite.image.height, y => {
