@@ -1,7 +1,7 @@
 # Notes
 
 ## Open questions about the spec
-None.
+- Should `==` on sprites ignore the parts that don't show? The waterline's ticket calls a sprite with a sunken part "the same" as with that part hidden, and its image, place, foot and part numbers are. But `==` also compares the poses' orders, unless the sprites are empty, so it tells those two apart, as it does for a part that's clear. It's left so, since a Sprite with its own test for `==` couldn't be a key of a Map or a Set.
 
 ## Rules that must always hold
 1. A mesh never shows: along an edge that two triangles share, no pixel is missed and none is blended twice.
