@@ -23,7 +23,7 @@ pub fn dots(scene: Scene) -> Map<Place, Dot> {
       if not has_area(corners) { continue }
       source = triangle.map(i => part.mesh.vertices[i])
       for place in places_around(corners) {
-        if not covers(corners, center(place)) { continue }
+        if is_sunken(scene, place) or not covers(corners, center(place)) { continue }
         paint = match scene.style.sampling {
           :smooth => smooth(part.bitmap, source, weights(corners, center(place)))
           :nearest => nearest(part.bitmap, source, corners, place)
@@ -51,6 +51,10 @@ pub fn dots(scene: Scene) -> Map<Place, Dot> {
   }
 
   shown
+}
+
+fn is_sunken(scene: Scene, place: Place) -> Bool {
+  scene.pose.waterline is some(line) and center(place).subpixel_y >= line.subpixel_y
 }
 
 // Gives the farther part the pixels where the joint's paint is solid, unless a nearer one has them.

@@ -74,6 +74,27 @@ test "they agree on the widest brushes" (seed: u32) {
   expect_as_modeled(any_scene(seed).brushed(edit rng, pick(edit rng, [8, 8, 12, 32])))
 }
 
+test "they agree on figures that wade, solid or faint, with a pen or a brush" (seed: u32) {
+  set_time_limit(120s)
+  expect_as_modeled(wading(seed))
+}
+
+fn wading(seed: u32) -> Scene {
+  var rng = random.new(seed)
+  scene = with_pen_or_brush(seed).flooded(edit rng)
+  if rng.chance(0.3) { scene.faded(edit rng) } else { scene }
+}
+
+test "most flooded heroes lose some of their solid pixels, and keep others" {
+  telling = List.filled_by(50, i => i).count(seed => {
+    var rng = random.new(seed)
+    hero = any_hero(u32(seed), 20, [0])
+    0 < owners(hero.flooded(edit rng).draw()).size < owners(hero.draw()).size
+  })
+
+  expect telling > 25
+}
+
 test "most brushed heroes show their taper" {
   set_time_limit(120s)
   telling = List.filled_by(50, i => i).count(seed => {
@@ -194,7 +215,15 @@ test "something shows on each side of the crop" (seed: u32) {
 
 test "moving a pose by whole pixels only moves the sprite" (seed: u32, right: i32, down: i32) {
   set_time_limit(120s)
-  scene = with_pen_or_brush(seed)
+  expect_only_moved(with_pen_or_brush(seed), right, down)
+}
+
+test "so does moving one with a waterline" (seed: u32, right: i32, down: i32) {
+  set_time_limit(120s)
+  expect_only_moved(wading(seed), right, down)
+}
+
+fn expect_only_moved(scene: Scene, right: Int, down: Int) {
   before = scene.draw()
   after = Scene { ..scene, pose: scene.pose.moved(right, down) }.draw()
   expect (after.left, after.top) == (before.left + right, before.top + down)
@@ -203,7 +232,9 @@ test "moving a pose by whole pixels only moves the sprite" (seed: u32, right: i3
 }
 
 test "solid paint never touches the background without ink between them" (seed: u32) {
-  var scene = scene_or_hero(seed)
+  set_time_limit(120s)
+  var rng = random.new(seed), scene = scene_or_hero(seed)
+  if each(true, false) { scene = scene.flooded(edit rng) }
   scene.style = Style {
     ..scene.style,
     ink: shapes.green,
@@ -233,6 +264,22 @@ fn owners(sprite: Sprite) -> List<((Int, Int), Int)> {
   dots(sprite).filter_map((place, dot) => (place, try dot.part))
 }
 
+// With clear ink, any style shows just the paint.
+test "no paint shows on or below a waterline, and none above it is lost" (seed: u32) {
+  set_time_limit(120s)
+  var scene = wading(seed)
+  scene.style.ink = shapes.clear
+  for edit part in scene.parts { part.ink = none }
+
+  level = scene.pose.waterline?.subpixel_y else panic("it's flooded")
+  (wet, dry) =
+    (scene.draw(), Scene { ..scene, pose: Pose { ..scene.pose, waterline: none } }.draw())
+  var above = dots(dry)
+  above.retain((place, _) => place.1 * 256 + 128 < level)
+  expect dots(wet) == above
+  expect wet.foot.moved(wet.left, wet.top) == dry.foot.moved(dry.left, dry.top)
+}
+
 test "without a brush, weights and inks change nothing" (seed: u32) {
   var rng = random.new(seed)
   scene = scene_or_hero(seed)
@@ -244,6 +291,7 @@ test "no brush breaks a line" (seed: u32) {
   set_time_limit(120s)
   var rng = random.new(seed)
   var scene = scene_or_hero(seed).brushed(edit rng, 6)
+  if each(true, false) { scene = scene.flooded(edit rng) }
   scene.style = Style { ..scene.style, ink: shapes.green, line_width: 1 }
   for edit part in scene.parts { part.ink = none }
 

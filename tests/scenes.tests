@@ -2,6 +2,7 @@
 
 import cutout {
   Bitmap, Brush, Color, Joint, Mesh, Part, Pin, Point, Pose, Rig, Sampling, Sprite, Style,
+  Waterline,
 }
 import random { Rng }
 
@@ -153,6 +154,17 @@ pub fn Scene.faded(self, edit rng: Rng) -> Scene {
   }
 
   scene
+}
+
+// Returns the scene with a waterline near one of its vertices, and often on a row's centers.
+pub fn Scene.flooded(self, edit rng: Rng) -> Scene {
+  vertex = pick(edit rng, pick(edit rng, @pose.vertices))
+  row = vertex.subpixel_y.floor_div(256) + rng.between(-3, 3)
+  fraction = pick(edit rng, [0, 127, 128, 129, rng.below(256)])
+  Scene {
+    ..self,
+    pose: Pose { ..@pose, waterline: Waterline { subpixel_y: row * 256 + fraction } },
+  }
 }
 
 // Returns the scene with a triangle added to some meshes, which the pose shrinks to a point or a
