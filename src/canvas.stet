@@ -86,6 +86,17 @@ pub fn Canvas.layer_row(self, row: Int) -> [Layer] {
 
 // Makes a row and all those below it clear background. The row may be off the canvas.
 pub fn Canvas.clear_from(edit self, row: Int) {
+  claim @width == old @width and @height == old @height
+  claim every x: Int {
+    every y: Int {
+      if y < row {
+        @matches_at(old self, x, y)
+      } else {
+        @color_at(x, y) == clear and @layer_at(x, y) == background
+      }
+    }
+  }
+
   start = row.clamp(0, @height) * @width
   @colors[start..].fill(clear)
   @layers[start..].fill(background)

@@ -6,7 +6,7 @@ part proofs/layout
 import ./brush { Weight }
 import ./canvas { Layer, background }
 import ./joins { Center, Radius, max_radius }
-import ./point { Point, Side, first_pixel_from, max_side, subpixels }
+import ./point { Point, Side, Waterline, first_pixel_from, max_side, subpixels }
 import ./rig { MountedJoint, Piece, Pose, Rig, mount_moves }
 import ./spans { Vertex }
 import ./sprite { Area }
@@ -45,6 +45,10 @@ internal spec fn Layout.joins_its_layers(self) -> Bool {
       background < circle.layer <= @order.size and background < circle.other <= @order.size
     }
   }
+}
+
+internal spec fn Layout.is_sunken(self, row: Int) -> Bool {
+  @first_sunken_row is some(first) and row >= first
 }
 
 internal spec fn are_faces_of(mesh: [Face], piece: Piece) -> Bool {
@@ -253,8 +257,14 @@ internal spec fn Layout.is_of(self, rig: Rig, pose: Pose, layers: [Layer], area:
     and @order == pose.order
     and @meshes.size == pose.order.size
     and (every position, mesh in @meshes { is_mesh_of(mesh, rig, pose, position, area) })
+    and is_first_sunken(@first_sunken_row, pose.waterline, area)
     and @circles.size == rig.joints.size
     and every i, joint in rig.joints { is_circle_of(@circles[i], joint, pose, layers, area) }
+}
+
+spec fn is_first_sunken(found: Int?, waterline: Waterline?, area: Area) -> Bool {
+  line = waterline else return found is none
+  found is some(row) and line.sinks(area.top + row) and not line.sinks(area.top + row - 1)
 }
 
 // Whether a mesh has just the triangles that are drawn of one part, in their order.

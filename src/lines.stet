@@ -65,8 +65,8 @@ internal proof fn joints_have_no_line(
   claim not has_line(map, layout, width, x, y)
 }
 
-// Where a joint's paint is solid together, the pixel is never background. It belongs to one of the
-// two parts, or to one that's nearer than the farther of them.
+// Where a joint's paint is solid together, a pixel that isn't sunken is never background. It
+// belongs to one of the two parts, or to one that's nearer than the farther of them.
 internal proof fn solid_joints_are_closed(
   canvas: Canvas,
   rig: Rig,
@@ -78,6 +78,7 @@ internal proof fn solid_joints_are_closed(
 ) {
   require is_picture(canvas, rig, layout, style), layout.joins_its_layers()
   require layout.circles.has(circle), is_solid_together(rig, layout, style.sampling, circle, x, y)
+  require not layout.is_sunken(y)
 
   claim canvas.layer_at(x, y) >= min(circle.layer, circle.other) > background
 

@@ -88,6 +88,21 @@ spec fn with_triangles(
   }
 }
 
+// A pixel before it's inked. One that's sunken has no paint, and belongs to no part.
+internal spec fn uninked(rig: Rig, layout: Layout, sampling: Sampling, x: Int, y: Int) -> Dot {
+  if layout.is_sunken(y) { return Dot { color: clear, layer: background } }
+  Dot {
+    color: painted(rig, layout, sampling, layout.order.size, x, y).color,
+    layer: owner(rig, layout, sampling, layout.circles.size, x, y),
+  }
+}
+
+spec fn is_uninked(canvas: Canvas, rig: Rig, layout: Layout, sampling: Sampling) -> Bool {
+  canvas.width == layout.width and canvas.height == layout.height and every x: Int {
+    every y: Int { dot_at(canvas, x, y) == uninked(rig, layout, sampling, x, y) }
+  }
+}
+
 spec fn dot_at(canvas: Canvas, x: Int, y: Int) -> Dot {
   Dot { color: canvas.color_at(x, y), layer: canvas.layer_at(x, y) }
 }
@@ -142,8 +157,8 @@ internal spec fn with_ink(
 internal spec fn is_picture(canvas: Canvas, rig: Rig, layout: Layout, style: Style) -> Bool {
   every x: Int {
     every y: Int {
-      spec dot = painted(rig, layout, style.sampling, layout.order.size, x, y)
-      canvas.layer_at(x, y) == owner(rig, layout, style.sampling, layout.circles.size, x, y)
+      spec dot = uninked(rig, layout, style.sampling, x, y)
+      canvas.layer_at(x, y) == dot.layer
         and canvas.color_at(x, y)
           == with_ink(dot.color, canvas.layer_map(), rig, layout, style, x, y)
     }
@@ -168,6 +183,7 @@ internal fn picture(rig: Rig, layout: Layout, style: Style) -> Canvas {
 
   // This comes before the ink, so that the outline closes along the waterline.
   if layout.first_sunken_row is some(row) { canvas.clear_from(row) }
+  prove is_uninked(canvas, rig, layout, style.sampling)
 
   if style.brush is some(brush) {
     work = Brushwork { brush, ink: style.ink, rig, layout }

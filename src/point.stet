@@ -71,6 +71,10 @@ pub fn Waterline.new(y: F64) -> Waterline fails OutOfRange {
   Waterline { subpixel_y: to_coordinate(y) }
 }
 
+internal spec fn Waterline.sinks(self, row: Int) -> Bool {
+  row * subpixels + subpixels / 2 >= @subpixel_y
+}
+
 internal fn Waterline.moved(self, down: Int) -> Waterline fails OutOfRange {
   Waterline { subpixel_y: shifted(@subpixel_y, down) }
 }

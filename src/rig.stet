@@ -252,6 +252,7 @@ pub fn Rig.rest_pose(self) -> Pose {
 pub spec fn Pose.is_moved(self, from: Pose, right: Int, down: Int) -> Bool {
   @order == from.order
     and identical(@joint_scale, from.joint_scale)
+    and @waterline?.subpixel_y == from.waterline.map(line => line.subpixel_y + down * subpixels)
     and @vertices.size == from.vertices.size
     and every part, points in from.vertices {
       @vertices[part].size == points.size

@@ -83,7 +83,7 @@ internal proof fn picture_is_sound(canvas: Canvas, rig: Rig, layout: Layout, sty
         and canvas.layer_at(x, y) <= layout.order.size
     }
   } by {
-    spec dot = painted(rig, layout, style.sampling, layout.order.size, x, y)
+    spec dot = uninked(rig, layout, style.sampling, x, y)
     owner_has_paint(rig, layout, style.sampling, layout.circles.size, 0, x, y)
     over_is_exact(dot.color, premultiplied(style.ink))
     over_is_exact(premultiplied(style.ink), dot.color)

@@ -182,7 +182,7 @@ proof fn no_line_outside(work: Brushwork, map: LayerMap, x: Int, y: Int) {
 
 proof fn brush_has_room(canvas: Canvas, work: Brushwork, style: Style) {
   require style.brush == work.brush, has_room_for(work.layout, work.rig, style)
-  require has_owners(canvas, work.rig, work.layout, style.sampling, work.layout.circles.size)
+  require is_uninked(canvas, work.rig, work.layout, style.sampling)
 
   claim work.has_room(canvas.layer_map())
     and canvas.layer_map().is_within(work.layout.order.size, 1)
