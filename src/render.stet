@@ -1,6 +1,6 @@
 // Takes a pose through each stage: checking, painting, inking and cropping.
 
-part moving, proofs/render
+part moving, wading, proofs/render
 
 import ./brush { more_weight_needs_more_room, swell_of }
 import ./canvas { Layer, background }
@@ -9,9 +9,10 @@ import ./layout {
   heaviest_stays, keeps_margin, surrounds, layout_stays, layout_suits_rig,
 }
 import ./picture { Style }
-import ./point { Side, max_side }
+import ./pixel { clear }
+import ./point { Side, Waterline, max_side }
 import ./rig { Pose, Rig, is_magnitude, mount_moves }
-import ./sprite { Area, Sprite, crop_moves, is_near }
+import ./sprite { Area, Sprite, crop_moves, cut_keeps_pixels, is_near }
 
 // Each number is the index of the part that's at fault.
 pub type BadPose =

@@ -250,9 +250,14 @@ pub fn Rig.rest_pose(self) -> Pose {
 
 // Whether this is another pose, moved by whole pixels.
 pub spec fn Pose.is_moved(self, from: Pose, right: Int, down: Int) -> Bool {
+  @has_moved_parts(from, right, down)
+    and @waterline?.subpixel_y == from.waterline.map(line => line.subpixel_y + down * subpixels)
+}
+
+// The same, whatever the two waterlines are.
+internal spec fn Pose.has_moved_parts(self, from: Pose, right: Int, down: Int) -> Bool {
   @order == from.order
     and identical(@joint_scale, from.joint_scale)
-    and @waterline?.subpixel_y == from.waterline.map(line => line.subpixel_y + down * subpixels)
     and @vertices.size == from.vertices.size
     and every part, points in from.vertices {
       @vertices[part].size == points.size
@@ -272,7 +277,7 @@ pub fn Pose.moved(self, right: Int, down: Int) -> Pose fails OutOfRange {
 }
 
 internal proof fn mount_moves(pin: Mount, pose: Pose, moved: Pose, right: Int, down: Int) {
-  require pin.fits(pose), moved.is_moved(pose, right, down)
+  require pin.fits(pose), moved.has_moved_parts(pose, right, down)
   claim pin.fits(moved) and pin.position(moved).is_moved(pin.position(pose), right, down)
 
   anchor_moves(pin.anchor, pose.vertices[pin.part], moved.vertices[pin.part], right, down)

@@ -28,6 +28,18 @@ spec fn Sprite.layer_at(self, x: Int, y: Int) -> Layer {
   LayerMap { width: @image.width, height: @image.height, layers: @layers }.at(x, y)
 }
 
+// The part at a pixel of the pose.
+internal spec fn Sprite.part_in_pose(self, x: Int, y: Int) -> Int? {
+  @order.get(@layer_at(x - @left, y - @top) - 1)
+}
+
+// The four bytes at a pixel of the pose, which is clear if it's outside the image.
+internal spec fn Sprite.color_in_pose(self, x: Int, y: Int) -> u32 {
+  spec (column, row) = (x - @left, y - @top)
+  if not (0 <= column < @image.width and 0 <= row < @image.height) { return clear }
+  @image.rgba.le32(4 * (row * @image.width + column)) else clear
+}
+
 // Returns the nearest part that's solid at a pixel of the image, even if it's under ink. Where two
 // joined parts are only solid together, that's the farther one.
 pub fn Sprite.part_at(self, x: Int, y: Int) -> Int? {

@@ -65,7 +65,7 @@ internal proof fn faces_are_no_heavier(
 internal proof fn heaviest_stays(rig: Rig, pose: Pose, moved: Pose, right: Int, down: Int) {
   require rig.fits(pose),
     rig.has_parts(pose.order),
-    moved.is_moved(pose, right, down),
+    moved.has_moved_parts(pose, right, down),
     rig.fits(moved)
   claim heaviest_drawn(rig, moved) == heaviest_drawn(rig, pose)
 
@@ -82,7 +82,7 @@ internal proof fn area_moves(
 ) {
   require rig.fits(pose),
     rig.has_parts(pose.order),
-    moved.is_moved(pose, right, down),
+    moved.has_moved_parts(pose, right, down),
     rig.fits(moved)
 
   spec before = canvas_area(rig, pose, margin)
@@ -112,7 +112,7 @@ spec fn shifted(area: Area, right: Int, down: Int) -> Area {
 spec fn limited(pixel: Int) -> Int { max(-(1 << 33), min(pixel, 1 << 33)) }
 
 proof fn corners_move(rig: Rig, pose: Pose, moved: Pose, right: Int, down: Int) {
-  require rig.fits(pose), rig.fits(moved), moved.is_moved(pose, right, down)
+  require rig.fits(pose), rig.fits(moved), moved.has_moved_parts(pose, right, down)
 
   claim every position: Int {
     every triangle: Int {
@@ -141,7 +141,7 @@ proof fn area_stays(
   right: Int,
   down: Int,
 ) {
-  require rig.fits(pose), rig.fits(moved), moved.is_moved(pose, right, down)
+  require rig.fits(pose), rig.fits(moved), moved.has_moved_parts(pose, right, down)
   claim draws(rig, moved, position, triangle) == draws(rig, pose, position, triangle)
 }
 
@@ -154,7 +154,7 @@ proof fn drawn_triangles_stay(
   right: Int,
   down: Int,
 ) {
-  require rig.fits(pose), rig.fits(moved), moved.is_moved(pose, right, down)
+  require rig.fits(pose), rig.fits(moved), moved.has_moved_parts(pose, right, down)
   decreases max(count, 0)
   claim drawn_triangles(rig, moved, position, count) == drawn_triangles(rig, pose, position, count)
 
@@ -177,9 +177,10 @@ internal proof fn layout_stays(
   down: Int,
 ) {
   require before.is_of(rig, pose, layers, area), after.is_of(rig, moved, layers, moved_area)
-  require moved.is_moved(pose, right, down), moved_area.is_moved(area, right, down)
+  require moved.has_moved_parts(pose, right, down), moved_area.is_moved(area, right, down)
 
-  claim after == before
+  claim after == Layout { ..before, first_sunken_row: after.first_sunken_row }
+  claim if moved.is_moved(pose, right, down) { after == before }
 
   prove every position, part in pose.order {
     after.meshes[position] == before.meshes[position]

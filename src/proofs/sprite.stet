@@ -59,3 +59,17 @@ internal proof fn crop_moves(
   claim (crop(canvas, moved.left, moved.top, moved_foot, order) fails)
     == (crop(canvas, area.left, area.top, foot, order) fails)
 }
+
+internal proof fn cut_keeps_pixels(
+  cut: Sprite,
+  canvas: Canvas,
+  area: Area,
+  order: [Int],
+  x: Int,
+  y: Int,
+) {
+  require canvas.is_sound(), cut.is_cut_from(canvas, area.left, area.top, order)
+
+  claim cut.color_in_pose(x, y) == straightened(canvas.color_at(x - area.left, y - area.top))
+  claim cut.part_in_pose(x, y) == order.get(canvas.layer_at(x - area.left, y - area.top) - 1)
+}
