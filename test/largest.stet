@@ -1,6 +1,6 @@
 // Draws the largest inputs that the limits allow, which are too slow for an unoptimized test.
 
-import cutout { Bitmap, Color, Joint, Mesh, Part, Pin, Point, Pose, Rig, Style }
+import cutout { Bitmap, Color, Joint, Mesh, Part, Pin, Point, Pose, Rig, Style, Waterline }
 
 const side = 16_384
 const red = Color { red: 255, green: 0, blue: 0 }
@@ -11,6 +11,7 @@ fn main() {
   timed("the most parts are told apart", most_parts)
   timed("a wide pen leaves a wide joint clear", wide_joint)
   timed("a joint closes faint paint all over the largest sprite", faint_joint)
+  timed("the largest sprite is outlined along a waterline", half_sunken)
 }
 
 fn timed<E>(name: Str, holds: fn() -> Bool fails E) fails E {
@@ -97,4 +98,20 @@ fn faint_joint() -> Bool {
 
   sprite = cutout.draw(rig, pose, Style { line_width: 0 })
   (side * side).all_below(i => sprite.part_at(i % side, i / side) == 0)
+}
+
+// With room for its line, the square is as large as a pose can be.
+fn half_sunken() -> Bool {
+  (width, depth) = (side - 2, side / 2)
+  rig = Rig([block(1, red)], corner(0))
+  var pose = Pose { ..rig.rest_pose(), waterline: Waterline(F64(depth)) }
+  pose.vertices[0] = pose.vertices[0].map(p => Point(p.x() * F64(width), p.y() * F64(width)))
+
+  style = Style { line_width: 1 }
+  sprite = cutout.draw(rig, pose, style)
+  (sprite.image.width, sprite.image.height) == (side, 1 + depth + 1) and width.all_below(i => {
+    sprite.image.get(1 + i, depth) == red
+      and sprite.image.get(1 + i, depth + 1) == style.ink
+      and sprite.part_at(1 + i, depth + 1) is none
+  })
 }
