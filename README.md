@@ -39,7 +39,7 @@ That prints `41 by 44, foot at 12, 42`. demo/ is a whole masked hero, with a ske
 | `Pin` | A point on a part's bitmap, which moves with its mesh. The foot and each joint's center are pins. One can be up to 1/64 of a pixel off its mesh, and then stands for the mesh's nearest point. |
 | `Joint` | Two parts, and a circle in which there's no line between them. Their paint counts together there, so feathered ends can blend. |
 | `Rig` | The parts, the foot and the joints. Make it once for each character. |
-| `Pose` | Each part's `vertices`, and their `order` from back to front. A part that isn't in the order is hidden. If you scale a pose, set `joint_scale` to match. `moved` shifts it by whole pixels. |
+| `Pose` | Each part's `vertices`, and their `order` from back to front. A part that isn't in the order is hidden. If you scale a pose, set `joint_scale` to match. It can have a `waterline`. `moved` shifts it all by whole pixels. |
 | `Style` | The `ink` color, the `line_width` (0 for none), and `:smooth` or `:nearest` `sampling`. A `brush` takes the place of the line width. |
 | `Brush` | The widths, taper and lean of a line that looks drawn by hand. |
 | `Sprite` | The `image`, the `foot` within it, and its `left` and `top` in the pose's coordinates. `part_at(x, y)` says which part is at a pixel. |
@@ -69,6 +69,17 @@ So `Part { bitmap, mesh, weight: 50, ink: crimson }` inks an eye finely in red. 
 
 With widths of 3, the demo's hero takes 2 to 2.5 times as long as with a line width of 3, and about 3 times when it's 70 pixels tall. A brush's time goes by the length of the parts' edges times the square of its width, so the heaviest is slow on speckled paint or a great many parts. At widths of 32 and a weight of 400, the largest sprite takes about 12 seconds, 1,000 by 1,000 pixels of noise take 20, and 65,535 small parts take 80.
 
+## Wading
+A pose's waterline hides all the paint that's on or below it, for a hero who wades or rises out of the ground. In the first example, import `Waterline` too, and write:
+
+```stet
+  pose.waterline = Waterline(30.0)
+  sprite = cutout.draw(rig, pose, Style { line_width: 2 })
+```
+That prints `41 by 34, foot at 12, 42`. A `Waterline` is a y position in the pose's coordinates. It's rounded as a `Point` is, and fails with `OutOfRange` where one would.
+
+A pixel is sunken if its center is on the waterline or below it. It gets no paint and belongs to no part, so it's background, and **the outline closes along the water, just below it.** Above the waterline, the paint and the part numbers are as they'd be without it. The foot and the joints stay where the mesh carries them, so the foot may be outside the sprite. Sunken triangles still count toward the size limit, and take time and memory to draw.
+
 ## Limits
 - **A translucent part that counts as solid hides the lines behind it,** though the paint there shows through. To keep those lines, set the veil's `solid_alpha` above its opacity, and paint any line that it needs onto it.
 - **A part that folds over itself gets no line there.** Both layers are blended. For a line, cut the limb into two parts, and join them at the bend.
@@ -79,28 +90,29 @@ With widths of 3, the demo's hero takes 2 to 2.5 times as long as with a line wi
 These hold for every rig, pose and style. The claims on `draw` in src/render.stet tie the stages together.
 
 - **No cracks or doubly blended pixels.** A triangle covers exactly the pixels whose centers are inside it, and blends each of them once (src/spans.stet, src/canvas.stet). Two triangles on opposite sides of a common edge share out the pixels along it. So how often a mesh covers a pixel depends only on its border and its folds, however the inside is cut (src/seams.stet). That needs triangles to share whole edges, which nothing checks.
-- **The paint.** Each pixel has the paint of the triangles that cover it, from back to front (src/picture.stet). It's sampled where the mesh carries the pixel's center, to 1/256 of a texel. With `:nearest`, a center between two texels shows the one on its right, or else the one below. Blending and smoothing round each channel to the nearest.
-- **The part numbers.** Each pixel belongs to the nearest part that's solid there, or else to the background. In a joint's circle, the farther part also counts as solid where the two opacities add up to both parts' `solid_alpha`, taking the most opaque layer of a fold (src/joint_paint.stet). So such a pixel is never background.
+- **The paint.** Each pixel that isn't sunken has the paint of the triangles that cover it, from back to front (src/picture.stet). It's sampled where the mesh carries the pixel's center, to 1/256 of a texel. With `:nearest`, a center between two texels shows the one on its right, or else the one below. Blending and smoothing round each channel to the nearest.
+- **The part numbers.** Each pixel that isn't sunken belongs to the nearest part that's solid there, or else to the background. In a joint's circle, the farther part also counts as solid where the two opacities add up to both parts' `solid_alpha`, taking the most opaque layer of a fold (src/joint_paint.stet). So such a pixel is never background.
+- **The waterline.** A sunken pixel has no paint and belongs to no part, even in a joint's circle, so only ink can show there. Every other has the paint and the part number that it would have with no waterline, and the lines follow from those part numbers by the rules below. A waterline doesn't change which poses are too large (src/wading.stet). Rounding its float, and refusing a bad one, are only tested.
 - **The lines, without a brush.** A pixel has a line exactly when a pixel of a nearer part is within the line's width, unless it's in the circle of a joint between those two parts. So in that circle, neither part puts a line on the other. If the width isn't 0, there's a line wherever else two parts' pixels meet, and the outline is unbroken (src/lines.stet). The circle's center follows its pin, but turning `radius` and `joint_scale` into subpixels is only tested.
 
   Paint that isn't solid counts as background, so a spot where joined parts are too faint even together is outlined. The first two limits above follow from this rule too.
 - **A brush's lines.** Each pixel takes one line at most: the strongest that any pixel draws on it by the rule, and on a tie the nearest part's. That part's ink goes over the paint, once the figure's outermost solid pixels have their own parts' ink under them (src/strokes.stet). No brush, taper, lean or weight breaks a line: next to a nearer part, a pixel has one at full strength, unless it's in the circle of a joint between those two. In that circle, neither part puts a line on the other. Turning the widths and the taper into subpixels is only tested.
 - **The crop and the foot.** The sprite has all the paint and ink, and something shows on each of its sides. Its foot is where the mesh carries the pin, to the nearest 1/256 of a pixel. The last step, which undoes the premultiplication of a translucent pixel, is only tested.
 - **Pins.** A pin that's on its mesh stands for exactly that point, and any other that's accepted stands for a point of the mesh within 1/64 of a pixel (src/mesh.stet). That it's the nearest one is only tested.
-- **Moving by whole pixels.** The sprite's `left` and `top` move by as much, and its image, foot and part numbers stay the same. A pose that's refused is still refused, for the same reason (src/moving.stet). `Pose.moved` makes such a move whenever it succeeds. Adding whole pixels to your own floats is only tested, and can very rarely round a vertex the other way, so use `moved` where it has to be exact.
+- **Moving by whole pixels.** The sprite's `left` and `top` move by as much, and its image, foot and part numbers stay the same. A pose that's refused is still refused, for the same reason (src/moving.stet). Any waterline has to move too. `Pose.moved` makes such a move whenever it succeeds. Adding whole pixels to your own floats is only tested, and can very rarely round a vertex the other way, so use `moved` where it has to be exact.
 - **Refusing a pose.** `draw` refuses one that doesn't fit its rig or is too large, and draws every other, unless the foot is about 2^32 pixels away. Its size is that of the smallest box around the triangles that have area, with room for the line. A brush's room is one pixel plus twice the largest outer swell of a part that has such a triangle, rounded up.
 - **No crashes.** No index, sum or texture lookup in the package can fail, and `draw` always ends. This leaves out running out of memory, your own closure for `Bitmap.painted`, and the checks in the next section.
 
 Your project's first `stet prove` repeats some of these proofs, which takes 10 to 20 seconds.
 
 ## What's checked at run time
-Unless your own code proves them, these are checked where you pass the value, and breaking one is a panic: `line_width` is from 0 to 16,384, `solid_alpha` isn't 0, a `Point` that you build from its fields is in range, and a `Mesh.grid` has from 1 to 2^40 columns and rows.
+Unless your own code proves them, these are checked where you pass the value, and breaking one is a panic: `line_width` is from 0 to 16,384, `solid_alpha` isn't 0, a `Point` or a `Waterline` that you build from its fields is in range, and a `Mesh.grid` has from 1 to 2^40 columns and rows.
 
 ## What's only tested
 - Which rigs, bitmaps and brushes are accepted, and the reasons that are given for a bad one, a bad order or a bad `joint_scale`. A rig that's accepted is proved to have the bitmaps, meshes, weights, inks and joints that it was given.
 - That part numbers are the same whatever the brush. They're proved to follow the rule above, but on a canvas whose corner depends on the brush's room.
 - That every pin within 1/64 of a pixel of its mesh is accepted, and which triangle it goes to on a tie.
-- Rounding a float to a `Point` or to a joint's radius or a brush's lengths, the cells that `Mesh.grid` makes, where `rest_pose` puts the vertices, and the order of a `Bitmap`'s bytes.
+- Rounding a float to a `Point` or a `Waterline`, or to a joint's radius or a brush's lengths, the cells that `Mesh.grid` makes, where `rest_pose` puts the vertices, and the order of a `Bitmap`'s bytes.
 - Undoing the premultiplication, at every level of every alpha.
 
-The proofs take their definitions of the rules on trust, so tests check those a second way. Every pixel's color, ink and part number, and the foot, match a slow renderer that uses exact fractions (tests/model.tests). Its random figures include heroes of 9 to 16 limbs on hand-cut meshes, with several at a joint, paintings up to 100 pixels long and lines up to 34 wide, and others with faint paint, far collapsed triangles or pins just off their meshes. They're also inked with brushes up to 32 wide, of any taper, lean and weight. Pixel art that's flipped, turned and enlarged is also compared with a plain copy of its texels, and a painting that's shared out among joined parts with the uncut one. test/largest.stet runs the largest sprite, painting, rig and joint through an optimized build, and test/largest_brush.stet runs the heaviest brush.
+The proofs take their definitions of the rules on trust, so tests check those a second way. Every pixel's color, ink and part number, and the foot, match a slow renderer that uses exact fractions (tests/model.tests). Its random figures include heroes of 9 to 16 limbs on hand-cut meshes, with several at a joint, paintings up to 100 pixels long and lines up to 34 wide, and others with faint paint, far collapsed triangles or pins just off their meshes. They're also inked with brushes up to 32 wide, of any taper, lean and weight, and cut by waterlines. Pixel art that's flipped, turned and enlarged is also compared with a plain copy of its texels, and a painting that's shared out among joined parts with the uncut one. test/largest.stet runs the largest sprite, painting, rig and joint, and the largest sprite half sunken, through an optimized build, and test/largest_brush.stet runs the heaviest brush.
