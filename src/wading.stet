@@ -30,15 +30,12 @@ pub proof fn only_what_is_sunken_is_lost(
   claim (draw(rig, wading, style) fails :too_large) == (draw(rig, pose, style) fails :too_large)
 
   prove is_pose_of(wading, rig) == is_pose_of(pose, rig)
-  prove wading.has_moved_parts(pose, 0, 0)
 
   if is_pose_of(pose, rig) {
     spec layers = layer_of_each_part(rig, pose.order)
     spec room = room_for_lines(rig, pose, style)
-    heaviest_stays(rig, pose, wading, 0, 0)
     prove room_for_lines(rig, wading, style) == room
     area_moves(rig, pose, wading, room, 0, 0)
-    prove canvas_area(rig, wading, room) == canvas_area(rig, pose, room)
 
     if canvas_area(rig, pose, room) is some(area)
         and area.right - area.left <= max_side
@@ -49,6 +46,7 @@ pub proof fn only_what_is_sunken_is_lost(
       picture.paint_ignores_water(rig, placed, sunk, style.sampling, x - area.left, y - area.top)
       prove sunk.is_sunken(y - area.top) == line.sinks(y)
 
+      // Each sprite has the pixels of its layout's picture.
       layout_has_room(placed, rig, pose, layers, area, style)
       layout_has_room(sunk, rig, wading, layers, area, style)
       spec (whole, cut) = (picture.picture(rig, placed, style), picture.picture(rig, sunk, style))

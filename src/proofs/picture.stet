@@ -156,45 +156,4 @@ internal proof fn paint_ignores_water(
 ) {
   require dry == Layout { ..wet, first_sunken_row: none }
   claim wet.is_sunken(y) or uninked(rig, wet, sampling, x, y) == uninked(rig, dry, sampling, x, y)
-
-  painted_ignores_water(rig, dry, wet, sampling, wet.order.size, x, y)
-  owner_ignores_water(rig, dry, wet, sampling, wet.circles.size, x, y)
-}
-
-proof fn painted_ignores_water(
-  rig: Rig,
-  dry: Layout,
-  wet: Layout,
-  sampling: Sampling,
-  count: Int,
-  x: Int,
-  y: Int,
-) {
-  require dry == Layout { ..wet, first_sunken_row: none }
-  decreases max(count, 0)
-  claim painted(rig, wet, sampling, count, x, y) == painted(rig, dry, sampling, count, x, y)
-
-  if count > 0 {
-    painted_ignores_water(rig, dry, wet, sampling, count - 1, x, y)
-  }
-}
-
-proof fn owner_ignores_water(
-  rig: Rig,
-  dry: Layout,
-  wet: Layout,
-  sampling: Sampling,
-  count: Int,
-  x: Int,
-  y: Int,
-) {
-  require dry == Layout { ..wet, first_sunken_row: none }
-  decreases max(count, 0)
-  claim owner(rig, wet, sampling, count, x, y) == owner(rig, dry, sampling, count, x, y)
-
-  if count > 0 {
-    owner_ignores_water(rig, dry, wet, sampling, count - 1, x, y)
-  } else {
-    painted_ignores_water(rig, dry, wet, sampling, wet.order.size, x, y)
-  }
 }
