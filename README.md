@@ -87,21 +87,25 @@ A pixel is sunken if its center is on the waterline or below it. It gets no pain
 - **Shrinking doesn't average the paint, and great enlargement can show a fringe.** A stroke that ends up under a pixel wide breaks into dashes, and at about five times its size a soft edge lets some scenery show just inside the outline. Paint each part near the size that it's drawn at, or keep a rig for each size. For enlarging, hard edges with `:nearest` have no fringe.
 
 ## What's proved
-These hold for every rig, pose and style. The claims on `draw` in src/render.stet tie the stages together.
+These hold for every rig, pose and style. They start from numbers that are already rounded to 1/256 of a pixel. Rounding your floats is only tested, whether they're positions, waterlines, joints' radii or a brush's lengths. The claims on `draw` in src/render.stet tie the stages together.
 
-- **No cracks or doubly blended pixels.** A triangle covers exactly the pixels whose centers are inside it, and blends each of them once (src/spans.stet, src/canvas.stet). Two triangles on opposite sides of a common edge share out the pixels along it. So how often a mesh covers a pixel depends only on its border and its folds, however the inside is cut (src/seams.stet). That needs triangles to share whole edges, which nothing checks.
-- **The paint.** Each pixel that isn't sunken has the paint of the triangles that cover it, from back to front (src/picture.stet). It's sampled where the mesh carries the pixel's center, to 1/256 of a texel. With `:nearest`, a center between two texels shows the one on its right, or else the one below. Blending and smoothing round each channel to the nearest.
-- **The part numbers.** Each pixel that isn't sunken belongs to the nearest part that's solid there, or else to the background. In a joint's circle, the farther part also counts as solid where the two opacities add up to both parts' `solid_alpha`, taking the most opaque layer of a fold (src/joint_paint.stet). So such a pixel is never background.
-- **The waterline.** A sunken pixel has no paint and belongs to no part, even in a joint's circle, so only ink can show there. Every other has the paint and the part number that it would have with no waterline, and the lines follow from those part numbers by the rules below. A waterline doesn't change which poses are too large (src/wading.stet). Rounding its float, and refusing a bad one, are only tested.
-- **The lines, without a brush.** A pixel has a line exactly when a pixel of a nearer part is within the line's width, unless it's in the circle of a joint between those two parts. So in that circle, neither part puts a line on the other. If the width isn't 0, there's a line wherever else two parts' pixels meet, and the outline is unbroken (src/lines.stet). The circle's center follows its pin, but turning `radius` and `joint_scale` into subpixels is only tested.
+- **No cracks or doubly blended pixels.** A triangle covers exactly the pixels whose centers are inside it, and blends each of them once (src/spans.stet, src/canvas.stet). Where two triangles lie on opposite sides of a common edge, each pixel along it goes to just one of them (src/seams.stet).
 
-  Paint that isn't solid counts as background, so a spot where joined parts are too faint even together is outlined. The first two limits above follow from this rule too.
-- **A brush's lines.** Each pixel takes one line at most: the strongest that any pixel draws on it by the rule, and on a tie the nearest part's. That part's ink goes over the paint, once the figure's outermost solid pixels have their own parts' ink under them (src/strokes.stet). No brush, taper, lean or weight breaks a line: next to a nearer part, a pixel has one at full strength, unless it's in the circle of a joint between those two. In that circle, neither part puts a line on the other. Turning the widths and the taper into subpixels is only tested.
-- **The crop and the foot.** The sprite has all the paint and ink, and something shows on each of its sides. Its foot is where the mesh carries the pin, to the nearest 1/256 of a pixel. The last step, which undoes the premultiplication of a translucent pixel, is only tested.
+  So a mesh doesn't show if its triangles share whole edges and it isn't folded. Nothing checks either. Rounding can fold a triangle that's under about 1/256 of a pixel thick, even in a plain turn, and that leaves dots in translucent paint.
+- **The paint.** Each pixel that isn't sunken has the paint of the triangles that cover it, from back to front (src/picture.stet). It's sampled where the mesh carries the pixel's center, to 1/256 of a texel. With `:nearest`, a center between two texels shows the one on its right, or else the one below. Each step of blending and smoothing rounds to the nearest level.
+- **The part numbers.** Each pixel that isn't sunken belongs to the nearest part that's solid there, or else to the background. In a joint's circle, the farther part also counts as solid where the two parts' opacities add up to the higher of their `solid_alpha`s. A folded part counts its most opaque layer (src/joint_paint.stet).
+
+  The lines go by these numbers, so paint that's too faint to be solid is outlined as background, even in a joint. It's also why a solid veil hides lines, and a fold gets none.
+- **The waterline.** A sunken pixel has no paint and belongs to no part, even in a joint's circle, so only ink can show there. Every other pixel has the paint and the part number that it would have with no waterline. A waterline doesn't change which poses are too large (src/wading.stet).
+- **The lines, without a brush.** A pixel has a line exactly when a pixel of a nearer part is within the line's width, unless it's in the circle of a joint between those two parts. The circle's center follows its pin. So if the width isn't 0, the outline is unbroken, and two parts have a line wherever they meet outside their joints (src/lines.stet).
+- **A brush's lines.** Each pixel takes one line at most: the strongest by the rule in NOTES.md, and on a tie the nearest part's. That part's ink goes over the paint. The figure's outermost solid pixels also get their own parts' ink under them (src/strokes.stet). In a joint's circle, neither of its parts puts a line on the other. Everywhere else, a pixel that's next to a nearer part has a line at full strength, whatever the brush, taper, lean or weight.
+
+  That doesn't promise that the line shows. A part with clear ink still wins ties, so it can cut a gap in the outline of the part behind it.
+- **The crop and the foot.** The sprite has all the paint and ink, and something shows on each of its sides, unless it's 0 by 0. Its foot is where the mesh carries the pin, to the nearest 1/256 of a pixel. The last step, which undoes the premultiplication of a translucent pixel, is only tested.
 - **Pins.** A pin that's on its mesh stands for exactly that point, and any other that's accepted stands for a point of the mesh within 1/64 of a pixel (src/mesh.stet). That it's the nearest one is only tested.
-- **Moving by whole pixels.** The sprite's `left` and `top` move by as much, and its image, foot and part numbers stay the same. A pose that's refused is still refused, for the same reason (src/moving.stet). Any waterline has to move too. `Pose.moved` makes such a move whenever it succeeds. Adding whole pixels to your own floats is only tested, and can very rarely round a vertex the other way, so use `moved` where it has to be exact.
-- **Refusing a pose.** `draw` refuses one that doesn't fit its rig or is too large, and draws every other, unless the foot is about 2^32 pixels away. Its size is that of the smallest box around the triangles that have area, with room for the line. A brush's room is one pixel plus twice the largest outer swell of a part that has such a triangle, rounded up.
-- **No crashes.** No index, sum or texture lookup in the package can fail, and `draw` always ends. This leaves out running out of memory, your own closure for `Bitmap.painted`, and the checks in the next section.
+- **Moving by whole pixels.** If a pose and any waterline move by whole pixels, the sprite's `left` and `top` move by as much, and its image, foot and part numbers stay the same. A pose that's refused is still refused, for the same reason (src/moving.stet). `Pose.moved` makes such a move whenever it succeeds. Use it where the move has to be exact, since adding whole pixels to your own floats can very rarely round a vertex the other way.
+- **Refusing a pose.** `draw` refuses a pose that doesn't fit its rig, has a bad order or `joint_scale`, or is too large. It draws every other, unless the foot is about 2^32 pixels away. A pose's size is that of the smallest box around the triangles that have area and aren't hidden, with room for the line on each side. A brush's room is one pixel plus twice the largest outer swell (see NOTES.md) of a part that has such a triangle, rounded up.
+- **No crashes.** No index, sum or texture lookup in the package can fail, and `draw` always ends, though nothing is proved about how soon. This leaves out running out of memory, your own closure for `Bitmap.painted`, and the checks in the next section.
 
 Your project's first `stet prove` repeats some of these proofs, which takes 10 to 20 seconds.
 
@@ -111,8 +115,8 @@ Unless your own code proves them, these are checked where you pass the value, an
 ## What's only tested
 - Which rigs, bitmaps and brushes are accepted, and the reasons that are given for a bad one, a bad order or a bad `joint_scale`. A rig that's accepted is proved to have the bitmaps, meshes, weights, inks and joints that it was given.
 - That part numbers are the same whatever the brush. They're proved to follow the rule above, but on a canvas whose corner depends on the brush's room.
-- That every pin within 1/64 of a pixel of its mesh is accepted, and which triangle it goes to on a tie.
-- Rounding a float to a `Point` or a `Waterline`, or to a joint's radius or a brush's lengths, the cells that `Mesh.grid` makes, where `rest_pose` puts the vertices, and the order of a `Bitmap`'s bytes.
+- That every pin that's on its bitmap and within 1/64 of a pixel of its mesh is accepted, and which triangle it goes to on a tie. One that's off its bitmap is refused, however near.
+- Rounding floats, refusing a bad `Point` or `Waterline`, the cells that `Mesh.grid` makes, where `rest_pose` puts the vertices, and the order of a `Bitmap`'s bytes.
 - Undoing the premultiplication, at every level of every alpha.
 
 The proofs take their definitions of the rules on trust, so tests check those a second way. Every pixel's color, ink and part number, and the foot, match a slow renderer that uses exact fractions (tests/model.tests). Its random figures include heroes of 9 to 16 limbs on hand-cut meshes, with several at a joint, paintings up to 100 pixels long and lines up to 34 wide, and others with faint paint, far collapsed triangles or pins just off their meshes. They're also inked with brushes up to 32 wide, of any taper, lean and weight, and cut by waterlines. Pixel art that's flipped, turned and enlarged is also compared with a plain copy of its texels, and a painting that's shared out among joined parts with the uncut one. test/largest.stet runs the largest sprite, painting, rig and joint, and the largest sprite half sunken, through an optimized build, and test/largest_brush.stet runs the heaviest brush.
