@@ -38,3 +38,33 @@ I also saw the four limits in README.md, which the owner has already settled: a 
 - Three parts that are all joined, on a figure up to 8,000 pixels wide with a line of 120 (5 s), and the heaviest brush on 1,000 by 1,000 pixels of noise (8 s).
 - The three examples in README.md, through `stet add`, and the demo's picture.
 - Adding whole pixels to a float did round a vertex the other way, as README.md warns, but I had to aim at exactly 0.4996 of a subpixel.
+
+## 2027-01-09, a second look, at 2c4b0ca
+The code is the same as above, so those two bugs are still open. I looked where that review didn't, again through an optimized build in a separate project, and the same defaults go for my cases.
+
+### Bugs
+**1. Flipped or turned pixel art can lose one row of texels and double another, if the caller works out the vertices.**
+- Input: one 8 by 8 part whose texels all differ, on `Mesh.grid(bitmap, 3, 3)`, with `:nearest` and a line width of 0. Flip it, by posing the vertex in column i and row j at `Point(20.5 - 8.0 * i / 3.0, 20.5 + 8.0 * j / 3.0)`.
+- Right answer: each texel shows once. The grid is said to have equal cells, so this pose is a plain flip, and rule 2 of NOTES.md says that a flip or a quarter turn never loses or doubles a texel.
+- What it did: column 15 shows the bitmap's rows 0, 0, 1, 2, 3, 4, 6 and 7, from the top. A quarter turn does the same. Of the 456 squares with 8 to 64 texels and 1 to 8 cells on a side, 171 lose texels at that spot.
+- A hand-cut mesh does it too, though only within a hair of a half pixel. Cut the same bitmap into four triangles that meet at (3.6, 3.6), and pose each of those five positions (x, y) at (20.501 - x, y). Row 3 shows columns 7, 7, 6, 5, 4, 3, 2 and 1. That's 1 of the 1,000 offsets from 20.000 to 20.999, so it would blink as a figure slides.
+- Both are right if the pose is worked out from the vertices of `rest_pose`, as README.md's example is. Nothing says that it has to be.
+
+### For the owner to decide
+README.md or NOTES.md names each of the first five, and I saw each happen.
+- **Two joined parts that meet edge to edge get a black dot in their joint.** A 20 by 40 body is at (0.5, 0.25), and a 30 by 12 arm touches it, at (20.5, 7.25). They're joined at (0, 6) on the arm, with radius 9. Turn both 50 degrees clockwise about (0, 0), and pixel (1, 25), in the circle, is black and belongs to no part. There's a dot at 4 of the 360 whole angles. SPEC.md rules out both cracks and ink in a joint. README.md's limit on a vertex partway along an edge covers it, but reads as if it's about one mesh. Overlapping the parts by a pixel removed that dot.
+- **Three feathered ends don't close their joint.** Three 16 by 8 limbs are opaque for 8 columns and have opacity 60 for the rest. Lay those ends on each other, from the left, the right and below, and join each pair there with radius 8. The paint has opacity 141, but it's outlined as background, so a black bar crosses each limb. This is the rule that three opacities are never added up.
+- **A veil that isn't solid doesn't dim the lines behind it.** Put a 20 by 20 white veil of opacity 240 over a 4 by 4 part at (8, 8), and set the veil's `solid_alpha` to 255, as README.md advises. Pixel (7, 9) is pure black, though the veil lets only 6 percent of the paint through.
+- **A wide inner line jumps a gap.** A 10 by 10 part has a 4 by 10 one in front, at (14, 0), with `Brush(1.0, 8.0)`. They don't touch, and neither do their outlines, but columns 6 to 9 of the first are black.
+- **Layers of very faint paint change hue.** Forty layers of (44, 62, 140) at opacity 1, as for smoke, give (0, 0, 255) at opacity 40. At opacity 4 they give (69, 69, 121) at 118. NOTES.md says only that a faint pixel's color may be rounded.
+- **One joint can take longer than README.md suggests.** I don't count these as bugs, since no hero is likely to need them:
+  - With widths of 32 and a weight of 400, 1,000 by 1,000 pixels of noise over an opaque part took 25 s. Joining the two at the center took that to 94 s with a radius of 1,000, and to 121 s with a radius of 10 and a taper of 1,024. README.md gives 20 s for noise.
+  - Two 4,000 by 4,000 parts are each on a grid of 1 column and 1,000 rows, and have opacity 90 in their last 7 rows and columns. One is over the other, and both are turned 45 degrees. They took 1.3 s with no joint, and 14 s with one that covers them. With twice the sides and the rows, it was 11 s and 75 s.
+- **Parts that share one sheet each keep a copy of it.** Forty parts whose meshes are on one 2,048 by 2,048 bitmap took 1.4 s to make into a rig, and the program took 1.4 GB. README.md gives the memory for drawing, but not for a rig.
+
+### What else I tried, and found right
+- 3,000 random figures, with faint paint, joints, both samplings, pens, brushes and waterlines. Their pixels, part numbers, places and feet have the same checksum in builds with and without AVX-512, in a development build, in JavaScript and in WebAssembly.
+- 400 poses of one rig, drawn in tasks at once, and sprites as members of a Set.
+- The memory for drawing, which was 12 bytes a pixel on an 8,000 by 8,000 pose with a joint, with a pen and with a brush.
+- The benchmark, against the commit before the waterline. Its best times agree to within 3 percent at the two smaller sizes, and the largest was too noisy to judge. A brush of 3 takes under five times as long as a line of 3, with or without AVX-512.
+- A caller's first `stet prove`, which passed in 23 s.
