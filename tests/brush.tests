@@ -77,6 +77,48 @@ test "an eye has the inner width, and its own ink and weight" {
   expect row(face(200), 9, 4, 7) == [white, red, red, red]
 }
 
+fn face_with(parts: [Part], places: [(Int, Int)]) -> Sprite {
+  brushed([block(20, 20, white)] + parts, [(0, 0)] + places, Brush(4.0, 2.0))
+}
+
+fn blush() -> Part { Part { ..square(), ink: clear } }
+
+test "a blush with clear ink leaves the face's outline whole" {
+  sprite = face_with([blush()], [(each(0, 2), 8)])
+  expect box(sprite) == (28, 28, -4, -4) and sprite.image == face_with([], []).image
+}
+
+test "an eye that's wholly inside the face puts no ink on the background" {
+  sprite = face_with([Part { ..square(), ink: red, weight: each(100, 400) }], [(2, 8)])
+  expect box(sprite) == (28, 28, -4, -4)
+  expect row(sprite, 9, -4, 1) == [black, black, black, black, red, red]
+
+  alone = face_with([], [])
+  for y in 0..28 {
+    for x in 0..28 {
+      if alone.part_at(x, y) is none { expect sprite.image.get(x, y) == alone.image.get(x, y) }
+    }
+  }
+}
+
+test "an eye that's on the face's edge inks the outline there" {
+  expect row(face_with([Part { ..square(), ink: red }], [(0, 8)]), 9, -4, -1)
+    == [red, red, red, red]
+}
+
+test "a blush with clear ink doesn't erase a nearby arm's line" {
+  arm = block(6, 20, white)
+  sprite = face_with([arm, blush()], [(10, 0), (4, 8)])
+  expect row(sprite, 9, 8, 9) == [black, black]
+  expect sprite.image == face_with([arm], [(10, 0)]).image
+}
+
+test "the style's ink goes under the outermost pixels of a part whose own is clear" {
+  veil = Color { ..white, alpha: 200 }
+  part = Part { ..block(4, 4, veil), ink: Color { ..red, alpha: 0 } }
+  expect row(brushed([part], [], Brush(1.0, 1.0)), 1, -1, 1) == [black, gray(200), veil]
+}
+
 fn body_and_arm(taper: F64, radii: [F64], joint_scale: F64 = 1.0) -> Sprite {
   joints = radii.map(radius => Joint { center: pin(0, 4.5, 8.5), other: 1, radius })
   rig = Rig([block(30, 20, white), block(20, 4, white)], pin(0, 0.0, 0.0), joints)
