@@ -1,8 +1,10 @@
 // The rules in NOTES.md, tried on random figures.
 
-import cutout { Bitmap, Color, Joint, Mesh, Part, Point, Pose, Rig, Sampling, Sprite, Style, draw }
+import cutout {
+  Bitmap, Color, Joint, Mesh, Part, Pin, Point, Pose, Rig, Sampling, Sprite, Style, draw,
+}
 import random
-import ./cuts { hand_cut }
+import ./cuts { any_spot, hand_cut }
 import ./heroes { any_hero }
 import ./model { Dot }
 import ./scenes { BrushSettings, Scene, any_color, any_scene, pick }
@@ -299,6 +301,50 @@ test "no brush breaks a line" (seed: u32) {
   for place, dot in dots(Scene { ..scene, brush: none }.draw()) {
     if dot.color == shapes.green { expect shown.get(place)?.color == shapes.green }
   }
+}
+
+// A part that's joined everywhere to all those behind it draws on nothing but the background.
+test "a part with clear ink keeps the outline, and leaves every other line as it was" (seed: u32) {
+  set_time_limit(120s)
+  var rng = random.new(seed)
+  var scene = scene_or_hero(seed).brushed(edit rng, 6)
+
+  // All paint is solid, so that more joints change no part numbers.
+  for edit part in scene.parts { part.solid_alpha = 1 }
+
+  var joined = copy scene
+  for position, part in scene.pose.order {
+    if rng.chance(0.5) { continue }
+    scene.parts[part].ink = Color { ..any_color(edit rng, 1.0), alpha: 0 }
+    joined.parts[part].ink = none
+    center = Pin { part, at: any_spot(edit rng, scene.parts[part].mesh, 1).1 }
+    for other in scene.pose.order[..position] {
+      joined.joints.push(Joint { center, other, radius: 10_000.0 })
+    }
+  }
+
+  expect scene.draw() == joined.draw()
+}
+
+test "parts that are wholly inside the figure never ink the background" (seed: u32) {
+  set_time_limit(120s)
+  var rng = random.new(seed)
+  var scene = scene_or_hero(seed).brushed(edit rng, 6)
+
+  // A backdrop shows for just one pixel around all the paint.
+  paint = Scene { ..scene, brush: none, style: shapes.no_ink }.draw()
+  backdrop = block(paint.image.width + 2, paint.image.height + 2, shapes.red)
+  index = scene.parts.size
+  scene.pose.vertices.push(backdrop.mesh.vertices.map(p => p.moved(paint.left - 1, paint.top - 1)))
+  scene.parts.push(backdrop)
+  scene.pose.order.insert(0, index)
+
+  alone = Scene { ..scene, pose: Pose { ..scene.pose, order: [index] } }
+  expect on_background(scene.draw()) == on_background(alone.draw())
+}
+
+fn on_background(sprite: Sprite) -> List<((Int, Int), Color)> {
+  dots(sprite).filter_map((place, dot) => if dot.part is none { (place, dot.color) } else { none })
 }
 
 test "inside a joint's circle, a brush puts no ink on either part" (seed: u32) {
