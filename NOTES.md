@@ -6,13 +6,13 @@
 ## Rules that must always hold
 1. A mesh never shows: along an edge that two triangles share, no pixel is missed and none is blended twice.
 2. Each pixel that isn't sunken shows the paint that the mesh carries to its center, with nearer parts over farther ones. With `:nearest`, flipping a part or giving it a quarter turn never loses or doubles a texel.
-3. One unbroken outline goes around the whole figure, joints and waterline included.
+3. One unbroken outline goes around the whole figure, joints and waterline included. No part's clear ink cuts it or erases another part's line, and a part that's wholly inside the figure never inks the background.
 4. Inside a joint's circle, neither of its parts puts a line on the other, and a pixel where their paint together is solid is never outlined as background. Every other overlap has a line, with three exceptions: paint that isn't solid gets none of its own, a translucent part that counts as solid hides the lines behind it, and a part gets none where it folds over itself. Ink can still fall in a circle, from a third part that isn't joined there, or as the outline where even the paint together is too faint.
 5. Moving a pose by whole pixels, with any waterline, moves the sprite by as much, and changes nothing else.
 6. The crop loses no paint or ink and leaves no empty border, and the foot stays on its spot of the painting.
 7. A rig, a brush, a waterline or a pose that can't be drawn is refused with the reason, and never crashes the caller.
 8. Triangles with no area in a pose never make it too large, and add nothing to the memory that drawing takes.
-9. No brush, taper, lean or weight breaks a line: a pixel directly beside, above or below a nearer part's gets a line at full strength, unless it's in a joint's circle of those two.
+9. No brush, taper, lean or weight breaks a line: a pixel directly beside, above or below a nearer part's gets a line at full strength, unless it's in a joint's circle of those two, or that line's ink is wholly clear.
 10. No pixel gets two lines.
 11. A pixel is sunken if its center is on the pose's waterline or below it. It gets no paint and belongs to no part, even in a joint's circle. Above the waterline, the paint and the part numbers are just what they'd be without it, in every style.
 
@@ -25,15 +25,15 @@
 - A joint only removes the line between its own two parts, on pixels whose centers are in or on its circle. A third part that's there needs a joint of its own.
 - In a joint's circle, the farther of its two parts also counts as solid wherever their opacities add up to both parts' solid levels. A folded part counts its most opaque layer. This changes part numbers, and so lines, but not how the paint is blended.
 - Each joint is judged alone, so three parts' opacities are never added up. A joint does nothing if either of its parts is hidden.
-- Ink goes over paint that's too faint to be solid, and under the figure's outermost solid pixels. So a translucent part's outline looks a pixel wider. Without a brush, such a pixel gets either a line or ink under it. With one, it always gets its own part's ink under it, and then any line.
+- Ink goes over paint that's too faint to be solid, and under the figure's outermost solid pixels. So a translucent part's outline looks a pixel wider. Without a brush, such a pixel gets either a line or ink under it. With one, it always gets its own part's ink under it, or the style's if that's wholly clear, and then any line.
 - A style that has a brush ignores its line width, even 0. Only a brush uses a part's weight and ink, but a weight that's out of range is refused when the rig is made, whatever it's later drawn with.
 - A brush's widths and taper have to be in range as they're given, and are then rounded as positions are. The joint scale doesn't change them.
-- A brush works in 256ths of a pixel, and its distances and divisions round toward zero. Each pixel of a part draws on each pixel of the background or a farther part, outside their joints' circles:
+- A brush works in 256ths of a pixel, and its distances and divisions round toward zero. Each pixel of a part draws on each pixel of a farther part, outside their joints' circles. One that's directly beside, above or below the background also draws on each pixel of that:
   1. The swell is the outer or inner width less 256, times the drawing part's weight, over 100.
   2. The gap is the distance from the drawn-on pixel's center to a joint's center, less the scaled radius, for whichever joint of the two parts gives the least. If it's under the taper, the swell is multiplied by the gap and divided by the taper.
   3. The nib is the drawing pixel's center, moved on the screen by the swell times each percent of the lean, over 100.
   4. The strength is 512 plus the swell, less the distance from the nib to the drawn-on pixel's center, kept between 0 and 256.
-- A pixel takes its strongest line, and on a tie the nearest part's, even if that part's ink is clear. The ink's opacity is multiplied by the strength over 256, and rounded to the nearest, halves up.
+- On the background, the style's ink takes the place of a part's that's wholly clear. A line whose ink is still wholly clear loses to any other. Of the others, a pixel takes the strongest, and on a tie the nearest part's. The ink's opacity is multiplied by the strength over 256, and rounded to the nearest, halves up.
 - Part numbers and the foot's spot don't depend on the brush.
 - A sunken pixel is background, and ink isn't paint. So the outline closes along the waterline, on the sunken pixels just below it, and the last row above it has ink under it as any edge does. What's sunken draws no line.
 - A waterline is rounded and checked as a position is, when it's made. `Pose.moved` moves it with the vertices, and fails if that takes it out of range.

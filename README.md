@@ -67,6 +67,8 @@ A brush draws lines with soft edges, whose weight varies. In the example above, 
 
 So `Part { bitmap, mesh, weight: 50, ink: crimson }` inks an eye finely in red. `joint_scale` doesn't change a brush, so make a larger one for a larger pose. Where lines meet, a pixel takes only the strongest, and on a tie the nearest part's. NOTES.md has the exact rule.
 
+Only the figure's outermost pixels draw on the background, so an eye that's wholly inside the face never colors the outline. Give a blush or a tattoo wholly clear ink, and it draws no line on other parts, and erases none. Where it's on the figure's edge, the outline has the style's ink.
+
 With widths of 3, the demo's hero takes 2 to 2.5 times as long as with a line width of 3, and about 3 times when it's 70 pixels tall. A brush's time goes by the length of the parts' edges times the square of its width, so the heaviest is slow on speckled paint or a great many parts. At widths of 32 and a weight of 400, the largest sprite takes about 12 seconds, 1,000 by 1,000 pixels of noise take 20, and 65,535 small parts take 80.
 
 ## Wading
@@ -98,9 +100,9 @@ These hold for every rig, pose and style. They start from numbers that are alrea
   The lines go by these numbers, so paint that's too faint to be solid is outlined as background, even in a joint. It's also why a solid veil hides lines, and a fold gets none.
 - **The waterline.** A sunken pixel has no paint and belongs to no part, even in a joint's circle, so only ink can show there. Every other pixel has the paint and the part number that it would have with no waterline. A waterline doesn't change which poses are too large (src/wading.stet).
 - **The lines, without a brush.** A pixel has a line exactly when a pixel of a nearer part is within the line's width, unless it's in the circle of a joint between those two parts. The circle's center follows its pin. So if the width isn't 0, the outline is unbroken, and two parts have a line wherever they meet outside their joints (src/lines.stet).
-- **A brush's lines.** Each pixel takes one line at most: the strongest by the rule in NOTES.md, and on a tie the nearest part's. That part's ink goes over the paint. The figure's outermost solid pixels also get their own parts' ink under them (src/strokes.stet). In a joint's circle, neither of its parts puts a line on the other. Everywhere else, a pixel that's next to a nearer part has a line at full strength, whatever the brush, taper, lean or weight.
+- **A brush's lines.** Each pixel takes one line at most: the strongest by the rule in NOTES.md, and on a tie the nearest part's. That part's ink goes over the paint. The figure's outermost solid pixels also get their own parts' ink under them, and no others draw on the background. In both places, the style's ink stands in for a part's that's wholly clear (src/strokes.stet). In a joint's circle, neither of its parts puts a line on the other. Everywhere else, a pixel that's next to a nearer part has a line at full strength, whatever the brush, taper, lean or weight, unless that line's ink is wholly clear.
 
-  That doesn't promise that the line shows. A part with clear ink still wins ties, so it can cut a gap in the outline of the part behind it.
+  Wholly clear ink never takes a pixel from another line. Unless the style's ink is wholly clear, some ink shows on all the background that's next to the figure. Ink that's only faint can still win a pixel, and is faint there.
 - **The crop and the foot.** The sprite has all the paint and ink, and something shows on each of its sides, unless it's 0 by 0. Its foot is where the mesh carries the pin, to the nearest 1/256 of a pixel. The last step, which undoes the premultiplication of a translucent pixel, is only tested.
 - **Pins.** A pin that's on its mesh stands for exactly that point, and any other that's accepted stands for a point of the mesh within 1/64 of a pixel (src/mesh.stet). That it's the nearest one is only tested.
 - **Moving by whole pixels.** If a pose and any waterline move by whole pixels, the sprite's `left` and `top` move by as much, and its image, foot and part numbers stay the same. A pose that's refused is still refused, for the same reason (src/moving.stet). `Pose.moved` makes such a move whenever it succeeds. Use it where the move has to be exact, since adding whole pixels to your own floats can very rarely round a vertex the other way.

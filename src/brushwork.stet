@@ -3,7 +3,7 @@
 
 part of picture
 
-// What decides how each layer draws. `ink` is for the parts that have none of their own.
+// What decides how each layer draws. `ink` is the style's.
 internal data Brushwork { brush: Brush, ink: Color, rig: read Rig, layout: read Layout }
 
 // A strength and the layer that drew it, in one number. So the larger of two lines is the stronger,
@@ -165,6 +165,7 @@ spec fn Dab.is_on(self, map: LayerMap, work: Brushwork) -> Bool {
       if @is_outer { work.brush.outer } else { work.brush.inner },
       work.weight_of(@layer),
     )
+    and work.can_ink(map, @column, @row, @is_outer)
 }
 
 inline fn draw_from(
@@ -198,8 +199,11 @@ inline fn draw_from(
   weight = piece_of(work.rig, work.layout, layer).weight
   outer = Dab { column, row, layer, is_outer: true, swell: work.brush.swell(weight, true) }
   inner = Dab { ..outer, is_outer: false, swell: work.brush.swell(weight, false) }
-  draw_dab(edit lines, canvas, work, joins, outer)
-  draw_dab(edit lines, canvas, work, joins, inner)
+  if is_on_rim(canvas, column, row) and work.color_for(layer, true).alpha > 0 {
+    draw_dab(edit lines, canvas, work, joins, outer)
+  }
+
+  if work.color_for(layer, false).alpha > 0 { draw_dab(edit lines, canvas, work, joins, inner) }
   prove every x: Int {
     every y: Int {
       work.line_from(map, column, row, x, y) <= work.line_at(map, x, y)
@@ -487,21 +491,31 @@ inline fn lay_ink(edit canvas: Canvas, lines: Lines, work: Brushwork, column: Si
   }
 
   at = row * canvas.width + column
+  own = canvas.layers[at]
   if is_on_rim(canvas, column, row) {
-    canvas.colors[at] = over(canvas.colors[at], work.ink_at(canvas.layers[at], full_strength))
+    canvas.colors[at] = over(canvas.colors[at], work.ink_at(own, true, full_strength))
   }
 
   line = lines.strongest[at]
   prove line == lines.at(column, row)
   if line != no_line {
-    canvas.colors[at] = over(work.ink_at(layer_in(line), strength_in(line)), canvas.colors[at])
+    ink = work.ink_at(layer_in(line), own == background, strength_in(line))
+    canvas.colors[at] = over(ink, canvas.colors[at])
   }
 }
 
-inline fn Brushwork.ink_at(self, layer: Layer, strength: Strength) -> Pixel {
+inline fn Brushwork.ink_at(self, layer: Layer, is_outer: Bool, strength: Strength) -> Pixel {
   proved require @rig.has_parts(@layout.order), background < layer <= @layout.order.size
-  claim result == @ink_of(layer, strength)
+  claim result == @ink_of(layer, is_outer, strength)
 
-  color = piece_of(@rig, @layout, layer).ink else @ink
+  color = @color_for(layer, is_outer)
   premultiplied(Color { ..color, alpha: u8((strength * color.alpha + 128) / full_strength) })
+}
+
+inline fn Brushwork.color_for(self, layer: Layer, is_outer: Bool) -> Color {
+  proved require @rig.has_parts(@layout.order), background < layer <= @layout.order.size
+  claim result == @color_of(layer, is_outer)
+
+  own = piece_of(@rig, @layout, layer).ink else return @ink
+  if is_outer and own.alpha == 0 { @ink } else { own }
 }

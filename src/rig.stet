@@ -15,7 +15,8 @@ internal const max_parts = 65_535
 // blended. Lower it for a veil that should have a line of its own.
 //
 // Only a brush uses the rest. `weight` scales the swell of the part's lines, in percent from 0 to
-// 400, and `ink` replaces the style's.
+// 400, and `ink` replaces the style's. With clear ink, a part draws no line on other parts, and its
+// share of the outline has the style's ink.
 pub data Part {
   bitmap: Bitmap,
   mesh: Mesh,

@@ -8,15 +8,21 @@ spec fn Brushwork.weight_of(self, layer: Layer) -> Weight {
   @rig.pieces.get(part)?.weight else 0
 }
 
-// A layer's ink, at a line's strength.
-spec fn Brushwork.ink_of(self, layer: Layer, strength: Strength) -> Pixel {
+// The color of a layer's ink, either in the outline or on a farther part. The style's stands in if
+// the part has none, and in the outline if the part's is clear.
+spec fn Brushwork.color_of(self, layer: Layer, is_outer: Bool) -> Color {
+  part = @layout.order.get(layer - 1) else return @ink
+  piece = @rig.pieces.get(part) else return @ink
+  if piece.ink is some(own) and (own.alpha > 0 or not is_outer) { own } else { @ink }
+}
+
+// That ink at a line's strength.
+spec fn Brushwork.ink_of(self, layer: Layer, is_outer: Bool, strength: Strength) -> Pixel {
   opaque
 
   claim is_premultiplied(result)
 
-  part = @layout.order.get(layer - 1) else return clear
-  piece = @rig.pieces.get(part) else return clear
-  spec color = piece.ink else @ink
+  spec color = @color_of(layer, is_outer)
   premultiplied(Color { ..color, alpha: u8((2 * color.alpha * strength + 256) / 512) })
 }
 
@@ -45,6 +51,12 @@ spec fn Brushwork.swell_at(self, layer: Layer, own: Layer, x: Int, y: Int) -> Sw
   )
 }
 
+// Whether a pixel draws at all, either on the background or on the farther parts. Only the figure's
+// rim draws on the background. Clear ink draws no line, and so never takes a pixel from another.
+spec fn Brushwork.can_ink(self, map: LayerMap, x: Int, y: Int, is_outer: Bool) -> Bool {
+  @color_of(map.at(x, y), is_outer).alpha > 0 and (is_rim(map, x, y) or not is_outer)
+}
+
 // How strongly the pixel (from_x, from_y) draws on the pixel (x, y).
 spec fn Brushwork.strength(
   self,
@@ -55,9 +67,8 @@ spec fn Brushwork.strength(
   y: Int,
 ) -> Strength {
   spec (layer, own) = (map.at(from_x, from_y), map.at(x, y))
-  if layer <= own or (own != background and are_joined(@layout.circles, own, layer, x, y)) {
-    return 0
-  }
+  if layer <= own or not @can_ink(map, from_x, from_y, own == background) { return 0 }
+  if own != background and are_joined(@layout.circles, own, layer, x, y) { return 0 }
 
   strength_of(@brush, @swell_at(layer, own, x, y), x - from_x, y - from_y)
 }
@@ -89,12 +100,15 @@ spec fn Brushwork.line_from_row(self, map: LayerMap, row: Int, count: Int, x: In
   max(@line_from_row(map, row, count - 1, x, y), @line_from(map, count - 1, row, x, y))
 }
 
-// A pixel's color in the end. The rim gets its own part's ink under it, and then a line goes over.
+// A pixel's color in the end. The rim gets its part's outline ink under it, and then a line goes
+// over.
 spec fn Brushwork.inked(self, paint: Pixel, map: LayerMap, line: Line, x: Int, y: Int) -> Pixel {
   opaque
 
-  spec backed = if is_rim(map, x, y) { over(paint, @ink_of(map.at(x, y), 256)) } else { paint }
-  if line == no_line { backed } else { over(@ink_of(layer_in(line), strength_in(line)), backed) }
+  spec own = map.at(x, y)
+  spec backed = if is_rim(map, x, y) { over(paint, @ink_of(own, true, 256)) } else { paint }
+  if line == no_line { return backed }
+  over(@ink_of(layer_in(line), own == background, strength_in(line)), backed)
 }
 
 // No pixel draws on it more strongly than its line, nor as strongly from a nearer part. And that
@@ -123,7 +137,7 @@ internal proof fn strongest_line_wins(work: Brushwork, map: LayerMap, x: Int, y:
 }
 
 // No brush, taper, lean or weight breaks a line. Next to a nearer part, a pixel has one at full
-// strength, unless it's in a joint of those two. Nothing can open the outline.
+// strength, unless it's in a joint of those two, or that part's ink is clear.
 internal proof fn brush_never_breaks_a_line(
   work: Brushwork,
   map: LayerMap,
@@ -136,6 +150,7 @@ internal proof fn brush_never_breaks_a_line(
   spec front = map.at(next_x, next_y)
 
   require back < front, are_neighbors(x, y, next_x, next_y)
+  require work.color_of(front, back == background).alpha > 0
   require back == background or every found in work.layout.circles {
     if found is some(circle) and is_between(circle, back, front) {
       not is_in_circle(circle.center, circle.radius, x, y)
@@ -146,6 +161,47 @@ internal proof fn brush_never_breaks_a_line(
 
   neighbors_get_full_strength(work.brush, work.swell_at(front, back, x, y), x - next_x, y - next_y)
   line_is_largest(work, map, next_x, next_y, x, y)
+}
+
+// Whatever inks the parts have, nothing can open the outline, unless the style's own ink is clear.
+internal proof fn brushed_outline_shows(
+  work: Brushwork,
+  map: LayerMap,
+  x: Int,
+  y: Int,
+  next_x: Int,
+  next_y: Int,
+) {
+  require work.ink.alpha > 0, are_neighbors(x, y, next_x, next_y)
+  require map.at(x, y) == background, map.at(next_x, next_y) != background
+
+  claim alpha_of(work.inked(clear, map, work.line_at(map, x, y), x, y)) > 0
+
+  brush_never_breaks_a_line(work, map, x, y, next_x, next_y)
+}
+
+// No pixel is taken by a line of clear ink.
+internal proof fn clear_ink_erases_nothing(work: Brushwork, map: LayerMap, x: Int, y: Int) {
+  spec line = work.line_at(map, x, y)
+  claim line == no_line or work.color_of(layer_in(line), map.at(x, y) == background).alpha > 0
+
+  spec from = drawer_of(work, map, x, y)
+  prove line == no_line or work.can_ink(map, from.x, from.y, map.at(x, y) == background)
+}
+
+// A line on the background is that of a part that touches the background.
+internal proof fn inner_parts_stay_inside(work: Brushwork, map: LayerMap, x: Int, y: Int) {
+  require is_sized(map), map.at(x, y) == background
+
+  spec line = work.line_at(map, x, y)
+  claim line == no_line or any from_x: Int {
+    any from_y: Int {
+      map.at(from_x, from_y) == layer_in(line) and is_rim(map, from_x, from_y)
+    }
+  }
+
+  spec from = drawer_of(work, map, x, y)
+  prove line == no_line or is_rim(map, from.x, from.y)
 }
 
 // Inside a joint's circle, a line on either of its parts can only be some third part's.

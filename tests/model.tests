@@ -122,20 +122,29 @@ fn ink_with_brush(
   edit paints: Map<Place, Paint>,
 ) {
   inks = scene.parts.map(part => part.ink else scene.style.ink)
+  outer_inks = inks.map(ink => if ink.alpha == 0 { scene.style.ink } else { ink })
   for (x, y), part in owners {
-    if is_on_rim(owners, x, y) { paints[(x, y)] = blend(paints[(x, y)], to_paint(inks[part])) }
-  }
-
-  // The parts draw from back to front, so a later one wins a tie.
-  var lines = Map<Place, (Int, Int)>()
-  for part in scene.pose.order {
-    for place, strength in strengths(scene, brush, owners, part) {
-      if strength >= (lines.get(place)?.0 else 0) { lines[place] = (strength, part) }
+    if is_on_rim(owners, x, y) {
+      paints[(x, y)] = blend(paints[(x, y)], to_paint(outer_inks[part]))
     }
   }
 
-  for place, (strength, part) in lines {
-    ink = Color { ..inks[part], alpha: u8(rounded(strength * inks[part].alpha, 256)) }
+  // The parts draw from back to front, so a later one wins a tie. Clear ink loses to any other.
+  var lines = Map<Place, (Int, Color)>()
+  for part in scene.pose.order {
+    for place, strength in strengths(scene, brush, owners, part) {
+      color = if owners.has(place) { inks[part] } else { outer_inks[part] }
+      if lines.get(place) is some((best, other))
+          and (other.alpha > 0, best) > (color.alpha > 0, strength) {
+        continue
+      }
+
+      lines[place] = (strength, color)
+    }
+  }
+
+  for place, (strength, color) in lines {
+    ink = Color { ..color, alpha: u8(rounded(strength * color.alpha, 256)) }
     paints[place] = blend(to_paint(ink), paints.get(place) else [0, 0, 0, 0])
   }
 }
@@ -150,6 +159,7 @@ fn strengths(
   var found = Map<Place, Int>()
   pixels = owners.filter_map((place, owner) => if owner == part { place } else { none })
   if pixels.is_empty() { return found }
+  outermost = pixels.filter(((x, y)) => is_on_rim(owners, x, y))
 
   // This is well past the furthest that a line could go.
   far = 4 + 2 * max(brush.outer, brush.inner) * scene.parts[part].weight / 100 / 256
@@ -158,7 +168,7 @@ fn strengths(
     for x in xs[0] - far..=xs[xs.size - 1] + far {
       swell = swell_at(scene, brush, part, owners.get((x, y)), (x, y)) else continue
       var least = Int.max_value()
-      for pixel in pixels {
+      for pixel in if owners.has((x, y)) { pixels[..] } else { outermost[..] } {
         right = (pixel.0 - x) * 256 + swell * brush.lean.0 / 100
         down = (pixel.1 - y) * 256 + swell * brush.lean.1 / 100
         least = min(least, right * right + down * down)

@@ -151,7 +151,7 @@ proof fn stronger_is_larger(
 ) {
   spec swell = work.swell_at(map.at(from_x, from_y), map.at(x, y), x, y)
 
-  require map.at(next_x, next_y) == map.at(from_x, from_y)
+  require map.at(next_x, next_y) == map.at(from_x, from_y), not is_rim(map, from_x, from_y)
   require strength_of(work.brush, swell, x - next_x, y - next_y)
     >= strength_of(work.brush, swell, x - from_x, y - from_y)
 
@@ -287,8 +287,8 @@ proof fn brushed_pixel_is_sound(
   require is_sound_pixel(paint, map.at(x, y))
   claim is_sound_pixel(work.inked(paint, map, line, x, y), map.at(x, y))
 
-  spec (under, ink) =
-    (work.ink_of(map.at(x, y), 256), work.ink_of(layer_in(line), strength_in(line)))
+  spec under = work.ink_of(map.at(x, y), true, 256)
+  spec ink = work.ink_of(layer_in(line), map.at(x, y) == background, strength_in(line))
   over_is_exact(paint, under)
   over_is_exact(ink, paint)
   over_is_exact(ink, over(paint, under))
