@@ -77,6 +77,30 @@ fn split_face(edit rng: Rng, edit mesh: Mesh, step: Int) {
   mesh.triangles.extend([[a, b, added], [b, c, added], [c, a, added]])
 }
 
+// Cuts slivers from some triangles, and from each other, by adding vertices that are on an edge or
+// up to a few subpixels inside it. The triangles still cover what they did, and never overlap.
+pub fn with_slivers(edit rng: Rng, take mesh: Mesh, tries: Int) -> Mesh {
+  for _ in 0..tries {
+    face = rng.below(mesh.triangles.size)
+    rng.shuffle(edit mesh.triangles[face])
+    [a, b, c] = mesh.triangles[face]
+    near = toward(mesh.vertices[a], mesh.vertices[b], rng.below(101))
+    point = Point {
+      subpixel_x: near.subpixel_x + rng.between(-1, 1),
+      subpixel_y: near.subpixel_y + rng.between(-1, 1),
+    }
+
+    turns = [(a, b), (b, c), (c, a)].map(((i, j)) => turn(mesh.vertices[i], mesh.vertices[j], point))
+    if turns.any(n => n > 0) == turns.any(n => n < 0) { continue }
+    added = mesh.vertices.size
+    mesh.vertices.push(point)
+    mesh.triangles[face] = [a, b, added]
+    mesh.triangles.extend([[b, c, added], [c, a, added]])
+  }
+
+  renumbered(edit rng, mesh)
+}
+
 // Returns a triangle that has some area, and a point that's inside it or on its edge.
 pub fn any_spot(edit rng: Rng, mesh: Mesh, step: Int) -> (Int, Point) {
   loop {

@@ -1,6 +1,9 @@
 // Meshes with very thin triangles. Pixels are given in the pose's coordinates.
 
 import cutout { Color, Mesh, Part, Point, Pose, Rig, Sprite, draw }
+import random
+import ./cuts { hand_cut, with_slivers }
+import ./scenes { pick }
 import ./shapes { block, no_ink, pin }
 
 type Position = (F64, F64)
@@ -44,4 +47,52 @@ test "a veil with a sliver is blended once at every angle, even mirrored or halv
 
 test "a real fold in that veil still blends every layer" {
   expect opacity(posed(veil((50.0, 100.0 / 3.0)), corners + [(40.0, 40.0)]), 40, 33) == 198
+}
+
+// The answer is known without a rule for slivers, so this can't share a mistake in that rule.
+test "no turn, flip or move of a sound mesh blends a pixel twice or misses one" (seed: u32) {
+  set_time_limit(120s)
+  var rng = random.new(seed)
+  var sheet = block(rng.between(1, 50), rng.between(1, 50), gauze)
+  sheet.mesh = with_slivers(edit rng, hand_cut(edit rng, sheet.bitmap, 0, 1 << rng.below(9)), 80)
+  (width, height) = (F64(sheet.bitmap.width), F64(sheet.bitmap.height))
+  for _ in 0..10 {
+    degrees = pick(edit rng, [45.0 * F64(rng.below(8)), 360.0 * rng.float()])
+    zoom = pick(edit rng, [1.0, 1.0, 0.5, 0.1, 1.7])
+    across = zoom * pick(edit rng, [1.0, -1.0])
+    offsets = [0.0, 0.5, rng.float()]
+    (right, down) = (pick(edit rng, offsets), pick(edit rng, offsets))
+    positions = turned(sheet.mesh.vertices.map(p => (p.x(), p.y())), degrees, across, zoom)
+    sprite = posed(sheet, positions.map(((x, y)) => (x + right, y + down)))
+
+    // Rounding may move the sheet's border past a pixel's center.
+    margin = 0.01 / zoom
+    for y in sprite.top - 1..=sprite.top + sprite.image.height {
+      for x in sprite.left - 1..=sprite.left + sprite.image.width {
+        (u, v) = turned([(F64(x) + 0.5 - right, F64(y) + 0.5 - down)], -degrees, 1.0, 1.0)[0]
+        is_inside = margin < u / across < width - margin and margin < v / zoom < height - margin
+        expect opacity(sprite, x, y) == 100 or (opacity(sprite, x, y) == 0 and not is_inside)
+      }
+    }
+  }
+}
+
+// The strip's middle cell is turned over, and every center of one column is in that pleat.
+test "a fold is blended once just when it's less than 1/64 of a pixel thick" {
+  var strip = block(30, 200, gauze)
+  strip.mesh = Mesh.grid(strip.bitmap, 3, 1)
+  (subpixels, layers) = each((1, 100), (2, 100), (3, 100), (5, 198), (8, 198), (200, 198))
+  start = 10.5 - F64(each(0, subpixels / 2, subpixels - 1)) / 256.0
+  columns = [0.0, start + F64(subpixels) / 256.0, start, 20.0]
+  sprite = posed(strip, columns.map(x => (x, 0.0)) + columns.map(x => (x, 200.0)))
+  expect 200.all_below(y => [9, 10, 11].map(x => opacity(sprite, x, y)) == [100, layers, 100])
+}
+
+// The diagonal goes through the centers of pixels, and is 3.5 or 4.2 subpixels from the vertex.
+test "a slanting fold's thickness is measured straight across it" {
+  (subpixels, layers) = each((5.0, 100), (6.0, 198))
+  square = [(0.0, 0.0), (60.0, 0.0), (60.0, 60.0), (0.0, 60.0)]
+  positions = square.map(((x, y)) => (x + 1.0 / 256.0, y))
+  sprite = posed(veil((50.0, 33.0)), positions + [(30.5 + (1.0 - subpixels) / 256.0, 30.5)])
+  expect opacity(sprite, 30, 30) == layers
 }
