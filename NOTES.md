@@ -4,7 +4,7 @@
 - Should `==` on sprites ignore the parts that don't show? The waterline's ticket calls a sprite with a sunken part "the same" as with that part hidden, and its image, place, foot and part numbers are. But `==` also compares the poses' orders, unless the sprites are empty, so it tells those two apart, as it does for a part that's clear. It's left so, since a Sprite with its own test for `==` couldn't be a key of a Map or a Set.
 
 ## Rules that must always hold
-1. A mesh never shows: along an edge that two triangles share, no pixel is missed and none is blended twice.
+1. A mesh never shows: along an edge that two triangles share, no pixel is missed and none is blended twice. Turning, flipping or moving a sound mesh keeps that so, slivers included.
 2. Each pixel that isn't sunken shows the paint that the mesh carries to its center, with nearer parts over farther ones. With `:nearest`, flipping a part or giving it a quarter turn never loses or doubles a texel.
 3. One unbroken outline goes around the whole figure, joints and waterline included. No part's clear ink cuts it or erases another part's line, and a part that's wholly inside the figure never inks the background.
 4. Inside a joint's circle, neither of its parts puts a line on the other, and a pixel where their paint together is solid is never outlined as background. Every other overlap has a line, with three exceptions: paint that isn't solid gets none of its own, a translucent part that counts as solid hides the lines behind it, and a part gets none where it folds over itself. Ink can still fall in a circle, from a third part that isn't joined there, or as the outline where even the paint together is too faint.
@@ -19,7 +19,7 @@
 ## Other rules
 - A joint area is a circle, whose center is a pin: a point on one part's painting that moves with its mesh. The foot is a pin too.
 - Paint is solid from half opacity (128), unless its part sets a level. Fainter paint is still blended.
-- Where a part folds over itself, both layers are blended.
+- Where a part folds over itself, both layers are blended, but for a hairline fold. A sliver is a triangle that has a corner less than 1/64 of a pixel from the line through its other two, in the pose. At a pixel that a sliver covers, those of its part's triangles that cover the center and have an edge less than 1/64 of a pixel from it count as one layer. The most opaque of them there is blended in its turn, or on a tie the last in the mesh.
 - Shrinking doesn't average the paint, and great enlargement can show a fringe.
 - A line lies outside the nearer part, on whatever is behind it. Parts that only come within a line's width of each other get one too. Without a brush, lines have hard edges.
 - A joint only removes the line between its own two parts, on pixels whose centers are in or on its circle. A third part that's there needs a joint of its own.

@@ -46,7 +46,7 @@ That prints `41 by 44, foot at 12, 42`. demo/ is a whole masked hero, with a ske
 
 x runs right and y runs down, and positions are rounded to 1/256 of a pixel. A bitmap or a pose can be 16,384 pixels on a side, and a rig can have 65,535 parts. Bad input fails with a `BadBitmap`, `BadRig`, `BadBrush`, `BadPose` or `OutOfRange` that says why.
 
-On one core of a Xeon with AVX-512, bench/main.stet draws the demo's hero in about 0.3 ms at 270 pixels tall, and in 4 ms at four times that height. Drawing takes up to 12 bytes for each pixel of the pose's bounding box and 56 for each triangle. A triangle with no area in the pose counts toward neither that nor the size limit, so you can shrink a prop to a point anywhere. Wider lines take longer, and each joint takes another look at its two parts' triangles and at the pixels that they share in its circle.
+On one core of a Xeon with AVX-512, bench/main.stet draws the demo's hero in about 0.3 ms at 270 pixels tall, and in 4 ms at four times that height. Drawing takes up to 12 bytes for each pixel of the pose's bounding box and 56 for each triangle. If a pixel's center is in a sliver (see Limits), that part also takes 24 bytes for each triangle while it's painted, and about 100 for each pixel whose center is within 1/64 of a pixel of an edge. A triangle with no area in the pose counts toward neither that nor the size limit, so you can shrink a prop to a point anywhere. Wider lines take longer, and each joint takes another look at its two parts' triangles and at the pixels that they share in its circle.
 
 ## Inking with a brush
 A brush draws lines with soft edges, whose weight varies. In the example above, import `Brush` too, and write:
@@ -85,16 +85,19 @@ A pixel is sunken if its center is on the waterline or below it. It gets no pain
 ## Limits
 - **A translucent part that counts as solid hides the lines behind it,** though the paint there shows through. To keep those lines, set the veil's `solid_alpha` above its opacity, and paint any line that it needs onto it.
 - **A part that folds over itself gets no line there.** Both layers are blended. For a line, cut the limb into two parts, and join them at the bend.
+- **A fold that's less than 1/64 of a pixel thick is blended once,** since rounding can make one out of a sound mesh. A sliver is a triangle that's thinner than that in the pose. Where a pixel's center is in a sliver, that part's triangles with an edge within 1/64 of a pixel of the center count as one layer, and just the most opaque is blended. Its other layers there are blended as usual.
+
+  The rule looks no further than that. So a thicker fold loses a layer at a pixel where a sliver meets an edge of another layer, and is blended once where all its layers are cut into slivers. And a lone sliver that's folded onto the middle of a larger triangle is blended over it.
 - **A vertex partway along another triangle's edge is accepted, and may open a crack,** even under a plain turn. The crack is then inked. Split that other triangle at the vertex, so that the two share whole edges.
 - **Shrinking doesn't average the paint, and great enlargement can show a fringe.** A stroke that ends up under a pixel wide breaks into dashes, and at about five times its size a soft edge lets some scenery show just inside the outline. Paint each part near the size that it's drawn at, or keep a rig for each size. For enlarging, hard edges with `:nearest` have no fringe.
 
 ## What's proved
 These hold for every rig, pose and style. They start from numbers that are already rounded to 1/256 of a pixel. Rounding your floats is only tested, whether they're positions, waterlines, joints' radii or a brush's lengths. The claims on `draw` in src/render.stet tie the stages together.
 
-- **No cracks or doubly blended pixels.** A triangle covers exactly the pixels whose centers are inside it, and blends each of them once (src/spans.stet, src/canvas.stet). Where two triangles lie on opposite sides of a common edge, each pixel along it goes to just one of them (src/seams.stet).
+- **No cracks or doubly blended pixels.** A triangle covers exactly the pixels whose centers are inside it, and blends each of them once, but for hairline folds (src/spans.stet, src/canvas.stet). Where two triangles lie on opposite sides of a common edge, each pixel along it goes to just one of them (src/seams.stet).
 
-  So a mesh doesn't show if its triangles share whole edges and it isn't folded. Nothing checks either. Rounding can fold a triangle that's under about 1/256 of a pixel thick, even in a plain turn, and that leaves dots in translucent paint.
-- **The paint.** Each pixel that isn't sunken has the paint of the triangles that cover it, from back to front (src/picture.stet). It's sampled where the mesh carries the pixel's center, to 1/256 of a texel. With `:nearest`, a center between two texels shows the one on its right, or else the one below. Each step of blending and smoothing rounds to the nearest level.
+  So a mesh doesn't show if its triangles share whole edges and it isn't folded. Nothing checks either. Hairline folds are blended just as Limits says, and that opens no crack: a triangle is only left out of a pixel for one that's at least as opaque there (src/hairlines.stet). That this rule takes care of every fold that rounding makes in a sound mesh is only tested.
+- **The paint.** Each pixel that isn't sunken has the paint of the triangles that cover it, from back to front, with a hairline fold's as one layer (src/picture.stet). It's sampled where the mesh carries the pixel's center, to 1/256 of a texel. With `:nearest`, a center between two texels shows the one on its right, or else the one below. Each step of blending and smoothing rounds to the nearest level.
 - **The part numbers.** Each pixel that isn't sunken belongs to the nearest part that's solid there, or else to the background. In a joint's circle, the farther part also counts as solid where the two parts' opacities add up to the higher of their `solid_alpha`s. A folded part counts its most opaque layer (src/joint_paint.stet).
 
   The lines go by these numbers, so paint that's too faint to be solid is outlined as background, even in a joint. It's also why a solid veil hides lines, and a fold gets none.

@@ -3,6 +3,7 @@
 import cpu/simd
 import ./pixel { Pixel, alpha_of, clear, is_premultiplied, over }
 import ./point { Side, subpixels }
+import ./slivers { Place }
 import ./spans { Spans, Vertex, covers, covers_within_box, signed_area }
 import ./texture { Lanes, Ramp, Sampling, Texture, lanes }
 
@@ -134,6 +135,17 @@ pub spec fn Painter.paint_at(
   @texture.paint_at(@sampling, u.at(x, y), v.at(x, y))
 }
 
+// Returns the paint at one pixel that the triangle covers.
+pub fn Painter.sample(self, source: [Vertex; 3], corners: [Vertex; 3], x: Int, y: Int) -> Pixel {
+  proved require covers(corners, x, y), every corner in source { @texture.has(corner.x, corner.y) }
+  claim result == @paint_at(source, corners, x, y)
+
+  proof covers_within_box(corners, x, y)
+  u = Ramp(corners, [source[0].x, source[1].x, source[2].x], @sampling)
+  v = Ramp(corners, [source[0].y, source[1].y, source[2].y], @sampling)
+  @texture.sample(@sampling, u.along(x, y, 1), v.along(x, y, 1))[0]
+}
+
 // Whether some paint has been blended into a pixel, just once.
 pub spec fn Canvas.has_gained(
   self,
@@ -204,6 +216,68 @@ pub simd fn Canvas.paint(edit self, painter: Painter, source: [Vertex; 3], corne
     (from, to) = spans.next()
     if from < to { @paint_span(painter, u, v, row, from, to) }
   }
+}
+
+// Paints a triangle, but leaves some of its pixels as they were.
+pub fn Canvas.paint_around(
+  edit self,
+  spared: [Place],
+  painter: Painter,
+  source: [Vertex; 3],
+  corners: [Vertex; 3],
+) {
+  proved require every place in spared { covers(corners, place.0, place.1) }
+  proved require every corner in source { painter.texture.has(corner.x, corner.y) }
+  proved require every corner in corners {
+    corner.x <= @width * subpixels and corner.y <= @height * subpixels
+  }
+
+  claim @width == old @width and @height == old @height
+  claim every x: Int {
+    every y: Int {
+      if covers(corners, x, y) and not spared.has((x, y)) {
+        @has_gained(old self, painter, painter.paint_at(source, corners, x, y), x, y)
+      } else {
+        @matches_at(old self, x, y)
+      }
+    }
+  }
+
+  prove every place in spared { @has(place.0, place.1) } by {
+    covers_within_box(corners, place.0, place.1)
+  }
+
+  kept = spared.map(((x, y)) => (@colors[y * @width + x], @layers[y * @width + x]))
+  @paint(painter, source, corners)
+  spec painted = self
+  for i, (column, row) in spared {
+    invariant @width == old @width and @height == old @height and every x: Int {
+      every y: Int {
+        if spared[..i].has((x, y)) {
+          @matches_at(old self, x, y)
+        } else {
+          @matches_at(painted, x, y)
+        }
+      }
+    }
+
+    @set(column, row, kept[i].0, kept[i].1)
+  }
+}
+
+inline fn Canvas.set(edit self, column: Side, row: Side, color: Pixel, layer: Layer) {
+  proved require @has(column, row)
+
+  claim @width == old @width and @height == old @height
+  claim @color_at(column, row) == color and @layer_at(column, row) == layer
+  claim every x: Int {
+    every y: Int { (x == column and y == row) or @matches_at(old self, x, y) }
+  } by {
+    places_are_apart(@width, x, y, column, row, 1)
+  }
+
+  @colors[row * @width + column] = color
+  @layers[row * @width + column] = layer
 }
 
 inline fn Canvas.paint_span(

@@ -1,6 +1,7 @@
 // Paints and inks a pose that has been laid out.
 
 part brushwork
+part hairlines
 part joint_paint
 part lines
 part strokes
@@ -25,6 +26,7 @@ import ./patch { Patch, Window, around_circle, around_triangle, is_unclaimed, no
 import ./pixel { Pixel, alpha_of, clear, is_premultiplied, over, over_is_exact, premultiplied }
 import ./point { Side, max_side }
 import ./rig { Piece, Rig, max_parts }
+import ./slivers { Place, grazed_by, grazes, is_sliver, is_thin, slivers_only_graze }
 import ./spans { Vertex, covers, covers_within_box }
 import ./texture { Sampling, lanes }
 
@@ -61,7 +63,8 @@ internal spec fn painted(
 }
 
 // A pixel once the first `count` triangles of one part have been painted over it. Each that covers
-// it blends its paint in once, and claims it for the part's layer if that paint is solid.
+// it blends its paint in once, and claims it for the part's layer if that paint is solid. But in a
+// hairline fold, one stands for the others.
 spec fn with_triangles(
   behind: Dot,
   piece: Piece,
@@ -78,7 +81,8 @@ spec fn with_triangles(
 
   spec dot = with_triangles(behind, piece, mesh, sampling, layer, count - 1, x, y)
   spec face = mesh[count - 1]
-  if face.triangle >= piece.triangles.size or not covers(face.corners, x, y) { return dot }
+  spec sheet = Sheet { piece, mesh, sampling, layer }
+  if face.triangle >= piece.triangles.size or not sheet.blends(count - 1, x, y) { return dot }
 
   spec paint = painter_for(piece, sampling, layer)
     .paint_at(source_of(piece, face.triangle), face.corners, x, y)
@@ -255,6 +259,7 @@ fn paint_part(edit canvas: Canvas, piece: Piece, mesh: [Face], sampling: Samplin
   }
 
   painter = painter_for(piece, sampling, layer)
+  spared = Sheet { piece, mesh, sampling, layer }.spared_places()
   for t, face in mesh {
     invariant every x: Int {
       every y: Int {
@@ -263,7 +268,11 @@ fn paint_part(edit canvas: Canvas, piece: Piece, mesh: [Face], sampling: Samplin
       }
     }
 
-    canvas.paint(painter, source_of(piece, face.triangle), face.corners)
+    source = source_of(piece, face.triangle)
+    match spared {
+      none => canvas.paint(painter, source, face.corners)
+      some(places) => canvas.paint_around(places[t], painter, source, face.corners)
+    }
   }
 }
 

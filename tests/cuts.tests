@@ -90,7 +90,8 @@ pub fn with_slivers(edit rng: Rng, take mesh: Mesh, tries: Int) -> Mesh {
       subpixel_y: near.subpixel_y + rng.between(-1, 1),
     }
 
-    turns = [(a, b), (b, c), (c, a)].map(((i, j)) => turn(mesh.vertices[i], mesh.vertices[j], point))
+    turns =
+      [(a, b), (b, c), (c, a)].map(((i, j)) => turn(mesh.vertices[i], mesh.vertices[j], point))
     if turns.any(n => n > 0) == turns.any(n => n < 0) { continue }
     added = mesh.vertices.size
     mesh.vertices.push(point)

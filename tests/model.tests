@@ -17,20 +17,10 @@ pub fn dots(scene: Scene) -> Map<Place, Dot> {
   var paints = Map<Place, Paint>(), owners = Map<Place, Int>()
   var opacities = List.filled(scene.parts.size, Map<Place, Int>())
   for index in scene.pose.order {
-    part = scene.parts[index]
-    for triangle in part.mesh.triangles {
-      corners = triangle.map(i => scene.pose.vertices[index][i])
-      if not has_area(corners) { continue }
-      source = triangle.map(i => part.mesh.vertices[i])
-      for place in places_around(corners) {
-        if is_sunken(scene, place) or not covers(corners, center(place)) { continue }
-        paint = match scene.style.sampling {
-          :smooth => smooth(part.bitmap, source, weights(corners, center(place)))
-          :nearest => nearest(part.bitmap, source, corners, place)
-        }
-
+    for place, coats in coats_of(scene, index) {
+      for paint in blended(coats, center(place)) {
         paints[place] = blend(paint, paints.get(place) else [0, 0, 0, 0])
-        if paint[3] >= part.solid_alpha { owners[place] = index }
+        if paint[3] >= scene.parts[index].solid_alpha { owners[place] = index }
         opacities[index][place] = max(paint[3], opacities[index].get(place) else 0)
       }
     }
@@ -51,6 +41,48 @@ pub fn dots(scene: Scene) -> Map<Place, Dot> {
   }
 
   shown
+}
+
+// The paint that one triangle carries to a pixel, and where that triangle is in the pose.
+data Coat { paint: Paint, corners: List<Point> }
+
+fn coats_of(scene: Scene, index: Int) -> Map<Place, List<Coat>> {
+  part = scene.parts[index]
+  var coats = Map<Place, List<Coat>>()
+  for triangle in part.mesh.triangles {
+    corners = triangle.map(i => scene.pose.vertices[index][i])
+    if not has_area(corners) { continue }
+    source = triangle.map(i => part.mesh.vertices[i])
+    for place in places_around(corners) {
+      if is_sunken(scene, place) or not covers(corners, center(place)) { continue }
+      paint = match scene.style.sampling {
+        :smooth => smooth(part.bitmap, source, weights(corners, center(place)))
+        :nearest => nearest(part.bitmap, source, corners, place)
+      }
+
+      coats.get_or_insert(place, []).push(Coat { paint, corners })
+    }
+  }
+
+  coats
+}
+
+// In a sliver, the coats with an edge that near count as one: the last that's as opaque as any.
+fn blended(coats: [Coat], at: Point) -> List<Paint> {
+  is_in_sliver =
+    coats.any(coat => 3.any_below(k => is_by_side(coat.corners, k, coat.corners[(k + 2) % 3])))
+  if not is_in_sliver { return coats.map(coat => coat.paint) }
+
+  all = List.filled_by(coats.size, i => i)
+  merged = all.filter(i => 3.any_below(k => is_by_side(coats[i].corners, k, at)))
+  kept = merged.max_by(i => (coats[i].paint[3], i))
+  all.filter(i => i == kept or not merged.has(i)).map(i => coats[i].paint)
+}
+
+// Whether a point is less than 1/64 of a pixel from the line through one side.
+fn is_by_side(corners: [Point], side: Int, p: Point) -> Bool {
+  (a, b) = (corners[side], corners[(side + 1) % 3])
+  i128(cross(a, b, p)) * cross(a, b, p) < 16 * dot(offset(a, b), offset(a, b))
 }
 
 fn is_sunken(scene: Scene, place: Place) -> Bool {

@@ -22,6 +22,13 @@ proof fn opacity_shows(
   claim own == 0 or any face in layout.meshes[layer - 1] { covers(face.corners, x, y) }
 
   spec mesh = layout.meshes[count - 1]
+  spec sheet = Sheet {
+    piece: rig.pieces[layout.order[count - 1]],
+    mesh,
+    sampling,
+    layer: u16(count),
+  }
+
   paint_is_sound(rig, layout, sampling, count - 1, x, y)
   faces_show(
     painted(rig, layout, sampling, count - 1, x, y),
@@ -30,10 +37,32 @@ proof fn opacity_shows(
     sampling,
     u16(count),
     mesh.size,
+    sheet.most_opaque_blended(mesh.size, x, y),
     x,
     y,
   )
   if layer < count { opacity_shows(rig, layout, sampling, layer, count - 1, x, y) }
+}
+
+// A face that's blended, and is as opaque as any of the first `count`, even those that aren't.
+spec fn Sheet.most_opaque_blended(self, count: Int, x: Int, y: Int) -> Int {
+  require 0 <= count <= @mesh.size
+  decreases count
+
+  spec most = most_opaque(@piece, @mesh, @sampling, @layer, count, x, y)
+  claim most == 0 or (@blends(result, x, y) and @opacity_of(result, x, y) >= most)
+
+  if count == 0 { return 0 }
+
+  spec last = count - 1
+  if most_opaque(@piece, @mesh, @sampling, @layer, count, x, y)
+      == most_opaque(@piece, @mesh, @sampling, @layer, last, x, y) {
+    @most_opaque_blended(last, x, y)
+  } else if @spares(last, x, y) {
+    @chosen(@mesh.size, x, y) else last
+  } else {
+    last
+  }
 }
 
 proof fn faces_show(
@@ -43,6 +72,7 @@ proof fn faces_show(
   sampling: Sampling,
   layer: Layer,
   count: Int,
+  index: Int,
   x: Int,
   y: Int,
 ) {
@@ -52,13 +82,16 @@ proof fn faces_show(
   decreases count
 
   spec dot = with_triangles(behind, piece, mesh, sampling, layer, count, x, y)
-  spec own = most_opaque(piece, mesh, sampling, layer, count, x, y)
-  claim alpha_of(dot.color) >= max(alpha_of(behind.color), own)
-  claim dot.layer == if own >= piece.solid_alpha { layer } else { behind.layer }
-  claim own == 0 or any face in mesh { covers(face.corners, x, y) }
+  spec sheet = Sheet { piece, mesh, sampling, layer }
+  spec own = sheet.opacity_of(index, x, y)
+  claim alpha_of(dot.color) >= alpha_of(behind.color)
+  claim dot.layer == layer or dot.layer == behind.layer
+  claim if index < count and sheet.blends(index, x, y) {
+    alpha_of(dot.color) >= own and (own < piece.solid_alpha or dot.layer == layer)
+  }
 
   if count > 0 {
-    faces_show(behind, piece, mesh, sampling, layer, count - 1, x, y)
+    faces_show(behind, piece, mesh, sampling, layer, count - 1, index, x, y)
     triangles_stay_sound(behind, piece, mesh, sampling, layer, count - 1, x, y)
     over_is_exact(
       painter_for(piece, sampling, layer)
