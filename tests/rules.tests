@@ -57,6 +57,13 @@ test "they agree where the paint in joints is faint, folded or several vectors l
   expect_as_modeled(scene_or_hero(seed).faded(edit rng).stretched(pick(edit rng, [1, 1, 5]), 1))
 }
 
+test "they agree on slivers and hairline folds, solid or faint" (seed: u32) {
+  set_time_limit(120s)
+  var rng = random.new(seed)
+  scene = scene_or_hero(seed).creased(edit rng)
+  expect_as_modeled(if rng.chance(0.7) { scene.faded(edit rng) } else { scene })
+}
+
 test "they agree on a brush's lines" (seed: u32) {
   set_time_limit(120s)
   var rng = random.new(seed)

@@ -156,6 +156,21 @@ pub fn Scene.faded(self, edit rng: Rng) -> Scene {
   scene
 }
 
+// Returns the scene with its vertices drawn to within a few subpixels of a coarse lattice of
+// pixels' centers. So many triangles are slivers that have pixels in them, often in a thicker fold.
+pub fn Scene.creased(self, edit rng: Rng) -> Scene {
+  var scene = self
+  (step, shake) = (256 * rng.between(1, 6), rng.between(1, 5))
+  for edit points in scene.pose.vertices {
+    points = points.map(p => Point {
+      subpixel_x: p.subpixel_x.round_down(step) + 128 + rng.between(-shake, shake),
+      subpixel_y: p.subpixel_y.round_down(step) + 128 + rng.between(-shake, shake),
+    })
+  }
+
+  scene
+}
+
 // Returns the scene with a waterline near one of its vertices, and often on a row's centers.
 pub fn Scene.flooded(self, edit rng: Rng) -> Scene {
   vertex = pick(edit rng, pick(edit rng, @pose.vertices))

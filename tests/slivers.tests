@@ -1,10 +1,10 @@
 // Meshes with very thin triangles. Pixels are given in the pose's coordinates.
 
-import cutout { Color, Mesh, Part, Point, Pose, Rig, Sprite, draw }
+import cutout { Bitmap, Color, Mesh, Part, Point, Pose, Rig, Sprite, Style, draw }
 import random
 import ./cuts { hand_cut, with_slivers }
 import ./scenes { pick }
-import ./shapes { block, no_ink, pin }
+import ./shapes { block, blue, clear, green, no_ink, pin, red }
 
 type Position = (F64, F64)
 
@@ -95,4 +95,33 @@ test "a slanting fold's thickness is measured straight across it" {
   positions = square.map(((x, y)) => (x + 1.0 / 256.0, y))
   sprite = posed(veil((50.0, 33.0)), positions + [(30.5 + (1.0 - subpixels) / 256.0, 30.5)])
   expect opacity(sprite, 30, 30) == layers
+}
+
+// The flap is one triangle, whose edges are far from the sliver. The sliver may be turned over.
+test "a sliver in a thick fold neither adds a layer nor loses one" {
+  bitmap =
+    Bitmap.painted(180, 60, (x, _) => if x <= 90 { gauze } else { Color { ..red, alpha: 70 } })
+  square = [(0.0, 0.0), (60.0, 0.0), (60.0, 60.0), (0.0, 60.0)]
+  flap = [(-10.0, -10.0), (200.0, -10.0), (-10.0, 200.0)]
+  var mesh = veil((50.0, 33.0)).mesh
+  mesh.vertices.extend(points([(100.0, 0.0), (180.0, 0.0), (100.0, 60.0)]))
+  mesh.triangles.insert(each(0, 4), [5, 6, 7])
+
+  // Either way, the sliver has the centers of most pixels on the diagonal.
+  (offset, inner) = each((1.0, -2.0), (-1.0, 2.0))
+  positions = square.map(((x, y)) => (x + offset / 256.0, y)) + [(30.0 + inner / 256.0, 30.0)]
+  sprite = posed(Part { bitmap, mesh }, positions + flap)
+  expect 60.all_below(i => sprite.image.get(10 + i, 10 + i) == sprite.image.get(50, 20))
+  expect opacity(sprite, 30, 30) == 143
+}
+
+test "a hairline fold shows its most opaque layer, and on a tie its last" {
+  (stripes, expected) = each(([red, blue, green], green), ([gauze, red, clear], red))
+  bitmap = Bitmap.painted(30, 1, (x, _) => stripes[x / 10])
+  columns = [0.0, 10.5 + 1.0 / 256.0, 10.5 - 1.0 / 256.0, 20.0]
+  rig = Rig([Part { bitmap, mesh: Mesh.grid(bitmap, 3, 1) }], pin(0, 0.0, 0.0))
+  vertices = points(columns.map(x => (x, 0.0)) + columns.map(x => (x, 1.0)))
+  sprite =
+    draw(rig, Pose { vertices: [vertices], order: [0] }, Style { ..no_ink, sampling: :nearest })
+  expect sprite.image.get(10, 0) == expected and sprite.part_at(10, 0) == 0
 }
