@@ -3,7 +3,7 @@
 part proofs/mesh
 
 import ./bitmap { Bitmap }
-import ./point { Coordinate, Point, max_side, subpixels }
+import ./point { Coordinate, Point, Side, max_side, subpixels }
 import ./spans { Vertex, signed_area }
 
 // The vertices are positions on the part's bitmap, and a triangle is three indexes into them, in
@@ -23,8 +23,8 @@ pub fn Mesh.grid(bitmap: Bitmap, columns: Int = 1, rows: Int = 1) -> Mesh {
       here = mesh.vertices.size
       below = here + columns + 1
       mesh.vertices.push(Point {
-        subpixel_x: bitmap.width * subpixels * column / columns,
-        subpixel_y: bitmap.height * subpixels * row / rows,
+        subpixel_x: grid_line(bitmap.width, column, columns),
+        subpixel_y: grid_line(bitmap.height, row, rows),
       })
 
       if row < rows and column < columns {
@@ -34,6 +34,17 @@ pub fn Mesh.grid(bitmap: Bitmap, columns: Int = 1, rows: Int = 1) -> Mesh {
   }
 
   mesh
+}
+
+// Returns where a side is cut, after `index` of its cells.
+fn grid_line(side: Side, index: Int, cells: Int) -> Coordinate {
+  proved require 0 <= index <= cells, 0 < cells <= max_cells
+
+  // It's the nearest subpixel, as a caller's own Point for that spot is. Otherwise a pose that's
+  // worked out from equal cells would be a slight stretch of the mesh.
+  claim -cells < 2 * (result * cells - side * subpixels * index) <= cells
+
+  side * subpixels * index / cells
 }
 
 // Twice the area of a triangle that fits on a bitmap, or the square of one of its sides.

@@ -1,6 +1,8 @@
 // Pixel art on the package's grid, posed by a caller who works the vertices out from equal cells.
 
 import cutout { Bitmap, Color, Mesh, Part, Point, Pose, Rig, Sprite, Style, draw }
+import random
+import ./scenes { pick }
 import ./shapes { box, pin }
 
 // Each texel's red and green say where it is.
@@ -38,4 +40,28 @@ test "every small square shows each texel once, flipped or given a quarter turn"
       expect turned.image == Bitmap.painted(side, side, (x, y) => texel(y, side - 1 - x))
     }
   }
+}
+
+// From 512 cells on a side, a vertex can be midway between two subpixels. See README.md's limits.
+test "so does any grid, facing any way, at any multiple of 1/256 of a pixel" (seed: u32) {
+  set_time_limit(120s)
+  var rng = random.new(seed)
+  (width, height) = (rng.between(1, 70), rng.between(1, 70))
+  var cells = [rng.between(1, pick(edit rng, [12, 511])), rng.between(1, 12)]
+  rng.shuffle(edit cells)
+  offsets =
+    [127, 128, 128, 129, rng.below(256)].map(n => F64(n) / 256.0 + F64(rng.between(-99, 99)))
+  (right, down) = (pick(edit rng, offsets), pick(edit rng, offsets))
+  (flips_x, flips_y, swaps) = (each(false, true), each(false, true), each(false, true))
+
+  sprite = posed((width, height), (cells[0], cells[1]), (x, y) => {
+    (u, v) = (if flips_x { -x } else { x }, if flips_y { -y } else { y })
+    if swaps { (right + v, down + u) } else { (right + u, down + v) }
+  })
+
+  (columns, rows) = if swaps { (height, width) } else { (width, height) }
+  expect sprite.image == Bitmap.painted(columns, rows, (column, row) => {
+    (x, y) = if swaps { (row, column) } else { (column, row) }
+    texel(if flips_x { width - 1 - x } else { x }, if flips_y { height - 1 - y } else { y })
+  })
 }
