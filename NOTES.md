@@ -1,11 +1,11 @@
 # Notes
 
 ## Open questions about the spec
-- Should `==` on sprites ignore the parts that don't show? The waterline's ticket calls a sprite with a sunken part "the same" as with that part hidden, and its image, place, foot and part numbers are. But `==` also compares the poses' orders, unless the sprites are empty, so it tells those two apart, as it does for a part that's clear. It's left so, since a Sprite with its own test for `==` couldn't be a key of a Map or a Set.
+- Should a grid of 512 cells or more on a side keep its exact cells? One of its vertices can be midway between two subpixels, as with 512 columns on a bitmap of odd width. A caller's own position for it then rounds up on the screen whichever way the part faces, so no rounding of the grid suits both a flip and a plain move, and a texel can be lost even at an offset that's a multiple of 1/256 of a pixel. Mending that would take a guess when drawing, or a Mesh with finer positions, so README.md gives it as a limit.
 
 ## Rules that must always hold
 1. A mesh never shows: along an edge that two triangles share, no pixel is missed and none is blended twice. Turning, flipping or moving a sound mesh keeps that so, slivers included.
-2. Each pixel that isn't sunken shows the paint that the mesh carries to its center, with nearer parts over farther ones. With `:nearest`, flipping a part or giving it a quarter turn never loses or doubles a texel.
+2. Each pixel that isn't sunken shows the paint that the mesh carries to its center, with nearer parts over farther ones. With `:nearest`, flipping a part or giving it a quarter turn never loses or doubles a texel, so long as rounding leaves it an exact flip or turn (see below).
 3. One unbroken outline goes around the whole figure, joints and waterline included. No part's clear ink cuts it or erases another part's line, and a part that's wholly inside the figure never inks the background.
 4. Inside a joint's circle, neither of its parts puts a line on the other, and a pixel where their paint together is solid is never outlined as background. Every other overlap has a line, with three exceptions: paint that isn't solid gets none of its own, a translucent part that counts as solid hides the lines behind it, and a part gets none where it folds over itself. Ink can still fall in a circle, from a third part that isn't joined there, or as the outline where even the paint together is too faint.
 5. Moving a pose by whole pixels, with any waterline, moves the sprite by as much, and changes nothing else.
@@ -39,6 +39,8 @@
 - A waterline is rounded and checked as a position is, when it's made. `Pose.moved` moves it with the vertices, and fails if that takes it out of range.
 - A pixel whose center is exactly on a mesh edge belongs to the triangle on its right, or below it if the edge is level. With `:nearest`, a center that's exactly between two texels goes the same way on the screen, however the part is turned.
 - A position rounds up from 0.4996 of a subpixel, so that a float's error at a tie can't break rule 5.
+- A grid's vertices are rounded to the nearest subpixel, halves up.
+- Rule 2's flips and turns are exact at any offset if they're worked out from the mesh's own vertices. If they're worked out from unrounded positions, such as a grid's equal cells, the offset has to be a multiple of 1/256 of a pixel, and no position may be midway between two subpixels. Otherwise rounding can make a flip a slight stretch, on any mesh, and it's drawn as one. To avoid that, start from `rest_pose`, or round the offset.
 - Rule 1 needs triangles to share whole edges. A vertex partway along another triangle's edge isn't refused, and can open a crack.
 - Mirrored triangles are drawn, and ones with no area aren't.
 - A mesh's vertices have to be on its bitmap, and so do pins.
@@ -46,4 +48,5 @@
 - Blending is done in 8 bits, premultiplied and without gamma. So a faint pixel's color may be rounded, and a clear one's is 0.
 - The foot follows its part even when that's hidden or sunken, and may be outside the sprite. A pose that shows nothing is a 0 by 0 sprite at the foot.
 - The size limit applies to the box around the triangles that are drawn, even clear or sunken ones, with room on each side, and not to the cropped sprite. That room is the line's width. For a brush, it's one pixel plus twice the largest outer swell of a part that has such a triangle, with the sum rounded up to whole pixels.
+- `==` on sprites also compares their poses' orders, unless they're empty. So it tells a part that's sunken or clear from one that's hidden.
 - Pins follow a collapsed triangle, and a joint's circle reaches the figure from any distance, or from under water.

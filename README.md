@@ -89,6 +89,7 @@ A pixel is sunken if its center is on the waterline or below it. It gets no pain
 
   The rule looks no further than that. So a thicker fold loses a layer at a pixel where a sliver meets an edge of another layer, and is blended once where all its layers are cut into slivers. And a lone sliver that's folded onto the middle of a larger triangle is blended over it.
 - **A vertex partway along another triangle's edge is accepted, and may open a crack,** even under a plain turn. The crack is then inked. Split that other triangle at the vertex, so that the two share whole edges.
+- **Rounding can make a flip look like a slight stretch,** on any mesh, so that `:nearest` loses one row of texels and doubles another. It can happen if you work a flip or a quarter turn out from unrounded positions, such as a grid's equal cells, at an offset that isn't a multiple of 1/256 of a pixel. It can also happen at any offset if such a position is midway between two 256ths, which on a grid takes 512 cells or more on a side. To avoid both, work from the vertices of `rest_pose`, which are already rounded. Or to avoid the first, round your offset, as `Point(x, y).x()` does.
 - **Shrinking doesn't average the paint, and great enlargement can show a fringe.** A stroke that ends up under a pixel wide breaks into dashes, and at about five times its size a soft edge lets some scenery show just inside the outline. Paint each part near the size that it's drawn at, or keep a rig for each size. For enlarging, hard edges with `:nearest` have no fringe.
 
 ## What's proved
@@ -124,4 +125,4 @@ Unless your own code proves them, these are checked where you pass the value, an
 - Rounding floats, refusing a bad `Point` or `Waterline`, the cells that `Mesh.grid` makes, where `rest_pose` puts the vertices, and the order of a `Bitmap`'s bytes.
 - Undoing the premultiplication, at every level of every alpha.
 
-The proofs take their definitions of the rules on trust, so tests check those a second way. Every pixel's color, ink and part number, and the foot, match a slow renderer that uses exact fractions (tests/model.tests). Its random figures include heroes of 9 to 16 limbs on hand-cut meshes, with several at a joint, paintings up to 100 pixels long and lines up to 34 wide, and others with faint paint, far collapsed triangles or pins just off their meshes. They're also inked with brushes up to 32 wide, of any taper, lean and weight, and cut by waterlines. Pixel art that's flipped, turned and enlarged is also compared with a plain copy of its texels, and a painting that's shared out among joined parts with the uncut one. test/largest.stet runs the largest sprite, painting, rig and joint, and the largest sprite half sunken, through an optimized build, and test/largest_brush.stet runs the heaviest brush.
+The proofs take their definitions of the rules on trust, so tests check those a second way. Every pixel's color, ink and part number, and the foot, match a slow renderer that uses exact fractions (tests/model.tests). Its random figures include heroes of 9 to 16 limbs on hand-cut meshes, with several at a joint, paintings up to 100 pixels long and lines up to 34 wide, and others with faint paint, far collapsed triangles or pins just off their meshes. They're also inked with brushes up to 32 wide, of any taper, lean and weight, and cut by waterlines. Other figures are full of slivers and hairline folds. Pixel art that's flipped, turned and enlarged is also compared with a plain copy of its texels, on hand-cut meshes and on grids, and a painting that's shared out among joined parts with the uncut one. test/largest.stet runs the largest sprite, painting, rig and joint, and the largest sprite half sunken, through an optimized build, and test/largest_brush.stet runs the heaviest brush.

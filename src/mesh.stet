@@ -44,7 +44,7 @@ fn grid_line(side: Side, index: Int, cells: Int) -> Coordinate {
   // worked out from equal cells would be a slight stretch of the mesh.
   claim -cells < 2 * (result * cells - side * subpixels * index) <= cells
 
-  side * subpixels * index / cells
+  (side * subpixels * index + cells / 2) / cells
 }
 
 // Twice the area of a triangle that fits on a bitmap, or the square of one of its sides.
