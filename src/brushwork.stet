@@ -367,8 +367,8 @@ inline fn draw_on(
   if not dab.is_outer {
     own = canvas.layers[at]
     prove own == map.at(column, row)
-    if joins.has(own, dab.layer, column, row) { return }
-    swell = work.brush.tapered(swell, joins.gap(own, dab.layer, column, row, work.brush.taper))
+    to_joint = joins.gap(own, dab.layer, column, row, work.brush.taper) else return
+    swell = work.brush.tapered(swell, to_joint)
   }
 
   prove swell == work.swell_at(dab.layer, map.at(column, row), column, row)

@@ -54,6 +54,9 @@ pub spec fn LayerMap.is_within(self, last: Int, margin: Int) -> Bool {
   }
 }
 
+// The same, whatever the layers are.
+pub spec fn LayerMap.has_margin(self, margin: Int) -> Bool { @is_within(Layer.max_value(), margin) }
+
 // Whether every color is premultiplied, and every pixel that has a part's number shows.
 pub spec fn Canvas.is_sound(self) -> Bool {
   every x: Int {

@@ -85,7 +85,7 @@ fn reach_at(radius: Side, d: Side) -> Side {
 // The canvas needs a margin of background, as wide as the pen's radius.
 pub simd fn outline(edit canvas: Canvas, pen: Pen, joins: Joins) {
   spec map = old canvas.layer_map()
-  proved require canvas.layer_map().is_within(joins.last_layer(), pen.radius)
+  proved require canvas.layer_map().has_margin(pen.radius)
 
   claim canvas.layer_map() == map
 
@@ -128,8 +128,7 @@ inline fn ink_block(
   require nearest.size == block
 
   spec map = old canvas.layer_map()
-  proved require canvas.has(start, row),
-    canvas.layer_map().is_within(joins.last_layer(), pen.radius)
+  proved require canvas.has(start, row), canvas.layer_map().has_margin(pen.radius)
   proved require every k in 0..min(block, canvas.width - start) {
     nearest[k] == nearest_under(canvas.layer_map(), pen, start + k, row)
   }
@@ -207,8 +206,7 @@ inline fn ink_pixel(
   nearest: Layer,
 ) {
   spec map = old canvas.layer_map()
-  proved require canvas.has(column, row),
-    canvas.layer_map().is_within(joins.last_layer(), pen.radius)
+  proved require canvas.has(column, row), canvas.layer_map().has_margin(pen.radius)
   proved require nearest == nearest_under(canvas.layer_map(), pen, column, row)
 
   claim canvas.layer_map() == map
@@ -255,7 +253,7 @@ inline fn has_line(
   nearest: Layer,
 ) -> Bool {
   spec map = canvas.layer_map()
-  proved require canvas.has(column, row), map.at(column, row) <= joins.last_layer()
+  proved require canvas.has(column, row)
   proved require map.at(column, row) < nearest, nearest == nearest_under(map, pen, column, row)
   claim result == is_lined(map, pen, joins, column, row)
 

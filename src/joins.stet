@@ -18,18 +18,16 @@ pub const max_radius = 2 * max_distance
 
 pub type Radius = Int where 0 <= it <= max_radius
 
-type Join { front: Layer, center: Center, radius: Radius }
+type Join { center: Center, radius: Radius }
 
-// Each join is listed under the layer that's behind, since that's where its line would fall.
-pub type Joins { by_back_layer: List<List<Join>> }
-
-pub spec fn Joins.last_layer(self) -> Int { @by_back_layer.size - 1 }
+// Each join is listed under its two layers, the farther first. So finding it takes no longer if a
+// layer is also joined to many others.
+pub type Joins { by_pair: Map<(Layer, Layer), List<Join>> }
 
 // Whether two layers are joined at the center of a pixel.
 pub spec fn Joins.holds(self, back: Layer, front: Layer, column: Int, row: Int) -> Bool {
-  back < @by_back_layer.size and any join in @by_back_layer[back] {
-    join.front == front and is_in_circle(join.center, join.radius, column, row)
-  }
+  joins = @by_pair.get((back, front)) else return false
+  any join in joins { is_in_circle(join.center, join.radius, column, row) }
 }
 
 // Whether a pixel's center is in or on a circle.
@@ -55,16 +53,15 @@ pub const widest_gap = 1024 * subpixels
 
 // The smallest gap from a circle that joins two layers.
 pub spec fn Joins.gap_at(self, back: Layer, front: Layer, x: Int, y: Int) -> Int {
-  joins = @by_back_layer.get(back) else return widest_gap
-  least_gap(joins, front, x, y)
+  joins = @by_pair.get((back, front)) else return widest_gap
+  least_gap(joins, x, y)
 }
 
-spec fn least_gap(joins: [Join], front: Layer, x: Int, y: Int) -> Int {
+spec fn least_gap(joins: [Join], x: Int, y: Int) -> Int {
   claim 0 <= result <= widest_gap
 
   join = joins.last() else return widest_gap
-  spec earlier = least_gap(joins[..joins.size - 1], front, x, y)
-  if join.front == front { min(earlier, gap_of(join.center, join.radius, x, y)) } else { earlier }
+  min(least_gap(joins[..joins.size - 1], x, y), gap_of(join.center, join.radius, x, y))
 }
 
 pub proof fn circle_is_in_square(center: Center, radius: Radius, column: Int, row: Int) {
@@ -77,8 +74,7 @@ pub proof fn circle_is_in_square(center: Center, radius: Radius, column: Int, ro
   prove right * right <= radius * radius and down * down <= radius * radius
 }
 
-pub fn Joins.new(last_layer: Layer) -> Joins {
-  claim result.last_layer() == last_layer
+pub fn Joins.new() -> Joins {
   claim every back: Layer {
     every front: Layer {
       every x: Int {
@@ -95,13 +91,10 @@ pub fn Joins.new(last_layer: Layer) -> Joins {
     }
   }
 
-  Joins { by_back_layer: List.filled(Int(last_layer) + 1, []) }
+  Joins { by_pair: Map() }
 }
 
 pub fn Joins.add(edit self, a: Layer, b: Layer, center: Center, radius: Radius) {
-  proved require a <= @last_layer(), b <= @last_layer()
-
-  claim @last_layer() == (old self).last_layer()
   claim every back: Layer {
     every front: Layer {
       every x: Int {
@@ -130,16 +123,14 @@ pub fn Joins.add(edit self, a: Layer, b: Layer, center: Center, radius: Radius) 
     }
   }
 
-  @by_back_layer[min(a, b)].push(Join { front: max(a, b), center, radius })
+  @by_pair.get_or_insert((min(a, b), max(a, b)), []).push(Join { center, radius })
 }
 
 pub inline fn Joins.has(self, back: Layer, front: Layer, column: Side, row: Side) -> Bool {
-  proved require back <= @last_layer()
   claim result == @holds(back, front, column, row)
 
-  @by_back_layer[back].any(
-    join => join.front == front and reaches(join.center, join.radius, column, row)
-  )
+  joins = @by_pair.get((back, front)) else return false
+  joins.any(join => reaches(join.center, join.radius, column, row))
 }
 
 pub inline fn reaches(center: Center, radius: Radius, column: Side, row: Side) -> Bool {
@@ -149,7 +140,7 @@ pub inline fn reaches(center: Center, radius: Radius, column: Side, row: Side) -
   right * right + down * down <= i128(radius) * radius
 }
 
-// Returns `limit` if the gap is wider, which saves a square root.
+// Returns none in a circle, and `limit` if the gap is wider, which saves a square root.
 pub inline fn Joins.gap(
   self,
   back: Layer,
@@ -157,13 +148,15 @@ pub inline fn Joins.gap(
   column: Side,
   row: Side,
   limit: Taper,
-) -> Taper {
-  proved require back <= @last_layer()
-  claim result == min(@gap_at(back, front, column, row), limit)
+) -> Taper? {
+  claim (result is none) == @holds(back, front, column, row)
+  claim if result is some(gap) { gap == min(@gap_at(back, front, column, row), limit) }
 
+  joins = @by_pair.get((back, front)) else return limit
   var least = limit
-  for join in @by_back_layer[back] {
-    if join.front == front { least = gap_to(join.center, join.radius, column, row, least) }
+  for join in joins {
+    if reaches(join.center, join.radius, column, row) { return none }
+    least = gap_to(join.center, join.radius, column, row, least)
   }
 
   least

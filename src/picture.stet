@@ -203,8 +203,7 @@ internal fn picture(rig: Rig, layout: Layout, style: Style) -> Canvas {
   prove every x: Int {
     every y: Int {
       map.at(x, y) == background
-        or (map.at(x, y) <= layout.order.size
-          and is_in_margin(layout.width, layout.height, style.line_width, x, y))
+        or is_in_margin(layout.width, layout.height, style.line_width, x, y)
     }
   } by {
     owner_has_paint(rig, layout, style.sampling, layout.circles.size, style.line_width, x, y)
@@ -293,13 +292,11 @@ fn source_of(piece: Piece, triangle: Size) -> [Vertex; 3] {
 }
 
 fn joins_of(layout: Layout) -> Joins {
-  proved require layout.order.size <= max_parts, layout.joins_its_layers()
-  claim result.last_layer() == layout.order.size and has_circles(result, layout.circles)
-  claim has_gaps(result, layout.circles)
+  claim has_circles(result, layout.circles) and has_gaps(result, layout.circles)
 
-  var all = Joins(u16(layout.order.size))
+  var all = Joins()
   for i, found in layout.circles {
-    invariant all.last_layer() == layout.order.size and has_circles(all, layout.circles[..i])
+    invariant has_circles(all, layout.circles[..i])
 
     if found is some(circle) {
       all.add(circle.layer, circle.other, circle.center, circle.radius)

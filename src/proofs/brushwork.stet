@@ -17,7 +17,6 @@ spec fn has_gaps(joins: Joins, circles: [Circle?]) -> Bool {
 spec fn Brushwork.can_draw(self, map: LayerMap, joins: Joins) -> Bool {
   @rig.has_parts(@layout.order)
     and map.is_within(@layout.order.size, 1)
-    and joins.last_layer() == @layout.order.size
     and has_circles(joins, @layout.circles)
     and has_gaps(joins, @layout.circles)
 }

@@ -158,7 +158,7 @@ proof fn nothing_to_ink(color: Pixel, map: LayerMap, pen: Pen, joins: Joins, x: 
 }
 
 proof fn no_ink_outside(color: Pixel, map: LayerMap, pen: Pen, joins: Joins, x: Int, y: Int) {
-  require map.is_within(joins.last_layer(), pen.radius)
+  require map.has_margin(pen.radius)
   claim if not (0 <= x < map.width and 0 <= y < map.height) {
     inked(color, map, pen, joins, x, y) == color
   }
