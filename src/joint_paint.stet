@@ -103,7 +103,7 @@ fn close_joints(edit canvas: Canvas, rig: Rig, layout: Layout, sampling: Samplin
   proved require layout.suits(rig, 0), has_owners(canvas, rig, layout, sampling, 0)
   claim has_owners(canvas, rig, layout, sampling, layout.circles.size)
 
-  bounds = layout.meshes.map(mesh => around_mesh(mesh))
+  bounds = layout.meshes.map(mesh => Bounds(mesh))
   for i, found in layout.circles {
     invariant has_owners(canvas, rig, layout, sampling, i)
 
@@ -111,8 +111,8 @@ fn close_joints(edit canvas: Canvas, rig: Rig, layout: Layout, sampling: Samplin
 
     // A pixel can only change hands where both parts have paint.
     window = around_circle(circle.center, circle.radius, canvas)
-      .intersection(bounds[Int(circle.layer) - 1])
-      .intersection(bounds[Int(circle.other) - 1])
+      .intersection(bounds[Int(circle.layer) - 1].whole)
+      .intersection(bounds[Int(circle.other) - 1].whole)
 
     prove every x: Int {
       every y: Int {
@@ -131,24 +131,47 @@ fn close_joints(edit canvas: Canvas, rig: Rig, layout: Layout, sampling: Samplin
     }
 
     if not window.is_empty() {
-      close_joint(edit canvas, rig, layout, sampling, circle, window)
+      close_joint(edit canvas, rig, layout, bounds, sampling, circle, window)
     }
   }
 }
 
-fn around_mesh(mesh: [Face]) -> Window {
-  claim every face in mesh {
-    every x: Int {
-      every y: Int {
-        if covers(face.corners, x, y) { result.has(x, y) }
-      }
+// The pixels that a mesh may cover, in all and in each run of its faces.
+data Bounds { whole: Window, runs: List<Window> }
+
+spec fn Bounds.are_of(self, mesh: [Face]) -> Bool {
+  @runs.size == mesh.size.ceil_div(run_length) and every i, face in mesh {
+    is_around(@whole, face) and is_around(@runs[i / run_length], face)
+  }
+}
+
+spec fn is_around(window: Window, face: Face) -> Bool {
+  every x: Int {
+    every y: Int {
+      if covers(face.corners, x, y) { window.has(x, y) }
     }
   }
+}
 
-  var window = nowhere
-  for face in mesh { window = window.union(around_triangle(face.corners)) }
+spec fn are_bounds_of(bounds: [Bounds], layout: Layout) -> Bool {
+  bounds.size == layout.meshes.size and every i, mesh in layout.meshes { bounds[i].are_of(mesh) }
+}
 
-  window
+fn Bounds.new(mesh: [Face]) -> Bounds {
+  claim result.are_of(mesh)
+
+  var whole = nowhere, runs = List.filled(mesh.size.ceil_div(run_length), nowhere)
+  for i, face in mesh {
+    invariant every k in 0..i {
+      is_around(whole, mesh[k]) and is_around(runs[k / run_length], mesh[k])
+    }
+
+    window = around_triangle(face.corners)
+    whole = whole.union(window)
+    runs[i / run_length] = runs[i / run_length].union(window)
+  }
+
+  Bounds { whole, runs }
 }
 
 // Each step keeps fewer pixels: those that nothing as near has claimed, those of them where the
@@ -157,11 +180,12 @@ fn close_joint(
   edit canvas: Canvas,
   rig: Rig,
   layout: Layout,
+  bounds: [Bounds],
   sampling: Sampling,
   circle: Circle,
   window: Window,
 ) {
-  proved require layout.suits(rig, 0), layout.circles.has(circle)
+  proved require layout.suits(rig, 0), are_bounds_of(bounds, layout), layout.circles.has(circle)
   proved require not window.is_empty(), window.right <= canvas.width, window.bottom <= canvas.height
 
   claim canvas.width == old canvas.width
@@ -184,8 +208,8 @@ fn close_joint(
   }
 
   (back, front) = (min(circle.layer, circle.other), max(circle.layer, circle.other))
-  near = opacities(rig, layout, sampling, front, unclaimed(canvas, window, back))
-  far = opacities(rig, layout, sampling, back, near)
+  near = opacities(rig, layout, bounds, sampling, front, unclaimed(canvas, window, back))
+  far = opacities(rig, layout, bounds, sampling, back, near)
   level = max(piece_of(rig, layout, back).solid_alpha, piece_of(rig, layout, front).solid_alpha)
   claim_solid(edit canvas, near, far, level, circle.center, circle.radius, back)
 }
@@ -197,8 +221,16 @@ fn piece_of(rig: Rig, layout: Layout, layer: Layer) -> read Piece {
 }
 
 // Returns a layer's opacity at each pixel where `wanted` isn't 0, and 0 at the others.
-fn opacities(rig: Rig, layout: Layout, sampling: Sampling, layer: Layer, wanted: Patch) -> Patch {
-  proved require layout.suits(rig, 0), background < layer <= layout.order.size
+fn opacities(
+  rig: Rig,
+  layout: Layout,
+  bounds: [Bounds],
+  sampling: Sampling,
+  layer: Layer,
+  wanted: Patch,
+) -> Patch {
+  proved require layout.suits(rig, 0), are_bounds_of(bounds, layout)
+  proved require background < layer <= layout.order.size
 
   claim result.window == wanted.window
   claim every x: Int {
@@ -212,20 +244,30 @@ fn opacities(rig: Rig, layout: Layout, sampling: Sampling, layer: Layer, wanted:
   painter = painter_for(piece, sampling, layer)
   var patch = Patch(wanted.window)
   if wanted.is_zero_in(wanted.window) { return patch }
-  for i, face in mesh {
-    invariant patch.window == wanted.window and every x: Int {
-      every y: Int {
-        patch.at(x, y)
-          == if wanted.at(x, y) > 0 {
-            most_opaque(piece, mesh, sampling, layer, i, x, y)
-          } else {
-            0
-          }
-      }
+  for run, window in bounds[Int(layer) - 1].runs {
+    invariant has_measured(
+      patch,
+      wanted,
+      piece,
+      mesh,
+      sampling,
+      layer,
+      min(run * run_length, mesh.size),
+    )
+
+    (start, end) = run_range(run, mesh.size)
+    if wanted.is_zero_in(window) {
+      proof far_faces_add_nothing(patch, wanted, piece, mesh, sampling, layer, window, start, end)
+      continue
     }
 
-    if wanted.is_zero_in(around_triangle(face.corners)) { continue }
-    patch.measure(wanted, painter, source_of(piece, face.triangle), face.corners)
+    for i in start..end {
+      invariant has_measured(patch, wanted, piece, mesh, sampling, layer, i)
+
+      face = mesh[i]
+      if wanted.is_zero_in(around_triangle(face.corners)) { continue }
+      patch.measure(wanted, painter, source_of(piece, face.triangle), face.corners)
+    }
   }
 
   patch

@@ -47,6 +47,17 @@ fn grid_line(side: Side, index: Int, cells: Int) -> Coordinate {
   (side * subpixels * index + cells / 2) / cells
 }
 
+// A mesh is searched in runs of this many triangles, and a run whose box is far off is skipped.
+// Triangles that are listed together usually lie together, as a grid's do.
+pub const run_length = 64
+
+// Returns where a run begins and ends, among `count` triangles.
+pub inline fn run_range(run: Size, count: Size) -> (Size, Size) {
+  proved require run * run_length < count
+
+  (run * run_length, min((run + 1) * run_length, count))
+}
+
 // Twice the area of a triangle that fits on a bitmap, or the square of one of its sides.
 pub type Weight = Int where 0 <= it <= 2 * max_side * subpixels * max_side * subpixels
 

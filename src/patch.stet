@@ -211,6 +211,7 @@ pub simd fn Patch.measure(
   v = Ramp(corners, [source[0].y, source[1].y, source[2].y], painter.sampling)
 
   var spans = Spans(corners) else return
+  spans.skip_to(@window.top)
   for row in spans.row..min(spans.end_row, @window.bottom) {
     invariant spans.row == row and spans.corners == corners and @window == old @window
     invariant every x: Int {
@@ -226,7 +227,7 @@ pub simd fn Patch.measure(
 
     (first, end) = spans.next()
     (from, to) = (max(first, @window.left), min(end, @window.right))
-    if row >= @window.top and from < to { @measure_span(wanted, painter, u, v, row, from, to) }
+    if from < to { @measure_span(wanted, painter, u, v, row, from, to) }
   }
 }
 

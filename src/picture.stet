@@ -22,6 +22,7 @@ import ./canvas {
 import ./ink { Pen, is_on_nib, is_on_rim, is_rim }
 import ./joins { Center, Joins, Radius, gap_of, is_in_circle, reaches, widest_gap }
 import ./layout { Circle, Face, Layout, are_faces_of, keeps_margin }
+import ./mesh { run_length, run_range }
 import ./patch { Patch, Window, around_circle, around_triangle, is_unclaimed, nowhere, unclaimed }
 import ./pixel { Pixel, alpha_of, clear, is_premultiplied, over, over_is_exact, premultiplied }
 import ./point { Side, max_side }

@@ -94,6 +94,18 @@ pub inline fn Spans.new(corners: [Vertex; 3]) -> Spans? {
   Spans { corners, row, end_row, top, middle, bottom, middle_row, long, short }
 }
 
+// Goes straight down to a row, unless it's there or past it already. It stops at the end.
+pub inline fn Spans.skip_to(edit self, row: Int) {
+  claim @row == max(old @row, min(row, @end_row))
+  claim @end_row == old @end_row and @corners == old @corners
+
+  if row <= @row { return }
+  @row = min(row, @end_row)
+  if @row == @end_row { return }
+  @long = Edge(@top, @bottom, @row)
+  @short = if @row < @middle_row { Edge(@top, @middle, @row) } else { Edge(@middle, @bottom, @row) }
+}
+
 // Returns the columns from..to that are covered on this row, which may be none, and goes down one.
 pub inline fn Spans.next(edit self) -> (Int, Int) {
   require @row < @end_row

@@ -57,6 +57,12 @@ test "they agree where the paint in joints is faint, folded or several vectors l
   expect_as_modeled(scene_or_hero(seed).faded(edit rng).stretched(pick(edit rng, [1, 1, 5]), 1))
 }
 
+test "they agree on joints and pins among hundreds of triangles" (seed: u32) {
+  set_time_limit(120s)
+  var rng = random.new(seed)
+  expect_as_modeled(any_scene(seed).finely_cut(edit rng).faded(edit rng))
+}
+
 test "they agree on slivers and hairline folds, solid or faint" (seed: u32) {
   set_time_limit(120s)
   var rng = random.new(seed)

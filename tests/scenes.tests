@@ -171,6 +171,17 @@ pub fn Scene.creased(self, edit rng: Rng) -> Scene {
   scene
 }
 
+// Returns the scene with each part on a grid of up to 288 triangles, and placed anew.
+pub fn Scene.finely_cut(self, edit rng: Rng) -> Scene {
+  var scene = self
+  for index, edit part in scene.parts {
+    part.mesh = Mesh.grid(part.bitmap, rng.between(4, 12), rng.between(4, 12))
+    scene.pose.vertices[index] = any_placement(edit rng, part.mesh, 1)
+  }
+
+  scene
+}
+
 // Returns the scene with a waterline near one of its vertices, and often on a row's centers.
 pub fn Scene.flooded(self, edit rng: Rng) -> Scene {
   vertex = pick(edit rng, pick(edit rng, @pose.vertices))

@@ -160,3 +160,52 @@ proof fn owner_has_paint(
     }
   }
 }
+
+// Whether a patch has the opacity of the first `count` faces, at each pixel that's wanted.
+spec fn has_measured(
+  patch: Patch,
+  wanted: Patch,
+  piece: Piece,
+  mesh: [Face],
+  sampling: Sampling,
+  layer: Layer,
+  count: Int,
+) -> Bool {
+  patch.window == wanted.window and every x: Int {
+    every y: Int {
+      patch.at(x, y)
+        == if wanted.at(x, y) > 0 {
+          most_opaque(piece, mesh, sampling, layer, count, x, y)
+        } else {
+          0
+        }
+    }
+  }
+}
+
+proof fn far_faces_add_nothing(
+  patch: Patch,
+  wanted: Patch,
+  piece: Piece,
+  mesh: [Face],
+  sampling: Sampling,
+  layer: Layer,
+  window: Window,
+  start: Int,
+  end: Int,
+) {
+  require 0 <= start <= end <= mesh.size, every i in start..end { is_around(window, mesh[i]) }
+  require has_measured(patch, wanted, piece, mesh, sampling, layer, start)
+  require every x: Int {
+    every y: Int {
+      if window.has(x, y) { wanted.at(x, y) == 0 }
+    }
+  }
+
+  decreases end - start
+  claim has_measured(patch, wanted, piece, mesh, sampling, layer, end)
+
+  if start < end {
+    far_faces_add_nothing(patch, wanted, piece, mesh, sampling, layer, window, start, end - 1)
+  }
+}
