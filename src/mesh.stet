@@ -4,7 +4,7 @@ part proofs/mesh
 
 import ./bitmap { Bitmap }
 import ./point { Coordinate, Point, Side, max_side, subpixels }
-import ./spans { Vertex, signed_area }
+import ./spans { Offset, Vertex, signed_area }
 
 // The vertices are positions on the part's bitmap, and a triangle is three indexes into them, in
 // either direction. Triangles that meet should share whole edges, or a pose could pull them apart.
@@ -129,6 +129,100 @@ pub spec fn Anchor.is_at(self, point: Point, posed: [Point]) -> Bool {
   spec (a, b, c) = (posed[@vertices[0]], posed[@vertices[1]], posed[@vertices[2]])
   is_mean(point.subpixel_x, @weights, a.subpixel_x, b.subpixel_x, c.subpixel_x)
     and is_mean(point.subpixel_y, @weights, a.subpixel_y, b.subpixel_y, c.subpixel_y)
+}
+
+// A box on a bitmap, in subpixels. Its sides are part of it.
+pub data Extent { left: Offset, top: Offset, right: Offset, bottom: Offset }
+
+spec fn Extent.has(self, vertex: Vertex) -> Bool {
+  @left <= vertex.x <= @right and @top <= vertex.y <= @bottom
+}
+
+// Whether there's an extent around each run of a mesh's triangles.
+pub spec fn are_extents_of(extents: [Extent], vertices: [Vertex], triangles: [[Int; 3]]) -> Bool {
+  extents.size == triangles.size.ceil_div(run_length)
+    and every i, triangle in triangles { extents[i / run_length].holds(triangle, vertices) }
+}
+
+spec fn Extent.holds(self, triangle: [Int; 3], vertices: [Vertex]) -> Bool {
+  is_triangle(triangle, vertices.size) and every k in 0..3 { @has(vertices[triangle[k]]) }
+}
+
+pub fn extents_of(vertices: [Vertex], triangles: [[Int; 3]]) -> List<Extent> {
+  proved require every triangle in triangles { is_triangle(triangle, vertices.size) }
+  claim are_extents_of(result, vertices, triangles)
+
+  empty = Extent { left: max_side * subpixels, top: max_side * subpixels, right: 0, bottom: 0 }
+  var extents = List.filled(triangles.size.ceil_div(run_length), empty)
+  for i, [a, b, c] in triangles {
+    invariant every k in 0..i { extents[k / run_length].holds(triangles[k], vertices) }
+
+    run = i / run_length
+    extents[run] = extents[run].grown(vertices[a]).grown(vertices[b]).grown(vertices[c])
+  }
+
+  extents
+}
+
+inline fn Extent.grown(self, vertex: Vertex) -> Extent {
+  Extent {
+    left: min(@left, vertex.x),
+    top: min(@top, vertex.y),
+    right: max(@right, vertex.x),
+    bottom: max(@bottom, vertex.y),
+  }
+}
+
+inline fn Extent.is_near(self, point: Vertex) -> Bool {
+  @left - max_gap <= point.x <= @right + max_gap and @top - max_gap <= point.y <= @bottom + max_gap
+}
+
+// Does what `find` does, but only looks at the runs of triangles that are near the point.
+pub fn Anchor.find_in_runs(
+  point: Vertex,
+  vertices: [Vertex],
+  triangles: [[Int; 3]],
+  extents: [Extent],
+) -> Anchor? {
+  proved require are_extents_of(extents, vertices, triangles)
+  claim if result is some(anchor) {
+    triangles.has(anchor.vertices) and anchor.marks(point.x, point.y, vertices, triangles)
+  } else {
+    not is_on_mesh(point.x, point.y, vertices, triangles)
+  }
+
+  var nearby = List<[Int; 3]>()
+  for run, extent in extents {
+    invariant every triangle in nearby { triangles.has(triangle) }
+    invariant every i in 0..min(run * run_length, triangles.size) {
+      if extents[i / run_length].is_near(point) { nearby.has(triangles[i]) }
+    }
+
+    if not extent.is_near(point) { continue }
+    (start, end) = run_range(run, triangles.size)
+    nearby.extend(triangles[start..end])
+  }
+
+  prove every i, triangle in triangles {
+    nearby.has(triangle)
+      or not is_in_triangle(
+        point.x,
+        point.y,
+        vertices[triangle[0]],
+        vertices[triangle[1]],
+        vertices[triangle[2]],
+      )
+  } by {
+    extent_has_its_triangles(
+      extents[i / run_length],
+      point,
+      vertices[triangle[0]],
+      vertices[triangle[1]],
+      vertices[triangle[2]],
+    )
+  }
+
+  Anchor.find(point, vertices, nearby)
 }
 
 // Finds the mesh's nearest point, if that's within `max_gap`. A tie goes to the first triangle, and

@@ -3,7 +3,7 @@
 import ./bitmap { Bitmap, Color }
 import ./brush { Weight, max_weight }
 import ./canvas { SolidAlpha }
-import ./mesh { Anchor, Mesh, anchor_moves, is_triangle }
+import ./mesh { Anchor, Extent, Mesh, anchor_moves, are_extents_of, extents_of, is_triangle }
 import ./point { OutOfRange, Point, Waterline, subpixels }
 import ./spans { Vertex }
 import ./texture { Texture }
@@ -61,9 +61,11 @@ internal type Piece {
   internal readonly solid_alpha: SolidAlpha,
   internal readonly weight: Weight,
   internal readonly ink: Color?,
+  extents: List<Extent>,
 }
   claim every vertex in @vertices { @texture.has(vertex.x, vertex.y) }
   claim every triangle in @triangles { is_triangle(triangle, @vertices.size) }
+  claim are_extents_of(@extents, @vertices, @triangles)
 
 internal spec fn Piece.is_from(self, part: Part) -> Bool {
   @texture.is_from(part.bitmap)
@@ -167,6 +169,7 @@ fn prepare(part: Part, index: Int) -> Piece fails BadRig {
 
   Piece {
     texture: Texture(part.bitmap),
+    extents: extents_of(vertices, part.mesh.triangles),
     vertices,
     triangles: part.mesh.triangles,
     solid_alpha: part.solid_alpha,
@@ -190,9 +193,10 @@ fn mount(pin: Pin, parts: [Part], pieces: [Piece]) -> Mount? {
 
   part = try parts.get(pin.part)
   piece = pieces[pin.part]
+  at = try on_bitmap(pin.at, part.bitmap)
   Mount {
     part: pin.part,
-    anchor: try Anchor.find(try on_bitmap(pin.at, part.bitmap), piece.vertices, piece.triangles),
+    anchor: try Anchor.find_in_runs(at, piece.vertices, piece.triangles, piece.extents),
   }
 }
 

@@ -1,4 +1,4 @@
-// Why a gap is the distance to a point on an edge.
+// Why a gap is the distance to a point on an edge, and why a far run of triangles can be skipped.
 
 part of mesh
 
@@ -28,4 +28,22 @@ proof fn gap_is_exact(point: Vertex, a: Vertex, b: Vertex, along: Int, total: In
 proof fn factor_is_not_negative(factor: Int, total: Int, right: Int, down: Int) {
   require total > 0, right * right + down * down == factor * total
   claim factor >= 0
+}
+
+proof fn extent_has_its_triangles(extent: Extent, point: Vertex, a: Vertex, b: Vertex, c: Vertex) {
+  require extent.has(a), extent.has(b), extent.has(c)
+  claim if is_in_triangle(point.x, point.y, a, b, c) { extent.has(point) }
+
+  if weights_at(point, a, b, c) is some(weights) {
+    mean_is_between(point.x, weights, a.x, b.x, c.x)
+    mean_is_between(point.y, weights, a.y, b.y, c.y)
+  }
+}
+
+proof fn mean_is_between(mean: Int, weights: [Weight; 3], a: Int, b: Int, c: Int) {
+  spec total = weights[0] + weights[1] + weights[2]
+
+  require total > 0, mean * total == weights[0] * a + weights[1] * b + weights[2] * c
+
+  claim min(a, min(b, c)) <= mean <= max(a, max(b, c))
 }
