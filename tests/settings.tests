@@ -1,6 +1,6 @@
 // Settings that a caller has read from a file, and so may be anything.
 
-import cutout { Bitmap, Brush, Mesh, Part, Rig, Style, draw }
+import cutout { Bitmap, Brush, Mesh, Part, Pose, Rig, Style, draw }
 import ./shapes { block, box, pin, red }
 
 fn setting(text: Str) -> Int { text.to_int() else panic("not a number") }
@@ -30,4 +30,39 @@ test "a line width that's out of range is refused" {
 test "a brush ignores the line width, whatever it is" {
   style = Style { brush: Brush(1.0, 1.0), line_width: setting(each("-1", "16385")) }
   expect box(draw(post(), post().rest_pose(), style)) == (6, 10, -1, -1)
+}
+
+fn is_drawn(
+  cells: (Int, Int),
+  solid_alpha: u8,
+  weight: Int,
+  line_width: Int,
+  brush: Brush?,
+) -> Bool {
+  {
+    part = Part { bitmap: eye(), mesh: Mesh.grid(eye(), cells.0, cells.1), solid_alpha, weight }
+    rig = Rig([part], pin(0, 0.0, 0.0))
+
+    // The widest lines take minutes, so they get a pose that shows nothing.
+    order: List<Int> = if 40 < line_width <= 16_384 { [] } else { [0] }
+    _ = draw(rig, Pose { ..rig.rest_pose(), order }, Style { line_width, brush })
+    true
+  } catch _ {
+    false
+  }
+}
+
+// A grid that's in range may not fit in memory, so a side has a few cells or too many.
+test "any settings are either drawn or refused, just as their ranges say" (
+  few: i8,
+  level: u8,
+  weight: Int,
+  width: Int,
+) {
+  set_time_limit(120s)
+  count = each(Int(few), Int.min_value(), (1 << 40) + 1, Int.max_value())
+  expect is_drawn(each((count, 2), (2, count)), 128, 100, 2, none) == (1 <= count <= 1 << 40)
+  expect is_drawn((1, 1), level, weight, 2, none) == (level > 0 and 0 <= weight <= 400)
+  expect is_drawn((1, 1), 128, 100, width, none) == (0 <= width <= 16_384)
+  expect is_drawn((1, 1), 128, 100, width, Brush(1.0, 1.0))
 }
