@@ -10,7 +10,7 @@
 4. Inside a joint's circle, neither of its parts puts a line on the other, and a pixel where their paint together is solid is never outlined as background. Every other overlap has a line, with three exceptions: paint that isn't solid gets none of its own, a translucent part that counts as solid hides the lines behind it, and a part gets none where it folds over itself. Ink can still fall in a circle, from a third part that isn't joined there, or as the outline where even the paint together is too faint.
 5. Moving a pose by whole pixels, with any waterline, moves the sprite by as much, and changes nothing else.
 6. The crop loses no paint or ink and leaves no empty border, and the foot stays on its spot of the painting.
-7. A rig, a brush, a waterline or a pose that can't be drawn is refused with the reason, and never crashes the caller.
+7. A grid, a rig, a brush, a line width, a waterline or a pose that can't be drawn is refused with the reason, and never crashes the caller.
 8. Triangles with no area in a pose never make it too large, and add nothing to the memory that drawing takes.
 9. No brush, taper, lean or weight breaks a line: a pixel directly beside, above or below a nearer part's gets a line at full strength, unless it's in a joint's circle of those two, or that line's ink is wholly clear.
 10. No pixel gets two lines.
@@ -26,7 +26,7 @@
 - In a joint's circle, the farther of its two parts also counts as solid wherever their opacities add up to both parts' solid levels. A folded part counts its most opaque layer. This changes part numbers, and so lines, but not how the paint is blended.
 - Each joint is judged alone, so three parts' opacities are never added up. A joint does nothing if either of its parts is hidden.
 - Ink goes over paint that's too faint to be solid, and under the figure's outermost solid pixels. So a translucent part's outline looks a pixel wider. Without a brush, such a pixel gets either a line or ink under it. With one, it always gets its own part's ink under it, or the style's if that's wholly clear, and then any line.
-- A style that has a brush ignores its line width, even 0. Only a brush uses a part's weight and ink, but a weight that's out of range is refused when the rig is made, whatever it's later drawn with.
+- A style that has a brush ignores its line width, even one that's 0 or out of range. Otherwise a bad line width is refused even if nothing shows. Only a brush uses a part's weight and ink, but a weight that's out of range is refused when the rig is made, whatever it's later drawn with.
 - A brush's widths and taper have to be in range as they're given, and are then rounded as positions are. The joint scale doesn't change them.
 - A brush works in 256ths of a pixel, and its distances and divisions round toward zero. Each pixel of a part draws on each pixel of a farther part, outside their joints' circles. One that's directly beside, above or below the background also draws on each pixel of that:
   1. The swell is the outer or inner width less 256, times the drawing part's weight, over 100.

@@ -44,7 +44,7 @@ That prints `41 by 44, foot at 12, 42`. demo/ is a whole masked hero, with a ske
 | `Brush` | The widths, taper and lean of a line that looks drawn by hand. |
 | `Sprite` | The `image`, the `foot` within it, and its `left` and `top` in the pose's coordinates. `part_at(x, y)` says which part is at a pixel. |
 
-x runs right and y runs down, and positions are rounded to 1/256 of a pixel. A bitmap or a pose can be 16,384 pixels on a side, and a rig can have 65,535 parts. Bad input fails with a `BadBitmap`, `BadRig`, `BadBrush`, `BadPose` or `OutOfRange` that says why.
+x runs right and y runs down, and positions are rounded to 1/256 of a pixel. A bitmap or a pose can be 16,384 pixels on a side, and a rig can have 65,535 parts. A `Mesh.grid` has from 1 to 2^40 columns and rows, a `solid_alpha` can't be 0, and a `line_width` is from 0 to 16,384 unless there's a brush. Bad input fails with a `BadBitmap`, `BadGrid`, `BadRig`, `BadBrush`, `BadPose` or `OutOfRange` that says why.
 
 On one core of a Xeon with AVX-512, bench/main.stet draws the demo's hero in about 0.3 ms at 270 pixels tall, and in 4 ms at four times that height. Drawing takes up to 12 bytes for each pixel of the pose's bounding box and 56 for each triangle. If a pixel's center is in a sliver (see Limits), that part also takes 24 bytes for each triangle while it's painted, and about 100 for each pixel whose center is within 1/64 of a pixel of an edge. A triangle with no area in the pose counts toward neither that nor the size limit, so you can shrink a prop to a point anywhere. Wider lines take longer, and each joint takes another look at its two parts' nearby triangles and at the pixels that they share in its circle. So joining 22,500 beads to one robe takes at most about twice as long as joining them in a chain, in which they never touch. If that robe has thousands of triangles, list neighbors together, as `Mesh.grid` does, or each joint and pin may look at them all.
 
@@ -110,19 +110,20 @@ These hold for every rig, pose and style. They start from numbers that are alrea
 - **The crop and the foot.** The sprite has all the paint and ink, and something shows on each of its sides, unless it's 0 by 0. Its foot is where the mesh carries the pin, to the nearest 1/256 of a pixel. The last step, which undoes the premultiplication of a translucent pixel, is only tested.
 - **Pins.** A pin that's on its mesh stands for exactly that point, and any other that's accepted stands for a point of the mesh within 1/64 of a pixel (src/mesh.stet). That it's the nearest one is only tested.
 - **Moving by whole pixels.** If a pose and any waterline move by whole pixels, the sprite's `left` and `top` move by as much, and its image, foot and part numbers stay the same. A pose that's refused is still refused, for the same reason (src/moving.stet). `Pose.moved` makes such a move whenever it succeeds. Use it where the move has to be exact, since adding whole pixels to your own floats can very rarely round a vertex the other way.
-- **Refusing a pose.** `draw` refuses a pose that doesn't fit its rig, has a bad order or `joint_scale`, or is too large. It draws every other, unless the foot is about 2^32 pixels away. A pose's size is that of the smallest box around the triangles that have area and aren't hidden, with room for the line on each side. A brush's room is one pixel plus twice the largest outer swell (see NOTES.md) of a part that has such a triangle, rounded up.
-- **No crashes.** No index, sum or texture lookup in the package can fail, and `draw` always ends, though nothing is proved about how soon. This leaves out running out of memory, your own closure for `Bitmap.painted`, and the checks in the next section.
+- **Refusing a pose.** `draw` refuses a pose that doesn't fit its rig, has a bad order or `joint_scale`, or is too large. It also refuses a `line_width` that's out of range, if there's no brush. It draws every other pose, unless the foot is about 2^32 pixels away. A pose's size is that of the smallest box around the triangles that have area and aren't hidden, with room for the line on each side. A brush's room is one pixel plus twice the largest outer swell (see NOTES.md) of a part that has such a triangle, rounded up.
+- **Grids.** `Mesh.grid` refuses just the counts that are out of range, and each cut that it works out is at the nearest 1/256 of a pixel.
+- **No crashes.** No index, sum or texture lookup in the package can fail, and `draw` always ends, though nothing is proved about how soon. This leaves out running out of memory, your own closure for `Bitmap.painted`, and the check in the next section.
 
 Your project's first `stet prove` repeats some of these proofs, which takes 10 to 20 seconds.
 
 ## What's checked at run time
-Unless your own code proves them, these are checked where you pass the value, and breaking one is a panic: `line_width` is from 0 to 16,384, `solid_alpha` isn't 0, a `Point` or a `Waterline` that you build from its fields is in range, and a `Mesh.grid` has from 1 to 2^40 columns and rows.
+A `Point` or a `Waterline` that you build from its fields has to be in range. Unless your own code proves that, it's checked where you build it, and breaking it is a panic. `Point(x, y)` and `Waterline(y)` fail with `OutOfRange` instead.
 
 ## What's only tested
 - Which rigs, bitmaps and brushes are accepted, and the reasons that are given for a bad one, a bad order or a bad `joint_scale`. A rig that's accepted is proved to have the bitmaps, meshes, weights, inks and joints that it was given.
 - That part numbers are the same whatever the brush. They're proved to follow the rule above, but on a canvas whose corner depends on the brush's room.
 - That every pin that's on its bitmap and within 1/64 of a pixel of its mesh is accepted, and which triangle it goes to on a tie. One that's off its bitmap is refused, however near.
-- Rounding floats, refusing a bad `Point` or `Waterline`, the cells that `Mesh.grid` makes, where `rest_pose` puts the vertices, and the order of a `Bitmap`'s bytes.
+- Rounding floats, refusing a bad `Point` or `Waterline`, how `Mesh.grid` makes cells of its cuts, where `rest_pose` puts the vertices, and the order of a `Bitmap`'s bytes.
 - Undoing the premultiplication, at every level of every alpha.
 
 The proofs take their definitions of the rules on trust, so tests check those a second way. Every pixel's color, ink and part number, and the foot, match a slow renderer that uses exact fractions (tests/model.tests). Its random figures include heroes of 9 to 16 limbs on hand-cut meshes, with several at a joint, paintings up to 100 pixels long and lines up to 34 wide, and others with faint paint, far collapsed triangles or pins just off their meshes. They're also inked with brushes up to 32 wide, of any taper, lean and weight, and cut by waterlines. Other figures are full of slivers and hairline folds. Pixel art that's flipped, turned and enlarged is also compared with a plain copy of its texels, on hand-cut meshes and on grids, and a painting that's shared out among joined parts with the uncut one. test/largest.stet runs the largest sprite, painting, rig and joint, and the largest sprite half sunken, through an optimized build, and test/largest_brush.stet runs the heaviest brush. test/beads.stet times a beaded robe against a chain.

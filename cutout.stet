@@ -26,6 +26,7 @@ pub type BadBitmap = bitmap.BadBitmap
 
 // A character
 pub type Mesh = mesh.Mesh
+pub type BadGrid = mesh.BadGrid
 pub type Part = rig.Part
 pub type SolidAlpha = canvas.SolidAlpha
 pub type Pin = rig.Pin

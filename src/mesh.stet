@@ -13,9 +13,23 @@ pub data Mesh { vertices: List<Point>, triangles: List<[Int; 3]> }
 // No grid that fits in memory comes near this, which keeps its arithmetic within 64 bits.
 const max_cells = 1 << 40
 
+pub type BadGrid = bad_column_count | bad_row_count
+
+BadGrid is Shown {
+  fn text(self) -> Text {
+    match self {
+      :bad_column_count => "a grid needs from 1 to 2^40 columns"
+      :bad_row_count => "a grid needs from 1 to 2^40 rows"
+    }
+  }
+}
+
 // Covers a bitmap with equal cells, of two triangles each. The vertices go row by row from the top.
-pub fn Mesh.grid(bitmap: Bitmap, columns: Int = 1, rows: Int = 1) -> Mesh {
-  require 0 < columns <= max_cells, 0 < rows <= max_cells
+pub fn Mesh.grid(bitmap: Bitmap, columns: Int = 1, rows: Int = 1) -> Mesh fails BadGrid {
+  claim succeeds == (1 <= columns <= 1 << 40 and 1 <= rows <= 1 << 40)
+
+  if not (0 < columns <= max_cells) { fail :bad_column_count }
+  if not (0 < rows <= max_cells) { fail :bad_row_count }
 
   var mesh = Mesh { vertices: [], triangles: [] }
   for row in 0..=rows {

@@ -22,7 +22,7 @@ pub proof fn sprite_moves_with_pose(
 
   prove is_pose_of(moved, rig) == is_pose_of(pose, rig)
 
-  if is_pose_of(pose, rig) {
+  if is_pose_of(pose, rig) and style.is_usable() {
     spec layers = layer_of_each_part(rig, pose.order)
     spec (foot, moved_foot) = (rig.foot.position(pose), rig.foot.position(moved))
     mount_moves(rig.foot, pose, moved, right, down)

@@ -31,13 +31,15 @@ import ./slivers { Place, grazed_by, grazes, is_sliver, is_thin, slivers_only_gr
 import ./spans { Vertex, covers, covers_within_box }
 import ./texture { Sampling, lanes }
 
-// `line_width` is in pixels, and 0 draws no lines. A `brush` takes its place.
+// `line_width` is from 0 to 16,384 pixels, and 0 draws no lines. A `brush` takes its place.
 pub data Style {
   ink: Color = Color { red: 0, green: 0, blue: 0 },
-  line_width: Side = 2,
+  line_width: Int = 2,
   sampling: Sampling = :smooth,
   brush: Brush? = none,
 }
+
+internal spec fn Style.is_usable(self) -> Bool { @brush is not none or 0 <= @line_width <= 16_384 }
 
 // What's at one pixel.
 internal data Dot { color: Pixel, layer: Layer }
@@ -172,7 +174,7 @@ internal spec fn is_picture(canvas: Canvas, rig: Rig, layout: Layout, style: Sty
 
 // Whether a layout can be drawn with a rig, and leaves room for a style's lines.
 internal spec fn has_room_for(layout: Layout, rig: Rig, style: Style) -> Bool {
-  brush = style.brush else return layout.suits(rig, style.line_width)
+  brush = style.brush else return style.is_usable() and layout.suits(rig, style.line_width)
   layout.suits(rig, 0) and every position, mesh in layout.meshes {
     spec room = brush.room(rig.pieces[layout.order[position]].weight)
     keeps_margin(mesh, layout.width, layout.height, room)

@@ -23,6 +23,7 @@ pub type BadPose =
   | bad_joint_scale
   | too_large
   | foot_too_far
+  | bad_line_width
 
 BadPose is Shown {
   fn text(self) -> Text {
@@ -35,14 +36,18 @@ BadPose is Shown {
       :bad_joint_scale => "the pose's joint scale is negative or isn't finite"
       :too_large => "with its outline, the pose is more than {max_side} pixels across or down"
       :foot_too_far => "the foot is more than 2^32 pixels from the sprite"
+      :bad_line_width => "the style's line width has to be from 0 to {max_side} pixels"
     }
   }
 }
 
 pub fn draw(rig: Rig, pose: Pose, style: Style) -> Sprite fails BadPose {
-  // It refuses a pose that's faulty or too large, and no other unless the foot is far away.
+  // It refuses a pose that's faulty or too large, or a bad line width, and nothing else unless the
+  // foot is far away.
   claim if not is_pose_of(pose, rig) {
     fails
+  } else if not style.is_usable() {
+    fails :bad_line_width
   } else {
     match canvas_area(rig, pose, room_for_lines(rig, pose, style)) {
       none => succeeds
@@ -79,6 +84,8 @@ pub fn draw(rig: Rig, pose: Pose, style: Style) -> Sprite fails BadPose {
   check_vertices(rig, pose)
   if not is_magnitude(pose.joint_scale) { fail :bad_joint_scale }
   layers = layer_of_each_part(rig, pose.order)
+  if style.brush is none and not (0 <= style.line_width <= max_side) { fail :bad_line_width }
+
   foot = rig.foot.position(pose)
   area = canvas_area(rig, pose, room_for_lines(rig, pose, style)) else return sprite.empty(foot)
   if area.right - area.left > max_side or area.bottom - area.top > max_side { fail :too_large }
@@ -92,7 +99,7 @@ pub fn draw(rig: Rig, pose: Pose, style: Style) -> Sprite fails BadPose {
 
 // Returns how many pixels the outline needs on each side of a pose.
 fn room_for_lines(rig: Rig, pose: Pose, style: Style) -> Side {
-  proved require rig.fits(pose), rig.has_parts(pose.order)
+  proved require rig.fits(pose), rig.has_parts(pose.order), style.is_usable()
   claim if style.brush is some(brush) {
     result == (256 + 2 * swell_of(brush.outer, heaviest_drawn(rig, pose))).ceil_div(256)
   } else {

@@ -11,8 +11,8 @@ import ./texture { Texture }
 // The part-number buffer has 16 bits, and 0 is the background.
 internal const max_parts = 65_535
 
-// The part's outline goes around the paint that has at least `solid_alpha`. Fainter paint is still
-// blended. Lower it for a veil that should have a line of its own.
+// The part's outline goes around the paint that has at least `solid_alpha`, which can't be 0.
+// Fainter paint is still blended. Lower it for a veil that should have a line of its own.
 //
 // Only a brush uses the rest. `weight` scales the swell of the part's lines, in percent from 0 to
 // 400, and `ink` replaces the style's. With clear ink, a part draws no line on other parts, and its
@@ -20,7 +20,7 @@ internal const max_parts = 65_535
 pub data Part {
   bitmap: Bitmap,
   mesh: Mesh,
-  solid_alpha: SolidAlpha = 128,
+  solid_alpha: u8 = 128,
   weight: Int = 100,
   ink: Color? = none,
 }
@@ -116,6 +116,7 @@ pub type BadRig =
   | joint_off_mesh(Int)
   | bad_joint_partner(Int)
   | bad_joint_radius(Int)
+  | bad_solid_alpha(Int)
 
 BadRig is Shown {
   fn text(self) -> Text {
@@ -129,6 +130,7 @@ BadRig is Shown {
       :joint_off_mesh(joint) => "joint {joint}'s center isn't on the mesh of the part that it names"
       :bad_joint_partner(joint) => "joint {joint} needs two different parts of the rig"
       :bad_joint_radius(joint) => "joint {joint}'s radius is negative or isn't finite"
+      :bad_solid_alpha(part) => "part {part}'s solid level has to be from 1 to 255"
     }
   }
 }
@@ -172,7 +174,7 @@ fn prepare(part: Part, index: Int) -> Piece fails BadRig {
     extents: extents_of(vertices, part.mesh.triangles),
     vertices,
     triangles: part.mesh.triangles,
-    solid_alpha: part.solid_alpha,
+    solid_alpha: SolidAlpha.of(part.solid_alpha) else fail :bad_solid_alpha(index),
     weight: Weight.of(part.weight) else fail :bad_weight(index),
     ink: part.ink,
   }

@@ -31,7 +31,7 @@ pub proof fn only_what_is_sunken_is_lost(
 
   prove is_pose_of(wading, rig) == is_pose_of(pose, rig)
 
-  if is_pose_of(pose, rig) {
+  if is_pose_of(pose, rig) and style.is_usable() {
     spec layers = layer_of_each_part(rig, pose.order)
     spec room = room_for_lines(rig, pose, style)
     prove room_for_lines(rig, wading, style) == room

@@ -3,32 +3,29 @@
 import cutout { Bitmap, Brush, Mesh, Part, Pose, Rig, Style, draw }
 import ./shapes { block, box, pin, red }
 
-fn setting(text: Str) -> Int { text.to_int() else panic("not a number") }
 fn eye() -> Bitmap { block(12, 8, red).bitmap }
 fn post() -> Rig { Rig([block(4, 8, red)], pin(0, 0.0, 0.0)) }
 
-test "a grid with no cells is refused" {
-  (columns, rows) = each((0, 0), (3, -1))
-  expect Rig(
-    [Part { bitmap: eye(), mesh: Mesh.grid(eye(), columns, rows) }],
-    pin(0, 0.0, 0.0),
-  ) fails
+test "a grid with no cells, or too many, is refused" {
+  expect Mesh.grid(eye(), 0, 0) fails :bad_column_count
+  expect Mesh.grid(eye(), 3, -1) fails :bad_row_count
+  expect Mesh.grid(eye(), (1 << 40) + 1, 1) fails :bad_column_count
+  expect Mesh.grid(eye(), 1, (1 << 40) + 1) fails :bad_row_count
 }
 
-test "a solid level of 0 is refused" {
-  level = u8(setting("0"))
-  expect Rig(
-    [block(4, 8, red), Part { ..block(4, 8, red), solid_alpha: level }],
-    pin(0, 0.0, 0.0),
-  ) fails
+test "a solid level of 0 is refused, and its part is named" {
+  parts = [block(4, 8, red), Part { ..block(4, 8, red), solid_alpha: 0 }]
+  expect Rig(parts, pin(0, 0.0, 0.0)) fails :bad_solid_alpha(1)
 }
 
-test "a line width that's out of range is refused" {
-  expect draw(post(), post().rest_pose(), Style { line_width: setting(each("-1", "16385")) }) fails
+test "a line width that's out of range is refused, even if nothing shows" {
+  style = Style { line_width: each(-1, 16_385) }
+  expect draw(post(), post().rest_pose(), style) fails :bad_line_width
+  expect draw(post(), Pose { ..post().rest_pose(), order: [] }, style) fails :bad_line_width
 }
 
 test "a brush ignores the line width, whatever it is" {
-  style = Style { brush: Brush(1.0, 1.0), line_width: setting(each("-1", "16385")) }
+  style = Style { brush: Brush(1.0, 1.0), line_width: each(-1, 16_385) }
   expect box(draw(post(), post().rest_pose(), style)) == (6, 10, -1, -1)
 }
 

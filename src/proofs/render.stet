@@ -11,7 +11,7 @@ proof fn layout_has_room(
   style: Style,
 ) {
   require placed.is_of(rig, pose, layers, area), pose.order.size <= rig.pieces.size
-  require surrounds(area, room_for_lines(rig, pose, style), rig, pose)
+  require style.is_usable(), surrounds(area, room_for_lines(rig, pose, style), rig, pose)
   claim picture.has_room_for(placed, rig, style) and placed.suits(rig, 0)
 
   layout_suits_rig(placed, rig, pose, layers, area, room_for_lines(rig, pose, style))
