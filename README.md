@@ -46,7 +46,7 @@ That prints `41 by 44, foot at 12, 42`. demo/ is a whole masked hero, with a ske
 
 x runs right and y runs down, and positions are rounded to 1/256 of a pixel. A bitmap or a pose can be 16,384 pixels on a side, and a rig can have 65,535 parts. A `Mesh.grid` has from 1 to 2^40 columns and rows, a `solid_alpha` can't be 0, and a `line_width` is from 0 to 16,384 unless there's a brush. Bad input fails with a `BadBitmap`, `BadGrid`, `BadRig`, `BadBrush`, `BadPose` or `OutOfRange` that says why.
 
-On one core of a Xeon with AVX-512, bench/main.stet draws the demo's hero in about 0.3 ms at 270 pixels tall, and in 4 ms at four times that height. Drawing takes up to 12 bytes for each pixel of the pose's bounding box and 56 for each triangle. If a pixel's center is in a sliver (see Limits), that part also takes 24 bytes for each triangle while it's painted, and about 100 for each pixel whose center is within 1/64 of a pixel of an edge. A triangle with no area in the pose counts toward neither that nor the size limit, so you can shrink a prop to a point anywhere. Wider lines take longer, and each joint takes another look at its two parts' nearby triangles and at the pixels that they share in its circle. So joining 22,500 beads to one robe takes at most about twice as long as joining them in a chain, in which they never touch. If that robe has thousands of triangles, list neighbors together, as `Mesh.grid` does, or each joint and pin may look at them all.
+On one core of a Xeon with AVX-512, bench/main.stet draws the demo's hero in about 0.3 ms at 270 pixels tall, and in 4 ms at four times that height. Drawing takes up to 12 bytes for each pixel of the pose's bounding box and 56 for each triangle. If a pixel's center is in a sliver (see Limits), that part also takes 48 bytes for each triangle while it's painted, and up to about 100 for each pixel whose center is within 1/64 of a pixel of an edge. A part that's all slivers takes up to four times as long. A triangle with no area in the pose counts toward neither that nor the size limit, so you can shrink a prop to a point anywhere. Wider lines take longer, and each joint takes another look at its two parts' nearby triangles and at the pixels that they share in its circle. So joining 22,500 beads to one robe takes at most about twice as long as joining them in a chain, in which they never touch. If that robe has thousands of triangles, list neighbors together, as `Mesh.grid` does, or each joint and pin may look at them all.
 
 ## Inking with a brush
 A brush draws lines with soft edges, whose weight varies. In the example above, import `Brush` too, and write:
@@ -126,4 +126,4 @@ A `Point` or a `Waterline` that you build from its fields has to be in range. Un
 - Rounding floats, refusing a bad `Point` or `Waterline`, how `Mesh.grid` makes cells of its cuts, where `rest_pose` puts the vertices, and the order of a `Bitmap`'s bytes.
 - Undoing the premultiplication, at every level of every alpha.
 
-The proofs take their definitions of the rules on trust, so tests check those a second way. Every pixel's color, ink and part number, and the foot, match a slow renderer that uses exact fractions (tests/model.tests). Its random figures include heroes of 9 to 16 limbs on hand-cut meshes, with several at a joint, paintings up to 100 pixels long and lines up to 34 wide, and others with faint paint, far collapsed triangles or pins just off their meshes. They're also inked with brushes up to 32 wide, of any taper, lean and weight, and cut by waterlines. Other figures are full of slivers and hairline folds. Pixel art that's flipped, turned and enlarged is also compared with a plain copy of its texels, on hand-cut meshes and on grids, and a painting that's shared out among joined parts with the uncut one. test/largest.stet runs the largest sprite, painting, rig and joint, and the largest sprite half sunken, through an optimized build, and test/largest_brush.stet runs the heaviest brush. test/beads.stet times a beaded robe against a chain.
+The proofs take their definitions of the rules on trust, so tests check those a second way. Every pixel's color, ink and part number, and the foot, match a slow renderer that uses exact fractions (tests/model.tests). Its random figures include heroes of 9 to 16 limbs on hand-cut meshes, with several at a joint, paintings up to 100 pixels long and lines up to 34 wide, and others with faint paint, far collapsed triangles or pins just off their meshes. They're also inked with brushes up to 32 wide, of any taper, lean and weight, and cut by waterlines. Other figures are full of slivers and hairline folds. Pixel art that's flipped, turned and enlarged is also compared with a plain copy of its texels, on hand-cut meshes and on grids, and a painting that's shared out among joined parts with the uncut one. test/largest.stet runs the largest sprite, painting, rig and joint, and the largest sprite half sunken or with a hairline fold, through an optimized build, and test/largest_brush.stet runs the heaviest brush. test/beads.stet times a beaded robe against a chain.

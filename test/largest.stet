@@ -7,6 +7,7 @@ const red = Color { red: 255, green: 0, blue: 0 }
 
 fn main() {
   timed("the largest sprite has no cracks or doubled pixels", warped_glass)
+  timed("nor does it with a hairline fold from corner to corner", creased_glass)
   timed("the largest painting comes out as it went in", largest_painting)
   timed("the most parts are told apart", most_parts)
   timed("a wide pen leaves a wide joint clear", wide_joint)
@@ -37,6 +38,21 @@ fn warped_glass() -> Bool {
   }
 
   image = cutout.draw(rig, pose, Style { line_width: 0 }).image
+  image.width == side
+    and image.height == side
+    and (side * side).all_below(i => image.rgba.load_le32(4 * i) == 0x6400_00ff)
+}
+
+// The sliver is turned over, and has the centers of most pixels on the diagonal.
+fn creased_glass() -> Bool {
+  var glass = block(64, Color { ..red, alpha: 100 })
+  glass.mesh.vertices.push(Point(32.01, 32.0))
+  glass.mesh.triangles = [[0, 1, 4], [4, 1, 3], [0, 3, 2], [0, 4, 3]]
+  (end, hair) = (F64(side), 1.0 / 256.0)
+  posed = [(hair, 0.0), (end, 0.0), (0.0, end), (end, end - hair), (8000.0 - 4.0 * hair, 8000.0)]
+  pose = Pose { vertices: [posed.map(((x, y)) => Point(x, y))], order: [0] }
+
+  image = cutout.draw(Rig([glass], corner(0)), pose, Style { line_width: 0 }).image
   image.width == side
     and image.height == side
     and (side * side).all_below(i => image.rgba.load_le32(4 * i) == 0x6400_00ff)
