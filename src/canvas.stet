@@ -275,8 +275,6 @@ inline fn Canvas.set(edit self, column: Side, row: Side, color: Pixel, layer: La
   claim @color_at(column, row) == color and @layer_at(column, row) == layer
   claim every x: Int {
     every y: Int { (x == column and y == row) or @matches_at(old self, x, y) }
-  } by {
-    places_are_apart(@width, x, y, column, row, 1)
   }
 
   @colors[row * @width + column] = color

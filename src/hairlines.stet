@@ -62,8 +62,6 @@ internal proof fn hairlines_leave_no_crack(sheet: Sheet, index: Int, x: Int, y: 
   claim any shown in 0..sheet.mesh.size {
     sheet.blends(shown, x, y) and sheet.opacity_of(shown, x, y) >= sheet.opacity_of(index, x, y)
   }
-
-  prove sheet.blends(index, x, y) or sheet.blends(sheet.chosen(sheet.mesh.size, x, y) else 0, x, y)
 }
 
 // In a sliver, two faces are never both blended, unless one covers the pixel by a hairline or more.

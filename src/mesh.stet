@@ -169,8 +169,6 @@ pub fn extents_of(vertices: [Vertex], triangles: [[Int; 3]]) -> List<Extent> {
   empty = Extent { left: max_side * subpixels, top: max_side * subpixels, right: 0, bottom: 0 }
   var extents = List.filled(triangles.size.ceil_div(run_length), empty)
   for i, [a, b, c] in triangles {
-    invariant every k in 0..i { extents[k / run_length].holds(triangles[k], vertices) }
-
     run = i / run_length
     extents[run] = extents[run].grown(vertices[a]).grown(vertices[b]).grown(vertices[c])
   }

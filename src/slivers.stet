@@ -89,15 +89,7 @@ inline fn add_run(edit places: List<Place>, row: Side, from: Side, to: Side) {
     }
   }
 
-  for column in from..to {
-    invariant every x: Int {
-      every y: Int {
-        places.has((x, y)) == ((old places).has((x, y)) or (y == row and from <= x < column))
-      }
-    }
-
-    places.push((column, row))
-  }
+  for column in from..to { places.push((column, row)) }
 }
 
 // Returns what's left of the covered columns from..to, without those that are only grazed.

@@ -184,9 +184,6 @@ internal proof fn brushed_outline_shows(
 internal proof fn clear_ink_erases_nothing(work: Brushwork, map: LayerMap, x: Int, y: Int) {
   spec line = work.line_at(map, x, y)
   claim line == no_line or work.color_of(layer_in(line), map.at(x, y) == background).alpha > 0
-
-  spec from = drawer_of(work, map, x, y)
-  prove line == no_line or work.can_ink(map, from.x, from.y, map.at(x, y) == background)
 }
 
 // A line on the background is that of a part that touches the background.

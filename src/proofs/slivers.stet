@@ -7,8 +7,6 @@ proof fn middle_is_deep(corners: [Vertex; 3], first: Int, x: Int, last: Int, y: 
   require not grazes(corners, first, y), not grazes(corners, last, y)
   claim not grazes(corners, x, y)
 
-  covered_side(corners, first, y)
-  covered_side(corners, last, y)
   middle_is_no_nearer(corners[0], corners[1], first, x, last, y)
   middle_is_no_nearer(corners[1], corners[2], first, x, last, y)
   middle_is_no_nearer(corners[2], corners[0], first, x, last, y)
@@ -21,8 +19,6 @@ proof fn middle_is_no_nearer(a: Vertex, b: Vertex, first: Int, x: Int, last: Int
   claim if is_near_line(a, b, here) { is_near_line(a, b, start) or is_near_line(a, b, end) }
 
   prove min(start, end) <= here <= max(start, end)
-  smaller_is_nearer(a, b, start, here)
-  smaller_is_nearer(a, b, end, here)
 }
 
 proof fn smaller_is_nearer(a: Vertex, b: Vertex, area: Int, larger: Int) {
@@ -34,7 +30,6 @@ pub proof fn slivers_only_graze(corners: [Vertex; 3], x: Int, y: Int) {
   claim grazes(corners, x, y)
 
   spec (a, b, c) = (corners[0], corners[1], corners[2])
-  covered_side(corners, x, y)
   smaller_is_nearer(a, b, area_to(a, b, x, y), signed_area(a, b, c))
   smaller_is_nearer(b, c, area_to(b, c, x, y), signed_area(a, b, c))
   smaller_is_nearer(c, a, area_to(c, a, x, y), signed_area(a, b, c))
