@@ -84,8 +84,8 @@ spec fn with_triangles(
 
   spec dot = with_triangles(behind, piece, mesh, sampling, layer, count - 1, x, y)
   spec face = mesh[count - 1]
-  spec sheet = Sheet { piece, mesh, sampling, layer }
-  if face.triangle >= piece.triangles.size or not sheet.blends(count - 1, x, y) { return dot }
+  spec work = Paintwork { piece, sampling, layer }
+  if face.triangle >= piece.triangles.size or not work.blends(mesh, count - 1, x, y) { return dot }
 
   spec paint = painter_for(piece, sampling, layer)
     .paint_at(source_of(piece, face.triangle), face.corners, x, y)
@@ -261,7 +261,7 @@ fn paint_part(edit canvas: Canvas, piece: Piece, mesh: [Face], sampling: Samplin
   }
 
   painter = painter_for(piece, sampling, layer)
-  spared = Sheet { piece, mesh, sampling, layer }.spared_places()
+  spared = Paintwork { piece, sampling, layer }.spared_places(mesh)
   for t, face in mesh {
     invariant every x: Int {
       every y: Int {

@@ -22,12 +22,7 @@ proof fn opacity_shows(
   claim own == 0 or any face in layout.meshes[layer - 1] { covers(face.corners, x, y) }
 
   spec mesh = layout.meshes[count - 1]
-  spec sheet = Sheet {
-    piece: rig.pieces[layout.order[count - 1]],
-    mesh,
-    sampling,
-    layer: u16(count),
-  }
+  spec work = Paintwork { piece: rig.pieces[layout.order[count - 1]], sampling, layer: u16(count) }
 
   paint_is_sound(rig, layout, sampling, count - 1, x, y)
   faces_show(
@@ -37,7 +32,7 @@ proof fn opacity_shows(
     sampling,
     u16(count),
     mesh.size,
-    sheet.most_opaque_blended(mesh.size, x, y),
+    work.most_opaque_blended(mesh, mesh.size, x, y),
     x,
     y,
   )
@@ -45,21 +40,21 @@ proof fn opacity_shows(
 }
 
 // A face that's blended, and is as opaque as any of the first `count`, even those that aren't.
-spec fn Sheet.most_opaque_blended(self, count: Int, x: Int, y: Int) -> Int {
-  require 0 <= count <= @mesh.size
+spec fn Paintwork.most_opaque_blended(self, mesh: [Face], count: Int, x: Int, y: Int) -> Int {
+  require 0 <= count <= mesh.size
   decreases count
 
-  spec most = most_opaque(@piece, @mesh, @sampling, @layer, count, x, y)
-  claim most == 0 or (@blends(result, x, y) and @opacity_of(result, x, y) >= most)
+  spec most = most_opaque(@piece, mesh, @sampling, @layer, count, x, y)
+  claim most == 0 or (@blends(mesh, result, x, y) and @opacity_of(mesh, result, x, y) >= most)
 
   if count == 0 { return 0 }
 
   spec last = count - 1
-  if most_opaque(@piece, @mesh, @sampling, @layer, count, x, y)
-      == most_opaque(@piece, @mesh, @sampling, @layer, last, x, y) {
-    @most_opaque_blended(last, x, y)
-  } else if @spares(last, x, y) {
-    @chosen(@mesh.size, x, y) else last
+  if most_opaque(@piece, mesh, @sampling, @layer, count, x, y)
+      == most_opaque(@piece, mesh, @sampling, @layer, last, x, y) {
+    @most_opaque_blended(mesh, last, x, y)
+  } else if @spares(mesh, last, x, y) {
+    @chosen(mesh, mesh.size, x, y) else last
   } else {
     last
   }
@@ -82,11 +77,11 @@ proof fn faces_show(
   decreases count
 
   spec dot = with_triangles(behind, piece, mesh, sampling, layer, count, x, y)
-  spec sheet = Sheet { piece, mesh, sampling, layer }
-  spec own = sheet.opacity_of(index, x, y)
+  spec work = Paintwork { piece, sampling, layer }
+  spec own = work.opacity_of(mesh, index, x, y)
   claim alpha_of(dot.color) >= alpha_of(behind.color)
   claim dot.layer == layer or dot.layer == behind.layer
-  claim if index < count and sheet.blends(index, x, y) {
+  claim if index < count and work.blends(mesh, index, x, y) {
     alpha_of(dot.color) >= own and (own < piece.solid_alpha or dot.layer == layer)
   }
 
