@@ -7,7 +7,7 @@
 1. A mesh never shows: along an edge that two triangles share, no pixel is missed and none is blended twice. Turning, flipping or moving a sound mesh keeps that so, slivers included.
 2. Each pixel that isn't sunken shows the paint that the mesh carries to its center, with nearer parts over farther ones. With `:nearest`, flipping a part or giving it a quarter turn never loses or doubles a texel, so long as rounding leaves it an exact flip or turn (see below).
 3. One unbroken outline goes around the whole figure, joints and waterline included. No part's clear ink cuts it or erases another part's line, and a part that's wholly inside the figure never inks the background.
-4. Inside a joint's circle, neither of its parts puts a line on the other, and a pixel where their paint together is solid is never outlined as background. Every other overlap has a line, with three exceptions: paint that isn't solid gets none of its own, a translucent part that counts as solid hides the lines behind it, and a part gets none where it folds over itself. Ink can still fall in a circle, from a third part that isn't joined there, or as the outline where even the paint together is too faint.
+4. Inside a joint's circle, neither of its parts puts a line on the other, and a pixel where their paint together is solid is never outlined as background. Every other overlap has a line, with four exceptions: paint that isn't solid gets none of its own, nor does a part whose ink is wholly clear, a translucent part that counts as solid hides the lines behind it, and a part gets none where it folds over itself. Ink can still fall in a circle, from a third part that isn't joined there, or as the outline where even the paint together is too faint.
 5. Moving a pose by whole pixels, with any waterline, moves the sprite by as much, and changes nothing else.
 6. The crop loses no paint or ink and leaves no empty border, and the foot stays on its spot of the painting.
 7. A grid, a rig, a brush, a line width, a waterline or a pose that can't be drawn is refused with the reason, and never crashes the caller.
