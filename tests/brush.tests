@@ -119,6 +119,16 @@ test "the style's ink goes under the outermost pixels of a part whose own is cle
   expect row(brushed([part], [], Brush(1.0, 1.0)), 1, -1, 1) == [black, gray(200), veil]
 }
 
+test "if the style's ink is clear too, only a part with its own ink draws the outline" {
+  rig = rig_of([square(), Part { ..square(), ink: shapes.red }])
+  (order, third) = each(([0, 1], shapes.red), ([1, 0], white))
+  pose = Pose { ..placed(rig, [(0, 0), (5, 0)]), order }
+  sprite = draw(rig, pose, Style { ink: clear, brush: Brush(2.0, 2.0) })
+  expect box(sprite) == (11, 8, 0, -2)
+  expect colors(sprite, [(3, 1), (4, 1), (9, 1), (10, 1)])
+    == [third, shapes.red, shapes.red, shapes.red]
+}
+
 fn body_and_arm(taper: F64, radii: [F64], joint_scale: F64 = 1.0) -> Sprite {
   joints = radii.map(radius => Joint { center: pin(0, 4.5, 8.5), other: 1, radius })
   rig = Rig([block(30, 20, white), block(20, 4, white)], pin(0, 0.0, 0.0), joints)

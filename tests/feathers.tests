@@ -1,7 +1,7 @@
 // Joints in which neither part's paint is solid by itself.
 
 import cutout { Bitmap, Color, Joint, Part, Point, Pose, Rig, Sprite, Style, draw }
-import ./shapes { block, pin, placed, thin, whole }
+import ./shapes { block, box, pin, placed, thin, whole }
 
 const white = Color { red: 255, green: 255, blue: 255 }
 const black = Color { red: 0, green: 0, blue: 0 }
@@ -69,6 +69,23 @@ test "a third part gives way to the joint if it's behind both, and not if it's b
       expect at(between, x, y) == (if x == 11 { black } else { white }, some(2))
     }
   }
+}
+
+// Three sheets lie on each other, and each two are joined.
+fn pile(alpha: u8) -> Sprite {
+  joints = [(0, 1), (0, 2), (1, 2)].map(((part, other)) => Joint {
+    center: pin(part, 4.0, 4.0),
+    other,
+    radius: 8.0,
+  })
+
+  rig = Rig(List.filled(3, block(8, 8, faint(alpha))), pin(0, 0.0, 0.0), joints)
+  draw(rig, rig.rest_pose(), thin)
+}
+
+test "three parts' opacities are never added up" {
+  expect box(pile(60)) == (8, 8, 0, 0) and at(pile(60), 4, 4) == (faint(141), none)
+  expect box(pile(64)) == (10, 10, -1, -1) and at(pile(64), 4, 4) == (faint(148), some(1))
 }
 
 // The top half, the bottom left quarter and the bottom right quarter of one square.

@@ -1,5 +1,7 @@
-import cutout { Bitmap, Color, Pose, Rig, Style, draw }
-import ./shapes { block, blue, clear, letters, pin, placed, red, thin, whole }
+import cutout { Bitmap, Color, Mesh, Part, Point, Pose, Rig, Style, draw }
+import ./shapes {
+  black, block, blue, box, clear, color_at, letters, part_at, pin, placed, red, thin, white, whole,
+}
 
 test "the pen is round" {
   rig = Rig([block(1, 1, red)], pin(0, 0.0, 0.0))
@@ -58,6 +60,25 @@ test "nothing shows between a soft edge and its outline" {
   image = draw(rig, rig.rest_pose(), thin).image
   expect image.get(1, 2) == Color { red: 200, green: 0, blue: 0, alpha: 255 }
   expect image.get(2, 2) == soft
+}
+
+test "a veil hides the line behind it, unless it's too faint to be solid" {
+  (solid_alpha, color, part) = each((u8(128), white, 2), (u8(201), black, 0))
+  veil = Part { ..block(20, 20, Color { ..white, alpha: 200 }), solid_alpha }
+  rig = Rig([block(20, 20, white), block(4, 4, white), veil], pin(0, 0.0, 0.0))
+  sprite = draw(rig, placed(rig, [(0, 0), (8, 8)]), thin)
+  expect color_at(sprite, 7, 9) == color and part_at(sprite, 7, 9) == part
+}
+
+test "a part that's folded back over itself gets no line at the fold" {
+  var strip = block(30, 10, white)
+  strip.mesh = Mesh.grid(strip.bitmap, 2, 1)
+  posed = [0.0, 10.0].flat_map(y => [0.0, 15.0, 5.0].map(x => Point(x, y)))
+  sprite = draw(Rig([strip], pin(0, 0.0, 0.0)), Pose { vertices: [posed], order: [0] }, thin)
+
+  plain = Rig([block(15, 10, white)], pin(0, 0.0, 0.0))
+  expect box(sprite) == (17, 12, -1, -1)
+  expect sprite.image == draw(plain, plain.rest_pose(), thin).image
 }
 
 test "the outline counts toward the size limit" {

@@ -1,5 +1,5 @@
-import cutout { Joint, Part, Pose, Rig, Style, draw }
-import ./shapes { block, blue, green, letters, pin, placed, red, thin }
+import cutout { Joint, Part, Point, Pose, Rig, Style, draw }
+import ./shapes { block, blue, color_at, green, letters, pin, placed, red, thin, turned, white }
 
 // An arm lies across a body. Their joint is at the arm's left end.
 fn body_and_arm() -> List<Part> { [block(9, 6, red), block(9, 2, blue)] }
@@ -51,6 +51,29 @@ test "a pose can scale the joint areas" {
 test "a joint with a hidden part doesn't open the outline" {
   alone = Pose { ..reaching(), order: [each(0, 1)] }
   expect draw(rig([Joint { ..shoulder(), radius: 99.0 }]), alone) == draw(rig([]), alone)
+}
+
+test "parts that overlap by a pixel have no crack in their joint, at any angle" {
+  joint = Joint { center: pin(1, 0.0, 6.0), other: 0, radius: 9.0 }
+  figure = Rig([block(20, 40, white), block(30, 12, white)], pin(0, 0.0, 0.0), [joint])
+  for degrees in 0..360 {
+    var pose = figure.rest_pose()
+    for part, (left, top) in [(0.5, 0.25), (19.5, 7.25)] {
+      for edit point in pose.vertices[part] {
+        (x, y) = turned(left + point.x(), top + point.y(), F64(degrees))
+        point = Point(x, y)
+      }
+    }
+
+    sprite = draw(figure, pose, thin)
+    (center_x, center_y) = turned(19.5, 7.25 + 6.0, F64(degrees))
+    for y in -30..30 {
+      for x in -30..30 {
+        is_near = (F64(x) + 0.5 - center_x).hypot(F64(y) + 0.5 - center_y) <= 5.0
+        expect not is_near or color_at(sprite, x, y) == white
+      }
+    }
+  }
 }
 
 test "a faulty joint is refused, and named" {

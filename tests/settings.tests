@@ -29,6 +29,15 @@ test "a brush ignores the line width, whatever it is" {
   expect box(draw(post(), post().rest_pose(), style)) == (6, 10, -1, -1)
 }
 
+test "a pose is refused for its joint scale, then its order, its line width and its size" {
+  pose = Pose { ..post().rest_pose(), order: [0, 0] }
+  style = Style { line_width: -1 }
+  expect draw(post(), Pose { ..pose, joint_scale: -1.0 }, style) fails :bad_joint_scale
+  expect draw(post(), pose, style) fails :repeated_part(0)
+  expect draw(post(), post().rest_pose(), style) fails :bad_line_width
+  expect draw(post(), post().rest_pose(), Style { line_width: 16_384 }) fails :too_large
+}
+
 fn is_drawn(
   cells: (Int, Int),
   solid_alpha: u8,

@@ -5,6 +5,8 @@ import cutout { Bitmap, Color, Mesh, Part, Pin, Point, Pose, Rig, Sprite, Style 
 pub const red = Color { red: 255, green: 0, blue: 0 }
 pub const green = Color { red: 0, green: 255, blue: 0 }
 pub const blue = Color { red: 0, green: 0, blue: 255 }
+pub const white = Color { red: 255, green: 255, blue: 255 }
+pub const black = Color { red: 0, green: 0, blue: 0 }
 pub const clear = Color { red: 0, green: 0, blue: 0, alpha: 0 }
 
 pub const thin = Style { line_width: 1 }
@@ -26,6 +28,22 @@ pub fn placed(rig: Rig, places: [(Int, Int)]) -> Pose {
   }
 
   pose
+}
+
+// Turns a position clockwise about (0, 0).
+pub fn turned(x: F64, y: F64, degrees: F64) -> (F64, F64) {
+  (cos, sin) = (degrees.to_radians().cos(), degrees.to_radians().sin())
+  (x * cos - y * sin, x * sin + y * cos)
+}
+
+// The color at a pixel of the pose, which is clear if it's outside the sprite.
+pub fn color_at(sprite: Sprite, x: Int, y: Int) -> Color {
+  sprite.image.get(x - sprite.left, y - sprite.top) else clear
+}
+
+// The part at a pixel of the pose.
+pub fn part_at(sprite: Sprite, x: Int, y: Int) -> Int? {
+  sprite.part_at(x - sprite.left, y - sprite.top)
 }
 
 // The width, the height, and where the corner is.

@@ -115,6 +115,20 @@ test "a sliver in a thick fold neither adds a layer nor loses one" {
   expect opacity(sprite, 30, 30) == 143
 }
 
+test "a lone sliver that's folded onto the middle of a larger triangle is blended over it" {
+  var sheet = block(20, 20, gauze)
+  rest = sheet.mesh.vertices.map(p => (p.x(), p.y()))
+  sheet.mesh.vertices.extend(points([(0.0, 0.0), (20.0, 0.0), (0.0, 1.0)]))
+  sheet.mesh.triangles.push([4, 5, 6])
+  (top, bottom) = (5.0 + 127.0 / 256.0, 5.0 + 130.0 / 256.0)
+  sprite = posed(sheet, rest + [(10.0, top), (18.0, top), (10.0, bottom)])
+  expect sprite.image == Bitmap.painted(20, 20, (x, y) => {
+    Color { ..gauze, alpha: if y == 5 and 10 <= x <= 14 { 161 } else { 100 } }
+  })
+
+  expect (sprite.left, sprite.top) == (0, 0)
+}
+
 test "a hairline fold shows its most opaque layer, and on a tie its last" {
   (stripes, expected) = each(([red, blue, green], green), ([gauze, red, clear], red))
   bitmap = Bitmap.painted(30, 1, (x, _) => stripes[x / 10])
