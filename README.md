@@ -95,21 +95,21 @@ A pixel is sunken if its center is on the waterline or below it. It gets no pain
 ## What's proved
 These hold for every rig, pose and style. They start from numbers that are already rounded to 1/256 of a pixel. Rounding your floats is only tested, whether they're positions, waterlines, joints' radii or a brush's lengths. The claims on `draw` in src/render.stet tie the stages together.
 
-- **No cracks or doubly blended pixels.** A triangle covers exactly the pixels whose centers are inside it, and blends each of them once, but for hairline folds (src/spans.stet, src/canvas.stet). Where two triangles lie on opposite sides of a common edge, each pixel along it goes to just one of them (src/seams.stet).
+- **No cracks or doubly blended pixels.** A triangle covers exactly the pixels whose centers are inside it, and blends each of them once, but for hairline folds (src/spans.stet, src/canvas.stet). Where two triangles lie on opposite sides of a common edge, each pixel along it goes to just one of them (src/rules/seams.stet).
 
   So a mesh doesn't show if its triangles share whole edges and it isn't folded. Nothing checks either. Hairline folds are blended just as Limits says, and that opens no crack: a triangle is only left out of a pixel for one that's at least as opaque there (src/hairlines.stet). That this rule takes care of every fold that rounding makes in a sound mesh is only tested.
 - **The paint.** Each pixel that isn't sunken has the paint of the triangles that cover it, from back to front, with a hairline fold's as one layer (src/picture.stet). It's sampled where the mesh carries the pixel's center, to 1/256 of a texel. With `:nearest`, a center between two texels shows the one on its right, or else the one below. Each step of blending and smoothing rounds to the nearest level.
 - **The part numbers.** Each pixel that isn't sunken belongs to the nearest part that's solid there, or else to the background. In a joint's circle, the farther part also counts as solid where the two parts' opacities add up to the higher of their `solid_alpha`s. A folded part counts its most opaque layer (src/joint_paint.stet).
 
   The lines go by these numbers, so paint that's too faint to be solid is outlined as background, even in a joint. It's also why a solid veil hides lines, and a fold gets none.
-- **The waterline.** A sunken pixel has no paint and belongs to no part, even in a joint's circle, so only ink can show there. Every other pixel has the paint and the part number that it would have with no waterline. A waterline doesn't change which poses are too large (src/wading.stet).
+- **The waterline.** A sunken pixel has no paint and belongs to no part, even in a joint's circle, so only ink can show there. Every other pixel has the paint and the part number that it would have with no waterline. A waterline doesn't change which poses are too large (src/rules/wading.stet).
 - **The lines, without a brush.** A pixel has a line exactly when a pixel of a nearer part is within the line's width, unless it's in the circle of a joint between those two parts. The circle's center follows its pin. So if the width isn't 0, the outline is unbroken, and two parts have a line wherever they meet outside their joints (src/lines.stet).
 - **A brush's lines.** Each pixel takes one line at most: the strongest by the rule in NOTES.md, and on a tie the nearest part's. That part's ink goes over the paint. The figure's outermost solid pixels also get their own parts' ink under them, and no others draw on the background. In both places, the style's ink stands in for a part's that's wholly clear (src/strokes.stet). In a joint's circle, neither of its parts puts a line on the other. Everywhere else, a pixel that's next to a nearer part has a line at full strength, whatever the brush, taper, lean or weight, unless that line's ink is wholly clear.
 
   Wholly clear ink never takes a pixel from another line. Unless the style's ink is wholly clear, some ink shows on all the background that's next to the figure. Ink that's only faint can still win a pixel, and is faint there.
 - **The crop and the foot.** The sprite has all the paint and ink, and something shows on each of its sides, unless it's 0 by 0. Its foot is where the mesh carries the pin, to the nearest 1/256 of a pixel. The last step, which undoes the premultiplication of a translucent pixel, is only tested.
 - **Pins.** A pin that's on its mesh stands for exactly that point, and any other that's accepted stands for a point of the mesh within 1/64 of a pixel (src/mesh.stet). That it's the nearest one is only tested.
-- **Moving by whole pixels.** If a pose and any waterline move by whole pixels, the sprite's `left` and `top` move by as much, and its image, foot and part numbers stay the same. A pose that's refused is still refused, for the same reason (src/moving.stet). `Pose.moved` makes such a move whenever it succeeds. Use it where the move has to be exact, since adding whole pixels to your own floats can very rarely round a vertex the other way.
+- **Moving by whole pixels.** If a pose and any waterline move by whole pixels, the sprite's `left` and `top` move by as much, and its image, foot and part numbers stay the same. A pose that's refused is still refused, for the same reason (src/rules/moving.stet). `Pose.moved` makes such a move whenever it succeeds. Use it where the move has to be exact, since adding whole pixels to your own floats can very rarely round a vertex the other way.
 - **Refusing a pose.** `draw` refuses a pose that doesn't fit its rig, has a bad order or `joint_scale`, or is too large. It also refuses a `line_width` that's out of range, if there's no brush. It draws every other pose, unless the foot is about 2^32 pixels away. A pose's size is that of the smallest box around the triangles that have area and aren't hidden, with room for the line on each side. A brush's room is one pixel plus twice the largest outer swell (see NOTES.md) of a part that has such a triangle, rounded up.
 - **Grids.** `Mesh.grid` refuses just the counts that are out of range, and each cut that it works out is at the nearest 1/256 of a pixel.
 - **No crashes.** No index, sum or texture lookup in the package can fail, and `draw` always ends, though nothing is proved about how soon. This leaves out running out of memory, your own closure for `Bitmap.painted`, and the check in the next section.

@@ -1,6 +1,8 @@
 // The joint areas of one pose, where a line between two layers is left out, and toward which a
 // brush's line tapers.
 
+part rules/joins
+
 import ./brush { Taper, root, root_is_exact, root_is_under }
 import ./canvas { Layer }
 import ./point { Side, center_of, subpixels }
@@ -17,6 +19,9 @@ pub data Center { x: Distance, y: Distance }
 pub const max_radius = 2 * max_distance
 
 pub type Radius = Int where 0 <= it <= max_radius
+
+// The area in which two layers are joined.
+internal data Circle { layer: Layer, other: Layer, center: Center, radius: Radius }
 
 type Join { center: Center, radius: Radius }
 
@@ -124,6 +129,21 @@ pub fn Joins.add(edit self, a: Layer, b: Layer, center: Center, radius: Radius) 
   }
 
   @by_pair.get_or_insert((min(a, b), max(a, b)), []).push(Join { center, radius })
+}
+
+internal fn joins_of(circles: [Circle?]) -> Joins {
+  claim has_circles(result, circles) and has_gaps(result, circles)
+
+  var all = Joins()
+  for i, found in circles {
+    invariant has_circles(all, circles[..i])
+
+    if found is some(circle) {
+      all.add(circle.layer, circle.other, circle.center, circle.radius)
+    }
+  }
+
+  all
 }
 
 pub inline fn Joins.has(self, back: Layer, front: Layer, column: Side, row: Side) -> Bool {

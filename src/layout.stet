@@ -5,7 +5,7 @@ part proofs/layout
 
 import ./brush { Weight }
 import ./canvas { Layer, background }
-import ./joins { Center, Radius, max_radius }
+import ./joins { Center, Circle, Radius, max_radius }
 import ./point { Point, Side, Waterline, first_pixel_from, max_side, subpixels }
 import ./rig { MountedJoint, Piece, Pose, Rig, mount_moves }
 import ./spans { Vertex }
@@ -24,9 +24,6 @@ internal data Layout {
 
 // A triangle that has area in the pose: its index in its part's mesh, and its place on the canvas.
 internal data Face { triangle: Size, corners: [Vertex; 3] }
-
-// The area in which two layers are joined.
-internal data Circle { layer: Layer, other: Layer, center: Center, radius: Radius }
 
 // Whether a layout can be drawn with a rig, and leaves a margin of that many pixels.
 internal spec fn Layout.suits(self, rig: Rig, margin: Int) -> Bool {

@@ -88,7 +88,3 @@ internal proof fn solid_joints_are_closed(
 spec fn are_neighbors(x: Int, y: Int, next_x: Int, next_y: Int) -> Bool {
   (next_x - x).abs() + (next_y - y).abs() == 1
 }
-
-spec fn is_between(circle: Circle, a: Layer, b: Layer) -> Bool {
-  (circle.layer == a and circle.other == b) or (circle.layer == b and circle.other == a)
-}

@@ -20,8 +20,11 @@ import ./canvas {
   Canvas, Layer, LayerMap, Painter, background, block, is_sound_pixel, places_are_apart,
 }
 import ./ink { Pen, is_on_nib, is_on_rim, is_rim }
-import ./joins { Center, Joins, Radius, gap_of, is_in_circle, reaches, widest_gap }
-import ./layout { Circle, Face, Layout, are_faces_of, keeps_margin }
+import ./joins {
+  Center, Circle, Joins, Radius, are_joined, gap_between, has_circles, has_gaps, is_between,
+  is_in_circle, joins_of, reaches,
+}
+import ./layout { Face, Layout, are_faces_of, keeps_margin }
 import ./mesh { run_length, run_range }
 import ./patch { Patch, Window, around_circle, around_triangle, is_unclaimed, nowhere, unclaimed }
 import ./pixel { Pixel, alpha_of, clear, is_premultiplied, over, over_is_exact, premultiplied }
@@ -126,15 +129,6 @@ internal spec fn has_line(map: LayerMap, layout: Layout, width: Int, x: Int, y: 
   }
 }
 
-internal spec fn are_joined(circles: [Circle?], back: Layer, front: Layer, x: Int, y: Int) -> Bool {
-  any found in circles {
-    found is some(circle)
-      and min(circle.layer, circle.other) == back
-      and max(circle.layer, circle.other) == front
-      and is_in_circle(circle.center, circle.radius, x, y)
-  }
-}
-
 // A pixel's color in the end. A line goes over the paint, and ink goes under the figure's rim.
 internal spec fn with_ink(
   paint: Pixel,
@@ -195,13 +189,13 @@ internal fn picture(rig: Rig, layout: Layout, style: Style) -> Canvas {
   if style.brush is some(brush) {
     work = Brushwork { brush, ink: style.ink, rig, layout }
     proof brush_has_room(canvas, work, style)
-    brush_on(edit canvas, work, joins_of(layout))
+    brush_on(edit canvas, work, joins_of(layout.circles))
     return canvas
   }
 
   if style.line_width == 0 { return canvas }
 
-  (pen, areas) = (Pen(premultiplied(style.ink), style.line_width), joins_of(layout))
+  (pen, areas) = (Pen(premultiplied(style.ink), style.line_width), joins_of(layout.circles))
   spec map = canvas.layer_map()
   prove every x: Int {
     every y: Int {
@@ -292,19 +286,4 @@ fn source_of(piece: Piece, triangle: Size) -> [Vertex; 3] {
 
   [a, b, c] = piece.triangles[triangle]
   [piece.vertices[a], piece.vertices[b], piece.vertices[c]]
-}
-
-fn joins_of(layout: Layout) -> Joins {
-  claim has_circles(result, layout.circles) and has_gaps(result, layout.circles)
-
-  var all = Joins()
-  for i, found in layout.circles {
-    invariant has_circles(all, layout.circles[..i])
-
-    if found is some(circle) {
-      all.add(circle.layer, circle.other, circle.center, circle.radius)
-    }
-  }
-
-  all
 }

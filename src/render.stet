@@ -1,6 +1,6 @@
 // Takes a pose through each stage: checking, painting, inking and cropping.
 
-part moving, wading, proofs/render
+part rules/moving, rules/wading, proofs/render
 
 import ./brush { more_weight_needs_more_room, swell_of }
 import ./canvas { Layer, background }

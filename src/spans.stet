@@ -4,7 +4,7 @@
 // its right, or below it if the edge is level. So where two triangles share an edge, each pixel
 // along it is in just one of them.
 
-part seams, proofs/spans
+part rules/seams, proofs/spans
 
 import ./point { center_of, first_pixel_from, max_side, subpixels }
 

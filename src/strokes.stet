@@ -26,27 +26,12 @@ spec fn Brushwork.ink_of(self, layer: Layer, is_outer: Bool, strength: Strength)
   premultiplied(Color { ..color, alpha: u8((2 * color.alpha * strength + 256) / 512) })
 }
 
-// How far a pixel is from the nearest circle that joins two layers.
-spec fn gap(circles: [Circle?], back: Layer, front: Layer, x: Int, y: Int) -> Int {
-  claim 0 <= result <= widest_gap
-
-  if circles.size == 0 { return widest_gap }
-  spec earlier = gap(circles[..circles.size - 1], back, front, x, y)
-  if circles[circles.size - 1] is some(circle)
-      and min(circle.layer, circle.other) == back
-      and max(circle.layer, circle.other) == front {
-    min(earlier, gap_of(circle.center, circle.radius, x, y))
-  } else {
-    earlier
-  }
-}
-
 // The swell of `layer`'s line at a pixel whose own layer is `own`.
 spec fn Brushwork.swell_at(self, layer: Layer, own: Layer, x: Int, y: Int) -> Swell {
   if own == background { return swell_of(@brush.outer, @weight_of(layer)) }
   tapered_swell(
     swell_of(@brush.inner, @weight_of(layer)),
-    gap(@layout.circles, own, layer, x, y),
+    gap_between(@layout.circles, own, layer, x, y),
     @brush.taper,
   )
 }

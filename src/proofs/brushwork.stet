@@ -2,18 +2,6 @@
 
 part of picture
 
-spec fn has_gaps(joins: Joins, circles: [Circle?]) -> Bool {
-  every back: Layer {
-    every front: Layer {
-      every x: Int {
-        every y: Int {
-          joins.gap_at(back, front, x, y) == gap(circles, back, front, x, y)
-        }
-      }
-    }
-  }
-}
-
 spec fn Brushwork.can_draw(self, map: LayerMap, joins: Joins) -> Bool {
   @rig.has_parts(@layout.order)
     and map.is_within(@layout.order.size, 1)

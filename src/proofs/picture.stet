@@ -59,18 +59,6 @@ proof fn only_covered_pixels_are_claimed(
     or (dot.layer == layer and any face in mesh { covers(face.corners, x, y) })
 }
 
-spec fn has_circles(areas: Joins, circles: [Circle?]) -> Bool {
-  every back: Layer {
-    every front: Layer {
-      every x: Int {
-        every y: Int {
-          areas.holds(back, front, x, y) == are_joined(circles, back, front, x, y)
-        }
-      }
-    }
-  }
-}
-
 // A finished canvas is what the crop expects.
 internal proof fn picture_is_sound(canvas: Canvas, rig: Rig, layout: Layout, style: Style) {
   require is_picture(canvas, rig, layout, style), layout.suits(rig, 0)
