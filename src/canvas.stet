@@ -44,6 +44,10 @@ pub spec fn LayerMap.at(self, x: Int, y: Int) -> Layer {
   }
 }
 
+pub spec fn are_neighbors(x: Int, y: Int, next_x: Int, next_y: Int) -> Bool {
+  (next_x - x).abs() + (next_y - y).abs() == 1
+}
+
 // Whether no layer is past `last`, and there's a border of background that's `margin` wide.
 pub spec fn LayerMap.is_within(self, last: Int, margin: Int) -> Bool {
   every x: Int {

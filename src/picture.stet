@@ -3,7 +3,6 @@
 part brushwork
 part hairlines
 part joint_paint
-part lines
 part strokes
 part proofs/brushwork
 part proofs/joint_paint
@@ -17,9 +16,11 @@ import ./brush {
   neighbors_get_full_strength, reach, strength_of, swell_of, tapered_swell,
 }
 import ./canvas {
-  Canvas, Layer, LayerMap, Painter, background, block, is_sound_pixel, places_are_apart,
+  Canvas, Layer, LayerMap, Painter, are_neighbors, background, block, is_sound_pixel,
+  places_are_apart,
 }
-import ./ink { Pen, is_on_nib, is_on_rim, is_rim }
+import ./pen_lines { ink_with_pen, with_pen }
+import ./rim { is_on_rim, is_rim }
 import ./joins {
   Center, Circle, Joins, Radius, are_joined, gap_between, has_circles, has_gaps, is_between,
   is_in_circle, joins_of, reaches,
@@ -117,19 +118,7 @@ spec fn dot_at(canvas: Canvas, x: Int, y: Int) -> Dot {
   Dot { color: canvas.color_at(x, y), layer: canvas.layer_at(x, y) }
 }
 
-// A pixel has a line if a nearer layer is within the line's width of it, unless the two are joined
-// there. Nothing is joined to the background, so a joint never opens the outline.
-internal spec fn has_line(map: LayerMap, layout: Layout, width: Int, x: Int, y: Int) -> Bool {
-  any near_x: Int {
-    any near_y: Int {
-      is_on_nib(width, near_x - x, near_y - y)
-        and map.at(near_x, near_y) > map.at(x, y)
-        and not are_joined(layout.circles, map.at(x, y), map.at(near_x, near_y), x, y)
-    }
-  }
-}
-
-// A pixel's color in the end. A line goes over the paint, and ink goes under the figure's rim.
+// A pixel's color in the end.
 internal spec fn with_ink(
   paint: Pixel,
   map: LayerMap,
@@ -144,12 +133,8 @@ internal spec fn with_ink(
     work.inked(paint, map, work.line_at(map, x, y), x, y)
   } else if style.line_width == 0 {
     paint
-  } else if has_line(map, layout, style.line_width, x, y) {
-    over(premultiplied(style.ink), paint)
-  } else if is_rim(map, x, y) {
-    over(paint, premultiplied(style.ink))
   } else {
-    paint
+    with_pen(paint, map, layout, style.ink, style.line_width, x, y)
   }
 }
 
@@ -190,29 +175,9 @@ internal fn picture(rig: Rig, layout: Layout, style: Style) -> Canvas {
     work = Brushwork { brush, ink: style.ink, rig, layout }
     proof brush_has_room(canvas, work, style)
     brush_on(edit canvas, work, joins_of(layout.circles))
-    return canvas
-  }
-
-  if style.line_width == 0 { return canvas }
-
-  (pen, areas) = (Pen(premultiplied(style.ink), style.line_width), joins_of(layout.circles))
-  spec map = canvas.layer_map()
-  prove every x: Int {
-    every y: Int {
-      map.at(x, y) == background
-        or is_in_margin(layout.width, layout.height, style.line_width, x, y)
-    }
-  } by {
-    owner_has_paint(rig, layout, style.sampling, layout.circles.size, style.line_width, x, y)
-  }
-
-  spec before = canvas
-  ink.outline(edit canvas, pen, areas)
-  prove every x: Int {
-    every y: Int {
-      canvas.color_at(x, y) == with_ink(dot_at(before, x, y).color, map, rig, layout, style, x, y)
-        and canvas.layer_at(x, y) == dot_at(before, x, y).layer
-    }
+  } else if style.line_width > 0 {
+    proof pen_has_room(canvas, rig, layout, style)
+    ink_with_pen(edit canvas, layout, style.ink, style.line_width)
   }
 
   canvas
@@ -286,4 +251,24 @@ fn source_of(piece: Piece, triangle: Size) -> [Vertex; 3] {
 
   [a, b, c] = piece.triangles[triangle]
   [piece.vertices[a], piece.vertices[b], piece.vertices[c]]
+}
+
+// Where a joint's paint is solid together, a pixel that isn't sunken is never background. It
+// belongs to one of the two parts, or to one that's nearer than the farther of them.
+internal proof fn solid_joints_are_closed(
+  canvas: Canvas,
+  rig: Rig,
+  layout: Layout,
+  style: Style,
+  circle: Circle,
+  x: Int,
+  y: Int,
+) {
+  require is_picture(canvas, rig, layout, style), layout.joins_its_layers()
+  require layout.circles.has(circle), is_solid_together(rig, layout, style.sampling, circle, x, y)
+  require not layout.is_sunken(y)
+
+  claim canvas.layer_at(x, y) >= min(circle.layer, circle.other) > background
+
+  owner_is_nearest(rig, layout, style.sampling, layout.circles.size, x, y)
 }

@@ -6,6 +6,22 @@ spec fn is_in_margin(width: Int, height: Int, margin: Int, x: Int, y: Int) -> Bo
   margin <= x < width - margin and margin <= y < height - margin
 }
 
+proof fn pen_has_room(canvas: Canvas, rig: Rig, layout: Layout, style: Style) {
+  require style.brush is none, has_room_for(layout, rig, style)
+  require is_uninked(canvas, rig, layout, style.sampling)
+
+  claim canvas.layer_map().has_margin(style.line_width)
+
+  prove every x: Int {
+    every y: Int {
+      canvas.layer_at(x, y) == background
+        or is_in_margin(layout.width, layout.height, style.line_width, x, y)
+    }
+  } by {
+    owner_has_paint(rig, layout, style.sampling, layout.circles.size, style.line_width, x, y)
+  }
+}
+
 proof fn paint_keeps_margin(
   rig: Rig,
   layout: Layout,

@@ -1,6 +1,45 @@
-// What `owner` and `has_line` mean for someone who looks at the figure. None of this is compiled.
+// The rule for a pen's lines, and what it means for someone who looks at the figure. None of this
+// is compiled.
 
-part of picture
+part of pen_lines
+
+// This is rounder than the exact circle.
+spec fn is_on_nib(radius: Int, dx: Int, dy: Int) -> Bool {
+  opaque
+
+  dx * dx + dy * dy < radius * radius + radius
+}
+
+// A pixel has a line if a nearer layer is within the line's width of it, unless the two are joined
+// there. Nothing is joined to the background, so a joint never opens the outline.
+spec fn has_line(map: LayerMap, layout: Layout, width: Int, x: Int, y: Int) -> Bool {
+  any near_x: Int {
+    any near_y: Int {
+      is_on_nib(width, near_x - x, near_y - y)
+        and map.at(near_x, near_y) > map.at(x, y)
+        and not are_joined(layout.circles, map.at(x, y), map.at(near_x, near_y), x, y)
+    }
+  }
+}
+
+// A pixel's color in the end. A line goes over the paint, and ink goes under the figure's rim.
+internal spec fn with_pen(
+  paint: Pixel,
+  map: LayerMap,
+  layout: Layout,
+  ink: Color,
+  width: Int,
+  x: Int,
+  y: Int,
+) -> Pixel {
+  if has_line(map, layout, width, x, y) {
+    over(premultiplied(ink), paint)
+  } else if is_rim(map, x, y) {
+    over(paint, premultiplied(ink))
+  } else {
+    paint
+  }
+}
 
 // No joint can open the outline: all the background that's next to solid paint has a line.
 internal proof fn outline_is_unbroken(
@@ -63,28 +102,4 @@ internal proof fn joints_have_no_line(
   }
 
   claim not has_line(map, layout, width, x, y)
-}
-
-// Where a joint's paint is solid together, a pixel that isn't sunken is never background. It
-// belongs to one of the two parts, or to one that's nearer than the farther of them.
-internal proof fn solid_joints_are_closed(
-  canvas: Canvas,
-  rig: Rig,
-  layout: Layout,
-  style: Style,
-  circle: Circle,
-  x: Int,
-  y: Int,
-) {
-  require is_picture(canvas, rig, layout, style), layout.joins_its_layers()
-  require layout.circles.has(circle), is_solid_together(rig, layout, style.sampling, circle, x, y)
-  require not layout.is_sunken(y)
-
-  claim canvas.layer_at(x, y) >= min(circle.layer, circle.other) > background
-
-  owner_is_nearest(rig, layout, style.sampling, layout.circles.size, x, y)
-}
-
-spec fn are_neighbors(x: Int, y: Int, next_x: Int, next_y: Int) -> Bool {
-  (next_x - x).abs() + (next_y - y).abs() == 1
 }

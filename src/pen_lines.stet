@@ -1,74 +1,47 @@
-// Draws the lines, from the part-number buffer alone.
+// Inks the lines with a plain pen, from the part-number buffer alone.
 //
 // There's one rule: a pixel is inked if a nearer part is within the pen's reach of it, and isn't
 // joined to the pixel's own part there. Every part is nearer than the background, and none is
 // joined to it, so that gives both the silhouette and the lines at overlaps. A line lies just
 // outside the nearer part, and so it runs on from one kind to the other without a step.
 
-part proofs/ink
+part rules/pen_lines, proofs/pen_lines
 
 import masks
-import ./canvas { Canvas, Layer, LayerMap, background, block, places_are_apart }
-import ./joins { Joins }
-import ./pixel { Pixel, alpha_of, over }
+import ./bitmap { Color }
+import ./canvas { Canvas, Layer, LayerMap, are_neighbors, background, block, places_are_apart }
+import ./joins { Circle, Joins, are_joined, is_between, is_in_circle, joins_of }
+import ./layout { Layout }
+import ./pixel { Pixel, alpha_of, over, premultiplied }
 import ./point { Side }
+import ./rim { is_on_rim, is_rim }
 
-// The rule: whether a pixel has a line on it.
-pub spec fn is_lined(map: LayerMap, pen: Pen, joins: Joins, x: Int, y: Int) -> Bool {
-  any near_x: Int {
-    any near_y: Int {
-      pen.touches(near_x - x, near_y - y)
-        and calls_for_line(map.at(near_x, near_y), map.at(x, y), joins, x, y)
+// The canvas needs a margin of background, as wide as the line.
+internal fn ink_with_pen(edit canvas: Canvas, layout: Layout, ink: Color, width: Side) {
+  spec map = old canvas.layer_map()
+  proved require width > 0, canvas.layer_map().has_margin(width)
+
+  claim canvas.layer_map() == map
+  claim every x: Int {
+    every y: Int {
+      canvas.color_at(x, y) == with_pen((old canvas).color_at(x, y), map, layout, ink, width, x, y)
     }
   }
-}
 
-// Whether a layer draws its line on the pixel (x, y), whose own layer is `own`.
-pub spec fn calls_for_line(layer: Layer, own: Layer, joins: Joins, x: Int, y: Int) -> Bool {
-  layer > own and (own == background or not joins.holds(own, layer, x, y))
-}
-
-// Whether a pixel is solid and next to the background. Ink goes under the paint there, or a soft
-// edge would let the scenery show between the figure and its outline.
-pub spec fn is_rim(map: LayerMap, x: Int, y: Int) -> Bool {
-  map.at(x, y) != background
-    and (map.at(x - 1, y) == background
-      or map.at(x + 1, y) == background
-      or map.at(x, y - 1) == background
-      or map.at(x, y + 1) == background)
-}
-
-// What inking makes of a pixel's color.
-pub spec fn inked(color: Pixel, map: LayerMap, pen: Pen, joins: Joins, x: Int, y: Int) -> Pixel {
-  opaque
-
-  if is_lined(map, pen, joins, x, y) {
-    over(pen.color, color)
-  } else if is_rim(map, x, y) {
-    over(color, pen.color)
-  } else {
-    color
-  }
+  ink_rows(edit canvas, Pen(premultiplied(ink), width), joins_of(layout.circles))
 }
 
 // A round nib. At d pixels from its center, along either axis, it extends `reach[d]` along the
 // other.
-pub type Pen { pub readonly color: Pixel, pub readonly radius: Side, reach: List<Side> }
+type Pen { color: Pixel, radius: Side, reach: List<Side> }
   claim @radius > 0 and @reach.size == @radius + 1
   claim every d in 0..@radius + 1 {
     is_on_nib(@radius, d, @reach[d]) and not is_on_nib(@radius, d, @reach[d] + 1)
   }
 
-pub spec fn Pen.touches(self, dx: Int, dy: Int) -> Bool { is_on_nib(@radius, dx, dy) }
+spec fn Pen.touches(self, dx: Int, dy: Int) -> Bool { is_on_nib(@radius, dx, dy) }
 
-// This is rounder than the exact circle.
-pub spec fn is_on_nib(radius: Int, dx: Int, dy: Int) -> Bool {
-  opaque
-
-  dx * dx + dy * dy < radius * radius + radius
-}
-
-pub fn Pen.new(color: Pixel, radius: Side) -> Pen {
+fn Pen.new(color: Pixel, radius: Side) -> Pen {
   require radius > 0
   claim result.color == color and result.radius == radius
 
@@ -82,8 +55,7 @@ fn reach_at(radius: Side, d: Side) -> Side {
   (radius * radius + radius - 1 - d * d).isqrt()
 }
 
-// The canvas needs a margin of background, as wide as the pen's radius.
-pub simd fn outline(edit canvas: Canvas, pen: Pen, joins: Joins) {
+simd fn ink_rows(edit canvas: Canvas, pen: Pen, joins: Joins) {
   spec map = old canvas.layer_map()
   proved require canvas.layer_map().has_margin(pen.radius)
 
@@ -222,29 +194,16 @@ inline fn ink_pixel(
 
   at = row * canvas.width + column
   proof nearest_is_largest(map, pen, column, row)
-  if nearest > canvas.layers[at] and has_line(canvas, pen, joins, column, row, nearest) {
+  if nearest > canvas.layers[at] and finds_line(canvas, pen, joins, column, row, nearest) {
     canvas.colors[at] = over(pen.color, canvas.colors[at])
   } else if is_on_rim(canvas, column, row) {
     canvas.colors[at] = over(canvas.colors[at], pen.color)
   }
 }
 
-pub inline fn is_on_rim(canvas: Canvas, column: Side, row: Side) -> Bool {
-  proved require canvas.has(column, row)
-  proved require canvas.layer_at(column, row) == background
-    or (0 < column < canvas.width - 1 and 0 < row < canvas.height - 1)
-  claim result == is_rim(canvas.layer_map(), column, row)
-
-  at = row * canvas.width + column
-  canvas.layers[at] != background
-    and [at - 1, at + 1, at - canvas.width, at + canvas.width].any(
-      next => canvas.layers[next] == background
-    )
-}
-
 // Decides a pixel that has a nearer layer under the pen. If the nearest is joined to the pixel's
 // own, another that's between the two can still call for a line.
-inline fn has_line(
+inline fn finds_line(
   canvas: Canvas,
   pen: Pen,
   joins: Joins,

@@ -1,6 +1,34 @@
 // Why the running maximums and the skipped pixels give what the rule asks for.
 
-part of ink
+part of pen_lines
+
+// The rule `has_line`, in terms of the Pen and the Joins that the code has.
+spec fn is_lined(map: LayerMap, pen: Pen, joins: Joins, x: Int, y: Int) -> Bool {
+  any near_x: Int {
+    any near_y: Int {
+      pen.touches(near_x - x, near_y - y)
+        and calls_for_line(map.at(near_x, near_y), map.at(x, y), joins, x, y)
+    }
+  }
+}
+
+// Whether a layer draws its line on the pixel (x, y), whose own layer is `own`.
+spec fn calls_for_line(layer: Layer, own: Layer, joins: Joins, x: Int, y: Int) -> Bool {
+  layer > own and (own == background or not joins.holds(own, layer, x, y))
+}
+
+// Likewise for `with_pen`.
+spec fn inked(color: Pixel, map: LayerMap, pen: Pen, joins: Joins, x: Int, y: Int) -> Pixel {
+  opaque
+
+  if is_lined(map, pen, joins, x, y) {
+    over(pen.color, color)
+  } else if is_rim(map, x, y) {
+    over(color, pen.color)
+  } else {
+    color
+  }
+}
 
 // Whether the pixels before (column, row), in reading order, have been inked, and no others have.
 spec fn is_inked_before(
