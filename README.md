@@ -104,7 +104,7 @@ These hold for every rig, pose and style. They start from numbers that are alrea
   The lines go by these numbers, so paint that's too faint to be solid is outlined as background, even in a joint. It's also why a solid veil hides lines, and a fold gets none.
 - **The waterline.** A sunken pixel has no paint and belongs to no part, even in a joint's circle, so only ink can show there. Every other pixel has the paint and the part number that it would have with no waterline. A waterline doesn't change which poses are too large (src/rules/wading.stet).
 - **The lines, without a brush.** A pixel has a line exactly when a pixel of a nearer part is within the line's width, unless it's in the circle of a joint between those two parts. The circle's center follows its pin. So if the width isn't 0, the outline is unbroken, and two parts have a line wherever they meet outside their joints (src/rules/pen_lines.stet).
-- **A brush's lines.** Each pixel takes one line at most: the strongest by the rule in NOTES.md, and on a tie the nearest part's. That part's ink goes over the paint. The figure's outermost solid pixels also get their own parts' ink under them, and no others draw on the background. In both places, the style's ink stands in for a part's that's wholly clear (src/strokes.stet). In a joint's circle, neither of its parts puts a line on the other. Everywhere else, a pixel that's next to a nearer part has a line at full strength, whatever the brush, taper, lean or weight, unless that line's ink is wholly clear.
+- **A brush's lines.** Each pixel takes one line at most: the strongest by the rule in NOTES.md, and on a tie the nearest part's. That part's ink goes over the paint. The figure's outermost solid pixels also get their own parts' ink under them, and no others draw on the background. In both places, the style's ink stands in for a part's that's wholly clear (src/rules/brush_lines.stet). In a joint's circle, neither of its parts puts a line on the other. Everywhere else, a pixel that's next to a nearer part has a line at full strength, whatever the brush, taper, lean or weight, unless that line's ink is wholly clear.
 
   Wholly clear ink never takes a pixel from another line. Unless the style's ink is wholly clear, some ink shows on all the background that's next to the figure. Ink that's only faint can still win a pixel, and is faint there.
 - **The crop and the foot.** The sprite has all the paint and ink, and something shows on each of its sides, unless it's 0 by 0. Its foot is where the mesh carries the pin, to the nearest 1/256 of a pixel. The last step, which undoes the premultiplication of a translucent pixel, is only tested.

@@ -48,6 +48,10 @@ pub spec fn are_neighbors(x: Int, y: Int, next_x: Int, next_y: Int) -> Bool {
   (next_x - x).abs() + (next_y - y).abs() == 1
 }
 
+pub spec fn is_in_margin(width: Int, height: Int, margin: Int, x: Int, y: Int) -> Bool {
+  margin <= x < width - margin and margin <= y < height - margin
+}
+
 // Whether no layer is past `last`, and there's a border of background that's `margin` wide.
 pub spec fn LayerMap.is_within(self, last: Int, margin: Int) -> Bool {
   every x: Int {

@@ -214,12 +214,6 @@ fn close_joint(
   claim_solid(edit canvas, near, far, level, circle.center, circle.radius, back)
 }
 
-fn piece_of(rig: Rig, layout: Layout, layer: Layer) -> read Piece {
-  proved require rig.has_parts(layout.order), background < layer <= layout.order.size
-
-  rig.pieces[layout.order[Int(layer) - 1]]
-}
-
 // Returns a layer's opacity at each pixel where `wanted` isn't 0, and 0 at the others.
 fn opacities(
   rig: Rig,

@@ -48,6 +48,12 @@ internal spec fn Layout.is_sunken(self, row: Int) -> Bool {
   @first_sunken_row is some(first) and row >= first
 }
 
+internal fn piece_of(rig: Rig, layout: Layout, layer: Layer) -> read Piece {
+  proved require rig.has_parts(layout.order), background < layer <= layout.order.size
+
+  rig.pieces[layout.order[Int(layer) - 1]]
+}
+
 internal spec fn are_faces_of(mesh: [Face], piece: Piece) -> Bool {
   every face in mesh { face.triangle < piece.triangles.size }
 }

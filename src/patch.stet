@@ -2,7 +2,7 @@
 
 import masks
 import cpu/simd
-import ./canvas { Canvas, Layer, Painter, places_are_apart }
+import ./canvas { Canvas, Layer, Painter }
 import ./joins { Center, Radius, circle_is_in_square, is_in_circle }
 import ./pixel { alpha_of, clear }
 import ./point { Side, first_pixel_from, max_side, subpixels }

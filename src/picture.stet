@@ -1,39 +1,26 @@
 // Paints and inks a pose that has been laid out.
 
-part brushwork
 part hairlines
 part joint_paint
-part strokes
-part proofs/brushwork
 part proofs/joint_paint
 part proofs/picture
-part proofs/strokes
 
-import masks
 import ./bitmap { Color }
-import ./brush {
-  Brush, Strength, Swell, Weight, a_step_loses_nothing, full_strength, lines_stay_in_reach,
-  neighbors_get_full_strength, reach, strength_of, swell_of, tapered_swell,
-}
-import ./canvas {
-  Canvas, Layer, LayerMap, Painter, are_neighbors, background, block, is_sound_pixel,
-  places_are_apart,
-}
-import ./pen_lines { ink_with_pen, with_pen }
-import ./rim { is_on_rim, is_rim }
-import ./joins {
-  Center, Circle, Joins, Radius, are_joined, gap_between, has_circles, has_gaps, is_between,
-  is_in_circle, joins_of, reaches,
-}
-import ./layout { Face, Layout, are_faces_of, keeps_margin }
+import ./brush { Brush }
+import ./brush_lines { Brushwork, brushed_pixel_is_sound, ink_with_brush }
+import ./canvas { Canvas, Layer, LayerMap, Painter, background, is_in_margin, is_sound_pixel }
+import ./joins { Center, Circle, Radius, is_in_circle, reaches }
+import ./layout { Face, Layout, are_faces_of, keeps_margin, piece_of }
 import ./mesh { run_length, run_range }
 import ./patch { Patch, Window, around_circle, around_triangle, is_unclaimed, nowhere, unclaimed }
-import ./pixel { Pixel, alpha_of, clear, is_premultiplied, over, over_is_exact, premultiplied }
-import ./point { Side, max_side }
+import ./pen_lines { ink_with_pen, with_pen }
+import ./pixel { Pixel, alpha_of, clear, over, over_is_exact, premultiplied }
+import ./point { Side }
 import ./rig { Piece, Rig, max_parts }
+import ./rim
 import ./slivers { Place, grazed_by, grazes, is_sliver, is_thin, slivers_only_graze }
 import ./spans { Vertex, covers, covers_within_box }
-import ./texture { Sampling, lanes }
+import ./texture { Sampling }
 
 // `line_width` is from 0 to 16,384 pixels, and 0 draws no lines. A `brush` takes its place.
 pub data Style {
@@ -174,7 +161,7 @@ internal fn picture(rig: Rig, layout: Layout, style: Style) -> Canvas {
   if style.brush is some(brush) {
     work = Brushwork { brush, ink: style.ink, rig, layout }
     proof brush_has_room(canvas, work, style)
-    brush_on(edit canvas, work, joins_of(layout.circles))
+    ink_with_brush(edit canvas, work)
   } else if style.line_width > 0 {
     proof pen_has_room(canvas, rig, layout, style)
     ink_with_pen(edit canvas, layout, style.ink, style.line_width)

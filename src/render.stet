@@ -6,7 +6,7 @@ import ./brush { more_weight_needs_more_room, swell_of }
 import ./canvas { Layer, background }
 import ./layout {
   Layout, are_layers_of, area_moves, canvas_area, faces_are_no_heavier, heaviest_drawn,
-  heaviest_stays, keeps_margin, surrounds, layout_stays, layout_suits_rig,
+  heaviest_stays, keeps_margin, layout_stays, layout_suits_rig, surrounds,
 }
 import ./picture { Style }
 import ./pixel { clear }

@@ -4,9 +4,7 @@
 part proofs/slivers
 
 import ./point { Side, center_of, max_side, subpixels }
-import ./spans {
-  Spans, Vertex, area_to, covered_side, covers, covers_within_box, side_of, signed_area,
-}
+import ./spans { Spans, Vertex, area_to, covers, covers_within_box, side_of, signed_area }
 
 // Rounding moves a vertex by less than one subpixel, so it can't make a fold this thick.
 const hairline = subpixels / 64

@@ -1,4 +1,4 @@
-import cutout { Joint, Part, Point, Pose, Rig, Style, draw }
+import cutout { Joint, Part, Point, Pose, Rig, draw }
 import ./shapes { block, blue, color_at, green, letters, pin, placed, red, thin, turned, white }
 
 // An arm lies across a body. Their joint is at the arm's left end.

@@ -1,8 +1,6 @@
 // Poses with a waterline. Pixels are given in the pose's coordinates.
 
-import cutout {
-  Brush, Color, Joint, OutOfRange, Part, Point, Pose, Rig, Sprite, Style, Waterline, draw,
-}
+import cutout { Brush, Color, Joint, OutOfRange, Point, Pose, Rig, Sprite, Style, Waterline, draw }
 import ./shapes { block, box, letters, no_ink, pin, placed, red, thin }
 
 const white = Color { red: 255, green: 255, blue: 255 }

@@ -2,10 +2,6 @@
 
 part of picture
 
-spec fn is_in_margin(width: Int, height: Int, margin: Int, x: Int, y: Int) -> Bool {
-  margin <= x < width - margin and margin <= y < height - margin
-}
-
 proof fn pen_has_room(canvas: Canvas, rig: Rig, layout: Layout, style: Style) {
   require style.brush is none, has_room_for(layout, rig, style)
   require is_uninked(canvas, rig, layout, style.sampling)
@@ -160,4 +156,100 @@ internal proof fn paint_ignores_water(
 ) {
   require dry == Layout { ..wet, first_sunken_row: none }
   claim wet.is_sunken(y) or uninked(rig, wet, sampling, x, y) == uninked(rig, dry, sampling, x, y)
+}
+
+proof fn brush_has_room(canvas: Canvas, work: Brushwork, style: Style) {
+  require style.brush == work.brush, has_room_for(work.layout, work.rig, style)
+  require is_uninked(canvas, work.rig, work.layout, style.sampling)
+
+  claim work.has_room(canvas.layer_map())
+    and canvas.layer_map().is_within(work.layout.order.size, 1)
+
+  prove every x: Int {
+    every y: Int {
+      spec layer = canvas.layer_at(x, y)
+      layer == background
+        or (layer <= work.layout.order.size
+          and is_in_margin(
+            canvas.width,
+            canvas.height,
+            work.brush.room(work.weight_of(layer)),
+            x,
+            y,
+          ))
+    }
+  } by {
+    owner_keeps_room(work, style, x, y)
+  }
+}
+
+proof fn owner_keeps_room(work: Brushwork, style: Style, x: Int, y: Int) {
+  require style.brush == work.brush, has_room_for(work.layout, work.rig, style)
+
+  spec layout = work.layout
+  spec layer = owner(work.rig, layout, style.sampling, layout.circles.size, x, y)
+  claim layer == background
+    or (layer <= layout.order.size
+      and is_in_margin(layout.width, layout.height, work.brush.room(work.weight_of(layer)), x, y))
+
+  owner_covers(work.rig, work.layout, style.sampling, work.layout.circles.size, x, y)
+  spec found = owner(work.rig, work.layout, style.sampling, work.layout.circles.size, x, y)
+  if found != background {
+    spec room = work.brush.room(work.weight_of(found))
+    prove every face in work.layout.meshes[found - 1] {
+      if covers(face.corners, x, y) {
+        is_in_margin(work.layout.width, work.layout.height, room, x, y)
+      }
+    } by {
+      covers_within_box(face.corners, x, y)
+    }
+  }
+}
+
+spec fn is_covered_by(layout: Layout, layer: Layer, x: Int, y: Int) -> Bool {
+  background < layer <= layout.meshes.size
+    and any face in layout.meshes[layer - 1] { covers(face.corners, x, y) }
+}
+
+// A pixel only belongs to a part that has a triangle over it.
+proof fn owner_covers(rig: Rig, layout: Layout, sampling: Sampling, count: Int, x: Int, y: Int) {
+  require layout.suits(rig, 0), 0 <= count <= layout.circles.size
+  decreases count
+
+  spec layer = owner(rig, layout, sampling, count, x, y)
+  claim layer == background or is_covered_by(layout, layer, x, y)
+
+  if count == 0 {
+    painter_covers(rig, layout, sampling, layout.order.size, x, y)
+  } else {
+    owner_covers(rig, layout, sampling, count - 1, x, y)
+    owner_is_nearest(rig, layout, sampling, count - 1, x, y)
+    if layout.circles[count - 1] is some(circle) {
+      opacity_shows(rig, layout, sampling, circle.layer, layout.order.size, x, y)
+      opacity_shows(rig, layout, sampling, circle.other, layout.order.size, x, y)
+    }
+  }
+}
+
+proof fn painter_covers(rig: Rig, layout: Layout, sampling: Sampling, count: Int, x: Int, y: Int) {
+  require layout.suits(rig, 0), 0 <= count <= layout.order.size
+  decreases count
+
+  spec layer = painted(rig, layout, sampling, count, x, y).layer
+  claim layer == background or is_covered_by(layout, layer, x, y)
+
+  if count > 0 {
+    spec mesh = layout.meshes[count - 1]
+    painter_covers(rig, layout, sampling, count - 1, x, y)
+    only_covered_pixels_are_claimed(
+      painted(rig, layout, sampling, count - 1, x, y),
+      rig.pieces[layout.order[count - 1]],
+      mesh,
+      sampling,
+      u16(count),
+      mesh.size,
+      x,
+      y,
+    )
+  }
 }

@@ -1,9 +1,9 @@
 // The rule for a brush's lines, and what it means for someone who looks at the figure. None of this
 // is compiled.
 
-part of picture
+part of brush_lines
 
-spec fn Brushwork.weight_of(self, layer: Layer) -> Weight {
+internal spec fn Brushwork.weight_of(self, layer: Layer) -> Weight {
   part = @layout.order.get(layer - 1) else return 0
   @rig.pieces.get(part)?.weight else 0
 }
@@ -65,7 +65,7 @@ spec fn Brushwork.line_from(self, map: LayerMap, from_x: Int, from_y: Int, x: In
 }
 
 // The one line that a pixel takes, out of those that all the map's pixels draw on it.
-spec fn Brushwork.line_at(self, map: LayerMap, x: Int, y: Int) -> Line {
+internal spec fn Brushwork.line_at(self, map: LayerMap, x: Int, y: Int) -> Line {
   opaque
 
   @line_from_rows(map, map.height, x, y)
@@ -87,7 +87,14 @@ spec fn Brushwork.line_from_row(self, map: LayerMap, row: Int, count: Int, x: In
 
 // A pixel's color in the end. The rim gets its part's outline ink under it, and then a line goes
 // over.
-spec fn Brushwork.inked(self, paint: Pixel, map: LayerMap, line: Line, x: Int, y: Int) -> Pixel {
+internal spec fn Brushwork.inked(
+  self,
+  paint: Pixel,
+  map: LayerMap,
+  line: Line,
+  x: Int,
+  y: Int,
+) -> Pixel {
   opaque
 
   spec own = map.at(x, y)

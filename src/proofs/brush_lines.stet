@@ -1,6 +1,6 @@
 // Why the pixels on the parts' edges draw all of a brush's lines, and why those fit on the canvas.
 
-part of picture
+part of brush_lines
 
 spec fn is_on_map(map: LayerMap, x: Int, y: Int) -> Bool {
   0 <= x < map.width and 0 <= y < map.height
@@ -159,7 +159,7 @@ proof fn stronger_is_larger(
 }
 
 // Whether each part's pixels are as far from the canvas's sides as its outline needs.
-spec fn Brushwork.has_room(self, map: LayerMap) -> Bool {
+internal spec fn Brushwork.has_room(self, map: LayerMap) -> Bool {
   every x: Int {
     every y: Int {
       map.at(x, y) == background
@@ -180,103 +180,7 @@ proof fn no_line_outside(work: Brushwork, map: LayerMap, x: Int, y: Int) {
   }
 }
 
-proof fn brush_has_room(canvas: Canvas, work: Brushwork, style: Style) {
-  require style.brush == work.brush, has_room_for(work.layout, work.rig, style)
-  require is_uninked(canvas, work.rig, work.layout, style.sampling)
-
-  claim work.has_room(canvas.layer_map())
-    and canvas.layer_map().is_within(work.layout.order.size, 1)
-
-  prove every x: Int {
-    every y: Int {
-      spec layer = canvas.layer_at(x, y)
-      layer == background
-        or (layer <= work.layout.order.size
-          and is_in_margin(
-            canvas.width,
-            canvas.height,
-            work.brush.room(work.weight_of(layer)),
-            x,
-            y,
-          ))
-    }
-  } by {
-    owner_keeps_room(work, style, x, y)
-  }
-}
-
-proof fn owner_keeps_room(work: Brushwork, style: Style, x: Int, y: Int) {
-  require style.brush == work.brush, has_room_for(work.layout, work.rig, style)
-
-  spec layout = work.layout
-  spec layer = owner(work.rig, layout, style.sampling, layout.circles.size, x, y)
-  claim layer == background
-    or (layer <= layout.order.size
-      and is_in_margin(layout.width, layout.height, work.brush.room(work.weight_of(layer)), x, y))
-
-  owner_covers(work.rig, work.layout, style.sampling, work.layout.circles.size, x, y)
-  spec found = owner(work.rig, work.layout, style.sampling, work.layout.circles.size, x, y)
-  if found != background {
-    spec room = work.brush.room(work.weight_of(found))
-    prove every face in work.layout.meshes[found - 1] {
-      if covers(face.corners, x, y) {
-        is_in_margin(work.layout.width, work.layout.height, room, x, y)
-      }
-    } by {
-      covers_within_box(face.corners, x, y)
-    }
-  }
-}
-
-spec fn is_covered_by(layout: Layout, layer: Layer, x: Int, y: Int) -> Bool {
-  background < layer <= layout.meshes.size
-    and any face in layout.meshes[layer - 1] { covers(face.corners, x, y) }
-}
-
-// A pixel only belongs to a part that has a triangle over it.
-proof fn owner_covers(rig: Rig, layout: Layout, sampling: Sampling, count: Int, x: Int, y: Int) {
-  require layout.suits(rig, 0), 0 <= count <= layout.circles.size
-  decreases count
-
-  spec layer = owner(rig, layout, sampling, count, x, y)
-  claim layer == background or is_covered_by(layout, layer, x, y)
-
-  if count == 0 {
-    painter_covers(rig, layout, sampling, layout.order.size, x, y)
-  } else {
-    owner_covers(rig, layout, sampling, count - 1, x, y)
-    owner_is_nearest(rig, layout, sampling, count - 1, x, y)
-    if layout.circles[count - 1] is some(circle) {
-      opacity_shows(rig, layout, sampling, circle.layer, layout.order.size, x, y)
-      opacity_shows(rig, layout, sampling, circle.other, layout.order.size, x, y)
-    }
-  }
-}
-
-proof fn painter_covers(rig: Rig, layout: Layout, sampling: Sampling, count: Int, x: Int, y: Int) {
-  require layout.suits(rig, 0), 0 <= count <= layout.order.size
-  decreases count
-
-  spec layer = painted(rig, layout, sampling, count, x, y).layer
-  claim layer == background or is_covered_by(layout, layer, x, y)
-
-  if count > 0 {
-    spec mesh = layout.meshes[count - 1]
-    painter_covers(rig, layout, sampling, count - 1, x, y)
-    only_covered_pixels_are_claimed(
-      painted(rig, layout, sampling, count - 1, x, y),
-      rig.pieces[layout.order[count - 1]],
-      mesh,
-      sampling,
-      u16(count),
-      mesh.size,
-      x,
-      y,
-    )
-  }
-}
-
-proof fn brushed_pixel_is_sound(
+internal proof fn brushed_pixel_is_sound(
   work: Brushwork,
   paint: Pixel,
   map: LayerMap,
@@ -292,4 +196,121 @@ proof fn brushed_pixel_is_sound(
   over_is_exact(paint, under)
   over_is_exact(ink, paint)
   over_is_exact(ink, over(paint, under))
+}
+
+// The rest says what the loops need, and how far they've got.
+
+spec fn Brushwork.can_draw(self, map: LayerMap, joins: Joins) -> Bool {
+  @rig.has_parts(@layout.order)
+    and map.is_within(@layout.order.size, 1)
+    and has_circles(joins, @layout.circles)
+    and has_gaps(joins, @layout.circles)
+}
+
+spec fn Brushwork.has_layer_of(self, line: Line) -> Bool {
+  line == no_line or background < layer_in(line) <= @layout.order.size
+}
+
+spec fn Brushwork.can_lay(self, map: LayerMap, lines: Lines) -> Bool {
+  @rig.has_parts(@layout.order) and map.is_within(@layout.order.size, 1) and every x: Int {
+    every y: Int { @has_layer_of(lines.at(x, y)) }
+  }
+}
+
+spec fn Dab.is_near(self, x: Int, y: Int) -> Bool {
+  (x - @column).abs() <= 255 and (y - @row).abs() <= 255
+}
+
+// Whether a pixel has what a dab draws on it if `is_done`, and is otherwise as it was.
+spec fn has_gained(
+  lines: Lines,
+  before: Lines,
+  work: Brushwork,
+  map: LayerMap,
+  dab: Dab,
+  is_done: Bool,
+  x: Int,
+  y: Int,
+) -> Bool {
+  lines.at(x, y)
+    == if is_done and dab.is_for(map.at(x, y)) {
+      max(before.at(x, y), work.line_from(map, dab.column, dab.row, x, y))
+    } else {
+      before.at(x, y)
+    }
+}
+
+// Whether a pixel has been inked if `is_done`, and is otherwise as it was.
+spec fn is_laid(
+  canvas: Canvas,
+  before: Canvas,
+  lines: Lines,
+  work: Brushwork,
+  is_done: Bool,
+  x: Int,
+  y: Int,
+) -> Bool {
+  spec paint = before.color_at(x, y)
+  canvas.color_at(x, y)
+    == if is_done { work.inked(paint, before.layer_map(), lines.at(x, y), x, y) } else { paint }
+}
+
+spec fn has_no_excess(lines: Lines, work: Brushwork, map: LayerMap) -> Bool {
+  every x: Int {
+    every y: Int { lines.at(x, y) <= work.line_at(map, x, y) }
+  }
+}
+
+spec fn has_drawn(lines: Lines, work: Brushwork, map: LayerMap, from_x: Int, from_y: Int) -> Bool {
+  every x: Int {
+    every y: Int {
+      if is_on_map(map, x, y) { lines.at(x, y) >= work.line_from(map, from_x, from_y, x, y) }
+    }
+  }
+}
+
+// Whether the edges before (column, row), in reading order, have drawn.
+spec fn is_drawn_before(
+  lines: Lines,
+  work: Brushwork,
+  map: LayerMap,
+  column: Int,
+  row: Int,
+) -> Bool {
+  has_no_excess(lines, work, map) and every x: Int {
+    every y: Int {
+      if is_edge(map, x, y) and (y < row or (y == row and x < column)) {
+        has_drawn(lines, work, map, x, y)
+      }
+    }
+  }
+}
+
+proof fn dab_stays_in_reach(work: Brushwork, map: LayerMap, dab: Dab, x: Int, y: Int) {
+  require dab.is_on(map, work)
+
+  spec brush = work.brush
+  claim if dab.is_for(map.at(x, y)) and work.line_from(map, dab.column, dab.row, x, y) != no_line {
+    -reach(dab.swell, -brush.lean_right) <= x - dab.column <= reach(dab.swell, brush.lean_right)
+      and -reach(dab.swell, -brush.lean_down) <= y - dab.row <= reach(dab.swell, brush.lean_down)
+  }
+
+  if dab.is_for(map.at(x, y)) {
+    spec swell = work.swell_at(dab.layer, map.at(x, y), x, y)
+    lines_stay_in_reach(work.brush, swell, dab.swell, x - dab.column, y - dab.row)
+  }
+}
+
+proof fn edges_draw_every_line(lines: Lines, work: Brushwork, map: LayerMap, x: Int, y: Int) {
+  require is_sized(map), work.has_room(map), map.is_within(work.layout.order.size, 1)
+  require is_drawn_before(lines, work, map, 0, map.height)
+  require -(1 << 63) <= x < 1 << 63, -(1 << 63) <= y < 1 << 63
+  claim lines.at(x, y) == work.line_at(map, x, y) and work.has_layer_of(lines.at(x, y))
+
+  no_line_outside(work, map, x, y)
+  if work.line_at(map, x, y) != no_line {
+    spec from = drawer_of(work, map, x, y)
+    spec edge = edge_toward(work, map, from.x, from.y, x, y)
+    prove is_on_map(map, edge.x, edge.y) and has_drawn(lines, work, map, edge.x, edge.y)
+  }
 }

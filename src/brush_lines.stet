@@ -1,7 +1,28 @@
 // Inks the lines with a brush. The pixels on each part's edge draw on those around them, which
 // each keep their strongest line, and then the lines are laid over the paint.
 
-part of picture
+part rules/brush_lines, proofs/brush_lines
+
+import masks
+import ./bitmap { Color }
+import ./brush {
+  Brush, Strength, Swell, Weight, a_step_loses_nothing, full_strength, lines_stay_in_reach,
+  neighbors_get_full_strength, reach, strength_of, swell_of, tapered_swell,
+}
+import ./canvas {
+  Canvas, Layer, LayerMap, are_neighbors, background, block, is_in_margin, is_sound_pixel,
+  places_are_apart,
+}
+import ./joins {
+  Circle, Joins, are_joined, gap_between, has_circles, has_gaps, is_between, is_in_circle, joins_of,
+}
+import ./layout { Layout, piece_of }
+import ./patch { Window }
+import ./pixel { Pixel, alpha_of, clear, is_premultiplied, over, over_is_exact, premultiplied }
+import ./point { Side, max_side }
+import ./rig { Rig }
+import ./rim { is_on_rim, is_rim }
+import ./texture { lanes }
 
 // What decides how each layer draws. `ink` is the style's.
 internal data Brushwork { brush: Brush, ink: Color, rig: read Rig, layout: read Layout }
@@ -46,9 +67,10 @@ fn Lines.new(width: Side, height: Side) -> Lines {
 }
 
 // The canvas needs a margin of background, as wide as the brush's room.
-fn brush_on(edit canvas: Canvas, work: Brushwork, joins: Joins) {
+internal fn ink_with_brush(edit canvas: Canvas, work: Brushwork) {
   spec map = old canvas.layer_map()
-  proved require work.can_draw(canvas.layer_map(), joins), work.has_room(canvas.layer_map())
+  proved require work.rig.has_parts(work.layout.order), work.has_room(canvas.layer_map())
+  proved require canvas.layer_map().is_within(work.layout.order.size, 1)
 
   claim canvas.layer_map() == map
 
@@ -60,7 +82,7 @@ fn brush_on(edit canvas: Canvas, work: Brushwork, joins: Joins) {
     }
   }
 
-  lines = strongest_lines(canvas, work, joins)
+  lines = strongest_lines(canvas, work, joins_of(work.layout.circles))
   prove every x: Int {
     every y: Int {
       lines.at(x, y) == work.line_at(canvas.layer_map(), x, y) and work.has_layer_of(lines.at(x, y))
