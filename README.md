@@ -97,9 +97,9 @@ These hold for every rig, pose and style. They start from numbers that are alrea
 
 - **No cracks or doubly blended pixels.** A triangle covers exactly the pixels whose centers are inside it, and blends each of them once, but for hairline folds (src/spans.stet, src/canvas.stet). Where two triangles lie on opposite sides of a common edge, each pixel along it goes to just one of them (src/rules/seams.stet).
 
-  So a mesh doesn't show if its triangles share whole edges and it isn't folded. Nothing checks either. Hairline folds are blended just as Limits says, and that opens no crack: a triangle is only left out of a pixel for one that's at least as opaque there (src/hairlines.stet). That this rule takes care of every fold that rounding makes in a sound mesh is only tested.
-- **The paint.** Each pixel that isn't sunken has the paint of the triangles that cover it, from back to front, with a hairline fold's as one layer (src/picture.stet). It's sampled where the mesh carries the pixel's center, to 1/256 of a texel. With `:nearest`, a center between two texels shows the one on its right, or else the one below. Each step of blending and smoothing rounds to the nearest level.
-- **The part numbers.** Each pixel that isn't sunken belongs to the nearest part that's solid there, or else to the background. In a joint's circle, the farther part also counts as solid where the two parts' opacities add up to the higher of their `solid_alpha`s. A folded part counts its most opaque layer (src/joint_paint.stet).
+  So a mesh doesn't show if its triangles share whole edges and it isn't folded. Nothing checks either. Hairline folds are blended just as Limits says, and that opens no crack: a triangle is only left out of a pixel for one that's at least as opaque there (src/rules/sliver_blending.stet). That this rule takes care of every fold that rounding makes in a sound mesh is only tested.
+- **The paint.** Each pixel that isn't sunken has the paint of the triangles that cover it, from back to front, with a hairline fold's as one layer (src/rules/painting.stet). It's sampled where the mesh carries the pixel's center, to 1/256 of a texel. With `:nearest`, a center between two texels shows the one on its right, or else the one below. Each step of blending and smoothing rounds to the nearest level.
+- **The part numbers.** Each pixel that isn't sunken belongs to the nearest part that's solid there, or else to the background. In a joint's circle, the farther part also counts as solid where the two parts' opacities add up to the higher of their `solid_alpha`s. A folded part counts its most opaque layer (src/rules/joint_paint.stet).
 
   The lines go by these numbers, so paint that's too faint to be solid is outlined as background, even in a joint. It's also why a solid veil hides lines, and a fold gets none.
 - **The waterline.** A sunken pixel has no paint and belongs to no part, even in a joint's circle, so only ink can show there. Every other pixel has the paint and the part number that it would have with no waterline. A waterline doesn't change which poses are too large (src/rules/wading.stet).

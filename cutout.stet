@@ -8,11 +8,11 @@ import ./src/bitmap
 import ./src/brush
 import ./src/canvas
 import ./src/mesh
-import ./src/picture
 import ./src/point
 import ./src/render
 import ./src/rig
 import ./src/sprite
+import ./src/style
 import ./src/texture
 
 // Pictures and positions
@@ -37,7 +37,7 @@ pub type BadRig = rig.BadRig
 // Drawing it
 pub type Pose = rig.Pose
 pub type Waterline = point.Waterline
-pub type Style = picture.Style
+pub type Style = style.Style
 pub type Brush = brush.Brush
 pub type BadBrush = brush.BadBrush
 pub type Sampling = texture.Sampling

@@ -3,7 +3,7 @@
 import cpu/simd
 import ./pixel { Pixel, alpha_of, clear, is_premultiplied, over }
 import ./point { Side, subpixels }
-import ./slivers { Place }
+import ./sliver_geometry { Place }
 import ./spans { Spans, Vertex, covers, covers_within_box, signed_area }
 import ./texture { Lanes, Ramp, Sampling, Texture, lanes }
 

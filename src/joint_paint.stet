@@ -1,105 +1,23 @@
 // In a joint's circle, the paint of its two parts counts together. This only changes part numbers.
 
-part of picture
+part rules/joint_paint, proofs/joint_paint
 
-// The layer that a pixel belongs to, given the first `count` joints: the nearest that's solid
-// there, either by itself or as the farther part of a joint.
-internal spec fn owner(
-  rig: Rig,
-  layout: Layout,
-  sampling: Sampling,
-  count: Int,
-  x: Int,
-  y: Int,
-) -> Layer {
-  decreases max(count, 0)
-
-  if count <= 0 {
-    return painted(rig, layout, sampling, layout.order.size, x, y).layer
-  }
-
-  spec earlier = owner(rig, layout, sampling, count - 1, x, y)
-  found = layout.circles.get(count - 1) else return earlier
-  circle = found else return earlier
-  if is_solid_together(rig, layout, sampling, circle, x, y) {
-    max(earlier, min(circle.layer, circle.other))
-  } else {
-    earlier
-  }
+import ./canvas { Canvas, Layer, background, is_in_margin, is_sound_pixel }
+import ./joins { Center, Circle, Radius, is_in_circle, reaches }
+import ./layout { Face, Layout, piece_of }
+import ./mesh { run_length, run_range }
+import ./painting {
+  faces_show, is_covered_by, paint_is_sound, paint_keeps_margin, painted, painter_covers,
 }
+import ./patch { Patch, Window, around_circle, around_triangle, is_unclaimed, nowhere, unclaimed }
+import ./pixel { alpha_of, clear }
+import ./point { Side }
+import ./rig { Piece, Rig }
+import ./sliver_blending { Paintwork, painter_for, source_of }
+import ./spans { covers, covers_within_box }
+import ./texture { Sampling }
 
-// Whether a pixel is in a joint's circle, and its parts' opacities add up to both of their levels.
-internal spec fn is_solid_together(
-  rig: Rig,
-  layout: Layout,
-  sampling: Sampling,
-  circle: Circle,
-  x: Int,
-  y: Int,
-) -> Bool {
-  spec sum = opacity(rig, layout, sampling, circle.layer, x, y)
-    + opacity(rig, layout, sampling, circle.other, x, y)
-  is_in_circle(circle.center, circle.radius, x, y)
-    and sum >= solid_level(rig, layout, circle.layer)
-    and sum >= solid_level(rig, layout, circle.other)
-}
-
-spec fn solid_level(rig: Rig, layout: Layout, layer: Layer) -> Int {
-  claim result > 0
-
-  part = layout.order.get(layer - 1) else return 255
-  rig.pieces.get(part)?.solid_alpha else 255
-}
-
-// How opaque one layer's own paint is at a pixel.
-spec fn opacity(rig: Rig, layout: Layout, sampling: Sampling, layer: Layer, x: Int, y: Int) -> Int {
-  part = layout.order.get(layer - 1) else return 0
-  piece = rig.pieces.get(part) else return 0
-  mesh = layout.meshes.get(layer - 1) else return 0
-  most_opaque(piece, mesh, sampling, layer, mesh.size, x, y)
-}
-
-// Of the first `count` faces. More than one covers the pixel only where the part is folded.
-spec fn most_opaque(
-  piece: Piece,
-  mesh: [Face],
-  sampling: Sampling,
-  layer: Layer,
-  count: Int,
-  x: Int,
-  y: Int,
-) -> Int {
-  decreases max(count, 0)
-  claim result >= 0
-
-  if count <= 0 or count > mesh.size { return 0 }
-
-  spec earlier = most_opaque(piece, mesh, sampling, layer, count - 1, x, y)
-  spec face = mesh[count - 1]
-  if face.triangle >= piece.triangles.size or not covers(face.corners, x, y) { return earlier }
-
-  spec paint = painter_for(piece, sampling, layer)
-    .paint_at(source_of(piece, face.triangle), face.corners, x, y)
-  max(earlier, alpha_of(paint))
-}
-
-// Whether a canvas has all the paint, and the part numbers that the first `count` joints call for.
-spec fn has_owners(
-  canvas: Canvas,
-  rig: Rig,
-  layout: Layout,
-  sampling: Sampling,
-  count: Int,
-) -> Bool {
-  canvas.width == layout.width and canvas.height == layout.height and every x: Int {
-    every y: Int {
-      canvas.color_at(x, y) == painted(rig, layout, sampling, layout.order.size, x, y).color
-        and canvas.layer_at(x, y) == owner(rig, layout, sampling, count, x, y)
-    }
-  }
-}
-
-fn close_joints(edit canvas: Canvas, rig: Rig, layout: Layout, sampling: Sampling) {
+internal fn close_joints(edit canvas: Canvas, rig: Rig, layout: Layout, sampling: Sampling) {
   proved require layout.suits(rig, 0), has_owners(canvas, rig, layout, sampling, 0)
   claim has_owners(canvas, rig, layout, sampling, layout.circles.size)
 

@@ -19,7 +19,7 @@ import ./rim { is_on_rim, is_rim }
 // The canvas needs a margin of background, as wide as the line.
 internal fn ink_with_pen(edit canvas: Canvas, layout: Layout, ink: Color, width: Side) {
   spec map = old canvas.layer_map()
-  proved require width > 0, canvas.layer_map().has_margin(width)
+  proved require width > 0, canvas.layer_map().has_margin(width), layout.joins_its_layers()
 
   claim canvas.layer_map() == map
   claim every x: Int {

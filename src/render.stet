@@ -8,11 +8,12 @@ import ./layout {
   Layout, are_layers_of, area_moves, canvas_area, faces_are_no_heavier, heaviest_drawn,
   heaviest_stays, keeps_margin, layout_stays, layout_suits_rig, surrounds,
 }
-import ./picture { Style }
+import ./picture
 import ./pixel { clear }
 import ./point { Side, Waterline, max_side }
 import ./rig { Pose, Rig, is_magnitude, mount_moves }
 import ./sprite { Area, Sprite, crop_moves, cut_keeps_pixels, is_near }
+import ./style { Style }
 
 // Each number is the index of the part that's at fault.
 pub type BadPose =

@@ -1,6 +1,6 @@
 // What a part's opacity says about the canvas, and so which pixels a joint can change.
 
-part of picture
+part of joint_paint
 
 // Once a layer has been painted, its paint shows, and it has the pixels where it's solid by itself.
 proof fn opacity_shows(
@@ -32,7 +32,7 @@ proof fn opacity_shows(
     sampling,
     u16(count),
     mesh.size,
-    work.most_opaque_blended(mesh, mesh.size, x, y),
+    most_opaque_blended(work, mesh, mesh.size, x, y),
     x,
     y,
   )
@@ -40,63 +40,28 @@ proof fn opacity_shows(
 }
 
 // A face that's blended, and is as opaque as any of the first `count`, even those that aren't.
-spec fn Paintwork.most_opaque_blended(self, mesh: [Face], count: Int, x: Int, y: Int) -> Int {
+spec fn most_opaque_blended(work: Paintwork, mesh: [Face], count: Int, x: Int, y: Int) -> Int {
   require 0 <= count <= mesh.size
   decreases count
 
-  spec most = most_opaque(@piece, mesh, @sampling, @layer, count, x, y)
-  claim most == 0 or (@blends(mesh, result, x, y) and @opacity_of(mesh, result, x, y) >= most)
+  spec most = most_opaque(work.piece, mesh, work.sampling, work.layer, count, x, y)
+  claim most == 0
+    or (work.blends(mesh, result, x, y) and work.opacity_of(mesh, result, x, y) >= most)
 
   if count == 0 { return 0 }
 
   spec last = count - 1
-  if most_opaque(@piece, mesh, @sampling, @layer, count, x, y)
-      == most_opaque(@piece, mesh, @sampling, @layer, last, x, y) {
-    @most_opaque_blended(mesh, last, x, y)
-  } else if @spares(mesh, last, x, y) {
-    @chosen(mesh, mesh.size, x, y) else last
+  if most_opaque(work.piece, mesh, work.sampling, work.layer, count, x, y)
+      == most_opaque(work.piece, mesh, work.sampling, work.layer, last, x, y) {
+    most_opaque_blended(work, mesh, last, x, y)
+  } else if work.spares(mesh, last, x, y) {
+    work.chosen(mesh, mesh.size, x, y) else last
   } else {
     last
   }
 }
 
-proof fn faces_show(
-  behind: Dot,
-  piece: Piece,
-  mesh: [Face],
-  sampling: Sampling,
-  layer: Layer,
-  count: Int,
-  index: Int,
-  x: Int,
-  y: Int,
-) {
-  require is_sound_pixel(behind.color, behind.layer),
-    0 <= count <= mesh.size,
-    are_faces_of(mesh, piece)
-  decreases count
-
-  spec dot = with_triangles(behind, piece, mesh, sampling, layer, count, x, y)
-  spec work = Paintwork { piece, sampling, layer }
-  spec own = work.opacity_of(mesh, index, x, y)
-  claim alpha_of(dot.color) >= alpha_of(behind.color)
-  claim dot.layer == layer or dot.layer == behind.layer
-  claim if index < count and work.blends(mesh, index, x, y) {
-    alpha_of(dot.color) >= own and (own < piece.solid_alpha or dot.layer == layer)
-  }
-
-  if count > 0 {
-    faces_show(behind, piece, mesh, sampling, layer, count - 1, index, x, y)
-    triangles_stay_sound(behind, piece, mesh, sampling, layer, count - 1, x, y)
-    over_is_exact(
-      painter_for(piece, sampling, layer)
-        .paint_at(source_of(piece, mesh[count - 1].triangle), mesh[count - 1].corners, x, y),
-      with_triangles(behind, piece, mesh, sampling, layer, count - 1, x, y).color,
-    )
-  }
-}
-
-proof fn owner_is_nearest(
+internal proof fn owner_is_nearest(
   rig: Rig,
   layout: Layout,
   sampling: Sampling,
@@ -120,7 +85,7 @@ proof fn owner_is_nearest(
 }
 
 // A joint only claims pixels that one of its parts has painted.
-proof fn owner_has_paint(
+internal proof fn owner_has_paint(
   rig: Rig,
   layout: Layout,
   sampling: Sampling,
@@ -152,6 +117,33 @@ proof fn owner_has_paint(
       } by {
         covers_within_box(face.corners, x, y)
       }
+    }
+  }
+}
+
+// A pixel only belongs to a part that has a triangle over it.
+internal proof fn owner_covers(
+  rig: Rig,
+  layout: Layout,
+  sampling: Sampling,
+  count: Int,
+  x: Int,
+  y: Int,
+) {
+  require layout.suits(rig, 0), 0 <= count <= layout.circles.size
+  decreases count
+
+  spec layer = owner(rig, layout, sampling, count, x, y)
+  claim layer == background or is_covered_by(layout, layer, x, y)
+
+  if count == 0 {
+    painter_covers(rig, layout, sampling, layout.order.size, x, y)
+  } else {
+    owner_covers(rig, layout, sampling, count - 1, x, y)
+    owner_is_nearest(rig, layout, sampling, count - 1, x, y)
+    if layout.circles[count - 1] is some(circle) {
+      opacity_shows(rig, layout, sampling, circle.layer, layout.order.size, x, y)
+      opacity_shows(rig, layout, sampling, circle.other, layout.order.size, x, y)
     }
   }
 }

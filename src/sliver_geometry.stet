@@ -1,7 +1,7 @@
 // Finds the triangles that are so thin that rounding may have turned them over, and the pixels
 // where that can make triangles overlap.
 
-part proofs/slivers
+part proofs/sliver_geometry
 
 import ./point { Side, center_of, max_side, subpixels }
 import ./spans { Spans, Vertex, area_to, covers, covers_within_box, side_of, signed_area }

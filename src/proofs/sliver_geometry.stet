@@ -1,6 +1,6 @@
 // Why a triangle only grazes the ends of a span, and why a sliver grazes all that it covers.
 
-part of slivers
+part of sliver_geometry
 
 proof fn middle_is_deep(corners: [Vertex; 3], first: Int, x: Int, last: Int, y: Int) {
   require first <= x <= last, covers(corners, first, y), covers(corners, last, y)

@@ -1,0 +1,185 @@
+// Why a part only claims the pixels that it covers, and why those show.
+
+part of painting
+
+internal spec fn is_covered_by(layout: Layout, layer: Layer, x: Int, y: Int) -> Bool {
+  background < layer <= layout.meshes.size
+    and any face in layout.meshes[layer - 1] { covers(face.corners, x, y) }
+}
+
+internal proof fn painter_covers(
+  rig: Rig,
+  layout: Layout,
+  sampling: Sampling,
+  count: Int,
+  x: Int,
+  y: Int,
+) {
+  require layout.suits(rig, 0), 0 <= count <= layout.order.size
+  decreases count
+
+  spec layer = painted(rig, layout, sampling, count, x, y).layer
+  claim layer == background or is_covered_by(layout, layer, x, y)
+
+  if count > 0 {
+    spec mesh = layout.meshes[count - 1]
+    painter_covers(rig, layout, sampling, count - 1, x, y)
+    only_covered_pixels_are_claimed(
+      painted(rig, layout, sampling, count - 1, x, y),
+      rig.pieces[layout.order[count - 1]],
+      mesh,
+      sampling,
+      u16(count),
+      mesh.size,
+      x,
+      y,
+    )
+  }
+}
+
+internal proof fn paint_keeps_margin(
+  rig: Rig,
+  layout: Layout,
+  sampling: Sampling,
+  count: Int,
+  margin: Side,
+  x: Int,
+  y: Int,
+) {
+  require layout.suits(rig, margin), 0 <= count <= layout.order.size
+  decreases count
+
+  spec layer = painted(rig, layout, sampling, count, x, y).layer
+  claim layer == background
+    or (layer <= count and is_in_margin(layout.width, layout.height, margin, x, y))
+
+  if count > 0 {
+    spec mesh = layout.meshes[count - 1]
+    paint_keeps_margin(rig, layout, sampling, count - 1, margin, x, y)
+    prove every face in mesh {
+      if covers(face.corners, x, y) { is_in_margin(layout.width, layout.height, margin, x, y) }
+    } by {
+      covers_within_box(face.corners, x, y)
+    }
+
+    only_covered_pixels_are_claimed(
+      painted(rig, layout, sampling, count - 1, x, y),
+      rig.pieces[layout.order[count - 1]],
+      mesh,
+      sampling,
+      u16(count),
+      mesh.size,
+      x,
+      y,
+    )
+  }
+}
+
+proof fn only_covered_pixels_are_claimed(
+  behind: Dot,
+  piece: Piece,
+  mesh: [Face],
+  sampling: Sampling,
+  layer: Layer,
+  count: Int,
+  x: Int,
+  y: Int,
+) {
+  spec dot = with_triangles(behind, piece, mesh, sampling, layer, count, x, y)
+  claim dot.layer == behind.layer
+    or (dot.layer == layer and any face in mesh { covers(face.corners, x, y) })
+}
+
+internal proof fn paint_is_sound(
+  rig: Rig,
+  layout: Layout,
+  sampling: Sampling,
+  count: Int,
+  x: Int,
+  y: Int,
+) {
+  require layout.suits(rig, 0), 0 <= count <= layout.order.size
+  decreases count
+
+  spec dot = painted(rig, layout, sampling, count, x, y)
+  claim is_sound_pixel(dot.color, dot.layer)
+
+  if count > 0 {
+    spec mesh = layout.meshes[count - 1]
+    paint_is_sound(rig, layout, sampling, count - 1, x, y)
+    triangles_stay_sound(
+      painted(rig, layout, sampling, count - 1, x, y),
+      rig.pieces[layout.order[count - 1]],
+      mesh,
+      sampling,
+      u16(count),
+      mesh.size,
+      x,
+      y,
+    )
+  }
+}
+
+proof fn triangles_stay_sound(
+  behind: Dot,
+  piece: Piece,
+  mesh: [Face],
+  sampling: Sampling,
+  layer: Layer,
+  count: Int,
+  x: Int,
+  y: Int,
+) {
+  require is_sound_pixel(behind.color, behind.layer),
+    0 <= count <= mesh.size,
+    are_faces_of(mesh, piece)
+  decreases count
+
+  spec dot = with_triangles(behind, piece, mesh, sampling, layer, count, x, y)
+  claim is_sound_pixel(dot.color, dot.layer)
+
+  if count > 0 {
+    triangles_stay_sound(behind, piece, mesh, sampling, layer, count - 1, x, y)
+    over_is_exact(
+      painter_for(piece, sampling, layer)
+        .paint_at(source_of(piece, mesh[count - 1].triangle), mesh[count - 1].corners, x, y),
+      with_triangles(behind, piece, mesh, sampling, layer, count - 1, x, y).color,
+    )
+  }
+}
+
+internal proof fn faces_show(
+  behind: Dot,
+  piece: Piece,
+  mesh: [Face],
+  sampling: Sampling,
+  layer: Layer,
+  count: Int,
+  index: Int,
+  x: Int,
+  y: Int,
+) {
+  require is_sound_pixel(behind.color, behind.layer),
+    0 <= count <= mesh.size,
+    are_faces_of(mesh, piece)
+  decreases count
+
+  spec dot = with_triangles(behind, piece, mesh, sampling, layer, count, x, y)
+  spec work = Paintwork { piece, sampling, layer }
+  spec own = work.opacity_of(mesh, index, x, y)
+  claim alpha_of(dot.color) >= alpha_of(behind.color)
+  claim dot.layer == layer or dot.layer == behind.layer
+  claim if index < count and work.blends(mesh, index, x, y) {
+    alpha_of(dot.color) >= own and (own < piece.solid_alpha or dot.layer == layer)
+  }
+
+  if count > 0 {
+    faces_show(behind, piece, mesh, sampling, layer, count - 1, index, x, y)
+    triangles_stay_sound(behind, piece, mesh, sampling, layer, count - 1, x, y)
+    over_is_exact(
+      painter_for(piece, sampling, layer)
+        .paint_at(source_of(piece, mesh[count - 1].triangle), mesh[count - 1].corners, x, y),
+      with_triangles(behind, piece, mesh, sampling, layer, count - 1, x, y).color,
+    )
+  }
+}
