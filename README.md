@@ -95,7 +95,7 @@ A pixel is sunken if its center is on the waterline or below it. It gets no pain
 ## What's proved
 These hold for every rig, pose and style. They start from numbers that are already rounded to 1/256 of a pixel. Rounding your floats is only tested, whether they're positions, waterlines, joints' radii or a brush's lengths. The claims on `draw` in src/render.stet tie the stages together.
 
-- **No cracks or doubly blended pixels.** A triangle covers exactly the pixels whose centers are inside it, and blends each of them once, but for hairline folds (src/spans.stet, src/canvas.stet). Where two triangles lie on opposite sides of a common edge, each pixel along it goes to just one of them (src/rules/seams.stet).
+- **No cracks or doubly blended pixels.** A triangle covers exactly the pixels whose centers are inside it, and blends each of them once, but for hairline folds (src/spans.stet, src/painter.stet). Where two triangles lie on opposite sides of a common edge, each pixel along it goes to just one of them (src/rules/seams.stet).
 
   So a mesh doesn't show if its triangles share whole edges and it isn't folded. Nothing checks either. Hairline folds are blended just as Limits says, and that opens no crack: a triangle is only left out of a pixel for one that's at least as opaque there (src/rules/sliver_blending.stet). That this rule takes care of every fold that rounding makes in a sound mesh is only tested.
 - **The paint.** Each pixel that isn't sunken has the paint of the triangles that cover it, from back to front, with a hairline fold's as one layer (src/rules/painting.stet). It's sampled where the mesh carries the pixel's center, to 1/256 of a texel. With `:nearest`, a center between two texels shows the one on its right, or else the one below. Each step of blending and smoothing rounds to the nearest level.

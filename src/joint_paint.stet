@@ -6,14 +6,15 @@ import ./canvas { Canvas, Layer, background, is_in_margin, is_sound_pixel }
 import ./joins { Center, Circle, Radius, is_in_circle, reaches }
 import ./layout { Face, Layout, piece_of }
 import ./mesh { run_length, run_range }
+import ./painter { Painter }
 import ./painting {
   faces_show, is_covered_by, paint_is_sound, paint_keeps_margin, painted, painter_covers,
 }
 import ./patch { Patch, Window, around_circle, around_triangle, is_unclaimed, nowhere, unclaimed }
 import ./pixel { alpha_of, clear }
 import ./point { Side }
-import ./rig { Piece, Rig }
-import ./sliver_blending { Paintwork, painter_for, source_of }
+import ./rig { Rig }
+import ./sliver_blending { blends, chosen, opacity_of, spares }
 import ./spans { covers, covers_within_box }
 import ./texture { Sampling }
 
@@ -152,33 +153,25 @@ fn opacities(
     }
   }
 
-  (piece, mesh) = (piece_of(rig, layout, layer), layout.meshes[Int(layer) - 1])
-  painter = painter_for(piece, sampling, layer)
+  painter = Painter { piece: piece_of(rig, layout, layer), sampling, layer }
+  mesh = layout.meshes[Int(layer) - 1]
   var patch = Patch(wanted.window)
   if wanted.is_zero_in(wanted.window) { return patch }
   for run, window in bounds[Int(layer) - 1].runs {
-    invariant has_measured(
-      patch,
-      wanted,
-      piece,
-      mesh,
-      sampling,
-      layer,
-      min(run * run_length, mesh.size),
-    )
+    invariant has_measured(patch, wanted, painter, mesh, min(run * run_length, mesh.size))
 
     (start, end) = run_range(run, mesh.size)
     if wanted.is_zero_in(window) {
-      proof far_faces_add_nothing(patch, wanted, piece, mesh, sampling, layer, window, start, end)
+      proof far_faces_add_nothing(patch, wanted, painter, mesh, window, start, end)
       continue
     }
 
     for i in start..end {
-      invariant has_measured(patch, wanted, piece, mesh, sampling, layer, i)
+      invariant has_measured(patch, wanted, painter, mesh, i)
 
       face = mesh[i]
       if wanted.is_zero_in(around_triangle(face.corners)) { continue }
-      patch.measure(wanted, painter, source_of(piece, face.triangle), face.corners)
+      patch.measure(wanted, painter, face)
     }
   }
 

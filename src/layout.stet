@@ -8,7 +8,7 @@ import ./canvas { Layer, background }
 import ./joins { Center, Circle, Radius, max_radius }
 import ./point { Point, Side, Waterline, first_pixel_from, max_side, subpixels }
 import ./rig { MountedJoint, Piece, Pose, Rig, mount_moves }
-import ./spans { Vertex }
+import ./spans { Vertex, signed_area }
 import ./sprite { Area }
 
 // `meshes` has the faces of each part in `order`. `circles` has each of the rig's joints, or none
@@ -24,6 +24,10 @@ internal data Layout {
 
 // A triangle that has area in the pose: its index in its part's mesh, and its place on the canvas.
 internal data Face { triangle: Size, corners: [Vertex; 3] }
+
+internal inline fn Face.is_flat(self) -> Bool {
+  signed_area(@corners[0], @corners[1], @corners[2]) == 0
+}
 
 // Whether a layout can be drawn with a rig, and leaves a margin of that many pixels.
 internal spec fn Layout.suits(self, rig: Rig, margin: Int) -> Bool {

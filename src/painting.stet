@@ -4,10 +4,11 @@ part rules/painting, proofs/painting
 
 import ./canvas { Canvas, Layer, background, is_in_margin, is_sound_pixel }
 import ./layout { Face, Layout, are_faces_of, keeps_margin }
+import ./painter { Painter }
 import ./pixel { Pixel, alpha_of, clear, over, over_is_exact }
 import ./point { Side }
-import ./rig { Piece, Rig, max_parts }
-import ./sliver_blending { Paintwork, painter_for, source_of }
+import ./rig { Rig, max_parts }
+import ./sliver_blending { blends, opacity_of, spared_places }
 import ./spans { covers, covers_within_box }
 import ./texture { Sampling }
 
@@ -30,37 +31,36 @@ internal fn paint_parts(rig: Rig, layout: Layout, sampling: Sampling) -> Canvas 
       }
     }
 
-    paint_part(edit canvas, rig.pieces[part], layout.meshes[position], sampling, u16(position + 1))
+    painter = Painter { piece: rig.pieces[part], sampling, layer: u16(position + 1) }
+    paint_part(edit canvas, painter, layout.meshes[position])
   }
 
   canvas
 }
 
-fn paint_part(edit canvas: Canvas, piece: Piece, mesh: [Face], sampling: Sampling, layer: Layer) {
-  proved require are_faces_of(mesh, piece), keeps_margin(mesh, canvas.width, canvas.height, 0)
+fn paint_part(edit canvas: Canvas, painter: Painter, mesh: [Face]) {
+  proved require are_faces_of(mesh, painter.piece),
+    keeps_margin(mesh, canvas.width, canvas.height, 0)
 
   claim canvas.width == old canvas.width and canvas.height == old canvas.height
   claim every x: Int {
     every y: Int {
       dot_at(canvas, x, y)
-        == with_triangles(dot_at(old canvas, x, y), piece, mesh, sampling, layer, mesh.size, x, y)
+        == with_triangles(dot_at(old canvas, x, y), painter, mesh, mesh.size, x, y)
     }
   }
 
-  painter = painter_for(piece, sampling, layer)
-  spared = Paintwork { piece, sampling, layer }.spared_places(mesh)
+  spared = spared_places(painter, mesh)
   for t, face in mesh {
     invariant every x: Int {
       every y: Int {
-        dot_at(canvas, x, y)
-          == with_triangles(dot_at(old canvas, x, y), piece, mesh, sampling, layer, t, x, y)
+        dot_at(canvas, x, y) == with_triangles(dot_at(old canvas, x, y), painter, mesh, t, x, y)
       }
     }
 
-    source = source_of(piece, face.triangle)
     match spared {
-      none => canvas.paint(painter, source, face.corners)
-      some(places) => canvas.paint_around(places[t], painter, source, face.corners)
+      none => painter.paint(edit canvas, face)
+      some(places) => painter.paint_around(edit canvas, face, places[t])
     }
   }
 }

@@ -2,11 +2,13 @@
 
 import masks
 import cpu/simd
-import ./canvas { Canvas, Layer, Painter }
+import ./canvas { Canvas, Layer }
 import ./joins { Center, Radius, circle_is_in_square, is_in_circle }
+import ./layout { Face }
+import ./painter { Painter }
 import ./pixel { alpha_of, clear }
 import ./point { Side, first_pixel_from, max_side, subpixels }
-import ./spans { Spans, Vertex, covers, covers_within_box, signed_area }
+import ./spans { Spans, Vertex, covers, covers_within_box }
 import ./texture { Lanes, Ramp, lanes }
 
 // The columns left..right of the rows top..bottom, which may be none.
@@ -180,23 +182,16 @@ pub spec fn is_unclaimed(canvas: Canvas, layer: Layer, x: Int, y: Int) -> Bool {
   canvas.color_at(x, y) != clear and canvas.layer_at(x, y) < layer
 }
 
-// Raises the level to the opacity of a triangle's paint, at each pixel where `wanted` isn't 0.
-pub simd fn Patch.measure(
-  edit self,
-  wanted: Patch,
-  painter: Painter,
-  source: [Vertex; 3],
-  corners: [Vertex; 3],
-) {
-  proved require wanted.window == @window
-  proved require every corner in source { painter.texture.has(corner.x, corner.y) }
+// Raises the level to the opacity of a face's paint, at each pixel where `wanted` isn't 0.
+internal simd fn Patch.measure(edit self, wanted: Patch, painter: Painter, face: Face) {
+  proved require wanted.window == @window, painter.has(face)
 
   claim @window == old @window
   claim every x: Int {
     every y: Int {
       @at(x, y)
-        == if wanted.at(x, y) > 0 and covers(corners, x, y) {
-          max((old self).at(x, y), alpha_of(painter.paint_at(source, corners, x, y)))
+        == if wanted.at(x, y) > 0 and covers(face.corners, x, y) {
+          max((old self).at(x, y), alpha_of(painter.paint_at(face, x, y)))
         } else {
           (old self).at(x, y)
         }
@@ -205,20 +200,19 @@ pub simd fn Patch.measure(
 
   simd.enable_gathers()
 
-  if signed_area(corners[0], corners[1], corners[2]) == 0 { return }
+  if face.is_flat() { return }
 
-  u = Ramp(corners, [source[0].x, source[1].x, source[2].x], painter.sampling)
-  v = Ramp(corners, [source[0].y, source[1].y, source[2].y], painter.sampling)
+  (u, v) = painter.ramps(face)
 
-  var spans = Spans(corners) else return
+  var spans = Spans(face.corners) else return
   spans.skip_to(@window.top)
   for row in spans.row..min(spans.end_row, @window.bottom) {
-    invariant spans.row == row and spans.corners == corners and @window == old @window
+    invariant spans.row == row and spans.corners == face.corners and @window == old @window
     invariant every x: Int {
       every y: Int {
         @at(x, y)
-          == if y < row and wanted.at(x, y) > 0 and covers(corners, x, y) {
-            max((old self).at(x, y), alpha_of(painter.paint_at(source, corners, x, y)))
+          == if y < row and wanted.at(x, y) > 0 and covers(face.corners, x, y) {
+            max((old self).at(x, y), alpha_of(painter.paint_at(face, x, y)))
           } else {
             (old self).at(x, y)
           }
@@ -242,7 +236,7 @@ inline fn Patch.measure_span(
   to: Side,
 ) {
   proved require wanted.window == @window, @window.has(from, row), from < to <= @window.right
-  proved require every x in from..to { painter.texture.has(u.at(x, row), v.at(x, row)) }
+  proved require every x in from..to { painter.piece.texture.has(u.at(x, row), v.at(x, row)) }
 
   claim @window == old @window
   claim every x: Int {
@@ -251,7 +245,7 @@ inline fn Patch.measure_span(
         == if y == row and from <= x < to and wanted.at(x, y) > 0 {
           max(
             (old self).at(x, y),
-            alpha_of(painter.texture.paint_at(painter.sampling, u.at(x, y), v.at(x, y))),
+            alpha_of(painter.piece.texture.paint_at(painter.sampling, u.at(x, y), v.at(x, y))),
           )
         } else {
           (old self).at(x, y)
@@ -267,7 +261,7 @@ inline fn Patch.measure_span(
           == if y == row and from <= x < min(column, to) and wanted.at(x, y) > 0 {
             max(
               (old self).at(x, y),
-              alpha_of(painter.texture.paint_at(painter.sampling, u.at(x, y), v.at(x, y))),
+              alpha_of(painter.piece.texture.paint_at(painter.sampling, u.at(x, y), v.at(x, y))),
             )
           } else {
             (old self).at(x, y)
@@ -277,7 +271,7 @@ inline fn Patch.measure_span(
 
     count = u32(min(to - column, lanes))
     if not wanted.is_run_zero(column, row, count) {
-      paint = painter.texture.sample(
+      paint = painter.piece.texture.sample(
         painter.sampling,
         u.along(column, row, count),
         v.along(column, row, count),

@@ -22,17 +22,15 @@ proof fn opacity_shows(
   claim own == 0 or any face in layout.meshes[layer - 1] { covers(face.corners, x, y) }
 
   spec mesh = layout.meshes[count - 1]
-  spec work = Paintwork { piece: rig.pieces[layout.order[count - 1]], sampling, layer: u16(count) }
+  spec painter = Painter { piece: rig.pieces[layout.order[count - 1]], sampling, layer: u16(count) }
 
   paint_is_sound(rig, layout, sampling, count - 1, x, y)
   faces_show(
     painted(rig, layout, sampling, count - 1, x, y),
-    rig.pieces[layout.order[count - 1]],
+    painter,
     mesh,
-    sampling,
-    u16(count),
     mesh.size,
-    most_opaque_blended(work, mesh, mesh.size, x, y),
+    most_opaque_blended(painter, mesh, mesh.size, x, y),
     x,
     y,
   )
@@ -40,22 +38,21 @@ proof fn opacity_shows(
 }
 
 // A face that's blended, and is as opaque as any of the first `count`, even those that aren't.
-spec fn most_opaque_blended(work: Paintwork, mesh: [Face], count: Int, x: Int, y: Int) -> Int {
+spec fn most_opaque_blended(painter: Painter, mesh: [Face], count: Int, x: Int, y: Int) -> Int {
   require 0 <= count <= mesh.size
   decreases count
 
-  spec most = most_opaque(work.piece, mesh, work.sampling, work.layer, count, x, y)
+  spec most = most_opaque(painter, mesh, count, x, y)
   claim most == 0
-    or (work.blends(mesh, result, x, y) and work.opacity_of(mesh, result, x, y) >= most)
+    or (blends(painter, mesh, result, x, y) and opacity_of(painter, mesh, result, x, y) >= most)
 
   if count == 0 { return 0 }
 
   spec last = count - 1
-  if most_opaque(work.piece, mesh, work.sampling, work.layer, count, x, y)
-      == most_opaque(work.piece, mesh, work.sampling, work.layer, last, x, y) {
-    most_opaque_blended(work, mesh, last, x, y)
-  } else if work.spares(mesh, last, x, y) {
-    work.chosen(mesh, mesh.size, x, y) else last
+  if most_opaque(painter, mesh, count, x, y) == most_opaque(painter, mesh, last, x, y) {
+    most_opaque_blended(painter, mesh, last, x, y)
+  } else if spares(painter, mesh, last, x, y) {
+    chosen(painter, mesh, mesh.size, x, y) else last
   } else {
     last
   }
@@ -152,20 +149,14 @@ internal proof fn owner_covers(
 spec fn has_measured(
   patch: Patch,
   wanted: Patch,
-  piece: Piece,
+  painter: Painter,
   mesh: [Face],
-  sampling: Sampling,
-  layer: Layer,
   count: Int,
 ) -> Bool {
   patch.window == wanted.window and every x: Int {
     every y: Int {
       patch.at(x, y)
-        == if wanted.at(x, y) > 0 {
-          most_opaque(piece, mesh, sampling, layer, count, x, y)
-        } else {
-          0
-        }
+        == if wanted.at(x, y) > 0 { most_opaque(painter, mesh, count, x, y) } else { 0 }
     }
   }
 }
@@ -173,16 +164,14 @@ spec fn has_measured(
 proof fn far_faces_add_nothing(
   patch: Patch,
   wanted: Patch,
-  piece: Piece,
+  painter: Painter,
   mesh: [Face],
-  sampling: Sampling,
-  layer: Layer,
   window: Window,
   start: Int,
   end: Int,
 ) {
   require 0 <= start <= end <= mesh.size, every i in start..end { is_around(window, mesh[i]) }
-  require has_measured(patch, wanted, piece, mesh, sampling, layer, start)
+  require has_measured(patch, wanted, painter, mesh, start)
   require every x: Int {
     every y: Int {
       if window.has(x, y) { wanted.at(x, y) == 0 }
@@ -190,9 +179,9 @@ proof fn far_faces_add_nothing(
   }
 
   decreases end - start
-  claim has_measured(patch, wanted, piece, mesh, sampling, layer, end)
+  claim has_measured(patch, wanted, painter, mesh, end)
 
   if start < end {
-    far_faces_add_nothing(patch, wanted, piece, mesh, sampling, layer, window, start, end - 1)
+    far_faces_add_nothing(patch, wanted, painter, mesh, window, start, end - 1)
   }
 }

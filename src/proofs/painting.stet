@@ -22,14 +22,18 @@ internal proof fn painter_covers(
   claim layer == background or is_covered_by(layout, layer, x, y)
 
   if count > 0 {
+    spec painter = Painter {
+      piece: rig.pieces[layout.order[count - 1]],
+      sampling,
+      layer: u16(count),
+    }
+
     spec mesh = layout.meshes[count - 1]
     painter_covers(rig, layout, sampling, count - 1, x, y)
     only_covered_pixels_are_claimed(
       painted(rig, layout, sampling, count - 1, x, y),
-      rig.pieces[layout.order[count - 1]],
+      painter,
       mesh,
-      sampling,
-      u16(count),
       mesh.size,
       x,
       y,
@@ -54,6 +58,12 @@ internal proof fn paint_keeps_margin(
     or (layer <= count and is_in_margin(layout.width, layout.height, margin, x, y))
 
   if count > 0 {
+    spec painter = Painter {
+      piece: rig.pieces[layout.order[count - 1]],
+      sampling,
+      layer: u16(count),
+    }
+
     spec mesh = layout.meshes[count - 1]
     paint_keeps_margin(rig, layout, sampling, count - 1, margin, x, y)
     prove every face in mesh {
@@ -64,10 +74,8 @@ internal proof fn paint_keeps_margin(
 
     only_covered_pixels_are_claimed(
       painted(rig, layout, sampling, count - 1, x, y),
-      rig.pieces[layout.order[count - 1]],
+      painter,
       mesh,
-      sampling,
-      u16(count),
       mesh.size,
       x,
       y,
@@ -77,17 +85,15 @@ internal proof fn paint_keeps_margin(
 
 proof fn only_covered_pixels_are_claimed(
   behind: Dot,
-  piece: Piece,
+  painter: Painter,
   mesh: [Face],
-  sampling: Sampling,
-  layer: Layer,
   count: Int,
   x: Int,
   y: Int,
 ) {
-  spec dot = with_triangles(behind, piece, mesh, sampling, layer, count, x, y)
+  spec dot = with_triangles(behind, painter, mesh, count, x, y)
   claim dot.layer == behind.layer
-    or (dot.layer == layer and any face in mesh { covers(face.corners, x, y) })
+    or (dot.layer == painter.layer and any face in mesh { covers(face.corners, x, y) })
 }
 
 internal proof fn paint_is_sound(
@@ -105,14 +111,18 @@ internal proof fn paint_is_sound(
   claim is_sound_pixel(dot.color, dot.layer)
 
   if count > 0 {
+    spec painter = Painter {
+      piece: rig.pieces[layout.order[count - 1]],
+      sampling,
+      layer: u16(count),
+    }
+
     spec mesh = layout.meshes[count - 1]
     paint_is_sound(rig, layout, sampling, count - 1, x, y)
     triangles_stay_sound(
       painted(rig, layout, sampling, count - 1, x, y),
-      rig.pieces[layout.order[count - 1]],
+      painter,
       mesh,
-      sampling,
-      u16(count),
       mesh.size,
       x,
       y,
@@ -122,38 +132,33 @@ internal proof fn paint_is_sound(
 
 proof fn triangles_stay_sound(
   behind: Dot,
-  piece: Piece,
+  painter: Painter,
   mesh: [Face],
-  sampling: Sampling,
-  layer: Layer,
   count: Int,
   x: Int,
   y: Int,
 ) {
   require is_sound_pixel(behind.color, behind.layer),
     0 <= count <= mesh.size,
-    are_faces_of(mesh, piece)
+    are_faces_of(mesh, painter.piece)
   decreases count
 
-  spec dot = with_triangles(behind, piece, mesh, sampling, layer, count, x, y)
+  spec dot = with_triangles(behind, painter, mesh, count, x, y)
   claim is_sound_pixel(dot.color, dot.layer)
 
   if count > 0 {
-    triangles_stay_sound(behind, piece, mesh, sampling, layer, count - 1, x, y)
+    triangles_stay_sound(behind, painter, mesh, count - 1, x, y)
     over_is_exact(
-      painter_for(piece, sampling, layer)
-        .paint_at(source_of(piece, mesh[count - 1].triangle), mesh[count - 1].corners, x, y),
-      with_triangles(behind, piece, mesh, sampling, layer, count - 1, x, y).color,
+      painter.paint_at(mesh[count - 1], x, y),
+      with_triangles(behind, painter, mesh, count - 1, x, y).color,
     )
   }
 }
 
 internal proof fn faces_show(
   behind: Dot,
-  piece: Piece,
+  painter: Painter,
   mesh: [Face],
-  sampling: Sampling,
-  layer: Layer,
   count: Int,
   index: Int,
   x: Int,
@@ -161,25 +166,23 @@ internal proof fn faces_show(
 ) {
   require is_sound_pixel(behind.color, behind.layer),
     0 <= count <= mesh.size,
-    are_faces_of(mesh, piece)
+    are_faces_of(mesh, painter.piece)
   decreases count
 
-  spec dot = with_triangles(behind, piece, mesh, sampling, layer, count, x, y)
-  spec work = Paintwork { piece, sampling, layer }
-  spec own = work.opacity_of(mesh, index, x, y)
+  spec dot = with_triangles(behind, painter, mesh, count, x, y)
+  spec own = opacity_of(painter, mesh, index, x, y)
   claim alpha_of(dot.color) >= alpha_of(behind.color)
-  claim dot.layer == layer or dot.layer == behind.layer
-  claim if index < count and work.blends(mesh, index, x, y) {
-    alpha_of(dot.color) >= own and (own < piece.solid_alpha or dot.layer == layer)
+  claim dot.layer == painter.layer or dot.layer == behind.layer
+  claim if index < count and blends(painter, mesh, index, x, y) {
+    alpha_of(dot.color) >= own and (own < painter.piece.solid_alpha or dot.layer == painter.layer)
   }
 
   if count > 0 {
-    faces_show(behind, piece, mesh, sampling, layer, count - 1, index, x, y)
-    triangles_stay_sound(behind, piece, mesh, sampling, layer, count - 1, x, y)
+    faces_show(behind, painter, mesh, count - 1, index, x, y)
+    triangles_stay_sound(behind, painter, mesh, count - 1, x, y)
     over_is_exact(
-      painter_for(piece, sampling, layer)
-        .paint_at(source_of(piece, mesh[count - 1].triangle), mesh[count - 1].corners, x, y),
-      with_triangles(behind, piece, mesh, sampling, layer, count - 1, x, y).color,
+      painter.paint_at(mesh[count - 1], x, y),
+      with_triangles(behind, painter, mesh, count - 1, x, y).color,
     )
   }
 }

@@ -56,31 +56,20 @@ spec fn opacity(rig: Rig, layout: Layout, sampling: Sampling, layer: Layer, x: I
   part = layout.order.get(layer - 1) else return 0
   piece = rig.pieces.get(part) else return 0
   mesh = layout.meshes.get(layer - 1) else return 0
-  most_opaque(piece, mesh, sampling, layer, mesh.size, x, y)
+  most_opaque(Painter { piece, sampling, layer }, mesh, mesh.size, x, y)
 }
 
 // Of the first `count` faces. More than one covers the pixel only where the part is folded.
-spec fn most_opaque(
-  piece: Piece,
-  mesh: [Face],
-  sampling: Sampling,
-  layer: Layer,
-  count: Int,
-  x: Int,
-  y: Int,
-) -> Int {
+spec fn most_opaque(painter: Painter, mesh: [Face], count: Int, x: Int, y: Int) -> Int {
   decreases max(count, 0)
   claim result >= 0
 
   if count <= 0 or count > mesh.size { return 0 }
 
-  spec earlier = most_opaque(piece, mesh, sampling, layer, count - 1, x, y)
+  spec earlier = most_opaque(painter, mesh, count - 1, x, y)
   spec face = mesh[count - 1]
-  if face.triangle >= piece.triangles.size or not covers(face.corners, x, y) { return earlier }
-
-  spec paint = painter_for(piece, sampling, layer)
-    .paint_at(source_of(piece, face.triangle), face.corners, x, y)
-  max(earlier, alpha_of(paint))
+  if not covers(face.corners, x, y) { return earlier }
+  max(earlier, alpha_of(painter.paint_at(face, x, y)))
 }
 
 // Whether a canvas has all the paint, and the part numbers that the first `count` joints call for.

@@ -27,7 +27,7 @@ internal spec fn painted(
   spec behind = painted(rig, layout, sampling, count - 1, x, y)
   piece = rig.pieces.get(layout.order[count - 1]) else return behind
   mesh = layout.meshes.get(count - 1) else return behind
-  with_triangles(behind, piece, mesh, sampling, u16(count), mesh.size, x, y)
+  with_triangles(behind, Painter { piece, sampling, layer: u16(count) }, mesh, mesh.size, x, y)
 }
 
 // A pixel once the first `count` triangles of one part have been painted over it. Each that covers
@@ -35,10 +35,8 @@ internal spec fn painted(
 // hairline fold, one stands for the others.
 internal spec fn with_triangles(
   behind: Dot,
-  piece: Piece,
+  painter: Painter,
   mesh: [Face],
-  sampling: Sampling,
-  layer: Layer,
   count: Int,
   x: Int,
   y: Int,
@@ -47,15 +45,12 @@ internal spec fn with_triangles(
 
   if count <= 0 or count > mesh.size { return behind }
 
-  spec dot = with_triangles(behind, piece, mesh, sampling, layer, count - 1, x, y)
-  spec face = mesh[count - 1]
-  spec work = Paintwork { piece, sampling, layer }
-  if face.triangle >= piece.triangles.size or not work.blends(mesh, count - 1, x, y) { return dot }
+  spec dot = with_triangles(behind, painter, mesh, count - 1, x, y)
+  if not blends(painter, mesh, count - 1, x, y) { return dot }
 
-  spec paint = painter_for(piece, sampling, layer)
-    .paint_at(source_of(piece, face.triangle), face.corners, x, y)
+  spec paint = painter.paint_at(mesh[count - 1], x, y)
   Dot {
     color: over(paint, dot.color),
-    layer: if alpha_of(paint) >= piece.solid_alpha { layer } else { dot.layer },
+    layer: if alpha_of(paint) >= painter.piece.solid_alpha { painter.layer } else { dot.layer },
   }
 }

@@ -8,19 +8,21 @@ spec fn is_in_sliver(mesh: [Face], x: Int, y: Int) -> Bool {
 }
 
 // The rule: whether a face's paint is blended into a pixel.
-internal spec fn Paintwork.blends(self, mesh: [Face], index: Int, x: Int, y: Int) -> Bool {
-  0 <= index < mesh.size and covers(mesh[index].corners, x, y) and not @spares(mesh, index, x, y)
+internal spec fn blends(painter: Painter, mesh: [Face], index: Int, x: Int, y: Int) -> Bool {
+  0 <= index < mesh.size
+    and covers(mesh[index].corners, x, y)
+    and not spares(painter, mesh, index, x, y)
 }
 
-internal spec fn Paintwork.spares(self, mesh: [Face], index: Int, x: Int, y: Int) -> Bool {
+internal spec fn spares(painter: Painter, mesh: [Face], index: Int, x: Int, y: Int) -> Bool {
   0 <= index < mesh.size
     and is_in_sliver(mesh, x, y)
     and grazes(mesh[index].corners, x, y)
-    and @chosen(mesh, mesh.size, x, y) != index
+    and chosen(painter, mesh, mesh.size, x, y) != index
 }
 
 // The most opaque of the first `count` faces that graze a pixel, and on a tie the last.
-internal spec fn Paintwork.chosen(self, mesh: [Face], count: Int, x: Int, y: Int) -> Int? {
+internal spec fn chosen(painter: Painter, mesh: [Face], count: Int, x: Int, y: Int) -> Int? {
   decreases max(count, 0)
   claim if result is some(index) {
     0 <= index < count <= mesh.size and grazes(mesh[index].corners, x, y)
@@ -28,33 +30,31 @@ internal spec fn Paintwork.chosen(self, mesh: [Face], count: Int, x: Int, y: Int
 
   claim every i in 0..count {
     if count <= mesh.size and grazes(mesh[i].corners, x, y) {
-      result is some(index) and @opacity_of(mesh, index, x, y) >= @opacity_of(mesh, i, x, y)
+      result is some(index)
+        and opacity_of(painter, mesh, index, x, y) >= opacity_of(painter, mesh, i, x, y)
     }
   }
 
   if count <= 0 or count > mesh.size { return none }
 
-  spec (earlier, last) = (@chosen(mesh, count - 1, x, y), count - 1)
+  spec (earlier, last) = (chosen(painter, mesh, count - 1, x, y), count - 1)
   if not grazes(mesh[last].corners, x, y) { return earlier }
-  if earlier is some(other) and @opacity_of(mesh, other, x, y) > @opacity_of(mesh, last, x, y) {
+  if earlier is some(other)
+      and opacity_of(painter, mesh, other, x, y) > opacity_of(painter, mesh, last, x, y) {
     earlier
   } else {
     last
   }
 }
 
-internal spec fn Paintwork.opacity_of(self, mesh: [Face], index: Int, x: Int, y: Int) -> Int {
+internal spec fn opacity_of(painter: Painter, mesh: [Face], index: Int, x: Int, y: Int) -> Int {
   face = mesh.get(index) else return 0
-  if face.triangle >= @piece.triangles.size { return 0 }
-  alpha_of(
-    painter_for(@piece, @sampling, @layer)
-      .paint_at(source_of(@piece, face.triangle), face.corners, x, y)
-  )
+  alpha_of(painter.paint_at(face, x, y))
 }
 
 // Sparing opens no crack: where any face covers a pixel, one that's as opaque is blended.
 internal proof fn hairlines_leave_no_crack(
-  work: Paintwork,
+  painter: Painter,
   mesh: [Face],
   index: Int,
   x: Int,
@@ -63,21 +63,24 @@ internal proof fn hairlines_leave_no_crack(
   require 0 <= index < mesh.size, covers(mesh[index].corners, x, y)
 
   claim any shown in 0..mesh.size {
-    work.blends(mesh, shown, x, y)
-      and work.opacity_of(mesh, shown, x, y) >= work.opacity_of(mesh, index, x, y)
+    blends(painter, mesh, shown, x, y)
+      and opacity_of(painter, mesh, shown, x, y) >= opacity_of(painter, mesh, index, x, y)
   }
 }
 
 // In a sliver, two faces are never both blended, unless one covers the pixel by a hairline or more.
 internal proof fn hairlines_are_blended_once(
-  work: Paintwork,
+  painter: Painter,
   mesh: [Face],
   a: Int,
   b: Int,
   x: Int,
   y: Int,
 ) {
-  require is_in_sliver(mesh, x, y), a != b, work.blends(mesh, a, x, y), work.blends(mesh, b, x, y)
+  require is_in_sliver(mesh, x, y),
+    a != b,
+    blends(painter, mesh, a, x, y),
+    blends(painter, mesh, b, x, y)
 
   claim not grazes(mesh[a].corners, x, y) or not grazes(mesh[b].corners, x, y)
 }
