@@ -10,7 +10,7 @@ import ./brush {
   neighbors_get_full_strength, reach, strength_of, swell_of, tapered_swell,
 }
 import ./canvas {
-  Canvas, Layer, LayerMap, are_neighbors, background, block, is_in_margin, is_sound_pixel,
+  Canvas, Layer, LayerMap, are_neighbors, background, block, is_inside_margin, is_sound_pixel,
   places_are_apart,
 }
 import ./joins {
@@ -70,7 +70,8 @@ fn Lines.new(width: Side, height: Side) -> Lines {
 internal fn ink_with_brush(edit canvas: Canvas, work: Brushwork) {
   spec map = old canvas.layer_map()
   proved require work.rig.has_parts(work.layout.order), work.has_room(canvas.layer_map())
-  proved require canvas.layer_map().is_within(work.layout.order.size, 1)
+  proved require canvas.layer_map().has_no_layer_past(work.layout.order.size)
+    and canvas.layer_map().has_margin(1)
 
   claim canvas.layer_map() == map
 

@@ -44,22 +44,25 @@ pub spec fn are_neighbors(x: Int, y: Int, next_x: Int, next_y: Int) -> Bool {
   (next_x - x).abs() + (next_y - y).abs() == 1
 }
 
-pub spec fn is_in_margin(width: Int, height: Int, margin: Int, x: Int, y: Int) -> Bool {
-  margin <= x < width - margin and margin <= y < height - margin
-}
-
-// Whether no layer is past `last`, and there's a border of background that's `margin` wide.
-pub spec fn LayerMap.is_within(self, last: Int, margin: Int) -> Bool {
+pub spec fn LayerMap.has_no_layer_past(self, last: Int) -> Bool {
   every x: Int {
-    every y: Int {
-      @at(x, y) == background
-        or (@at(x, y) <= last and margin <= x < @width - margin and margin <= y < @height - margin)
-    }
+    every y: Int { @at(x, y) == background or @at(x, y) <= last }
   }
 }
 
-// The same, whatever the layers are.
-pub spec fn LayerMap.has_margin(self, margin: Int) -> Bool { @is_within(Layer.max_value(), margin) }
+// Whether a pixel is on a canvas, and at least `margin` pixels from its sides.
+pub spec fn is_inside_margin(width: Int, height: Int, margin: Int, x: Int, y: Int) -> Bool {
+  margin <= x < width - margin and margin <= y < height - margin
+}
+
+// Whether there's a border of background that's `margin` wide.
+pub spec fn LayerMap.has_margin(self, margin: Int) -> Bool {
+  every x: Int {
+    every y: Int {
+      @at(x, y) == background or is_inside_margin(@width, @height, margin, x, y)
+    }
+  }
+}
 
 // Whether every color is premultiplied, and every pixel that has a part's number shows.
 pub spec fn Canvas.is_sound(self) -> Bool {

@@ -2,24 +2,21 @@
 
 part rules/joint_paint, proofs/joint_paint
 
-import ./canvas { Canvas, Layer, background, is_in_margin, is_sound_pixel }
+import ./canvas { Canvas, Layer, background, is_sound_pixel }
 import ./joins { Center, Circle, Radius, is_in_circle, reaches }
 import ./layout { Face, Layout, piece_of }
 import ./mesh { run_length, run_range }
 import ./painter { Painter }
-import ./painting {
-  faces_show, is_covered_by, paint_is_sound, paint_keeps_margin, painted, painter_covers,
-}
+import ./painting { faces_show, is_covered_by, paint_is_sound, painted, painter_covers }
 import ./patch { Patch, Window, around_circle, around_triangle, is_unclaimed, nowhere, unclaimed }
 import ./pixel { alpha_of, clear }
-import ./point { Side }
 import ./rig { Rig }
 import ./sliver_blending { blends, chosen, opacity_of, spares }
-import ./spans { covers, covers_within_box }
+import ./spans { covers }
 import ./texture { Sampling }
 
 internal fn close_joints(edit canvas: Canvas, rig: Rig, layout: Layout, sampling: Sampling) {
-  proved require layout.suits(rig, 0), has_owners(canvas, rig, layout, sampling, 0)
+  proved require layout.suits(rig), has_owners(canvas, rig, layout, sampling, 0)
   claim has_owners(canvas, rig, layout, sampling, layout.circles.size)
 
   bounds = layout.meshes.map(mesh => Bounds(mesh))
@@ -104,7 +101,7 @@ fn close_joint(
   circle: Circle,
   window: Window,
 ) {
-  proved require layout.suits(rig, 0), are_bounds_of(bounds, layout), layout.circles.has(circle)
+  proved require layout.suits(rig), are_bounds_of(bounds, layout), layout.circles.has(circle)
   proved require not window.is_empty(), window.right <= canvas.width, window.bottom <= canvas.height
 
   claim canvas.width == old canvas.width
@@ -142,7 +139,7 @@ fn opacities(
   layer: Layer,
   wanted: Patch,
 ) -> Patch {
-  proved require layout.suits(rig, 0), are_bounds_of(bounds, layout)
+  proved require layout.suits(rig), are_bounds_of(bounds, layout)
   proved require background < layer <= layout.order.size
 
   claim result.window == wanted.window

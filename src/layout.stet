@@ -29,13 +29,12 @@ internal inline fn Face.is_flat(self) -> Bool {
   signed_area(@corners[0], @corners[1], @corners[2]) == 0
 }
 
-// Whether a layout can be drawn with a rig, and leaves a margin of that many pixels.
-internal spec fn Layout.suits(self, rig: Rig, margin: Int) -> Bool {
+// Whether a layout can be drawn with a rig.
+internal spec fn Layout.suits(self, rig: Rig) -> Bool {
   rig.has_parts(@order)
     and @meshes.size == @order.size <= rig.pieces.size
     and (every position, mesh in @meshes {
-      are_faces_of(mesh, rig.pieces[@order[position]])
-        and keeps_margin(mesh, @width, @height, margin)
+      are_faces_of(mesh, rig.pieces[@order[position]]) and keeps_margin(mesh, @width, @height, 0)
     })
     and @joins_its_layers()
 }

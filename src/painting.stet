@@ -2,18 +2,17 @@
 
 part rules/painting, proofs/painting
 
-import ./canvas { Canvas, Layer, background, is_in_margin, is_sound_pixel }
+import ./canvas { Canvas, Layer, background, is_sound_pixel }
 import ./layout { Face, Layout, are_faces_of, keeps_margin }
 import ./painter { Painter }
 import ./pixel { Pixel, alpha_of, clear, over, over_is_exact }
-import ./point { Side }
 import ./rig { Rig, max_parts }
 import ./sliver_blending { blends, opacity_of, spared_places }
-import ./spans { covers, covers_within_box }
+import ./spans { covers }
 import ./texture { Sampling }
 
 internal fn paint_parts(rig: Rig, layout: Layout, sampling: Sampling) -> Canvas {
-  proved require layout.suits(rig, 0)
+  proved require layout.suits(rig)
 
   claim result.width == layout.width and result.height == layout.height
   claim every x: Int {

@@ -5,12 +5,12 @@ part rules/picture, proofs/picture
 
 import ./brush
 import ./brush_lines { Brushwork, brushed_pixel_is_sound, ink_with_brush }
-import ./canvas { Canvas, LayerMap, background, is_in_margin, is_sound_pixel }
+import ./canvas { Canvas, Layer, LayerMap, background, is_inside_margin, is_sound_pixel }
 import ./joins { Circle }
 import ./joint_paint {
   close_joints, is_solid_together, owner, owner_covers, owner_has_paint, owner_is_nearest,
 }
-import ./layout { Layout, keeps_margin }
+import ./layout { Layout, keeps_margin, piece_of }
 import ./painting { Dot, dot_at, paint_parts, painted }
 import ./pen_lines { ink_with_pen, with_pen }
 import ./pixel { Pixel, clear, over_is_exact, premultiplied }
@@ -28,14 +28,11 @@ internal fn picture(rig: Rig, layout: Layout, style: Style) -> Canvas {
 
   // This comes before the ink, so that the outline closes along the waterline.
   if layout.first_sunken_row is some(row) { canvas.clear_from(row) }
-  prove is_uninked(canvas, rig, layout, style.sampling)
 
+  proof lines_have_room(canvas, rig, layout, style)
   if style.brush is some(brush) {
-    work = Brushwork { brush, ink: style.ink, rig, layout }
-    proof brush_has_room(canvas, work, style)
-    ink_with_brush(edit canvas, work)
+    ink_with_brush(edit canvas, Brushwork { brush, ink: style.ink, rig, layout })
   } else if style.line_width > 0 {
-    proof pen_has_room(canvas, rig, layout, style)
     ink_with_pen(edit canvas, layout, style.ink, style.line_width)
   }
 

@@ -157,7 +157,7 @@ internal fn crop(
   foot: Point,
   order: [Int],
 ) -> Sprite fails OutOfRange {
-  proved require canvas.is_sound(), canvas.layer_map().is_within(order.size, 0)
+  proved require canvas.is_sound(), canvas.layer_map().has_no_layer_past(order.size)
   claim if succeeds {
     result.is_cut_from(old canvas, left, top, order) and result.stands_at(foot)
   }
@@ -211,7 +211,7 @@ simd fn clip(take canvas: Canvas) -> Clipping? {
   }
 
   claim every last: Int {
-    if result is some(cut) and (old canvas).layer_map().is_within(last, 0) {
+    if result is some(cut) and (old canvas).layer_map().has_no_layer_past(last) {
       every layer in cut.layers { layer == background or layer <= last }
     }
   }

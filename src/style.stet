@@ -1,7 +1,7 @@
 // How a pose is to be sampled and inked.
 
 import ./bitmap { Color }
-import ./brush { Brush }
+import ./brush { Brush, Weight }
 import ./texture { Sampling }
 
 // `line_width` is from 0 to 16,384 pixels, and 0 draws no lines. A `brush` takes its place.
@@ -13,3 +13,8 @@ pub data Style {
 }
 
 internal spec fn Style.is_usable(self) -> Bool { @brush is not none or 0 <= @line_width <= 16_384 }
+
+// The pixels that a part's outline needs on each side.
+internal spec fn Style.room(self, weight: Weight) -> Int {
+  if @brush is some(brush) { brush.room(weight) } else { @line_width }
+}

@@ -163,7 +163,7 @@ internal spec fn Brushwork.has_room(self, map: LayerMap) -> Bool {
   every x: Int {
     every y: Int {
       map.at(x, y) == background
-        or is_in_margin(map.width, map.height, @brush.room(@weight_of(map.at(x, y))), x, y)
+        or is_inside_margin(map.width, map.height, @brush.room(@weight_of(map.at(x, y))), x, y)
     }
   }
 }
@@ -202,7 +202,8 @@ internal proof fn brushed_pixel_is_sound(
 
 spec fn Brushwork.can_draw(self, map: LayerMap, joins: Joins) -> Bool {
   @rig.has_parts(@layout.order)
-    and map.is_within(@layout.order.size, 1)
+    and map.has_no_layer_past(@layout.order.size)
+    and map.has_margin(1)
     and has_circles(joins, @layout.circles)
     and has_gaps(joins, @layout.circles)
 }
@@ -212,9 +213,12 @@ spec fn Brushwork.has_layer_of(self, line: Line) -> Bool {
 }
 
 spec fn Brushwork.can_lay(self, map: LayerMap, lines: Lines) -> Bool {
-  @rig.has_parts(@layout.order) and map.is_within(@layout.order.size, 1) and every x: Int {
-    every y: Int { @has_layer_of(lines.at(x, y)) }
-  }
+  @rig.has_parts(@layout.order)
+    and map.has_no_layer_past(@layout.order.size)
+    and map.has_margin(1)
+    and every x: Int {
+      every y: Int { @has_layer_of(lines.at(x, y)) }
+    }
 }
 
 spec fn Dab.is_near(self, x: Int, y: Int) -> Bool {
@@ -302,7 +306,9 @@ proof fn dab_stays_in_reach(work: Brushwork, map: LayerMap, dab: Dab, x: Int, y:
 }
 
 proof fn edges_draw_every_line(lines: Lines, work: Brushwork, map: LayerMap, x: Int, y: Int) {
-  require is_sized(map), work.has_room(map), map.is_within(work.layout.order.size, 1)
+  require is_sized(map),
+    work.has_room(map),
+    map.has_no_layer_past(work.layout.order.size) and map.has_margin(1)
   require is_drawn_before(lines, work, map, 0, map.height)
   require -(1 << 63) <= x < 1 << 63, -(1 << 63) <= y < 1 << 63
   claim lines.at(x, y) == work.line_at(map, x, y) and work.has_layer_of(lines.at(x, y))

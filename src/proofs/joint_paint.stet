@@ -12,7 +12,7 @@ proof fn opacity_shows(
   x: Int,
   y: Int,
 ) {
-  require layout.suits(rig, 0), background < layer <= count <= layout.order.size
+  require layout.suits(rig), background < layer <= count <= layout.order.size
   decreases count
 
   spec dot = painted(rig, layout, sampling, count, x, y)
@@ -87,33 +87,22 @@ internal proof fn owner_has_paint(
   layout: Layout,
   sampling: Sampling,
   count: Int,
-  margin: Side,
   x: Int,
   y: Int,
 ) {
-  require layout.suits(rig, margin), 0 <= count <= layout.circles.size
+  require layout.suits(rig), 0 <= count <= layout.circles.size
   decreases count
 
   spec layer = owner(rig, layout, sampling, count, x, y)
   claim is_sound_pixel(painted(rig, layout, sampling, layout.order.size, x, y).color, layer)
-  claim layer == background
-    or (layer <= layout.order.size and is_in_margin(layout.width, layout.height, margin, x, y))
 
   if count == 0 {
     paint_is_sound(rig, layout, sampling, layout.order.size, x, y)
-    paint_keeps_margin(rig, layout, sampling, layout.order.size, margin, x, y)
   } else {
-    owner_has_paint(rig, layout, sampling, count - 1, margin, x, y)
+    owner_has_paint(rig, layout, sampling, count - 1, x, y)
     if layout.circles[count - 1] is some(circle) {
       opacity_shows(rig, layout, sampling, circle.layer, layout.order.size, x, y)
       opacity_shows(rig, layout, sampling, circle.other, layout.order.size, x, y)
-      prove every mesh in layout.meshes {
-        every face in mesh {
-          if covers(face.corners, x, y) { is_in_margin(layout.width, layout.height, margin, x, y) }
-        }
-      } by {
-        covers_within_box(face.corners, x, y)
-      }
     }
   }
 }
@@ -127,7 +116,7 @@ internal proof fn owner_covers(
   x: Int,
   y: Int,
 ) {
-  require layout.suits(rig, 0), 0 <= count <= layout.circles.size
+  require layout.suits(rig), 0 <= count <= layout.circles.size
   decreases count
 
   spec layer = owner(rig, layout, sampling, count, x, y)

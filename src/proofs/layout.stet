@@ -45,7 +45,8 @@ internal proof fn layout_suits_rig(
   require placed.is_of(rig, pose, layers, area),
     surrounds(area, margin, rig, pose),
     pose.order.size <= rig.pieces.size
-  claim placed.suits(rig, margin)
+  claim placed.suits(rig)
+  claim every mesh in placed.meshes { keeps_margin(mesh, placed.width, placed.height, margin) }
 }
 
 // A part that has faces is one that's drawn.

@@ -15,7 +15,7 @@ internal proof fn painter_covers(
   x: Int,
   y: Int,
 ) {
-  require layout.suits(rig, 0), 0 <= count <= layout.order.size
+  require layout.suits(rig), 0 <= count <= layout.order.size
   decreases count
 
   spec layer = painted(rig, layout, sampling, count, x, y).layer
@@ -30,48 +30,6 @@ internal proof fn painter_covers(
 
     spec mesh = layout.meshes[count - 1]
     painter_covers(rig, layout, sampling, count - 1, x, y)
-    only_covered_pixels_are_claimed(
-      painted(rig, layout, sampling, count - 1, x, y),
-      painter,
-      mesh,
-      mesh.size,
-      x,
-      y,
-    )
-  }
-}
-
-internal proof fn paint_keeps_margin(
-  rig: Rig,
-  layout: Layout,
-  sampling: Sampling,
-  count: Int,
-  margin: Side,
-  x: Int,
-  y: Int,
-) {
-  require layout.suits(rig, margin), 0 <= count <= layout.order.size
-  decreases count
-
-  spec layer = painted(rig, layout, sampling, count, x, y).layer
-  claim layer == background
-    or (layer <= count and is_in_margin(layout.width, layout.height, margin, x, y))
-
-  if count > 0 {
-    spec painter = Painter {
-      piece: rig.pieces[layout.order[count - 1]],
-      sampling,
-      layer: u16(count),
-    }
-
-    spec mesh = layout.meshes[count - 1]
-    paint_keeps_margin(rig, layout, sampling, count - 1, margin, x, y)
-    prove every face in mesh {
-      if covers(face.corners, x, y) { is_in_margin(layout.width, layout.height, margin, x, y) }
-    } by {
-      covers_within_box(face.corners, x, y)
-    }
-
     only_covered_pixels_are_claimed(
       painted(rig, layout, sampling, count - 1, x, y),
       painter,
@@ -104,7 +62,7 @@ internal proof fn paint_is_sound(
   x: Int,
   y: Int,
 ) {
-  require layout.suits(rig, 0), 0 <= count <= layout.order.size
+  require layout.suits(rig), 0 <= count <= layout.order.size
   decreases count
 
   spec dot = painted(rig, layout, sampling, count, x, y)

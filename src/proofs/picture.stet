@@ -2,27 +2,61 @@
 
 part of picture
 
-proof fn pen_has_room(canvas: Canvas, rig: Rig, layout: Layout, style: Style) {
-  require style.brush is none, has_room_for(layout, rig, style)
-  require is_uninked(canvas, rig, layout, style.sampling)
+proof fn lines_have_room(canvas: Canvas, rig: Rig, layout: Layout, style: Style) {
+  require has_room_for(layout, rig, style), is_uninked(canvas, rig, layout, style.sampling)
 
-  claim canvas.layer_map().has_margin(style.line_width)
+  spec map = canvas.layer_map()
+  claim map.has_no_layer_past(layout.order.size)
+  claim if style.brush is some(brush) {
+    Brushwork { brush, ink: style.ink, rig, layout }.has_room(map) and map.has_margin(1)
+  } else {
+    map.has_margin(style.line_width)
+  }
 
   prove every x: Int {
-    every y: Int {
-      canvas.layer_at(x, y) == background
-        or is_in_margin(layout.width, layout.height, style.line_width, x, y)
-    }
+    every y: Int { keeps_room(rig, layout, style, canvas.layer_at(x, y), x, y) }
   } by {
-    owner_has_paint(rig, layout, style.sampling, layout.circles.size, style.line_width, x, y)
+    owner_keeps_room(rig, layout, style, x, y)
+  }
+}
+
+// Whether a pixel of a layer is as far from the canvas's sides as that layer's lines need.
+spec fn keeps_room(rig: Rig, layout: Layout, style: Style, layer: Layer, x: Int, y: Int) -> Bool {
+  require rig.has_parts(layout.order)
+
+  layer == background
+    or (layer <= layout.order.size
+      and is_inside_margin(
+        layout.width,
+        layout.height,
+        style.room(piece_of(rig, layout, layer).weight),
+        x,
+        y,
+      ))
+}
+
+proof fn owner_keeps_room(rig: Rig, layout: Layout, style: Style, x: Int, y: Int) {
+  require has_room_for(layout, rig, style)
+
+  spec layer = owner(rig, layout, style.sampling, layout.circles.size, x, y)
+  claim keeps_room(rig, layout, style, layer, x, y)
+
+  owner_covers(rig, layout, style.sampling, layout.circles.size, x, y)
+  if layer != background {
+    spec room = style.room(piece_of(rig, layout, layer).weight)
+    prove every face in layout.meshes[layer - 1] {
+      if covers(face.corners, x, y) { is_inside_margin(layout.width, layout.height, room, x, y) }
+    } by {
+      covers_within_box(face.corners, x, y)
+    }
   }
 }
 
 // A finished canvas is what the crop expects.
 internal proof fn picture_is_sound(canvas: Canvas, rig: Rig, layout: Layout, style: Style) {
-  require is_picture(canvas, rig, layout, style), layout.suits(rig, 0)
+  require is_picture(canvas, rig, layout, style), layout.suits(rig)
 
-  claim canvas.is_sound() and canvas.layer_map().is_within(layout.order.size, 0)
+  claim canvas.is_sound() and canvas.layer_map().has_no_layer_past(layout.order.size)
 
   prove every x: Int {
     every y: Int {
@@ -31,7 +65,8 @@ internal proof fn picture_is_sound(canvas: Canvas, rig: Rig, layout: Layout, sty
     }
   } by {
     spec dot = uninked(rig, layout, style.sampling, x, y)
-    owner_has_paint(rig, layout, style.sampling, layout.circles.size, 0, x, y)
+    owner_has_paint(rig, layout, style.sampling, layout.circles.size, x, y)
+    owner_covers(rig, layout, style.sampling, layout.circles.size, x, y)
     over_is_exact(dot.color, premultiplied(style.ink))
     over_is_exact(premultiplied(style.ink), dot.color)
     if style.brush is some(brush) {
@@ -52,52 +87,4 @@ internal proof fn paint_ignores_water(
 ) {
   require dry == Layout { ..wet, first_sunken_row: none }
   claim wet.is_sunken(y) or uninked(rig, wet, sampling, x, y) == uninked(rig, dry, sampling, x, y)
-}
-
-proof fn brush_has_room(canvas: Canvas, work: Brushwork, style: Style) {
-  require style.brush == work.brush, has_room_for(work.layout, work.rig, style)
-  require is_uninked(canvas, work.rig, work.layout, style.sampling)
-
-  claim work.has_room(canvas.layer_map())
-    and canvas.layer_map().is_within(work.layout.order.size, 1)
-
-  prove every x: Int {
-    every y: Int {
-      spec layer = canvas.layer_at(x, y)
-      layer == background
-        or (layer <= work.layout.order.size
-          and is_in_margin(
-            canvas.width,
-            canvas.height,
-            work.brush.room(work.weight_of(layer)),
-            x,
-            y,
-          ))
-    }
-  } by {
-    owner_keeps_room(work, style, x, y)
-  }
-}
-
-proof fn owner_keeps_room(work: Brushwork, style: Style, x: Int, y: Int) {
-  require style.brush == work.brush, has_room_for(work.layout, work.rig, style)
-
-  spec layout = work.layout
-  spec layer = owner(work.rig, layout, style.sampling, layout.circles.size, x, y)
-  claim layer == background
-    or (layer <= layout.order.size
-      and is_in_margin(layout.width, layout.height, work.brush.room(work.weight_of(layer)), x, y))
-
-  owner_covers(work.rig, work.layout, style.sampling, work.layout.circles.size, x, y)
-  spec found = owner(work.rig, work.layout, style.sampling, work.layout.circles.size, x, y)
-  if found != background {
-    spec room = work.brush.room(work.weight_of(found))
-    prove every face in work.layout.meshes[found - 1] {
-      if covers(face.corners, x, y) {
-        is_in_margin(work.layout.width, work.layout.height, room, x, y)
-      }
-    } by {
-      covers_within_box(face.corners, x, y)
-    }
-  }
 }

@@ -12,7 +12,7 @@ proof fn layout_has_room(
 ) {
   require placed.is_of(rig, pose, layers, area), pose.order.size <= rig.pieces.size
   require style.is_usable(), surrounds(area, room_for_lines(rig, pose, style), rig, pose)
-  claim picture.has_room_for(placed, rig, style) and placed.suits(rig, 0)
+  claim picture.has_room_for(placed, rig, style) and placed.suits(rig)
 
   layout_suits_rig(placed, rig, pose, layers, area, room_for_lines(rig, pose, style))
 

@@ -48,7 +48,7 @@ internal proof fn crop_moves(
   right: Int,
   down: Int,
 ) {
-  require canvas.is_sound(), canvas.layer_map().is_within(order.size, 0)
+  require canvas.is_sound(), canvas.layer_map().has_no_layer_past(order.size)
   require moved.is_moved(area, right, down), moved_foot.is_moved(foot, right, down)
 
   claim if crop(canvas, area.left, area.top, foot, order) returns before {

@@ -52,9 +52,8 @@ internal spec fn is_picture(canvas: Canvas, rig: Rig, layout: Layout, style: Sty
 
 // Whether a layout can be drawn with a rig, and leaves room for a style's lines.
 internal spec fn has_room_for(layout: Layout, rig: Rig, style: Style) -> Bool {
-  brush = style.brush else return style.is_usable() and layout.suits(rig, style.line_width)
-  layout.suits(rig, 0) and every position, mesh in layout.meshes {
-    spec room = brush.room(rig.pieces[layout.order[position]].weight)
+  style.is_usable() and layout.suits(rig) and every position, mesh in layout.meshes {
+    spec room = style.room(rig.pieces[layout.order[position]].weight)
     keeps_margin(mesh, layout.width, layout.height, room)
   }
 }
