@@ -108,7 +108,7 @@ These hold for every rig, pose and style. They start from numbers that are alrea
 
   Wholly clear ink never takes a pixel from another line. Unless the style's ink is wholly clear, some ink shows on all the background that's next to the figure. Ink that's only faint can still win a pixel, and is faint there.
 - **The crop and the foot.** The sprite has all the paint and ink, and something shows on each of its sides, unless it's 0 by 0. Its foot is where the mesh carries the pin, to the nearest 1/256 of a pixel. The last step, which undoes the premultiplication of a translucent pixel, is only tested.
-- **Pins.** A pin that's on its mesh stands for exactly that point, and any other that's accepted stands for a point of the mesh within 1/64 of a pixel (src/mesh.stet). That it's the nearest one is only tested.
+- **Pins.** A pin that's on its mesh stands for exactly that point, and any other that's accepted stands for a point of the mesh within 1/64 of a pixel (src/anchor.stet). That it's the nearest one is only tested.
 - **Moving by whole pixels.** If a pose and any waterline move by whole pixels, the sprite's `left` and `top` move by as much, and its image, foot and part numbers stay the same. A pose that's refused is still refused, for the same reason (src/rules/moving.stet). `Pose.moved` makes such a move whenever it succeeds. Use it where the move has to be exact, since adding whole pixels to your own floats can very rarely round a vertex the other way.
 - **Refusing a pose.** `draw` refuses a pose that doesn't fit its rig, has a bad order or `joint_scale`, or is too large. It also refuses a `line_width` that's out of range, if there's no brush. It draws every other pose, unless the foot is about 2^32 pixels away. A pose's size is that of the smallest box around the triangles that have area and aren't hidden, with room for the line on each side. A brush's room is one pixel plus twice the largest outer swell (see NOTES.md) of a part that has such a triangle, rounded up.
 - **Grids.** `Mesh.grid` refuses just the counts that are out of range, and each cut that it works out is at the nearest 1/256 of a pixel.

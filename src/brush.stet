@@ -77,7 +77,7 @@ internal type Strength = Int where 0 <= it <= full_strength
 
 // A number of pixels from one that draws. No line reaches further.
 internal type Reach = Int where 1 <= it <= 255
-internal type Offset = Int where -255 <= it <= 255
+internal type Displacement = Int where -255 <= it <= 255
 
 // The rule for a swell, before any taper.
 internal spec fn swell_of(width: Width, weight: Weight) -> Int {
@@ -134,7 +134,12 @@ internal inline fn Brush.tapered(self, swell: Swell, gap: Taper) -> Swell {
   if gap < @taper { swell * gap / @taper } else { swell }
 }
 
-internal inline fn Brush.strength(self, swell: Swell, right: Offset, down: Offset) -> Strength {
+internal inline fn Brush.strength(
+  self,
+  swell: Swell,
+  right: Displacement,
+  down: Displacement,
+) -> Strength {
   claim result == strength_of(self, swell, right, down)
 
   x = right * subpixels - swell * @lean_right / 100

@@ -2,10 +2,10 @@
 
 part rules/joint_paint, proofs/joint_paint
 
+import ./anchor { run_length, run_range }
 import ./canvas { Canvas, Layer, background, is_sound_pixel }
 import ./joins { Center, Circle, Radius, is_in_circle, reaches }
 import ./layout { Face, Layout, piece_of }
-import ./mesh { run_length, run_range }
 import ./painter { Painter }
 import ./painting { faces_show, is_covered_by, paint_is_sound, painted, painter_covers }
 import ./patch { Patch, Window, around_circle, around_triangle, is_unclaimed, nowhere, unclaimed }

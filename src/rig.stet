@@ -1,9 +1,10 @@
 // A character's parts, checked once and prepared for drawing many poses.
 
+import ./anchor { Anchor, Extent, anchor_moves, are_extents_of, extents_of, is_triangle }
 import ./bitmap { Bitmap, Color }
 import ./brush { Weight, max_weight }
 import ./canvas { SolidAlpha }
-import ./mesh { Anchor, Extent, Mesh, anchor_moves, are_extents_of, extents_of, is_triangle }
+import ./mesh { Mesh }
 import ./point { OutOfRange, Point, Waterline, subpixels }
 import ./spans { Vertex }
 import ./texture { Texture }

@@ -1,6 +1,6 @@
 // Why a gap is the distance to a point on an edge, and why a far run of triangles can be skipped.
 
-part of mesh
+part of anchor
 
 // Whether the point that's `along / total` of the way from a to b is within `max_gap` of another.
 spec fn is_near_on_edge(point: Vertex, a: Vertex, b: Vertex, along: Int, total: Int) -> Bool {
@@ -40,7 +40,7 @@ proof fn extent_has_its_triangles(extent: Extent, point: Vertex, a: Vertex, b: V
   }
 }
 
-proof fn mean_is_between(mean: Int, weights: [Weight; 3], a: Int, b: Int, c: Int) {
+proof fn mean_is_between(mean: Int, weights: [Product; 3], a: Int, b: Int, c: Int) {
   spec total = weights[0] + weights[1] + weights[2]
 
   require total > 0, mean * total == weights[0] * a + weights[1] * b + weights[2] * c
