@@ -2,19 +2,10 @@
 
 part proofs/anchor
 
+import ./boxes { Extent }
 import ./point { Coordinate, Point, max_side, subpixels }
-import ./spans { Offset, Vertex, signed_area }
-
-// A mesh is searched in runs of this many triangles, and a run whose box is far off is skipped.
-// Triangles that are listed together usually lie together, as a grid's do.
-pub const run_length = 64
-
-// Returns where a run begins and ends, among `count` triangles.
-pub inline fn run_range(run: Size, count: Size) -> (Size, Size) {
-  proved require run * run_length < count
-
-  (run * run_length, min((run + 1) * run_length, count))
-}
+import ./runs { Runs, run_length, run_range }
+import ./spans { Vertex, signed_area }
 
 // A product of two lengths on a bitmap: twice a triangle's area, or the square of one of its sides.
 pub type Product = Int where 0 <= it <= 2 * max_side * subpixels * max_side * subpixels
@@ -89,114 +80,93 @@ pub spec fn Anchor.is_at(self, point: Point, posed: [Point]) -> Bool {
     and is_mean(point.subpixel_y, @weights, a.subpixel_y, b.subpixel_y, c.subpixel_y)
 }
 
-// A box on a bitmap, in subpixels. Its sides are part of it.
-pub data Extent { left: Offset, top: Offset, right: Offset, bottom: Offset }
-
-spec fn Extent.has(self, vertex: Vertex) -> Bool {
-  @left <= vertex.x <= @right and @top <= vertex.y <= @bottom
+// Whether these are the runs of a mesh, as it is on its bitmap. It doesn't call `corners_of`, or a
+// caller's own proof couldn't show that making a rig never panics.
+pub spec fn are_runs_of(runs: Runs, vertices: [Vertex], triangles: [[Int; 3]]) -> Bool {
+  runs.are_for(triangles.size) and every i, triangle in triangles {
+    is_triangle(triangle, vertices.size)
+      and runs.hold(i, [vertices[triangle[0]], vertices[triangle[1]], vertices[triangle[2]]])
+  }
 }
 
-// Whether there's an extent around each run of a mesh's triangles.
-pub spec fn are_extents_of(extents: [Extent], vertices: [Vertex], triangles: [[Int; 3]]) -> Bool {
-  extents.size == triangles.size.ceil_div(run_length)
-    and every i, triangle in triangles { extents[i / run_length].holds(triangle, vertices) }
+inline fn corners_of(triangle: [Int; 3], vertices: [Vertex]) -> [Vertex; 3] {
+  proved require is_triangle(triangle, vertices.size)
+
+  [vertices[triangle[0]], vertices[triangle[1]], vertices[triangle[2]]]
 }
 
-spec fn Extent.holds(self, triangle: [Int; 3], vertices: [Vertex]) -> Bool {
-  is_triangle(triangle, vertices.size) and every k in 0..3 { @has(vertices[triangle[k]]) }
-}
-
-pub fn extents_of(vertices: [Vertex], triangles: [[Int; 3]]) -> List<Extent> {
+pub fn runs_of(vertices: [Vertex], triangles: [[Int; 3]]) -> Runs {
   proved require every triangle in triangles { is_triangle(triangle, vertices.size) }
-  claim are_extents_of(result, vertices, triangles)
+  claim are_runs_of(result, vertices, triangles)
 
-  empty = Extent { left: max_side * subpixels, top: max_side * subpixels, right: 0, bottom: 0 }
-  var extents = List.filled(triangles.size.ceil_div(run_length), empty)
-  for i, [a, b, c] in triangles {
-    run = i / run_length
-    extents[run] = extents[run].grown(vertices[a]).grown(vertices[b]).grown(vertices[c])
-  }
-
-  extents
-}
-
-inline fn Extent.grown(self, vertex: Vertex) -> Extent {
-  Extent {
-    left: min(@left, vertex.x),
-    top: min(@top, vertex.y),
-    right: max(@right, vertex.x),
-    bottom: max(@bottom, vertex.y),
-  }
-}
-
-inline fn Extent.is_near(self, point: Vertex) -> Bool {
-  @left - max_gap <= point.x <= @right + max_gap and @top - max_gap <= point.y <= @bottom + max_gap
-}
-
-// Does what `find` does, but only looks at the runs of triangles that are near the point.
-pub fn Anchor.find_in_runs(
-  point: Vertex,
-  vertices: [Vertex],
-  triangles: [[Int; 3]],
-  extents: [Extent],
-) -> Anchor? {
-  proved require are_extents_of(extents, vertices, triangles)
-  claim if result is some(anchor) {
-    triangles.has(anchor.vertices) and anchor.marks(point.x, point.y, vertices, triangles)
-  } else {
-    not is_on_mesh(point.x, point.y, vertices, triangles)
-  }
-
-  var nearby = List<[Int; 3]>()
-  for run, extent in extents {
-    invariant every triangle in nearby { triangles.has(triangle) }
-    invariant every i in 0..min(run * run_length, triangles.size) {
-      if extents[i / run_length].is_near(point) { nearby.has(triangles[i]) }
-    }
-
-    if not extent.is_near(point) { continue }
-    (start, end) = run_range(run, triangles.size)
-    nearby.extend(triangles[start..end])
-  }
-
-  prove every i, triangle in triangles {
-    nearby.has(triangle)
-      or not is_in_triangle(
-        point.x,
-        point.y,
-        vertices[triangle[0]],
-        vertices[triangle[1]],
-        vertices[triangle[2]],
-      )
-  } by {
-    extent_has_its_triangles(
-      extents[i / run_length],
-      point,
-      vertices[triangle[0]],
-      vertices[triangle[1]],
-      vertices[triangle[2]],
-    )
-  }
-
-  Anchor.find(point, vertices, nearby)
+  Runs(triangles.size, i => corners_of(triangles[i], vertices))
 }
 
 // Finds the mesh's nearest point, if that's within `max_gap`. A tie goes to the first triangle, and
 // those with no area are left out.
-pub fn Anchor.find(point: Vertex, vertices: [Vertex], triangles: [[Int; 3]]) -> Anchor? {
-  proved require every triangle in triangles { is_triangle(triangle, vertices.size) }
+pub fn Anchor.find(
+  point: Vertex,
+  vertices: [Vertex],
+  triangles: [[Int; 3]],
+  runs: Runs,
+) -> Anchor? {
+  proved require are_runs_of(runs, vertices, triangles)
   claim if result is some(anchor) {
     triangles.has(anchor.vertices) and anchor.marks(point.x, point.y, vertices, triangles)
   } else {
     not is_on_mesh(point.x, point.y, vertices, triangles)
   }
 
-  for triangle in triangles {
-    (a, b, c) = (vertices[triangle[0]], vertices[triangle[1]], vertices[triangle[2]])
+  nearby = triangles_near(point, vertices, triangles, runs)
+  for triangle in nearby {
+    [a, b, c] = corners_of(triangle, vertices)
     if weights_at(point, a, b, c) is some(weights) { return Anchor { vertices: triangle, weights } }
   }
 
-  nearest_on_border(point, vertices, triangles)
+  nearest_on_border(point, vertices, nearby)
+}
+
+// Returns the triangles of the runs that are within `max_gap` of a point, in their order.
+fn triangles_near(
+  point: Vertex,
+  vertices: [Vertex],
+  triangles: [[Int; 3]],
+  runs: Runs,
+) -> List<[Int; 3]> {
+  proved require are_runs_of(runs, vertices, triangles)
+  claim every triangle in result { triangles.has(triangle) }
+  claim every i, triangle in triangles {
+    spec corners = corners_of(triangle, vertices)
+    result.has(triangle) or not is_in_triangle(point.x, point.y, corners[0], corners[1], corners[2])
+  } by {
+    spec corners = corners_of(triangle, vertices)
+    extent_has_its_triangles(
+      runs.extents[i / run_length],
+      point,
+      corners[0],
+      corners[1],
+      corners[2],
+    )
+  }
+
+  var nearby = List<[Int; 3]>()
+  for run, extent in runs.extents {
+    invariant every triangle in nearby { triangles.has(triangle) }
+    invariant every i in 0..min(run * run_length, triangles.size) {
+      if is_near(point, runs.extents[i / run_length]) { nearby.has(triangles[i]) }
+    }
+
+    if not is_near(point, extent) { continue }
+    (start, end) = run_range(run, triangles.size)
+    nearby.extend(triangles[start..end])
+  }
+
+  nearby
+}
+
+inline fn is_near(point: Vertex, extent: Extent) -> Bool {
+  extent.left - max_gap <= point.x <= extent.right + max_gap
+    and extent.top - max_gap <= point.y <= extent.bottom + max_gap
 }
 
 fn nearest_on_border(point: Vertex, vertices: [Vertex], triangles: [[Int; 3]]) -> Anchor? {
@@ -229,7 +199,7 @@ fn nearest_on_side(
     anchor.vertices == triangle and anchor.is_within(max_gap, point.x, point.y, vertices)
   }
 
-  corners = [vertices[triangle[0]], vertices[triangle[1]], vertices[triangle[2]]]
+  corners = corners_of(triangle, vertices)
   if signed_area(corners[0], corners[1], corners[2]) == 0 { return none }
 
   next = (side + 1) % 3

@@ -5,6 +5,7 @@ part rules/brush_lines, proofs/brush_lines
 
 import masks
 import ./bitmap { Color }
+import ./boxes { Window }
 import ./brush {
   Brush, Strength, Swell, Weight, a_step_loses_nothing, full_strength, lines_stay_in_reach,
   neighbors_get_full_strength, reach, strength_of, swell_of, tapered_swell,
@@ -17,7 +18,6 @@ import ./joins {
   Circle, Joins, are_joined, gap_between, has_circles, has_gaps, is_between, is_in_circle, joins_of,
 }
 import ./layout { Layout, piece_of }
-import ./patch { Window }
 import ./pixel { Pixel, alpha_of, clear, is_premultiplied, over, over_is_exact, premultiplied }
 import ./point { Side, max_side }
 import ./rig { Rig }

@@ -2,15 +2,16 @@
 
 part rules/joint_paint, proofs/joint_paint
 
-import ./anchor { run_length, run_range }
+import ./boxes { Extent, Window }
 import ./canvas { Canvas, Layer, background, is_sound_pixel }
 import ./joins { Center, Circle, Radius, is_in_circle, reaches }
 import ./layout { Face, Layout, piece_of }
 import ./painter { Painter }
 import ./painting { faces_show, is_covered_by, paint_is_sound, painted, painter_covers }
-import ./patch { Patch, Window, around_circle, around_triangle, is_unclaimed, nowhere, unclaimed }
+import ./patch { Patch, around_circle, is_unclaimed, unclaimed }
 import ./pixel { alpha_of, clear }
 import ./rig { Rig }
+import ./runs { Runs, run_length, run_range }
 import ./sliver_blending { blends, chosen, opacity_of, spares }
 import ./spans { covers }
 import ./texture { Sampling }
@@ -19,7 +20,7 @@ internal fn close_joints(edit canvas: Canvas, rig: Rig, layout: Layout, sampling
   proved require layout.suits(rig), has_owners(canvas, rig, layout, sampling, 0)
   claim has_owners(canvas, rig, layout, sampling, layout.circles.size)
 
-  bounds = layout.meshes.map(mesh => Bounds(mesh))
+  runs = layout.meshes.map(mesh => Runs(mesh.size, i => mesh[i].corners))
   for i, found in layout.circles {
     invariant has_owners(canvas, rig, layout, sampling, i)
 
@@ -27,8 +28,8 @@ internal fn close_joints(edit canvas: Canvas, rig: Rig, layout: Layout, sampling
 
     // A pixel can only change hands where both parts have paint.
     window = around_circle(circle.center, circle.radius, canvas)
-      .intersection(bounds[Int(circle.layer) - 1].whole)
-      .intersection(bounds[Int(circle.other) - 1].whole)
+      .intersection(runs[Int(circle.layer) - 1].whole.window())
+      .intersection(runs[Int(circle.other) - 1].whole.window())
 
     prove every x: Int {
       every y: Int {
@@ -47,47 +48,17 @@ internal fn close_joints(edit canvas: Canvas, rig: Rig, layout: Layout, sampling
     }
 
     if not window.is_empty() {
-      close_joint(edit canvas, rig, layout, bounds, sampling, circle, window)
+      close_joint(edit canvas, rig, layout, runs, sampling, circle, window)
     }
   }
 }
 
-// The pixels that a mesh may cover, in all and in each run of its faces.
-data Bounds { whole: Window, runs: List<Window> }
-
-spec fn Bounds.are_of(self, mesh: [Face]) -> Bool {
-  @runs.size == mesh.size.ceil_div(run_length) and every i, face in mesh {
-    is_around(@whole, face) and is_around(@runs[i / run_length], face)
+// Whether these are the runs of each of a layout's meshes.
+spec fn are_runs_in(runs: [Runs], layout: Layout) -> Bool {
+  runs.size == layout.meshes.size and every position, mesh in layout.meshes {
+    runs[position].are_for(mesh.size)
+      and every i, face in mesh { runs[position].hold(i, face.corners) }
   }
-}
-
-spec fn is_around(window: Window, face: Face) -> Bool {
-  every x: Int {
-    every y: Int {
-      if covers(face.corners, x, y) { window.has(x, y) }
-    }
-  }
-}
-
-spec fn are_bounds_of(bounds: [Bounds], layout: Layout) -> Bool {
-  bounds.size == layout.meshes.size and every i, mesh in layout.meshes { bounds[i].are_of(mesh) }
-}
-
-fn Bounds.new(mesh: [Face]) -> Bounds {
-  claim result.are_of(mesh)
-
-  var whole = nowhere, runs = List.filled(mesh.size.ceil_div(run_length), nowhere)
-  for i, face in mesh {
-    invariant every k in 0..i {
-      is_around(whole, mesh[k]) and is_around(runs[k / run_length], mesh[k])
-    }
-
-    window = around_triangle(face.corners)
-    whole = whole.union(window)
-    runs[i / run_length] = runs[i / run_length].union(window)
-  }
-
-  Bounds { whole, runs }
 }
 
 // Each step keeps fewer pixels: those that nothing as near has claimed, those of them where the
@@ -96,12 +67,12 @@ fn close_joint(
   edit canvas: Canvas,
   rig: Rig,
   layout: Layout,
-  bounds: [Bounds],
+  runs: [Runs],
   sampling: Sampling,
   circle: Circle,
   window: Window,
 ) {
-  proved require layout.suits(rig), are_bounds_of(bounds, layout), layout.circles.has(circle)
+  proved require layout.suits(rig), are_runs_in(runs, layout), layout.circles.has(circle)
   proved require not window.is_empty(), window.right <= canvas.width, window.bottom <= canvas.height
 
   claim canvas.width == old canvas.width
@@ -124,8 +95,8 @@ fn close_joint(
   }
 
   (back, front) = (min(circle.layer, circle.other), max(circle.layer, circle.other))
-  near = opacities(rig, layout, bounds, sampling, front, unclaimed(canvas, window, back))
-  far = opacities(rig, layout, bounds, sampling, back, near)
+  near = opacities(rig, layout, runs, sampling, front, unclaimed(canvas, window, back))
+  far = opacities(rig, layout, runs, sampling, back, near)
   level = max(piece_of(rig, layout, back).solid_alpha, piece_of(rig, layout, front).solid_alpha)
   claim_solid(edit canvas, near, far, level, circle.center, circle.radius, back)
 }
@@ -134,12 +105,12 @@ fn close_joint(
 fn opacities(
   rig: Rig,
   layout: Layout,
-  bounds: [Bounds],
+  runs: [Runs],
   sampling: Sampling,
   layer: Layer,
   wanted: Patch,
 ) -> Patch {
-  proved require layout.suits(rig), are_bounds_of(bounds, layout)
+  proved require layout.suits(rig), are_runs_in(runs, layout)
   proved require background < layer <= layout.order.size
 
   claim result.window == wanted.window
@@ -154,12 +125,12 @@ fn opacities(
   mesh = layout.meshes[Int(layer) - 1]
   var patch = Patch(wanted.window)
   if wanted.is_zero_in(wanted.window) { return patch }
-  for run, window in bounds[Int(layer) - 1].runs {
+  for run, extent in runs[Int(layer) - 1].extents {
     invariant has_measured(patch, wanted, painter, mesh, min(run * run_length, mesh.size))
 
     (start, end) = run_range(run, mesh.size)
-    if wanted.is_zero_in(window) {
-      proof far_faces_add_nothing(patch, wanted, painter, mesh, window, start, end)
+    if wanted.is_zero_under(extent) {
+      proof far_faces_add_nothing(patch, wanted, painter, mesh, extent, start, end)
       continue
     }
 
@@ -167,7 +138,7 @@ fn opacities(
       invariant has_measured(patch, wanted, painter, mesh, i)
 
       face = mesh[i]
-      if wanted.is_zero_in(around_triangle(face.corners)) { continue }
+      if wanted.is_zero_under(Extent.around(face.corners)) { continue }
       patch.measure(wanted, painter, face)
     }
   }

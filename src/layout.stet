@@ -3,13 +3,13 @@
 
 part proofs/layout
 
+import ./boxes { Area }
 import ./brush { Weight }
 import ./canvas { Layer, background }
 import ./joins { Center, Circle, Radius, max_radius }
 import ./point { Point, Side, Waterline, first_pixel_from, max_side, subpixels }
 import ./rig { MountedJoint, Piece, Pose, Rig, mount_moves }
 import ./spans { Vertex, signed_area }
-import ./sprite { Area }
 
 // `meshes` has the faces of each part in `order`. `circles` has each of the rig's joints, or none
 // where one of its parts is hidden. `first_sunken_row` may be above or below the canvas.
@@ -160,8 +160,8 @@ internal fn canvas_area(rig: Rig, pose: Pose, margin: Side) -> Area? {
         and posed[c] == corner_of(rig, pose, position, t, 2)
       if not has_area(posed[a], posed[b], posed[c]) { continue }
       area =
-        union(around(posed[a], margin), union(around(posed[b], margin), around(posed[c], margin)))
-      found = union(area, found else area)
+        around(posed[a], margin).union(around(posed[b], margin).union(around(posed[c], margin)))
+      found = area.union(found else area)
     }
   }
 
@@ -232,15 +232,6 @@ inline fn around(point: Point, margin: Side) -> Area {
     top: point.subpixel_y.floor_div(subpixels) - margin,
     right: point.subpixel_x.ceil_div(subpixels) + margin,
     bottom: point.subpixel_y.ceil_div(subpixels) + margin,
-  }
-}
-
-inline fn union(a: Area, b: Area) -> Area {
-  Area {
-    left: min(a.left, b.left),
-    top: min(a.top, b.top),
-    right: max(a.right, b.right),
-    bottom: max(a.bottom, b.bottom),
   }
 }
 

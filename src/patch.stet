@@ -2,59 +2,15 @@
 
 import masks
 import cpu/simd
+import ./boxes { Extent, Window }
 import ./canvas { Canvas, Layer }
 import ./joins { Center, Radius, circle_is_in_square, is_in_circle }
 import ./layout { Face }
 import ./painter { Painter }
 import ./pixel { alpha_of, clear }
-import ./point { Side, first_pixel_from, max_side, subpixels }
-import ./spans { Spans, Vertex, covers, covers_within_box }
+import ./point { Side, subpixels }
+import ./spans { Spans, covers }
 import ./texture { Lanes, Ramp, lanes }
-
-// The columns left..right of the rows top..bottom, which may be none.
-pub data Window { left: Side, top: Side, right: Side, bottom: Side }
-
-pub const nowhere = Window { left: max_side, top: max_side, right: 0, bottom: 0 }
-
-pub spec fn Window.has(self, x: Int, y: Int) -> Bool { @left <= x < @right and @top <= y < @bottom }
-
-pub inline fn Window.is_empty(self) -> Bool { @right <= @left or @bottom <= @top }
-
-pub inline fn Window.union(self, other: Window) -> Window {
-  Window {
-    left: min(@left, other.left),
-    top: min(@top, other.top),
-    right: max(@right, other.right),
-    bottom: max(@bottom, other.bottom),
-  }
-}
-
-pub inline fn Window.intersection(self, other: Window) -> Window {
-  Window {
-    left: max(@left, other.left),
-    top: max(@top, other.top),
-    right: min(@right, other.right),
-    bottom: min(@bottom, other.bottom),
-  }
-}
-
-pub inline fn around_triangle(corners: [Vertex; 3]) -> Window {
-  claim every x: Int {
-    every y: Int {
-      if covers(corners, x, y) { result.has(x, y) }
-    }
-  } by {
-    covers_within_box(corners, x, y)
-  }
-
-  [a, b, c] = corners
-  Window {
-    left: first_pixel_from(min(a.x, min(b.x, c.x))),
-    top: first_pixel_from(min(a.y, min(b.y, c.y))),
-    right: first_pixel_from(max(a.x, max(b.x, c.x))),
-    bottom: first_pixel_from(max(a.y, max(b.y, c.y))),
-  }
-}
 
 // Leaves out what's off the canvas.
 pub fn around_circle(center: Center, radius: Radius, canvas: Canvas) -> Window {
@@ -135,6 +91,19 @@ pub inline fn Patch.is_zero_in(self, window: Window) -> Bool {
   }
 
   true
+}
+
+// The same, for the pixels that a triangle in an extent may cover.
+pub inline fn Patch.is_zero_under(self, extent: Extent) -> Bool {
+  claim if result {
+    every x: Int {
+      every y: Int {
+        if extent.window().has(x, y) { @at(x, y) == 0 }
+      }
+    }
+  }
+
+  extent.misses(@window) or @is_zero_in(extent.window())
 }
 
 inline fn Patch.is_run_zero(self, column: Side, row: Side, count: u32) -> Bool {

@@ -2,6 +2,7 @@
 
 part rules/moving, rules/wading, proofs/render
 
+import ./boxes { Area }
 import ./brush { more_weight_needs_more_room, swell_of }
 import ./canvas { Layer, background }
 import ./layout {
@@ -12,7 +13,7 @@ import ./picture
 import ./pixel { clear }
 import ./point { Side, Waterline, max_side }
 import ./rig { Pose, Rig, is_magnitude, mount_moves }
-import ./sprite { Area, Sprite, crop_moves, cut_keeps_pixels, is_near }
+import ./sprite { Sprite, crop_moves, cut_keeps_pixels, is_near }
 import ./style { Style }
 
 // Each number is the index of the part that's at fault.

@@ -1,11 +1,12 @@
 // A character's parts, checked once and prepared for drawing many poses.
 
-import ./anchor { Anchor, Extent, anchor_moves, are_extents_of, extents_of, is_triangle }
+import ./anchor { Anchor, anchor_moves, are_runs_of, is_triangle, runs_of }
 import ./bitmap { Bitmap, Color }
 import ./brush { Weight, max_weight }
 import ./canvas { SolidAlpha }
 import ./mesh { Mesh }
 import ./point { OutOfRange, Point, Waterline, subpixels }
+import ./runs { Runs }
 import ./spans { Vertex }
 import ./texture { Texture }
 
@@ -62,11 +63,11 @@ internal type Piece {
   internal readonly solid_alpha: SolidAlpha,
   internal readonly weight: Weight,
   internal readonly ink: Color?,
-  extents: List<Extent>,
+  runs: Runs,
 }
   claim every vertex in @vertices { @texture.has(vertex.x, vertex.y) }
   claim every triangle in @triangles { is_triangle(triangle, @vertices.size) }
-  claim are_extents_of(@extents, @vertices, @triangles)
+  claim are_runs_of(@runs, @vertices, @triangles)
 
 internal spec fn Piece.is_from(self, part: Part) -> Bool {
   @texture.is_from(part.bitmap)
@@ -172,7 +173,7 @@ fn prepare(part: Part, index: Int) -> Piece fails BadRig {
 
   Piece {
     texture: Texture(part.bitmap),
-    extents: extents_of(vertices, part.mesh.triangles),
+    runs: runs_of(vertices, part.mesh.triangles),
     vertices,
     triangles: part.mesh.triangles,
     solid_alpha: SolidAlpha.of(part.solid_alpha) else fail :bad_solid_alpha(index),
@@ -197,10 +198,7 @@ fn mount(pin: Pin, parts: [Part], pieces: [Piece]) -> Mount? {
   part = try parts.get(pin.part)
   piece = pieces[pin.part]
   at = try on_bitmap(pin.at, part.bitmap)
-  Mount {
-    part: pin.part,
-    anchor: try Anchor.find_in_runs(at, piece.vertices, piece.triangles, piece.extents),
-  }
+  Mount { part: pin.part, anchor: try Anchor.find(at, piece.vertices, piece.triangles, piece.runs) }
 }
 
 fn mount_joint(joint: Joint, index: Int, parts: [Part], pieces: [Piece]) -> MountedJoint

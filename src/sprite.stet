@@ -4,6 +4,7 @@ part proofs/sprite
 
 import masks
 import ./bitmap { Bitmap }
+import ./boxes { Area, Window }
 import ./canvas { Canvas, Layer, LayerMap, background, block }
 import ./pixel { Pixel, alpha_of, clear, is_premultiplied, straightened }
 import ./point { OutOfRange, PixelCoordinate, Point, Side, max_side, subpixels }
@@ -49,21 +50,6 @@ pub fn Sprite.part_at(self, x: Int, y: Int) -> Int? {
   if not (0 <= x < @image.width and 0 <= y < @image.height) { return none }
   layer = @layers[y * @image.width + x]
   if layer == background { none } else { @order[Int(layer) - 1] }
-}
-
-// The columns left..right of the rows top..bottom.
-internal data Area {
-  left: PixelCoordinate,
-  top: PixelCoordinate,
-  right: PixelCoordinate,
-  bottom: PixelCoordinate,
-}
-
-internal spec fn Area.is_moved(self, from: Area, right: Int, down: Int) -> Bool {
-  @left == from.left + right
-    and @right == from.right + right
-    and @top == from.top + down
-    and @bottom == from.bottom + down
 }
 
 // Whether this has all that shows on a canvas whose corner is at (left, top), with no empty border.
@@ -216,7 +202,7 @@ simd fn clip(take canvas: Canvas) -> Clipping? {
     }
   }
 
-  area = try visible_area(canvas)
+  window = try visible_window(canvas)
   straighten(edit canvas.colors)
   prove every x: Int {
     every y: Int {
@@ -224,46 +210,47 @@ simd fn clip(take canvas: Canvas) -> Clipping? {
     }
   }
 
-  copy_out(canvas, area)
+  copy_out(canvas, window)
 }
 
-inline fn copy_out(canvas: Canvas, area: Area) -> Clipping {
-  proved require 0 <= area.left < area.right <= canvas.width,
-    0 <= area.top < area.bottom <= canvas.height
+inline fn copy_out(canvas: Canvas, window: Window) -> Clipping {
+  proved require 0 <= window.left < window.right <= canvas.width,
+    0 <= window.top < window.bottom <= canvas.height
 
-  claim result.left == area.left and result.image.width == area.right - area.left
-  claim result.top == area.top and result.image.height == area.bottom - area.top
-  claim has_rows(result.image.rgba, result.layers, canvas, area, area.bottom - area.top)
+  claim result.left == window.left and result.image.width == window.right - window.left
+  claim result.top == window.top and result.image.height == window.bottom - window.top
+  claim has_rows(result.image.rgba, result.layers, canvas, window, window.bottom - window.top)
 
-  (width, height) = (area.right - area.left, area.bottom - area.top)
+  (width, height) = (window.right - window.left, window.bottom - window.top)
   var rgba = List<u8>(), layers = List<Layer>()
   rgba.reserve_exact(4 * width * height)
   layers.reserve_exact(width * height)
-  for row in area.top..area.bottom { copy_row(canvas, area, row, edit rgba, edit layers) }
+  for row in window.top..window.bottom { copy_row(canvas, window, row, edit rgba, edit layers) }
 
   image = Bitmap(width, height, rgba) catch _ { never }
-  Clipping { image, layers, left: area.left, top: area.top }
+  Clipping { image, layers, left: window.left, top: window.top }
 }
 
 inline fn copy_row(
   canvas: Canvas,
-  area: Area,
+  window: Window,
   row: Side,
   edit rgba: List<u8>,
   edit layers: List<Layer>,
 ) {
-  proved require 0 <= area.left < area.right <= canvas.width, 0 <= area.top <= row < canvas.height
-  proved require has_rows(rgba, layers, canvas, area, row - area.top)
-  claim has_rows(rgba, layers, canvas, area, row - area.top + 1)
+  proved require 0 <= window.left < window.right <= canvas.width,
+    0 <= window.top <= row < canvas.height
+  proved require has_rows(rgba, layers, canvas, window, row - window.top)
+  claim has_rows(rgba, layers, canvas, window, row - window.top + 1)
 
-  (from, to) = (row * canvas.width + area.left, row * canvas.width + area.right)
+  (from, to) = (row * canvas.width + window.left, row * canvas.width + window.right)
   rgba.put_le32s(canvas.colors[from..to], color => color)
   layers.extend(canvas.layers[from..to])
 
   spec start = old layers.size
-  spec width = area.right - area.left
+  spec width = window.right - window.left
 
-  prove every i in start..start + width { has_pixel(rgba, layers, canvas, area, i) }
+  prove every i in start..start + width { has_pixel(rgba, layers, canvas, window, i) }
 }
 
 // Undoes the premultiplication, and skips the blocks that have only clear and opaque pixels. Any
@@ -292,30 +279,30 @@ inline fn straighten_block(edit pixels: [Pixel]) {
   for edit pixel in pixels { pixel = straightened(pixel) }
 }
 
-inline fn visible_area(canvas: Canvas) -> Area? {
+inline fn visible_window(canvas: Canvas) -> Window? {
   proved require canvas.is_sound()
 
   claim if result is none { is_blank(canvas) }
-  claim if result is some(area) {
-    0 <= area.left < area.right <= canvas.width
-      and 0 <= area.top < area.bottom <= canvas.height
-      and is_tight(canvas, area.left, area.top, area.right, area.bottom)
+  claim if result is some(window) {
+    0 <= window.left < window.right <= canvas.width
+      and 0 <= window.top < window.bottom <= canvas.height
+      and is_tight(canvas, window.left, window.top, window.right, window.bottom)
   }
 
-  var area = Area { left: canvas.width, top: canvas.height, right: 0, bottom: 0 }
+  var window = Window { left: canvas.width, top: canvas.height, right: 0, bottom: 0 }
   for row in 0..canvas.height {
-    invariant is_area_above(area, canvas, row)
+    invariant is_window_above(window, canvas, row)
 
     (first, last) = ends_of_row(canvas, row) else continue
-    area = Area {
-      left: min(area.left, first),
-      top: min(area.top, row),
-      right: max(area.right, last + 1),
+    window = Window {
+      left: min(window.left, first),
+      top: min(window.top, row),
+      right: max(window.right, last + 1),
       bottom: row + 1,
     }
   }
 
-  if area.bottom > 0 { area } else { none }
+  if window.bottom > 0 { window } else { none }
 }
 
 // Returns the first and last columns that show in a row.

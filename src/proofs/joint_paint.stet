@@ -155,15 +155,15 @@ proof fn far_faces_add_nothing(
   wanted: Patch,
   painter: Painter,
   mesh: [Face],
-  window: Window,
+  extent: Extent,
   start: Int,
   end: Int,
 ) {
-  require 0 <= start <= end <= mesh.size, every i in start..end { is_around(window, mesh[i]) }
+  require 0 <= start <= end <= mesh.size, every i in start..end { extent.holds(mesh[i].corners) }
   require has_measured(patch, wanted, painter, mesh, start)
   require every x: Int {
     every y: Int {
-      if window.has(x, y) { wanted.at(x, y) == 0 }
+      if extent.window().has(x, y) { wanted.at(x, y) == 0 }
     }
   }
 
@@ -171,6 +171,6 @@ proof fn far_faces_add_nothing(
   claim has_measured(patch, wanted, painter, mesh, end)
 
   if start < end {
-    far_faces_add_nothing(patch, wanted, painter, mesh, window, start, end - 1)
+    far_faces_add_nothing(patch, wanted, painter, mesh, extent, start, end - 1)
   }
 }

@@ -2,39 +2,39 @@
 
 part of sprite
 
-// Whether the buffers have just the first rows of an area of the canvas.
-spec fn has_rows(rgba: [u8], layers: [Layer], canvas: Canvas, area: Area, rows: Int) -> Bool {
-  layers.size == rows * (area.right - area.left)
+// Whether the buffers have just the first rows of a window of the canvas.
+spec fn has_rows(rgba: [u8], layers: [Layer], canvas: Canvas, window: Window, rows: Int) -> Bool {
+  layers.size == rows * (window.right - window.left)
     and rgba.size == 4 * layers.size
-    and every i in 0..layers.size { has_pixel(rgba, layers, canvas, area, i) }
+    and every i in 0..layers.size { has_pixel(rgba, layers, canvas, window, i) }
 }
 
-spec fn has_pixel(rgba: [u8], layers: [Layer], canvas: Canvas, area: Area, index: Int) -> Bool {
-  if area.right <= area.left { return false }
+spec fn has_pixel(rgba: [u8], layers: [Layer], canvas: Canvas, window: Window, index: Int) -> Bool {
+  if window.right <= window.left { return false }
 
-  spec x = area.left + index % (area.right - area.left)
-  spec y = area.top + index / (area.right - area.left)
+  spec x = window.left + index % (window.right - window.left)
+  spec y = window.top + index / (window.right - window.left)
   has_le32(rgba, 4 * index, canvas.color_at(x, y)) and layers.get(index) == canvas.layer_at(x, y)
 }
 
-// Whether an area is the box around what shows above a row.
-spec fn is_area_above(area: Area, canvas: Canvas, row: Int) -> Bool {
+// Whether a window is the box around what shows above a row.
+spec fn is_window_above(window: Window, canvas: Canvas, row: Int) -> Bool {
   (every x: Int {
     every y: Int {
       y >= row
         or canvas.color_at(x, y) == clear
-        or (area.left <= x < area.right and area.top <= y < area.bottom)
+        or (window.left <= x < window.right and window.top <= y < window.bottom)
     }
   })
-    and if area.bottom == 0 {
-      area.left == canvas.width and area.top == canvas.height and area.right == 0
+    and if window.bottom == 0 {
+      window.left == canvas.width and window.top == canvas.height and window.right == 0
     } else {
-      0 <= area.left < area.right <= canvas.width
-        and 0 <= area.top < area.bottom <= row
-        and shows_in_column(canvas, area.left)
-        and shows_in_column(canvas, area.right - 1)
-        and shows_in_row(canvas, area.top)
-        and shows_in_row(canvas, area.bottom - 1)
+      0 <= window.left < window.right <= canvas.width
+        and 0 <= window.top < window.bottom <= row
+        and shows_in_column(canvas, window.left)
+        and shows_in_column(canvas, window.right - 1)
+        and shows_in_row(canvas, window.top)
+        and shows_in_row(canvas, window.bottom - 1)
     }
 }
 
