@@ -1,8 +1,7 @@
 // Times a robe that has a great many beads joined to it.
 
 import cutout { Bitmap, Brush, Color, Joint, Mesh, Part, Pin, Point, Rig, Sprite, Style }
-
-const white = Color { red: 255, green: 255, blue: 255 }
+import ../tests/shapes { color_at, white }
 
 // Each bead is joined to the part before it, or else to the robe by a pin on one of the two.
 type Stitch = chain | pin_on_bead | pin_on_robe
@@ -46,10 +45,6 @@ fn check_picture(robe: Robe, style: Style) {
       if color_at(sprite, x, y) != expected { panic("({x}, {y}) is wrong") }
     }
   }
-}
-
-fn color_at(sprite: Sprite, x: Int, y: Int) -> Color? {
-  sprite.image.get(x - sprite.left, y - sprite.top)
 }
 
 // A chain's beads don't touch, so its joints have less to do.

@@ -1,9 +1,10 @@
 // Draws the largest inputs that the limits allow, which are too slow for an unoptimized test.
 
-import cutout { Bitmap, Color, Joint, Mesh, Part, Pin, Point, Pose, Rig, Style, Waterline }
+import cutout { Bitmap, Color, Joint, Mesh, Part, Point, Pose, Rig, Style, Waterline }
+import ../tests/shapes { block, corner, red }
+import ./timed { timed }
 
 const side = 16_384
-const red = Color { red: 255, green: 0, blue: 0 }
 
 fn main() {
   timed("the largest sprite has no cracks or doubled pixels", warped_glass)
@@ -15,21 +16,8 @@ fn main() {
   timed("the largest sprite is outlined along a waterline", half_sunken)
 }
 
-fn timed<E>(name: Str, holds: fn() -> Bool fails E) fails E {
-  start = Clock.monotonic()
-  if not holds() { panic("not so: {name}") }
-  Console.print("{name} ({Clock.monotonic() - start})")
-}
-
-fn block(size: Int, color: Color, cells: Int = 1) -> Part {
-  bitmap = Bitmap.painted(size, size, (_, _) => color)
-  Part { mesh: Mesh.grid(bitmap, cells, cells), bitmap }
-}
-
-fn corner(part: Int) -> Pin { Pin { part, at: Point(0.0, 0.0) } }
-
 fn warped_glass() -> Bool {
-  rig = Rig([block(64, Color { ..red, alpha: 100 }, 64)], corner(0))
+  rig = Rig([block(64, 64, Color { ..red, alpha: 100 }, 64)], corner(0))
   var pose = rig.rest_pose()
   for edit point in pose.vertices[0] {
     (x, y) = (point.x(), point.y())
@@ -45,7 +33,7 @@ fn warped_glass() -> Bool {
 
 // The sliver is turned over, and has the centers of most pixels on the diagonal.
 fn creased_glass() -> Bool {
-  var glass = block(64, Color { ..red, alpha: 100 })
+  var glass = block(64, 64, Color { ..red, alpha: 100 })
   glass.mesh.vertices.push(Point(32.01, 32.0))
   glass.mesh.triangles = [[0, 1, 4], [4, 1, 3], [0, 3, 2], [0, 4, 3]]
   (end, hair) = (F64(side), 1.0 / 256.0)
@@ -74,7 +62,7 @@ fn largest_painting() -> Bool {
 fn most_parts() -> Bool {
   count = 65_535
   joints = List.filled_by(count - 1, i => Joint { center: corner(i + 1), other: i, radius: 9.0 })
-  rig = Rig(List.filled(count, block(4, red)), corner(0), joints)
+  rig = Rig(List.filled(count, block(4, 4, red)), corner(0), joints)
   var pose = rig.rest_pose()
   for i, edit points in pose.vertices {
     points = points.map(p => p.moved(i % 256 * 4, i / 256 * 4))
@@ -91,7 +79,7 @@ fn most_parts() -> Bool {
 }
 
 fn wide_joint() -> Bool {
-  rig = Rig([block(2000, red), block(1000, red)], corner(0), [
+  rig = Rig([block(2000, 2000, red), block(1000, 1000, red)], corner(0), [
     Joint { center: corner(1), other: 0, radius: 2000.0 },
   ])
   var pose = rig.rest_pose()
@@ -104,7 +92,7 @@ fn wide_joint() -> Bool {
 
 // Neither sheet is solid by itself, so every pixel's number comes from the joint.
 fn faint_joint() -> Bool {
-  rig = Rig(List.filled(2, block(64, Color { ..red, alpha: 64 }, 64)), corner(0), [
+  rig = Rig(List.filled(2, block(64, 64, Color { ..red, alpha: 64 }, 64)), corner(0), [
     Joint { center: corner(1), other: 0, radius: 91.0 },
   ])
   var pose = Pose { ..rig.rest_pose(), joint_scale: 256.0 }
@@ -119,7 +107,7 @@ fn faint_joint() -> Bool {
 // With room for its line, the square is as large as a pose can be.
 fn half_sunken() -> Bool {
   (width, depth) = (side - 2, side / 2)
-  rig = Rig([block(1, red)], corner(0))
+  rig = Rig([block(1, 1, red)], corner(0))
   var pose = Pose { ..rig.rest_pose(), waterline: Waterline(F64(depth)) }
   pose.vertices[0] = pose.vertices[0].map(p => Point(p.x() * F64(width), p.y() * F64(width)))
 

@@ -1,32 +1,18 @@
 // Inks the largest inputs that the limits allow with a brush.
 
-import cutout { Bitmap, Brush, Color, Joint, Mesh, Part, Pin, Point, Rig, Style }
-
-const red = Color { red: 255, green: 0, blue: 0 }
-const black = Color { red: 0, green: 0, blue: 0 }
+import cutout { Brush, Color, Joint, Part, Point, Rig, Style }
+import ../tests/shapes { black, block, corner, red }
+import ./timed { timed }
 
 fn main() {
   timed("the heaviest brush goes around the largest sprite", heaviest_brush)
   timed("the most parts each have their own ink", most_inks)
 }
 
-fn timed<E>(name: Str, holds: fn() -> Bool fails E) fails E {
-  start = Clock.monotonic()
-  if not holds() { panic("not so: {name}") }
-  Console.print("{name} ({Clock.monotonic() - start})")
-}
-
-fn square() -> Part {
-  bitmap = Bitmap.painted(4, 4, (_, _) => red)
-  Part { mesh: Mesh.grid(bitmap), bitmap }
-}
-
-fn corner(part: Int) -> Pin { Pin { part, at: Point(0.0, 0.0) } }
-
 // The lean puts the whole swell on the right, where the line fills its room of 249 pixels.
 fn heaviest_brush() -> Bool {
   side = 16_384 - 2 * 249
-  rig = Rig([Part { ..square(), weight: 400 }], corner(0))
+  rig = Rig([Part { ..block(4, 4, red), weight: 400 }], corner(0))
   var pose = rig.rest_pose()
   for edit point in pose.vertices[0] {
     point = Point(point.x() / 4.0 * F64(side), point.y() / 4.0 * F64(side))
@@ -43,7 +29,7 @@ fn heaviest_brush() -> Bool {
 // the bottom row of the one above.
 fn most_inks() -> Bool {
   count = 65_535
-  parts = List.filled_by(count, i => Part { ..square(), ink: ink_for(i) })
+  parts = List.filled_by(count, i => Part { ..block(4, 4, red), ink: ink_for(i) })
   joints = List.filled_by(count - 1, i => Joint { center: corner(i + 1), other: i, radius: 9.0 })
   rig = Rig(parts, corner(0), joints)
   var pose = rig.rest_pose()

@@ -1,11 +1,9 @@
 // Lines that are inked with a brush. Pixels are given in the pose's coordinates.
 
 import cutout { Brush, Color, Joint, Part, Point, Pose, Rig, Sprite, Style, draw }
-import ./shapes { block, box, clear, pin, placed }
+import ./shapes { black, block, box, clear, color_at, part_at, pin, placed, red, white }
 
-const white = gray(255)
-const black = gray(0)
-const red = Color { red: 200, green: 0, blue: 0 }
+const crimson = Color { red: 200, green: 0, blue: 0 }
 
 fn gray(level: u8) -> Color { Color { red: level, green: level, blue: level } }
 fn wash(alpha: u8) -> Color { Color { ..black, alpha } }
@@ -17,34 +15,34 @@ fn brushed(parts: [Part], places: [(Int, Int)], brush: Brush) -> Sprite {
   draw(rig, placed(rig, places), Style { brush })
 }
 
-fn colors(sprite: Sprite, places: [(Int, Int)]) -> List<Color> {
-  places.map(((x, y)) => sprite.image.get(x - sprite.left, y - sprite.top) else panic("outside"))
+fn colors_at(sprite: Sprite, places: [(Int, Int)]) -> List<Color> {
+  places.map(((x, y)) => color_at(sprite, x, y))
 }
 
 fn row(sprite: Sprite, y: Int, first: Int, last: Int) -> List<Color> {
-  colors(sprite, List.filled_by(last - first + 1, i => (first + i, y)))
+  colors_at(sprite, List.filled_by(last - first + 1, i => (first + i, y)))
 }
 
 test "a line has soft edges, and can be a fraction of a pixel wider" {
   fine = brushed([square()], [], Brush(1.0, 1.0))
   expect box(fine) == (6, 6, -1, -1)
-  expect colors(fine, [(-1, 0), (-1, -1)]) == [black, wash(149)]
+  expect colors_at(fine, [(-1, 0), (-1, -1)]) == [black, wash(149)]
 
   heavy = brushed([square()], [], Brush(2.5, 1.0))
   expect box(heavy) == (10, 10, -3, -3)
-  expect colors(heavy, [(-2, 0), (-3, 0), (-2, -2), (-3, -3)])
+  expect colors_at(heavy, [(-2, 0), (-3, 0), (-2, -2), (-3, -3)])
     == [black, wash(128), wash(171), clear]
 }
 
 test "a lean swells the line on the shadow's side" {
   level = brushed([square()], [], Brush(3.0, 1.0, lean: (50, 0)))
   expect box(level) == (10, 10, -2, -3)
-  expect colors(level, [(-2, 1), (7, 1), (1, -3), (1, 6)]) == [black, black, black, black]
+  expect colors_at(level, [(-2, 1), (7, 1), (1, -3), (1, 6)]) == [black, black, black, black]
 
   slanted = brushed([square()], [], Brush(2.5, 1.0, lean: (-60, 80)))
   expect box(slanted) == (10, 10, -4, -2)
-  expect colors(slanted, [(4, 1), (-3, 1), (1, -1), (1, 6)]) == [black, black, black, black]
-  expect colors(slanted, [(5, 1), (-4, 1), (1, -2), (1, 7)])
+  expect colors_at(slanted, [(4, 1), (-3, 1), (1, -1), (1, 6)]) == [black, black, black, black]
+  expect colors_at(slanted, [(5, 1), (-4, 1), (1, -2), (1, 7)])
     == [wash(152), wash(101), wash(77), wash(178)]
 }
 
@@ -61,7 +59,7 @@ test "the lean is on the screen, however a part is turned or mirrored" {
 }
 
 fn face(eye_weight: Int) -> Sprite {
-  eye = Part { ..square(), ink: red, weight: eye_weight }
+  eye = Part { ..square(), ink: crimson, weight: eye_weight }
   brushed([block(20, 20, white), eye], [(0, 0), (8, 8)], Brush(4.0, 2.0))
 }
 
@@ -69,12 +67,12 @@ test "an eye has the inner width, and its own ink and weight" {
   sprite = face(100)
   expect box(sprite) == (28, 28, -4, -4)
   expect row(sprite, 9, -4, 0) == [black, black, black, black, white]
-  expect row(sprite, 9, 5, 7) == [white, red, red]
-  expect [6, 7].all(x => sprite.part_at(x + 4, 9 + 4) == 0)
+  expect row(sprite, 9, 5, 7) == [white, crimson, crimson]
+  expect [6, 7].all(x => part_at(sprite, x, 9) == 0)
 
-  expect row(face(50), 9, 6, 7) == [Color { red: 227, green: 127, blue: 127 }, red]
-  expect row(face(0), 9, 6, 7) == [white, red]
-  expect row(face(200), 9, 4, 7) == [white, red, red, red]
+  expect row(face(50), 9, 6, 7) == [Color { red: 227, green: 127, blue: 127 }, crimson]
+  expect row(face(0), 9, 6, 7) == [white, crimson]
+  expect row(face(200), 9, 4, 7) == [white, crimson, crimson, crimson]
 }
 
 fn face_with(parts: [Part], places: [(Int, Int)]) -> Sprite {
@@ -89,9 +87,9 @@ test "a blush with clear ink leaves the face's outline whole" {
 }
 
 test "an eye that's wholly inside the face puts no ink on the background" {
-  sprite = face_with([Part { ..square(), ink: red, weight: each(100, 400) }], [(2, 8)])
+  sprite = face_with([Part { ..square(), ink: crimson, weight: each(100, 400) }], [(2, 8)])
   expect box(sprite) == (28, 28, -4, -4)
-  expect row(sprite, 9, -4, 1) == [black, black, black, black, red, red]
+  expect row(sprite, 9, -4, 1) == [black, black, black, black, crimson, crimson]
 
   alone = face_with([], [])
   for y in 0..28 {
@@ -102,8 +100,8 @@ test "an eye that's wholly inside the face puts no ink on the background" {
 }
 
 test "an eye that's on the face's edge inks the outline there" {
-  expect row(face_with([Part { ..square(), ink: red }], [(0, 8)]), 9, -4, -1)
-    == [red, red, red, red]
+  expect row(face_with([Part { ..square(), ink: crimson }], [(0, 8)]), 9, -4, -1)
+    == [crimson, crimson, crimson, crimson]
 }
 
 test "a blush with clear ink doesn't erase a nearby arm's line" {
@@ -115,21 +113,20 @@ test "a blush with clear ink doesn't erase a nearby arm's line" {
 
 test "the style's ink goes under the outermost pixels of a part whose own is clear" {
   veil = Color { ..white, alpha: 200 }
-  part = Part { ..block(4, 4, veil), ink: Color { ..red, alpha: 0 } }
+  part = Part { ..block(4, 4, veil), ink: Color { ..crimson, alpha: 0 } }
   expect row(brushed([part], [], Brush(1.0, 1.0)), 1, -1, 1) == [black, gray(200), veil]
 }
 
 test "if the style's ink is clear too, only a part with its own ink draws the outline" {
-  rig = rig_of([square(), Part { ..square(), ink: shapes.red }])
-  (order, third) = each(([0, 1], shapes.red), ([1, 0], white))
+  rig = rig_of([square(), Part { ..square(), ink: red }])
+  (order, third) = each(([0, 1], red), ([1, 0], white))
   pose = Pose { ..placed(rig, [(0, 0), (5, 0)]), order }
   sprite = draw(rig, pose, Style { ink: clear, brush: Brush(2.0, 2.0) })
   expect box(sprite) == (11, 8, 0, -2)
-  expect colors(sprite, [(3, 1), (4, 1), (9, 1), (10, 1)])
-    == [third, shapes.red, shapes.red, shapes.red]
+  expect colors_at(sprite, [(3, 1), (4, 1), (9, 1), (10, 1)]) == [third, red, red, red]
 }
 
-fn body_and_arm(taper: F64, radii: [F64], joint_scale: F64 = 1.0) -> Sprite {
+fn jointed_arm(taper: F64, radii: [F64], joint_scale: F64 = 1.0) -> Sprite {
   joints = radii.map(radius => Joint { center: pin(0, 4.5, 8.5), other: 1, radius })
   rig = Rig([block(30, 20, white), block(20, 4, white)], pin(0, 0.0, 0.0), joints)
   pose = Pose { ..placed(rig, [(0, 0), (4, 10)]), joint_scale }
@@ -137,23 +134,23 @@ fn body_and_arm(taper: F64, radii: [F64], joint_scale: F64 = 1.0) -> Sprite {
 }
 
 test "a line tapers toward a joint" {
-  tapered = body_and_arm(8.0, [4.0])
+  tapered = jointed_arm(8.0, [4.0])
   expect row(tapered, 8, 8, 12) == [gray(255), gray(191), gray(127), gray(64), gray(0)]
-  expect colors(tapered, [(8, 9), (9, 9), (17, 7), (14, 7), (17, 6)])
+  expect colors_at(tapered, [(8, 9), (9, 9), (17, 7), (14, 7), (17, 6)])
     == [black, black, black, gray(125), white]
 
-  expect row(body_and_arm(0.0, [4.0]), 8, 8, 12) == [white, black, black, black, black]
+  expect row(jointed_arm(0.0, [4.0]), 8, 8, 12) == [white, black, black, black, black]
 }
 
 test "the taper goes by the smallest gap, and the joint scale only changes the circle" {
-  tapered = body_and_arm(8.0, [4.0])
-  expect body_and_arm(8.0, [1.0, 4.0, 2.0]) == tapered
-  expect body_and_arm(8.0, [2.0], 2.0) == tapered
+  tapered = jointed_arm(8.0, [4.0])
+  expect jointed_arm(8.0, [1.0, 4.0, 2.0]) == tapered
+  expect jointed_arm(8.0, [2.0], 2.0) == tapered
 }
 
 test "a pixel takes only its strongest line, and on a tie the nearest part's" {
   rig = rig_of([
-    Part { ..square(), ink: Color { ..red, alpha: 128 } },
+    Part { ..square(), ink: Color { ..crimson, alpha: 128 } },
     Part { ..square(), ink: Color { red: 0, green: 0, blue: 200, alpha: 128 } },
   ])
   first = Color { red: 199, green: 0, blue: 0, alpha: 128 }
@@ -166,9 +163,9 @@ test "a pixel takes only its strongest line, and on a tie the nearest part's" {
 
 test "a part's own ink goes under its outermost pixels, but only with a brush" {
   veil = Color { ..white, alpha: 200 }
-  rig = rig_of([Part { ..block(4, 4, veil), ink: red, weight: each(0, 100, 400) }])
+  rig = rig_of([Part { ..block(4, 4, veil), ink: crimson, weight: each(0, 100, 400) }])
   sprite = draw(rig, rig.rest_pose(), Style { brush: Brush(1.0, 1.0) })
-  expect row(sprite, 1, -1, 1) == [red, Color { red: 243, green: 200, blue: 200 }, veil]
+  expect row(sprite, 1, -1, 1) == [crimson, Color { red: 243, green: 200, blue: 200 }, veil]
 
   plain = draw(rig, rig.rest_pose(), Style { line_width: 1 })
   expect box(plain) == (6, 6, -1, -1) and row(plain, 1, -1, 0) == [black, gray(200)]

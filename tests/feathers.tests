@@ -1,18 +1,9 @@
 // Joints in which neither part's paint is solid by itself.
 
 import cutout { Bitmap, Color, Joint, Part, Point, Pose, Rig, Sprite, Style, draw }
-import ./shapes { block, box, pin, placed, thin, whole }
-
-const white = Color { red: 255, green: 255, blue: 255 }
-const black = Color { red: 0, green: 0, blue: 0 }
+import ./shapes { black, block, box, color_at, part_at, pin, placed, thin, turned, white, whole }
 
 fn faint(alpha: u8) -> Color { Color { ..white, alpha } }
-
-// The color and the part at a pixel, which is given in the pose's coordinates.
-fn at(sprite: Sprite, x: Int, y: Int) -> (Color, Int?) {
-  (column, row) = (x - sprite.left, y - sprite.top)
-  (sprite.image.get(column, row) else shapes.clear, sprite.part_at(column, row))
-}
 
 // The second limb goes 8 pixels to the right, so that their faint ends overlap in columns 8 to 11.
 fn limbs(alpha: u8, front_level: u8 = 128) -> List<Part> {
@@ -29,26 +20,30 @@ fn arm(parts: [Part], joints: [Joint] = [elbow()], style: Style = thin) -> Sprit
 }
 
 fn has_bars(sprite: Sprite) -> Bool {
-  6.all_below(y => at(sprite, 8, y) == (black, none) and at(sprite, 11, y) == (black, none))
+  [8, 11].all(
+    x => 6.all_below(y => color_at(sprite, x, y) == black and part_at(sprite, x, y) is none)
+  )
 }
 
 test "two feathered ends close their joint, and the outline goes around them" {
   sprite = arm(limbs(100))
-  expect (sprite.image.width, sprite.image.height, sprite.left, sprite.top) == (22, 8, -1, -1)
+  expect box(sprite) == (22, 8, -1, -1)
   for x in 0..20 {
-    expect at(sprite, x, -1).0 == black and at(sprite, x, 6).0 == black
+    expect color_at(sprite, x, -1) == black and color_at(sprite, x, 6) == black
   }
 
   rim = Color { red: 161, green: 161, blue: 161 }
   for x in 8..12 {
     for y in 0..6 {
-      expect at(sprite, x, y) == (if y == 0 or y == 5 { rim } else { faint(161) }, some(0))
+      expect color_at(sprite, x, y) == if y == 0 or y == 5 { rim } else { faint(161) }
+      expect part_at(sprite, x, y) == 0
     }
   }
 }
 
 test "the sum of their opacities has to reach both parts' levels" {
-  expect at(arm(limbs(64)), each(8..12), each(1..5)) == (faint(112), some(0))
+  (closed, x, y) = (arm(limbs(64)), each(8..12), each(1..5))
+  expect color_at(closed, x, y) == faint(112) and part_at(closed, x, y) == 0
   expect has_bars(arm(limbs(63)))
   expect arm(limbs(100, front_level: 200)) == arm(limbs(100))
   expect has_bars(arm(limbs(100, front_level: 201)))
@@ -65,8 +60,9 @@ test "a third part gives way to the joint if it's behind both, and not if it's b
   between = draw(rig, Pose { ..pose, order: [0, 2, 1] }, thin)
   for x in 8..12 {
     for y in 0..6 {
-      expect at(behind, x, y) == (white, some(0))
-      expect at(between, x, y) == (if x == 11 { black } else { white }, some(2))
+      expect color_at(behind, x, y) == white and part_at(behind, x, y) == 0
+      expect color_at(between, x, y) == if x == 11 { black } else { white }
+      expect part_at(between, x, y) == 2
     }
   }
 }
@@ -84,8 +80,10 @@ fn pile(alpha: u8) -> Sprite {
 }
 
 test "three parts' opacities are never added up" {
-  expect box(pile(60)) == (8, 8, 0, 0) and at(pile(60), 4, 4) == (faint(141), none)
-  expect box(pile(64)) == (10, 10, -1, -1) and at(pile(64), 4, 4) == (faint(148), some(1))
+  (loose, solid) = (pile(60), pile(64))
+  expect box(loose) == (8, 8, 0, 0) and box(solid) == (10, 10, -1, -1)
+  expect color_at(loose, 4, 4) == faint(141) and part_at(loose, 4, 4) is none
+  expect color_at(solid, 4, 4) == faint(148) and part_at(solid, 4, 4) == 1
 }
 
 // The top half, the bottom left quarter and the bottom right quarter of one square.
@@ -105,13 +103,12 @@ fn cut_in_three() -> Rig {
 }
 
 // Turns every part about (10, 10), and puts that point at (x, y).
-fn turned(rig: Rig, degrees: Int, x: F64, y: F64) -> Sprite {
-  (cos, sin) = (F64(degrees).to_radians().cos(), F64(degrees).to_radians().sin())
+fn spun(rig: Rig, degrees: Int, x: F64, y: F64) -> Sprite {
   var pose = rig.rest_pose()
   for edit points in pose.vertices {
     points = points.map(point => {
-      (right, down) = (point.x() - 10.0, point.y() - 10.0)
-      Point(x + right * cos - down * sin, y + right * sin + down * cos)
+      (right, down) = turned(point.x() - 10.0, point.y() - 10.0, F64(degrees))
+      Point(x + right, y + down)
     })
   }
 
@@ -119,17 +116,18 @@ fn turned(rig: Rig, degrees: Int, x: F64, y: F64) -> Sprite {
 }
 
 test "a painting that's cut in three has no dot where the parts meet" {
-  expect at(turned(cut_in_three(), 0, 10.5, 10.25), 10, 10) == (faint(181), some(1))
+  sprite = spun(cut_in_three(), 0, 10.5, 10.25)
+  expect color_at(sprite, 10, 10) == faint(181) and part_at(sprite, 10, 10) == 1
 }
 
 test "nor does one blink as it turns" {
   rig = cut_in_three()
   for degrees in 0..360 {
-    sprite = turned(rig, degrees, 0.3, 0.7)
+    sprite = spun(rig, degrees, 0.3, 0.7)
     for y in -7..7 {
       for x in -7..7 {
         is_in_circle = (F64(x) + 0.5 - 0.3).hypot(F64(y) + 0.5 - 0.7) <= 6.0
-        color = at(sprite, x, y).0
+        color = color_at(sprite, x, y)
         expect not is_in_circle or color == faint(color.alpha)
       }
     }

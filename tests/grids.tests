@@ -8,7 +8,11 @@ import ./shapes { box, pin }
 // Each texel's red and green say where it is.
 fn texel(x: Int, y: Int) -> Color { Color { red: u8.wrap(x), green: u8.wrap(y), blue: 0 } }
 
-fn posed(size: (Int, Int), cells: (Int, Int), place: fn(F64, F64) -> (F64, F64)) -> Sprite {
+fn drawn_from_cells(
+  size: (Int, Int),
+  cells: (Int, Int),
+  place: fn(F64, F64) -> (F64, F64),
+) -> Sprite {
   ((width, height), (columns, rows)) = (size, cells)
   bitmap = Bitmap.painted(width, height, texel)
   rig = Rig([Part { mesh: Mesh.grid(bitmap, columns, rows), bitmap }], pin(0, 0.0, 0.0))
@@ -24,7 +28,7 @@ fn posed(size: (Int, Int), cells: (Int, Int), place: fn(F64, F64) -> (F64, F64))
 }
 
 test "a flipped grid shows the mirror image" {
-  sprite = posed((8, 8), (3, 3), (x, y) => (20.5 - x, 20.5 + y))
+  sprite = drawn_from_cells((8, 8), (3, 3), (x, y) => (20.5 - x, 20.5 + y))
   expect box(sprite) == (8, 8, 12, 20)
   expect sprite.image == Bitmap.painted(8, 8, (x, y) => texel(7 - x, y))
 }
@@ -33,10 +37,10 @@ test "every small square shows each texel once, flipped or given a quarter turn"
   set_time_limit(120s)
   for side in 8..=64 {
     for cells in 1..=8 {
-      flipped = posed((side, side), (cells, cells), (x, y) => (20.5 - x, 20.5 + y))
+      flipped = drawn_from_cells((side, side), (cells, cells), (x, y) => (20.5 - x, 20.5 + y))
       expect flipped.image == Bitmap.painted(side, side, (x, y) => texel(side - 1 - x, y))
 
-      turned = posed((side, side), (cells, cells), (x, y) => (20.5 - y, 20.5 + x))
+      turned = drawn_from_cells((side, side), (cells, cells), (x, y) => (20.5 - y, 20.5 + x))
       expect turned.image == Bitmap.painted(side, side, (x, y) => texel(y, side - 1 - x))
     }
   }
@@ -54,7 +58,7 @@ test "so does any grid, facing any way, at any multiple of 1/256 of a pixel" (se
   (right, down) = (pick(edit rng, offsets), pick(edit rng, offsets))
   (flips_x, flips_y, swaps) = (each(false, true), each(false, true), each(false, true))
 
-  sprite = posed((width, height), (cells[0], cells[1]), (x, y) => {
+  sprite = drawn_from_cells((width, height), (cells[0], cells[1]), (x, y) => {
     (u, v) = (if flips_x { -x } else { x }, if flips_y { -y } else { y })
     if swaps { (right + v, down + u) } else { (right + u, down + v) }
   })

@@ -1,5 +1,5 @@
 import cutout { Bitmap, Color, Mesh, Part, Point, Pose, Rig, Sprite, Style }
-import ./shapes { block, blue, clear, green, letters, no_ink, pin, placed, red, whole }
+import ./shapes { block, blue, clear, green, letters, no_ink, pin, placed, red, turned, whole }
 
 fn paint(rig: Rig, pose: Pose) -> Sprite { cutout.draw(rig, pose, no_ink) }
 
@@ -78,12 +78,11 @@ test "a hidden part can be anywhere, unless it takes the foot out of range" {
 test "a turned part looks the same when whole pixels are added to its floats" {
   bitmap = Bitmap.painted(10, 40, (x, _) => if x % 2 == 0 { red } else { blue })
   rig = Rig([Part { bitmap, mesh: Mesh.grid(bitmap, 3, 3) }], pin(0, 0.0, 0.0))
-  (cos, sin) = (180.0.to_radians().cos(), 180.0.to_radians().sin())
   images = [0.0, 1000.0].map(walked => {
     var pose = rig.rest_pose()
     for edit point in pose.vertices[0] {
-      (x, y) = (point.x() * 0.5, point.y() * 0.5)
-      point = Point(x * cos - y * sin + walked, x * sin + y * cos)
+      (x, y) = turned(point.x() * 0.5, point.y() * 0.5, 180.0)
+      point = Point(x + walked, y)
     }
 
     paint(rig, pose).image

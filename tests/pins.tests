@@ -89,7 +89,7 @@ fn any_near_miss(edit rng: Rng, part: Part) -> Pin {
 test "a pin near a mesh is refused or carried as the plain renderer has it" (seed: u32) {
   var rng = random.new(seed)
   part = any_shards(edit rng)
-  expect_as_modeled(edit rng, part)
+  expect_pins_as_modeled(edit rng, part)
 }
 
 // Copies of a triangle change nothing, since a tie goes to the first.
@@ -99,11 +99,11 @@ test "so is one near a mesh that's searched in several runs" (seed: u32) {
   var part = any_shards(edit rng)
   copies = pick(edit rng, [63, 64, 65])
   part.mesh.triangles = part.mesh.triangles.flat_map(triangle => List.filled(copies, triangle))
-  expect_as_modeled(edit rng, part)
+  expect_pins_as_modeled(edit rng, part)
 }
 
 // The vertices are flung so far apart that the least error in a pin would show.
-fn expect_as_modeled(edit rng: Rng, part: Part) {
+fn expect_pins_as_modeled(edit rng: Rng, part: Part) {
   flung = part.mesh.vertices.map(_ => Point(rng.float() * 4e9, rng.float() * -4e9))
   for _ in 0..20 {
     foot = any_near_miss(edit rng, part)

@@ -91,10 +91,10 @@ test "they agree on the widest brushes" (seed: u32) {
 
 test "they agree on figures that wade, solid or faint, with a pen or a brush" (seed: u32) {
   set_time_limit(120s)
-  expect_as_modeled(wading(seed))
+  expect_as_modeled(any_wader(seed))
 }
 
-fn wading(seed: u32) -> Scene {
+fn any_wader(seed: u32) -> Scene {
   var rng = random.new(seed)
   scene = with_pen_or_brush(seed).flooded(edit rng)
   if rng.chance(0.3) { scene.faded(edit rng) } else { scene }
@@ -235,7 +235,7 @@ test "moving a pose by whole pixels only moves the sprite" (seed: u32, right: i3
 
 test "so does moving one with a waterline" (seed: u32, right: i32, down: i32) {
   set_time_limit(120s)
-  expect_only_moved(wading(seed), right, down)
+  expect_only_moved(any_wader(seed), right, down)
 }
 
 fn expect_only_moved(scene: Scene, right: Int, down: Int) {
@@ -282,7 +282,7 @@ fn owners(sprite: Sprite) -> List<((Int, Int), Int)> {
 // With clear ink, any style shows just the paint.
 test "no paint shows on or below a waterline, and none above it is lost" (seed: u32) {
   set_time_limit(120s)
-  var scene = wading(seed)
+  var scene = any_wader(seed)
   scene.style.ink = shapes.clear
   for edit part in scene.parts { part.ink = none }
 

@@ -4,11 +4,11 @@ import cutout { Bitmap, Color, Mesh, Part, Point, Pose, Rig, Sprite, Style, draw
 import random
 import ./cuts { hand_cut, with_slivers }
 import ./scenes { pick }
-import ./shapes { block, blue, clear, green, no_ink, pin, red }
+import ./shapes { block, blue, clear, color_at, green, no_ink, pin, red, turned, white }
 
 type Position = (F64, F64)
 
-const gauze = Color { red: 255, green: 255, blue: 255, alpha: 100 }
+const gauze = Color { ..white, alpha: 100 }
 const corners: List<Position> = [(0.0, 0.0), (90.0, 0.0), (90.0, 60.0), (0.0, 60.0)]
 
 fn points(positions: [Position]) -> List<Point> { positions.map(((x, y)) => Point(x, y)) }
@@ -19,17 +19,17 @@ fn veil(inner: Position) -> Part {
   Part { ..block(90, 60, gauze), mesh: Mesh { vertices: points(corners + [inner]), triangles } }
 }
 
-fn posed(part: Part, positions: [Position]) -> Sprite {
+fn drawn_at(part: Part, positions: [Position]) -> Sprite {
   draw(Rig([part], pin(0, 0.0, 0.0)), Pose { vertices: [points(positions)], order: [0] }, no_ink)
 }
 
-fn turned(positions: [Position], degrees: F64, across: F64, down: F64) -> List<Position> {
-  (cos, sin) = (degrees.to_radians().cos(), degrees.to_radians().sin())
-  positions.map(((x, y)) => (x * across * cos - y * down * sin, x * across * sin + y * down * cos))
-}
-
-fn opacity(sprite: Sprite, x: Int, y: Int) -> Int {
-  sprite.image.get(x - sprite.left, y - sprite.top)?.alpha else 0
+fn scaled_and_turned(
+  positions: [Position],
+  degrees: F64,
+  across: F64,
+  down: F64,
+) -> List<Position> {
+  positions.map(((x, y)) => turned(x * across, y * down, degrees))
 }
 
 // The same veil with no sliver shows which pixels are inside it.
@@ -38,15 +38,17 @@ test "a veil with a sliver is blended once at every angle, even mirrored or halv
   inner = (50.0, 100.0 / 3.0)
   (across, down) = each((1.0, 1.0), (-1.0, 1.0), (0.5, 0.5))
   for degrees in 0..360 {
-    [a, b, c, d, e] = turned(corners + [inner], F64(degrees), across, down) else panic("five")
-    sprite = posed(veil(inner), [a, b, c, d, e])
+    [a, b, c, d, e] =
+      scaled_and_turned(corners + [inner], F64(degrees), across, down) else panic("five")
+    sprite = drawn_at(veil(inner), [a, b, c, d, e])
     expect sprite.image.rgba.chunks(4).all(pixel => pixel[3] == 0 or pixel[3] == 100)
-    expect sprite == posed(block(90, 60, gauze), [a, b, d, c])
+    expect sprite == drawn_at(block(90, 60, gauze), [a, b, d, c])
   }
 }
 
 test "a real fold in that veil still blends every layer" {
-  expect opacity(posed(veil((50.0, 100.0 / 3.0)), corners + [(40.0, 40.0)]), 40, 33) == 198
+  sprite = drawn_at(veil((50.0, 100.0 / 3.0)), corners + [(40.0, 40.0)])
+  expect color_at(sprite, 40, 33).alpha == 198
 }
 
 // The answer is known without a rule for slivers, so this can't share a mistake in that rule.
@@ -62,16 +64,18 @@ test "no turn, flip or move of a sound mesh blends a pixel twice or misses one" 
     across = zoom * pick(edit rng, [1.0, -1.0])
     offsets = [0.0, 0.5, rng.float()]
     (right, down) = (pick(edit rng, offsets), pick(edit rng, offsets))
-    positions = turned(sheet.mesh.vertices.map(p => (p.x(), p.y())), degrees, across, zoom)
-    sprite = posed(sheet, positions.map(((x, y)) => (x + right, y + down)))
+    positions =
+      scaled_and_turned(sheet.mesh.vertices.map(p => (p.x(), p.y())), degrees, across, zoom)
+    sprite = drawn_at(sheet, positions.map(((x, y)) => (x + right, y + down)))
 
     // Rounding may move the sheet's border past a pixel's center.
     margin = 0.01 / zoom
     for y in sprite.top - 1..=sprite.top + sprite.image.height {
       for x in sprite.left - 1..=sprite.left + sprite.image.width {
-        (u, v) = turned([(F64(x) + 0.5 - right, F64(y) + 0.5 - down)], -degrees, 1.0, 1.0)[0]
+        (u, v) = turned(F64(x) + 0.5 - right, F64(y) + 0.5 - down, -degrees)
         is_inside = margin < u / across < width - margin and margin < v / zoom < height - margin
-        expect opacity(sprite, x, y) == 100 or (opacity(sprite, x, y) == 0 and not is_inside)
+        alpha = color_at(sprite, x, y).alpha
+        expect alpha == 100 or (alpha == 0 and not is_inside)
       }
     }
   }
@@ -84,8 +88,10 @@ test "a fold is blended once just when it's less than 1/64 of a pixel thick" {
   (subpixels, layers) = each((1, 100), (2, 100), (3, 100), (5, 198), (8, 198), (200, 198))
   start = 10.5 - F64(each(0, subpixels / 2, subpixels - 1)) / 256.0
   columns = [0.0, start + F64(subpixels) / 256.0, start, 20.0]
-  sprite = posed(strip, columns.map(x => (x, 0.0)) + columns.map(x => (x, 200.0)))
-  expect 200.all_below(y => [9, 10, 11].map(x => opacity(sprite, x, y)) == [100, layers, 100])
+  sprite = drawn_at(strip, columns.map(x => (x, 0.0)) + columns.map(x => (x, 200.0)))
+  expect 200.all_below(
+    y => [9, 10, 11].map(x => Int(color_at(sprite, x, y).alpha)) == [100, layers, 100]
+  )
 }
 
 // The diagonal goes through the centers of pixels, and is 3.5 or 4.2 subpixels from the vertex.
@@ -93,8 +99,8 @@ test "a slanting fold's thickness is measured straight across it" {
   (subpixels, layers) = each((5.0, 100), (6.0, 198))
   square = [(0.0, 0.0), (60.0, 0.0), (60.0, 60.0), (0.0, 60.0)]
   positions = square.map(((x, y)) => (x + 1.0 / 256.0, y))
-  sprite = posed(veil((50.0, 33.0)), positions + [(30.5 + (1.0 - subpixels) / 256.0, 30.5)])
-  expect opacity(sprite, 30, 30) == layers
+  sprite = drawn_at(veil((50.0, 33.0)), positions + [(30.5 + (1.0 - subpixels) / 256.0, 30.5)])
+  expect color_at(sprite, 30, 30).alpha == layers
 }
 
 // The flap is one triangle, whose edges are far from the sliver. The sliver may be turned over.
@@ -110,9 +116,9 @@ test "a sliver in a thick fold neither adds a layer nor loses one" {
   // Either way, the sliver has the centers of most pixels on the diagonal.
   (offset, inner) = each((1.0, -2.0), (-1.0, 2.0))
   positions = square.map(((x, y)) => (x + offset / 256.0, y)) + [(30.0 + inner / 256.0, 30.0)]
-  sprite = posed(Part { bitmap, mesh }, positions + flap)
+  sprite = drawn_at(Part { bitmap, mesh }, positions + flap)
   expect 60.all_below(i => sprite.image.get(10 + i, 10 + i) == sprite.image.get(50, 20))
-  expect opacity(sprite, 30, 30) == 143
+  expect color_at(sprite, 30, 30).alpha == 143
 }
 
 test "a lone sliver that's folded onto the middle of a larger triangle is blended over it" {
@@ -121,7 +127,7 @@ test "a lone sliver that's folded onto the middle of a larger triangle is blende
   sheet.mesh.vertices.extend(points([(0.0, 0.0), (20.0, 0.0), (0.0, 1.0)]))
   sheet.mesh.triangles.push([4, 5, 6])
   (top, bottom) = (5.0 + 127.0 / 256.0, 5.0 + 130.0 / 256.0)
-  sprite = posed(sheet, rest + [(10.0, top), (18.0, top), (10.0, bottom)])
+  sprite = drawn_at(sheet, rest + [(10.0, top), (18.0, top), (10.0, bottom)])
   expect sprite.image == Bitmap.painted(20, 20, (x, y) => {
     Color { ..gauze, alpha: if y == 5 and 10 <= x <= 14 { 161 } else { 100 } }
   })

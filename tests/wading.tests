@@ -1,9 +1,8 @@
 // Poses with a waterline. Pixels are given in the pose's coordinates.
 
 import cutout { Brush, Color, Joint, OutOfRange, Point, Pose, Rig, Sprite, Style, Waterline, draw }
-import ./shapes { block, box, letters, no_ink, pin, placed, red, thin }
+import ./shapes { block, box, letters, no_ink, part_at, pin, placed, red, thin, white }
 
-const white = Color { red: 255, green: 255, blue: 255 }
 const farthest = 4_294_967_296.0
 
 fn post(color: Color = white) -> Rig { Rig([block(4, 8, color)], pin(0, 2.0, 8.0)) }
@@ -78,7 +77,7 @@ test "a joint that's under water still works above it, and claims nothing below"
 
   inked = wading(rig, 5.0, thin)
   expect box(inked) == (10, 6, -1, 0)
-  expect inked.part_at(4 - inked.left, 4) == 0 and inked.part_at(4 - inked.left, 5) is none
+  expect part_at(inked, 4, 4) == 0 and part_at(inked, 4, 5) is none
 }
 
 test "the outline closes along the waterline" {

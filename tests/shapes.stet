@@ -1,4 +1,5 @@
-// Simple figures for the tests to draw.
+// Simple figures to draw, and ways to read a sprite. This isn't a .tests file, since the scripts in
+// test/ use it too.
 
 import cutout { Bitmap, Color, Mesh, Part, Pin, Point, Pose, Rig, Sprite, Style }
 
@@ -14,11 +15,14 @@ pub const no_ink = Style { line_width: 0 }
 
 pub fn whole(take bitmap: Bitmap) -> Part { Part { mesh: Mesh.grid(bitmap), bitmap } }
 
-pub fn block(width: Int, height: Int, color: Color) -> Part {
-  whole(Bitmap.painted(width, height, (_, _) => color))
+pub fn block(width: Int, height: Int, color: Color, cells: Int = 1) -> Part {
+  bitmap = Bitmap.painted(width, height, (_, _) => color)
+  Part { mesh: Mesh.grid(bitmap, cells, cells), bitmap }
 }
 
 pub fn pin(part: Int, x: F64, y: F64) -> Pin { Pin { part, at: Point(x, y) } }
+
+pub fn corner(part: Int) -> Pin { pin(part, 0.0, 0.0) }
 
 // Returns the rest pose, with each part moved to its place.
 pub fn placed(rig: Rig, places: [(Int, Int)]) -> Pose {
