@@ -3,7 +3,6 @@
 
 part rules/picture, proofs/picture
 
-import ./brush
 import ./brush_lines { Brushwork, brushed_pixel_is_sound, ink_with_brush }
 import ./canvas { Canvas, Layer, LayerMap, background, is_inside_margin, is_sound_pixel }
 import ./joins { Circle }

@@ -1,6 +1,9 @@
 // Triangles that have no area in a pose.
 
 import cutout { Color, Point, Pose, Rig, draw }
+import random
+import ./heroes { scene_or_hero }
+import ./scenes { any_scene }
 import ./shapes { block, clear, letters, pin, placed, red, thin }
 
 fn hero_and_prop(prop: Color = red) -> Rig {
@@ -41,4 +44,22 @@ test "a pose that's all collapsed is an empty sprite at its foot" {
   rig = hero_and_prop()
   pose = with_prop_at(rig, [(0, 0), (90_000, 0), (0, 0), (0, 0)])
   expect draw(rig, Pose { ..pose, order: [1] }) == draw(rig, Pose { ..pose, order: [] })
+}
+
+test "a triangle with no area can be anywhere" (seed: u32) {
+  set_time_limit(120s)
+  var rng = random.new(seed)
+  scene = scene_or_hero(seed)
+  expect scene.with_collapsed(edit rng).draw() == scene.draw()
+
+  brushed = scene.brushed(edit rng, 3)
+  expect brushed.with_collapsed(edit rng).draw() == brushed.draw()
+}
+
+test "a vertex that no triangle uses can be anywhere" (seed: u32, right: i32, down: i32) {
+  scene = any_scene(seed)
+  var strayed = copy scene
+  strayed.parts[0].mesh.vertices.push(Point(0.0, 0.0))
+  strayed.pose.vertices[0].push(Point(0.0, 0.0).moved(right, down))
+  expect strayed.draw() == scene.draw()
 }

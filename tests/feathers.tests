@@ -1,7 +1,12 @@
 // Joints in which neither part's paint is solid by itself.
 
-import cutout { Bitmap, Color, Joint, Part, Point, Pose, Rig, Sprite, Style, draw }
-import ./shapes { black, block, box, color_at, part_at, pin, placed, thin, turned, white, whole }
+import cutout { Bitmap, Color, Joint, Part, Point, Pose, Rig, Sampling, Sprite, Style, draw }
+import random
+import ./dots { dots }
+import ./scenes { pick }
+import ./shapes {
+  black, block, box, clear, color_at, green, part_at, pin, placed, red, thin, turned, white, whole,
+}
 
 fn faint(alpha: u8) -> Color { Color { ..white, alpha } }
 
@@ -90,7 +95,7 @@ test "three parts' opacities are never added up" {
 fn cut_in_three() -> Rig {
   parts = [0, 1, 2].map(part => whole(Bitmap.painted(20, 20, (x, y) => {
     owner = if y < 10 { 0 } else if x < 10 { 1 } else { 2 }
-    if owner == part { white } else { shapes.clear }
+    if owner == part { white } else { clear }
   })))
 
   joints = [(0, 1), (0, 2), (1, 2)].map(((part, other)) => Joint {
@@ -132,4 +137,56 @@ test "nor does one blink as it turns" {
       }
     }
   }
+}
+
+// The answer is known without a rule for counting paint, so this can't share a mistake in that
+// rule.
+test "a solid painting that's shared out among joined parts is inked as one" (seed: u32) {
+  var rng = random.new(seed)
+  (width, height, count) = (rng.between(1, 40), rng.between(1, 12), rng.between(2, 3))
+
+  // Each texel is cut, or feathered: its opacity goes to one part, or is split among them all.
+  is_feathered = rng.chance(0.5)
+  shares = List.filled_by(width * height, _ => {
+    cuts =
+      List.filled_by(count - 1, _ => if is_feathered { rng.below(256) } else { 255 * rng.below(2) })
+    ([0, 255] + cuts).sorted()
+  })
+
+  parts = List.filled_by(count, k => whole(Bitmap.painted(width, height, (x, y) => {
+    cuts = shares[y * width + x]
+    Color { ..red, alpha: u8(cuts[k + 1] - cuts[k]) }
+  })))
+
+  joints = List.filled_by(count, k => Joint {
+    center: pin(k, 0.0, 0.0),
+    other: (k + 1) % count,
+    radius: 200.0,
+  })
+
+  matrix = List.filled_by(6, _ => rng.float() * 4.0 - 2.0)
+  posed = parts[0].mesh.vertices.map(
+    p => Point(
+      matrix[0] * p.x() + matrix[1] * p.y() + matrix[2],
+      matrix[3] * p.x() + matrix[4] * p.y() + matrix[5],
+    )
+  )
+
+  var order = List.filled_by(count, k => k)
+  rng.shuffle(edit order)
+  style = Style {
+    ink: green,
+    line_width: rng.between(1, 3),
+    sampling: pick(edit rng, Sampling.all),
+  }
+
+  pose = Pose { vertices: List.filled(count, posed), order }
+  shared_out = draw(Rig(parts, pin(0, 0.0, 0.0), joints), pose, style)
+  uncut = Rig([block(width, height, red)], pin(0, 0.0, 0.0))
+  expect lines(shared_out) == lines(draw(uncut, Pose { vertices: [posed], order: [0] }, style))
+}
+
+// Says of each pixel that shows whether it's plain ink, and whether it has a part.
+fn lines(sprite: Sprite) -> List<((Int, Int), Bool, Bool)> {
+  dots(sprite).map((place, dot) => (place, dot.color == green, dot.part is not none))
 }

@@ -5,7 +5,7 @@ import cutout { Bitmap, Color, Joint, Part, Pin, Point, Pose, Sampling, Style }
 import random { Rng }
 import ./cuts { any_spot, hand_cut }
 import ./model
-import ./scenes { Scene, any_color, pick }
+import ./scenes { Scene, any_color, any_scene, pick }
 
 // A painting is up to `longest` pixels on a side, and the line is one of `line_widths`.
 pub fn any_hero(seed: u32, longest: Int, line_widths: [Int]) -> Scene {
@@ -102,4 +102,21 @@ fn any_joints(edit rng: Rng, pins: [Pin], longest: Int) -> List<Joint> {
   }
 
   joints
+}
+
+// A test that calls this runs once with each kind of figure.
+pub fn scene_or_hero(seed: u32) -> Scene {
+  if each(true, false) { any_scene(seed) } else { any_hero(seed, 20, [0, 1, 2, 7]) }
+}
+
+pub fn with_pen_or_brush(seed: u32) -> Scene {
+  var rng = random.new(seed)
+  scene = scene_or_hero(seed)
+  if each(true, false) { scene } else { scene.brushed(edit rng, 4) }
+}
+
+pub fn any_wader(seed: u32) -> Scene {
+  var rng = random.new(seed)
+  scene = with_pen_or_brush(seed).flooded(edit rng)
+  if rng.chance(0.3) { scene.faded(edit rng) } else { scene }
 }

@@ -1,6 +1,10 @@
 import cutout { Bitmap, Color, Mesh, Part, Point, Pose, Rig, Style, draw }
+import random
+import ./dots { dots }
+import ./heroes { scene_or_hero }
 import ./shapes {
-  black, block, blue, box, clear, color_at, letters, part_at, pin, placed, red, thin, white, whole,
+  black, block, blue, box, clear, color_at, green, letters, part_at, pin, placed, red, thin, white,
+  whole,
 }
 
 test "the pen is round" {
@@ -85,4 +89,19 @@ test "the outline counts toward the size limit" {
   rig = Rig([block(1, 1, red), block(1, 1, blue)], pin(0, 0.0, 0.0))
   expect draw(rig, placed(rig, [(0, 0), (16_381, 0)]), thin).image.width == 16_384
   expect draw(rig, placed(rig, [(0, 0), (16_382, 0)]), thin) fails :too_large
+}
+
+test "solid paint never touches the background without ink between them" (seed: u32) {
+  set_time_limit(120s)
+  var rng = random.new(seed), scene = scene_or_hero(seed)
+  if each(true, false) { scene = scene.flooded(edit rng) }
+  scene.style = Style { ..scene.style, ink: green, line_width: max(scene.style.line_width, 1) }
+
+  shown = dots(scene.draw())
+  for (x, y), dot in shown {
+    if dot.part is none { continue }
+    for place in [(x - 1, y), (x + 1, y), (x, y - 1), (x, y + 1)] {
+      expect shown.get(place) is some(next) and (next.part is not none or next.color == green)
+    }
+  }
 }

@@ -1,4 +1,6 @@
 import cutout { Bitmap, Color, Mesh, Part, Point, Pose, Rig, Sprite, Style }
+import ./dots { dots }
+import ./heroes { with_pen_or_brush }
 import ./shapes { block, blue, clear, green, letters, no_ink, pin, placed, red, turned, whole }
 
 fn paint(rig: Rig, pose: Pose) -> Sprite { cutout.draw(rig, pose, no_ink) }
@@ -89,4 +91,14 @@ test "a turned part looks the same when whole pixels are added to its floats" {
   })
 
   expect images[0] == images[1]
+}
+
+test "something shows on each side of the crop" (seed: u32) {
+  set_time_limit(120s)
+  sprite = with_pen_or_brush(seed).draw()
+  places = dots(sprite).keys()
+  xs = places.map(place => place.0 - sprite.left)
+  ys = places.map(place => place.1 - sprite.top)
+  expect (xs.min() else 0, xs.max() else -1) == (0, sprite.image.width - 1)
+  expect (ys.min() else 0, ys.max() else -1) == (0, sprite.image.height - 1)
 }

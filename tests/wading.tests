@@ -1,7 +1,10 @@
 // Poses with a waterline. Pixels are given in the pose's coordinates.
 
 import cutout { Brush, Color, Joint, OutOfRange, Point, Pose, Rig, Sprite, Style, Waterline, draw }
-import ./shapes { block, box, letters, no_ink, part_at, pin, placed, red, thin, white }
+import ./dots { dots }
+import ./heroes { any_wader }
+import ./scenes { Scene }
+import ./shapes { block, box, clear, letters, no_ink, part_at, pin, placed, red, thin, white }
 
 const farthest = 4_294_967_296.0
 
@@ -111,4 +114,20 @@ test "moving a pose moves its waterline, which can't leave the range" {
   pose = post().rest_pose()
   expect sunk(pose, 4.6).moved(3, -10) == sunk(pose.moved(3, -10), -5.4)
   expect sunk(pose, farthest).moved(0, 1) fails OutOfRange {}
+}
+
+// With clear ink, any style shows just the paint.
+test "no paint shows on or below a waterline, and none above it is lost" (seed: u32) {
+  set_time_limit(120s)
+  var scene = any_wader(seed)
+  scene.style.ink = clear
+  for edit part in scene.parts { part.ink = none }
+
+  level = scene.pose.waterline?.subpixel_y else panic("it's flooded")
+  (wet, dry) =
+    (scene.draw(), Scene { ..scene, pose: Pose { ..scene.pose, waterline: none } }.draw())
+  var above = dots(dry)
+  above.retain((place, _) => place.1 * 256 + 128 < level)
+  expect dots(wet) == above
+  expect wet.foot.moved(wet.left, wet.top) == dry.foot.moved(dry.left, dry.top)
 }
