@@ -151,7 +151,6 @@ fn triangles_near(
 
   var nearby = List<[Int; 3]>()
   for run, extent in runs.extents {
-    invariant every triangle in nearby { triangles.has(triangle) }
     invariant every i in 0..min(run * run_length, triangles.size) {
       if is_near(point, runs.extents[i / run_length]) { nearby.has(triangles[i]) }
     }
@@ -247,8 +246,6 @@ fn weights_at(point: Vertex, a: Vertex, b: Vertex, c: Vertex) -> [Product; 3]? {
     total > 0
       and point.x * total == weights[0] * a.x + weights[1] * b.x + weights[2] * c.x
       and point.y * total == weights[0] * a.y + weights[1] * b.y + weights[2] * c.y
-  } by {
-    cases signed_area(a, b, c) > 0
   }
 
   direction = signed_area(a, b, c).sign()
@@ -257,21 +254,7 @@ fn weights_at(point: Vertex, a: Vertex, b: Vertex, c: Vertex) -> [Product; 3]? {
   third = signed_area(a, b, point) * direction
   if direction == 0 or first < 0 or second < 0 or third < 0 { return none }
 
-  proof area_is_bounded(point, b, c)
-  proof area_is_bounded(a, point, c)
-  proof area_is_bounded(a, b, point)
   [first, second, third]
-}
-
-proof fn area_is_bounded(a: Vertex, b: Vertex, c: Vertex) {
-  spec side = max_side * subpixels
-  claim signed_area(a, b, c).abs() <= side * side
-
-  // Each term is at most a side times a rise, and the rises add up to at most a side.
-  prove signed_area(a, b, c) == a.x * (b.y - c.y) + b.x * (c.y - a.y) + c.x * (a.y - b.y)
-  prove side * min(b.y - c.y, 0) <= a.x * (b.y - c.y) <= side * max(b.y - c.y, 0)
-  prove side * min(c.y - a.y, 0) <= b.x * (c.y - a.y) <= side * max(c.y - a.y, 0)
-  prove side * min(a.y - b.y, 0) <= c.x * (a.y - b.y) <= side * max(a.y - b.y, 0)
 }
 
 // Returns where the point is when the mesh's vertices are at `posed`.

@@ -103,8 +103,6 @@ simd fn strongest_lines(canvas: Canvas, work: Brushwork, joins: Joins) -> Lines 
 
   var lines = Lines(canvas.width, canvas.height)
   for row in 1..canvas.height - 1 {
-    invariant lines.fits(canvas) and is_drawn_before(lines, work, map, 0, row)
-
     var start = 0
     while start < canvas.width {
       draw_from_block(edit lines, canvas, work, joins, start, row)

@@ -103,7 +103,6 @@ inline fn faded_pair(pair: u32, amount: u32) -> u32 {
     spec (low, high) = (pair % 65_536 * amount, pair / 65_536 * amount)
     prove low <= 255 * 255 and high <= 255 * 255
     prove pair * amount == low + 65_536 * high
-    halves_are_divided(product)
   }
 
   ((product +% ((product >> 8) & red_and_blue)) >> 8) & red_and_blue

@@ -123,9 +123,13 @@ pub inline fn Spans.next(edit self) -> (Int, Int) {
     (span.0 <= column < span.1) == covers(@corners, column, @row)
   } by {
     covers_between_edges(@corners, @top, @middle, @bottom, column, @row)
+
+    // It's past an edge from that edge's column on.
     column_divides_row(@long, @top, @bottom, column, @row)
+
+    // The short edge is one of these two.
     column_divides_row(@short, @top, @middle, column, @row)
-    column_divides_row(@short, @middle, @bottom, column, @row)
+    column_divides_row(@short, @middle, @bottom, column, @row)  // from the middle row down
   }
 
   proof column_is_on_canvas(@long, @top, @bottom, @row)

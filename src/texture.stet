@@ -43,8 +43,6 @@ pub fn Texture.new(bitmap: Bitmap) -> Texture {
 
   var texels = List<Pixel>()
   for y in -1..bitmap.height + 1 {
-    invariant has_texels_before(texels, bitmap, 0, y + 1)
-
     for x in -1..bitmap.width + 1 {
       invariant has_texels_before(texels, bitmap, x + 1, y + 1)
 

@@ -190,12 +190,4 @@ proof fn no_ink_outside(color: Pixel, map: LayerMap, pen: Pen, joins: Joins, x: 
   claim if not (0 <= x < map.width and 0 <= y < map.height) {
     inked(color, map, pen, joins, x, y) == color
   }
-
-  prove every near_x: Int {
-    every near_y: Int {
-      if pen.touches(near_x - x, near_y - y) {
-        (near_x - x).abs() <= pen.radius and (near_y - y).abs() <= pen.radius
-      }
-    }
-  }
 }

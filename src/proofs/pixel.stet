@@ -15,13 +15,3 @@ proof fn high_bytes_are_joined(low: u32, high: u32) {
   claim channel(pixel, 1) == high % 65_536 / 256
     and channel(pixel, 3) == high / 65_536 / 256 by bits
 }
-
-proof fn halves_are_divided(product: u32) {
-  spec low = product % 65_536
-  spec high = product / 65_536
-
-  require low <= 255 * 255 + 128, high <= 255 * 255 + 128
-
-  claim ((product +% ((product >> 8) & red_and_blue)) >> 8) & red_and_blue
-    == (low + low / 256) / 256 + 65_536 * ((high + high / 256) / 256) by bits
-}

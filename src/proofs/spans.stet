@@ -49,7 +49,6 @@ proof fn covers_between_edges(
 
   sides_are_opposite(top, middle, column, row)
   sides_are_opposite(middle, bottom, column, row)
-  sides_are_opposite(top, bottom, column, row)
   sorted_covers(top, middle, bottom, column, row)
 }
 

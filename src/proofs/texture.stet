@@ -120,6 +120,8 @@ proof fn ramp_is_close(
 
   // Each term is too large by less than 1, and there are fewer than 2^16 of them.
   prove 0 <= (per_column * area - plane.across * (1 << 40)) * right <= area * max_side
+
+  // The same goes for the rows.
   prove 0 <= (per_row * area - plane.down * (1 << 40)) * down <= area * max_side
   prove 0 <= sum * area - plane.at(column, row) * (1 << 40) < area * (1 << 16)
 
@@ -128,13 +130,13 @@ proof fn ramp_is_close(
   wrapping_keeps_products(per_column, right)
   wrapping_keeps_products(per_row, down)
   spec lowered = sum - Int(is_lowered) * hair
-  prove wrapped(ramp.origin + ramp.per_column * column + ramp.per_row * row) == wrapped(lowered)
   prove ramp.at(column, row) == max(lowered, 0) / (1 << 40)
+
+  // Without this step, the proof takes a long search.
   sum_is_close(sum, plane.at(column, row), area, is_lowered)
 }
 
-// Dropping the sum's last 40 bits leaves it close. Without this step, the proof takes a long
-// search.
+// Dropping the sum's last 40 bits leaves it close.
 proof fn sum_is_close(sum: Int, exact: Int, area: Int, is_lowered: Bool) {
   require area > 0, exact >= 0, 0 <= sum * area - exact * (1 << 40) < area * hair
 
